@@ -1,0 +1,49 @@
+// A list of cells, packed so that tens of millions of them take little more room than their text.
+// Nothing ever parses, trims or converts a cell.
+
+pub const max_cell_bytes = 256 << 10
+pub const max_text_bytes = 512 << 20
+
+pub data TooMuchText {}
+
+pub type Cells {
+  text: Text = "",
+  ends: List<u32> = [],  // where each cell ends in `text`
+}
+
+pub fn Cells.new() -> Cells { Cells {} }
+
+pub fn Cells.count(self) -> Size { @ends.size }
+
+pub fn Cells.text_bytes(self) -> Size { @text.size }
+
+pub fn Cells.at(self, index: Int) -> Str {
+  require 0 <= index < @count()
+
+  start = if index == 0 { 0 } else { @ends[index - 1] }
+  @text[start..@ends[index]]
+}
+
+pub fn Cells.push(edit self, cell: Str) {
+  if cell.size > max_cell_bytes or @text.size + cell.size > max_text_bytes { fail TooMuchText {} }
+  @text.add(cell)
+  @ends.push(u32(@text.size))
+}
+
+// Cells are sent and saved with their sizes and not their ends, since a size usually takes a byte.
+pub Cells is StandIn {
+  fn stand_in(self) -> (List<Size>, Text) {
+    (List.filled_by(@count(), index => @at(index).size), @text)
+  }
+
+  fn from_stand_in(take packed: (List<Size>, Text)) -> Cells? {
+    (sizes, text) = packed
+    var cells = Cells()
+    for size in sizes {
+      start = cells.text_bytes()
+      cells.push(try text.slice(start, start + size)) catch _ { return none }
+    }
+
+    if cells.text_bytes() == text.size { cells } else { none }
+  }
+}

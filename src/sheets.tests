@@ -1,0 +1,13 @@
+import codec
+import ./sheet_csv { parse }
+
+test "the checksum is the SHA-256 of the shape and of each cell's size and text" {
+  // This comes from sha256sum.
+  expected = "aafe498394db5dfe33c570039207525ad66b403ce1d2c9f78944064ad8594293"
+  expect codec.hex(parse("007,,0").checksum()) == expected
+}
+
+test "sheets that look alike have different checksums" {
+  texts = ["", "\n", "0", "00", "0,", ",0", "0,0", "0\n0", "0\n\n", "00,", "0 ,"]
+  expect Set.of(texts.map(text => parse(text).checksum())).size == texts.size
+}
