@@ -1,0 +1,91 @@
+// Which rows and columns of a new sheet are taken to be which of the old one.
+import bytes { Bytes }
+
+// Pairs old positions with new ones, one to one. An old position that has no partner was removed,
+// and a new one was inserted.
+pub type Pairing {
+  sources: List<u32?>,  // by new position
+  targets: List<u32?>,  // by old position
+}
+
+pub Pairing is Bytes
+
+pub data Layout { rows: Pairing, columns: Pairing }
+
+pub fn Pairing.new(old_count: Size, new_count: Size) -> Pairing {
+  Pairing { sources: List.filled(new_count, none), targets: List.filled(old_count, none) }
+}
+
+pub fn Pairing.old_count(self) -> Size { @targets.size }
+
+pub fn Pairing.new_count(self) -> Size { @sources.size }
+
+pub fn Pairing.source(self, new_at: Int) -> u32? { @sources[new_at] }
+
+pub fn Pairing.target(self, old_at: Int) -> u32? { @targets[old_at] }
+
+// Pairs two positions, unless either has a partner already.
+pub fn Pairing.join_if_free(edit self, old_at: Int, new_at: Int) {
+  if @targets[old_at] is none and @sources[new_at] is none {
+    @targets[old_at] = u32(new_at)
+    @sources[new_at] = u32(old_at)
+  }
+}
+
+// Pairs free positions whose keys are equal. Keys that repeat, such as those of blank rows, follow
+// their neighbors where they can, so that removing one doesn't make all the later ones seem to
+// move.
+pub fn Pairing.join_equal<K: Key + Copy>(edit self, old_keys: [K], new_keys: [K]) {
+  @join_unique(old_keys, new_keys)
+  @join_neighbors(old_keys, new_keys)
+  @join_in_order(old_keys, new_keys)
+}
+
+// Pairs free positions by the keys that occur exactly once on each side.
+pub fn Pairing.join_unique<K: Key + Copy>(edit self, old_keys: [K], new_keys: [K]) {
+  old_positions = sole_positions(old_keys)
+  for key, position in sole_positions(new_keys) {
+    if position is some(new_at) and old_positions.get(key) is some(some(old_at)) {
+      @join_if_free(old_at, new_at)
+    }
+  }
+}
+
+// Maps each key to its position, or to none if it has several.
+fn sole_positions<K: Key + Copy>(keys: [K]) -> Map<K, u32?> {
+  var positions = Map<K, u32?>()
+  for at, key in keys {
+    edit position = positions.get_or_insert(key, u32(at))
+    if position != u32(at) { position = none }
+  }
+
+  positions
+}
+
+// Extends each run of pairs forward and then backward, for as long as the keys agree.
+fn Pairing.join_neighbors<K: Key>(edit self, old_keys: [K], new_keys: [K]) {
+  for new_at in 1..new_keys.size {
+    old_at = Int(@sources[new_at - 1] else continue) + 1
+    if old_at < old_keys.size and old_keys[old_at] == new_keys[new_at] {
+      @join_if_free(old_at, new_at)
+    }
+  }
+
+  for new_at in reverse 0..new_keys.size - 1 {
+    old_at = Int(@sources[new_at + 1] else continue) - 1
+    if old_at >= 0 and old_keys[old_at] == new_keys[new_at] { @join_if_free(old_at, new_at) }
+  }
+}
+
+fn Pairing.join_in_order<K: Key + Copy>(edit self, old_keys: [K], new_keys: [K]) {
+  var free = Map<K, List<Size>>()
+  for old_at, key in reverse old_keys {
+    if @targets[old_at] is none { free.get_or_insert(key, []).push(old_at) }
+  }
+
+  for new_at, key in new_keys {
+    if @sources[new_at] is not none { continue }
+    edit candidates = free.get(key) else continue
+    if candidates.pop() is some(old_at) { @join_if_free(old_at, new_at) }
+  }
+}
