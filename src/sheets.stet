@@ -16,23 +16,45 @@ pub data Shape { rows: Row, columns: Column }
 
 pub fn Shape.area(self) -> Size { @rows * @columns }
 
+// Returns a cell's place in reading order, which is one row after another.
+pub fn Shape.index(self, row: Int, column: Int) -> Size {
+  require 0 <= row < @rows, 0 <= column < @columns
+
+  row * @columns + column
+}
+
+pub data Rectangle { top: Row, left: Column, height: Row, width: Column }
+
+pub fn Rectangle.area(self) -> Size { @height * @width }
+
+pub fn Shape.whole(self) -> Rectangle {
+  Rectangle { top: 0, left: 0, height: @rows, width: @columns }
+}
+
+pub fn Shape.contains(self, rectangle: Rectangle) -> Bool {
+  rectangle.top + rectangle.height <= @rows and rectangle.left + rectangle.width <= @columns
+}
+
+// Calls `visit` with the index of each cell of a rectangle, in reading order.
+pub fn Shape.each_index<E>(self, rectangle: Rectangle, visit: fn(Size) fails E) fails E {
+  for row in rectangle.top..rectangle.top + rectangle.height {
+    for column in rectangle.left..rectangle.left + rectangle.width { visit(@index(row, column)) }
+  }
+}
+
 pub type Checksum = [u8; 32]
 
 // All that it takes to tell one sheet from any other.
 pub data Identity { shape: Shape, checksum: Checksum }
 
-// The cells are in reading order, one row after another.
+// The cells are in reading order.
 pub data Sheet { shape: Shape, cells: Cells } where cells.count() == shape.area()
 
 pub fn Sheet.empty() -> Sheet {
   Sheet { shape: Shape { rows: 0, columns: 0 }, cells: Cells() }
 }
 
-pub fn Sheet.cell(self, row: Int, column: Int) -> Str {
-  require 0 <= row < @shape.rows, 0 <= column < @shape.columns
-
-  @cells.at(row * @shape.columns + column)
-}
+pub fn Sheet.cell(self, row: Int, column: Int) -> Str { @cells.at(@shape.index(row, column)) }
 
 pub fn Sheet.identity(self) -> Identity { Identity { shape: @shape, checksum: @checksum() } }
 

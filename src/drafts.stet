@@ -1,0 +1,123 @@
+// The new sheet, as far as the server has been able to put it together.
+import ./cells { Cells }
+import ./pairing { Layout }
+import ./sheets { Rectangle, Row, Shape, Sheet }
+
+// Where a cell's text comes from. A copy is only a guess, and may become missing again. A cell that
+// has been received is final.
+type Origin =
+  | missing
+  | copied(u32)    // an index in the old sheet
+  | received(u32)  // an index in `received`
+
+pub type Draft {
+  pub readonly shape: Shape,
+  old_sheet: Frozen<Sheet>,
+  origins: List<Origin>,  // in reading order
+  received: Cells = Cells(),
+}
+
+// The cells of some rectangles, one rectangle after another. They may stop short, so that a batch
+// of long cells stays small.
+pub data Batch { rectangles: List<Rectangle>, cells: Cells }
+
+// Copies each cell whose row and column both have a partner in the old sheet.
+pub fn Draft.new(old_sheet: Frozen<Sheet>, layout: Layout) -> Draft {
+  shape = Shape { rows: layout.rows.new_count(), columns: layout.columns.new_count() }
+  var origins = List.filled(shape.area(), Origin.missing)
+  for row in 0..shape.rows {
+    old_row = layout.rows.source(row) else continue
+    for column in 0..shape.columns {
+      old_column = layout.columns.source(column) else continue
+      origins[shape.index(row, column)] = :copied(u32(old_sheet.shape.index(old_row, old_column)))
+    }
+  }
+
+  Draft { shape, old_sheet, origins }
+}
+
+// Returns none if the cell is missing.
+pub fn Draft.cell(self, index: Int) -> Str? {
+  match @origins[index] {
+    :missing => none
+    :copied(at) => @old_sheet.cells.at(at)
+    :received(at) => @received.at(at)
+  }
+}
+
+pub fn Draft.received_count(self) -> Size { @received.count() }
+
+// Returns rectangles that cover the missing cells from `first_row` on, and no other cells. It stops
+// after the row that brings their number to `enough`.
+pub fn Draft.missing_rectangles(self, first_row: Row, enough: Size) -> List<Rectangle> {
+  var rectangles = List<Rectangle>(), count = 0
+  var latest = List<Size?>.filled(@shape.columns, none)  // the last rectangle with each left edge
+  for row in first_row..@shape.rows {
+    for gap in @gaps_in(row) {
+      count += gap.width
+      if latest[gap.left] is some(at) and continues(rectangles[at], gap) {
+        rectangles[at].height += 1
+      } else {
+        latest[gap.left] = rectangles.size
+        rectangles.push(gap)
+      }
+    }
+
+    if count >= enough { break }
+  }
+
+  rectangles
+}
+
+// Returns each run of missing cells in a row.
+fn Draft.gaps_in(self, row: Row) -> List<Rectangle> {
+  var gaps = List<Rectangle>()
+  for column in 0..@shape.columns {
+    if @origins[@shape.index(row, column)] is not :missing { continue }
+    if edit gaps.last() is some(gap) and gap.left + gap.width == column {
+      gap.width += 1
+    } else {
+      gaps.push(Rectangle { top: row, left: column, height: 1, width: 1 })
+    }
+  }
+
+  gaps
+}
+
+fn continues(above: Rectangle, gap: Rectangle) -> Bool {
+  above.top + above.height == gap.top and above.width == gap.width
+}
+
+pub fn Draft.fill(edit self, batch: Batch) {
+  var next = 0
+  shape = @shape
+  for rectangle in batch.rectangles {
+    shape.each_index(rectangle, index => {
+      if next == batch.cells.count() { return }
+      @receive(index, batch.cells.at(next))
+      next += 1
+    })
+  }
+}
+
+fn Draft.receive(edit self, index: Int, cell: Str) {
+  @received.push(cell)
+  @origins[index] = :received(u32(@received.count() - 1))
+}
+
+// Gives up on the copies in a rectangle, so that they're asked for.
+pub fn Draft.distrust(edit self, rectangle: Rectangle) {
+  shape = @shape
+  shape.each_index(rectangle, index => {
+    if @origins[index] is :copied(_) { @origins[index] = :missing }
+  })
+}
+
+pub fn Draft.assemble(self) -> Sheet {
+  var all_cells = Cells()
+  for index in 0..@shape.area() {
+    all_cells.push(@cell(index) else panic("a draft is filled before it's assembled"))
+  }
+
+  Sheet { shape: @shape, cells: all_cells }
+}
