@@ -30,6 +30,10 @@ pub fn Cells.push(edit self, cell: Str) {
   @ends.push(u32(@text.size))
 }
 
+pub fn Cells.extend(edit self, more: Cells) {
+  for index in 0..more.count() { @push(more.at(index)) }
+}
+
 // Cells are sent and saved with their sizes and not their ends, since a size usually takes a byte.
 pub Cells is StandIn {
   fn stand_in(self) -> (List<Size>, Text) {

@@ -19,5 +19,6 @@ pub data Edition { version: Int, identity: Identity }
 pub table Refusal | message: Literal {
   bad_message     | "the server didn't understand a message"
   no_such_sheet   | "that sheet hasn't been published"
+  superseded      | "a later offer of this sheet has taken over"
   busy            | "the server is busy, so try again later"
 }

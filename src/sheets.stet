@@ -76,3 +76,10 @@ fn Sheet.checksum(self) -> Checksum {
 
   hash.digest_with(pending)
 }
+
+// Evidence that a sheet is the one that was offered. Publishing takes one.
+pub type Verified { pub readonly sheet: Frozen<Sheet>, pub readonly identity: Identity }
+
+pub fn verify(sheet: Frozen<Sheet>, offer: Identity) -> Verified? {
+  if sheet.value.identity() == offer { Verified { sheet, identity: offer } } else { none }
+}

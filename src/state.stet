@@ -1,26 +1,126 @@
 // What the server saves, and the rules that every change to it has to follow.
+//
+// A sheet is too large to save in one change. So its pages are staged under the next version, where
+// no reader looks, and one small change then publishes that version.
 import server/saved_state
 import server/store
-import ./protocol { Edition }
-import ./sheets { Identity }
+import ./cells { Cells }
+import ./protocol { Edition, Refusal }
+import ./sheets { Identity, Sheet, Verified }
 
 // A sheet's name and one of its versions.
 type EditionKey = (Text, Int)
 
-data Published { identity: Identity }
+// The same, and a page's number.
+type PageKey = (Text, Int, Int)
 
-pub type State { editions: store.Table<EditionKey, Published> = store.Table() }
+data Published { identity: Identity }
+data Page { cells: Cells }
+
+// A sheet's unfinished update, and the one connection that may carry it on.
+data Upload { offer: Identity, ticket_id: Text }
+
+// The right to work on an update. It lasts until that sheet's next offer.
+pub type Ticket { pub readonly name: Text, pub readonly version: Int, id: Text }
+
+pub type State {
+  editions: store.Table<EditionKey, Published> = store.Table(),
+  pages: store.Table<PageKey, Page> = store.Table(),
+  uploads: store.Table<Text, Upload> = store.Table(),
+}
 
 pub State is store.Tables
 
 pub const database = saved_state.Database<State>.new()
 
 pub State is saved_state.Stored {
-  fn rules(_before: State, _after: State, edit _tx: saved_state.Tx) {}
+  fn rules(before: State, after: State, edit tx: saved_state.Tx) {
+    were_offered = after.editions.all_changes(
+      before.editions,
+      ((name, _), _, edition) => edition is none
+        or edition?.identity == before.uploads.get(name)?.offer,
+    )
+    tx.guard_rule("only the sheet that's on offer is published", were_offered)
+
+    pages_are_fixed = after.pages.all_changes(
+      before.pages,
+      ((name, version, _), _, _) => not after.editions.has((name, version)),
+    )
+    tx.guard_rule("a published edition's cells never change", pages_are_fixed)
+  }
 }
+
+// ## Reading
 
 pub fn State.current_edition(self, name: Str) -> Edition? {
   var newest_first = @editions.all().under(name).reversed()
   row = try newest_first.next()
   Edition { version: row.key().1, identity: row.value().identity }
+}
+
+pub fn State.page(self, name: Str, version: Int, number: Int) -> Cells? {
+  @pages.get((name, version, number))?.cells
+}
+
+// Version 0 is the empty sheet, which every sheet starts from.
+pub fn State.sheet(self, name: Str, version: Int) -> Sheet {
+  if version == 0 { return Sheet.empty() }
+
+  edition = @editions.get((name, version)) else panic("only a version that's kept is read")
+  var all_cells = Cells()
+  for page in @pages.all().under((name, version)) {
+    all_cells.extend(page.value().cells) catch _ { panic("a published sheet is within the limits") }
+  }
+
+  Sheet { shape: edition.identity.shape, cells: all_cells }
+}
+
+// ## Updating
+
+pub type Opening = unchanged(Edition) | opened(Ticket)
+
+// The latest offer always wins, so a sender that lost its connection needn't wait for the server to
+// notice.
+pub fn State.offer(edit self, name: Str, offer: Identity, ticket_id: Str) -> Opening {
+  current = @current_edition(name)
+  version = (current?.version else 0) + 1
+  @drop_upload(name, version)
+  if current is some(edition) and edition.identity == offer { return :unchanged(edition) }
+
+  @uploads.put(name, Upload { offer, ticket_id })
+  :opened(Ticket { name, version, id: ticket_id })
+}
+
+fn State.check_ticket(self, ticket: Ticket) {
+  if @uploads.get(ticket.name)?.ticket_id != ticket.id { fail Refusal.superseded }
+}
+
+pub fn State.stage_page(edit self, ticket: Ticket, page: Cells) {
+  @check_ticket(ticket)
+  number = @pages.count_under((ticket.name, ticket.version))
+  @pages.insert((ticket.name, ticket.version, number), Page { cells: page })
+}
+
+// Publishes a sheet whose pages have all been staged.
+pub fn State.publish(edit self, ticket: Ticket, verified: Verified) -> Edition {
+  @check_ticket(ticket)
+  @editions.insert((ticket.name, ticket.version), Published { identity: verified.identity })
+  @uploads.remove(ticket.name)
+  @drop_version(ticket.name, ticket.version - 1)
+  Edition { version: ticket.version, identity: verified.identity }
+}
+
+pub fn State.abandon(edit self, ticket: Ticket) {
+  @check_ticket(ticket)
+  @drop_upload(ticket.name, ticket.version)
+}
+
+fn State.drop_upload(edit self, name: Str, version: Int) {
+  @uploads.remove(name)
+  @drop_version(name, version)
+}
+
+fn State.drop_version(edit self, name: Str, version: Int) {
+  @editions.remove((name, version))
+  _ = @pages.remove_range(:under((name, version)))
 }

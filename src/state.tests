@@ -1,0 +1,54 @@
+import ./sheet_csv { parse }
+
+fn verified(text: Str) -> Verified {
+  sheets.verify(Frozen.of(parse(text)), parse(text).identity()) else panic("it's the same sheet")
+}
+
+// Offers a sheet, and stages it in one page.
+fn stage(edit state: State, text: Str, ticket_id: Str) -> Ticket {
+  opening = state.offer("acme", parse(text).identity(), ticket_id)
+  :opened(ticket) = opening else panic("the sheet is a new one")
+  state.stage_page(ticket, parse(text).cells)
+  ticket
+}
+
+fn update(edit state: State, text: Str) -> Edition {
+  ticket = stage(edit state, text, "ticket for {text}")
+  state.publish(ticket, verified(text))
+}
+
+test "a staged sheet isn't seen until it's published" {
+  var state = State {}
+  first = update(edit state, "a,1")
+  ticket = stage(edit state, "a,2", "second")
+  expect state.current_edition("acme") == first and state.sheet("acme", 1) == parse("a,1")
+
+  second = state.publish(ticket, verified("a,2"))
+  expect state.current_edition("acme") == second and state.sheet("acme", 2) == parse("a,2")
+}
+
+test "a later offer voids an earlier one's ticket and pages, even if it's for the same sheet" {
+  var state = State {}
+  early = stage(edit state, each("a,1", "a,2"), "early")
+  late = stage(edit state, "a,2", "late")
+  expect state.stage_page(early, Cells()) fails :superseded
+  expect state.publish(early, verified("a,2")) fails :superseded
+  expect state.abandon(early) fails :superseded
+
+  _ = state.publish(late, verified("a,2"))
+  expect state.sheet("acme", 1) == parse("a,2")
+}
+
+test "offering the current sheet makes no new version, and ends any other upload" {
+  var state = State {}
+  first = update(edit state, "a,1")
+  ticket = stage(edit state, "a,2", "second")
+  expect state.offer("acme", first.identity, "third") == :unchanged(first)
+  expect state.publish(ticket, verified("a,2")) fails :superseded
+}
+
+test "old versions don't pile up" {
+  var state = State {}
+  for week in 1..=5 { _ = update(edit state, "a,{week}") }
+  expect state.editions.size() == 1 and state.pages.size() == 1 and state.uploads.size() == 0
+}
