@@ -4,6 +4,10 @@
 pub const max_cell_bytes = 256 << 10
 pub const max_text_bytes = 512 << 20
 
+// Cells are sent and saved in batches, which end once they reach either of these.
+pub const batch_cells = 65_536
+const batch_bytes = 1 << 20
+
 pub data TooMuchText {}
 
 pub type Cells {
@@ -32,6 +36,19 @@ pub fn Cells.push(edit self, cell: Str) {
 
 pub fn Cells.extend(edit self, more: Cells) {
   for index in 0..more.count() { @push(more.at(index)) }
+}
+
+pub fn Cells.is_full_batch(self) -> Bool { @count() >= batch_cells or @text.size >= batch_bytes }
+
+// Returns the cells from `start` on, up to a full batch.
+pub fn Cells.batch_from(self, start: Size) -> Cells {
+  var batch = Cells()
+  for index in start..@count() {
+    if batch.is_full_batch() { break }
+    batch.push(@at(index)) catch _ { panic("a batch is within the limits") }
+  }
+
+  batch
 }
 
 // Cells are sent and saved with their sizes and not their ends, since a size usually takes a byte.

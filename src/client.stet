@@ -3,7 +3,10 @@ import error
 import net
 import settings
 import server/listener { Connection, EndReason }
+import ./cells { Cells }
 import ./protocol { Action, Edition, Refusal, Reply, Request }
+import ./sender
+import ./sheets { Sheet }
 import ./wire { BadMessage }
 
 const patience = 5m
@@ -13,6 +16,41 @@ pub data Remote { server: settings.Peer, sheet: Text }
 
 pub fn Remote.status(self) -> Edition {
   @request(:status, (edit connection) => receive_edition(edit connection))
+}
+
+pub fn Remote.fetch(self) -> Sheet {
+  @request(:fetch, (edit connection) => {
+    identity = receive_edition(edit connection).identity
+    var all_cells = Cells()
+    while all_cells.count() < identity.shape.area() {
+      :cells(page) = receive(edit connection) else fail BadMessage {}
+      all_cells.extend(page) catch _ { fail BadMessage {} }
+    }
+
+    if all_cells.count() != identity.shape.area() { fail BadMessage {} }
+    sheet = Sheet { shape: identity.shape, cells: all_cells }
+    if sheet.identity() != identity { fail BadMessage {} }
+    sheet
+  })
+}
+
+// What an update published, and what it cost. `bytes` counts the questions and their answers.
+pub data Receipt { edition: Edition, cells_sent: Int, bytes: Int }
+
+pub fn Remote.send(self, sheet: Sheet) -> Receipt {
+  @request(:send(sheet.identity()), (edit connection) => {
+    var cells_sent = 0, bytes = 0
+    loop {
+      reply = receive(edit connection)
+      if reply is :edition(edition) { return Receipt { edition, cells_sent, bytes } }
+
+      :question(question) = reply else fail BadMessage {}
+      answer = sender.answer(sheet, question)
+      wire.send(edit connection, answer)
+      if answer is :cells(batch) { cells_sent += batch.count() }
+      bytes += wire.frame(reply).size + wire.frame(answer).size
+    }
+  })
 }
 
 // Makes a request, and leaves the rest of the conversation to `converse`.

@@ -1,6 +1,7 @@
 // The command line. One program is both the server and its client.
 import cli
 import codec
+import io
 import net
 import settings
 import system
@@ -9,13 +10,16 @@ import server/listener
 import server/saved_state
 import ./client { Remote }
 import ./protocol { Edition }
+import ./sheet_csv
 import ./state { database }
 import ./talk
 
 // Keeps suppliers' price sheets up to date, by sending only what has changed.
 type Command =
-  | serve(ServerOptions)                // run the server
-  | status(sheet: Text, ClientOptions)  // print a sheet's version, size and checksum
+  | serve(ServerOptions)                              // run the server
+  | send(sheet: Text, file: cli.File, ClientOptions)  // update a sheet from a CSV file
+  | fetch(sheet: Text, ClientOptions)                 // print a sheet as CSV
+  | status(sheet: Text, ClientOptions)                // print a sheet's version, size and checksum
 
 Command is cli.Cli
 
@@ -31,6 +35,11 @@ data ClientOptions {
 fn main() {
   match cli.read<Command>("sheets") {
     :serve(options) => serve(options)
+    :send(sheet, file, options) => send(Remote { server: options.server, sheet }, file.path())
+    :fetch(sheet, options) => {
+      fetched = Remote { server: options.server, sheet }.fetch()
+      sheet_csv.write_sheet(fetched, line => Stdout.write(line))
+    }
     :status(sheet, options) => {
       Console.print(describe(Remote { server: options.server, sheet }.status()))
     }
@@ -55,6 +64,15 @@ fn listen(address: net.Address) {
     talk.send_goodbye,
   )
   if not has_listened { tasks.quit(1) }
+}
+
+fn send(remote: Remote, file: Path) {
+  sheet = sheet_csv.parse(io.read_text(file))
+  receipt = remote.send(sheet)
+  Console.print(describe(receipt.edition))
+  Console.print(
+    "sent {receipt.cells_sent} of {sheet.shape.area()} cells, and exchanged {receipt.bytes} bytes"
+  )
 }
 
 fn describe(edition: Edition) -> Text {

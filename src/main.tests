@@ -1,6 +1,11 @@
 // These tests run the real server and the real client on a simulated network, disk and clock.
-import server/scenarios { CommandResult, run_command, write_bytes }
-import ./protocol { Reply }
+import bytes
+import tasks
+import server/scenarios {
+  CommandResult, power_loss, run_command, set_disk_fault, start, write_bytes, write_file,
+}
+import ./protocol { Answer, Reply, Request }
+import ./sheet_csv
 import ./wire
 
 with scenarios
@@ -10,6 +15,34 @@ fn with_server(scene: fn()) {
 }
 
 fn run(command: Str) -> CommandResult { run_command("{command} --server 127.0.0.1:8090") }
+
+fn try_send(text: Str, file: Str = "prices.csv") -> CommandResult {
+  write_file(file, text)
+  run("send acme {file}")
+}
+
+// Returns the number of cells that it took.
+fn send_cells(text: Str) -> Int? {
+  outcome = try_send(text)
+  expect outcome.exit_code == 0 and outcome.stderr == ""
+  expect fetch() == text
+  outcome.stdout.lines()[1].words().get(1)?.to_int()
+}
+
+fn fetch() -> Text { run("fetch acme").stdout }
+
+// These two play a sender by hand, on a connection that stays open.
+fn offer(connection: Str, text: Str) -> Reply? {
+  request = Request { sheet: "acme", action: :send(sheet_csv.parse(text).identity()) }
+  exchange(connection, wire.frame(request))
+}
+
+fn reply_to(connection: Str, answer: Answer) -> Reply? { exchange(connection, wire.frame(answer)) }
+
+fn exchange(connection: Str, frame: [u8]) -> Reply? {
+  received = write_bytes(connection, frame, 10s)
+  bytes.try_decode<Reply>(try received.bytes().slice(4, received.bytes().size))
+}
 
 fn is_failure(outcome: CommandResult, message: Str) -> Bool {
   outcome.exit_code == 1 and outcome.stdout == "" and outcome.stderr.contains(message)
@@ -27,5 +60,60 @@ test "a frame that's too large, or isn't a request, closes the connection" {
     reply = write_bytes("stranger", frame, 1s)
     expect reply.bytes() == wire.frame(Reply.refused(:bad_message))
     expect reply.is_closed()
+  })
+}
+
+test "a published sheet survives a power failure, exactly as it was written" {
+  with_server(() => {
+    text = "code,price,note\n007,0,\n7,0.50,\"crème, \"\"fraîche\"\"\n\"\n,00, \n"
+    expect send_cells(text) == 12
+    power_loss()
+    start([])
+    expect fetch() == text
+  })
+}
+
+test "sending the same sheet again costs nothing, and makes no new version" {
+  with_server(() => {
+    expect send_cells("a,1\n") == 2
+    expect send_cells("a,1\n") == 0
+    expect run("status acme").stdout.starts_with("version 1: 1 row, 2 columns, checksum ")
+  })
+}
+
+test "a sheet can be emptied and filled again" {
+  with_server(() => {
+    expect ["a,1\n", "", "b\n"].map(text => send_cells(text)) == [2, 0, 1]
+  })
+}
+
+test "cells that don't have the offered checksum are never published" {
+  with_server(() => {
+    _ = send_cells("old\n")
+    expect offer("liar", "007") is some(:question(:cells(_)))
+    expect reply_to("liar", :cells(sheet_csv.parse("7").cells)) == :refused(:wrong_checksum)
+    expect fetch() == "old\n"
+    expect send_cells("007\n") == 1
+  })
+}
+
+test "a batch with no cells, or too many, is refused" {
+  with_server(() => {
+    expect offer("sender", "a,b") is some(:question(:cells(_)))
+    batch = sheet_csv.parse(each("", "a,b,c")).cells
+    expect reply_to("sender", :cells(batch)) == :refused(:bad_message)
+  })
+}
+
+test "a full disk leaves the old sheet, and the update works once there's room" {
+  with_server(() => {
+    _ = send_cells("a,1\n")
+    write_file("next.csv", "a,2\n")
+    set_disk_fault(:full)
+    expect is_failure(run("send acme next.csv"), "the server couldn't save its data")
+    expect fetch() == "a,1\n"
+
+    set_disk_fault(:ok)
+    _ = send_cells("a,2\n")
   })
 }

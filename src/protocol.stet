@@ -1,17 +1,33 @@
 // The messages that a client and the server exchange.
 import bytes { Bytes }
-import ./sheets { Identity }
+import ./cells { Cells }
+import ./sheets { Identity, Rectangle }
 
 // A client's first message. A connection carries just one request.
 pub data Request { sheet: Text, action: Action }
 pub Request is Bytes
 
-pub type Action = | status
+pub type Action =
+  | status          // The reply is the current edition.
+  | fetch           // The replies are the current edition, and then its cells in reading order.
+  | send(Identity)  // The replies are questions, and at last the edition that has this identity.
 
 // Everything that the server says.
-pub type Reply = edition(Edition) | refused(Refusal)
+pub type Reply =
+  | edition(Edition)
+  | cells(Cells)
+  | question(Question)  // The client sends an Answer.
+  | refused(Refusal)    // This can come in place of any other reply, and ends the connection.
 
 pub Reply is Bytes
+
+pub type Question = | cells(List<Rectangle>)
+
+// Each case answers the Question of the same name.
+pub type Answer =
+  | cells(Cells)  // at least the first of those that were asked for
+
+pub Answer is Bytes
 
 // A published version of a sheet. The first is version 1.
 pub data Edition { version: Int, identity: Identity }
@@ -20,5 +36,8 @@ pub table Refusal | message: Literal {
   bad_message     | "the server didn't understand a message"
   no_such_sheet   | "that sheet hasn't been published"
   superseded      | "a later offer of this sheet has taken over"
+  wrong_checksum  | "the cells that were sent don't have the checksum that was offered"
+  too_large       | "the sheet has too much text"
+  not_saved       | "the server couldn't save its data, so try again later"
   busy            | "the server is busy, so try again later"
 }

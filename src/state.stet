@@ -91,7 +91,7 @@ pub fn State.offer(edit self, name: Str, offer: Identity, ticket_id: Str) -> Ope
   :opened(Ticket { name, version, id: ticket_id })
 }
 
-fn State.check_ticket(self, ticket: Ticket) {
+pub fn State.check_ticket(self, ticket: Ticket) {
   if @uploads.get(ticket.name)?.ticket_id != ticket.id { fail Refusal.superseded }
 }
 

@@ -1,8 +1,11 @@
 // The server's side of one connection: it reads the request, and carries it out or refuses it.
+import error
 import net
 import server/listener { Connection, EndReason }
+import ./cells { TooMuchText }
 import ./protocol { Refusal, Reply, Request }
 import ./state { database }
+import ./update
 import ./wire { BadMessage }
 
 const max_request_bytes = 4_096
@@ -17,6 +20,11 @@ pub fn handle_connection(edit connection: Connection) {
     refusal: Refusal = match e {
       protocol.Refusal(reason) => reason
       BadMessage(_) => :bad_message
+      TooMuchText(_) => :too_large
+      error.Error(failure) => {
+        Log.line("can't save a change: {failure}")
+        :not_saved
+      }
       EndReason(reason) => fail reason
     }
 
@@ -32,6 +40,23 @@ fn handle_request(edit connection: Connection) {
       edition = database.state().current_edition(request.sheet) else fail Refusal.no_such_sheet
       wire.send(edit connection, Reply.edition(edition))
     }
+    :fetch => send_sheet(edit connection, request.sheet)
+    :send(offer) => {
+      edition = update.run(edit connection, request.sheet, offer)
+      wire.send(edit connection, Reply.edition(edition))
+    }
+  }
+}
+
+fn send_sheet(edit connection: Connection, name: Str) {
+  saved = database.state()  // This snapshot outlasts any update that's published meanwhile.
+  edition = saved.current_edition(name) else fail Refusal.no_such_sheet
+  wire.send(edit connection, Reply.edition(edition))
+
+  var number = 0
+  while saved.page(name, edition.version, number) is some(page) {
+    wire.send(edit connection, Reply.cells(page))
+    number += 1
   }
 }
 

@@ -1,0 +1,62 @@
+// Takes a supplier's offer through to publication, saving each stage in the store.
+import server/listener { Connection }
+import server/rules
+import ./drafts { Draft }
+import ./pairing { Layout, Pairing }
+import ./protocol { Answer, Edition, Question, Refusal, Reply }
+import ./reconcile
+import ./sheets { Identity, Verified }
+import ./state { Ticket, database }
+import ./wire
+import ./work
+
+pub fn run(edit connection: Connection, name: Str, offer: Identity) -> Edition {
+  opening = database.change(rules.no_caller(), (state, tx) => state.offer(name, offer, tx.new_id()))
+  ticket = match opening {
+    :unchanged(edition) => return edition
+    :opened(opened) => opened
+  }
+
+  verified = rebuild(edit connection, ticket, offer) else {
+    database.change(rules.no_caller(), (state, _) => state.abandon(ticket))
+    fail Refusal.wrong_checksum
+  }
+
+  publish(ticket, verified)
+}
+
+fn rebuild(edit connection: Connection, ticket: Ticket, offer: Identity) -> Verified? {
+  var draft = start_draft(ticket, offer)
+  reconcile.complete(edit draft, offer, question => ask(edit connection, question))
+}
+
+fn start_draft(ticket: Ticket, offer: Identity) -> Draft {
+  saved = database.state()
+  saved.check_ticket(ticket)
+  old_sheet = work.aside(() => Frozen.of(saved.sheet(ticket.name, ticket.version - 1)))
+  layout = Layout {
+    rows: Pairing(old_sheet.shape.rows, offer.shape.rows),
+    columns: Pairing(old_sheet.shape.columns, offer.shape.columns),
+  }
+
+  Draft(old_sheet, layout)
+}
+
+fn ask(edit connection: Connection, question: Question) -> Answer {
+  wire.send(edit connection, Reply.question(question))
+  wire.receive<Answer>(edit connection)
+}
+
+fn publish(ticket: Ticket, verified: Verified) -> Edition {
+  var staged = 0
+  while staged < verified.sheet.cells.count() {
+    page = verified.sheet.cells.batch_from(staged)
+    database.change(rules.no_caller(), (state, _) => state.stage_page(ticket, page))
+    staged += page.count()
+  }
+
+  database.change(rules.no_caller(), (state, tx) => {
+    tx.log_after_commit("published version {ticket.version} of {ticket.name}")
+    state.publish(ticket, verified)
+  })
+}
