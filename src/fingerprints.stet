@@ -1,0 +1,69 @@
+// The small hashes that both sides compute. They only guide the search, so a collision can cost
+// transfer, but can't get past the whole checksum.
+import xxh
+import ./sheets { Row, Sheet }
+
+const sample_size = 32
+
+// `sample` has the lowest hashes of the column's distinct values, in order (a MinHash sketch). That
+// doesn't depend on the order of the rows, and changes little when some come, go or are edited.
+// Empty cells are left out, since they'd make all sparse columns look alike.
+pub data ColumnFingerprint { heading: u32? = none, sample: List<u32> = [] }
+  where sample.size <= sample_size
+
+pub fn of_columns(sheet: Sheet) -> List<ColumnFingerprint> { of_labeled_columns(sheet, _ => 0) }
+
+// Equal cells count as equal only if their rows have the same label. A row with none is left out.
+pub fn of_labeled_columns(sheet: Sheet, label_of: fn(Row) -> u32?) -> List<ColumnFingerprint> {
+  var columns = List.filled(sheet.shape.columns, ColumnFingerprint {})
+  for row in 0..sheet.shape.rows {
+    label = label_of(row)
+    for column in 0..sheet.shape.columns {
+      cell = sheet.cell(row, column)
+      if cell.is_empty() { continue }
+      if row == 0 { columns[column].heading = xxh.xxh32(cell) }
+      if label is some(seed) { columns[column].add(xxh.xxh32(cell, seed)) }
+    }
+  }
+
+  columns
+}
+
+fn ColumnFingerprint.add(edit self, hash: u32) {
+  if @cutoff() <= hash and @sample.size == sample_size { return }
+
+  at = @sample.partition_point(kept => kept < hash)
+  if @sample.get(at) == hash { return }
+  @sample.truncate(sample_size - 1)
+  @sample.insert(at, hash)
+}
+
+// The sample has every one of the column's hashes up to this.
+fn ColumnFingerprint.cutoff(self) -> u32 { @sample.get(sample_size - 1) else u32.max_value() }
+
+// How many values each of two columns has in a fair sample, and how many of those they share.
+pub data Overlap { left: Size, right: Size, shared: Size }
+
+pub fn overlap(left: ColumnFingerprint, right: ColumnFingerprint) -> Overlap {
+  var shared = 0, at = 0
+  for hash in left.sample {
+    while at < right.sample.size and right.sample[at] < hash { at += 1 }
+    if right.sample.get(at) == hash { shared += 1 }
+  }
+
+  cutoff = min(left.cutoff(), right.cutoff())
+  Overlap {
+    left: left.sample.count(hash => hash <= cutoff),
+    right: right.sample.count(hash => hash <= cutoff),
+    shared,
+  }
+}
+
+pub fn Overlap.percent_of_both(self) -> Int { percent(2 * @shared, @left + @right) }
+
+// This one stays high when a sheet only grows or only shrinks.
+pub fn Overlap.percent_of_smaller(self) -> Int { percent(@shared, min(@left, @right)) }
+
+fn percent(part: Int, whole: Int) -> Int {
+  if whole == 0 { 0 } else { 100 * part / whole }
+}
