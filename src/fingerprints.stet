@@ -1,7 +1,10 @@
 // The small hashes that both sides compute. They only guide the search, so a collision can cost
 // transfer, but can't get past the whole checksum.
+import splitmix
 import xxh
-import ./sheets { Row, Sheet }
+import ./sheets { Column, Row, Sheet }
+
+// ## Columns
 
 const sample_size = 32
 
@@ -66,4 +69,33 @@ pub fn Overlap.percent_of_smaller(self) -> Int { percent(@shared, min(@left, @ri
 
 fn percent(part: Int, whole: Int) -> Int {
   if whole == 0 { 0 } else { 100 * part / whole }
+}
+
+// ## Rows
+
+// The columns that go into each half of a row's fingerprint. Each side lists its own positions for
+// the columns that they share, so an inserted or a moved column changes no fingerprint.
+pub data Recipe { key: List<Column>, rest: List<Column> }
+
+pub data RowFingerprints { keys: List<u64> = [], rests: List<u64> = [] }
+
+pub fn of_rows(sheet: Sheet, recipe: Recipe, start: Row, count: Row) -> RowFingerprints {
+  RowFingerprints {
+    keys: List.filled_by(count, i => hash_row(sheet, start + i, recipe.key)),
+    rests: List.filled_by(count, i => hash_row(sheet, start + i, recipe.rest)),
+  }
+}
+
+// It's a sum, so a column can be taken out again by subtracting its `hash_in_row`.
+pub fn hash_row(sheet: Sheet, row: Int, columns: [Column]) -> u64 {
+  var sum: u64 = 0
+  for place, column in columns { sum +%= hash_in_row(sheet.cell(row, column), place) }
+  sum
+}
+
+pub fn hash_in_row(cell: Str, place: Size) -> u64 { xxh.xxh64(cell, splitmix.mix(u64(place))) }
+
+// Cuts each hash to the four bytes that are sent.
+pub fn RowFingerprints.shortened(self) -> RowFingerprints {
+  RowFingerprints { keys: @keys.map(hash => hash >> 32), rests: @rests.map(hash => hash >> 32) }
 }
