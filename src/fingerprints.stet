@@ -99,3 +99,11 @@ pub fn hash_in_row(cell: Str, place: Size) -> u64 { xxh.xxh64(cell, splitmix.mix
 pub fn RowFingerprints.shortened(self) -> RowFingerprints {
   RowFingerprints { keys: @keys.map(hash => hash >> 32), rests: @rests.map(hash => hash >> 32) }
 }
+
+// ## Rectangles
+
+// A rectangle's checksum is the wrapping sum of this over its cells. `index` is the cell's place in
+// the new sheet. The salt is new for each search, so that a collision doesn't come back.
+pub fn hash_in_rectangle(cell: Str, index: Size, salt: u64) -> u64 {
+  xxh.xxh64(cell, splitmix.mix(salt +% u64(index)))
+}
