@@ -1,5 +1,6 @@
 // The new sheet, as far as the server has been able to put it together.
 import ./cells { Cells }
+import ./fingerprints
 import ./pairing { Layout }
 import ./sheets { Rectangle, Row, Shape, Sheet }
 
@@ -44,8 +45,6 @@ pub fn Draft.cell(self, index: Int) -> Str? {
     :received(at) => @received.at(at)
   }
 }
-
-pub fn Draft.received_count(self) -> Size { @received.count() }
 
 // Returns rectangles that cover the missing cells from `first_row` on, and no other cells. It stops
 // after the row that brings their number to `enough`.
@@ -111,6 +110,16 @@ pub fn Draft.distrust(edit self, rectangle: Rectangle) {
   shape.each_index(rectangle, index => {
     if @origins[index] is :copied(_) { @origins[index] = :missing }
   })
+}
+
+pub fn Draft.checksum(self, rectangle: Rectangle, salt: u64) -> u64 {
+  var sum: u64 = 0
+  @shape.each_index(rectangle, index => {
+    cell = @cell(index) else panic("a rectangle is filled before it's compared")
+    sum +%= fingerprints.hash_in_rectangle(cell, index, salt)
+  })
+
+  sum
 }
 
 pub fn Draft.assemble(self) -> Sheet {

@@ -5,6 +5,7 @@ import server/scenarios {
   CommandResult, power_loss, run_command, set_disk_fault, start, write_bytes, write_file,
 }
 import ./protocol { Answer, Reply, Request }
+import ./sender
 import ./sheet_csv
 import ./wire
 
@@ -31,13 +32,25 @@ fn send_cells(text: Str) -> Int? {
 
 fn fetch() -> Text { run("fetch acme").stdout }
 
-// These two play a sender by hand, on a connection that stays open.
+// These play a sender of `text` by hand, on a connection that stays open.
 fn offer(connection: Str, text: Str) -> Reply? {
   request = Request { sheet: "acme", action: :send(sheet_csv.parse(text).identity()) }
-  exchange(connection, wire.frame(request))
+  answer_until_asked_for_cells(connection, text, wire.frame(request))
 }
 
-fn reply_to(connection: Str, answer: Answer) -> Reply? { exchange(connection, wire.frame(answer)) }
+fn send_batch(connection: Str, text: Str, cells_csv: Str) -> Reply? {
+  batch = Answer.cells(sheet_csv.parse(cells_csv).cells)
+  answer_until_asked_for_cells(connection, text, wire.frame(batch))
+}
+
+fn answer_until_asked_for_cells(connection: Str, text: Str, first_frame: [u8]) -> Reply? {
+  var reply = exchange(connection, first_frame)
+  while reply is some(:question(question)) and question is not :cells(_) {
+    reply = exchange(connection, wire.frame(sender.answer(sheet_csv.parse(text), question)))
+  }
+
+  reply
+}
 
 fn exchange(connection: Str, frame: [u8]) -> Reply? {
   received = write_bytes(connection, frame, 10s)
@@ -91,7 +104,7 @@ test "cells that don't have the offered checksum are never published" {
   with_server(() => {
     _ = send_cells("old\n")
     expect offer("liar", "007") is some(:question(:cells(_)))
-    expect reply_to("liar", :cells(sheet_csv.parse("7").cells)) == :refused(:wrong_checksum)
+    expect send_batch("liar", "007", "7") == :refused(:wrong_checksum)
     expect fetch() == "old\n"
     expect send_cells("007\n") == 1
   })
@@ -100,8 +113,7 @@ test "cells that don't have the offered checksum are never published" {
 test "a batch with no cells, or too many, is refused" {
   with_server(() => {
     expect offer("sender", "a,b") is some(:question(:cells(_)))
-    batch = sheet_csv.parse(each("", "a,b,c")).cells
-    expect reply_to("sender", :cells(batch)) == :refused(:bad_message)
+    expect send_batch("sender", "a,b", each("", "a,b,c")) == :refused(:bad_message)
   })
 }
 
@@ -115,5 +127,12 @@ test "a full disk leaves the old sheet, and the update works once there's room" 
 
     set_disk_fault(:ok)
     _ = send_cells("a,2\n")
+  })
+}
+
+test "an inserted column costs just its own cells" {
+  with_server(() => {
+    expect send_cells("code,price\n007,1.50\n008,0\n") == 6
+    expect send_cells("code,unit,price\n007,kg,1.50\n008,,0\n") == 3
   })
 }

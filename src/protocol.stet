@@ -1,7 +1,8 @@
 // The messages that a client and the server exchange.
 import bytes { Bytes }
 import ./cells { Cells }
-import ./sheets { Identity, Rectangle }
+import ./fingerprints { ColumnFingerprint, Recipe, RowFingerprints }
+import ./sheets { Identity, Rectangle, Row }
 
 // A client's first message. A connection carries just one request.
 pub data Request { sheet: Text, action: Action }
@@ -21,10 +22,17 @@ pub type Reply =
 
 pub Reply is Bytes
 
-pub type Question = | cells(List<Rectangle>)
+pub type Question =
+  | columns
+  | rows(recipe: Recipe, start: Row, count: Row)
+  | checksums(rectangles: List<Rectangle>, salt: u64)
+  | cells(List<Rectangle>)
 
 // Each case answers the Question of the same name.
 pub type Answer =
+  | columns(List<ColumnFingerprint>)
+  | rows(RowFingerprints)  // shortened
+  | checksums(List<u64>)
   | cells(Cells)  // at least the first of those that were asked for
 
 pub Answer is Bytes

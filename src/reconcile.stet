@@ -1,20 +1,115 @@
 // The server's half of an update: which questions it asks the sender, and in what order.
 import ./cells { TooMuchText }
+import ./column_matching
 import ./drafts { Batch, Draft }
-import ./protocol { Answer, Question, Refusal }
-import ./sheets { Identity, Row, Verified }
+import ./fingerprints { Recipe, RowFingerprints }
+import ./narrowing { Search }
+import ./pairing { Layout, Pairing }
+import ./protocol { Answer, Question }
+import ./row_matching
+import ./sheets { Identity, Rectangle, Row, Shape, Sheet, Verified }
 import ./wire { BadMessage }
 import ./work
 
-// Completes a draft. Returns none if the sender's own cells don't have the checksum that it
-// offered.
+const rows_per_question = 65_536
+
+// After this many searches that still leave the whole checksum wrong, every copied cell is fetched.
+const max_searches = 2
+
+// ## Matching
+
+pub fn guess_layout<E>(
+  old_sheet: Sheet,
+  shape: Shape,
+  ask: fn(Question) -> Answer fails E,
+) -> Layout {
+  if old_sheet.shape.rows == 0 {
+    return Layout { rows: Pairing(0, shape.rows), columns: Pairing(0, shape.columns) }
+  }
+
+  :columns(new_columns) = ask(:columns) else fail BadMessage {}
+  if new_columns.size != shape.columns { fail BadMessage {} }
+
+  (columns, recipe) = work.aside(() => {
+    old_columns = fingerprints.of_columns(old_sheet)
+    matched = column_matching.match_columns(old_columns, new_columns, :transfer)
+    steady = row_matching.steady_columns(matched, old_columns, new_columns)
+    (matched, row_matching.choose_recipe(old_sheet, steady))
+  })
+
+  new_rows = ask_for_rows(row_matching.for_new_sheet(recipe, columns), shape.rows, ask)
+  rows = work.aside(() => {
+    old_rows = fingerprints.of_rows(old_sheet, recipe, 0, old_sheet.shape.rows)
+    row_matching.match_rows(old_rows.shortened(), new_rows)
+  })
+
+  Layout { rows, columns }
+}
+
+fn ask_for_rows<E>(
+  recipe: Recipe,
+  row_count: Row,
+  ask: fn(Question) -> Answer fails E,
+) -> RowFingerprints {
+  var rows = RowFingerprints {}
+  for start in 0..row_count by rows_per_question {
+    count = min(rows_per_question, row_count - start)
+    :rows(more) = ask(:rows(copy recipe, start, count)) else fail BadMessage {}
+    if more.keys.size != count or more.rests.size != count { fail BadMessage {} }
+
+    rows.keys.extend(more.keys)
+    rows.rests.extend(more.rests)
+  }
+
+  rows
+}
+
+// ## Completing
+
+// Fetches what a draft lacks, and corrects what it copied wrongly. Returns none if the sender's own
+// cells don't have the checksum that it offered.
 pub fn complete<E>(
   edit draft: Draft,
   offer: Identity,
   ask: fn(Question) -> Answer fails E,
 ) -> Verified? {
+  // Inserted rows and columns come first, so that the search has no holes to work around.
+  fetch_missing(edit draft, ask)
+  for _ in 0..max_searches {
+    distrust_mismatches(edit draft, ask)
+    fetch_missing(edit draft, ask)
+    if verify(draft, offer) is some(verified) { return verified }
+  }
+
+  draft.distrust(draft.shape.whole())
   fetch_missing(edit draft, ask)
   verify(draft, offer)
+}
+
+fn distrust_mismatches<E>(edit draft: Draft, ask: fn(Question) -> Answer fails E) {
+  salt = Random.bytes(8).le64(0) else panic("eight bytes were asked for")
+  whole = draft.shape.whole()
+  var search = Search(whole, differences(draft, [whole], salt, ask)[0])
+  loop {
+    for rectangle in search.take_found() { draft.distrust(rectangle) }
+    probes = search.probes()
+    if probes.is_empty() { return }
+    search.learn(differences(draft, probes, salt, ask))
+  }
+}
+
+fn differences<E>(
+  draft: Draft,
+  rectangles: [Rectangle],
+  salt: u64,
+  ask: fn(Question) -> Answer fails E,
+) -> List<u64> {
+  :checksums(theirs) = ask(:checksums(rectangles, salt)) else fail BadMessage {}
+  if theirs.size != rectangles.size { fail BadMessage {} }
+
+  work.aside(
+    () => List.filled_by(theirs.size, at => theirs[at] -% draft.checksum(rectangles[at], salt))
+  )
 }
 
 fn fetch_missing<E>(edit draft: Draft, ask: fn(Question) -> Answer fails E) {

@@ -42,3 +42,18 @@ pub fn price_sheet(headings: Str, products: [Int], repriced: [Int] = []) -> Shee
 pub fn sources(pairing: Pairing) -> List<u32?> {
   List.filled_by(pairing.new_count(), at => pairing.source(at))
 }
+
+// A small sheet of values that are easily confused, so that its rows and columns often look alike.
+pub data Confusing { columns: Width, values: List<Lookalike> }
+pub type Width = Int where 1 <= it <= 4
+pub type Lookalike = Int where 0 <= it < 6
+
+const lookalikes: List<Text> = ["", "0", "00", "7", "007", " "]
+
+pub fn Confusing.sheet(self) -> Sheet {
+  sheet_by(
+    @values.size / @columns,
+    @columns,
+    (row, column) => lookalikes[@values[row * @columns + column]],
+  )
+}

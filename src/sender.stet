@@ -1,12 +1,23 @@
 // The supplier's half of an update: it answers the server's questions about the new sheet. It
 // remembers nothing between them, and never needs the old sheet.
 import ./cells { Cells }
+import ./fingerprints
 import ./protocol { Answer, Question }
 import ./sheets { Rectangle, Sheet }
 import ./wire { BadMessage }
 
 pub fn answer(sheet: Sheet, question: Question) -> Answer {
   match question {
+    :columns => :columns(fingerprints.of_columns(sheet))
+    :rows(recipe, start, count) => {
+      has_columns = (recipe.key + recipe.rest).all(column => column < sheet.shape.columns)
+      if not has_columns or start + count > sheet.shape.rows { fail BadMessage {} }
+      :rows(fingerprints.of_rows(sheet, recipe, start, count).shortened())
+    }
+    :checksums(rectangles, salt) => {
+      check_rectangles(sheet, rectangles)
+      :checksums(rectangles.map(rectangle => checksum(sheet, rectangle, salt)))
+    }
     :cells(rectangles) => {
       check_rectangles(sheet, rectangles)
       :cells(first_cells(sheet, rectangles))
@@ -16,6 +27,15 @@ pub fn answer(sheet: Sheet, question: Question) -> Answer {
 
 fn check_rectangles(sheet: Sheet, rectangles: [Rectangle]) {
   if not rectangles.all(rectangle => sheet.shape.contains(rectangle)) { fail BadMessage {} }
+}
+
+fn checksum(sheet: Sheet, rectangle: Rectangle, salt: u64) -> u64 {
+  var sum: u64 = 0
+  sheet.shape.each_index(rectangle, index => {
+    sum +%= fingerprints.hash_in_rectangle(sheet.cells.at(index), index, salt)
+  })
+
+  sum
 }
 
 // Returns as many of the rectangles' cells as make one batch.

@@ -2,10 +2,9 @@
 import server/listener { Connection }
 import server/rules
 import ./drafts { Draft }
-import ./pairing { Layout, Pairing }
 import ./protocol { Answer, Edition, Question, Refusal, Reply }
 import ./reconcile
-import ./sheets { Identity, Verified }
+import ./sheets { Identity, Sheet, Verified }
 import ./state { Ticket, database }
 import ./wire
 import ./work
@@ -26,20 +25,17 @@ pub fn run(edit connection: Connection, name: Str, offer: Identity) -> Edition {
 }
 
 fn rebuild(edit connection: Connection, ticket: Ticket, offer: Identity) -> Verified? {
-  var draft = start_draft(ticket, offer)
+  old_sheet = load_old_sheet(ticket)
+  layout =
+    reconcile.guess_layout(old_sheet.value, offer.shape, question => ask(edit connection, question))
+  var draft = Draft(old_sheet, layout)
   reconcile.complete(edit draft, offer, question => ask(edit connection, question))
 }
 
-fn start_draft(ticket: Ticket, offer: Identity) -> Draft {
+fn load_old_sheet(ticket: Ticket) -> Frozen<Sheet> {
   saved = database.state()
   saved.check_ticket(ticket)
-  old_sheet = work.aside(() => Frozen.of(saved.sheet(ticket.name, ticket.version - 1)))
-  layout = Layout {
-    rows: Pairing(old_sheet.shape.rows, offer.shape.rows),
-    columns: Pairing(old_sheet.shape.columns, offer.shape.columns),
-  }
-
-  Draft(old_sheet, layout)
+  work.aside(() => Frozen.of(saved.sheet(ticket.name, ticket.version - 1)))
 }
 
 fn ask(edit connection: Connection, question: Question) -> Answer {
