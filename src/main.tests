@@ -2,7 +2,8 @@
 import bytes
 import tasks
 import server/scenarios {
-  CommandResult, power_loss, run_command, set_disk_fault, start, write_bytes, write_file,
+  CommandResult, close, power_loss, run_command, send_sigterm, set_disk_fault, start, write_bytes,
+  write_file,
 }
 import ./protocol { Answer, Reply, Request }
 import ./sender
@@ -17,14 +18,10 @@ fn with_server(scene: fn()) {
 
 fn run(command: Str) -> CommandResult { run_command("{command} --server 127.0.0.1:8090") }
 
-fn try_send(text: Str, file: Str = "prices.csv") -> CommandResult {
-  write_file(file, text)
-  run("send acme {file}")
-}
-
-// Returns the number of cells that it took.
+// Publishes a sheet, and returns the number of cells that it took.
 fn send_cells(text: Str) -> Int? {
-  outcome = try_send(text)
+  write_file("prices.csv", text)
+  outcome = run("send acme prices.csv")
   expect outcome.exit_code == 0 and outcome.stderr == ""
   expect fetch() == text
   outcome.stdout.lines()[1].words().get(1)?.to_int()
@@ -134,5 +131,78 @@ test "an inserted column costs just its own cells" {
   with_server(() => {
     expect send_cells("code,price\n007,1.50\n008,0\n") == 6
     expect send_cells("code,unit,price\n007,kg,1.50\n008,,0\n") == 3
+  })
+}
+
+// ## Interruptions
+
+const last_week = "code,price\n007,1.50\n008,0\n009,2\n"
+const this_week = "code,unit,price\n007,kg,1.50\n008,,0.10\n009,l,2\n"  // five cells are new
+
+// Publishes last week's sheet, and sends two of this week's new cells on an open connection.
+fn begin_update(connection: Str) {
+  _ = send_cells(last_week)
+  expect offer(connection, this_week) is some(:question(:cells(_)))
+  expect send_batch(connection, this_week, "unit,kg") is some(:question(:cells(_)))
+}
+
+type Interruption = hang_up | go_silent | shutdown | power_failure
+
+test "an interrupted update goes on from its last batch, and the old sheet is served meanwhile" {
+  with_server(() => {
+    begin_update("sender")
+    interruption = each(Interruption.all)
+    match interruption {
+      :hang_up => close("sender")
+      :go_silent => {}
+      :shutdown => send_sigterm()
+      :power_failure => power_loss()
+    }
+
+    if interruption is :shutdown | :power_failure { start([]) }
+    expect fetch() == last_week
+    expect send_cells(this_week) == 3
+  })
+}
+
+test "an offer of another sheet starts afresh, and the earlier sender can't write into it" {
+  with_server(() => {
+    begin_update("early")
+    expect send_cells("code,brand,price\n007,x,1.50\n008,y,0\n009,z,2\n") == 4
+    expect send_batch("early", this_week, ",l") == :refused(:superseded)
+  })
+}
+
+test "whatever fails, the sheet is the old one or the new one, and a confirmed one is kept" {
+  with_server(() => {
+    _ = send_cells(last_week)
+    write_file("next.csv", this_week)
+    outcome = simulate(() => run("send acme next.csv"))
+
+    served = fetch()
+    expect served == this_week or (served == last_week and outcome.exit_code != 0)
+    _ = send_cells(this_week)
+    expect run("status acme").stdout.starts_with("version 2:")
+  })
+}
+
+test "with two senders and a reader at once, only whole sheets are seen" {
+  with_server(() => {
+    other = "price,code\n9,008\n1.50,007\n"
+    _ = send_cells(last_week)
+    write_file("first.csv", this_week)
+    write_file("second.csv", other)
+    (first, second, seen) = simulate(only: [], () => {
+      tasks.all(() => run("send acme first.csv"), () => run("send acme second.csv"), () => fetch())
+    })
+
+    expect seen == last_week or seen == this_week or seen == other
+    for outcome in [first, second] {
+      expect outcome.exit_code == 0 or is_failure(outcome, "has taken over")
+    }
+
+    served = fetch()
+    expect (served == this_week and first.exit_code == 0)
+      or (served == other and second.exit_code == 0)
   })
 }

@@ -71,18 +71,19 @@ fn ask_for_rows<E>(
 pub fn complete<E>(
   edit draft: Draft,
   offer: Identity,
+  save: fn(Batch) fails E,
   ask: fn(Question) -> Answer fails E,
 ) -> Verified? {
   // Inserted rows and columns come first, so that the search has no holes to work around.
-  fetch_missing(edit draft, ask)
+  fetch_missing(edit draft, save, ask)
   for _ in 0..max_searches {
     distrust_mismatches(edit draft, ask)
-    fetch_missing(edit draft, ask)
+    fetch_missing(edit draft, save, ask)
     if verify(draft, offer) is some(verified) { return verified }
   }
 
   draft.distrust(draft.shape.whole())
-  fetch_missing(edit draft, ask)
+  fetch_missing(edit draft, save, ask)
   verify(draft, offer)
 }
 
@@ -112,7 +113,11 @@ fn differences<E>(
   )
 }
 
-fn fetch_missing<E>(edit draft: Draft, ask: fn(Question) -> Answer fails E) {
+fn fetch_missing<E>(
+  edit draft: Draft,
+  save: fn(Batch) fails E,
+  ask: fn(Question) -> Answer fails E,
+) {
   var first_row: Row = 0
   loop {
     rectangles = draft.missing_rectangles(first_row, cells.batch_cells)
@@ -122,7 +127,9 @@ fn fetch_missing<E>(edit draft: Draft, ask: fn(Question) -> Answer fails E) {
       fail BadMessage {}
     }
 
-    draft.fill(Batch { rectangles, cells: received })
+    batch = Batch { rectangles, cells: received }
+    draft.fill(batch)
+    save(batch)
   }
 }
 

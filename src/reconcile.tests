@@ -10,7 +10,7 @@ fn guess(before: Sheet, after: Sheet) -> Layout {
 // number of cells that it asked for. The rectangles' checksums are taken from `summed`.
 fn cost_with(before: Sheet, after: Sheet, layout: Layout, summed: Sheet) -> Int {
   var draft = Draft(Frozen.of(before), layout), asked = Set<Size>()
-  verified = complete(edit draft, after.identity(), question => {
+  verified = complete(edit draft, after.identity(), save: _ => {}, ask: question => {
     if question is :cells(rectangles) {
       for rectangle in rectangles {
         after.shape.each_index(rectangle, index => {
@@ -102,7 +102,7 @@ test "however wrong the matching is, the sender's sheet comes out" (
 test "long cells take several batches, each of which fits in a frame" {
   after = sheet_by(10, 2, (row, column) => "{row}{column}".repeat(cells.max_cell_bytes / 2))
   var draft = Draft(Frozen.of(Sheet.empty()), guess(Sheet.empty(), after)), batches = 0
-  fetch_missing(edit draft, question => {
+  fetch_missing(edit draft, save: _ => {}, ask: question => {
     answer = sender.answer(after, question)
     expect wire.frame(answer).size <= wire.max_frame_bytes
     batches += 1
@@ -125,5 +125,5 @@ test "an answer of the wrong kind or size is refused" {
 
 fn update_with(before: Sheet, after: Sheet, ask: fn(Question) -> Answer fails BadMessage) {
   var draft = Draft(Frozen.of(before), guess_layout(before, after.shape, ask))
-  _ = complete(edit draft, after.identity(), ask)
+  _ = complete(edit draft, after.identity(), save: _ => {}, ask)
 }

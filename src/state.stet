@@ -5,6 +5,8 @@
 import server/saved_state
 import server/store
 import ./cells { Cells }
+import ./drafts { Batch }
+import ./pairing { Layout }
 import ./protocol { Edition, Refusal }
 import ./sheets { Identity, Sheet, Verified }
 
@@ -27,6 +29,12 @@ pub type State {
   editions: store.Table<EditionKey, Published> = store.Table(),
   pages: store.Table<PageKey, Page> = store.Table(),
   uploads: store.Table<Text, Upload> = store.Table(),
+
+  // How each version's rows and columns match those of the one before.
+  layouts: store.Table<EditionKey, Layout> = store.Table(),
+
+  // What each upload has received, in order.
+  batches: store.Table<(Text, Int), Batch> = store.Table(),
 }
 
 pub State is store.Tables
@@ -75,16 +83,27 @@ pub fn State.sheet(self, name: Str, version: Int) -> Sheet {
   Sheet { shape: edition.identity.shape, cells: all_cells }
 }
 
+pub fn State.layout(self, name: Str, version: Int) -> Layout? { @layouts.get((name, version)) }
+
+pub fn State.each_batch<E>(self, name: Str, visit: fn(Batch) fails E) fails E {
+  for batch in @batches.all().under(name) { visit(batch.value()) }
+}
+
 // ## Updating
 
 pub type Opening = unchanged(Edition) | opened(Ticket)
 
 // The latest offer always wins, so a sender that lost its connection needn't wait for the server to
-// notice.
+// notice. It takes over the progress of an earlier offer of the same sheet.
 pub fn State.offer(edit self, name: Str, offer: Identity, ticket_id: Str) -> Opening {
   current = @current_edition(name)
   version = (current?.version else 0) + 1
-  @drop_upload(name, version)
+  if @uploads.get(name)?.offer == offer {
+    _ = @pages.remove_range(:under((name, version)))
+  } else {
+    @drop_upload(name, version)
+  }
+
   if current is some(edition) and edition.identity == offer { return :unchanged(edition) }
 
   @uploads.put(name, Upload { offer, ticket_id })
@@ -93,6 +112,16 @@ pub fn State.offer(edit self, name: Str, offer: Identity, ticket_id: Str) -> Ope
 
 pub fn State.check_ticket(self, ticket: Ticket) {
   if @uploads.get(ticket.name)?.ticket_id != ticket.id { fail Refusal.superseded }
+}
+
+pub fn State.save_layout(edit self, ticket: Ticket, layout: Layout) {
+  @check_ticket(ticket)
+  @layouts.put((ticket.name, ticket.version), layout)
+}
+
+pub fn State.save_batch(edit self, ticket: Ticket, batch: Batch) {
+  @check_ticket(ticket)
+  @batches.insert((ticket.name, @batches.count_under(ticket.name)), batch)
 }
 
 pub fn State.stage_page(edit self, ticket: Ticket, page: Cells) {
@@ -105,7 +134,7 @@ pub fn State.stage_page(edit self, ticket: Ticket, page: Cells) {
 pub fn State.publish(edit self, ticket: Ticket, verified: Verified) -> Edition {
   @check_ticket(ticket)
   @editions.insert((ticket.name, ticket.version), Published { identity: verified.identity })
-  @uploads.remove(ticket.name)
+  @end_upload(ticket.name)
   @drop_version(ticket.name, ticket.version - 1)
   Edition { version: ticket.version, identity: verified.identity }
 }
@@ -116,11 +145,17 @@ pub fn State.abandon(edit self, ticket: Ticket) {
 }
 
 fn State.drop_upload(edit self, name: Str, version: Int) {
-  @uploads.remove(name)
+  @end_upload(name)
   @drop_version(name, version)
+}
+
+fn State.end_upload(edit self, name: Str) {
+  @uploads.remove(name)
+  _ = @batches.remove_range(:under(name))
 }
 
 fn State.drop_version(edit self, name: Str, version: Int) {
   @editions.remove((name, version))
+  @layouts.remove((name, version))
   _ = @pages.remove_range(:under((name, version)))
 }

@@ -1,3 +1,4 @@
+import ./pairing { Pairing }
 import ./sheet_csv { parse }
 
 fn verified(text: Str) -> Verified {
@@ -8,6 +9,8 @@ fn verified(text: Str) -> Verified {
 fn stage(edit state: State, text: Str, ticket_id: Str) -> Ticket {
   opening = state.offer("acme", parse(text).identity(), ticket_id)
   :opened(ticket) = opening else panic("the sheet is a new one")
+  state.save_layout(ticket, Layout { rows: Pairing(0, 0), columns: Pairing(0, 0) })
+  state.save_batch(ticket, Batch { rectangles: [], cells: Cells() })
   state.stage_page(ticket, parse(text).cells)
   ticket
 }
@@ -50,5 +53,25 @@ test "offering the current sheet makes no new version, and ends any other upload
 test "old versions don't pile up" {
   var state = State {}
   for week in 1..=5 { _ = update(edit state, "a,{week}") }
-  expect state.editions.size() == 1 and state.pages.size() == 1 and state.uploads.size() == 0
+  expect state.editions.size() == 1 and state.pages.size() == 1 and state.layouts.size() == 1
+  expect state.uploads.size() == 0 and state.batches.size() == 0
+}
+
+// Returns whether the rules allow an edit, while version 1 is published and "a,2" is on offer.
+fn is_allowed(make_edit: fn(edit State, Ticket) fails Refusal) -> Bool {
+  var before = State {}
+  _ = update(edit before, "a,1")
+  ticket = stage(edit before, "a,2", "second")
+
+  var after = copy before, tx = saved_state.fake_tx("", Moment.epoch())
+  make_edit(edit after, ticket)
+  saved_state.run_rules(before, after, edit tx)
+  tx.broken_rule is none
+}
+
+test "the store refuses a sheet that wasn't offered, and an edit to a published one" {
+  (offered, other) = (verified("a,2"), verified("a,3"))
+  expect is_allowed((state, ticket) => _ = state.publish(ticket, offered))
+  expect not is_allowed((state, ticket) => _ = state.publish(ticket, other))
+  expect not is_allowed((state, _) => state.pages.remove(("acme", 1, 0)))
 }

@@ -5,7 +5,7 @@ import ./drafts { Draft }
 import ./protocol { Answer, Edition, Question, Refusal, Reply }
 import ./reconcile
 import ./sheets { Identity, Sheet, Verified }
-import ./state { Ticket, database }
+import ./state { State, Ticket, database }
 import ./wire
 import ./work
 
@@ -26,16 +26,36 @@ pub fn run(edit connection: Connection, name: Str, offer: Identity) -> Edition {
 
 fn rebuild(edit connection: Connection, ticket: Ticket, offer: Identity) -> Verified? {
   old_sheet = load_old_sheet(ticket)
-  layout =
-    reconcile.guess_layout(old_sheet.value, offer.shape, question => ask(edit connection, question))
+  layout = snapshot(ticket).layout(ticket.name, ticket.version) else {
+    guess = reconcile.guess_layout(
+      old_sheet.value,
+      offer.shape,
+      question => ask(edit connection, question),
+    )
+    database.change(rules.no_caller(), (state, _) => state.save_layout(ticket, guess))
+    guess
+  }
+
   var draft = Draft(old_sheet, layout)
-  reconcile.complete(edit draft, offer, question => ask(edit connection, question))
+  snapshot(ticket).each_batch(ticket.name, batch => draft.fill(batch))
+  reconcile.complete(
+    edit draft,
+    offer,
+    batch => database.change(rules.no_caller(), (state, _) => state.save_batch(ticket, batch)),
+    question => ask(edit connection, question),
+  )
 }
 
 fn load_old_sheet(ticket: Ticket) -> Frozen<Sheet> {
+  saved = snapshot(ticket)
+  work.aside(() => Frozen.of(saved.sheet(ticket.name, ticket.version - 1)))
+}
+
+// Once a ticket is void, the saved layout and batches may be another offer's.
+fn snapshot(ticket: Ticket) -> Frozen<State> {
   saved = database.state()
   saved.check_ticket(ticket)
-  work.aside(() => Frozen.of(saved.sheet(ticket.name, ticket.version - 1)))
+  saved
 }
 
 fn ask(edit connection: Connection, question: Question) -> Answer {
