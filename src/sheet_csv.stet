@@ -1,7 +1,8 @@
-// Reads and writes a sheet as CSV.
+// Reads and writes sheets as CSV, and writes change lists.
 import csv
 import error
 import ./cells { Cells, TooMuchText, max_cell_bytes, max_text_bytes }
+import ./changes { Change }
 import ./sheets { Shape, Sheet, max_cells, max_columns, max_rows }
 
 pub fn parse(text: Str) -> Sheet {
@@ -38,6 +39,28 @@ pub fn write_sheet<E>(sheet: Sheet, write: fn(Str) fails E) fails E {
   for row in 0..sheet.shape.rows {
     write(line(List<Text>.filled_by(sheet.shape.columns, column => sheet.cell(row, column))))
   }
+}
+
+pub const change_headings =
+  "change,row,column,old_row,old_column,item,heading,old_value,new_value\n"
+
+pub fn change_line(change: Change) -> Text {
+  line([
+    change.kind.name,
+    position(change.row),
+    position(change.column),
+    position(change.old_row),
+    position(change.old_column),
+    change.item,
+    change.heading,
+    change.old_value,
+    change.new_value,
+  ])
+}
+
+// People count rows and columns from 1.
+fn position(at: Int?) -> Text {
+  if at is some(index) { "{index + 1}" } else { "" }
 }
 
 fn line(fields: [Text]) -> Text {

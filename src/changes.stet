@@ -1,0 +1,189 @@
+// Works out the change list between two whole sheets.
+import ./column_matching
+import ./fingerprints
+import ./pairing { Layout, Pairing }
+import ./row_matching
+import ./sheets { Column, Row, Sheet }
+
+pub type Kind =
+  | column_removed
+  | column_inserted
+  | column_moved
+  | row_removed
+  | row_inserted
+  | row_moved
+  | cell_changed
+
+// `item` and `heading` are the first cells of the row and the column, to help a reader place it.
+pub data Change {
+  kind: Kind,
+  row: Row? = none,
+  column: Column? = none,
+  old_row: Row? = none,
+  old_column: Column? = none,
+  item: Text = "",
+  heading: Text = "",
+  old_value: Text = "",
+  new_value: Text = "",
+}
+
+// Matches the sheets again, now that the server has both, so that a mistake in the guess doesn't
+// reach the change list. Columns are compared row by row, and rows by hashes of full length.
+pub fn correct_layout(old_sheet: Sheet, new_sheet: Sheet, guess: Layout) -> Layout {
+  old_columns =
+    fingerprints.of_labeled_columns(old_sheet, row => guess.rows.target(row).map(_ => u32(row)))
+  new_columns = fingerprints.of_labeled_columns(new_sheet, row => guess.rows.source(row))
+  columns = column_matching.match_columns(old_columns, new_columns, :change_list)
+
+  steady = row_matching.steady_columns(columns, old_columns, new_columns)
+  recipe = row_matching.choose_recipe(old_sheet, steady)
+  new_recipe = row_matching.for_new_sheet(recipe, columns)
+  rows = row_matching.match_rows(
+    fingerprints.of_rows(old_sheet, recipe, 0, old_sheet.shape.rows),
+    fingerprints.of_rows(new_sheet, new_recipe, 0, new_sheet.shape.rows),
+  )
+
+  Layout { rows, columns }
+}
+
+// ## Rows and columns
+
+// What happened to a row or a column.
+type Shift = removed(old_at: Size) | inserted(new_at: Size) | moved(old_at: Size, new_at: Size)
+
+fn shifts(pairs: Pairing) -> List<Shift> {
+  var found = List<Shift>()
+  for old_at in 0..pairs.old_count() {
+    if pairs.target(old_at) is none { found.push(:removed(old_at)) }
+  }
+
+  has_stayed = longest_ordered_run(pairs)
+  for new_at in 0..pairs.new_count() {
+    match pairs.source(new_at) {
+      none => found.push(:inserted(new_at))
+      some(old_at) => if not has_stayed[new_at] { found.push(:moved(old_at, new_at)) }
+    }
+  }
+
+  found
+}
+
+// Marks the most new positions whose sources are in order (a longest increasing subsequence). The
+// others are the fewest that can be said to have moved.
+fn longest_ordered_run(pairs: Pairing) -> List<Bool> {
+  // for each length of run, the lowest source that ends one, and where
+  var ends = List<(u32, Size)>()
+  var previous = List<Size?>.filled(pairs.new_count(), none)
+  for new_at in 0..pairs.new_count() {
+    old_at = pairs.source(new_at) else continue
+    length = ends.partition_point(end => end.0 < old_at)
+    if length > 0 { previous[new_at] = ends[length - 1].1 }
+    if length == ends.size { ends.push((old_at, new_at)) } else { ends[length] = (old_at, new_at) }
+  }
+
+  var is_in_run = List.filled(pairs.new_count(), false), next = ends.last().map(end => end.1)
+  while next is some(new_at) {
+    is_in_run[new_at] = true
+    next = previous[new_at]
+  }
+
+  is_in_run
+}
+
+// ## Cells
+
+data Edit { row: u32, column: u32 }
+
+fn edits(old_sheet: Sheet, new_sheet: Sheet, layout: Layout) -> List<Edit> {
+  var found = List<Edit>()
+  for row in 0..new_sheet.shape.rows {
+    old_row = layout.rows.source(row) else continue
+    for column in 0..new_sheet.shape.columns {
+      old_column = layout.columns.source(column) else continue
+      if old_sheet.cell(old_row, old_column) != new_sheet.cell(row, column) {
+        found.push(Edit { row: u32(row), column: u32(column) })
+      }
+    }
+  }
+
+  found
+}
+
+// ## The list
+
+// It holds only positions, since the list's text can be many times larger than the sheets.
+pub type ChangeList {
+  old_sheet: Sheet,
+  new_sheet: Sheet,
+  layout: Layout,
+  columns: List<Shift>,
+  rows: List<Shift>,
+  edits: List<Edit>,
+}
+
+pub fn ChangeList.new(
+  take old_sheet: Sheet,
+  take new_sheet: Sheet,
+  take layout: Layout,
+) -> ChangeList {
+  ChangeList {
+    columns: shifts(layout.columns),
+    rows: shifts(layout.rows),
+    edits: edits(old_sheet, new_sheet, layout),
+    old_sheet,
+    new_sheet,
+    layout,
+  }
+}
+
+pub fn ChangeList.each<E>(self, visit: fn(take Change) fails E) fails E {
+  for shift in @columns { visit(@column_change(shift)) }
+  for shift in @rows { visit(@row_change(shift)) }
+  for edited in @edits { visit(@cell_change(edited)) }
+}
+
+fn ChangeList.column_change(self, shift: Shift) -> Change {
+  match shift {
+    :removed(old_column) => Change {
+      kind: :column_removed,
+      old_column,
+      heading: @old_sheet.cell(0, old_column),
+    }
+    :inserted(column) => Change {
+      kind: :column_inserted,
+      column,
+      heading: @new_sheet.cell(0, column),
+    }
+    :moved(old_column, column) => Change {
+      kind: :column_moved,
+      column,
+      old_column,
+      heading: @new_sheet.cell(0, column),
+    }
+  }
+}
+
+fn ChangeList.row_change(self, shift: Shift) -> Change {
+  match shift {
+    :removed(old_row) => Change { kind: :row_removed, old_row, item: @old_sheet.cell(old_row, 0) }
+    :inserted(row) => Change { kind: :row_inserted, row, item: @new_sheet.cell(row, 0) }
+    :moved(old_row, row) => Change { kind: :row_moved, row, old_row, item: @new_sheet.cell(row, 0) }
+  }
+}
+
+fn ChangeList.cell_change(self, edited: Edit) -> Change {
+  Edit { row, column } = edited
+  old_row = @layout.rows.source(row) else panic("an edit is in a paired row")
+  old_column = @layout.columns.source(column) else panic("an edit is in a paired column")
+  Change {
+    kind: :cell_changed,
+    row,
+    column,
+    old_row,
+    old_column,
+    item: @new_sheet.cell(row, 0),
+    heading: @new_sheet.cell(0, column),
+    old_value: @old_sheet.cell(old_row, old_column),
+    new_value: @new_sheet.cell(row, column),
+  }
+}

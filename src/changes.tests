@@ -1,0 +1,110 @@
+import ./reconcile
+import ./samples { Confusing, numbers, price_sheet, sources }
+import ./sender
+import ./sheet_csv { change_line, parse }
+
+fn guess(before: Sheet, after: Sheet) -> Layout {
+  reconcile.guess_layout(before, after.shape, question => sender.answer(after, question))
+}
+
+fn changes_between(before: Sheet, after: Sheet) -> List<Change> {
+  layout = correct_layout(before, after, guess(before, after))
+  var found = List<Change>()
+  ChangeList(before, after, layout).each(change => found.push(change))
+  found
+}
+
+fn lines_between(before: Sheet, after: Sheet) -> List<Text> {
+  changes_between(before, after).map(change => copy change_line(change).trim_end())
+}
+
+test "each kind of change is listed, and what was only pushed along isn't" {
+  before =
+    parse("code,name,unit,note,price\n01,salt,kg,a,1\n02,oil,l,b,0\n03,rice,kg,c,3\n04,tea,g,d,4")
+  after =
+    parse("code,brand,price,name,unit\n04,w,4,tea,g\n01,x,1,salt,kg\n02,y,,oil,l\n05,z,5,jam,g")
+  expect lines_between(before, after) == [
+    "column_removed,,,,4,,note,,",
+    "column_inserted,,2,,,,brand,,",
+    "column_moved,,3,,5,,price,,",
+    "row_removed,,,4,,03,,,",
+    "row_moved,2,,5,,04,,,",
+    "row_inserted,5,,,,05,,,",
+    "cell_changed,4,3,3,5,02,price,0,",
+  ]
+}
+
+test "columns that were mistaken for each other are listed as a move, and not as edits" {
+  before = parse("a,1,1\nb,0,1\nc,1,0\nd,0,1")
+  after = parse("a,1,1\nb,1,0\nc,0,1\nd,1,0")
+  expect sources(guess(before, after).columns) == [0, 1, 2]
+  expect lines_between(before, after) == ["column_moved,,2,,3,,1,,"]
+}
+
+test "a new column that was mistaken for a removed one is listed as new" {
+  before = price_sheet("code organic", numbers(0, 200))
+  after = price_sheet("code vegan", numbers(0, 200))
+  expect sources(guess(before, after).columns) == [0, 1]
+  expect lines_between(before, after)
+    == ["column_removed,,,,2,,organic,,", "column_inserted,,2,,,,vegan,,"]
+}
+
+// Works out where each row or column came from, as a reader of the list would. `listed` has the old
+// and new positions in the list, and the others keep their order.
+fn origins(listed: [(Int?, Int?)], old_count: Size) -> List<Int?> {
+  var order = List<Int?>()
+  for old_at in 0..old_count {
+    if not listed.any(entry => entry.0 == old_at) { order.push(old_at) }
+  }
+
+  for (old_at, new_at) in listed {
+    if new_at is some(at) { order.insert(at, old_at) }
+  }
+
+  order
+}
+
+test "following the list turns the old sheet into the new one" (from: Confusing, to: Confusing) {
+  (before, after) = (from.sheet(), to.sheet())
+  var listed_rows = List<(Int?, Int?)>(), listed_columns = List<(Int?, Int?)>()
+  var listed_cells = List<(Int, Int, Text, Text)>()
+  for change in changes_between(before, after) {
+    match change.kind {
+      :row_removed | :row_inserted | :row_moved => listed_rows.push((change.old_row, change.row))
+      :column_removed | :column_inserted | :column_moved =>
+        listed_columns.push((change.old_column, change.column))
+      :cell_changed => listed_cells.push(
+        (change.row else -1, change.column else -1, change.old_value, change.new_value)
+      )
+    }
+  }
+
+  rows = origins(listed_rows, before.shape.rows)
+  columns = origins(listed_columns, before.shape.columns)
+  expect rows.size == after.shape.rows and columns.size == after.shape.columns
+
+  var differing = List<(Int, Int, Text, Text)>()
+  for row, old_row in rows {
+    for column, old_column in columns {
+      was = before.cell(old_row else continue, old_column else continue)
+      now = after.cell(row, column)
+      if was != now { differing.push((row, column, was, now)) }
+    }
+  }
+
+  expect listed_cells == differing
+}
+
+test "no fewer moves would do" (ranks: [u8; 7]) {
+  order = numbers(0, 7).sorted_by(at => ranks[at])
+  var pairs = Pairing(7, 7)
+  pairs.join_equal(numbers(0, 7), order)
+
+  var most_kept = 0
+  for subset in 0..128 {
+    kept = order.filter(at => (subset >> at) % 2 == 1)
+    if kept.is_sorted() { most_kept = max(most_kept, kept.size) }
+  }
+
+  expect shifts(pairs).size == 7 - most_kept
+}
