@@ -6,7 +6,7 @@ pub const max_text_bytes = 512 << 20
 
 // Cells are sent and saved in batches, which end once they reach either of these.
 pub const batch_cells = 65_536
-const batch_bytes = 1 << 20
+pub const batch_bytes = 1 << 20
 
 pub data TooMuchText {}
 

@@ -4,6 +4,7 @@ import net
 import settings
 import server/listener { Connection, EndReason }
 import ./cells { Cells }
+import ./changes { Change }
 import ./protocol { Action, Edition, Refusal, Reply, Request }
 import ./sender
 import ./sheets { Sheet }
@@ -31,6 +32,16 @@ pub fn Remote.fetch(self) -> Sheet {
     sheet = Sheet { shape: identity.shape, cells: all_cells }
     if sheet.identity() != identity { fail BadMessage {} }
     sheet
+  })
+}
+
+pub fn Remote.each_change(self, visit: fn(Change)) {
+  @request(:changes, (edit connection) => {
+    loop {
+      :changes(batch) = receive(edit connection) else fail BadMessage {}
+      if batch.is_empty() { return }
+      for change in batch { visit(change) }
+    }
   })
 }
 

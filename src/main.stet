@@ -19,6 +19,7 @@ type Command =
   | serve(ServerOptions)                              // run the server
   | send(sheet: Text, file: cli.File, ClientOptions)  // update a sheet from a CSV file
   | fetch(sheet: Text, ClientOptions)                 // print a sheet as CSV
+  | changes(sheet: Text, ClientOptions)               // print what its last update changed, as CSV
   | status(sheet: Text, ClientOptions)                // print a sheet's version, size and checksum
 
 Command is cli.Cli
@@ -40,6 +41,7 @@ fn main() {
       fetched = Remote { server: options.server, sheet }.fetch()
       sheet_csv.write_sheet(fetched, line => Stdout.write(line))
     }
+    :changes(sheet, options) => print_changes(Remote { server: options.server, sheet })
     :status(sheet, options) => {
       Console.print(describe(Remote { server: options.server, sheet }.status()))
     }
@@ -73,6 +75,15 @@ fn send(remote: Remote, file: Path) {
   Console.print(
     "sent {receipt.cells_sent} of {sheet.shape.area()} cells, and exchanged {receipt.bytes} bytes"
   )
+}
+
+fn print_changes(remote: Remote) {
+  // The headings wait for the server's reply, so that a refusal prints nothing.
+  var headings: Text = sheet_csv.change_headings
+  remote.each_change(
+    change => Stdout.write(replace(edit headings, "") + sheet_csv.change_line(change))
+  )
+  Stdout.write(headings)
 }
 
 fn describe(edition: Edition) -> Text {

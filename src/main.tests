@@ -12,6 +12,9 @@ import ./wire
 
 with scenarios
 
+const last_week = "code,price\n007,1.50\n008,0\n009,2\n"
+const this_week = "code,unit,price\n007,kg,1.50\n008,,0.10\n009,l,2\n"  // five cells are new
+
 fn with_server(scene: fn()) {
   scenarios.run(main, settings: ["serve", "--listen", "127.0.0.1:8090"], scene)
 }
@@ -58,9 +61,10 @@ fn is_failure(outcome: CommandResult, message: Str) -> Bool {
   outcome.exit_code == 1 and outcome.stdout == "" and outcome.stderr.contains(message)
 }
 
-test "a sheet that was never sent has no status" {
+test "a sheet that was never sent can't be read" {
   with_server(() => {
-    expect is_failure(run("status acme"), "that sheet hasn't been published")
+    command = each("status", "fetch", "changes")
+    expect is_failure(run("{command} acme"), "that sheet hasn't been published")
   })
 }
 
@@ -134,10 +138,28 @@ test "an inserted column costs just its own cells" {
   })
 }
 
-// ## Interruptions
+test "the change list is that of the last update, and survives a restart" {
+  with_server(() => {
+    for text in ["a\n", last_week, this_week, this_week] { _ = send_cells(text) }
+    power_loss()
+    start([])
+    expect run("changes acme").stdout.lines() == [
+      "change,row,column,old_row,old_column,item,heading,old_value,new_value",
+      "column_inserted,,2,,,,unit,,",
+      "cell_changed,3,3,3,2,008,price,0,0.10",
+    ]
+  })
+}
 
-const last_week = "code,price\n007,1.50\n008,0\n009,2\n"
-const this_week = "code,unit,price\n007,kg,1.50\n008,,0.10\n009,l,2\n"  // five cells are new
+test "in a sheet's first change list, everything is inserted" {
+  with_server(() => {
+    _ = send_cells("a\n")
+    expect run("changes acme").stdout.lines()[1..]
+      == ["column_inserted,,1,,,,a,,", "row_inserted,1,,,,a,,,"]
+  })
+}
+
+// ## Interruptions
 
 // Publishes last week's sheet, and sends two of this week's new cells on an open connection.
 fn begin_update(connection: Str) {

@@ -1,6 +1,7 @@
 // The messages that a client and the server exchange.
 import bytes { Bytes }
 import ./cells { Cells }
+import ./changes { Change }
 import ./fingerprints { ColumnFingerprint, Recipe, RowFingerprints }
 import ./sheets { Identity, Rectangle, Row }
 
@@ -11,12 +12,14 @@ pub Request is Bytes
 pub type Action =
   | status          // The reply is the current edition.
   | fetch           // The replies are the current edition, and then its cells in reading order.
+  | changes         // The replies are batches of the latest change list, and then an empty batch.
   | send(Identity)  // The replies are questions, and at last the edition that has this identity.
 
 // Everything that the server says.
 pub type Reply =
   | edition(Edition)
   | cells(Cells)
+  | changes(List<Change>)
   | question(Question)  // The client sends an Answer.
   | refused(Refusal)    // This can come in place of any other reply, and ends the connection.
 

@@ -130,12 +130,13 @@ pub fn State.stage_page(edit self, ticket: Ticket, page: Cells) {
   @pages.insert((ticket.name, ticket.version, number), Page { cells: page })
 }
 
-// Publishes a sheet whose pages have all been staged.
-pub fn State.publish(edit self, ticket: Ticket, verified: Verified) -> Edition {
+// Publishes a sheet whose pages have all been staged. The one before is kept for the change list.
+pub fn State.publish(edit self, ticket: Ticket, verified: Verified, layout: Layout) -> Edition {
   @check_ticket(ticket)
+  @layouts.put((ticket.name, ticket.version), layout)
   @editions.insert((ticket.name, ticket.version), Published { identity: verified.identity })
   @end_upload(ticket.name)
-  @drop_version(ticket.name, ticket.version - 1)
+  @drop_version(ticket.name, ticket.version - 2)
   Edition { version: ticket.version, identity: verified.identity }
 }
 

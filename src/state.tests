@@ -1,6 +1,8 @@
 import ./pairing { Pairing }
 import ./sheet_csv { parse }
 
+const any_layout = Layout { rows: Pairing(0, 0), columns: Pairing(0, 0) }
+
 fn verified(text: Str) -> Verified {
   sheets.verify(Frozen.of(parse(text)), parse(text).identity()) else panic("it's the same sheet")
 }
@@ -9,7 +11,7 @@ fn verified(text: Str) -> Verified {
 fn stage(edit state: State, text: Str, ticket_id: Str) -> Ticket {
   opening = state.offer("acme", parse(text).identity(), ticket_id)
   :opened(ticket) = opening else panic("the sheet is a new one")
-  state.save_layout(ticket, Layout { rows: Pairing(0, 0), columns: Pairing(0, 0) })
+  state.save_layout(ticket, any_layout)
   state.save_batch(ticket, Batch { rectangles: [], cells: Cells() })
   state.stage_page(ticket, parse(text).cells)
   ticket
@@ -17,7 +19,7 @@ fn stage(edit state: State, text: Str, ticket_id: Str) -> Ticket {
 
 fn update(edit state: State, text: Str) -> Edition {
   ticket = stage(edit state, text, "ticket for {text}")
-  state.publish(ticket, verified(text))
+  state.publish(ticket, verified(text), any_layout)
 }
 
 test "a staged sheet isn't seen until it's published" {
@@ -26,7 +28,7 @@ test "a staged sheet isn't seen until it's published" {
   ticket = stage(edit state, "a,2", "second")
   expect state.current_edition("acme") == first and state.sheet("acme", 1) == parse("a,1")
 
-  second = state.publish(ticket, verified("a,2"))
+  second = state.publish(ticket, verified("a,2"), any_layout)
   expect state.current_edition("acme") == second and state.sheet("acme", 2) == parse("a,2")
 }
 
@@ -35,10 +37,10 @@ test "a later offer voids an earlier one's ticket and pages, even if it's for th
   early = stage(edit state, each("a,1", "a,2"), "early")
   late = stage(edit state, "a,2", "late")
   expect state.stage_page(early, Cells()) fails :superseded
-  expect state.publish(early, verified("a,2")) fails :superseded
+  expect state.publish(early, verified("a,2"), any_layout) fails :superseded
   expect state.abandon(early) fails :superseded
 
-  _ = state.publish(late, verified("a,2"))
+  _ = state.publish(late, verified("a,2"), any_layout)
   expect state.sheet("acme", 1) == parse("a,2")
 }
 
@@ -47,13 +49,13 @@ test "offering the current sheet makes no new version, and ends any other upload
   first = update(edit state, "a,1")
   ticket = stage(edit state, "a,2", "second")
   expect state.offer("acme", first.identity, "third") == :unchanged(first)
-  expect state.publish(ticket, verified("a,2")) fails :superseded
+  expect state.publish(ticket, verified("a,2"), any_layout) fails :superseded
 }
 
-test "old versions don't pile up" {
+test "only the last two versions are kept" {
   var state = State {}
   for week in 1..=5 { _ = update(edit state, "a,{week}") }
-  expect state.editions.size() == 1 and state.pages.size() == 1 and state.layouts.size() == 1
+  expect state.editions.size() == 2 and state.pages.size() == 2 and state.layouts.size() == 2
   expect state.uploads.size() == 0 and state.batches.size() == 0
 }
 
@@ -71,7 +73,7 @@ fn is_allowed(make_edit: fn(edit State, Ticket) fails Refusal) -> Bool {
 
 test "the store refuses a sheet that wasn't offered, and an edit to a published one" {
   (offered, other) = (verified("a,2"), verified("a,3"))
-  expect is_allowed((state, ticket) => _ = state.publish(ticket, offered))
-  expect not is_allowed((state, ticket) => _ = state.publish(ticket, other))
+  expect is_allowed((state, ticket) => _ = state.publish(ticket, offered, any_layout))
+  expect not is_allowed((state, ticket) => _ = state.publish(ticket, other, any_layout))
   expect not is_allowed((state, _) => state.pages.remove(("acme", 1, 0)))
 }

@@ -4,7 +4,7 @@ import net
 import server/listener { Connection, EndReason }
 import ./cells { TooMuchText }
 import ./protocol { Refusal, Reply, Request }
-import ./state { database }
+import ./reads
 import ./update
 import ./wire { BadMessage }
 
@@ -36,27 +36,13 @@ fn handle_request(edit connection: Connection) {
   connection.mark_idle()  // A shutdown doesn't wait for a client that has asked for nothing.
   request = wire.receive<Request>(edit connection, max_request_bytes)
   match request.action {
-    :status => {
-      edition = database.state().current_edition(request.sheet) else fail Refusal.no_such_sheet
-      wire.send(edit connection, Reply.edition(edition))
-    }
-    :fetch => send_sheet(edit connection, request.sheet)
+    :status => reads.send_status(edit connection, request.sheet)
+    :fetch => reads.send_sheet(edit connection, request.sheet)
+    :changes => reads.send_changes(edit connection, request.sheet)
     :send(offer) => {
       edition = update.run(edit connection, request.sheet, offer)
       wire.send(edit connection, Reply.edition(edition))
     }
-  }
-}
-
-fn send_sheet(edit connection: Connection, name: Str) {
-  saved = database.state()  // This snapshot outlasts any update that's published meanwhile.
-  edition = saved.current_edition(name) else fail Refusal.no_such_sheet
-  wire.send(edit connection, Reply.edition(edition))
-
-  var number = 0
-  while saved.page(name, edition.version, number) is some(page) {
-    wire.send(edit connection, Reply.cells(page))
-    number += 1
   }
 }
 

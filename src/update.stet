@@ -1,10 +1,12 @@
 // Takes a supplier's offer through to publication, saving each stage in the store.
 import server/listener { Connection }
 import server/rules
+import ./changes
 import ./drafts { Draft }
+import ./pairing { Layout }
 import ./protocol { Answer, Edition, Question, Refusal, Reply }
 import ./reconcile
-import ./sheets { Identity, Sheet, Verified }
+import ./sheets { Identity, Shape, Sheet, Verified }
 import ./state { State, Ticket, database }
 import ./wire
 import ./work
@@ -16,27 +18,36 @@ pub fn run(edit connection: Connection, name: Str, offer: Identity) -> Edition {
     :opened(opened) => opened
   }
 
-  verified = rebuild(edit connection, ticket, offer) else {
+  old_sheet = load_old_sheet(ticket)
+  guess = find_layout(edit connection, ticket, old_sheet.value, offer.shape)
+  verified = rebuild(edit connection, ticket, Draft(old_sheet, guess), offer) else {
     database.change(rules.no_caller(), (state, _) => state.abandon(ticket))
     fail Refusal.wrong_checksum
   }
 
-  publish(ticket, verified)
+  layout = work.aside(() => changes.correct_layout(old_sheet.value, verified.sheet.value, guess))
+  publish(ticket, verified, layout)
 }
 
-fn rebuild(edit connection: Connection, ticket: Ticket, offer: Identity) -> Verified? {
-  old_sheet = load_old_sheet(ticket)
-  layout = snapshot(ticket).layout(ticket.name, ticket.version) else {
-    guess = reconcile.guess_layout(
-      old_sheet.value,
-      offer.shape,
-      question => ask(edit connection, question),
-    )
-    database.change(rules.no_caller(), (state, _) => state.save_layout(ticket, guess))
-    guess
-  }
+fn find_layout(
+  edit connection: Connection,
+  ticket: Ticket,
+  old_sheet: Sheet,
+  shape: Shape,
+) -> Layout {
+  if snapshot(ticket).layout(ticket.name, ticket.version) is some(earlier) { return earlier }
 
-  var draft = Draft(old_sheet, layout)
+  guess = reconcile.guess_layout(old_sheet, shape, question => ask(edit connection, question))
+  database.change(rules.no_caller(), (state, _) => state.save_layout(ticket, guess))
+  guess
+}
+
+fn rebuild(
+  edit connection: Connection,
+  ticket: Ticket,
+  take draft: Draft,
+  offer: Identity,
+) -> Verified? {
   snapshot(ticket).each_batch(ticket.name, batch => draft.fill(batch))
   reconcile.complete(
     edit draft,
@@ -63,7 +74,7 @@ fn ask(edit connection: Connection, question: Question) -> Answer {
   wire.receive<Answer>(edit connection)
 }
 
-fn publish(ticket: Ticket, verified: Verified) -> Edition {
+fn publish(ticket: Ticket, verified: Verified, layout: Layout) -> Edition {
   var staged = 0
   while staged < verified.sheet.cells.count() {
     page = verified.sheet.cells.batch_from(staged)
@@ -73,6 +84,6 @@ fn publish(ticket: Ticket, verified: Verified) -> Edition {
 
   database.change(rules.no_caller(), (state, tx) => {
     tx.log_after_commit("published version {ticket.version} of {ticket.name}")
-    state.publish(ticket, verified)
+    state.publish(ticket, verified, layout)
   })
 }

@@ -1,0 +1,55 @@
+// The requests that only read. Each uses one snapshot, which outlasts any update that's published
+// while it's being sent.
+import server/listener { Connection }
+import ./cells { batch_bytes }
+import ./changes { Change, ChangeList }
+import ./protocol { Refusal, Reply }
+import ./state { database }
+import ./wire
+import ./work
+
+pub fn send_status(edit connection: Connection, name: Str) {
+  edition = database.state().current_edition(name) else fail Refusal.no_such_sheet
+  wire.send(edit connection, Reply.edition(edition))
+}
+
+pub fn send_sheet(edit connection: Connection, name: Str) {
+  saved = database.state()
+  edition = saved.current_edition(name) else fail Refusal.no_such_sheet
+  wire.send(edit connection, Reply.edition(edition))
+
+  var number = 0
+  while saved.page(name, edition.version, number) is some(page) {
+    wire.send(edit connection, Reply.cells(page))
+    number += 1
+  }
+}
+
+pub fn send_changes(edit connection: Connection, name: Str) {
+  var batch = List<Change>(), bytes = 0
+  load_changes(name).each(change => {
+    bytes += rough_size(change)
+    batch.push(change)
+    if bytes >= batch_bytes {
+      wire.send(edit connection, Reply.changes(replace(edit batch, [])))
+      bytes = 0
+    }
+  })
+
+  if not batch.is_empty() { wire.send(edit connection, Reply.changes(batch)) }
+  wire.send(edit connection, Reply.changes([]))
+}
+
+fn load_changes(name: Str) -> Frozen<ChangeList> {
+  saved = database.state()
+  version = saved.current_edition(name)?.version else fail Refusal.no_such_sheet
+  work.aside(() => {
+    layout = saved.layout(name, version) else panic("an edition is published with its layout")
+    Frozen.of(ChangeList(saved.sheet(name, version - 1), saved.sheet(name, version), layout))
+  })
+}
+
+fn rough_size(change: Change) -> Int {
+  positions = 32
+  positions + change.item.size + change.heading.size + change.old_value.size + change.new_value.size
+}
