@@ -13,7 +13,7 @@ import ./wire { BadMessage }
 const patience = 5m
 
 // A sheet on a server.
-pub data Remote { server: settings.Peer, sheet: Text }
+pub data Remote { server: settings.Peer, token: settings.Secret, sheet: Text }
 
 pub fn Remote.status(self) -> Edition {
   @request(:status, (edit connection) => receive_edition(edit connection))
@@ -73,7 +73,7 @@ fn Remote.request<T: Owned>(
   socket = net.connect(@server.host, @server.port)
   var connection = listener.wrap_outgoing(socket.id(), patience)
   {
-    wire.send(edit connection, Request { sheet: @sheet, action })
+    wire.send(edit connection, Request { token: copy Str(@token.expose()), sheet: @sheet, action })
     converse(edit connection)
   } catch e {
     match e {

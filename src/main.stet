@@ -6,6 +6,7 @@ import net
 import settings
 import system
 import tasks
+import server/config
 import server/listener
 import server/saved_state
 import ./client { Remote }
@@ -14,7 +15,8 @@ import ./sheet_csv
 import ./state { database }
 import ./talk
 
-// Keeps suppliers' price sheets up to date, by sending only what has changed.
+// Keeps suppliers' price sheets up to date, by sending only what has changed. The server reads
+// name:token pairs from TOKENS, and the other commands read their token from TOKEN.
 type Command =
   | serve(ServerOptions)                              // run the server
   | send(sheet: Text, file: cli.File, ClientOptions)  // update a sheet from a CSV file
@@ -36,36 +38,40 @@ data ClientOptions {
 fn main() {
   match cli.read<Command>("sheets") {
     :serve(options) => serve(options)
-    :send(sheet, file, options) => send(Remote { server: options.server, sheet }, file.path())
+    :send(sheet, file, options) => send(options.remote(sheet), file.path())
     :fetch(sheet, options) => {
-      fetched = Remote { server: options.server, sheet }.fetch()
+      fetched = options.remote(sheet).fetch()
       sheet_csv.write_sheet(fetched, line => Stdout.write(line))
     }
-    :changes(sheet, options) => print_changes(Remote { server: options.server, sheet })
-    :status(sheet, options) => {
-      Console.print(describe(Remote { server: options.server, sheet }.status()))
-    }
+    :changes(sheet, options) => print_changes(options.remote(sheet))
+    :status(sheet, options) => { Console.print(describe(options.remote(sheet).status())) }
   }
 }
 
 fn serve(options: ServerOptions) {
   system.private_file_modes()  // This machine's other users mustn't read the prices.
+  tokens = config.tokens_from_env("TOKENS")
   folder: Path = options.data?.path() else "data"
   with saved_state.Store = database.open_in(folder) {
-    database.upkeep().run(() => listen(options.listen))
+    database.upkeep().run(() => listen(options.listen, tokens))
   }
 }
 
-fn listen(address: net.Address) {
+fn listen(address: net.Address, tokens: config.Tokens) {
   has_listened = listener.serve(
     address.host,
     address.port,
     talk.options,
     port => Console.line("listening on {address.line_with_port(port)}"),
-    connection => talk.handle_connection(edit connection),
+    connection => talk.handle_connection(edit connection, tokens),
     talk.send_goodbye,
   )
   if not has_listened { tasks.quit(1) }
+}
+
+fn ClientOptions.remote(self, sheet: Str) -> Remote {
+  token = settings.secret("TOKEN") else fail config.exit_error(2, "set TOKEN to your token")
+  Remote { server: @server, token, sheet }
 }
 
 fn send(remote: Remote, file: Path) {

@@ -16,10 +16,15 @@ const last_week = "code,price\n007,1.50\n008,0\n009,2\n"
 const this_week = "code,unit,price\n007,kg,1.50\n008,,0.10\n009,l,2\n"  // five cells are new
 
 fn with_server(scene: fn()) {
-  scenarios.run(main, settings: ["serve", "--listen", "127.0.0.1:8090"], scene)
+  tokens = ["acme", "rival", "reader/kitchen"].map(name => "{name}:{token_of(name)}").join(",")
+  scenarios.run(main, settings: ["TOKENS={tokens}", "serve", "--listen", "127.0.0.1:8090"], scene)
 }
 
-fn run(command: Str) -> CommandResult { run_command("{command} --server 127.0.0.1:8090") }
+fn token_of(holder: Str) -> Text { "the-secret-token-of-{holder}" }
+
+fn run(command: Str, holder: Str = "acme") -> CommandResult {
+  run_command("TOKEN={token_of(holder)} {command} --server 127.0.0.1:8090")
+}
 
 // Publishes a sheet, and returns the number of cells that it took.
 fn send_cells(text: Str) -> Int? {
@@ -34,7 +39,12 @@ fn fetch() -> Text { run("fetch acme").stdout }
 
 // These play a sender of `text` by hand, on a connection that stays open.
 fn offer(connection: Str, text: Str) -> Reply? {
-  request = Request { sheet: "acme", action: :send(sheet_csv.parse(text).identity()) }
+  request = Request {
+    token: token_of("acme"),
+    sheet: "acme",
+    action: :send(sheet_csv.parse(text).identity()),
+  }
+
   answer_until_asked_for_cells(connection, text, wire.frame(request))
 }
 
@@ -226,5 +236,35 @@ test "with two senders and a reader at once, only whole sheets are seen" {
     served = fetch()
     expect (served == this_week and first.exit_code == 0)
       or (served == other and second.exit_code == 0)
+  })
+}
+
+// ## Access
+
+test "another supplier or a stranger can neither read a sheet nor disturb its update" {
+  with_server(() => {
+    begin_update("sender")
+    holder = each("rival", "stranger")
+    for command in ["status acme", "fetch acme", "changes acme", "send acme prices.csv"] {
+      expect is_failure(run(command, holder), "that token may not do that")
+    }
+
+    expect send_cells(this_week) == 3
+  })
+}
+
+test "a reader can read any sheet, and send none" {
+  with_server(() => {
+    _ = send_cells(last_week)
+    for command in ["status acme", "fetch acme", "changes acme"] {
+      expect run(command, "reader/kitchen") == run(command)
+    }
+
+    for name in ["acme", "reader/kitchen"] {
+      expect is_failure(
+        run("send {name} prices.csv", "reader/kitchen"),
+        "that token may not do that",
+      )
+    }
   })
 }

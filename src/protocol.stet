@@ -6,7 +6,7 @@ import ./fingerprints { ColumnFingerprint, Recipe, RowFingerprints }
 import ./sheets { Identity, Rectangle, Row }
 
 // A client's first message. A connection carries just one request.
-pub data Request { sheet: Text, action: Action }
+pub data Request { token: Text, sheet: Text, action: Action }
 pub Request is Bytes
 
 pub type Action =
@@ -45,6 +45,7 @@ pub data Edition { version: Int, identity: Identity }
 
 pub table Refusal | message: Literal {
   bad_message     | "the server didn't understand a message"
+  denied          | "that token may not do that"
   no_such_sheet   | "that sheet hasn't been published"
   superseded      | "a later offer of this sheet has taken over"
   wrong_checksum  | "the cells that were sent don't have the checksum that was offered"

@@ -1,7 +1,9 @@
 // The server's side of one connection: it reads the request, and carries it out or refuses it.
 import error
 import net
+import server/config
 import server/listener { Connection, EndReason }
+import ./access
 import ./cells { TooMuchText }
 import ./protocol { Refusal, Reply, Request }
 import ./reads
@@ -15,8 +17,8 @@ pub const options: listener.Options = listener.Options {
   shutdown_timeout: 4s,
 }
 
-pub fn handle_connection(edit connection: Connection) {
-  handle_request(edit connection) catch e {
+pub fn handle_connection(edit connection: Connection, tokens: config.Tokens) {
+  handle_request(edit connection, tokens) catch e {
     refusal: Refusal = match e {
       protocol.Refusal(reason) => reason
       BadMessage(_) => :bad_message
@@ -32,9 +34,10 @@ pub fn handle_connection(edit connection: Connection) {
   }
 }
 
-fn handle_request(edit connection: Connection) {
+fn handle_request(edit connection: Connection, tokens: config.Tokens) {
   connection.mark_idle()  // A shutdown doesn't wait for a client that has asked for nothing.
   request = wire.receive<Request>(edit connection, max_request_bytes)
+  access.check(connection.socket, request, tokens)
   match request.action {
     :status => reads.send_status(edit connection, request.sheet)
     :fetch => reads.send_sheet(edit connection, request.sheet)

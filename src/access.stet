@@ -1,0 +1,25 @@
+// Who may do what.
+import net
+import server/auth_throttle
+import server/config
+import ./protocol { Refusal, Request }
+
+// A token is named either for the one sheet that it supplies, or with this prefix for a reader.
+const reader_prefix = "reader/"
+
+pub fn check(socket: net.Conn, request: Request, tokens: config.Tokens) {
+  match auth_throttle.verify_token_text(socket, request.token, tokens) {
+    :valid(holder) => if not is_allowed(holder, request) { fail Refusal.denied }
+    :invalid => fail Refusal.denied
+    :try_later => fail Refusal.busy
+  }
+}
+
+fn is_allowed(holder: Str, request: Request) -> Bool {
+  if not holder.starts_with(reader_prefix) { return holder == request.sheet }
+
+  match request.action {
+    :status | :fetch | :changes => true
+    :send(_) => false
+  }
+}
