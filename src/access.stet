@@ -7,10 +7,11 @@ import ./protocol { Refusal, Request }
 // A token is named either for the one sheet that it supplies, or with this prefix for a reader.
 const reader_prefix = "reader/"
 
-pub fn check(socket: net.Conn, request: Request, tokens: config.Tokens) {
+// Returns the name of the token's holder.
+pub fn check(socket: net.Conn, request: Request, tokens: config.Tokens) -> Text {
   match auth_throttle.verify_token_text(socket, request.token, tokens) {
-    :valid(holder) => if not is_allowed(holder, request) { fail Refusal.denied }
-    :invalid => fail Refusal.denied
+    :valid(holder) if is_allowed(holder, request) => holder
+    :valid(_) | :invalid => fail Refusal.denied
     :try_later => fail Refusal.busy
   }
 }

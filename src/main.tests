@@ -2,8 +2,8 @@
 import bytes
 import tasks
 import server/scenarios {
-  CommandResult, close, power_loss, run_command, send_sigterm, set_disk_fault, start, write_bytes,
-  write_file,
+  CommandResult, checkpoint, close, power_loss, run_command, send_sigterm, set_disk_fault, start,
+  write_bytes, write_file,
 }
 import ./protocol { Answer, Reply, Request }
 import ./sender
@@ -266,5 +266,21 @@ test "a reader can read any sheet, and send none" {
         "that token may not do that",
       )
     }
+  })
+}
+
+test "a supplier's silent connections hold up only that supplier, and only until they time out" {
+  with_server(() => {
+    for connection in ["first", "second"] {
+      expect offer(connection, last_week) is some(:question(_))
+    }
+
+    since = checkpoint()
+    write_file("rival.csv", "a,1\n")
+    expect run("send rival rival.csv", "rival").exit_code == 0
+    expect checkpoint().at - since.at < 1_000
+
+    expect send_cells(last_week) == 8
+    expect 110_000 < checkpoint().at - since.at < 130_000
   })
 }

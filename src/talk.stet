@@ -3,6 +3,7 @@ import error
 import net
 import server/config
 import server/listener { Connection, EndReason }
+import server/slots
 import ./access
 import ./cells { TooMuchText }
 import ./protocol { Refusal, Reply, Request }
@@ -12,7 +13,13 @@ import ./wire { BadMessage }
 
 const max_request_bytes = 4_096
 
+// An update or a change list holds whole sheets in memory, so only a few run at once. A token's
+// holder gets two, so that it can reconnect while the server still waits on its lost connection.
+const max_large_jobs = 3
+const max_large_jobs_per_holder = 2
+
 pub const options: listener.Options = listener.Options {
+  idle_timeout: 2m,
   request_read_timeout: 5m,
   shutdown_timeout: 4s,
 }
@@ -37,16 +44,30 @@ pub fn handle_connection(edit connection: Connection, tokens: config.Tokens) {
 fn handle_request(edit connection: Connection, tokens: config.Tokens) {
   connection.mark_idle()  // A shutdown doesn't wait for a client that has asked for nothing.
   request = wire.receive<Request>(edit connection, max_request_bytes)
-  access.check(connection.socket, request, tokens)
+  holder = access.check(connection.socket, request, tokens)
   match request.action {
     :status => reads.send_status(edit connection, request.sheet)
     :fetch => reads.send_sheet(edit connection, request.sheet)
-    :changes => reads.send_changes(edit connection, request.sheet)
+    :changes => as_large_job(holder, () => reads.send_changes(edit connection, request.sheet))
     :send(offer) => {
-      edition = update.run(edit connection, request.sheet, offer)
+      edition = as_large_job(holder, () => update.run(edit connection, request.sheet, offer))
       wire.send(edit connection, Reply.edition(edition))
     }
   }
+}
+
+fn as_large_job<R, E>(holder: Str, job: fn() -> R fails E) -> R {
+  in_slot(
+    "jobs of {holder}",
+    max_large_jobs_per_holder,
+    () => in_slot("all jobs", max_large_jobs, job),
+  )
+}
+
+fn in_slot<R, E>(key: Str, max_slots: Int, job: fn() -> R fails E) -> R {
+  // The wait is long enough for a silent client to time out, and give up its slot.
+  slots.run_when_free(key, () => max_slots, options.idle_timeout + 10s, f: job)
+    else fail Refusal.busy
 }
 
 pub fn send_goodbye(socket: net.Conn, reason: EndReason) {
