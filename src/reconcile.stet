@@ -120,7 +120,7 @@ fn fetch_missing<E>(
 ) {
   var first_row: Row = 0
   loop {
-    rectangles = draft.missing_rectangles(first_row, cells.batch_cells)
+    rectangles = work.aside(() => draft.missing_rectangles(first_row, cells.batch_cells))
     first_row = rectangles.first()?.top else return
     :cells(received) = ask(:cells(rectangles)) else fail BadMessage {}
     if not 1 <= received.count() <= rectangles.sum(rectangle => rectangle.area()) {

@@ -1,5 +1,5 @@
 // Guesses which new rows are which old ones, once the columns have been matched.
-import ./fingerprints { ColumnFingerprint, Recipe, RowFingerprints }
+import ./fingerprints { ColumnFingerprint, Recipe, RowFingerprints, hash_in_row, hash_row }
 import ./pairing { Pairing }
 import ./sheets { Column, Sheet }
 
@@ -28,30 +28,38 @@ pub fn steady_columns(
   steady
 }
 
-// Finds the columns that identify an old row, such as its product code, by dropping each that the
-// others can do without. It starts from the right, since sheets put prices after what they're for.
-// But line numbers go first of all, because one inserted row changes all those below it.
+// Finds the columns that identify an old row, such as its product code. It takes columns from the
+// left until they tell the rows apart, since sheets put prices after what they're for, and then
+// drops any that the others can do without. Line numbers come last, because one inserted row
+// changes all those below it.
 pub fn choose_recipe(old_sheet: Sheet, steady: [Column]) -> Recipe {
-  ordered = steady.sorted_by(column => has_line_numbers(old_sheet, column))
-  var keys =
-    List.filled_by(old_sheet.shape.rows, row => fingerprints.hash_row(old_sheet, row, ordered))
-  needed = (Set.of(keys).size * min_percent_told_apart).ceil_div(100)
+  needed = (count_distinct_rows(old_sheet, steady) * min_percent_told_apart).ceil_div(100)
+  var key = List<Column>(), hashes = List.filled(old_sheet.shape.rows, u64(0))
+  for place, column in steady.sorted_by(candidate => has_line_numbers(old_sheet, candidate)) {
+    key.push(column)
+    for row in 0..hashes.size {
+      hashes[row] +%= hash_in_row(old_sheet.cell(row, column), place)
+    }
 
-  var recipe = Recipe { key: [], rest: [] }
-  for place, column in reverse ordered {
+    if Set.of(hashes).size >= needed { break }
+  }
+
+  for place in reverse 0..key.size - 1 {
     without = List.filled_by(
-      keys.size,
-      row => keys[row] -% fingerprints.hash_in_row(old_sheet.cell(row, column), place),
+      hashes.size,
+      row => hashes[row] -% hash_in_row(old_sheet.cell(row, key[place]), place),
     )
     if Set.of(without).size >= needed {
-      keys = without
-      recipe.rest.push(column)
-    } else {
-      recipe.key.push(column)
+      hashes = without
+      _ = key.remove(place)
     }
   }
 
-  recipe
+  Recipe { rest: steady.filter(column => not key.has(column)), key }
+}
+
+fn count_distinct_rows(sheet: Sheet, columns: [Column]) -> Size {
+  Set.of(List.filled_by(sheet.shape.rows, row => hash_row(sheet, row, columns))).size
 }
 
 fn has_line_numbers(sheet: Sheet, column: Column) -> Bool {

@@ -1,4 +1,5 @@
 // Takes a supplier's offer through to publication, saving each stage in the store.
+import tasks
 import server/listener { Connection }
 import server/rules
 import ./changes
@@ -48,7 +49,11 @@ fn rebuild(
   take draft: Draft,
   offer: Identity,
 ) -> Verified? {
-  snapshot(ticket).each_batch(ticket.name, batch => draft.fill(batch))
+  snapshot(ticket).each_batch(ticket.name, batch => {
+    draft.fill(batch)
+    if not tasks.yield_now() { fail Refusal.busy }
+  })
+
   reconcile.complete(
     edit draft,
     offer,
