@@ -22,6 +22,22 @@ pub type Draft {
 // of long cells stays small.
 pub data Batch { rectangles: List<Rectangle>, cells: Cells }
 
+// Keeps only the rectangles that the cells reach, so that a short answer takes little room to save.
+// Returns none if there are no cells, or more than were asked for.
+pub fn Batch.of(asked: [Rectangle], received: Cells) -> Batch? {
+  if received.count() == 0 { return none }
+
+  var covered = 0
+  for at, rectangle in asked {
+    covered += rectangle.area()
+    if covered >= received.count() {
+      return Batch { rectangles: asked[..at + 1], cells: received }
+    }
+  }
+
+  none
+}
+
 // Copies each cell whose row and column both have a partner in the old sheet.
 pub fn Draft.new(old_sheet: Frozen<Sheet>, layout: Layout) -> Draft {
   shape = Shape { rows: layout.rows.new_count(), columns: layout.columns.new_count() }

@@ -31,6 +31,12 @@ test "a batch that stops short leaves the rest missing" {
   expect draft.assemble() == parse("b,x,2\na,,1\nc,0,03")
 }
 
+test "a batch keeps only the rectangles that its cells reach" {
+  asked = rearranged().missing_rectangles(0, 99)
+  expect Batch.of(asked, parse("x,y").cells)?.rectangles == [asked[0]]
+  expect Batch.of(asked, parse("x,y,c").cells)?.rectangles == asked
+}
+
 test "distrust drops the copies, and keeps what was received" {
   var draft = rearranged()
   fill_with(edit draft, "x,y,c,z,3")

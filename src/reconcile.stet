@@ -123,11 +123,7 @@ fn fetch_missing<E>(
     rectangles = work.aside(() => draft.missing_rectangles(first_row, cells.batch_cells))
     first_row = rectangles.first()?.top else return
     :cells(received) = ask(:cells(rectangles)) else fail BadMessage {}
-    if not 1 <= received.count() <= rectangles.sum(rectangle => rectangle.area()) {
-      fail BadMessage {}
-    }
-
-    batch = Batch { rectangles, cells: received }
+    batch = Batch.of(rectangles, received) else fail BadMessage {}
     draft.fill(batch)
     save(batch)
   }
