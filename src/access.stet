@@ -9,6 +9,11 @@ const reader_prefix = "reader/"
 
 // Returns the name of the token's holder.
 pub fn check(socket: net.Conn, request: Request, tokens: config.Tokens) -> Text {
+  claim if succeeds {
+    auth_throttle.verify_token_text(_, request.token, _) returned :valid(result)
+      and is_allowed(result, request)
+  }
+
   match auth_throttle.verify_token_text(socket, request.token, tokens) {
     :valid(holder) if is_allowed(holder, request) => holder
     :valid(_) | :invalid => fail Refusal.denied
@@ -17,6 +22,13 @@ pub fn check(socket: net.Conn, request: Request, tokens: config.Tokens) -> Text 
 }
 
 fn is_allowed(holder: Str, request: Request) -> Bool {
+  // Only a sheet's own supplier may replace it, and no other supplier may read it.
+  claim if result and request.action is :send(_) {
+    holder == request.sheet and not holder.starts_with(reader_prefix)
+  }
+
+  claim if result and holder != request.sheet { holder.starts_with(reader_prefix) }
+
   if not holder.starts_with(reader_prefix) { return holder == request.sheet }
 
   match request.action {

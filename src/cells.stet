@@ -14,6 +14,9 @@ pub type Cells {
   text: Text = "",
   ends: List<u32> = [],  // where each cell ends in `text`
 }
+  claim @text.size == (@ends.last() else 0)
+  claim every end in @ends { end <= @text.size }
+  claim every index in 1..@ends.size { @ends[index - 1] <= @ends[index] }
 
 pub fn Cells.new() -> Cells { Cells {} }
 
@@ -29,6 +32,11 @@ pub fn Cells.at(self, index: Int) -> Str {
 }
 
 pub fn Cells.push(edit self, cell: Str) {
+  // A cell within the limits reads back exactly as it was written, and disturbs no other.
+  claim succeeds == (cell.size <= max_cell_bytes and old @text.size + cell.size <= max_text_bytes)
+  claim if succeeds { @count() == old @count() + 1 and @at(old @count()) == cell }
+  claim every index in 0..old @count() { @at(index) == (old self).at(index) }
+
   if cell.size > max_cell_bytes or @text.size + cell.size > max_text_bytes { fail TooMuchText {} }
   @text.add(cell)
   @ends.push(u32(@text.size))

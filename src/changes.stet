@@ -52,6 +52,23 @@ pub fn correct_layout(old_sheet: Sheet, new_sheet: Sheet, guess: Layout) -> Layo
 type Shift = removed(old_at: Size) | inserted(new_at: Size) | moved(old_at: Size, new_at: Size)
 
 fn shifts(pairs: Pairing) -> List<Shift> {
+  // Each position that has no partner is listed, and everything that's listed is so.
+  claim every old_at in 0..pairs.old_count() {
+    if pairs.target(old_at) is none { result.has(:removed(old_at)) }
+  }
+
+  claim every new_at in 0..pairs.new_count() {
+    if pairs.source(new_at) is none { result.has(:inserted(new_at)) }
+  }
+
+  claim every shift in result {
+    match shift {
+      :removed(old_at) => pairs.target(old_at) is none
+      :inserted(new_at) => pairs.source(new_at) is none
+      :moved(old_at, new_at) => pairs.source(new_at) is some(source) and source == old_at
+    }
+  }
+
   var found = List<Shift>()
   for old_at in 0..pairs.old_count() {
     if pairs.target(old_at) is none { found.push(:removed(old_at)) }
@@ -94,7 +111,26 @@ fn longest_ordered_run(pairs: Pairing) -> List<Bool> {
 
 data Edit { row: u32, column: u32 }
 
+spec fn differs(old_sheet: Sheet, new_sheet: Sheet, layout: Layout, row: Int, column: Int) -> Bool {
+  layout.rows.source(row) is some(old_row)
+    and layout.columns.source(column) is some(old_column)
+    and old_sheet.cell(old_row, old_column) != new_sheet.cell(row, column)
+}
+
 fn edits(old_sheet: Sheet, new_sheet: Sheet, layout: Layout) -> List<Edit> {
+  // A cell is listed exactly when it differs from its partner.
+  claim every edited in result {
+    differs(old_sheet, new_sheet, layout, edited.row, edited.column)
+  }
+
+  claim every row in 0..new_sheet.shape.rows {
+    every column in 0..new_sheet.shape.columns {
+      if differs(old_sheet, new_sheet, layout, row, column) {
+        result.has(Edit { row: u32(row), column: u32(column) })
+      }
+    }
+  }
+
   var found = List<Edit>()
   for row in 0..new_sheet.shape.rows {
     old_row = layout.rows.source(row) else continue

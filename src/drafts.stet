@@ -122,6 +122,11 @@ fn Draft.receive(edit self, index: Int, cell: Str) {
 
 // Gives up on the copies in a rectangle, so that they're asked for.
 pub fn Draft.distrust(edit self, rectangle: Rectangle) {
+  // A cell that has been received is never given up.
+  claim every index, origin in old @origins {
+    if origin is :received(_) { @origins[index] == origin }
+  }
+
   shape = @shape
   shape.each_index(rectangle, index => {
     if @origins[index] is :copied(_) { @origins[index] = :missing }

@@ -55,8 +55,21 @@ fn Search.consider(edit self, suspect: Suspect) {
   }
 }
 
+spec fn covers(rectangle: Rectangle, row: Int, column: Int) -> Bool {
+  rectangle.top <= row < rectangle.top + rectangle.height
+    and rectangle.left <= column < rectangle.left + rectangle.width
+}
+
 // Columns are split first, since a week's edits are mostly in a few of them.
 fn halves(whole: Rectangle) -> (Rectangle, Rectangle) {
+  // Each cell of the whole is in just one half, and no other cell is in either.
+  claim every row: Int {
+    every column: Int {
+      Int(covers(result.0, row, column)) + Int(covers(result.1, row, column))
+        == Int(covers(whole, row, column))
+    }
+  }
+
   if whole.width > 1 {
     width = whole.width / 2
     return (

@@ -7,6 +7,16 @@ pub type Pairing {
   sources: List<u32?>,  // by new position
   targets: List<u32?>,  // by old position
 }
+  claim every new_at, source in @sources {
+    if source is some(old_at) {
+      old_at < @targets.size and @targets[old_at] is some(back) and back == new_at
+    }
+  }
+  claim every old_at, target in @targets {
+    if target is some(new_at) {
+      new_at < @sources.size and @sources[new_at] is some(back) and back == old_at
+    }
+  }
 
 pub Pairing is Bytes
 

@@ -7,7 +7,7 @@ import ./narrowing { Search }
 import ./pairing { Layout, Pairing }
 import ./protocol { Answer, Question }
 import ./row_matching
-import ./sheets { Identity, Rectangle, Row, Shape, Sheet, Verified }
+import ./sheets { Identity, Rectangle, Row, Shape, Sheet, Checksummed }
 import ./wire { BadMessage }
 import ./work
 
@@ -73,7 +73,9 @@ pub fn complete<E>(
   offer: Identity,
   save: fn(Batch) fails E,
   ask: fn(Question) -> Answer fails E,
-) -> Verified? {
+) -> Checksummed? {
+  claim if succeeds and result is some(found) { found.identity == offer }
+
   // Inserted rows and columns come first, so that the search has no holes to work around.
   fetch_missing(edit draft, save, ask)
   for _ in 0..max_searches {
@@ -129,10 +131,10 @@ fn fetch_missing<E>(
   }
 }
 
-fn verify(draft: Draft, offer: Identity) -> Verified? {
-  work.aside(() => {
-    // Wrong copies can make a draft longer than any sheet may be.
-    sheet = draft.assemble() catch TooMuchText(_) { return none }
-    sheets.verify(Frozen.of(sheet), offer)
-  })
+fn verify(draft: Draft, offer: Identity) -> Checksummed? {
+  claim if succeeds and result is some(found) { found.identity == offer }
+
+  // Wrong copies can make a draft longer than any sheet may be.
+  assembled = work.aside(() => Checksummed(draft.assemble())) catch TooMuchText(_) { return none }
+  if assembled.identity == offer { assembled } else { none }
 }

@@ -127,3 +127,9 @@ fn update_with(before: Sheet, after: Sheet, ask: fn(Question) -> Answer fails Ba
   var draft = Draft(Frozen.of(before), guess_layout(before, after.shape, ask))
   _ = complete(edit draft, after.identity(), save: _ => {}, ask)
 }
+
+test "only the sheet that was offered is verified" {
+  draft = Draft(Frozen.of(parse("007")), Layout { rows: in_place(1), columns: in_place(1) })
+  expect verify(draft, parse("007").identity()) is not none
+  expect verify(draft, parse("7").identity()) is none
+}

@@ -77,9 +77,10 @@ fn Sheet.checksum(self) -> Checksum {
   hash.digest_with(pending)
 }
 
-// Evidence that a sheet is the one that was offered. Publishing takes one.
-pub type Verified { pub readonly sheet: Frozen<Sheet>, pub readonly identity: Identity }
+// A sheet with the checksum that was computed from its cells. Publishing takes one.
+pub type Checksummed { pub readonly sheet: Frozen<Sheet>, pub readonly identity: Identity }
+  claim @sheet.value.identity() == @identity
 
-pub fn verify(sheet: Frozen<Sheet>, offer: Identity) -> Verified? {
-  if sheet.value.identity() == offer { Verified { sheet, identity: offer } } else { none }
+pub fn Checksummed.new(take sheet: Sheet) -> Checksummed {
+  Checksummed { identity: sheet.identity(), sheet: Frozen.of(sheet) }
 }

@@ -11,9 +11,3 @@ test "sheets that look alike have different checksums" {
   texts = ["", "\n", "0", "00", "0,", ",0", "0,0", "0\n0", "0\n\n", "00,", "0 ,"]
   expect Set.of(texts.map(text => parse(text).checksum())).size == texts.size
 }
-
-test "only the sheet that was offered is verified" {
-  offer = parse("007").identity()
-  expect verify(Frozen.of(parse("007")), offer) is not none
-  expect verify(Frozen.of(parse("7")), offer) is none
-}

@@ -8,7 +8,7 @@ import ./cells { Cells }
 import ./drafts { Batch }
 import ./pairing { Layout }
 import ./protocol { Edition, Refusal }
-import ./sheets { Identity, Sheet, Verified }
+import ./sheets { Identity, Sheet, Checksummed }
 
 // A sheet's name and one of its versions.
 type EditionKey = (Text, Int)
@@ -131,7 +131,7 @@ pub fn State.stage_page(edit self, ticket: Ticket, page: Cells) {
 }
 
 // Publishes a sheet whose pages have all been staged. The one before is kept for the change list.
-pub fn State.publish(edit self, ticket: Ticket, verified: Verified, layout: Layout) -> Edition {
+pub fn State.publish(edit self, ticket: Ticket, verified: Checksummed, layout: Layout) -> Edition {
   @check_ticket(ticket)
   @layouts.put((ticket.name, ticket.version), layout)
   @editions.insert((ticket.name, ticket.version), Published { identity: verified.identity })

@@ -3,9 +3,7 @@ import ./sheet_csv { parse }
 
 const any_layout = Layout { rows: Pairing(0, 0), columns: Pairing(0, 0) }
 
-fn verified(text: Str) -> Verified {
-  sheets.verify(Frozen.of(parse(text)), parse(text).identity()) else panic("it's the same sheet")
-}
+fn verified(text: Str) -> Checksummed { Checksummed(parse(text)) }
 
 // Offers a sheet, and stages it in one page.
 fn stage(edit state: State, text: Str, ticket_id: Str) -> Ticket {

@@ -42,6 +42,25 @@ pub fn handle_connection(edit connection: Connection, tokens: config.Tokens) {
 }
 
 fn handle_request(edit connection: Connection, tokens: config.Tokens) {
+  // Nothing is done to a sheet unless the request names it and has been allowed.
+  claim before update.run(_, name, _) {
+    any access.check(_, allowed, _) returned _ {
+      allowed.sheet == name and allowed.action is :send(_)
+    }
+  }
+
+  claim before reads.send_status(_, name) {
+    any access.check(_, allowed, _) returned _ { allowed.sheet == name }
+  }
+
+  claim before reads.send_sheet(_, name) {
+    any access.check(_, allowed, _) returned _ { allowed.sheet == name }
+  }
+
+  claim before reads.send_changes(_, name) {
+    any access.check(_, allowed, _) returned _ { allowed.sheet == name }
+  }
+
   connection.mark_idle()  // A shutdown doesn't wait for a client that has asked for nothing.
   request = wire.receive<Request>(edit connection, max_request_bytes)
   holder = access.check(connection.socket, request, tokens)

@@ -7,12 +7,15 @@ import ./drafts { Draft }
 import ./pairing { Layout }
 import ./protocol { Answer, Edition, Question, Refusal, Reply }
 import ./reconcile
-import ./sheets { Identity, Shape, Sheet, Verified }
+import ./sheets { Identity, Shape, Sheet, Checksummed }
 import ./state { State, Ticket, database }
 import ./wire
 import ./work
 
 pub fn run(edit connection: Connection, name: Str, offer: Identity) -> Edition {
+  // Nothing is published unless its whole checksum is the one that was offered.
+  claim before publish(_, published, _) { published.identity == offer }
+
   opening = database.change(rules.no_caller(), (state, tx) => state.offer(name, offer, tx.new_id()))
   ticket = match opening {
     :unchanged(edition) => return edition
@@ -48,7 +51,9 @@ fn rebuild(
   ticket: Ticket,
   take draft: Draft,
   offer: Identity,
-) -> Verified? {
+) -> Checksummed? {
+  claim if succeeds and result is some(found) { found.identity == offer }
+
   snapshot(ticket).each_batch(ticket.name, batch => {
     draft.fill(batch)
     if not tasks.yield_now() { fail Refusal.busy }
@@ -79,7 +84,7 @@ fn ask(edit connection: Connection, question: Question) -> Answer {
   wire.receive<Answer>(edit connection)
 }
 
-fn publish(ticket: Ticket, verified: Verified, layout: Layout) -> Edition {
+fn publish(ticket: Ticket, verified: Checksummed, layout: Layout) -> Edition {
   var staged = 0
   while staged < verified.sheet.cells.count() {
     page = verified.sheet.cells.batch_from(staged)
