@@ -14,7 +14,7 @@ pub type Kind =
   | row_moved
   | cell_changed
 
-// `item` and `heading` are the first cells of the row and the column, to help a reader place it.
+// `item` is the row's first cell. With the column's heading, it helps a reader place the change.
 pub data Change {
   kind: Kind,
   row: Row? = none,
@@ -152,6 +152,8 @@ pub type ChangeList {
   old_sheet: Sheet,
   new_sheet: Sheet,
   layout: Layout,
+  old_headings: List<Text>,
+  new_headings: List<Text>,
   columns: List<Shift>,
   rows: List<Shift>,
   edits: List<Edit>,
@@ -163,6 +165,8 @@ pub fn ChangeList.new(
   take layout: Layout,
 ) -> ChangeList {
   ChangeList {
+    old_headings: old_sheet.headings(),
+    new_headings: new_sheet.headings(),
     columns: shifts(layout.columns),
     rows: shifts(layout.rows),
     edits: edits(old_sheet, new_sheet, layout),
@@ -183,18 +187,14 @@ fn ChangeList.column_change(self, shift: Shift) -> Change {
     :removed(old_column) => Change {
       kind: :column_removed,
       old_column,
-      heading: @old_sheet.cell(0, old_column),
+      heading: @old_headings[old_column],
     }
-    :inserted(column) => Change {
-      kind: :column_inserted,
-      column,
-      heading: @new_sheet.cell(0, column),
-    }
+    :inserted(column) => Change { kind: :column_inserted, column, heading: @new_headings[column] }
     :moved(old_column, column) => Change {
       kind: :column_moved,
       column,
       old_column,
-      heading: @new_sheet.cell(0, column),
+      heading: @new_headings[column],
     }
   }
 }
@@ -218,7 +218,7 @@ fn ChangeList.cell_change(self, edited: Edit) -> Change {
     old_row,
     old_column,
     item: @new_sheet.cell(row, 0),
-    heading: @new_sheet.cell(0, column),
+    heading: @new_headings[column],
     old_value: @old_sheet.cell(old_row, old_column),
     new_value: @new_sheet.cell(row, column),
   }

@@ -49,6 +49,16 @@ test "a new column that was mistaken for a removed one is listed as new" {
     == ["column_removed,,,,2,,organic,,", "column_inserted,,2,,,,vegan,,"]
 }
 
+test "when every price changes under a title, each is listed" {
+  before = parse("Week 1,,\ncode,name,price\n01,salt,1\n02,oil,2\n03,rice,3")
+  after = parse("Week 1,,\ncode,name,price\n01,salt,4\n02,oil,5\n03,rice,6")
+  expect lines_between(before, after) == [
+    "cell_changed,3,3,3,3,01,price,1,4",
+    "cell_changed,4,3,4,3,02,price,2,5",
+    "cell_changed,5,3,5,3,03,price,3,6",
+  ]
+}
+
 // Works out where each row or column came from, as a reader of the list would. `listed` has the old
 // and new positions in the list, and the others keep their order.
 fn origins(listed: [(Int?, Int?)], old_count: Size) -> List<Int?> {

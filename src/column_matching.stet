@@ -34,7 +34,6 @@ pub fn match_columns(
 }
 
 fn Purpose.score(self, old_column: ColumnFingerprint, new_column: ColumnFingerprint) -> Int {
-  has_same_heading = old_column.heading is not none and old_column.heading == new_column.heading
-  bonus = if has_same_heading { @heading_bonus } else { 0 }
+  bonus = if old_column.heading == new_column.heading { @heading_bonus } else { 0 }
   fingerprints.overlap(old_column, new_column).percent_of_both() + bonus
 }

@@ -1,3 +1,4 @@
+import random
 import ./samples { Confusing, numbers, price_sheet, sheet_by }
 import ./sender
 import ./sheet_csv { parse }
@@ -73,6 +74,23 @@ test "a change that every rectangle's checksum misses is still corrected" {
 
 test "any sheet can be updated to any other" (before: Confusing, after: Confusing) {
   _ = cost(before.sheet(), after.sheet())
+}
+
+test "no shuffle of rows and headed columns costs a cell" (values: Confusing, seed: u64) {
+  body = values.sheet()
+  Shape { rows, columns } = body.shape
+  var rng = random.new(seed), row_order = numbers(0, rows), column_order = numbers(0, columns)
+  before = with_headings(body, row_order, column_order)
+  rng.shuffle(edit row_order)
+  rng.shuffle(edit column_order)
+  expect cost(before, with_headings(body, row_order, column_order)) == 0
+}
+
+fn with_headings(body: Sheet, rows: [Int], columns: [Int]) -> Sheet {
+  sheet_by(rows.size + 1, columns.size, (row, column) => {
+    if row == 0 { return "heading {columns[column]}" }
+    body.cell(rows[row - 1], columns[column])
+  })
 }
 
 fn any_pairing(old_count: Size, new_count: Size, pairs: [(u8, u8)]) -> Pairing {

@@ -56,6 +56,19 @@ pub fn Sheet.empty() -> Sheet {
 
 pub fn Sheet.cell(self, row: Int, column: Int) -> Str { @cells.at(@shape.index(row, column)) }
 
+// A column's heading is its first cell that isn't empty, since a title may come above the headings.
+pub fn Sheet.headings(self) -> List<Text> {
+  List<Text>.filled_by(@shape.columns, column => @heading(column))
+}
+
+fn Sheet.heading(self, column: Int) -> Str {
+  for row in 0..@shape.rows {
+    if not @cell(row, column).is_empty() { return @cell(row, column) }
+  }
+
+  ""
+}
+
 pub fn Sheet.identity(self) -> Identity { Identity { shape: @shape, checksum: @checksum() } }
 
 // The SHA-256 of the shape and of each cell's size and text. The sizes keep text from sliding into
