@@ -2,8 +2,8 @@
 import bytes
 import tasks
 import server/scenarios {
-  CommandResult, checkpoint, close, power_loss, run_command, send_sigterm, set_disk_fault, start,
-  write_bytes, write_file,
+  CommandResult, checkpoint, close, host, power_loss, send_sigterm, set_disk_fault, start,
+  write_bytes,
 }
 import ./protocol { Answer, Reply, Request }
 import ./sender
@@ -17,18 +17,21 @@ const this_week = "code,unit,price\n007,kg,1.50\n008,,0.10\n009,l,2\n"  // five 
 
 fn with_server(scene: fn()) {
   tokens = ["acme", "rival", "reader/kitchen"].map(name => "{name}:{token_of(name)}").join(",")
-  scenarios.run(main, settings: ["TOKENS={tokens}", "serve", "--listen", "127.0.0.1:8090"], scene)
+  scenarios.run(main, settings: ["TOKENS={tokens}", "serve", "--listen", "0.0.0.0:8090"], scene)
 }
 
 fn token_of(holder: Str) -> Text { "the-secret-token-of-{holder}" }
 
+// The client has a machine of its own, so that it and the server can fail separately.
+fn write_csv(file: Str, text: Str) { host("client").write_file(file, text) }
+
 fn run(command: Str, holder: Str = "acme") -> CommandResult {
-  run_command("TOKEN={token_of(holder)} {command} --server 127.0.0.1:8090")
+  host("client").run_command("TOKEN={token_of(holder)} {command} --server server:8090")
 }
 
 // Publishes a sheet, and returns the number of cells that it took.
 fn send_cells(text: Str) -> Int? {
-  write_file("prices.csv", text)
+  write_csv("prices.csv", text)
   outcome = run("send acme prices.csv")
   expect outcome.exit_code == 0 and outcome.stderr == ""
   expect fetch() == text
@@ -131,7 +134,7 @@ test "a batch with no cells, or too many, is refused" {
 test "a full disk leaves the old sheet, and the update works once there's room" {
   with_server(() => {
     _ = send_cells("a,1\n")
-    write_file("next.csv", "a,2\n")
+    write_csv("next.csv", "a,2\n")
     set_disk_fault(:full)
     expect is_failure(run("send acme next.csv"), "the server couldn't save its data")
     expect fetch() == "a,1\n"
@@ -208,13 +211,16 @@ test "an offer of another sheet starts afresh, and the earlier sender can't writ
 test "whatever fails, the sheet is the old one or the new one, and a confirmed one is kept" {
   with_server(() => {
     _ = send_cells(last_week)
-    write_file("next.csv", this_week)
+    write_csv("next.csv", this_week)
     outcome = simulate(() => run("send acme next.csv"))
 
     served = fetch()
     expect served == this_week or (served == last_week and outcome.exit_code != 0)
+
     _ = send_cells(this_week)
-    expect run("status acme").stdout.starts_with("version 2:")
+    power_loss()
+    start([])
+    expect run("status acme").stdout.starts_with("version 2:") and fetch() == this_week
   })
 }
 
@@ -222,8 +228,8 @@ test "with two senders and a reader at once, only whole sheets are seen" {
   with_server(() => {
     other = "price,code\n9,008\n1.50,007\n"
     _ = send_cells(last_week)
-    write_file("first.csv", this_week)
-    write_file("second.csv", other)
+    write_csv("first.csv", this_week)
+    write_csv("second.csv", other)
     (first, second, seen) = simulate(only: [], () => {
       tasks.all(() => run("send acme first.csv"), () => run("send acme second.csv"), () => fetch())
     })
@@ -276,7 +282,7 @@ test "a supplier's silent connections hold up only that supplier, and only until
     }
 
     since = checkpoint()
-    write_file("rival.csv", "a,1\n")
+    write_csv("rival.csv", "a,1\n")
     expect run("send rival rival.csv", "rival").exit_code == 0
     expect checkpoint().at - since.at < 1_000
 
