@@ -2,12 +2,27 @@
 
 ## Open questions
 - The spec doesn't say what a sheet is on the supplier's side. It's taken to be a UTF-8 CSV file whose rows are all equally long.
-- The spec names no users. Suppliers compete, so each sheet has a token of its own, and the restaurant group has tokens that only read.
+- The spec names no users. Suppliers compete, so each sheet has a token of its own, and the restaurant group has tokens that only read. Connections aren't encrypted.
+- The spec doesn't say how much history to keep. Only the current sheet and its change list can be read, so a reader that skips an update misses that update's list.
 
 ## Rules that must always hold
 1. **Last week's sheet stays until the new one is right.** A sheet is replaced only by one whose whole checksum is the one that the supplier offered, and all at once.
 2. **Every cell reads exactly as it was written.** An empty cell, `0`, `00` and `007` are four different things.
 3. **A wrong guess never reaches the kitchen.** However the rows and columns were matched, an honest sender ends with its own sheet published.
-4. **I send only what the server can't work out.** Moved rows and columns cost no cells, and no cell is sent twice, even after a lost connection or a crash.
+4. **I send only what the server can't work out.** Rows and columns that are recognized cost no cells when they move, and no cell that the server has saved is sent twice, even after a lost connection or a crash.
 5. **The change list hides nothing and invents nothing.** Every inserted or removed row and column is in it, and so is each other cell that differs, and no cell that doesn't.
 6. **No other supplier can read or replace my sheet.**
+
+## Other rules
+- A cell is its CSV value. Needless quotes, line endings and a byte-order mark aren't kept, and `fetch` ends lines with LF.
+- A row of another width than the first is refused, with its line number. A blank line is a row of one empty cell.
+- Cells are printed as they are, so a spreadsheet that opens the output may run one that begins with `=`.
+- A sheet's latest offer wins. An earlier sender is refused at its next save, and its progress is kept only if both offered the same sheet.
+- An unfinished update is kept until that sheet's next offer. One that fails its checksum is discarded.
+- Sending the current sheet again makes no new version, and leaves the change list as it was. An empty file publishes an empty sheet.
+- Where a column's edits are crowded, strips of up to 16 cells are fetched whole, unchanged cells included.
+- The change list counts rows and columns from 1, with the headings as an ordinary row. `item` is the row's first cell, and `heading` the column's first that isn't empty.
+- An inserted or removed row or column is one line of the change list, without its cells. Only the fewest moves that explain the new order are listed.
+- In the change list, a column is the same one if it keeps its heading, or about 70% of its values. A row is the same one if it keeps its key, which is the leftmost columns that tell the old rows apart, or if it alone has all of its other cells.
+- The server drops a client that's silent for two minutes. A token can run two updates or change lists at once, and a request that waits 130 s for its turn is told to try later.
+- A command exits with 2 for a bad option or a missing token, and with 1 for any other failure. The server exits with 3 if its data is in use, and 4 if it's damaged.
