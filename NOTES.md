@@ -1,9 +1,7 @@
 # Notes
 
 ## Open questions
-- The spec doesn't say what a sheet is on the supplier's side. It's taken to be a UTF-8 CSV file whose rows are all equally long.
-- The spec names no users. Suppliers compete, so each sheet has a token of its own, and the restaurant group has tokens that only read. Connections aren't encrypted.
-- The spec doesn't say how much history to keep. Only the current sheet and its change list can be read, so a reader that skips an update misses that update's list.
+None.
 
 ## Rules that must always hold
 1. **Last week's sheet stays until the new one is right.** A sheet is replaced only by one whose whole checksum is the one that the supplier offered, and all at once.
@@ -14,6 +12,9 @@
 6. **No other supplier can read or replace my sheet.**
 
 ## Other rules
+- Settled by the owner: a sheet is a UTF-8 CSV file whose rows are all equally long.
+- Settled by the owner: each sheet has a token of its own, and connections aren't encrypted.
+- Settled by the owner: only the current sheet and its change list can be read, so a reader that skips an update misses that update's list.
 - A cell is its CSV value. Needless quotes, line endings and a byte-order mark aren't kept, and `fetch` ends lines with LF.
 - A row of another width than the first is refused, with its line number. A blank line is a row of one empty cell.
 - Cells are printed as they are, so a spreadsheet that opens the output may run one that begins with `=`.
