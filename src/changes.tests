@@ -118,3 +118,54 @@ test "no fewer moves would do" (ranks: [u8; 7]) {
 
   expect shifts(pairs).size == 7 - most_kept
 }
+
+// ## Products that are listed more than once
+
+const bag = "007,salt,1kg,1.50"
+const sack = "007,salt,25kg,20.00"
+const dearer_sack = "007,salt,25kg,21.00"
+
+fn other_products(count: Size = 40) -> List<Text> {
+  numbers(100, 100 + count).map(code => "{code},item{code},each,{code}.00")
+}
+
+fn pack_sheet(top: List<Text>, below: List<Text> = other_products()) -> Sheet {
+  parse("code,name,pack,price\n" + (top + below).join("\n"))
+}
+
+test "a pack that's withdrawn isn't confused with the one that stays" {
+  others = other_products(each(0, 3, 40, 20_000))
+  expect lines_between(pack_sheet([bag, sack], others), pack_sheet([dearer_sack], others))
+    == ["row_removed,,,2,,007,,,", "cell_changed,2,4,3,4,007,price,20.00,21.00"]
+}
+
+test "a new pack is listed as inserted" {
+  after = pack_sheet([bag, "007,salt,5kg,6.00", dearer_sack])
+  expect lines_between(pack_sheet([bag, sack]), after)
+    == ["row_inserted,3,,,,007,,,", "cell_changed,4,4,3,4,007,price,20.00,21.00"]
+}
+
+test "a pack that moves is compared with its own old price" {
+  after = pack_sheet([dearer_sack], other_products() + ["007,salt,1kg,1.60"])
+  expect lines_between(pack_sheet([bag, sack]), after) == [
+    "row_moved,43,,2,,007,,,",
+    "cell_changed,2,4,3,4,007,price,20.00,21.00",
+    "cell_changed,43,4,2,4,007,price,1.50,1.60",
+  ]
+}
+
+test "a row that only its price tells from another can change that price" {
+  var others = other_products()
+  before = pack_sheet([bag, "007,salt,1kg,1.40"], others)
+  others[0] = "100,item100,each,99.00"
+  expect lines_between(before, pack_sheet([bag, "007,salt,1kg,1.45"], others))
+    == ["cell_changed,3,4,3,4,007,price,1.40,1.45", "cell_changed,4,4,4,4,100,price,100.00,99.00"]
+}
+
+test "a product whose code is its own can change both its pack and its price" {
+  var others = other_products()
+  before = pack_sheet([bag, sack], others)
+  others[0] = "100,item100,box,99.00"
+  expect lines_between(before, pack_sheet([bag, sack], others))
+    == ["cell_changed,4,3,4,3,100,pack,each,box", "cell_changed,4,4,4,4,100,price,100.00,99.00"]
+}
