@@ -1,5 +1,6 @@
+import random
 import ./reconcile
-import ./samples { Confusing, numbers, price_sheet, sources }
+import ./samples { Confusing, numbers, price_sheet, sheet_by, sources }
 import ./sender
 import ./sheet_csv { change_line, parse }
 
@@ -168,4 +169,67 @@ test "a product whose code is its own can change both its pack and its price" {
   others[0] = "100,item100,box,99.00"
   expect lines_between(before, pack_sheet([bag, sack], others))
     == ["cell_changed,4,3,4,3,100,pack,each,box", "cell_changed,4,4,4,4,100,price,100.00,99.00"]
+}
+
+// What a pack costs in one week, if it's listed. There are few prices, so that a pack often takes
+// on another's old one.
+type Pounds = Int where 1 <= it <= 4
+data Listing { prices: [Pounds?; 2] }
+data Product { packs: [Listing; 3], is_renamed: Bool }
+
+// Two weeks of a supplier's sheet. Beside the products that have packs, it has some plain ones.
+data Catalog { products: [Product; 3], plain_have_packs: Bool, plain_are_repriced: Bool, seed: u64 }
+
+data Entry { code: Text, name: Text, pack: Text, price: Text }
+
+fn Catalog.entries(self, week: Size, plain_count: Size) -> List<Entry> {
+  var entries = numbers(100, 100 + plain_count).map(code => Entry {
+    code: "p{code}",
+    name: "item{code}",
+    pack: if @plain_have_packs { "each" } else { "" },
+    price: "{if @plain_are_repriced { code + week } else { code }}.00",
+  })
+
+  for code, product in @products {
+    name = if product.is_renamed { "salt {code} of week {week}" } else { "salt {code}" }
+    for size, listing in product.packs {
+      price = listing.prices[week] else continue
+      entries.push(Entry { code: "p{code}", name, pack: "{size + 1}kg", price: "{price}.50" })
+    }
+  }
+
+  var rng = random.new(@seed +% u64(week))
+  rng.shuffle(edit entries)
+  entries
+}
+
+fn sheet_of(headings: Str, entries: [Entry]) -> Sheet {
+  names = headings.words().list()
+  sheet_by(entries.size + 1, names.size, (row, column) => {
+    if row == 0 { return names[column] }
+
+    entry = entries[row - 1]
+    match names[column] {
+      "line" => "{row}"
+      "code" => entry.code
+      "name" => entry.name
+      "pack" => entry.pack
+      "price" => entry.price
+      else => "the same for all"
+    }
+  })
+}
+
+test "a row that keeps its code and its pack is compared with its own old row" (catalog: Catalog) {
+  plain_count = 150
+  old_entries = catalog.entries(0, plain_count)
+  new_entries = catalog.entries(1, plain_count)
+  for headings in ["code name pack price", "code pack price", "line depot pack code name price"] {
+    (before, after) = (sheet_of(headings, old_entries), sheet_of(headings, new_entries))
+    rows = correct_layout(before, after, guess(before, after)).rows
+    for new_at, entry in new_entries {
+      old_at = old_entries.find_where(was => was.code == entry.code and was.pack == entry.pack)
+      if old_at is some(own) { expect rows.source(new_at + 1) == u32(own + 1) }
+    }
+  }
 }
