@@ -1,6 +1,7 @@
 // Works out the change list between two whole sheets.
 import ./column_matching
 import ./fingerprints
+import ./packs
 import ./pairing { Layout, Pairing }
 import ./row_matching
 import ./sheets { Column, Row, Sheet }
@@ -28,7 +29,7 @@ pub data Change {
 }
 
 // Matches the sheets again, now that the server has both, so that a mistake in the guess doesn't
-// reach the change list. Columns are compared row by row, and rows by hashes of full length.
+// reach the change list. Columns are compared row by row, and rows column by column.
 pub fn correct_layout(old_sheet: Sheet, new_sheet: Sheet, guess: Layout) -> Layout {
   old_columns =
     fingerprints.of_labeled_columns(old_sheet, row => guess.rows.target(row).map(_ => u32(row)))
@@ -37,11 +38,11 @@ pub fn correct_layout(old_sheet: Sheet, new_sheet: Sheet, guess: Layout) -> Layo
 
   steady = row_matching.steady_columns(columns, old_columns, new_columns)
   recipe = row_matching.choose_recipe(old_sheet, steady)
-  new_recipe = row_matching.for_new_sheet(recipe, columns)
-  rows = row_matching.match_rows(
-    fingerprints.of_rows(old_sheet, recipe, 0, old_sheet.shape.rows),
-    fingerprints.of_rows(new_sheet, new_recipe, 0, new_sheet.shape.rows),
-  )
+  matcher = packs.Matcher(old_sheet, new_sheet, columns, steady, guess.rows)
+  var rows = Pairing(old_sheet.shape.rows, new_sheet.shape.rows)
+  matcher.join_by(edit rows, recipe.key)
+  (old_rests, new_rests) = matcher.hashes(recipe.rest)
+  rows.join_unique(old_rests, new_rests)
 
   Layout { rows, columns }
 }

@@ -233,3 +233,28 @@ test "a row that keeps its code and its pack is compared with its own old row" (
     }
   }
 }
+
+test "a renamed pack isn't confused with a new one that has its old name" {
+  after = pack_sheet([bag, "007,salt,5kg,6.00", "007,rock salt,25kg,21.00"])
+  expect lines_between(pack_sheet([bag, sack]), after) == [
+    "row_inserted,3,,,,007,,,",
+    "cell_changed,4,2,3,2,007,name,salt,rock salt",
+    "cell_changed,4,4,3,4,007,price,20.00,21.00",
+  ]
+}
+
+test "a repriced pack isn't confused with a new one that has its old price" {
+  after = pack_sheet([bag, "007,salt,900g,1.40", "007,salt,1kg,1.45"])
+  expect lines_between(pack_sheet([bag, "007,salt,1kg,1.40"]), after)
+    == ["row_inserted,3,,,,007,,,", "cell_changed,4,4,3,4,007,price,1.40,1.45"]
+}
+
+test "rows that nothing tells apart stay with their neighbors" {
+  others = other_products()
+  before = pack_sheet([",,,", sack], others + [",,,", sack])
+  expect lines_between(before, pack_sheet([], others + [",,,", dearer_sack])) == [
+    "row_removed,,,2,,,,,",
+    "row_removed,,,3,,007,,,",
+    "cell_changed,43,4,45,4,007,price,20.00,21.00",
+  ]
+}

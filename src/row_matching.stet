@@ -62,10 +62,18 @@ fn count_distinct_rows(sheet: Sheet, columns: [Column]) -> Size {
   Set.of(List.filled_by(sheet.shape.rows, row => hash_row(sheet, row, columns))).size
 }
 
-fn has_line_numbers(sheet: Sheet, column: Column) -> Bool {
+pub fn has_line_numbers(sheet: Sheet, column: Column) -> Bool {
   rows = sheet.shape.rows
   [rows / 2, rows - 1].all(row => {
     sheet.cell(row, column).to_int() is some(number) and row - max_heading_rows < number <= row + 1
+  })
+}
+
+// A price ends in two decimal places, and is never in the first column.
+pub fn has_prices(sheet: Sheet, column: Column) -> Bool {
+  rows = sheet.shape.rows
+  column > 0 and [rows / 2, rows - 1].any(row => {
+    sheet.cell(row, column).bytes.last_items(3) is ['.' | ',', '0'..='9', '0'..='9']
   })
 }
 
@@ -74,7 +82,7 @@ pub fn for_new_sheet(recipe: Recipe, columns: Pairing) -> Recipe {
   Recipe { key: partners(recipe.key, columns), rest: partners(recipe.rest, columns) }
 }
 
-fn partners(old_columns: [Column], columns: Pairing) -> List<Column> {
+pub fn partners(old_columns: [Column], columns: Pairing) -> List<Column> {
   old_columns.map(old_at => Column(columns.target(old_at) else panic("a steady column is paired")))
 }
 

@@ -1,0 +1,136 @@
+// Tells apart rows that have the same code, such as the packs of one product. That takes their
+// cells and not just their fingerprints, so it's done once the server has both sheets.
+import ./fingerprints { hash_row }
+import ./pairing { Pairing }
+import ./row_matching { has_line_numbers, has_prices, partners }
+import ./sheets { Column, Sheet }
+
+// A Column here is always a position in the old sheet.
+pub type Matcher {
+  old_sheet: read Sheet,
+  new_sheet: read Sheet,
+  columns: read Pairing,
+  compared: List<Column>,
+  guessed_rows: read Pairing,
+}
+
+// Rows that are alike in the columns that have been looked at so far.
+data Group { old_rows: List<u32> = [], new_rows: List<u32> = [] }
+
+// A column can tell two rows apart even if it isn't steady in the rest of the sheet. Line numbers
+// are the last resort, and none at all if most have changed.
+pub fn Matcher.new(
+  old_sheet: Sheet,
+  new_sheet: Sheet,
+  columns: Pairing,
+  steady: [Column],
+  guessed_rows: Pairing,
+) -> Matcher {
+  var compared = List<Column>()
+  for column in 0..old_sheet.shape.columns {
+    if columns.target(column) is not none and not has_line_numbers(old_sheet, column) {
+      compared.push(column)
+    }
+  }
+
+  for column in steady { compared.push_unique(column) }
+  Matcher { old_sheet, new_sheet, columns, compared, guessed_rows }
+}
+
+// Hashes each old row and each new row over some of the columns.
+pub fn Matcher.hashes(self, old_columns: [Column]) -> (List<u64>, List<u64>) {
+  new_columns = partners(old_columns, @columns)
+  (
+    List.filled_by(@old_sheet.shape.rows, row => hash_row(@old_sheet, row, old_columns)),
+    List.filled_by(@new_sheet.shape.rows, row => hash_row(@new_sheet, row, new_columns)),
+  )
+}
+
+// Pairs free rows that are alike in the columns of `code`, each with the one that's most like it.
+pub fn Matcher.join_by(self, edit rows: Pairing, code: [Column]) {
+  (old_codes, new_codes) = @hashes(code)
+  rows.join_unique(old_codes, new_codes)
+
+  var groups = Map<u64, Group>()
+  for row, hash in new_codes {
+    if rows.source(row) is none { groups.get_or_insert(hash, Group {}).new_rows.push(u32(row)) }
+  }
+
+  for row, hash in old_codes {
+    if edit groups.get(hash) is some(group) { group.old_rows.push(u32(row)) }
+  }
+
+  for _, group in groups {
+    if not group.old_rows.is_empty() { @join_closest(edit rows, group, @column_order(group)) }
+  }
+}
+
+// Columns count from the left. But a name that all the old rows had says less than a pack that
+// told them apart, though more than a price, so such a column goes just before the first price.
+fn Matcher.column_order(self, group: Group) -> List<Column> {
+  first_price = @compared.find_where(column => has_prices(@old_sheet, column)) else @compared.size
+  var telling = List<Column>(), alike = List<Column>()
+  for column in @compared[..first_price] {
+    if @tells_apart(group, column) { telling.push(column) } else { alike.push(column) }
+  }
+
+  telling + alike + @compared[first_price..]
+}
+
+fn Matcher.tells_apart(self, group: Group, column: Column) -> Bool {
+  first = @old_sheet.cell(group.old_rows[0], column)
+  group.old_rows.any(row => @old_sheet.cell(row, column) != first)
+}
+
+// Pairs as many of a group's rows as it can. Rows that are alike in an earlier column of `order`
+// come before those that are alike only in later ones.
+fn Matcher.join_closest(self, edit rows: Pairing, group: Group, order: [Column]) {
+  var free = group.without_paired(rows)
+  for place, column in order {
+    if free.old_rows.size * free.new_rows.size <= 1 { break }
+    for _, alike in @split(free, column) {
+      if alike != free { @join_closest(edit rows, alike, order[place + 1..]) }
+    }
+
+    free = free.without_paired(rows)
+  }
+
+  // Nothing tells the rest apart. The guess keeps them with their neighbors, so they don't seem to
+  // have moved.
+  for new_row in free.new_rows {
+    old_row = @guessed_rows.source(new_row) else continue
+    if free.has_old_row(old_row) { rows.join_if_free(old_row, new_row) }
+  }
+
+  free = free.without_paired(rows)
+  for at in 0..min(free.old_rows.size, free.new_rows.size) {
+    rows.join_if_free(free.old_rows[at], free.new_rows[at])
+  }
+}
+
+fn Matcher.split(self, group: Group, column: Column) -> Map<u64, Group> {
+  var parts = Map<u64, Group>()
+  for row in group.old_rows {
+    parts.get_or_insert(hash_row(@old_sheet, row, [column]), Group {}).old_rows.push(row)
+  }
+
+  in_new_sheet = partners([column], @columns)
+  for row in group.new_rows {
+    edit alike = parts.get(hash_row(@new_sheet, row, in_new_sheet)) else continue
+    alike.new_rows.push(row)
+  }
+
+  parts
+}
+
+fn Group.without_paired(self, rows: Pairing) -> Group {
+  Group {
+    old_rows: @old_rows.filter(row => rows.target(row) is none),
+    new_rows: @new_rows.filter(row => rows.source(row) is none),
+  }
+}
+
+// A group's rows are in order.
+fn Group.has_old_row(self, row: u32) -> Bool {
+  @old_rows.get(@old_rows.partition_point(earlier => earlier < row)) == row
+}
