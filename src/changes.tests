@@ -156,7 +156,7 @@ test "a pack that moves is compared with its own old price" {
 }
 
 test "a row that only its price tells from another can change that price" {
-  var others = other_products()
+  var others = other_products(each(1, 3, 40))
   before = pack_sheet([bag, "007,salt,1kg,1.40"], others)
   others[0] = "100,item100,each,99.00"
   expect lines_between(before, pack_sheet([bag, "007,salt,1kg,1.45"], others))
@@ -164,7 +164,7 @@ test "a row that only its price tells from another can change that price" {
 }
 
 test "a product whose code is its own can change both its pack and its price" {
-  var others = other_products()
+  var others = other_products(each(1, 3, 40))
   before = pack_sheet([bag, sack], others)
   others[0] = "100,item100,box,99.00"
   expect lines_between(before, pack_sheet([bag, sack], others))
@@ -257,4 +257,18 @@ test "rows that nothing tells apart stay with their neighbors" {
     "row_removed,,,3,,007,,,",
     "cell_changed,43,4,45,4,007,price,20.00,21.00",
   ]
+}
+
+test "a product that's listed twice doesn't make the others known by their prices" {
+  twice: List<Text> = [bag, "007,salt,1kg,1.40"]
+  before = pack_sheet(twice, ["100,oil,each,5.00", "101,tea,each,6.00"])
+  expect lines_between(before, pack_sheet(twice, ["100,oil,each,6.00", "101,tea,each,5.00"]))
+    == ["cell_changed,4,4,4,4,100,price,5.00,6.00", "cell_changed,5,4,5,4,101,price,6.00,5.00"]
+}
+
+test "codes that count up from 1 aren't taken for line numbers when one is listed twice" {
+  before = parse("code,pack,price\n1,1kg,1.50\n1,25kg,20.00\n2,1kg,3.00\n3,1kg,4.00")
+  after = parse("code,pack,price\n1,25kg,1.50\n2,1kg,3.00\n3,1kg,4.00")
+  expect lines_between(before, after)
+    == ["row_removed,,,2,,1,,,", "cell_changed,2,3,3,3,1,price,20.00,1.50"]
 }
