@@ -175,7 +175,10 @@ test "a product whose code is its own can change both its pack and its price" {
 // on another's old one.
 type Pounds = Int where 1 <= it <= 4
 data Listing { prices: [Pounds?; 2] }
-data Product { packs: [Listing; 3], is_renamed: Bool }
+data Product { packs: [Listing; 4], is_renamed: Bool }
+
+// Only their prices can tell the first and the last apart.
+const pack_names: List<Text> = ["1kg", "5kg", "25kg", "1kg"]
 
 // Two weeks of a supplier's sheet. Beside the products that have packs, it has some plain ones.
 data Catalog { products: [Product; 3], plain_have_packs: Bool, plain_are_repriced: Bool, seed: u64 }
@@ -192,9 +195,9 @@ fn Catalog.entries(self, week: Size, plain_count: Size) -> List<Entry> {
 
   for code, product in @products {
     name = if product.is_renamed { "salt {code} of week {week}" } else { "salt {code}" }
-    for size, listing in product.packs {
+    for at, listing in product.packs {
       price = listing.prices[week] else continue
-      entries.push(Entry { code: "p{code}", name, pack: "{size + 1}kg", price: "{price}.50" })
+      entries.push(Entry { code: "p{code}", name, pack: pack_names[at], price: "{price}.50" })
     }
   }
 
@@ -220,18 +223,35 @@ fn sheet_of(headings: Str, entries: [Entry]) -> Sheet {
   })
 }
 
-test "a row that keeps its code and its pack is compared with its own old row" (catalog: Catalog) {
-  plain_count = 150
-  old_entries = catalog.entries(0, plain_count)
-  new_entries = catalog.entries(1, plain_count)
-  for headings in ["code name pack price", "code pack price", "line depot pack code name price"] {
-    (before, after) = (sheet_of(headings, old_entries), sheet_of(headings, new_entries))
-    rows = correct_layout(before, after, guess(before, after)).rows
-    for new_at, entry in new_entries {
-      old_at = old_entries.find_where(was => was.code == entry.code and was.pack == entry.pack)
-      if old_at is some(own) { expect rows.source(new_at + 1) == u32(own + 1) }
+fn Entry.is_same_pack(self, other: Entry) -> Bool { @code == other.code and @pack == other.pack }
+
+fn Catalog.expect_own_old_rows(self, headings: Str, plain_count: Size) {
+  (old_entries, new_entries) = (@entries(0, plain_count), @entries(1, plain_count))
+  (before, after) = (sheet_of(headings, old_entries), sheet_of(headings, new_entries))
+  rows = correct_layout(before, after, guess(before, after)).rows
+  for new_at, entry in new_entries {
+    source = rows.source(new_at + 1).map(row => copy old_entries[row - 1])
+    had_pack = old_entries.count(other => other.is_same_pack(entry))
+    if had_pack >= new_entries.count(other => other.is_same_pack(entry)) {
+      expect source is some(was) and was.is_same_pack(entry)
+    }
+
+    had_code = old_entries.count(other => other.code == entry.code)
+    if had_code == 1 and new_entries.count(other => other.code == entry.code) == 1 {
+      expect source is some(was) and was.code == entry.code
     }
   }
+}
+
+test "a row that keeps its code and its pack, or a code of its own, is compared with its old row" (
+  catalog: Catalog,
+) {
+  for headings in ["code name pack price", "code pack price", "line depot code name pack price"] {
+    for plain_count in [0, 3, 150] { catalog.expect_own_old_rows(headings, plain_count) }
+  }
+
+  // Where the pack comes first, it takes many products to show which column is the code.
+  catalog.expect_own_old_rows("line depot pack code name price", 150)
 }
 
 test "a renamed pack isn't confused with a new one that has its old name" {
