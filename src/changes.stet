@@ -37,14 +37,8 @@ pub fn correct_layout(old_sheet: Sheet, new_sheet: Sheet, guess: Layout) -> Layo
   columns = column_matching.match_columns(old_columns, new_columns, :change_list)
 
   steady = row_matching.steady_columns(columns, old_columns, new_columns)
-  recipe = row_matching.choose_recipe(old_sheet, steady)
   matcher = packs.Matcher(old_sheet, new_sheet, columns, steady, guess.rows)
-  var rows = Pairing(old_sheet.shape.rows, new_sheet.shape.rows)
-  matcher.join_by(edit rows, recipe.key)
-  (old_rests, new_rests) = matcher.hashes(recipe.rest)
-  rows.join_unique(old_rests, new_rests)
-
-  Layout { rows, columns }
+  Layout { rows: matcher.match_rows(row_matching.choose_keys(old_sheet, steady)), columns }
 }
 
 // ## Rows and columns

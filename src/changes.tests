@@ -292,3 +292,47 @@ test "codes that count up from 1 aren't taken for line numbers when one is liste
   expect lines_between(before, after)
     == ["row_removed,,,2,,1,,,", "cell_changed,2,3,3,3,1,price,20.00,1.50"]
 }
+
+fn products_in_three_packs() -> List<Text> {
+  numbers(0, 60).map(at => "{200 + at / 3},item{200 + at / 3},{at % 3 + 1}kg,{200 + at}.00")
+}
+
+test "a product is known by its own code, however many packs the others have" {
+  others = each(
+    products_in_three_packs(),
+    other_products() + numbers(1, 2_000).map(grams => "007,salt,{grams}g,{grams}.00"),
+  )
+  expect lines_between(
+    pack_sheet(["008,oil,1l,3.00"], others),
+    pack_sheet(["008,oil,2l,5.00"], others),
+  ) == ["cell_changed,2,3,2,3,008,pack,1l,2l", "cell_changed,2,4,2,4,008,price,3.00,5.00"]
+}
+
+test "where packs are usual, a new one isn't compared with one that was withdrawn" {
+  others = products_in_three_packs()
+  expect lines_between(
+    pack_sheet([bag, sack], others),
+    pack_sheet(["007,salt,5kg,6.00", sack], others),
+  ) == ["row_removed,,,2,,007,,,", "row_inserted,2,,,,007,,,"]
+}
+
+test "a new product isn't compared with a withdrawn one that had its pack" {
+  expect lines_between(
+    pack_sheet([bag, sack], ["100,oil,5l,9.00"]),
+    pack_sheet([bag, sack], ["101,vinegar,5l,4.00"]),
+  ) == ["row_removed,,,4,,100,,,", "row_inserted,4,,,,101,,,"]
+}
+
+test "a new product isn't compared with a withdrawn one that had its name and its price" {
+  others = products_in_three_packs()
+  before = pack_sheet(["100,oil,1l,9.00"], others)
+  expect lines_between(before, pack_sheet(["101,oil,5l,9.00"], others))
+    == ["row_removed,,,2,,100,,,", "row_inserted,2,,,,101,,,"]
+}
+
+test "products that have no code aren't taken for packs of one product" {
+  uncoded: List<Text> = [",figs,box,4.00", ",kale,bunch,1.00", ",leeks,1kg,2.00", ",mint,pot,1.20"]
+  before = pack_sheet(uncoded + [",pears,tray,3.00"])
+  expect lines_between(before, pack_sheet(uncoded + [",plums,tray,5.00"]))
+    == ["row_removed,,,6,,,,,", "row_inserted,6,,,,,,,"]
+}

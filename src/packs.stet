@@ -2,7 +2,7 @@
 // cells and not just their fingerprints, so it's done once the server has both sheets.
 import ./fingerprints { hash_row }
 import ./pairing { Pairing }
-import ./row_matching { has_line_numbers, has_prices, partners }
+import ./row_matching { RowKeys, has_line_numbers, has_prices, partner, partners }
 import ./sheets { Column, Sheet }
 
 // A Column here is always a position in the old sheet.
@@ -11,6 +11,7 @@ pub type Matcher {
   new_sheet: read Sheet,
   columns: read Pairing,
   compared: List<Column>,
+  before_prices: Set<Column>,
   guessed_rows: read Pairing,
 }
 
@@ -33,12 +34,30 @@ pub fn Matcher.new(
     }
   }
 
+  first_price = compared.find_where(column => has_prices(old_sheet, column)) else compared.size
+  before_prices = Set.of(compared[..first_price])
   for column in steady { compared.push_unique(column) }
-  Matcher { old_sheet, new_sheet, columns, compared, guessed_rows }
+  Matcher { old_sheet, new_sheet, columns, compared, before_prices, guessed_rows }
+}
+
+// Pairs the rows that kept their code, then those that kept their key, and then those that kept
+// everything else.
+pub fn Matcher.match_rows(self, keys: RowKeys) -> Pairing {
+  key = keys.recipe.key
+  var rows = Pairing(@old_sheet.shape.rows, @new_sheet.shape.rows)
+  if keys.code is some(code) and key != [code] { @join_by(edit rows, [code], key) }
+  @join_by(edit rows, key, key)
+
+  // A row whose code was edited has to keep its pack, even where that's in the key.
+  var rest = keys.recipe.rest
+  if keys.code is some(code) and key.has(code) { rest += key.filter(column => column != code) }
+  (old_rests, new_rests) = @hashes(rest)
+  rows.join_unique(old_rests, new_rests)
+  rows
 }
 
 // Hashes each old row and each new row over some of the columns.
-pub fn Matcher.hashes(self, old_columns: [Column]) -> (List<u64>, List<u64>) {
+fn Matcher.hashes(self, old_columns: [Column]) -> (List<u64>, List<u64>) {
   new_columns = partners(old_columns, @columns)
   (
     List.filled_by(@old_sheet.shape.rows, row => hash_row(@old_sheet, row, old_columns)),
@@ -47,7 +66,7 @@ pub fn Matcher.hashes(self, old_columns: [Column]) -> (List<u64>, List<u64>) {
 }
 
 // Pairs free rows that are alike in the columns of `code`, each with the one that's most like it.
-pub fn Matcher.join_by(self, edit rows: Pairing, code: [Column]) {
+fn Matcher.join_by(self, edit rows: Pairing, code: [Column], key: [Column]) {
   (old_codes, new_codes) = @hashes(code)
   rows.join_unique(old_codes, new_codes)
 
@@ -60,21 +79,36 @@ pub fn Matcher.join_by(self, edit rows: Pairing, code: [Column]) {
     if edit groups.get(hash) is some(group) { group.old_rows.push(u32(row)) }
   }
 
+  var closest = copy rows
   for _, group in groups {
-    if not group.old_rows.is_empty() { @join_closest(edit rows, group, @column_order(group)) }
+    // Rows that have no code are left to be known by their keys.
+    first = group.old_rows.first() else continue
+    if code != key and code.all(column => @old_sheet.cell(first, column).is_empty()) { continue }
+
+    telling = @compared.filter(column => @tells_apart(group, column))
+    @join_closest(edit closest, group, @column_order(telling))
+
+    // A pack that only shares its product with a withdrawn one is a new pack, unless it has its
+    // key.
+    for new_row in group.new_rows {
+      old_row = closest.source(new_row) else continue
+      is_same_row = group.old_rows.size == 1
+        or key.all(column => @is_kept(old_row, new_row, column))
+        or telling.any(column => @is_kept(old_row, new_row, column))
+      if is_same_row { rows.join_if_free(old_row, new_row) }
+    }
   }
+}
+
+fn Matcher.is_kept(self, old_row: u32, new_row: u32, column: Column) -> Bool {
+  @old_sheet.cell(old_row, column) == @new_sheet.cell(new_row, partner(column, @columns))
 }
 
 // Columns count from the left. But a name that all the old rows had says less than a pack that
 // told them apart, though more than a price, so such a column goes just before the first price.
-fn Matcher.column_order(self, group: Group) -> List<Column> {
-  first_price = @compared.find_where(column => has_prices(@old_sheet, column)) else @compared.size
-  var telling = List<Column>(), alike = List<Column>()
-  for column in @compared[..first_price] {
-    if @tells_apart(group, column) { telling.push(column) } else { alike.push(column) }
-  }
-
-  telling + alike + @compared[first_price..]
+fn Matcher.column_order(self, telling: [Column]) -> List<Column> {
+  first = Set.of(telling.filter(column => @before_prices.has(column)))
+  @compared.sorted_by(column => not first.has(column))
 }
 
 fn Matcher.tells_apart(self, group: Group, column: Column) -> Bool {
@@ -114,9 +148,9 @@ fn Matcher.split(self, group: Group, column: Column) -> Map<u64, Group> {
     parts.get_or_insert(hash_row(@old_sheet, row, [column]), Group {}).old_rows.push(row)
   }
 
-  in_new_sheet = partners([column], @columns)
+  new_column = partner(column, @columns)
   for row in group.new_rows {
-    edit alike = parts.get(hash_row(@new_sheet, row, in_new_sheet)) else continue
+    edit alike = parts.get(hash_row(@new_sheet, row, [new_column])) else continue
     alike.new_rows.push(row)
   }
 

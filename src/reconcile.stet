@@ -34,7 +34,7 @@ pub fn guess_layout<E>(
     old_columns = fingerprints.of_columns(old_sheet)
     matched = column_matching.match_columns(old_columns, new_columns, :transfer)
     steady = row_matching.steady_columns(matched, old_columns, new_columns)
-    (matched, row_matching.choose_recipe(old_sheet, steady))
+    (matched, row_matching.choose_keys(old_sheet, steady).recipe)
   })
 
   new_rows = ask_for_rows(row_matching.for_new_sheet(recipe, columns), shape.rows, ask)

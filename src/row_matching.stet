@@ -6,8 +6,12 @@ import ./sheets { Column, Sheet }
 // A column that has kept fewer of its values than this is no help in recognizing rows.
 const min_percent_kept = 25
 
-// A key may confuse a few rows. Otherwise one duplicated product would put the price in the key.
+// A key may confuse a few rows, which packs.stet tells apart. Otherwise one duplicated product
+// would put more columns in every row's key.
 const min_percent_told_apart = 95
+
+// A column whose values have more rows than this on average holds categories, and not codes.
+const usual_max_packs = 20
 
 // How many rows of titles and headings may come before the line that's numbered 1.
 const max_heading_rows = 10
@@ -28,14 +32,62 @@ pub fn steady_columns(
   steady
 }
 
-// Finds the columns that identify an old row, such as its product code. It takes columns from the
-// left until they tell the rows apart, since sheets put prices after what they're for, and then
-// drops any that the others can do without. Line numbers come last, because one inserted row
-// changes all those below it.
-pub fn choose_recipe(old_sheet: Sheet, steady: [Column]) -> Recipe {
-  needed = (count_distinct_rows(old_sheet, steady) * min_percent_told_apart).ceil_div(100)
+// How rows are recognized. Where many products have several packs, the key has the pack as well as
+// the code. A sheet has no `code` if no one column stands for the product.
+pub data RowKeys { code: Column?, recipe: Recipe }
+
+pub fn choose_keys(old_sheet: Sheet, steady: [Column]) -> RowKeys {
+  labels = steady.filter(
+    column => not has_prices(old_sheet, column) and not has_line_numbers(old_sheet, column)
+  )
+  var key = find_key(old_sheet, labels)
+  code = find_code(old_sheet, labels, key)
+    else return RowKeys { code: none, recipe: recipe_with(find_key(old_sheet, steady), steady) }
+
+  // A later column that does without the code may be the real code, or just a few products' packs.
+  // So it counts only together with the columns in between.
+  if not key.has(code) {
+    between = labels.filter(column => column > code and key.any(later => later > column))
+    for column in between { key.push_unique(column) }
+  }
+
+  RowKeys { code, recipe: recipe_with(key, steady) }
+}
+
+fn recipe_with(take key: List<Column>, steady: [Column]) -> Recipe {
+  Recipe { rest: steady.filter(column => not key.has(column)), key }
+}
+
+// The code is the leftmost column whose values are seldom repeated, or that's in the key and is
+// repeated no more than packs would explain.
+fn find_code(sheet: Sheet, labels: [Column], key: [Column]) -> Column? {
+  // If the key confuses most rows, the real code may have passed for line numbers or prices.
+  rows = sheet.shape.rows
+  if not key.has(0) and 2 * count_distinct_rows(sheet, key) <= rows { return none }
+
+  for column in labels.filter(label => key.any(later => later >= label)) {
+    var counts = Map<u64, Int>(), empty_count = 0
+    for row in 0..rows {
+      cell = sheet.cell(row, column)
+      if cell.is_empty() { empty_count += 1 } else { counts.increment(hash_in_row(cell, 0)) }
+    }
+
+    // One product with a great many packs mustn't outweigh the others.
+    weight = empty_count + counts.values().sum(count => min(count, usual_max_packs))
+    if weight < 2 * counts.size { return column }
+    if key.has(column) and rows <= usual_max_packs * counts.size { return column }
+  }
+
+  none
+}
+
+// Finds the columns that identify an old row. It takes columns from the left until they tell the
+// rows apart, since sheets put prices after what they're for, and then drops any that the others
+// can do without. Line numbers come last, because one inserted row changes all those below it.
+fn find_key(old_sheet: Sheet, columns: [Column]) -> List<Column> {
+  needed = (count_distinct_rows(old_sheet, columns) * min_percent_told_apart).ceil_div(100)
   var key = List<Column>(), hashes = List.filled(old_sheet.shape.rows, u64(0))
-  for place, column in steady.sorted_by(candidate => has_line_numbers(old_sheet, candidate)) {
+  for place, column in columns.sorted_by(candidate => has_line_numbers(old_sheet, candidate)) {
     key.push(column)
     for row in 0..hashes.size {
       hashes[row] +%= hash_in_row(old_sheet.cell(row, column), place)
@@ -55,18 +107,28 @@ pub fn choose_recipe(old_sheet: Sheet, steady: [Column]) -> Recipe {
     }
   }
 
-  Recipe { rest: steady.filter(column => not key.has(column)), key }
+  key
 }
 
 fn count_distinct_rows(sheet: Sheet, columns: [Column]) -> Size {
   Set.of(List.filled_by(sheet.shape.rows, row => hash_row(sheet, row, columns))).size
 }
 
+// Codes may count up from 1 as well, but a line's number is never repeated.
 pub fn has_line_numbers(sheet: Sheet, column: Column) -> Bool {
   rows = sheet.shape.rows
-  [rows / 2, rows - 1].all(row => {
+  counts_rows = [rows / 2, rows - 1].all(row => {
     sheet.cell(row, column).to_int() is some(number) and row - max_heading_rows < number <= row + 1
   })
+
+  if not counts_rows { return false }
+
+  var seen = Set<Int>()
+  for row in 0..rows {
+    if sheet.cell(row, column).to_int() is some(number) and not seen.add(number) { return false }
+  }
+
+  true
 }
 
 // A price ends in two decimal places, and is never in the first column.
@@ -83,7 +145,11 @@ pub fn for_new_sheet(recipe: Recipe, columns: Pairing) -> Recipe {
 }
 
 pub fn partners(old_columns: [Column], columns: Pairing) -> List<Column> {
-  old_columns.map(old_at => Column(columns.target(old_at) else panic("a steady column is paired")))
+  old_columns.map(old_at => partner(old_at, columns))
+}
+
+pub fn partner(old_at: Column, columns: Pairing) -> Column {
+  Column(columns.target(old_at) else panic("rows are compared only in paired columns"))
 }
 
 // Pairs the rows that are unchanged, then those that kept their key, and then those that kept

@@ -2,10 +2,12 @@ import ./column_matching
 import ./samples { numbers, price_sheet, sources }
 import ./sheet_csv { parse }
 
-fn key_of(headings: Str) -> List<Column> {
+fn keys_of(headings: Str) -> RowKeys {
   sheet = price_sheet(headings, numbers(100, 300))
-  choose_recipe(sheet, List.filled_by(sheet.shape.columns, at => Column(at))).key.sorted()
+  choose_keys(sheet, List.filled_by(sheet.shape.columns, at => Column(at)))
 }
+
+fn key_of(headings: Str) -> List<Column> { keys_of(headings).recipe.key.sorted() }
 
 test "the key is the leftmost columns that tell the rows apart, and not a line number" {
   expect key_of("depot code name price") == [1]
@@ -13,11 +15,17 @@ test "the key is the leftmost columns that tell the rows apart, and not a line n
   expect key_of("line code price") == [1]
 }
 
+test "the code is neither a category, a line number nor a price" {
+  expect keys_of("line family code name price").code == 2
+  expect keys_of("depot family price").code == 1
+  expect keys_of("line family price").code is none
+}
+
 fn matched(before: Sheet, after: Sheet) -> List<u32?> {
   old_columns = fingerprints.of_columns(before)
   new_columns = fingerprints.of_columns(after)
   columns = column_matching.match_columns(old_columns, new_columns, :transfer)
-  recipe = choose_recipe(before, steady_columns(columns, old_columns, new_columns))
+  recipe = choose_keys(before, steady_columns(columns, old_columns, new_columns)).recipe
   old_rows = fingerprints.of_rows(before, recipe, 0, before.shape.rows)
   new_rows = fingerprints.of_rows(after, for_new_sheet(recipe, columns), 0, after.shape.rows)
   sources(match_rows(old_rows.shortened(), new_rows.shortened()))
