@@ -336,3 +336,13 @@ test "products that have no code aren't taken for packs of one product" {
   expect lines_between(before, pack_sheet(uncoded + [",plums,tray,5.00"]))
     == ["row_removed,,,6,,,,,", "row_inserted,6,,,,,,,"]
 }
+
+test "a pack whose name says its size can be renamed and repriced" {
+  others = numbers(0, 9).map(at => "{200 + at / 3},item{at},{at % 3 + 1}kg,{200 + at}.00")
+  before = pack_sheet(["007,salt bag,1kg,1.50", "007,salt sack,25kg,20.00"], others)
+  expect lines_between(before, pack_sheet(["007,rock salt sack,25kg,21.00"], others)) == [
+    "row_removed,,,2,,007,,,",
+    "cell_changed,2,2,3,2,007,name,salt sack,rock salt sack",
+    "cell_changed,2,4,3,4,007,price,20.00,21.00",
+  ]
+}
