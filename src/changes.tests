@@ -206,6 +206,16 @@ fn Catalog.entries(self, week: Size, plain_count: Size) -> List<Entry> {
   entries
 }
 
+// Under the heading `ref`, the codes have to be recognized by their values.
+const layouts: List<Text> = [
+  "ref name pack price",
+  "ref pack price",
+  "line depot ref name pack price",
+  "code name pack price",
+  "code description pack price",
+  "line pack name code price",
+]
+
 fn sheet_of(headings: Str, entries: [Entry]) -> Sheet {
   names = headings.words().list()
   sheet_by(entries.size + 1, names.size, (row, column) => {
@@ -214,7 +224,8 @@ fn sheet_of(headings: Str, entries: [Entry]) -> Sheet {
     entry = entries[row - 1]
     match names[column] {
       "line" => "{row}"
-      "code" => entry.code
+      "code" | "ref" => entry.code
+      "description" => "{entry.name} {entry.pack}"
       "name" => entry.name
       "pack" => entry.pack
       "price" => entry.price
@@ -246,12 +257,12 @@ fn Catalog.expect_own_old_rows(self, headings: Str, plain_count: Size) {
 test "a row that keeps its code and its pack, or a code of its own, is compared with its old row" (
   catalog: Catalog,
 ) {
-  for headings in ["code name pack price", "code pack price", "line depot code name pack price"] {
+  for headings in layouts {
     for plain_count in [0, 3, 150] { catalog.expect_own_old_rows(headings, plain_count) }
   }
 
   // Where the pack comes first, it takes many products to show which column is the code.
-  catalog.expect_own_old_rows("line depot pack code name price", 150)
+  catalog.expect_own_old_rows("line depot pack ref name price", 150)
 }
 
 test "a renamed pack isn't confused with a new one that has its old name" {
