@@ -298,8 +298,8 @@ test "a product that's listed twice doesn't make the others known by their price
 }
 
 test "codes that count up from 1 aren't taken for line numbers when one is listed twice" {
-  before = parse("code,pack,price\n1,1kg,1.50\n1,25kg,20.00\n2,1kg,3.00\n3,1kg,4.00")
-  after = parse("code,pack,price\n1,25kg,1.50\n2,1kg,3.00\n3,1kg,4.00")
+  before = parse("ref,pack,price\n1,1kg,1.50\n1,25kg,20.00\n2,1kg,3.00\n3,1kg,4.00")
+  after = parse("ref,pack,price\n1,25kg,1.50\n2,1kg,3.00\n3,1kg,4.00")
   expect lines_between(before, after)
     == ["row_removed,,,2,,1,,,", "cell_changed,2,3,3,3,1,price,20.00,1.50"]
 }
@@ -348,12 +348,31 @@ test "products that have no code aren't taken for packs of one product" {
     == ["row_removed,,,6,,,,,", "row_inserted,6,,,,,,,"]
 }
 
+fn packs_with_their_own_names() -> List<Text> {
+  numbers(0, 9).map(at => "{200 + at / 3},item{at},{at % 3 + 1}kg,{200 + at}.00")
+}
+
 test "a pack whose name says its size can be renamed and repriced" {
-  others = numbers(0, 9).map(at => "{200 + at / 3},item{at},{at % 3 + 1}kg,{200 + at}.00")
+  others = packs_with_their_own_names()
   before = pack_sheet(["007,salt bag,1kg,1.50", "007,salt sack,25kg,20.00"], others)
   expect lines_between(before, pack_sheet(["007,rock salt sack,25kg,21.00"], others)) == [
     "row_removed,,,2,,007,,,",
     "cell_changed,2,2,3,2,007,name,salt sack,rock salt sack",
     "cell_changed,2,4,3,4,007,price,20.00,21.00",
   ]
+}
+
+test "a pack is found even when most of the products are replaced" {
+  replacements = numbers(100, 140).map(code => "{code + 500},other{code},each,{code}.00")
+  lines = lines_between(pack_sheet([bag, sack]), pack_sheet([dearer_sack], replacements))
+  expect lines.filter(line => line.contains(",007,"))
+    == ["row_removed,,,2,,007,,,", "cell_changed,2,4,3,4,007,price,20.00,21.00"]
+}
+
+test "a pack that was listed twice can be renamed" {
+  others = packs_with_their_own_names()
+  expect lines_between(
+    pack_sheet([bag, bag], others),
+    pack_sheet(["007,sea salt,1kg,1.50"], others),
+  ) == ["row_removed,,,3,,007,,,", "cell_changed,2,2,2,2,007,name,salt,sea salt"]
 }

@@ -2,7 +2,7 @@
 // cells and not just their fingerprints, so it's done once the server has both sheets.
 import ./fingerprints { hash_row }
 import ./pairing { Pairing }
-import ./row_matching { RowKeys, has_line_numbers, has_prices, partner, partners }
+import ./row_matching { RowKeys, has_line_numbers, has_prices, headed_code, partner, partners }
 import ./sheets { Column, Sheet }
 
 // A Column here is always a position in the old sheet.
@@ -45,7 +45,10 @@ pub fn Matcher.new(
 pub fn Matcher.match_rows(self, keys: RowKeys) -> Pairing {
   key = keys.recipe.key
   var rows = Pairing(@old_sheet.shape.rows, @new_sheet.shape.rows)
-  if keys.code is some(code) and key != [code] { @join_by(edit rows, [code], key) }
+
+  // The codes aren't steady if most products were replaced, but those that remain still count.
+  code_column = headed_code(@old_sheet, @compared) else keys.code
+  if code_column is some(code) and key != [code] { @join_by(edit rows, [code], key) }
   @join_by(edit rows, key, key)
 
   // A row whose code was edited has to keep its pack, even where that's in the key.
@@ -87,17 +90,18 @@ fn Matcher.join_by(self, edit rows: Pairing, code: [Column], key: [Column]) {
 
     telling = @compared.filter(column => @tells_apart(group, column))
     @join_closest(edit closest, group, @column_order(telling))
-
-    // A pack that only shares its product with a withdrawn one is a new pack, unless it has its
-    // key.
     for new_row in group.new_rows {
       old_row = closest.source(new_row) else continue
-      is_same_row = group.old_rows.size == 1
-        or key.all(column => @is_kept(old_row, new_row, column))
-        or telling.any(column => @is_kept(old_row, new_row, column))
-      if is_same_row { rows.join_if_free(old_row, new_row) }
+      is_new = is_new_pack(telling, key, column => @is_kept(old_row, new_row, column))
+      if not is_new { rows.join_if_free(old_row, new_row) }
     }
   }
+}
+
+// Where the key tells a product's packs apart, a row that kept nothing that marked out the closest
+// of them isn't that pack. `telling` has the columns in which the product's old rows differ.
+fn is_new_pack(telling: [Column], key: [Column], is_kept: fn(Column) -> Bool) -> Bool {
+  telling.any(column => key.has(column)) and not telling.any(column => is_kept(column))
 }
 
 fn Matcher.is_kept(self, old_row: u32, new_row: u32, column: Column) -> Bool {

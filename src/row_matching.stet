@@ -10,6 +10,9 @@ const min_percent_kept = 25
 // would put more columns in every row's key.
 const min_percent_told_apart = 95
 
+// Values alone can't always tell codes with several packs from families of products, or from names.
+const code_headings: List<Text> = ["code", "item code", "product code", "sku"]
+
 // A column whose values have more rows than this on average holds categories, and not codes.
 const usual_max_packs = 20
 
@@ -40,9 +43,18 @@ pub fn choose_keys(old_sheet: Sheet, steady: [Column]) -> RowKeys {
   labels = steady.filter(
     column => not has_prices(old_sheet, column) and not has_line_numbers(old_sheet, column)
   )
+  if headed_code(old_sheet, steady) is some(code) {
+    var key = find_key(old_sheet, [code] + labels.filter(column => column != code))
+    key.push_unique(code)
+    return RowKeys { code, recipe: recipe_with(key, steady) }
+  }
+
   var key = find_key(old_sheet, labels)
-  code = find_code(old_sheet, labels, key)
-    else return RowKeys { code: none, recipe: recipe_with(find_key(old_sheet, steady), steady) }
+  code = infer_code(old_sheet, labels, key) else {
+    // Line numbers come last, because one inserted row changes all those below it.
+    columns = steady.sorted_by(column => has_line_numbers(old_sheet, column))
+    return RowKeys { code: none, recipe: recipe_with(find_key(old_sheet, columns), steady) }
+  }
 
   // A later column that does without the code may be the real code, or just a few products' packs.
   // So it counts only together with the columns in between.
@@ -58,9 +70,20 @@ fn recipe_with(take key: List<Column>, steady: [Column]) -> Recipe {
   Recipe { rest: steady.filter(column => not key.has(column)), key }
 }
 
-// The code is the leftmost column whose values are seldom repeated, or that's in the key and is
+pub fn headed_code(sheet: Sheet, columns: [Column]) -> Column? {
+  for row in 0..min(max_heading_rows, sheet.shape.rows) {
+    for column in columns {
+      cell = sheet.cell(row, column).trim()
+      if code_headings.any(heading => cell.equals_no_case_ascii(heading)) { return column }
+    }
+  }
+
+  none
+}
+
+// Takes the leftmost column whose values are seldom repeated, or that's in the key and is
 // repeated no more than packs would explain.
-fn find_code(sheet: Sheet, labels: [Column], key: [Column]) -> Column? {
+fn infer_code(sheet: Sheet, labels: [Column], key: [Column]) -> Column? {
   // If the key confuses most rows, the real code may have passed for line numbers or prices.
   rows = sheet.shape.rows
   if not key.has(0) and 2 * count_distinct_rows(sheet, key) <= rows { return none }
@@ -83,11 +106,11 @@ fn find_code(sheet: Sheet, labels: [Column], key: [Column]) -> Column? {
 
 // Finds the columns that identify an old row. It takes columns from the left until they tell the
 // rows apart, since sheets put prices after what they're for, and then drops any that the others
-// can do without. Line numbers come last, because one inserted row changes all those below it.
+// can do without.
 fn find_key(old_sheet: Sheet, columns: [Column]) -> List<Column> {
   needed = (count_distinct_rows(old_sheet, columns) * min_percent_told_apart).ceil_div(100)
   var key = List<Column>(), hashes = List.filled(old_sheet.shape.rows, u64(0))
-  for place, column in columns.sorted_by(candidate => has_line_numbers(old_sheet, candidate)) {
+  for place, column in columns {
     key.push(column)
     for row in 0..hashes.size {
       hashes[row] +%= hash_in_row(old_sheet.cell(row, column), place)
