@@ -376,3 +376,12 @@ test "a pack that was listed twice can be renamed" {
     pack_sheet(["007,sea salt,1kg,1.50"], others),
   ) == ["row_removed,,,3,,007,,,", "cell_changed,2,2,2,2,007,name,salt,sea salt"]
 }
+
+test "a pack that takes another's name is still compared with its own old row" {
+  before = pack_sheet([bag, "007,salt sack,25kg,20.00"])
+  expect lines_between(before, pack_sheet([dearer_sack])) == [
+    "row_removed,,,2,,007,,,",
+    "cell_changed,2,2,3,2,007,name,salt sack,salt",
+    "cell_changed,2,4,3,4,007,price,20.00,21.00",
+  ]
+}
