@@ -214,6 +214,7 @@ const layouts: List<Text> = [
   "code name pack price",
   "code description pack price",
   "line pack name code price",
+  "code name price pack",
 ]
 
 fn sheet_of(headings: Str, entries: [Entry]) -> Sheet {
