@@ -130,8 +130,12 @@ fn other_products(count: Size = 40) -> List<Text> {
   numbers(100, 100 + count).map(code => "{code},item{code},each,{code}.00")
 }
 
-fn pack_sheet(top: List<Text>, below: List<Text> = other_products()) -> Sheet {
-  parse("code,name,pack,price\n" + (top + below).join("\n"))
+fn pack_sheet(
+  top: List<Text>,
+  below: List<Text> = other_products(),
+  pack_heading: Str = "pack",
+) -> Sheet {
+  parse("code,name,{pack_heading},price\n" + (top + below).join("\n"))
 }
 
 test "a pack that's withdrawn isn't confused with the one that stays" {
@@ -206,11 +210,11 @@ fn Catalog.entries(self, week: Size, plain_count: Size) -> List<Entry> {
   entries
 }
 
-// Under the heading `ref`, the codes have to be recognized by their values.
+// Under the headings `ref` and `format`, codes and packs have to be recognized by their values.
 const layouts: List<Text> = [
-  "ref name pack price",
-  "ref pack price",
-  "line depot ref name pack price",
+  "ref name format price",
+  "ref format price",
+  "line depot ref name format price",
   "code name pack price",
   "code description pack price",
   "line pack name code price",
@@ -228,7 +232,7 @@ fn sheet_of(headings: Str, entries: [Entry]) -> Sheet {
       "code" | "ref" => entry.code
       "description" => "{entry.name} {entry.pack}"
       "name" => entry.name
-      "pack" => entry.pack
+      "pack" | "format" => entry.pack
       "price" => entry.price
       else => "the same for all"
     }
@@ -263,12 +267,13 @@ test "a row that keeps its code and its pack, or a code of its own, is compared 
   }
 
   // Where the pack comes first, it takes many products to show which column is the code.
-  catalog.expect_own_old_rows("line depot pack ref name price", 150)
+  catalog.expect_own_old_rows("line depot format ref name price", 150)
 }
 
 test "a renamed pack isn't confused with a new one that has its old name" {
-  after = pack_sheet([bag, "007,salt,5kg,6.00", "007,rock salt,25kg,21.00"])
-  expect lines_between(pack_sheet([bag, sack]), after) == [
+  heading = each("pack", "format")
+  after = pack_sheet([bag, "007,salt,5kg,6.00", "007,rock salt,25kg,21.00"], pack_heading: heading)
+  expect lines_between(pack_sheet([bag, sack], pack_heading: heading), after) == [
     "row_inserted,3,,,,007,,,",
     "cell_changed,4,2,3,2,007,name,salt,rock salt",
     "cell_changed,4,4,3,4,007,price,20.00,21.00",
@@ -276,8 +281,9 @@ test "a renamed pack isn't confused with a new one that has its old name" {
 }
 
 test "a repriced pack isn't confused with a new one that has its old price" {
-  after = pack_sheet([bag, "007,salt,900g,1.40", "007,salt,1kg,1.45"])
-  expect lines_between(pack_sheet([bag, "007,salt,1kg,1.40"]), after)
+  heading = each("pack", "format")
+  after = pack_sheet([bag, "007,salt,900g,1.40", "007,salt,1kg,1.45"], pack_heading: heading)
+  expect lines_between(pack_sheet([bag, "007,salt,1kg,1.40"], pack_heading: heading), after)
     == ["row_inserted,3,,,,007,,,", "cell_changed,4,4,3,4,007,price,1.40,1.45"]
 }
 
@@ -384,5 +390,14 @@ test "a pack that takes another's name is still compared with its own old row" {
     "row_removed,,,2,,007,,,",
     "cell_changed,2,2,3,2,007,name,salt sack,salt",
     "cell_changed,2,4,3,4,007,price,20.00,21.00",
+  ]
+}
+
+test "rows of one code and pack are told apart by the leftmost cell that was kept" {
+  before = parse("code,pack,origin,grade,price\n007,1kg,fr,a,1.50\n007,1kg,es,b,1.40")
+  expect lines_between(before, parse("code,pack,origin,grade,price\n007,1kg,es,a,1.50")) == [
+    "row_removed,,,2,,007,,,",
+    "cell_changed,2,4,3,4,007,grade,b,a",
+    "cell_changed,2,5,3,5,007,price,1.40,1.50",
   ]
 }

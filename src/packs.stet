@@ -2,8 +2,12 @@
 // cells and not just their fingerprints, so it's done once the server has both sheets.
 import ./fingerprints { hash_row }
 import ./pairing { Pairing }
-import ./row_matching { RowKeys, has_line_numbers, has_prices, headed_code, partner, partners }
+import ./row_matching {
+  RowKeys, code_headings, find_headed, has_line_numbers, has_prices, partner, partners,
+}
 import ./sheets { Column, Sheet }
+
+const pack_headings: List<Text> = ["pack", "pack size"]
 
 // A Column here is always a position in the old sheet.
 pub type Matcher {
@@ -11,6 +15,7 @@ pub type Matcher {
   new_sheet: read Sheet,
   columns: read Pairing,
   compared: List<Column>,
+  pack: Column?,
   before_prices: Set<Column>,
   guessed_rows: read Pairing,
 }
@@ -37,7 +42,8 @@ pub fn Matcher.new(
   first_price = compared.find_where(column => has_prices(old_sheet, column)) else compared.size
   before_prices = Set.of(compared[..first_price])
   for column in steady { compared.push_unique(column) }
-  Matcher { old_sheet, new_sheet, columns, compared, before_prices, guessed_rows }
+  pack = find_headed(old_sheet, compared, pack_headings)
+  Matcher { old_sheet, new_sheet, columns, compared, pack, before_prices, guessed_rows }
 }
 
 // Pairs the rows that kept their code, then those that kept their key, and then those that kept
@@ -47,7 +53,7 @@ pub fn Matcher.match_rows(self, keys: RowKeys) -> Pairing {
   var rows = Pairing(@old_sheet.shape.rows, @new_sheet.shape.rows)
 
   // The codes aren't steady if most products were replaced, but those that remain still count.
-  code_column = headed_code(@old_sheet, @compared) else keys.code
+  code_column = find_headed(@old_sheet, @compared, code_headings) else keys.code
   if code_column is some(code) and key != [code] { @join_by(edit rows, [code], key) }
   @join_by(edit rows, key, key)
 
@@ -108,11 +114,12 @@ fn Matcher.is_kept(self, old_row: u32, new_row: u32, column: Column) -> Bool {
   @old_sheet.cell(old_row, column) == @new_sheet.cell(new_row, partner(column, @columns))
 }
 
-// Columns count from the left. But a name that all the old rows had says less than a pack that
-// told them apart, though more than a price, so such a column goes just before the first price.
+// A column that's headed as the pack counts first, and the others from the left. But a name that
+// all the old rows had says less than a size that told them apart, though more than a price, so
+// such a column goes just before the first price.
 fn Matcher.column_order(self, telling: [Column]) -> List<Column> {
   first = Set.of(telling.filter(column => @before_prices.has(column)))
-  @compared.sorted_by(column => not first.has(column))
+  @compared.sorted_by(column => (@pack != column, not first.has(column)))
 }
 
 fn Matcher.tells_apart(self, group: Group, column: Column) -> Bool {

@@ -11,7 +11,7 @@ const min_percent_kept = 25
 const min_percent_told_apart = 95
 
 // Values alone can't always tell codes with several packs from families of products, or from names.
-const code_headings: List<Text> = ["code", "item code", "product code", "sku"]
+pub const code_headings: List<Text> = ["code", "item code", "product code", "sku"]
 
 // A column whose values have more rows than this on average holds categories, and not codes.
 const usual_max_packs = 20
@@ -43,7 +43,7 @@ pub fn choose_keys(old_sheet: Sheet, steady: [Column]) -> RowKeys {
   labels = steady.filter(
     column => not has_prices(old_sheet, column) and not has_line_numbers(old_sheet, column)
   )
-  if headed_code(old_sheet, steady) is some(code) {
+  if find_headed(old_sheet, steady, code_headings) is some(code) {
     var key = find_key(old_sheet, [code] + labels.filter(column => column != code))
     key.push_unique(code)
     return RowKeys { code, recipe: recipe_with(key, steady) }
@@ -70,19 +70,20 @@ fn recipe_with(take key: List<Column>, steady: [Column]) -> Recipe {
   Recipe { rest: steady.filter(column => not key.has(column)), key }
 }
 
-pub fn headed_code(sheet: Sheet, columns: [Column]) -> Column? {
+// Looks through the top rows, since a title may come above the headings.
+pub fn find_headed(sheet: Sheet, columns: [Column], headings: [Text]) -> Column? {
   for row in 0..min(max_heading_rows, sheet.shape.rows) {
     for column in columns {
       cell = sheet.cell(row, column).trim()
-      if code_headings.any(heading => cell.equals_no_case_ascii(heading)) { return column }
+      if headings.any(heading => cell.equals_no_case_ascii(heading)) { return column }
     }
   }
 
   none
 }
 
-// Takes the leftmost column whose values are seldom repeated, or that's in the key and is
-// repeated no more than packs would explain.
+// Takes the leftmost column whose values are seldom repeated, or that's in the key and is repeated
+// no more than packs would explain.
 fn infer_code(sheet: Sheet, labels: [Column], key: [Column]) -> Column? {
   // If the key confuses most rows, the real code may have passed for line numbers or prices.
   rows = sheet.shape.rows
