@@ -130,10 +130,13 @@ fn Matcher.tells_apart(self, group: Group, column: Column) -> Bool {
 // Pairs as many of a group's rows as it can. Rows that are alike in an earlier column of `order`
 // come before those that are alike only in later ones.
 fn Matcher.join_closest(self, edit rows: Pairing, group: Group, order: [Column]) {
+  decreases order.size
+
   var free = group.without_paired(rows)
   for place, column in order {
     if free.old_rows.size * free.new_rows.size <= 1 { break }
     for _, alike in @split(free, column) {
+      // allow(deep-input): each level uses up a column, and a sheet has at most 2,000.
       if alike != free { @join_closest(edit rows, alike, order[place + 1..]) }
     }
 
