@@ -401,3 +401,151 @@ test "rows of one code and pack are told apart by the leftmost cell that was kep
     "cell_changed,2,5,3,5,007,price,1.40,1.50",
   ]
 }
+
+// ## Columns
+
+test "a column that's inserted under the title isn't taken for the one that was there" {
+  before = parse("Acme,,\ncode,pack,price\n007,1kg,1.50\n007,25kg,20.00\n008,1kg,3.00")
+  after = parse("Acme,,,\nbrand,code,pack,price\nx,007,1kg,1.60\nx,007,25kg,20.00\ny,008,1kg,3.00")
+  expect lines_between(before, after) == [
+    "column_inserted,,1,,,,brand,,",
+    "cell_changed,1,2,1,1,Acme,code,Acme,",
+    "cell_changed,3,4,3,3,x,price,1.50,1.60",
+  ]
+}
+
+test "a date that changes in every row doesn't hide the products" {
+  before = parse("Acme,,\n,,\ndate,ref,price\n1 May,007,1.50\n1 May,008,3.00")
+  after = parse("Acme,,\n,,\ndate,ref,price\n8 May,008,3.00\n8 May,007,1.60")
+  expect lines_between(before, after) == [
+    "row_moved,4,,5,,8 May,,,",
+    "cell_changed,4,1,5,1,8 May,date,1 May,8 May",
+    "cell_changed,5,1,4,1,8 May,date,1 May,8 May",
+    "cell_changed,5,3,4,3,8 May,price,1.50,1.60",
+  ]
+}
+
+// What becomes of a column from one week to the next. One that's rewritten keeps just its heading.
+type Fate = kept | renamed | rewritten | removed | inserted | absent
+
+// Grades and sizes draw on the same few values, so only their rows tell them apart.
+const fields: List<Text> = ["name", "price", "cost", "grade", "size", "currency", "note"]
+
+// A title stays in the sheet's first cell, whichever column is below it.
+type Title = untitled | fixed | dated | spaced
+
+table CodeHeadings | old_heading: Str | new_heading: Str {
+  usual            | "code"           | "code"
+  dropped          | "code"           | "ref"
+  unusual          | "ref"            | "ref"
+  changed          | "ref"            | "item"
+}
+
+// Two weeks of a sheet whose rows and columns are shuffled. Its codes stay, under any heading.
+data Redesign { fates: [Fate; 7], code: CodeHeadings, title: Title, seed: u64 }
+
+fn Redesign.fate(self, field: Str) -> Fate {
+  if fields.find_where(other => other == field) is some(at) { return @fates[at] }
+  if @code.old_heading == @code.new_heading { :kept } else { :renamed }
+}
+
+fn Redesign.fields_in(self, week: Size) -> List<Text> {
+  missing: Fate = if week == 0 { :inserted } else { :removed }
+  var present = fields.filter(field => @fate(field) != missing and @fate(field) != :absent)
+  present.push("code")
+
+  var rng = random.new(@seed +% u64(week))
+  rng.shuffle(edit present)
+  present
+}
+
+fn Redesign.heading(self, field: Str, week: Size) -> Text {
+  if field == "code" {
+    return if week == 0 { @code.old_heading } else { @code.new_heading }
+  }
+
+  if @fate(field) == :renamed { "{field} of week {week}" } else { field }
+}
+
+fn Redesign.value(self, field: Str, product: Int, week: Size) -> Text {
+  edition = if @fate(field) == :rewritten { week } else { 0 }
+  match field {
+    "price" => "{product + edition}.50"
+    "cost" => "{product + edition}.25"
+    "grade" => "{(product + edition) % 8}"
+    "size" => "{(product / 8 + edition) % 8}"
+    "currency" => "currency {edition}"
+    "note" if product % 4 != 0 => ""
+    else => "{field} {product}/{edition}"
+  }
+}
+
+fn Redesign.sheet(self, week: Size, product_count: Size) -> Sheet {
+  // A tenth of the products are replaced.
+  var products = numbers(0, product_count).map(at => at + week * product_count / 10)
+  var rng = random.new(@seed +% u64(week + 2))
+  rng.shuffle(edit products)
+
+  titles: List<Text> = match @title {
+    :untitled => []
+    :fixed => ["Acme's prices"]
+    :dated => ["Week {week}"]
+    :spaced => ["", "Acme's prices", "Week {week}", ""]
+  }
+
+  present = @fields_in(week)
+  sheet_by(titles.size + 1 + products.size, present.size, (row, column) => {
+    if row < titles.size {
+      return if column == 0 { titles[row] } else { "" }
+    }
+
+    if row == titles.size { return @heading(present[column], week) }
+    @value(present[column], products[row - titles.size - 1], week)
+  })
+}
+
+// Where no heading names the code, it's looked for from the left (NOTES.md). A column whose values
+// pass from one product to another can then mislead the rows, which leaves only headings to go by.
+fn Redesign.has_false_code(self) -> Bool {
+  present = @fields_in(0)
+  before_code = present[..present.find("code") else 0]
+  @code.old_heading != "code" and before_code.any(field => {
+    field is "price" | "cost" | "grade" | "size" and @fate(field) == :rewritten
+  })
+}
+
+fn Redesign.expect_own_old_columns(self, product_count: Size) {
+  (before, after) = (@sheet(0, product_count), @sheet(1, product_count))
+  (old_fields, new_fields) = (@fields_in(0), @fields_in(1))
+  listed = changes_between(before, after)
+
+  column_lines =
+    listed.filter(change => change.kind is :column_removed | :column_inserted | :column_moved)
+  found = origins(column_lines.map(line => (line.old_column, line.column)), old_fields.size)
+  own = new_fields.map(field => old_fields.find(field))
+
+  if @has_false_code() {
+    for at, field in new_fields {
+      expect found[at] == own[at] or (found[at] is none and @fate(field) == :renamed)
+    }
+
+    return
+  }
+
+  expect found == own
+
+  // The kitchen is shown the old and the new price of each product that's still sold.
+  if @fate("price") == :rewritten {
+    shown = listed.filter(change => change.kind == :cell_changed and change.heading == "price")
+    for product in product_count / 10..product_count {
+      prices = (@value("price", product, 0), @value("price", product, 1))
+      expect shown.count(change => (change.old_value, change.new_value) == prices) == 1
+    }
+  }
+}
+
+test "a column that keeps its heading or its values is compared with its old one, and no other" (
+  redesign: Redesign,
+) {
+  for product_count in [20, 120] { redesign.expect_own_old_columns(product_count) }
+}

@@ -10,7 +10,7 @@ const sample_size = 32
 
 // `sample` has the lowest hashes of the column's distinct values, in order (a MinHash sketch). That
 // doesn't depend on the order of the rows, and changes little when some come, go or are edited.
-// Empty cells are left out, since they'd make all sparse columns look alike.
+// Titles are left out, and so are empty cells, which would make all sparse columns look alike.
 pub data ColumnFingerprint { heading: u32, sample: List<u32> = [] } where sample.size <= sample_size
 
 pub fn of_columns(sheet: Sheet) -> List<ColumnFingerprint> { of_labeled_columns(sheet, _ => 0) }
@@ -18,7 +18,7 @@ pub fn of_columns(sheet: Sheet) -> List<ColumnFingerprint> { of_labeled_columns(
 // Equal cells count as equal only if their rows have the same label. A row with none is left out.
 pub fn of_labeled_columns(sheet: Sheet, label_of: fn(Row) -> u32?) -> List<ColumnFingerprint> {
   var columns = sheet.headings().map(heading => ColumnFingerprint { heading: xxh.xxh32(heading) })
-  for row in 0..sheet.shape.rows {
+  for row in sheet.count_title_rows()..sheet.shape.rows {
     label = label_of(row) else continue
     for column in 0..sheet.shape.columns {
       cell = sheet.cell(row, column)

@@ -1,7 +1,7 @@
 // Guesses which new rows are which old ones, once the columns have been matched.
 import ./fingerprints { ColumnFingerprint, Recipe, RowFingerprints, hash_in_row, hash_row }
 import ./pairing { Pairing }
-import ./sheets { Column, Sheet }
+import ./sheets { Column, Sheet, max_heading_rows }
 
 // A column that has kept fewer of its values than this is no help in recognizing rows.
 const min_percent_kept = 25
@@ -15,9 +15,6 @@ pub const code_headings: List<Text> = ["code", "item code", "product code", "sku
 
 // A column whose values have more rows than this on average holds categories, and not codes.
 const usual_max_packs = 20
-
-// How many rows of titles and headings may come before the line that's numbered 1.
-const max_heading_rows = 10
 
 // Returns the old columns that have a partner with many of the same values.
 pub fn steady_columns(
@@ -86,12 +83,13 @@ pub fn find_headed(sheet: Sheet, columns: [Column], headings: [Text]) -> Column?
 // no more than packs would explain.
 fn infer_code(sheet: Sheet, labels: [Column], key: [Column]) -> Column? {
   // If the key confuses most rows, the real code may have passed for line numbers or prices.
-  rows = sheet.shape.rows
+  top = sheet.count_title_rows()
+  rows = sheet.shape.rows - top
   if not key.has(0) and 2 * count_distinct_rows(sheet, key) <= rows { return none }
 
   for column in labels.filter(label => key.any(later => later >= label)) {
     var counts = Map<u64, Int>(), empty_count = 0
-    for row in 0..rows {
+    for row in top..sheet.shape.rows {
       cell = sheet.cell(row, column)
       if cell.is_empty() { empty_count += 1 } else { counts.increment(hash_in_row(cell, 0)) }
     }
@@ -107,14 +105,15 @@ fn infer_code(sheet: Sheet, labels: [Column], key: [Column]) -> Column? {
 
 // Finds the columns that identify an old row. It takes columns from the left until they tell the
 // rows apart, since sheets put prices after what they're for, and then drops any that the others
-// can do without.
+// can do without. Titles are left out, since only the first column could tell them apart.
 fn find_key(old_sheet: Sheet, columns: [Column]) -> List<Column> {
   needed = (count_distinct_rows(old_sheet, columns) * min_percent_told_apart).ceil_div(100)
-  var key = List<Column>(), hashes = List.filled(old_sheet.shape.rows, u64(0))
+  top = old_sheet.count_title_rows()
+  var key = List<Column>(), hashes = List.filled(old_sheet.shape.rows - top, u64(0))
   for place, column in columns {
     key.push(column)
-    for row in 0..hashes.size {
-      hashes[row] +%= hash_in_row(old_sheet.cell(row, column), place)
+    for at in 0..hashes.size {
+      hashes[at] +%= hash_in_row(old_sheet.cell(top + at, column), place)
     }
 
     if Set.of(hashes).size >= needed { break }
@@ -123,7 +122,7 @@ fn find_key(old_sheet: Sheet, columns: [Column]) -> List<Column> {
   for place in reverse 0..key.size - 1 {
     without = List.filled_by(
       hashes.size,
-      row => hashes[row] -% hash_in_row(old_sheet.cell(row, key[place]), place),
+      at => hashes[at] -% hash_in_row(old_sheet.cell(top + at, key[place]), place),
     )
     if Set.of(without).size >= needed {
       hashes = without
@@ -135,7 +134,8 @@ fn find_key(old_sheet: Sheet, columns: [Column]) -> List<Column> {
 }
 
 fn count_distinct_rows(sheet: Sheet, columns: [Column]) -> Size {
-  Set.of(List.filled_by(sheet.shape.rows, row => hash_row(sheet, row, columns))).size
+  top = sheet.count_title_rows()
+  Set.of(List.filled_by(sheet.shape.rows - top, at => hash_row(sheet, top + at, columns))).size
 }
 
 // Codes may count up from 1 as well, but a line's number is never repeated.

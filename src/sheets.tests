@@ -11,3 +11,12 @@ test "sheets that look alike have different checksums" {
   texts = ["", "\n", "0", "00", "0,", ",0", "0,0", "0\n0", "0\n\n", "00,", "0 ,"]
   expect Set.of(texts.map(text => parse(text).checksum())).size == texts.size
 }
+
+fn headings_of(text: Str) -> List<Text> { parse(text).headings() }
+
+test "a title isn't a heading" {
+  expect headings_of("Acme,\n,\ncode,price\n007,1") == ["code", "price"]
+  expect headings_of(",price\n007,1") == ["007", "price"]
+  expect headings_of("code\n007") == ["code"]
+  expect headings_of("code,\n007,") == ["code", ""]
+}
