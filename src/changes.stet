@@ -2,7 +2,7 @@
 import ./column_matching
 import ./fingerprints
 import ./packs
-import ./pairing { Layout, Pairing }
+import ./pairing { Layout, Pairing, share_sole_key }
 import ./row_matching
 import ./sheets { Column, Row, Sheet }
 
@@ -31,10 +31,21 @@ pub data Change {
 // Matches the sheets again, now that the server has both, so that a mistake in the guess doesn't
 // reach the change list. Columns are compared row by row, and rows column by column.
 pub fn correct_layout(old_sheet: Sheet, new_sheet: Sheet, guess: Layout) -> Layout {
+  // A column that keeps a heading of its own is compared with its old one, whatever was guessed.
+  claim every old_at in 0..old_sheet.shape.columns {
+    every new_at in 0..new_sheet.shape.columns {
+      if share_sole_key(old_sheet.headings(), old_at, new_sheet.headings(), new_at) {
+        result.columns.are_paired(old_at, new_at)
+      }
+    }
+  }
+
   old_columns =
     fingerprints.of_labeled_columns(old_sheet, row => guess.rows.target(row).map(_ => u32(row)))
   new_columns = fingerprints.of_labeled_columns(new_sheet, row => guess.rows.source(row))
-  columns = column_matching.match_columns(old_columns, new_columns, :change_list)
+  var columns = Pairing(old_sheet.shape.columns, new_sheet.shape.columns)
+  columns.join_unique(old_sheet.headings(), new_sheet.headings())
+  column_matching.join_similar(edit columns, old_columns, new_columns, :change_list)
 
   steady = row_matching.steady_columns(columns, old_columns, new_columns)
   matcher = packs.Matcher(old_sheet, new_sheet, columns, steady, guess.rows)

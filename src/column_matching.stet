@@ -17,6 +17,19 @@ pub fn match_columns(
   purpose: Purpose,
 ) -> Pairing {
   var columns = Pairing(old_columns.size, new_columns.size)
+  join_similar(edit columns, old_columns, new_columns, purpose)
+  columns
+}
+
+// Pairs the columns that are still free, the most alike first.
+pub fn join_similar(
+  edit columns: Pairing,
+  old_columns: [ColumnFingerprint],
+  new_columns: [ColumnFingerprint],
+  purpose: Purpose,
+) {
+  claim columns.extends(old columns)
+
   columns.join_equal(old_columns, new_columns)
 
   var candidates = List<Candidate>()
@@ -30,7 +43,6 @@ pub fn match_columns(
 
   candidates.sort_by(candidate => (-candidate.score, (candidate.old_at - candidate.new_at).abs()))
   for candidate in candidates { columns.join_if_free(candidate.old_at, candidate.new_at) }
-  columns
 }
 
 fn Purpose.score(self, old_column: ColumnFingerprint, new_column: ColumnFingerprint) -> Int {

@@ -34,6 +34,39 @@ pub fn Pairing.source(self, new_at: Int) -> u32? { @sources[new_at] }
 
 pub fn Pairing.target(self, old_at: Int) -> u32? { @targets[old_at] }
 
+// Whether it has every pair that `earlier` had.
+pub spec fn Pairing.extends(self, earlier: Pairing) -> Bool {
+  @sources.size == earlier.sources.size
+    and @targets.size == earlier.targets.size
+    and every new_at, source in earlier.sources {
+      if source is not none { @sources[new_at] == source }
+    }
+}
+
+pub spec fn Pairing.are_paired(self, old_at: Int, new_at: Int) -> Bool {
+  0 <= new_at < @sources.size and @sources[new_at] is some(source) and source == old_at
+}
+
+spec fn Pairing.are_free(self, old_at: Int, new_at: Int) -> Bool {
+  @targets.get(old_at) is some(none) and @sources.get(new_at) is some(none)
+}
+
+// Whether two positions have the same key, and no other on either side has it.
+pub spec fn share_sole_key<K: Exact + Equal>(
+  old_keys: [K],
+  old_at: Int,
+  new_keys: [K],
+  new_at: Int,
+) -> Bool {
+  is_sole(old_keys, old_at) and is_sole(new_keys, new_at) and old_keys[old_at] == new_keys[new_at]
+}
+
+spec fn is_sole<K: Exact + Equal>(keys: [K], at: Int) -> Bool {
+  0 <= at < keys.size and every other in 0..keys.size {
+    if other != at { keys[other] != keys[at] }
+  }
+}
+
 // Pairs two positions, unless either has a partner already.
 pub fn Pairing.join_if_free(edit self, old_at: Int, new_at: Int) {
   if @targets[old_at] is none and @sources[new_at] is none {
@@ -46,6 +79,8 @@ pub fn Pairing.join_if_free(edit self, old_at: Int, new_at: Int) {
 // their neighbors where they can, so that removing one doesn't make all the later ones seem to
 // move.
 pub fn Pairing.join_equal<K: Key + Copy>(edit self, old_keys: [K], new_keys: [K]) {
+  claim @extends(old self)
+
   @join_unique(old_keys, new_keys)
   @join_neighbors(old_keys, new_keys)
   @join_in_order(old_keys, new_keys)
@@ -53,8 +88,29 @@ pub fn Pairing.join_equal<K: Key + Copy>(edit self, old_keys: [K], new_keys: [K]
 
 // Pairs free positions by the keys that occur exactly once on each side.
 pub fn Pairing.join_unique<K: Key + Copy>(edit self, old_keys: [K], new_keys: [K]) {
+  claim @extends(old self)
+  claim every old_at in 0..old_keys.size {
+    every new_at in 0..new_keys.size {
+      if share_sole_key(old_keys, old_at, new_keys, new_at)
+          and (old self).are_free(old_at, new_at) {
+        @are_paired(old_at, new_at)
+      }
+    }
+  }
+
   old_positions = sole_positions(old_keys)
-  for key, position in sole_positions(new_keys) {
+  new_positions = sole_positions(new_keys)
+  for key, position in new_positions {
+    invariant @extends(old self)
+    invariant every old_at in 0..old_keys.size {
+      every new_at in 0..new_keys.size {
+        if share_sole_key(old_keys, old_at, new_keys, new_at)
+            and (old self).are_free(old_at, new_at) {
+          @are_paired(old_at, new_at) or (@are_free(old_at, new_at) and _rest.has(new_keys[new_at]))
+        }
+      }
+    }
+
     if position is some(new_at) and old_positions.get(key) is some(some(old_at)) {
       @join_if_free(old_at, new_at)
     }
@@ -63,8 +119,26 @@ pub fn Pairing.join_unique<K: Key + Copy>(edit self, old_keys: [K], new_keys: [K
 
 // Maps each key to its position, or to none if it has several.
 fn sole_positions<K: Key + Copy>(keys: [K]) -> Map<K, u32?> {
+  claim every key, position in result {
+    if position is some(at) { at < keys.size and keys[at] == key }
+  }
+
+  claim every at in 0..keys.size {
+    if is_sole(keys, at) { result.get(keys[at]) is some(some(found)) and found == at }
+  }
+
   var positions = Map<K, u32?>()
   for at, key in keys {
+    invariant every seen, _ in positions {
+      any earlier in 0..at { keys[earlier] == seen }
+    }
+
+    invariant every earlier in 0..at {
+      if is_sole(keys, earlier) {
+        positions.get(keys[earlier]) is some(some(found)) and found == earlier
+      }
+    }
+
     edit position = positions.get_or_insert(key, u32(at))
     if position != u32(at) { position = none }
   }
