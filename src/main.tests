@@ -5,7 +5,7 @@ import server/scenarios {
   CommandResult, checkpoint, close, host, power_loss, send_sigterm, set_disk_fault, start,
   write_bytes,
 }
-import ./protocol { Answer, Reply, Request }
+import ./protocol { Action, Answer, Reply, Request }
 import ./sender
 import ./sheet_csv
 import ./wire
@@ -16,7 +16,8 @@ const last_week = "code,price\n007,1.50\n008,0\n009,2\n"
 const this_week = "code,unit,price\n007,kg,1.50\n008,,0.10\n009,l,2\n"  // five cells are new
 
 fn with_server(scene: fn()) {
-  tokens = ["acme", "rival", "reader/kitchen"].map(name => "{name}:{token_of(name)}").join(",")
+  holders = ["acm", "acme", "acme2", "rival", "reader/kitchen"]
+  tokens = holders.map(name => "{name}:{token_of(name)}").join(",")
   scenarios.run(main, settings: ["TOKENS={tokens}", "serve", "--listen", "0.0.0.0:8090"], scene)
 }
 
@@ -256,6 +257,73 @@ test "another supplier or a stranger can neither read a sheet nor disturb its up
     }
 
     expect send_cells(this_week) == 3
+  })
+}
+
+// All that a holder is sent for each request about acme's sheet, and how long the replies take.
+fn replies_to(holder: Str) -> List<(List<u8>, Bool, Int)> {
+  offers = [last_week, this_week].map(text => Action.send(sheet_csv.parse(text).identity()))
+  actions: List<Action> = [:status, :fetch, :changes]
+  (actions + offers).map(action => {
+    since = checkpoint()
+    request = Request { token: token_of(holder), sheet: "acme", action }
+    reply = write_bytes("outsider", wire.frame(request), 10s)
+    (copy reply.bytes(), reply.is_closed(), (checkpoint().at - since.at) / 1_000)
+  })
+}
+
+test "an outsider can't tell whether a sheet exists, what it holds, or whether it's being sent" {
+  with_server(() => {
+    holder = each("rival", "acm", "acme2", "stranger")
+    denials = List.filled(5, (wire.frame(Reply.refused(:denied)), true, 0))
+    expect replies_to(holder) == denials
+
+    expect offer("first", last_week) is some(:question(_))
+    expect replies_to(holder) == denials
+
+    close("first")
+    _ = send_cells(last_week)
+    expect replies_to(holder) == denials
+
+    // These take both of the supplier's slots.
+    for connection in ["second", "third"] {
+      expect offer(connection, this_week) is some(:question(_))
+    }
+
+    expect replies_to(holder) == denials
+  })
+}
+
+test "a name that has no token is refused just as another supplier's is" {
+  with_server(() => {
+    _ = send_cells(last_week)
+    for command in ["status", "fetch", "changes"] {
+      expect run("{command} nobody", "rival") == run("{command} acme", "rival")
+    }
+
+    expect run("send nobody prices.csv", "rival") == run("send acme prices.csv", "rival")
+  })
+}
+
+// Returns all that a supplier is shown as it asks about its own sheet and sends it twice.
+fn own_session(holder: Str) -> List<CommandResult> {
+  write_csv("first.csv", last_week)
+  write_csv("second.csv", this_week)
+  reads = ["status", "fetch", "changes"].map(command => "{command} {holder}")
+  (reads + ["send {holder} first.csv", "send {holder} second.csv"] + reads).map(
+    command => run(command, holder)
+  )
+}
+
+test "a supplier's own sheet shows nothing of another's, even with the same cells" {
+  with_server(() => {
+    alone = own_session("rival")
+    expect alone.last()?.stdout.lines().size == 3
+
+    // These names are next to acme's in the store.
+    begin_update("sender")
+    expect own_session("acm") == alone and own_session("acme2") == alone
+    expect fetch() == last_week and send_cells(this_week) == 3
   })
 }
 

@@ -3,6 +3,7 @@ import error
 import net
 import server/config
 import server/listener { Connection, EndReason }
+import server/saved_state
 import server/slots
 import ./access
 import ./cells { TooMuchText }
@@ -25,6 +26,14 @@ pub const options: listener.Options = listener.Options {
 }
 
 pub fn handle_connection(edit connection: Connection, tokens: config.Tokens) {
+  // The store isn't touched until the request has been allowed, so a refusal tells nothing.
+  claim before saved_state.Database.state { access.check returned _ }
+  claim before saved_state.Database.change { access.check returned _ }
+  claim never uses saved_state.Store except [
+    saved_state.Database.state,
+    saved_state.Database.change,
+  ]
+
   handle_request(edit connection, tokens) catch e {
     refusal: Refusal = match e {
       protocol.Refusal(reason) => reason
