@@ -91,11 +91,31 @@ pub fn State.each_batch<E>(self, name: Str, visit: fn(Batch) fails E) fails E {
 
 // ## Updating
 
+// Whether every sheet but the named one has all the rows that it had `before`, and no others.
+spec fn State.spares_others(self, before: State, name: Str) -> Bool {
+  (every key: EditionKey {
+    if key.0 != name {
+      identical(@editions.row(key), before.editions.row(key))
+        and identical(@layouts.row(key), before.layouts.row(key))
+        and identical(@batches.row(key), before.batches.row(key))
+    }
+  })
+    and (every key: PageKey {
+      if key.0 != name { identical(@pages.row(key), before.pages.row(key)) }
+    })
+    and (every key: Text {
+      if key != name { identical(@uploads.row(key), before.uploads.row(key)) }
+    })
+}
+
 pub type Opening = unchanged(Edition) | opened(Ticket)
 
 // The latest offer always wins, so a sender that lost its connection needn't wait for the server to
 // notice. It takes over the progress of an earlier offer of the same sheet.
 pub fn State.offer(edit self, name: Str, offer: Identity, ticket_id: Str) -> Opening {
+  claim @spares_others(old self, name)
+  claim if result is :opened(ticket) { ticket.name == name }
+
   current = @current_edition(name)
   version = (current?.version else 0) + 1
   if @uploads.get(name)?.offer == offer {
@@ -115,16 +135,22 @@ pub fn State.check_ticket(self, ticket: Ticket) {
 }
 
 pub fn State.save_layout(edit self, ticket: Ticket, layout: Layout) {
+  claim @spares_others(old self, ticket.name)
+
   @check_ticket(ticket)
   @layouts.put((ticket.name, ticket.version), layout)
 }
 
 pub fn State.save_batch(edit self, ticket: Ticket, batch: Batch) {
+  claim @spares_others(old self, ticket.name)
+
   @check_ticket(ticket)
   @batches.insert((ticket.name, @batches.count_under(ticket.name)), batch)
 }
 
 pub fn State.stage_page(edit self, ticket: Ticket, page: Cells) {
+  claim @spares_others(old self, ticket.name)
+
   @check_ticket(ticket)
   number = @pages.count_under((ticket.name, ticket.version))
   @pages.insert((ticket.name, ticket.version, number), Page { cells: page })
@@ -132,6 +158,8 @@ pub fn State.stage_page(edit self, ticket: Ticket, page: Cells) {
 
 // Publishes a sheet whose pages have all been staged. The one before is kept for the change list.
 pub fn State.publish(edit self, ticket: Ticket, verified: Checksummed, layout: Layout) -> Edition {
+  claim @spares_others(old self, ticket.name)
+
   @check_ticket(ticket)
   @layouts.put((ticket.name, ticket.version), layout)
   @editions.insert((ticket.name, ticket.version), Published { identity: verified.identity })
@@ -141,6 +169,8 @@ pub fn State.publish(edit self, ticket: Ticket, verified: Checksummed, layout: L
 }
 
 pub fn State.abandon(edit self, ticket: Ticket) {
+  claim @spares_others(old self, ticket.name)
+
   @check_ticket(ticket)
   @drop_upload(ticket.name, ticket.version)
 }

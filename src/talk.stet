@@ -9,6 +9,7 @@ import ./access
 import ./cells { TooMuchText }
 import ./protocol { Refusal, Reply, Request }
 import ./reads
+import ./state { State }
 import ./update
 import ./wire { BadMessage }
 
@@ -25,6 +26,10 @@ pub const options: listener.Options = listener.Options {
   shutdown_timeout: 4s,
 }
 
+spec fn was_allowed(name: Str) -> Bool {
+  any access.check(_, allowed, _) returned _ { allowed.sheet == name }
+}
+
 pub fn handle_connection(edit connection: Connection, tokens: config.Tokens) {
   // The store isn't touched until the request has been allowed, so a refusal tells nothing.
   claim before saved_state.Database.state { access.check returned _ }
@@ -33,6 +38,15 @@ pub fn handle_connection(edit connection: Connection, tokens: config.Tokens) {
     saved_state.Database.state,
     saved_state.Database.change,
   ]
+
+  // Only the sheet that the request was allowed for is read or offered. Every other change takes
+  // the offer's ticket, and touches only the sheet that it names.
+  claim before State.current_edition(_, name) { was_allowed(name) }
+  claim before State.page(_, name, _, _) { was_allowed(name) }
+  claim before State.sheet(_, name, _) { was_allowed(name) }
+  claim before State.layout(_, name, _) { was_allowed(name) }
+  claim before State.each_batch(_, name, _) { was_allowed(name) }
+  claim before State.offer(_, name, _, _) { was_allowed(name) }
 
   handle_request(edit connection, tokens) catch e {
     refusal: Refusal = match e {
