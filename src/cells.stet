@@ -26,9 +26,55 @@ pub fn Cells.text_bytes(self) -> Size { @text.size }
 
 pub fn Cells.at(self, index: Int) -> Str {
   require 0 <= index < @count()
+  claim result.bytes == @bytes_at(index)
 
   start = if index == 0 { 0 } else { @ends[index - 1] }
   @text[start..@ends[index]]
+}
+
+// Where a cell begins in `text`, or for the position after the last, where the text ends.
+spec fn Cells.start_of(self, index: Int) -> Int {
+  if index == 0 { 0 } else { @ends[index - 1] }
+}
+
+pub spec fn Cells.bytes_at(self, index: Int) -> [u8] {
+  if 0 <= index < @ends.size { @text.bytes[@start_of(index)..@ends[index]] } else { [] }
+}
+
+// Whether the cells from `start` on begin with those of `part`.
+pub spec fn Cells.holds(self, start: Int, part: Cells) -> Bool {
+  0 <= start
+    and start + part.count() <= @count()
+    and every index in 0..part.count() { part.bytes_at(index) == @bytes_at(start + index) }
+}
+
+// Compares the text all at once, which is several times as fast as a cell at a time.
+pub fn Cells.has_run(self, start: Size, part: Cells) -> Bool {
+  claim if result { @holds(start, part) }
+
+  if part.count() > @count() - start { return false }
+  offset = if start == 0 { 0 } else { Int(@ends[start - 1]) }
+  @text.bytes[offset..].starts_with(part.text)
+    and every index, end in part.ends { @ends[start + index] == offset + end }
+}
+
+// There's only one way to pack a list of cells.
+pub proof fn same_cells_are_equal(left: Cells, right: Cells) {
+  require left.count() == right.count(), left.holds(0, right)
+  claim left == right
+
+  same_up_to(left, right, left.count())
+}
+
+proof fn same_up_to(left: Cells, right: Cells, count: Int) {
+  require 0 <= count <= right.count(), left.holds(0, right)
+  claim left.ends[..count] == right.ends[..count]
+  claim left.text.bytes[..left.start_of(count)] == right.text.bytes[..right.start_of(count)]
+
+  if count > 0 {
+    same_up_to(left, right, count - 1)
+    prove left.bytes_at(count - 1) == right.bytes_at(count - 1)
+  }
 }
 
 pub fn Cells.push(edit self, cell: Str) {
@@ -36,6 +82,8 @@ pub fn Cells.push(edit self, cell: Str) {
   claim succeeds == (cell.size <= max_cell_bytes and old @text.size + cell.size <= max_text_bytes)
   claim if succeeds { @count() == old @count() + 1 and @at(old @count()) == cell }
   claim every index in 0..old @count() { @at(index) == (old self).at(index) }
+  claim @holds(0, old self)
+  claim if succeeds { @bytes_at(old @count()) == cell.bytes } else { self == old self }
 
   if cell.size > max_cell_bytes or @text.size + cell.size > max_text_bytes { fail TooMuchText {} }
   @text.add(cell)
@@ -43,6 +91,11 @@ pub fn Cells.push(edit self, cell: Str) {
 }
 
 pub fn Cells.extend(edit self, more: Cells) {
+  claim @holds(0, old self)
+  claim if succeeds {
+    @count() == old @count() + more.count() and @holds(old @count(), more)
+  }
+
   for index in 0..more.count() { @push(more.at(index)) }
 }
 
@@ -50,6 +103,8 @@ pub fn Cells.is_full_batch(self) -> Bool { @count() >= batch_cells or @text.size
 
 // Returns the cells from `start` on, up to a full batch.
 pub fn Cells.batch_from(self, start: Size) -> Cells {
+  claim if start < @count() { result.count() > 0 and @holds(start, result) }
+
   var batch = Cells()
   for index in start..@count() {
     if batch.is_full_batch() { break }

@@ -26,3 +26,18 @@ test "a cell may be as long as the limit, and no longer" {
   expect is_accepted([max_cell_bytes], "x".repeat(max_cell_bytes))
   expect not is_accepted([max_cell_bytes + 1], "x".repeat(max_cell_bytes + 1))
 }
+
+fn cells_of(texts: [Text]) -> Cells {
+  var cells = Cells()
+  for text in texts { cells.push(text) }
+  cells
+}
+
+test "a run of cells is found just where it is" (whole: List<Bool>, part: List<Bool>) {
+  texts = whole.map(is_zero => if is_zero { Text("0") } else { "" })
+  run = part.first_items(3).map(is_zero => if is_zero { Text("0") } else { "" })
+  for start in 0..=texts.size {
+    expect cells_of(texts).has_run(start, cells_of(run))
+      == (texts[start..].first_items(run.size) == run)
+  }
+}

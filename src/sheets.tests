@@ -1,4 +1,5 @@
 import codec
+import ./samples { sheet_by }
 import ./sheet_csv { parse }
 
 test "the checksum is the SHA-256 of the shape and of each cell's size and text" {
@@ -19,4 +20,11 @@ test "a title isn't a heading" {
   expect headings_of(",price\n007,1") == ["007", "price"]
   expect headings_of("code\n007") == ["code"]
   expect headings_of("code,\n007,") == ["code", ""]
+}
+
+test "a long sheet's checksum covers all of its cells" {
+  sheet = sheet_by(300, 2, (row, column) => "{row}/{column}".pad_end(200))
+  var whole: List<u8> = [0, 0, 1, 44, 0, 0, 0, 2]
+  for index in 0..600 { whole += concat([[200, 1], sheet.cells.at(index)]) }
+  expect sheet.checksum() == sha256.sha256(whole)
 }

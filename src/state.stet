@@ -4,7 +4,7 @@
 // no reader looks, and one small change then publishes that version.
 import server/saved_state
 import server/store
-import ./cells { Cells }
+import ./cells { Cells, same_cells_are_equal }
 import ./drafts { Batch }
 import ./pairing { Layout }
 import ./protocol { Edition, Refusal }
@@ -55,6 +55,17 @@ pub State is saved_state.Stored {
       ((name, version, _), _, _) => not after.editions.has((name, version)),
     )
     tx.guard_rule("a published edition's cells never change", pages_are_fixed)
+
+    // The current edition and the one before it stay as they are.
+    last_two_stay = after.editions.all_changes(
+      before.editions,
+      ((name, version), was, now) => was is none
+        or (now is none
+          and version.checked_add(2) is some(later)
+          and after.editions.has((name, later))),
+    )
+    kept_last_two = tx.keeps_rule("an edition stays until two more follow it", last_two_stay)
+    proved require kept_last_two
   }
 }
 
@@ -70,14 +81,72 @@ pub fn State.page(self, name: Str, version: Int, number: Int) -> Cells? {
   @pages.get((name, version, number))?.cells
 }
 
+// Whether a version's pages, read in order until one is missing, are just these cells.
+spec fn State.pages_hold(self, key: EditionKey, cells: Cells) -> Bool {
+  @pages_hold_from(key, cells, 0, 0)
+}
+
+spec fn State.pages_hold_from(
+  self,
+  key: EditionKey,
+  cells: Cells,
+  number: Int,
+  start: Int,
+) -> Bool {
+  decreases cells.count() - start
+
+  if not (0 <= number <= start <= cells.count()) { return false }
+  page = @pages.row((key.0, key.1, number)) else return start == cells.count()
+  page.cells.count() > 0
+    and cells.holds(start, page.cells)
+    and @pages_hold_from(key, cells, number + 1, start + page.cells.count())
+}
+
+fn State.has_staged(self, ticket: Ticket, cells: Cells) -> Bool {
+  claim if result { @pages_hold((ticket.name, ticket.version), cells) }
+
+  var number = 0, start = 0
+  while @page(ticket.name, ticket.version, number) is some(page) {
+    invariant 0 <= number <= start <= cells.count()
+    invariant if @pages_hold_from((ticket.name, ticket.version), cells, number, start) {
+      @pages_hold((ticket.name, ticket.version), cells)
+    }
+
+    if page.count() == 0 or not cells.has_run(start, page) { return false }
+    number += 1
+    start += page.count()
+  }
+
+  start == cells.count()
+}
+
 // Version 0 is the empty sheet, which every sheet starts from.
 pub fn State.sheet(self, name: Str, version: Int) -> Sheet {
+  claim every cells: Cells {
+    if version != 0 and @pages_hold((name, version), cells) { result.cells == cells }
+  }
+
   if version == 0 { return Sheet.empty() }
 
   edition = @editions.get((name, version)) else panic("only a version that's kept is read")
-  var all_cells = Cells()
-  for page in @pages.all().under((name, version)) {
-    all_cells.extend(page.value().cells) catch _ { panic("a published sheet is within the limits") }
+  var all_cells = Cells(), number = 0
+  while @page(name, version, number) is some(page) {
+    invariant 0 <= number
+    invariant every cells: Cells {
+      if @pages_hold((name, version), cells) {
+        cells.holds(0, all_cells)
+          and @pages_hold_from((name, version), cells, number, all_cells.count())
+      }
+    }
+
+    all_cells.extend(page) catch _ { panic("a published sheet is within the limits") }
+    number += 1
+  }
+
+  prove every cells: Cells {
+    if @pages_hold((name, version), cells) { all_cells == cells }
+  } by {
+    same_cells_are_equal(cells, all_cells)
   }
 
   Sheet { shape: edition.identity.shape, cells: all_cells }
@@ -114,6 +183,7 @@ pub type Opening = unchanged(Edition) | opened(Ticket)
 // notice. It takes over the progress of an earlier offer of the same sheet.
 pub fn State.offer(edit self, name: Str, offer: Identity, ticket_id: Str) -> Opening {
   claim @spares_others(old self, name)
+  claim identical(@editions, old @editions)
   claim if result is :opened(ticket) { ticket.name == name }
 
   current = @current_edition(name)
@@ -136,6 +206,7 @@ pub fn State.check_ticket(self, ticket: Ticket) {
 
 pub fn State.save_layout(edit self, ticket: Ticket, layout: Layout) {
   claim @spares_others(old self, ticket.name)
+  claim identical(@editions, old @editions)
 
   @check_ticket(ticket)
   @layouts.put((ticket.name, ticket.version), layout)
@@ -143,6 +214,7 @@ pub fn State.save_layout(edit self, ticket: Ticket, layout: Layout) {
 
 pub fn State.save_batch(edit self, ticket: Ticket, batch: Batch) {
   claim @spares_others(old self, ticket.name)
+  claim identical(@editions, old @editions)
 
   @check_ticket(ticket)
   @batches.insert((ticket.name, @batches.count_under(ticket.name)), batch)
@@ -150,6 +222,7 @@ pub fn State.save_batch(edit self, ticket: Ticket, batch: Batch) {
 
 pub fn State.stage_page(edit self, ticket: Ticket, page: Cells) {
   claim @spares_others(old self, ticket.name)
+  claim identical(@editions, old @editions)
 
   @check_ticket(ticket)
   number = @pages.count_under((ticket.name, ticket.version))
@@ -159,17 +232,41 @@ pub fn State.stage_page(edit self, ticket: Ticket, page: Cells) {
 // Publishes a sheet whose pages have all been staged. The one before is kept for the change list.
 pub fn State.publish(edit self, ticket: Ticket, verified: Checksummed, layout: Layout) -> Edition {
   claim @spares_others(old self, ticket.name)
+  claim if succeeds {
+    @pages_hold((ticket.name, ticket.version), verified.sheet.cells)
+  }
+
+  // It adds the new edition, withdraws the one before last, and leaves the others.
+  claim if succeeds {
+    (old @editions).row((ticket.name, ticket.version)) is none and every key: EditionKey {
+      if key == (ticket.name, ticket.version) {
+        @editions.row(key)?.identity == verified.identity
+      } else if key.0 != ticket.name or key.1 != ticket.version - 2 {
+        @editions.row(key) == (old @editions).row(key)
+      } else {
+        @editions.row(key) is none
+      }
+    }
+  }
 
   @check_ticket(ticket)
   @layouts.put((ticket.name, ticket.version), layout)
   @editions.insert((ticket.name, ticket.version), Published { identity: verified.identity })
   @end_upload(ticket.name)
-  @drop_version(ticket.name, ticket.version - 2)
+  @editions.remove((ticket.name, ticket.version - 2))
+  @drop_contents(ticket.name, ticket.version - 2)
+
+  // The pages were saved by earlier changes, which this one can't otherwise vouch for.
+  if not @has_staged(ticket, verified.sheet.cells) {
+    panic("a sheet is staged before it's published")
+  }
+
   Edition { version: ticket.version, identity: verified.identity }
 }
 
 pub fn State.abandon(edit self, ticket: Ticket) {
   claim @spares_others(old self, ticket.name)
+  claim identical(@editions, old @editions)
 
   @check_ticket(ticket)
   @drop_upload(ticket.name, ticket.version)
@@ -177,7 +274,7 @@ pub fn State.abandon(edit self, ticket: Ticket) {
 
 fn State.drop_upload(edit self, name: Str, version: Int) {
   @end_upload(name)
-  @drop_version(name, version)
+  @drop_contents(name, version)
 }
 
 fn State.end_upload(edit self, name: Str) {
@@ -185,8 +282,7 @@ fn State.end_upload(edit self, name: Str) {
   _ = @batches.remove_range(:under(name))
 }
 
-fn State.drop_version(edit self, name: Str, version: Int) {
-  @editions.remove((name, version))
+fn State.drop_contents(edit self, name: Str, version: Int) {
   @layouts.remove((name, version))
   _ = @pages.remove_range(:under((name, version)))
 }

@@ -1,3 +1,5 @@
+import sim
+import tasks
 import ./pairing { Pairing }
 import ./sheet_csv { parse }
 
@@ -72,6 +74,50 @@ fn is_allowed(make_edit: fn(edit State, Ticket) fails Refusal) -> Bool {
 test "the store refuses a sheet that wasn't offered, and an edit to a published one" {
   (offered, other) = (verified("a,2"), verified("a,3"))
   expect is_allowed((state, ticket) => _ = state.publish(ticket, offered, any_layout))
-  expect not is_allowed((state, ticket) => _ = state.publish(ticket, other, any_layout))
+  expect not is_allowed((state, ticket) => {
+    state.pages.put(("acme", 2, 0), Page { cells: other.sheet.cells })
+    _ = state.publish(ticket, other, any_layout)
+  })
+
   expect not is_allowed((state, _) => state.pages.remove(("acme", 1, 0)))
+}
+
+test "the store refuses to withdraw the current edition, or to give it another identity" {
+  offered = Published { identity: parse("a,2").identity() }
+  expect not is_allowed((state, _) => state.editions.remove(("acme", 1)))
+  expect not is_allowed((state, _) => state.editions.put(("acme", 1), offered))
+}
+
+// Returns what readers get if "a,00,,b" is published from these pages, or none if it's stopped.
+fn publish_from(pages: Str) -> Sheet? {
+  sheet = verified("a,00,,b")
+  tasks.isolated(() => {
+    var state = State {}
+    :opened(ticket) = state.offer("acme", sheet.identity, "id") else panic("the sheet is a new one")
+    for page in pages.split('|') { state.stage_page(ticket, parse(page).cells) }
+    _ = state.publish(ticket, sheet, any_layout)
+    state.sheet("acme", 1)
+  }) catch _ {
+    return none
+  }
+}
+
+test "a sheet is published from any pages that hold just its cells" {
+  expect publish_from(each("a,00,,b", "a|00,,b", "a,00,|b", "a|00|,b")) == parse("a,00,,b")
+}
+
+test "a sheet isn't published if a page is missing, repeated, out of order or different" {
+  pages = each(
+    "",
+    "a,00",
+    ",b",
+    "a,00|a,00|,b",
+    ",b|a,00",
+    "a,00|,b|,b",
+    "a,0,0,b",
+    "a,00,,c",
+    "a,00||,b",
+  )
+  sim.allow_panics(1)
+  expect publish_from(pages) is none
 }
