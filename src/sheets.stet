@@ -84,20 +84,57 @@ fn Sheet.heading(self, column: Int, first_row: Row) -> Str {
   ""
 }
 
-pub fn Sheet.identity(self) -> Identity { Identity { shape: @shape, checksum: @checksum() } }
+pub fn Sheet.identity(self) -> Identity {
+  claim @has_identity(result)
 
-// The SHA-256 of the shape and of each cell's size and text. The sizes keep text from sliding into
-// an empty neighbor unnoticed.
+  Identity { shape: @shape, checksum: @checksum() }
+}
+
+pub spec fn Sheet.has_identity(self, identity: Identity) -> Bool {
+  identity.shape == @shape and identity.checksum[..] == sha256.sha256_of(@checksum_input())
+}
+
+// The checksum is the SHA-256 of the shape and of each cell's size and text. The sizes keep text
+// from sliding into an empty neighbor unnoticed.
+spec fn Sheet.checksum_input(self) -> [u8] {
+  big_endian_bytes(@shape.rows, 4) + big_endian_bytes(@shape.columns, 4) + sized_cells(@cells, 0)
+}
+
+spec fn sized_cells(cells: Cells, start: Int) -> [u8] {
+  decreases cells.count() - start
+  claim result.size <= max(cells.count() - start, 0) * (1 << 33)
+
+  if start >= cells.count() { return [] }
+  cell = cells.bytes_at(start)
+  size_is_short(cell.size)
+  leb128.encoding(cell.size) + cell + sized_cells(cells, start + 1)
+}
+
+proof fn size_is_short(size: Int) {
+  require size >= 0
+  claim leb128.encoding(size).size <= size + 1
+
+  if size >= 128 { size_is_short(size / 128) }
+}
+
 fn Sheet.checksum(self) -> Checksum {
+  claim result[..] == sha256.sha256_of(@checksum_input())
+
   var hash = sha256.Sha256.new(), pending = List<u8>()
   pending.put_be32(u32(@shape.rows))
   pending.put_be32(u32(@shape.columns))
+  proof hash.digest_after_new(@checksum_input())
   for index in 0..@cells.count() {
+    invariant hash.digest_after(pending + sized_cells(@cells, index))
+      == sha256.sha256_of(@checksum_input())
+
     cell = @cells.at(index)
     leb128.put(edit pending, u64(cell.size))
     pending.extend(cell)
     if pending.size >= 1 << 16 {
+      spec before = hash
       hash.add(pending)
+      proof hash.digest_after_add(before, pending, sized_cells(@cells, index + 1))
       pending.clear()
     }
   }
@@ -107,7 +144,7 @@ fn Sheet.checksum(self) -> Checksum {
 
 // A sheet with the checksum that was computed from its cells. Publishing takes one.
 pub type Checksummed { pub readonly sheet: Frozen<Sheet>, pub readonly identity: Identity }
-  claim @sheet.value.identity() == @identity
+  claim @sheet.value.has_identity(@identity)
 
 pub fn Checksummed.new(take sheet: Sheet) -> Checksummed {
   Checksummed { identity: sheet.identity(), sheet: Frozen.of(sheet) }

@@ -66,6 +66,19 @@ pub State is saved_state.Stored {
     )
     kept_last_two = tx.keeps_rule("an edition stays until two more follow it", last_two_stay)
     proved require kept_last_two
+
+    proved require after.new_editions_match_pages(before)
+  }
+}
+
+// A new edition's pages, which are what readers get, are a sheet with that edition's checksum.
+spec fn State.new_editions_match_pages(self, before: State) -> Bool {
+  every key: EditionKey {
+    if @editions.row(key) is some(edition) and before.editions.row(key) is none {
+      any sheet: Sheet {
+        @pages_hold(key, sheet.cells) and sheet.has_identity(edition.identity)
+      }
+    }
   }
 }
 
