@@ -3,9 +3,11 @@ import bytes
 import tasks
 import server/scenarios {
   CommandResult, checkpoint, close, host, power_loss, send_sigterm, set_disk_fault, start,
-  write_bytes,
+  stored_rows, wait, write_bytes,
 }
+import ./cells { max_cell_bytes }
 import ./protocol { Action, Answer, Reply, Request }
+import ./samples { sheet_by }
 import ./sender
 import ./sheet_csv
 import ./wire
@@ -43,13 +45,12 @@ fn fetch() -> Text { run("fetch acme").stdout }
 
 // These play a sender of `text` by hand, on a connection that stays open.
 fn offer(connection: Str, text: Str) -> Reply? {
-  request = Request {
-    token: token_of("acme"),
-    sheet: "acme",
-    action: :send(sheet_csv.parse(text).identity()),
-  }
+  answer_until_asked_for_cells(connection, text, offer_frame(text))
+}
 
-  answer_until_asked_for_cells(connection, text, wire.frame(request))
+fn offer_frame(text: Str) -> List<u8> {
+  action = Action.send(sheet_csv.parse(text).identity())
+  wire.frame(Request { token: token_of("acme"), sheet: "acme", action })
 }
 
 fn send_batch(connection: Str, text: Str, cells_csv: Str) -> Reply? {
@@ -165,6 +166,16 @@ test "the change list is that of the last update, and survives a restart" {
   })
 }
 
+test "a change list that takes several batches has each line once" {
+  with_server(() => {
+    _ = send_cells(long_sheet("1.50"))
+    _ = send_cells(long_sheet("1.60").replace("bb", "BB").replace("cc", "CC").replace("ee", "EE"))
+    lines = run("changes acme").stdout.lines()[1..]
+    expect lines.map(line => copy line.first_bytes(16))
+      == ["cell_changed,2,2", "cell_changed,3,2", "cell_changed,5,2", "cell_changed,9,2"]
+  })
+}
+
 test "in a sheet's first change list, everything is inserted" {
   with_server(() => {
     _ = send_cells("a\n")
@@ -184,20 +195,133 @@ fn begin_update(connection: Str) {
 
 type Interruption = hang_up | go_silent | shutdown | power_failure
 
+fn interrupt(connection: Str, interruption: Interruption) {
+  match interruption {
+    :hang_up => close(connection)
+    :go_silent => {}
+    :shutdown => send_sigterm()
+    :power_failure => power_loss()
+  }
+
+  if interruption is :shutdown | :power_failure { start([]) }
+}
+
 test "an interrupted update goes on from its last batch, and the old sheet is served meanwhile" {
   with_server(() => {
     begin_update("sender")
-    interruption = each(Interruption.all)
-    match interruption {
-      :hang_up => close("sender")
-      :go_silent => {}
-      :shutdown => send_sigterm()
-      :power_failure => power_loss()
-    }
-
-    if interruption is :shutdown | :power_failure { start([]) }
+    interrupt("sender", each(Interruption.all))
     expect fetch() == last_week
     expect send_cells(this_week) == 3
+  })
+}
+
+// The last two columns swap places, but their fingerprints are alike, so the server copies them
+// wrongly. A column and a row are inserted as well.
+const before_swap = "a,1,1\nb,0,1\nc,1,0\nd,0,1\n"
+const after_swap = "a,v,1,1\nb,w,1,0\nc,x,0,1\nd,y,1,0\ne,z,0,0\n"
+
+// How many answers that update takes, and the cells that are new or were copied wrongly.
+const swap_answers = 15
+const swap_cells: List<Size> = [1, 5, 6, 7, 9, 10, 11, 13, 14, 15, 16, 17, 18, 19]
+
+// What a sender saw. The server saves a batch before it says any more, and cells go by index.
+data Session {
+  answers: Int = 0,
+  asked: List<Size> = [],
+  saved: List<Size> = [],
+  is_done: Bool = false,
+}
+
+// Plays an honest sender that sends two cells at a time, and stops after so many answers.
+fn play_sender(connection: Str, text: Str, max_answers: Int = 1_000) -> Session {
+  sheet = sheet_csv.parse(text)
+  var session = Session {}, reply = exchange(connection, offer_frame(text))
+  while reply is some(:question(question)) and session.answers < max_answers {
+    var answer = sender.answer(sheet, question), sent = List<Size>()
+    if question is :cells(rectangles) {
+      for rectangle in rectangles { sheet.shape.each_index(rectangle, index => sent.push(index)) }
+      session.asked.extend(sent)
+      sent.truncate(2)
+      answer = :cells(sheet_by(1, sent.size, (_, at) => sheet.cells.at(sent[at])).cells)
+    }
+
+    reply = exchange(connection, wire.frame(answer))
+    session.answers += 1
+    if reply is some(:question(_) | :edition(_)) { session.saved.extend(sent) }
+  }
+
+  session.is_done = reply is some(:edition(_))
+  session
+}
+
+test "wherever an update stops, it needs just the cells that weren't saved" {
+  with_server(() => {
+    _ = send_cells(before_swap)
+    stop = each(0..=swap_answers)
+    first = play_sender("first", after_swap, max_answers: stop)
+    expect first.is_done == (stop == swap_answers)
+
+    interrupt("first", each(Interruption.all))
+    expect fetch() == if first.is_done { after_swap } else { before_swap }
+
+    second = play_sender("second", after_swap)
+    expect second.is_done and fetch() == after_swap
+    expect not second.asked.any(index => first.saved.has(index))
+    expect (first.saved + second.saved).sorted() == swap_cells
+  })
+}
+
+test "whichever write a crash stops, no cell that was saved is asked for again" {
+  with_server(() => {
+    _ = send_cells(before_swap)
+    first = simulate(() => play_sender("first", after_swap))
+    served = fetch()
+    expect served == after_swap or (served == before_swap and not first.is_done)
+
+    second = play_sender("second", after_swap)
+    expect second.is_done and fetch() == after_swap
+    expect second.asked.all(index => swap_cells.has(index) and not first.saved.has(index))
+  })
+}
+
+// It takes three pages, and the last has just the final row.
+fn long_sheet(price: Str) -> Text {
+  rows = "abcdefgh".char_list().map(code => "{code},{"{code}".repeat(max_cell_bytes)}\n")
+  rows.join("") + "salt,{price}\n"
+}
+
+// Sends the one cell that an update of the long sheet needs, and returns once so many of its pages
+// are on the disk.
+fn stage_pages(connection: Str, count: Int) {
+  _ = send_cells(long_sheet("1.50"))
+  expect offer(connection, long_sheet("1.60")) is some(:question(:cells(_)))
+
+  set_disk_fault(:slow(2s))
+  _ = write_bytes(connection, wire.frame(Answer.cells(sheet_csv.parse("1.60").cells)), 1s)
+  wait(2s * (count + 1))
+  expect stored_rows("pages").size == 3 + count and stored_rows("editions").size == 1
+}
+
+test "an update that stops between its pages shows none of them, and needs no more cells" {
+  with_server(() => {
+    stage_pages("first", each(1..=3))
+    power_loss()
+    set_disk_fault(:ok)
+    start([])
+    expect fetch() == long_sheet("1.50")
+
+    // Whichever sheet comes next, it gets none of the pages that were left.
+    (price, cost) = each(("1.60", 0), ("1.70", 1))
+    expect send_cells(long_sheet(price)) == cost
+  })
+}
+
+test "an offer that comes between another's pages isn't mixed with them" {
+  with_server(() => {
+    stage_pages("early", 1)
+    (price, cost) = each(("1.60", 0), ("1.70", 1))
+    expect send_cells(long_sheet(price)) == cost
+    expect exchange("early", []) == :refused(:superseded)
   })
 }
 
