@@ -17,6 +17,27 @@ pub type Draft {
   origins: List<Origin>,  // in reading order
   received: Cells = Cells(),
 }
+  // No cell that has been received is ever given up.
+  claim every method { @shape == old @shape }
+  claim every method {
+    every index, origin in old @origins {
+      if origin is :received(_) { @has_received(index) }
+    }
+  }
+
+pub spec fn Draft.has_received(self, index: Int) -> Bool {
+  @origins.get(index) is some(:received(_))
+}
+
+pub spec fn Draft.lacks(self, index: Int) -> Bool { @origins.get(index) is some(:missing) }
+
+pub spec fn Draft.lacks_all(self, rectangle: Rectangle) -> Bool {
+  every row in rectangle.top..rectangle.top + rectangle.height {
+    every column in rectangle.left..rectangle.left + rectangle.width {
+      column < @shape.columns and @lacks(row * @shape.columns + column)
+    }
+  }
+}
 
 // The cells of some rectangles, one rectangle after another. They may stop short, so that a batch
 // of long cells stays small.
@@ -65,10 +86,24 @@ pub fn Draft.cell(self, index: Int) -> Str? {
 // Returns rectangles that cover the missing cells from `first_row` on, and no other cells. It stops
 // after the row that brings their number to `enough`.
 pub fn Draft.missing_rectangles(self, first_row: Row, enough: Size) -> List<Rectangle> {
+  claim every rectangle in result { @lacks_all(rectangle) }
+
   var rectangles = List<Rectangle>(), count = 0
   var latest = List<Size?>.filled(@shape.columns, none)  // the last rectangle with each left edge
   for row in first_row..@shape.rows {
+    invariant latest.size == @shape.columns
+    invariant every rectangle in rectangles { @lacks_all(rectangle) }
+    invariant every left, last in latest {
+      if last is some(at) { at < rectangles.size and rectangles[at].left == left }
+    }
+
     for gap in @gaps_in(row) {
+      invariant latest.size == @shape.columns
+      invariant every rectangle in rectangles { @lacks_all(rectangle) }
+      invariant every left, last in latest {
+        if last is some(at) { at < rectangles.size and rectangles[at].left == left }
+      }
+
       count += gap.width
       if latest[gap.left] is some(at) and continues(rectangles[at], gap) {
         rectangles[at].height += 1
@@ -86,8 +121,12 @@ pub fn Draft.missing_rectangles(self, first_row: Row, enough: Size) -> List<Rect
 
 // Returns each run of missing cells in a row.
 fn Draft.gaps_in(self, row: Row) -> List<Rectangle> {
+  claim every gap in result { gap.top == row and gap.height == 1 and @lacks_all(gap) }
+
   var gaps = List<Rectangle>()
   for column in 0..@shape.columns {
+    invariant every gap in gaps { gap.top == row and gap.height == 1 and @lacks_all(gap) }
+
     if @origins[@shape.index(row, column)] is not :missing { continue }
     if edit gaps.last() is some(gap) and gap.left + gap.width == column {
       gap.width += 1
@@ -104,20 +143,16 @@ fn continues(above: Rectangle, gap: Rectangle) -> Bool {
 }
 
 pub fn Draft.fill(edit self, batch: Batch) {
-  var next = 0
-  shape = @shape
-  for rectangle in batch.rectangles {
-    shape.each_index(rectangle, index => {
-      if next == batch.cells.count() { return }
-      @receive(index, batch.cells.at(next))
-      next += 1
-    })
+  claim if succeeds {
+    every at, index in @shape.indexes(batch.rectangles) {
+      if at < batch.cells.count() { @has_received(index) }
+    }
   }
-}
 
-fn Draft.receive(edit self, index: Int, cell: Str) {
-  @received.push(cell)
-  @origins[index] = :received(u32(@received.count() - 1))
+  for at, index in @shape.first_indexes(batch.rectangles, batch.cells.count()) {
+    @received.push(batch.cells.at(at))
+    @origins[index] = :received(u32(@received.count() - 1))
+  }
 }
 
 // Gives up on the copies in a rectangle, so that they're asked for.

@@ -122,13 +122,26 @@ fn fetch_missing<E>(
 ) {
   var first_row: Row = 0
   loop {
+    invariant draft.shape == (old draft).shape
+
     rectangles = work.aside(() => draft.missing_rectangles(first_row, cells.batch_cells))
     first_row = rectangles.first()?.top else return
-    :cells(received) = ask(:cells(rectangles)) else fail BadMessage {}
-    batch = Batch.of(rectangles, received) else fail BadMessage {}
+    batch = ask_for_cells(draft, rectangles, ask)
     draft.fill(batch)
     save(batch)
   }
+}
+
+fn ask_for_cells<E>(
+  draft: Draft,
+  rectangles: [Rectangle],
+  ask: fn(Question) -> Answer fails E,
+) -> Batch {
+  // No cell is asked for that the server has, whether it was received or copied.
+  proved require every rectangle in rectangles { draft.lacks_all(rectangle) }
+
+  :cells(received) = ask(:cells(rectangles)) else fail BadMessage {}
+  Batch.of(rectangles, received) else fail BadMessage {}
 }
 
 fn verify(draft: Draft, offer: Identity) -> Checksummed? {

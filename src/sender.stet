@@ -41,11 +41,9 @@ fn checksum(sheet: Sheet, rectangle: Rectangle, salt: u64) -> u64 {
 // Returns as many of the rectangles' cells as make one batch.
 fn first_cells(sheet: Sheet, rectangles: [Rectangle]) -> Cells {
   var batch = Cells()
-  for rectangle in rectangles {
-    sheet.shape.each_index(rectangle, index => {
-      if batch.is_full_batch() { return }
-      batch.push(sheet.cells.at(index)) catch _ { panic("a batch is within the limits") }
-    })
+  for index in sheet.shape.first_indexes(rectangles, cells.batch_cells) {
+    if batch.is_full_batch() { break }
+    batch.push(sheet.cells.at(index)) catch _ { panic("a batch is within the limits") }
   }
 
   batch

@@ -45,6 +45,42 @@ pub fn Shape.each_index<E>(self, rectangle: Rectangle, visit: fn(Size) fails E) 
   }
 }
 
+// The order in which the cells of some rectangles are sent.
+pub spec fn Shape.indexes(self, rectangles: [Rectangle]) -> [Int] {
+  rectangles.flat_map(rectangle => @indexes_above(rectangle, rectangle.top + rectangle.height))
+}
+
+spec fn Shape.indexes_above(self, rectangle: Rectangle, bottom: Int) -> [Int] {
+  decreases bottom - rectangle.top
+
+  if bottom <= rectangle.top { return [] }
+  start = (bottom - 1) * @columns + rectangle.left
+  @indexes_above(rectangle, bottom - 1) + range_list(start, start + rectangle.width)
+}
+
+pub fn Shape.first_indexes(self, rectangles: [Rectangle], limit: Size) -> List<Int> {
+  require rectangles.all(rectangle => @contains(rectangle))
+  claim result == @indexes(rectangles)[..min(limit, @indexes(rectangles).size)]
+
+  var found = List<Int>()
+  for at, rectangle in rectangles {
+    spec earlier = @indexes(rectangles[..at])
+
+    invariant found == earlier[..min(limit, earlier.size)]
+
+    for row in rectangle.top..rectangle.top + rectangle.height {
+      spec above = earlier + @indexes_above(rectangle, row)
+
+      invariant found == above[..min(limit, above.size)]
+
+      start = row * @columns + rectangle.left
+      for index in start..start + min(rectangle.width, limit - found.size) { found.push(index) }
+    }
+  }
+
+  found
+}
+
 pub type Checksum = [u8; 32]
 
 // All that it takes to tell one sheet from any other.
