@@ -17,6 +17,8 @@ pub type Cells {
   claim @text.size == (@ends.last() else 0)
   claim every end in @ends { end <= @text.size }
   claim every index in 1..@ends.size { @ends[index - 1] <= @ends[index] }
+  claim @text.size <= max_text_bytes
+  claim every index, end in @ends { end <= (@ends.get(index - 1) else 0) + max_cell_bytes }
 
 pub fn Cells.new() -> Cells { Cells {} }
 
@@ -64,6 +66,18 @@ pub proof fn same_cells_are_equal(left: Cells, right: Cells) {
   claim left == right
 
   same_up_to(left, right, left.count())
+}
+
+// A list that's being copied a cell at a time always has room for the next.
+pub proof fn next_cell_fits(whole: Cells, part: Cells) {
+  require whole.holds(0, part), part.count() < whole.count()
+  claim part.has_room_for(whole.bytes_at(part.count()))
+
+  same_up_to(whole, part, part.count())
+}
+
+pub spec fn Cells.has_room_for(self, cell: [u8]) -> Bool {
+  cell.size <= max_cell_bytes and @text.size + cell.size <= max_text_bytes
 }
 
 proof fn same_up_to(left: Cells, right: Cells, count: Int) {

@@ -16,7 +16,22 @@ pub type Draft {
   old_sheet: Frozen<Sheet>,
   origins: List<Origin>,  // in reading order
   received: Cells = Cells(),
+  batches: ProofOnly<List<Batch>> = proof_only([]),  // all that it has been filled with
 }
+  claim @origins.size == @shape.rows * @shape.columns
+  claim every origin in @origins {
+    if origin is :received(at) { at < @received.count() }
+  }
+
+  // An honest sender's cells are all in their right places.
+  claim every sheet: Sheet {
+    if @is_filled_from(sheet) {
+      every index, origin in @origins {
+        if origin is :received(at) { @received.bytes_at(at) == sheet.cells.bytes_at(index) }
+      }
+    }
+  }
+
   // No cell that has been received is ever given up.
   claim every method { @shape == old @shape }
   claim every method {
@@ -27,6 +42,16 @@ pub type Draft {
 
 pub spec fn Draft.has_received(self, index: Int) -> Bool {
   @origins.get(index) is some(:received(_))
+}
+
+pub spec fn Draft.has_copy(self, index: Int) -> Bool { @origins.get(index) is some(:copied(_)) }
+
+pub spec fn Draft.is_filled_from(self, sheet: Sheet) -> Bool {
+  sheet.shape == @shape and every batch in @batches { batch.is_from(sheet) }
+}
+
+pub spec fn Draft.is_all_from(self, sheet: Sheet) -> Bool {
+  @is_filled_from(sheet) and every index in 0..@origins.size { @has_received(index) }
 }
 
 pub spec fn Draft.lacks(self, index: Int) -> Bool { @origins.get(index) is some(:missing) }
@@ -43,15 +68,32 @@ pub spec fn Draft.lacks_all(self, rectangle: Rectangle) -> Bool {
 // of long cells stays small.
 pub data Batch { rectangles: List<Rectangle>, cells: Cells }
 
+// Whether each of its cells is the one that the sheet has in that place.
+pub spec fn Batch.is_from(self, sheet: Sheet) -> Bool {
+  every at, index in sheet.shape.indexes(@rectangles) {
+    if at < @cells.count() { @cells.bytes_at(at) == sheet.cells.bytes_at(index) }
+  }
+}
+
 // Keeps only the rectangles that the cells reach, so that a short answer takes little room to save.
 // Returns none if there are no cells, or more than were asked for.
 pub fn Batch.of(asked: [Rectangle], received: Cells) -> Batch? {
+  claim every sheet: Sheet {
+    if result is some(batch) and Batch { rectangles: asked, cells: received }.is_from(sheet) {
+      batch.is_from(sheet)
+    }
+  }
+
   if received.count() == 0 { return none }
 
   var covered = 0
   for at, rectangle in asked {
     covered += rectangle.area()
     if covered >= received.count() {
+      prove every sheet: Sheet {
+        sheet.shape.indexes(asked[..at + 1]).is_prefix_of(sheet.shape.indexes(asked))
+      }
+
       return Batch { rectangles: asked[..at + 1], cells: received }
     }
   }
@@ -61,6 +103,8 @@ pub fn Batch.of(asked: [Rectangle], received: Cells) -> Batch? {
 
 // Copies each cell whose row and column both have a partner in the old sheet.
 pub fn Draft.new(old_sheet: Frozen<Sheet>, layout: Layout) -> Draft {
+  claim result.batches.size == 0
+
   shape = Shape { rows: layout.rows.new_count(), columns: layout.columns.new_count() }
   var origins = List.filled(shape.area(), Origin.missing)
   for row in 0..shape.rows {
@@ -86,18 +130,37 @@ pub fn Draft.cell(self, index: Int) -> Str? {
 // Returns rectangles that cover the missing cells from `first_row` on, and no other cells. It stops
 // after the row that brings their number to `enough`.
 pub fn Draft.missing_rectangles(self, first_row: Row, enough: Size) -> List<Rectangle> {
+  proved require enough > 0
   claim every rectangle in result { @lacks_all(rectangle) }
+
+  // No missing cell is passed over.
+  claim every index in first_row * @shape.columns..@origins.size {
+    if @lacks(index) { result.size > 0 and result[0].top * @shape.columns <= index }
+  }
 
   var rectangles = List<Rectangle>(), count = 0
   var latest = List<Size?>.filled(@shape.columns, none)  // the last rectangle with each left edge
   for row in first_row..@shape.rows {
     invariant latest.size == @shape.columns
+    invariant if rectangles.size == 0 { count == 0 }
+    invariant every index in first_row * @shape.columns
+        ..(rectangles.first()?.top else row) * @shape.columns {
+      not @lacks(index)
+    }
+
     invariant every rectangle in rectangles { @lacks_all(rectangle) }
     invariant every left, last in latest {
       if last is some(at) { at < rectangles.size and rectangles[at].left == left }
     }
 
-    for gap in @gaps_in(row) {
+    gaps = @gaps_in(row)
+    for done, gap in gaps {
+      invariant if rectangles.size == 0 { count == 0 and done == 0 }
+      invariant every index in first_row * @shape.columns
+          ..(rectangles.first()?.top else row) * @shape.columns {
+        not @lacks(index)
+      }
+
       invariant latest.size == @shape.columns
       invariant every rectangle in rectangles { @lacks_all(rectangle) }
       invariant every left, last in latest {
@@ -122,9 +185,16 @@ pub fn Draft.missing_rectangles(self, first_row: Row, enough: Size) -> List<Rect
 // Returns each run of missing cells in a row.
 fn Draft.gaps_in(self, row: Row) -> List<Rectangle> {
   claim every gap in result { gap.top == row and gap.height == 1 and @lacks_all(gap) }
+  claim if result.size == 0 {
+    every index in row * @shape.columns..(row + 1) * @shape.columns { not @lacks(index) }
+  }
 
   var gaps = List<Rectangle>()
   for column in 0..@shape.columns {
+    invariant if gaps.size == 0 {
+      every index in row * @shape.columns..row * @shape.columns + column { not @lacks(index) }
+    }
+
     invariant every gap in gaps { gap.top == row and gap.height == 1 and @lacks_all(gap) }
 
     if @origins[@shape.index(row, column)] is not :missing { continue }
@@ -149,6 +219,14 @@ pub fn Draft.fill(edit self, batch: Batch) {
     }
   }
 
+  // Each cell is left as it was, or received.
+  claim every index, origin in @origins {
+    origin == (old @origins)[index] or origin is :received(_)
+  }
+
+  claim @batches == old @batches + [batch]
+
+  @batches = proof_only(@batches + [batch])
   for at, index in @shape.first_indexes(batch.rectangles, batch.cells.count()) {
     @received.push(batch.cells.at(at))
     @origins[index] = :received(u32(@received.count() - 1))
@@ -168,6 +246,14 @@ pub fn Draft.distrust(edit self, rectangle: Rectangle) {
   })
 }
 
+pub fn Draft.distrust_all(edit self) {
+  claim every index in 0..@origins.size { not @has_copy(index) }
+
+  for edit origin in @origins {
+    if origin is :copied(_) { origin = :missing }
+  }
+}
+
 pub fn Draft.checksum(self, rectangle: Rectangle, salt: u64) -> u64 {
   var sum: u64 = 0
   @shape.each_index(rectangle, index => {
@@ -179,9 +265,30 @@ pub fn Draft.checksum(self, rectangle: Rectangle, salt: u64) -> u64 {
 }
 
 pub fn Draft.assemble(self) -> Sheet {
+  claim every sheet: Sheet {
+    if @is_all_from(sheet) { succeeds and result == sheet }
+  }
+
   var all_cells = Cells()
   for index in 0..@shape.area() {
+    invariant all_cells.count() == index
+    invariant every sheet: Sheet {
+      if @is_all_from(sheet) { sheet.cells.holds(0, all_cells) }
+    }
+
+    prove every sheet: Sheet {
+      if @is_all_from(sheet) { all_cells.has_room_for(sheet.cells.bytes_at(index)) }
+    } by {
+      cells.next_cell_fits(sheet.cells, all_cells)
+    }
+
     all_cells.push(@cell(index) else panic("a draft is filled before it's assembled"))
+  }
+
+  prove every sheet: Sheet {
+    if @is_all_from(sheet) { all_cells == sheet.cells }
+  } by {
+    cells.same_cells_are_equal(sheet.cells, all_cells)
   }
 
   Sheet { shape: @shape, cells: all_cells }

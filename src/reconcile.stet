@@ -76,6 +76,11 @@ pub fn complete<E>(
 ) -> Checksummed? {
   claim if succeeds and result is some(found) { found.identity == offer }
 
+  // An honest sender's sheet is never refused, whatever was copied and whatever the searches found.
+  claim every sheet: Sheet {
+    if succeeds and sheet.has_identity(offer) and draft.is_filled_from(sheet) { result is not none }
+  }
+
   // Inserted rows and columns come first, so that the search has no holes to work around.
   fetch_missing(edit draft, save, ask)
   for _ in 0..max_searches {
@@ -84,7 +89,7 @@ pub fn complete<E>(
     if verify(draft, offer) is some(verified) { return verified }
   }
 
-  draft.distrust(draft.shape.whole())
+  draft.distrust_all()
   fetch_missing(edit draft, save, ask)
   verify(draft, offer)
 }
@@ -120,9 +125,21 @@ fn fetch_missing<E>(
   save: fn(Batch) fails E,
   ask: fn(Question) -> Answer fails E,
 ) {
+  claim if succeeds {
+    every index: Int { not draft.lacks(index) }
+  }
+
+  claim every index: Int {
+    if draft.has_copy(index) { (old draft).has_copy(index) }
+  }
+
   var first_row: Row = 0
   loop {
     invariant draft.shape == (old draft).shape
+    invariant every index in 0..first_row * draft.shape.columns { not draft.lacks(index) }
+    invariant every index: Int {
+      if draft.has_copy(index) { (old draft).has_copy(index) }
+    }
 
     rectangles = work.aside(() => draft.missing_rectangles(first_row, cells.batch_cells))
     first_row = rectangles.first()?.top else return
@@ -146,6 +163,9 @@ fn ask_for_cells<E>(
 
 fn verify(draft: Draft, offer: Identity) -> Checksummed? {
   claim if succeeds and result is some(found) { found.identity == offer }
+  claim every sheet: Sheet {
+    if succeeds and sheet.has_identity(offer) and draft.is_all_from(sheet) { result is not none }
+  }
 
   // Wrong copies can make a draft longer than any sheet may be.
   assembled = work.aside(() => Checksummed(draft.assemble())) catch TooMuchText(_) { return none }

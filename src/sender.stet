@@ -1,12 +1,17 @@
 // The supplier's half of an update: it answers the server's questions about the new sheet. It
 // remembers nothing between them, and never needs the old sheet.
 import ./cells { Cells }
+import ./drafts { Batch }
 import ./fingerprints
 import ./protocol { Answer, Question }
 import ./sheets { Rectangle, Sheet }
 import ./wire { BadMessage }
 
 pub fn answer(sheet: Sheet, question: Question) -> Answer {
+  claim if succeeds and question is :cells(rectangles) {
+    result is :cells(sent) and Batch { rectangles, cells: sent }.is_from(sheet)
+  }
+
   match question {
     :columns => :columns(fingerprints.of_columns(sheet))
     :rows(recipe, start, count) => {
@@ -40,6 +45,8 @@ fn checksum(sheet: Sheet, rectangle: Rectangle, salt: u64) -> u64 {
 
 // Returns as many of the rectangles' cells as make one batch.
 fn first_cells(sheet: Sheet, rectangles: [Rectangle]) -> Cells {
+  claim Batch { rectangles, cells: result }.is_from(sheet)
+
   var batch = Cells()
   for index in sheet.shape.first_indexes(rectangles, cells.batch_cells) {
     if batch.is_full_batch() { break }

@@ -183,5 +183,7 @@ pub type Checksummed { pub readonly sheet: Frozen<Sheet>, pub readonly identity:
   claim @sheet.value.has_identity(@identity)
 
 pub fn Checksummed.new(take sheet: Sheet) -> Checksummed {
+  claim result.sheet.value == old sheet
+
   Checksummed { identity: sheet.identity(), sheet: Frozen.of(sheet) }
 }
