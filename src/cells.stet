@@ -97,6 +97,10 @@ pub fn Cells.push(edit self, cell: Str) {
   claim if succeeds { @count() == old @count() + 1 and @at(old @count()) == cell }
   claim every index in 0..old @count() { @at(index) == (old self).at(index) }
   claim @holds(0, old self)
+  claim if succeeds {
+    @text == old @text + cell and @ends[..old @count()] == old @ends
+  }
+
   claim if succeeds { @bytes_at(old @count()) == cell.bytes } else { self == old self }
 
   if cell.size > max_cell_bytes or @text.size + cell.size > max_text_bytes { fail TooMuchText {} }
@@ -131,17 +135,48 @@ pub fn Cells.batch_from(self, start: Size) -> Cells {
 // Cells are sent and saved with their sizes and not their ends, since a size usually takes a byte.
 pub Cells is StandIn {
   fn stand_in(self) -> (List<Size>, Text) {
+    claim @is_packed_as(result.0, result.1)
+
     (List.filled_by(@count(), index => @at(index).size), @text)
   }
 
   fn from_stand_in(take packed: (List<Size>, Text)) -> Cells? {
+    claim if result is some(cells) { cells.is_packed_as((old packed).0, (old packed).1) }
+
     (sizes, text) = packed
     var cells = Cells()
-    for size in sizes {
+    for done, size in sizes {
+      invariant cells.is_packed_as(sizes[..done], cells.text)
+      invariant text.starts_with(cells.text)
+
       start = cells.text_bytes()
       cells.push(try text.slice(start, start + size)) catch _ { return none }
     }
 
     if cells.text_bytes() == text.size { cells } else { none }
   }
+}
+
+// Cells that are saved or sent are never read back as other cells.
+pub proof fn cells_read_back(cells: Cells) {
+  claim if Cells.from_stand_in(cells.stand_in()) is some(loaded) { loaded == cells }
+
+  if Cells.from_stand_in(cells.stand_in()) is some(loaded) {
+    same_ends(loaded, cells, cells.stand_in().0, cells.count())
+  }
+}
+
+spec fn Cells.is_packed_as(self, sizes: [Size], text: Str) -> Bool {
+  text == @text
+    and sizes.size == @ends.size
+    and every index, size in sizes { @ends[index] == @start_of(index) + size }
+}
+
+proof fn same_ends(left: Cells, right: Cells, sizes: [Size], count: Int) {
+  require 0 <= count <= sizes.size,
+    left.is_packed_as(sizes, left.text),
+    right.is_packed_as(sizes, right.text)
+  claim left.ends[..count] == right.ends[..count]
+
+  if count > 0 { same_ends(left, right, sizes, count - 1) }
 }
