@@ -184,8 +184,26 @@ data Product { packs: [Listing; 4], is_renamed: Bool }
 // Only their prices can tell the first and the last apart.
 const pack_names: List<Text> = ["1kg", "5kg", "25kg", "1kg"]
 
+// A title stays in the sheet's first cell, whichever column is below it.
+type Title = untitled | fixed | dated | spaced
+
+fn Title.lines(self, week: Size) -> List<Text> {
+  match self {
+    :untitled => []
+    :fixed => ["Acme's prices"]
+    :dated => ["Week {week}"]
+    :spaced => ["", "Acme's prices", "Week {week}", ""]
+  }
+}
+
 // Two weeks of a supplier's sheet. Beside the products that have packs, it has some plain ones.
-data Catalog { products: [Product; 3], plain_have_packs: Bool, plain_are_repriced: Bool, seed: u64 }
+data Catalog {
+  products: [Product; 3],
+  plain_have_packs: Bool,
+  plain_are_repriced: Bool,
+  title: Title,
+  seed: u64,
+}
 
 data Entry { code: Text, name: Text, pack: Text, price: Text }
 
@@ -221,14 +239,19 @@ const layouts: List<Text> = [
   "code name price pack",
 ]
 
-fn sheet_of(headings: Str, entries: [Entry]) -> Sheet {
+fn sheet_of(titles: [Text], headings: Str, entries: [Entry]) -> Sheet {
   names = headings.words().list()
-  sheet_by(entries.size + 1, names.size, (row, column) => {
-    if row == 0 { return names[column] }
+  sheet_by(titles.size + 1 + entries.size, names.size, (row, column) => {
+    if row < titles.size {
+      return if column == 0 { titles[row] } else { "" }
+    }
 
-    entry = entries[row - 1]
+    line = row - titles.size
+    if line == 0 { return names[column] }
+
+    entry = entries[line - 1]
     match names[column] {
-      "line" => "{row}"
+      "line" => "{line}"
       "code" | "ref" => entry.code
       "description" => "{entry.name} {entry.pack}"
       "name" => entry.name
@@ -243,10 +266,12 @@ fn Entry.is_same_pack(self, other: Entry) -> Bool { @code == other.code and @pac
 
 fn Catalog.expect_own_old_rows(self, headings: Str, plain_count: Size) {
   (old_entries, new_entries) = (@entries(0, plain_count), @entries(1, plain_count))
-  (before, after) = (sheet_of(headings, old_entries), sheet_of(headings, new_entries))
+  before = sheet_of(@title.lines(0), headings, old_entries)
+  after = sheet_of(@title.lines(1), headings, new_entries)
+  top = @title.lines(0).size + 1
   rows = correct_layout(before, after, guess(before, after)).rows
   for new_at, entry in new_entries {
-    source = rows.source(new_at + 1).map(row => copy old_entries[row - 1])
+    source = rows.source(top + new_at).map(row => copy old_entries[row - top])
     had_pack = old_entries.count(other => other.is_same_pack(entry))
     if had_pack >= new_entries.count(other => other.is_same_pack(entry)) {
       expect source is some(was) and was.is_same_pack(entry)
@@ -268,6 +293,13 @@ test "a row that keeps its code and its pack, or a code of its own, is compared 
 
   // Where the pack comes first, it takes many products to show which column is the code.
   catalog.expect_own_old_rows("line depot format ref name price", 150)
+}
+
+test "line numbers are recognized on a sheet that's half titles" {
+  top = "Acme,,\nWeek 1,,\n,,\n,,\nline,ref,price\n"
+  before = parse(top + "1,007,1.50\n2,008,3.00\n3,009,4.00")
+  after = parse(top + "1,009,4.10\n2,007,1.60\n3,008,3.10")
+  expect sources(correct_layout(before, after, guess(before, after)).rows)[5..] == [7, 5, 6]
 }
 
 test "a renamed pack isn't confused with a new one that has its old name" {
@@ -431,9 +463,6 @@ type Fate = kept | renamed | rewritten | removed | inserted | absent
 // Grades and sizes draw on the same few values, so only their rows tell them apart.
 const fields: List<Text> = ["name", "price", "cost", "grade", "size", "currency", "note"]
 
-// A title stays in the sheet's first cell, whichever column is below it.
-type Title = untitled | fixed | dated | spaced
-
 table CodeHeadings | old_heading: Str | new_heading: Str {
   usual            | "code"           | "code"
   dropped          | "code"           | "ref"
@@ -486,13 +515,7 @@ fn Redesign.sheet(self, week: Size, product_count: Size) -> Sheet {
   var rng = random.new(@seed +% u64(week + 2))
   rng.shuffle(edit products)
 
-  titles: List<Text> = match @title {
-    :untitled => []
-    :fixed => ["Acme's prices"]
-    :dated => ["Week {week}"]
-    :spaced => ["", "Acme's prices", "Week {week}", ""]
-  }
-
+  titles = @title.lines(week)
   present = @fields_in(week)
   sheet_by(titles.size + 1 + products.size, present.size, (row, column) => {
     if row < titles.size {

@@ -140,15 +140,14 @@ fn count_distinct_rows(sheet: Sheet, columns: [Column]) -> Size {
 
 // Codes may count up from 1 as well, but a line's number is never repeated.
 pub fn has_line_numbers(sheet: Sheet, column: Column) -> Bool {
-  rows = sheet.shape.rows
-  counts_rows = [rows / 2, rows - 1].all(row => {
+  counts_rows = sample_rows(sheet).all(row => {
     sheet.cell(row, column).to_int() is some(number) and row - max_heading_rows < number <= row + 1
   })
 
   if not counts_rows { return false }
 
   var seen = Set<Int>()
-  for row in 0..rows {
+  for row in sheet.count_title_rows()..sheet.shape.rows {
     if sheet.cell(row, column).to_int() is some(number) and not seen.add(number) { return false }
   }
 
@@ -157,10 +156,14 @@ pub fn has_line_numbers(sheet: Sheet, column: Column) -> Bool {
 
 // A price ends in two decimal places, and is never in the first column.
 pub fn has_prices(sheet: Sheet, column: Column) -> Bool {
-  rows = sheet.shape.rows
-  column > 0 and [rows / 2, rows - 1].any(row => {
+  column > 0 and sample_rows(sheet).any(row => {
     sheet.cell(row, column).bytes.last_items(3) is ['.' | ',', '0'..='9', '0'..='9']
   })
+}
+
+// The middle row and the last, of those below any title.
+fn sample_rows(sheet: Sheet) -> [Int; 2] {
+  [(sheet.count_title_rows() + sheet.shape.rows) / 2, sheet.shape.rows - 1]
 }
 
 // Turns a recipe for the old sheet into the same one for the new.
