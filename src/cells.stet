@@ -72,8 +72,6 @@ pub proof fn same_cells_are_equal(left: Cells, right: Cells) {
 pub proof fn next_cell_fits(whole: Cells, part: Cells) {
   require whole.holds(0, part), part.count() < whole.count()
   claim part.has_room_for(whole.bytes_at(part.count()))
-
-  same_up_to(whole, part, part.count())
 }
 
 pub spec fn Cells.has_room_for(self, cell: [u8]) -> Bool {
@@ -85,10 +83,7 @@ proof fn same_up_to(left: Cells, right: Cells, count: Int) {
   claim left.ends[..count] == right.ends[..count]
   claim left.text.bytes[..left.start_of(count)] == right.text.bytes[..right.start_of(count)]
 
-  if count > 0 {
-    same_up_to(left, right, count - 1)
-    prove left.bytes_at(count - 1) == right.bytes_at(count - 1)
-  }
+  if count > 0 { same_up_to(left, right, count - 1) }
 }
 
 pub fn Cells.push(edit self, cell: Str) {
@@ -145,8 +140,7 @@ pub Cells is StandIn {
 
     (sizes, text) = packed
     var cells = Cells()
-    for done, size in sizes {
-      invariant cells.is_packed_as(sizes[..done], cells.text)
+    for size in sizes {
       invariant text.starts_with(cells.text)
 
       start = cells.text_bytes()

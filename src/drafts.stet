@@ -32,8 +32,9 @@ pub type Draft {
     }
   }
 
-  // No cell that has been received is ever given up.
   claim every method { @shape == old @shape }
+
+  // No cell that has been received is ever given up.
   claim every method {
     every index, origin in old @origins {
       if origin is :received(_) { @has_received(index) }
@@ -64,6 +65,10 @@ pub spec fn Draft.lacks_all(self, rectangle: Rectangle) -> Bool {
   }
 }
 
+pub spec fn Draft.lacks_none_between(self, top: Int, bottom: Int) -> Bool {
+  every index in top * @shape.columns..bottom * @shape.columns { not @lacks(index) }
+}
+
 // The cells of some rectangles, one rectangle after another. They may stop short, so that a batch
 // of long cells stays small.
 pub data Batch { rectangles: List<Rectangle>, cells: Cells }
@@ -90,10 +95,6 @@ pub fn Batch.of(asked: [Rectangle], received: Cells) -> Batch? {
   for at, rectangle in asked {
     covered += rectangle.area()
     if covered >= received.count() {
-      prove every sheet: Sheet {
-        sheet.shape.indexes(asked[..at + 1]).is_prefix_of(sheet.shape.indexes(asked))
-      }
-
       return Batch { rectangles: asked[..at + 1], cells: received }
     }
   }
@@ -134,20 +135,13 @@ pub fn Draft.missing_rectangles(self, first_row: Row, enough: Size) -> List<Rect
   claim every rectangle in result { @lacks_all(rectangle) }
 
   // No missing cell is passed over.
-  claim every index in first_row * @shape.columns..@origins.size {
-    if @lacks(index) { result.size > 0 and result[0].top * @shape.columns <= index }
-  }
+  claim @lacks_none_between(first_row, result.first()?.top else @shape.rows)
 
   var rectangles = List<Rectangle>(), count = 0
   var latest = List<Size?>.filled(@shape.columns, none)  // the last rectangle with each left edge
   for row in first_row..@shape.rows {
-    invariant latest.size == @shape.columns
     invariant if rectangles.size == 0 { count == 0 }
-    invariant every index in first_row * @shape.columns
-        ..(rectangles.first()?.top else row) * @shape.columns {
-      not @lacks(index)
-    }
-
+    invariant @lacks_none_between(first_row, rectangles.first()?.top else row)
     invariant every rectangle in rectangles { @lacks_all(rectangle) }
     invariant every left, last in latest {
       if last is some(at) { at < rectangles.size and rectangles[at].left == left }
@@ -156,16 +150,8 @@ pub fn Draft.missing_rectangles(self, first_row: Row, enough: Size) -> List<Rect
     gaps = @gaps_in(row)
     for done, gap in gaps {
       invariant if rectangles.size == 0 { count == 0 and done == 0 }
-      invariant every index in first_row * @shape.columns
-          ..(rectangles.first()?.top else row) * @shape.columns {
-        not @lacks(index)
-      }
-
-      invariant latest.size == @shape.columns
+      invariant @lacks_none_between(first_row, rectangles.first()?.top else row)
       invariant every rectangle in rectangles { @lacks_all(rectangle) }
-      invariant every left, last in latest {
-        if last is some(at) { at < rectangles.size and rectangles[at].left == left }
-      }
 
       count += gap.width
       if latest[gap.left] is some(at) and continues(rectangles[at], gap) {
@@ -185,18 +171,10 @@ pub fn Draft.missing_rectangles(self, first_row: Row, enough: Size) -> List<Rect
 // Returns each run of missing cells in a row.
 fn Draft.gaps_in(self, row: Row) -> List<Rectangle> {
   claim every gap in result { gap.top == row and gap.height == 1 and @lacks_all(gap) }
-  claim if result.size == 0 {
-    every index in row * @shape.columns..(row + 1) * @shape.columns { not @lacks(index) }
-  }
+  claim if result.size == 0 { @lacks_none_between(row, row + 1) }
 
   var gaps = List<Rectangle>()
   for column in 0..@shape.columns {
-    invariant if gaps.size == 0 {
-      every index in row * @shape.columns..row * @shape.columns + column { not @lacks(index) }
-    }
-
-    invariant every gap in gaps { gap.top == row and gap.height == 1 and @lacks_all(gap) }
-
     if @origins[@shape.index(row, column)] is not :missing { continue }
     if edit gaps.last() is some(gap) and gap.left + gap.width == column {
       gap.width += 1

@@ -135,11 +135,7 @@ fn fetch_missing<E>(
 
   var first_row: Row = 0
   loop {
-    invariant draft.shape == (old draft).shape
-    invariant every index in 0..first_row * draft.shape.columns { not draft.lacks(index) }
-    invariant every index: Int {
-      if draft.has_copy(index) { (old draft).has_copy(index) }
-    }
+    invariant draft.lacks_none_between(0, first_row)
 
     rectangles = work.aside(() => draft.missing_rectangles(first_row, cells.batch_cells))
     first_row = rectangles.first()?.top else return

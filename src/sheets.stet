@@ -66,8 +66,6 @@ pub fn Shape.first_indexes(self, rectangles: [Rectangle], limit: Size) -> List<I
   for at, rectangle in rectangles {
     spec earlier = @indexes(rectangles[..at])
 
-    invariant found == earlier[..min(limit, earlier.size)]
-
     for row in rectangle.top..rectangle.top + rectangle.height {
       spec above = earlier + @indexes_above(rectangle, row)
 

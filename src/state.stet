@@ -121,9 +121,6 @@ fn State.has_staged(self, ticket: Ticket, cells: Cells) -> Bool {
   var number = 0, start = 0
   while @page(ticket.name, ticket.version, number) is some(page) {
     invariant 0 <= number <= start <= cells.count()
-    invariant if @pages_hold_from((ticket.name, ticket.version), cells, number, start) {
-      @pages_hold((ticket.name, ticket.version), cells)
-    }
 
     if page.count() == 0 or not cells.has_run(start, page) { return false }
     number += 1
@@ -144,7 +141,6 @@ pub fn State.sheet(self, name: Str, version: Int) -> Sheet {
   edition = @editions.get((name, version)) else panic("only a version that's kept is read")
   var all_cells = Cells(), number = 0
   while @page(name, version, number) is some(page) {
-    invariant 0 <= number
     invariant every cells: Cells {
       if @pages_hold((name, version), cells) {
         cells.holds(0, all_cells)
