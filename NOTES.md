@@ -4,6 +4,7 @@
 - When a product loses one pack and gains another at a new price, is that one row that changed, or two? It's listed as an edit if up to 5% of the sheet's rows are further packs, and otherwise as a removal and an insertion.
 - If a row keeps its pack but takes another pack's name, "from the left" and rule 7 disagree. Rule 7 wins where a heading shows which column is the pack. Do suppliers use headings for codes and packs other than those in README.md?
 - Do suppliers put titles elsewhere than alone in the first column, such as a date at the top right? Such a cell is taken for its column's heading, so if it changes in the same week as most of the column's values, the column is listed as removed and inserted.
+- Does a supplier put prices in the first column, with no heading that names the code? The prices may then be taken for the code, so a product whose price passes to another is confused with it, and a column that's renamed that week is listed as removed and inserted.
 
 ## Rules that must always hold
 1. **Last week's sheet stays until the new one is right.** A sheet is replaced only by one whose whole checksum is the one that the supplier offered, and all at once.
@@ -15,6 +16,7 @@
 7. **A pack is compared with itself.** A row that keeps its code and its pack is compared with its own old row, and never with another pack's, wherever it has moved and whatever its price is now.
 
 ## Other rules
+- A token that may not use a sheet gets the same refusal whether or not the sheet exists.
 - Settled by the owner: a sheet is a UTF-8 CSV file whose rows are all equally long.
 - Settled by the owner: each sheet has a token of its own, and connections aren't encrypted.
 - Settled by the owner: only the current sheet and its change list can be read, so a reader that skips an update misses that update's list.
