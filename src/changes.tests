@@ -446,6 +446,23 @@ test "a column that's inserted under the title isn't taken for the one that was 
   ]
 }
 
+test "a date at the top right doesn't hide the new prices below it" {
+  before = parse("Acme,,1 May\ncode,name,price\n007,salt,1.50\n008,oil,3.00")
+  after = parse("Acme,,8 May\ncode,name,price\n007,salt,1.60\n008,oil,3.10")
+  expect lines_between(before, after) == [
+    "cell_changed,1,3,1,3,Acme,price,1 May,8 May",
+    "cell_changed,3,3,3,3,007,price,1.50,1.60",
+    "cell_changed,4,3,4,3,008,price,3.00,3.10",
+  ]
+}
+
+test "columns that swap places under a title of two cells aren't taken for each other" {
+  before = parse("Supplier:,Acme,\ncode,name,price\n007,salt,1.50\n008,oil,3.00")
+  after = parse("Supplier:,Acme,\ncode,price,name\n007,1.60,salt\n008,3.00,oil")
+  expect lines_between(before, after).filter(line => not line.contains("Supplier:"))
+    == ["column_moved,,2,,3,,price,,", "cell_changed,3,2,3,3,007,price,1.50,1.60"]
+}
+
 test "a date that changes in every row doesn't hide the products" {
   before = parse("Acme,,\n,,\ndate,ref,price\n1 May,007,1.50\n1 May,008,3.00")
   after = parse("Acme,,\n,,\ndate,ref,price\n8 May,008,3.00\n8 May,007,1.60")
