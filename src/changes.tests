@@ -184,16 +184,30 @@ data Product { packs: [Listing; 4], is_renamed: Bool }
 // Only their prices can tell the first and the last apart.
 const pack_names: List<Text> = ["1kg", "5kg", "25kg", "1kg"]
 
-// A title stays in the sheet's first cell, whichever column is below it.
-type Title = untitled | fixed | dated | spaced
+// A title stays where it is, whichever columns are below it.
+type Title = untitled | fixed | dated | spaced | centered | cornered | labeled
 
-fn Title.lines(self, week: Size) -> List<Text> {
+// A title that filled its row would look just like headings, so these all leave a gap.
+fn Title.rows(self, week: Size, width: Size) -> List<List<Text>> {
+  (name, date) = ("Acme's prices", "Week {week}")
   match self {
     :untitled => []
-    :fixed => ["Acme's prices"]
-    :dated => ["Week {week}"]
-    :spaced => ["", "Acme's prices", "Week {week}", ""]
+    :dated => [title_row(width, [(0, date)])]
+    :spaced => ["", name, date, ""].map(line => title_row(width, [(0, line)]))
+    :centered => [title_row(width, [(width / 2, name)])]
+    :cornered if width > 2 => [title_row(width, [(0, name), (width - 1, date)])]
+    :labeled if width > 2 => [
+      title_row(width, [(0, "From:"), (1, name)]),
+      title_row(width, [(0, "For:"), (1, date)]),
+    ]
+    :fixed | :cornered | :labeled => [title_row(width, [(0, name)])]
   }
+}
+
+fn title_row(width: Size, filled: [(Int, Text)]) -> List<Text> {
+  var row = List<Text>.filled(width, "")
+  for (column, text) in filled { row[column] = text }
+  row
 }
 
 // Two weeks of a supplier's sheet. Beside the products that have packs, it has some plain ones.
@@ -239,12 +253,11 @@ const layouts: List<Text> = [
   "code name price pack",
 ]
 
-fn sheet_of(titles: [Text], headings: Str, entries: [Entry]) -> Sheet {
+fn sheet_of(title: Title, week: Size, headings: Str, entries: [Entry]) -> Sheet {
   names = headings.words().list()
+  titles = title.rows(week, names.size)
   sheet_by(titles.size + 1 + entries.size, names.size, (row, column) => {
-    if row < titles.size {
-      return if column == 0 { titles[row] } else { "" }
-    }
+    if row < titles.size { return titles[row][column] }
 
     line = row - titles.size
     if line == 0 { return names[column] }
@@ -266,9 +279,9 @@ fn Entry.is_same_pack(self, other: Entry) -> Bool { @code == other.code and @pac
 
 fn Catalog.expect_own_old_rows(self, headings: Str, plain_count: Size) {
   (old_entries, new_entries) = (@entries(0, plain_count), @entries(1, plain_count))
-  before = sheet_of(@title.lines(0), headings, old_entries)
-  after = sheet_of(@title.lines(1), headings, new_entries)
-  top = @title.lines(0).size + 1
+  before = sheet_of(@title, 0, headings, old_entries)
+  after = sheet_of(@title, 1, headings, new_entries)
+  top = before.shape.rows - old_entries.size
   rows = correct_layout(before, after, guess(before, after)).rows
   for new_at, entry in new_entries {
     source = rows.source(top + new_at).map(row => copy old_entries[row - top])
@@ -532,12 +545,10 @@ fn Redesign.sheet(self, week: Size, product_count: Size) -> Sheet {
   var rng = random.new(@seed +% u64(week + 2))
   rng.shuffle(edit products)
 
-  titles = @title.lines(week)
   present = @fields_in(week)
+  titles = @title.rows(week, present.size)
   sheet_by(titles.size + 1 + products.size, present.size, (row, column) => {
-    if row < titles.size {
-      return if column == 0 { titles[row] } else { "" }
-    }
+    if row < titles.size { return titles[row][column] }
 
     if row == titles.size { return @heading(present[column], week) }
     @value(present[column], products[row - titles.size - 1], week)
