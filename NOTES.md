@@ -3,7 +3,6 @@
 ## Open questions
 - When a product loses one pack and gains another at a new price, is that one row that changed, or two? It's listed as an edit if up to 5% of the sheet's rows are further packs, and otherwise as a removal and an insertion.
 - If a row keeps its pack but takes another pack's name, "from the left" and rule 7 disagree. Rule 7 wins where a heading shows which column is the pack. Do suppliers use headings for codes and packs other than those in README.md?
-- Do suppliers put titles elsewhere than alone in the first column, such as a date at the top right? Such a cell is taken for its column's heading, so if it changes in the same week as most of the column's values, the column is listed as removed and inserted.
 - Does a supplier put prices in the first column, with no heading that names the code? The prices may then be taken for the code, so a product whose price passes to another is confused with it, and a column that's renamed that week is listed as removed and inserted.
 
 ## Rules that must always hold
@@ -27,8 +26,8 @@
 - An unfinished update is kept until that sheet's next offer. One that fails its checksum is discarded.
 - Sending the current sheet again makes no new version, and leaves the change list as it was. An empty file publishes an empty sheet.
 - Where a column's edits are crowded, strips of up to 16 cells are fetched whole, unchanged cells included.
-- The change list counts rows and columns from 1, with the headings as an ordinary row. `item` is the row's first cell, and `heading` the column's first that isn't empty, below any title.
-- A title is a cell in the first column that has its row to itself, above the headings and within the first ten rows. It plays no part in recognizing columns or choosing the key.
+- The change list counts rows and columns from 1, with the headings as an ordinary row. `item` is the row's first cell, and `heading` the column's first that isn't empty, below any title. A heading that's repeated or missing takes in the cell above it, as in `London price`.
+- The headings are in the first of the top ten rows that names the code, the pack, `price` or `cost`, or else in the fullest one above any number. The rows above are titles, and play no part in choosing the key.
 - An inserted or removed row or column is one line of the change list, without its cells. Only the fewest moves that explain the new order are listed.
 - In the change list, a column is the same one if it keeps its heading, or about 70% of its values. A row is the same one if it keeps a code that's its own, or a shared code and a cell that told that code's old rows apart. So is one that keeps its key, which is the leftmost columns that tell 95% of the old rows apart, or that alone has all of its other cells.
 - Where no heading names the code, it's the leftmost column that has under two rows to a value, or that's in the key and has up to 20. Where a sheet has one, prices and line numbers are never in the key.

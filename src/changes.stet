@@ -1,6 +1,7 @@
 // Works out the change list between two whole sheets.
 import ./column_matching
 import ./fingerprints
+import ./headings
 import ./packs
 import ./pairing { Layout, Pairing, share_sole_key }
 import ./row_matching
@@ -34,7 +35,7 @@ pub fn correct_layout(old_sheet: Sheet, new_sheet: Sheet, guess: Layout) -> Layo
   // A column that keeps a heading of its own is compared with its old one, whatever was guessed.
   claim every old_at in 0..old_sheet.shape.columns {
     every new_at in 0..new_sheet.shape.columns {
-      if share_sole_key(old_sheet.headings(), old_at, new_sheet.headings(), new_at) {
+      if share_sole_key(headings.of(old_sheet), old_at, headings.of(new_sheet), new_at) {
         result.columns.are_paired(old_at, new_at)
       }
     }
@@ -44,7 +45,8 @@ pub fn correct_layout(old_sheet: Sheet, new_sheet: Sheet, guess: Layout) -> Layo
     fingerprints.of_labeled_columns(old_sheet, row => guess.rows.target(row).map(_ => u32(row)))
   new_columns = fingerprints.of_labeled_columns(new_sheet, row => guess.rows.source(row))
   var columns = Pairing(old_sheet.shape.columns, new_sheet.shape.columns)
-  columns.join_unique(old_sheet.headings(), new_sheet.headings())
+  columns.join_unique(headings.of(old_sheet), headings.of(new_sheet))
+  columns.join_unique(headings.in_full(old_sheet), headings.in_full(new_sheet))
   column_matching.join_similar(edit columns, old_columns, new_columns, :change_list)
 
   steady = row_matching.steady_columns(columns, old_columns, new_columns)
@@ -171,8 +173,8 @@ pub fn ChangeList.new(
   take layout: Layout,
 ) -> ChangeList {
   ChangeList {
-    old_headings: old_sheet.headings(),
-    new_headings: new_sheet.headings(),
+    old_headings: headings.of(old_sheet),
+    new_headings: headings.of(new_sheet),
     columns: shifts(layout.columns),
     rows: shifts(layout.rows),
     edits: edits(old_sheet, new_sheet, layout),

@@ -476,6 +476,15 @@ test "columns that swap places under a title of two cells aren't taken for each 
     == ["column_moved,,2,,3,,price,,", "cell_changed,3,2,3,3,007,price,1.50,1.60"]
 }
 
+test "a depot's prices are still compared when it's the only depot left" {
+  before = parse(",London,Leeds\ncode,price,price\n007,1.50,1.40\n008,3.00,2.90")
+  expect lines_between(before, parse(",Leeds\ncode,price\n007,1.50\n008,3.00")) == [
+    "column_removed,,,,2,,London price,,",
+    "cell_changed,3,2,3,3,007,price,1.40,1.50",
+    "cell_changed,4,2,4,3,008,price,2.90,3.00",
+  ]
+}
+
 test "a date that changes in every row doesn't hide the products" {
   before = parse("Acme,,\n,,\ndate,ref,price\n1 May,007,1.50\n1 May,008,3.00")
   after = parse("Acme,,\n,,\ndate,ref,price\n8 May,008,3.00\n8 May,007,1.60")

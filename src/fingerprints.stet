@@ -2,6 +2,7 @@
 // transfer, but can't get past the whole checksum.
 import splitmix
 import xxh
+import ./headings { count_title_rows }
 import ./sheets { Column, Row, Sheet }
 
 // ## Columns
@@ -17,8 +18,8 @@ pub fn of_columns(sheet: Sheet) -> List<ColumnFingerprint> { of_labeled_columns(
 
 // Equal cells count as equal only if their rows have the same label. A row with none is left out.
 pub fn of_labeled_columns(sheet: Sheet, label_of: fn(Row) -> u32?) -> List<ColumnFingerprint> {
-  var columns = sheet.headings().map(heading => ColumnFingerprint { heading: xxh.xxh32(heading) })
-  for row in sheet.count_title_rows()..sheet.shape.rows {
+  var columns = headings.of(sheet).map(heading => ColumnFingerprint { heading: xxh.xxh32(heading) })
+  for row in count_title_rows(sheet)..sheet.shape.rows {
     label = label_of(row) else continue
     for column in 0..sheet.shape.columns {
       cell = sheet.cell(row, column)

@@ -1,13 +1,10 @@
 // Tells apart rows that have the same code, such as the packs of one product. That takes their
 // cells and not just their fingerprints, so it's done once the server has both sheets.
 import ./fingerprints { hash_row }
+import ./headings { code_headings, find_headed, pack_headings }
 import ./pairing { Pairing }
-import ./row_matching {
-  RowKeys, code_headings, find_headed, has_line_numbers, has_prices, partner, partners,
-}
+import ./row_matching { RowKeys, has_line_numbers, has_prices, partner, partners }
 import ./sheets { Column, Sheet }
-
-const pack_headings: List<Text> = ["pack", "pack size"]
 
 // A Column here is always a position in the old sheet.
 pub type Matcher {

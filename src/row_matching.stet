@@ -1,7 +1,10 @@
 // Guesses which new rows are which old ones, once the columns have been matched.
 import ./fingerprints { ColumnFingerprint, Recipe, RowFingerprints, hash_in_row, hash_row }
+import ./headings {
+  code_headings, count_title_rows, find_headed, has_two_decimals, max_heading_rows,
+}
 import ./pairing { Pairing }
-import ./sheets { Column, Sheet, max_heading_rows }
+import ./sheets { Column, Sheet }
 
 // A column that has kept fewer of its values than this is no help in recognizing rows.
 const min_percent_kept = 25
@@ -9,9 +12,6 @@ const min_percent_kept = 25
 // A key may confuse a few rows, which packs.stet tells apart. Otherwise one duplicated product
 // would put more columns in every row's key.
 const min_percent_told_apart = 95
-
-// Values alone can't always tell codes with several packs from families of products, or from names.
-pub const code_headings: List<Text> = ["code", "item code", "product code", "sku"]
 
 // A column whose values have more rows than this on average holds categories, and not codes.
 const usual_max_packs = 20
@@ -67,23 +67,11 @@ fn recipe_with(take key: List<Column>, steady: [Column]) -> Recipe {
   Recipe { rest: steady.filter(column => not key.has(column)), key }
 }
 
-// Looks through the top rows, since a title may come above the headings.
-pub fn find_headed(sheet: Sheet, columns: [Column], headings: [Text]) -> Column? {
-  for row in 0..min(max_heading_rows, sheet.shape.rows) {
-    for column in columns {
-      cell = sheet.cell(row, column).trim()
-      if headings.any(heading => cell.equals_no_case_ascii(heading)) { return column }
-    }
-  }
-
-  none
-}
-
 // Takes the leftmost column whose values are seldom repeated, or that's in the key and is repeated
 // no more than packs would explain.
 fn infer_code(sheet: Sheet, labels: [Column], key: [Column]) -> Column? {
   // If the key confuses most rows, the real code may have passed for line numbers or prices.
-  top = sheet.count_title_rows()
+  top = count_title_rows(sheet)
   rows = sheet.shape.rows - top
   if not key.has(0) and 2 * count_distinct_rows(sheet, key) <= rows { return none }
 
@@ -108,7 +96,7 @@ fn infer_code(sheet: Sheet, labels: [Column], key: [Column]) -> Column? {
 // can do without. Titles are left out, since only the first column could tell them apart.
 fn find_key(old_sheet: Sheet, columns: [Column]) -> List<Column> {
   needed = (count_distinct_rows(old_sheet, columns) * min_percent_told_apart).ceil_div(100)
-  top = old_sheet.count_title_rows()
+  top = count_title_rows(old_sheet)
   var key = List<Column>(), hashes = List.filled(old_sheet.shape.rows - top, u64(0))
   for place, column in columns {
     key.push(column)
@@ -134,7 +122,7 @@ fn find_key(old_sheet: Sheet, columns: [Column]) -> List<Column> {
 }
 
 fn count_distinct_rows(sheet: Sheet, columns: [Column]) -> Size {
-  top = sheet.count_title_rows()
+  top = count_title_rows(sheet)
   Set.of(List.filled_by(sheet.shape.rows - top, at => hash_row(sheet, top + at, columns))).size
 }
 
@@ -147,7 +135,7 @@ pub fn has_line_numbers(sheet: Sheet, column: Column) -> Bool {
   if not counts_rows { return false }
 
   var seen = Set<Int>()
-  for row in sheet.count_title_rows()..sheet.shape.rows {
+  for row in count_title_rows(sheet)..sheet.shape.rows {
     if sheet.cell(row, column).to_int() is some(number) and not seen.add(number) { return false }
   }
 
@@ -156,14 +144,12 @@ pub fn has_line_numbers(sheet: Sheet, column: Column) -> Bool {
 
 // A price ends in two decimal places, and is never in the first column.
 pub fn has_prices(sheet: Sheet, column: Column) -> Bool {
-  column > 0 and sample_rows(sheet).any(row => {
-    sheet.cell(row, column).bytes.last_items(3) is ['.' | ',', '0'..='9', '0'..='9']
-  })
+  column > 0 and sample_rows(sheet).any(row => has_two_decimals(sheet.cell(row, column)))
 }
 
 // The middle row and the last, of those below any title.
 fn sample_rows(sheet: Sheet) -> [Int; 2] {
-  [(sheet.count_title_rows() + sheet.shape.rows) / 2, sheet.shape.rows - 1]
+  [(count_title_rows(sheet) + sheet.shape.rows) / 2, sheet.shape.rows - 1]
 }
 
 // Turns a recipe for the old sheet into the same one for the new.

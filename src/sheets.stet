@@ -7,9 +7,6 @@ pub const max_rows = 2_000_000
 pub const max_columns = 2_000
 pub const max_cells = 40_000_000
 
-// How many rows of titles and headings may come before a sheet's first product.
-pub const max_heading_rows = 10
-
 // A number of rows or columns, or the position of one, counting from 0.
 pub type Row = Int where 0 <= it <= max_rows
 pub type Column = Int where 0 <= it <= max_columns
@@ -92,31 +89,6 @@ pub fn Sheet.empty() -> Sheet {
 }
 
 pub fn Sheet.cell(self, row: Int, column: Int) -> Str { @cells.at(@shape.index(row, column)) }
-
-// A column's heading is its first cell that isn't empty, below any title.
-pub fn Sheet.headings(self) -> List<Text> {
-  first_row = @count_title_rows()
-  List<Text>.filled_by(@shape.columns, column => @heading(column, first_row))
-}
-
-// A title has its row to itself. It stays at the left when columns move, so it isn't theirs.
-pub fn Sheet.count_title_rows(self) -> Row {
-  for row in 0..min(max_heading_rows, @shape.rows) {
-    for column in 1..@shape.columns {
-      if not @cell(row, column).is_empty() { return row }
-    }
-  }
-
-  0
-}
-
-fn Sheet.heading(self, column: Int, first_row: Row) -> Str {
-  for row in first_row..@shape.rows {
-    if not @cell(row, column).is_empty() { return @cell(row, column) }
-  }
-
-  ""
-}
 
 pub fn Sheet.identity(self) -> Identity {
   claim @has_identity(result)

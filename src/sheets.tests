@@ -13,15 +13,6 @@ test "sheets that look alike have different checksums" {
   expect Set.of(texts.map(text => parse(text).checksum())).size == texts.size
 }
 
-fn headings_of(text: Str) -> List<Text> { parse(text).headings() }
-
-test "a title isn't a heading" {
-  expect headings_of("Acme,\n,\ncode,price\n007,1") == ["code", "price"]
-  expect headings_of(",price\n007,1") == ["007", "price"]
-  expect headings_of("code\n007") == ["code"]
-  expect headings_of("code,\n007,") == ["code", ""]
-}
-
 test "a long sheet's checksum covers all of its cells" {
   sheet = sheet_by(300, 2, (row, column) => "{row}/{column}".pad_end(200))
   var whole: List<u8> = [0, 0, 1, 44, 0, 0, 0, 2]

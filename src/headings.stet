@@ -1,0 +1,106 @@
+// Finds a sheet's headings. The rows above them are titles, which stay where they are when columns
+// move, and so are no help in recognizing a column.
+import ./sheets { Column, Row, Sheet }
+
+// How many rows of titles and headings may come before a sheet's first product.
+pub const max_heading_rows = 10
+
+// Values alone can't always tell codes with several packs from families of products, or from names.
+pub const code_headings: List<Text> = ["code", "item code", "product code", "sku"]
+pub const pack_headings: List<Text> = ["pack", "pack size"]
+const price_headings: List<Text> = ["price", "cost"]
+const known_headings: List<Text> = code_headings + pack_headings + price_headings
+
+// A column's heading is its first cell that isn't empty, below any title. Where it's missing, or
+// several columns have it, it takes in the cell above it, such as the name of a depot.
+pub fn of(sheet: Sheet) -> List<Text> {
+  top = count_title_rows(sheet)
+  var counts = Map<Text, Int>()
+  for column in 0..sheet.shape.columns { counts.increment(sheet.cell(top, column)) }
+
+  List<Text>.filled_by(sheet.shape.columns, column => {
+    cell = sheet.cell(top, column)
+    if not cell.is_empty() and counts.get(cell) == 1 { return cell }
+    full_heading(sheet, column, top)
+  })
+}
+
+// Each heading with the cell above it, whether or not it needs that.
+pub fn in_full(sheet: Sheet) -> List<Text> {
+  top = count_title_rows(sheet)
+  List.filled_by(sheet.shape.columns, column => full_heading(sheet, column, top))
+}
+
+fn full_heading(sheet: Sheet, column: Int, top: Row) -> Text {
+  above = if top == 0 { "" } else { sheet.cell(top - 1, column) }
+  if above.is_empty() { return first_cell(sheet, column, top) }
+
+  cell = sheet.cell(top, column)
+  if cell.is_empty() { above } else { "{above} {cell}" }
+}
+
+fn first_cell(sheet: Sheet, column: Int, top: Row) -> Str {
+  for row in top..sheet.shape.rows {
+    if not sheet.cell(row, column).is_empty() { return sheet.cell(row, column) }
+  }
+
+  ""
+}
+
+// The headings are in the first row that has a known one, or else the fullest above any number.
+pub fn count_title_rows(sheet: Sheet) -> Row {
+  rows = List.filled_by(min(max_heading_rows, sheet.shape.rows), row => survey(sheet, row))
+  if rows.first_where(row => row.has_known_heading) is some(row) { return row.at }
+
+  wide = rows.filter(row => row.goes_past_first_column)
+  first_product = wide.find_where(row => row.has_number) else wide.size
+  fullest = wide[..first_product].min_by(row => (-row.filled, row.at))
+  fullest?.at else wide.first()?.at else 0
+}
+
+data TopRow {
+  at: Row,
+  filled: Int = 0,
+  goes_past_first_column: Bool = false,
+  has_known_heading: Bool = false,
+  has_number: Bool = false,
+}
+
+fn survey(sheet: Sheet, at: Row) -> TopRow {
+  var row = TopRow { at }
+  for column in 0..sheet.shape.columns {
+    cell = sheet.cell(at, column)
+    if cell.is_empty() { continue }
+
+    row.filled += 1
+    if column > 0 { row.goes_past_first_column = true }
+    if is_one_of(cell, known_headings) { row.has_known_heading = true }
+    if is_number(cell) { row.has_number = true }
+  }
+
+  row
+}
+
+// A price counts even if it has its currency beside it.
+fn is_number(cell: Str) -> Bool {
+  cell.to_float() is not none or cell.words().any(word => has_two_decimals(word))
+}
+
+pub fn has_two_decimals(text: Str) -> Bool {
+  text.bytes.last_items(3) is ['.' | ',', '0'..='9', '0'..='9']
+}
+
+// Looks through the top rows, since headings may take up several.
+pub fn find_headed(sheet: Sheet, columns: [Column], headings: [Text]) -> Column? {
+  for row in 0..min(max_heading_rows, sheet.shape.rows) {
+    for column in columns {
+      if is_one_of(sheet.cell(row, column), headings) { return column }
+    }
+  }
+
+  none
+}
+
+fn is_one_of(text: Str, headings: [Text]) -> Bool {
+  headings.any(heading => text.trim().equals_no_case_ascii(heading))
+}

@@ -1,0 +1,28 @@
+import ./sheet_csv { parse }
+
+fn headings_of(text: Str) -> List<Text> { of(parse(text)) }
+
+test "a title isn't a heading" {
+  expect headings_of("Acme,\n,\ncode,price\n007,1") == ["code", "price"]
+  expect headings_of(",price\n007,1") == ["007", "price"]
+  expect headings_of(",rate\n007,1") == ["007", "rate"]
+  expect headings_of("code\n007") == ["code"]
+  expect headings_of("code,\n007,") == ["code", ""]
+}
+
+test "above a known heading, a title may fill its row or have a number" {
+  expect headings_of("VAT,20.00\nref,price\n007,1") == ["ref", "price"]
+}
+
+test "a heading that's missing doesn't turn the others into a title" {
+  expect headings_of("ref,rate,\nA7,1.50 EUR,new") == ["ref", "rate", "new"]
+}
+
+test "columns that have the same heading are told apart by the cells above them" {
+  expect headings_of(",London,,Leeds,\ncode,price,stock,price,stock\n007,1,2,3,4")
+    == ["code", "London price", "stock", "Leeds price", "stock"]
+}
+
+test "headings may be split over two rows" {
+  expect headings_of("ref,London,\n,price,stock\n007,1,2") == ["ref", "price", "stock"]
+}
