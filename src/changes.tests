@@ -609,3 +609,16 @@ test "a column that keeps its heading or its values is compared with its old one
 ) {
   for product_count in [20, 120] { redesign.expect_own_old_columns(product_count) }
 }
+
+// ## Columns that their headings don't tell apart
+
+test "when one of two depots is dropped, the other's prices aren't listed as changed" {
+  london = numbers(0, 1_000).map(product => "{product}.00")
+  var leeds = copy london
+  leeds[500] = "0.99"
+
+  before = numbers(0, 1_000).map(at => "p{at},{london[at]},{leeds[at]}\n").join("")
+  after = numbers(0, 1_000).map(at => "p{at},{leeds[at]}\n").join("")
+  expect lines_between(parse("code,price,price\n" + before), parse("code,price\n" + after))
+    == ["column_removed,,,,2,,price,,"]
+}
