@@ -622,3 +622,43 @@ test "when one of two depots is dropped, the other's prices aren't listed as cha
   expect lines_between(parse("code,price,price\n" + before), parse("code,price\n" + after))
     == ["column_removed,,,,2,,price,,"]
 }
+
+type DepotHeadings = repeated | dated
+
+// Two weeks of a sheet with a price for each depot, in any order. The depots charge the same, but
+// for a few offers of their own.
+data Depots { stay_open: [Bool; 4], headings: DepotHeadings, are_repriced: Bool, seed: u64 }
+
+fn Depots.order(self, week: Size) -> List<Int> {
+  var depots = numbers(0, 4).filter(depot => week == 0 or @stay_open[depot])
+  var rng = random.new(@seed +% u64(week))
+  rng.shuffle(edit depots)
+  depots
+}
+
+fn Depots.sheet(self, week: Size) -> Sheet {
+  depots = @order(week)
+  sheet_by(500, 1 + depots.size, (row, column) => {
+    if column == 0 {
+      return if row == 0 { "code" } else { "p{row}" }
+    }
+
+    depot = depots[column - 1]
+    if row == 0 {
+      return if @headings == :dated { "depot {depot}, week {week}" } else { "price" }
+    }
+
+    pounds = if @are_repriced and row % 50 == 0 { row + week } else { row }
+    if row % 200 == 1 + depot { "{pounds}.00" } else { "{pounds}.50" }
+  })
+}
+
+test "of several columns that are nearly alike, each is compared with its own old one" (
+  depots: Depots,
+) {
+  (before, after) = (depots.sheet(0), depots.sheet(1))
+  columns = correct_layout(before, after, guess(before, after)).columns
+  for at, depot in depots.order(1) {
+    expect columns.source(1 + at) is some(old_at) and depots.order(0)[old_at - 1] == depot
+  }
+}
