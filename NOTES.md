@@ -29,7 +29,7 @@
 - The change list counts rows and columns from 1, with the headings as an ordinary row. `item` is the row's first cell, and `heading` the column's first that isn't empty, below any title. A heading that's repeated or missing takes in the cell above it, as in `London price`.
 - The headings are in the first of the top ten rows that names the code, the pack, `price` or `cost`, or else in the fullest one above any number. The rows above are titles, and play no part in choosing the key.
 - An inserted or removed row or column is one line of the change list, without its cells. Only the fewest moves that explain the new order are listed.
-- In the change list, a column is the same one if it keeps its heading, or about 70% of its values. A row is the same one if it keeps a code that's its own, or a shared code and a cell that told that code's old rows apart. So is one that keeps its key, which is the leftmost columns that tell 95% of the old rows apart, or that alone has all of its other cells.
+- In the change list, a column is the same one if it keeps its heading, or about 70% of its values. Of several such columns, it's the one that differs in the fewest cells, counted over a sample of the rows where there are very many. A row is the same one if it keeps a code that's its own, or a shared code and a cell that told that code's old rows apart. So is one that keeps its key, which is the leftmost columns that tell 95% of the old rows apart, or that alone has all of its other cells.
 - Where no heading names the code, it's the leftmost column that has under two rows to a value, or that's in the key and has up to 20. Where a sheet has one, prices and line numbers are never in the key.
 - Rows that share a code or a key are told apart by a column that's headed as the pack, and then by their other columns, from the left. A column in which their old rows were all alike, such as the name, counts after those that differed, but before a price. A price is a cell that ends in two decimal places, outside the first column.
 - The server drops a client that's silent for two minutes. A token can run two updates or change lists at once, and a request that waits 130 s for its turn is told to try later.

@@ -1,5 +1,5 @@
 // Works out the change list between two whole sheets.
-import ./column_matching
+import ./column_matching { Scoring }
 import ./fingerprints
 import ./headings
 import ./packs
@@ -47,7 +47,15 @@ pub fn correct_layout(old_sheet: Sheet, new_sheet: Sheet, guess: Layout) -> Layo
   var columns = Pairing(old_sheet.shape.columns, new_sheet.shape.columns)
   columns.join_unique(headings.of(old_sheet), headings.of(new_sheet))
   columns.join_unique(headings.in_full(old_sheet), headings.in_full(new_sheet))
-  column_matching.join_similar(edit columns, old_columns, new_columns, :change_list)
+  columns.join_equal(
+    fingerprints.hash_labeled_columns(old_sheet, row => guess.rows.target(row).map(_ => u32(row))),
+    fingerprints.hash_labeled_columns(new_sheet, row => guess.rows.source(row)),
+  )
+
+  for scoring in [Scoring.same_heading, :same_values] {
+    likely = column_matching.candidates(columns, old_columns, new_columns, scoring)
+    column_matching.join_closest(edit columns, likely, old_sheet, new_sheet, guess.rows)
+  }
 
   steady = row_matching.steady_columns(columns, old_columns, new_columns)
   matcher = packs.Matcher(old_sheet, new_sheet, columns, steady, guess.rows)

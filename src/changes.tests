@@ -623,6 +623,14 @@ test "when one of two depots is dropped, the other's prices aren't listed as cha
     == ["column_removed,,,,2,,price,,"]
 }
 
+test "when every price rises, one that happens to match doesn't swap the depots" {
+  before = numbers(0, 1_000).map(at => "p{at},{at}.10,{at}.{if at == 500 { 20 } else { 50 }}\n")
+  after = numbers(0, 1_000).map(at => "p{at},{at}.20,{at}.60\n")
+  top = "code,price,price\n"
+  listed = changes_between(parse(top + before.join("")), parse(top + after.join("")))
+  expect listed.size == 2_000 and listed.all(change => change.kind == :cell_changed)
+}
+
 type DepotHeadings = repeated | dated
 
 // Two weeks of a sheet with a price for each depot, in any order. The depots charge the same, but

@@ -1,51 +1,97 @@
-// Guesses which new columns are which old ones, from their fingerprints.
+// Works out which new columns are which old ones.
 import ./fingerprints { ColumnFingerprint }
+import ./headings { count_title_rows }
 import ./pairing { Pairing }
+import ./sheets { Sheet }
 
 // Two columns score up to 100 for the values that they share, and a bonus for the same heading.
 // Similar values are what saves transfer, but to a reader a column is what its heading says it is.
-pub table Purpose | heading_bonus: Int | min_score: Int {
+pub table Scoring | heading_bonus: Int | min_score: Int {
   transfer        | 60                 | 30
-  change_list     | 101                | 70
+  same_heading    | 101                | 101
+  same_values     | 0                  | 70
 }
 
-data Candidate { score: Int, old_at: Size, new_at: Size }
+// Where there are so many likely pairs that comparing them would take more, rows are skipped.
+const max_compared_cells = 40_000_000
 
+pub data Candidate { score: Int, old_at: Size, new_at: Size }
+
+// The guess that the transfer starts from, when there are only fingerprints to go by.
 pub fn match_columns(
   old_columns: [ColumnFingerprint],
   new_columns: [ColumnFingerprint],
-  purpose: Purpose,
 ) -> Pairing {
   var columns = Pairing(old_columns.size, new_columns.size)
-  join_similar(edit columns, old_columns, new_columns, purpose)
+  columns.join_equal(old_columns, new_columns)
+  for candidate in candidates(columns, old_columns, new_columns, :transfer) {
+    columns.join_if_free(candidate.old_at, candidate.new_at)
+  }
+
   columns
 }
 
-// Pairs the columns that are still free, the most alike first.
-pub fn join_similar(
-  edit columns: Pairing,
+// Returns the likely pairs of columns that are still free, the most alike first.
+pub fn candidates(
+  columns: Pairing,
   old_columns: [ColumnFingerprint],
   new_columns: [ColumnFingerprint],
-  purpose: Purpose,
-) {
-  claim columns.extends(old columns)
-
-  columns.join_equal(old_columns, new_columns)
-
-  var candidates = List<Candidate>()
+  scoring: Scoring,
+) -> List<Candidate> {
+  var found = List<Candidate>()
   for new_at, new_column in new_columns {
     if columns.source(new_at) is not none { continue }
     for old_at, old_column in old_columns {
-      score = purpose.score(old_column, new_column)
-      if score >= purpose.min_score { candidates.push(Candidate { score, old_at, new_at }) }
+      if columns.target(old_at) is not none { continue }
+      score = scoring.score(old_column, new_column)
+      if score >= scoring.min_score { found.push(Candidate { score, old_at, new_at }) }
     }
   }
 
-  candidates.sort_by(candidate => (-candidate.score, (candidate.old_at - candidate.new_at).abs()))
-  for candidate in candidates { columns.join_if_free(candidate.old_at, candidate.new_at) }
+  found.sort_by(candidate => (-candidate.score, (candidate.old_at - candidate.new_at).abs()))
+  found
 }
 
-fn Purpose.score(self, old_column: ColumnFingerprint, new_column: ColumnFingerprint) -> Int {
+// Pairs first the candidates that differ in the fewest cells. Samples can't do that for columns
+// that are nearly alike, such as two depots' prices.
+pub fn join_closest(
+  edit columns: Pairing,
+  likely: [Candidate],
+  old_sheet: Sheet,
+  new_sheet: Sheet,
+  rows: Pairing,
+) {
+  claim columns.extends(old columns)
+
+  differences = count_differences(likely, old_sheet, new_sheet, rows)
+  for at in List.filled_by(likely.size, at => at).sorted_by(at => differences[at]) {
+    columns.join_if_free(likely[at].old_at, likely[at].new_at)
+  }
+}
+
+fn count_differences(
+  likely: [Candidate],
+  old_sheet: Sheet,
+  new_sheet: Sheet,
+  rows: Pairing,
+) -> List<Int> {
+  var differences = List.filled(likely.size, 0), row_count = 0
+  step = 1 + likely.size * new_sheet.shape.rows / max_compared_cells
+  for row in count_title_rows(new_sheet)..new_sheet.shape.rows by step {
+    old_row = rows.source(row) else continue
+    row_count += 1
+    for at, pair in likely {
+      if old_sheet.cell(old_row, pair.old_at) != new_sheet.cell(row, pair.new_at) {
+        differences[at] += 1
+      }
+    }
+  }
+
+  // Where most cells differ, the rest may agree by chance.
+  differences.map(count => min(count, row_count / 2))
+}
+
+fn Scoring.score(self, old_column: ColumnFingerprint, new_column: ColumnFingerprint) -> Int {
   bonus = if old_column.heading == new_column.heading { @heading_bonus } else { 0 }
   fingerprints.overlap(old_column, new_column).percent_of_both() + bonus
 }

@@ -1,8 +1,11 @@
+import ./changes
+import ./reconcile
 import ./samples { numbers, price_sheet, sources }
+import ./sender
 import ./sheets { Sheet }
 
-fn matched(before: Sheet, after: Sheet, purpose: Purpose = :transfer) -> List<u32?> {
-  sources(match_columns(fingerprints.of_columns(before), fingerprints.of_columns(after), purpose))
+fn matched(before: Sheet, after: Sheet) -> List<u32?> {
+  sources(match_columns(fingerprints.of_columns(before), fingerprints.of_columns(after)))
 }
 
 test "columns are found though rows have come, gone and moved" {
@@ -28,6 +31,8 @@ test "when old prices move to a new column, the transfer follows them and the ch
   products = numbers(0, 200)
   before = price_sheet("code price", products)
   after = price_sheet("code price was", products, repriced: products)
-  expect matched(before, after, :transfer) == [0, none, 1]
-  expect matched(before, after, :change_list) == [0, 1, none]
+  expect matched(before, after) == [0, none, 1]
+
+  guess = reconcile.guess_layout(before, after.shape, question => sender.answer(after, question))
+  expect sources(changes.correct_layout(before, after, guess).columns) == [0, 1, none]
 }

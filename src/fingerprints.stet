@@ -30,6 +30,18 @@ pub fn of_labeled_columns(sheet: Sheet, label_of: fn(Row) -> u32?) -> List<Colum
   columns
 }
 
+// A hash of each column's heading, and of all the cells that `of_labeled_columns` takes a sample
+// of.
+pub fn hash_labeled_columns(sheet: Sheet, label_of: fn(Row) -> u32?) -> List<u64> {
+  var sums = headings.of(sheet).map(heading => xxh.xxh64(heading))
+  for row in count_title_rows(sheet)..sheet.shape.rows {
+    label = label_of(row) else continue
+    for column, edit sum in sums { sum +%= hash_in_row(sheet.cell(row, column), label) }
+  }
+
+  sums
+}
+
 fn ColumnFingerprint.add(edit self, hash: u32) {
   if @cutoff() <= hash and @sample.size == sample_size { return }
 

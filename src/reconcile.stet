@@ -32,7 +32,7 @@ pub fn guess_layout<E>(
 
   (columns, recipe) = work.aside(() => {
     old_columns = fingerprints.of_columns(old_sheet)
-    matched = column_matching.match_columns(old_columns, new_columns, :transfer)
+    matched = column_matching.match_columns(old_columns, new_columns)
     steady = row_matching.steady_columns(matched, old_columns, new_columns)
     (matched, row_matching.choose_keys(old_sheet, steady).recipe)
   })

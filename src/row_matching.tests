@@ -33,7 +33,7 @@ test "one product's many packs hide neither the code nor the name" {
 fn matched(before: Sheet, after: Sheet) -> List<u32?> {
   old_columns = fingerprints.of_columns(before)
   new_columns = fingerprints.of_columns(after)
-  columns = column_matching.match_columns(old_columns, new_columns, :transfer)
+  columns = column_matching.match_columns(old_columns, new_columns)
   recipe = choose_keys(before, steady_columns(columns, old_columns, new_columns)).recipe
   old_rows = fingerprints.of_rows(before, recipe, 0, before.shape.rows)
   new_rows = fingerprints.of_rows(after, for_new_sheet(recipe, columns), 0, after.shape.rows)
