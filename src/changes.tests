@@ -670,3 +670,17 @@ test "of several columns that are nearly alike, each is compared with its own ol
     expect columns.source(1 + at) is some(old_at) and depots.order(0)[old_at - 1] == depot
   }
 }
+
+// ## Sheets that have no headings
+
+test "a new first product doesn't make two columns swap places" {
+  rest = "p1,salt,Y,N,1.50\np2,oil,Y,N,3.00\np3,tea,N,Y,4.00"
+  expect lines_between(parse(rest), parse("p0,jam,N,Y,2.00\n" + rest))
+    == ["row_inserted,1,,,,p0,,,"]
+}
+
+test "the first product's old price can move to the next column, and leave the others alone" {
+  rest = numbers(2, 20).map(at => "\np{at},{at}.50,{at}.40").join("")
+  expect lines_between(parse("p1,1.50,1.40" + rest), parse("p1,1.60,1.50" + rest))
+    == ["cell_changed,1,2,1,2,p1,1.60,1.50,1.60", "cell_changed,1,3,1,3,p1,1.50,1.40,1.50"]
+}
