@@ -684,3 +684,26 @@ test "the first product's old price can move to the next column, and leave the o
   expect lines_between(parse("p1,1.50,1.40" + rest), parse("p1,1.60,1.50" + rest))
     == ["cell_changed,1,2,1,2,p1,1.60,1.50,1.60", "cell_changed,1,3,1,3,p1,1.50,1.40,1.50"]
 }
+
+// Beside a code and a price, its columns have few values, so the first row's are often another
+// column's from the week before. Its rows and those columns are shuffled.
+fn unheaded_sheet(seed: u64, week: Size) -> Sheet {
+  var rng = random.new(seed)
+  var products = numbers(0, 200).map(product => {
+    flags = List<Text>.filled_by(3, _ => if rng.below(2) == 0 { "Y" } else { "N" })
+    counts = List.filled_by(3, _ => "{rng.below(3)}")
+    ["p{product}", "{product}.50"] + flags + counts
+  })
+
+  var others = numbers(2, 8)
+  rng = random.new(seed +% u64(1 + week))
+  rng.shuffle(edit products)
+  rng.shuffle(edit others)
+  order = [0, 1] + others
+  sheet_by(products.size, order.size, (row, column) => products[row][order[column]])
+}
+
+test "without headings, a shuffle of rows and columns is still listed as just moves" (seed: u64) {
+  listed = changes_between(unheaded_sheet(seed, 0), unheaded_sheet(seed, 1))
+  expect listed.count(change => change.kind is not :row_moved | :column_moved) == 0
+}
