@@ -35,7 +35,8 @@ pub fn correct_layout(old_sheet: Sheet, new_sheet: Sheet, guess: Layout) -> Layo
   // A column that keeps a heading of its own is compared with its old one, whatever was guessed.
   claim every old_at in 0..old_sheet.shape.columns {
     every new_at in 0..new_sheet.shape.columns {
-      if share_sole_key(headings.of(old_sheet), old_at, headings.of(new_sheet), new_at) {
+      if both_have_headings(old_sheet, new_sheet)
+          and share_sole_key(headings.of(old_sheet), old_at, headings.of(new_sheet), new_at) {
         result.columns.are_paired(old_at, new_at)
       }
     }
@@ -45,14 +46,25 @@ pub fn correct_layout(old_sheet: Sheet, new_sheet: Sheet, guess: Layout) -> Layo
     fingerprints.of_labeled_columns(old_sheet, row => guess.rows.target(row).map(_ => u32(row)))
   new_columns = fingerprints.of_labeled_columns(new_sheet, row => guess.rows.source(row))
   var columns = Pairing(old_sheet.shape.columns, new_sheet.shape.columns)
-  columns.join_unique(headings.of(old_sheet), headings.of(new_sheet))
-  columns.join_unique(headings.in_full(old_sheet), headings.in_full(new_sheet))
+  are_headed = both_have_headings(old_sheet, new_sheet)
+  if are_headed {
+    columns.join_unique(headings.of(old_sheet), headings.of(new_sheet))
+    columns.join_unique(headings.in_full(old_sheet), headings.in_full(new_sheet))
+  }
+
   columns.join_equal(
     fingerprints.hash_labeled_columns(old_sheet, row => guess.rows.target(row).map(_ => u32(row))),
     fingerprints.hash_labeled_columns(new_sheet, row => guess.rows.source(row)),
   )
 
-  for scoring in [Scoring.same_heading, :same_values] {
+  // Cells that may not be headings count only where the values show nothing.
+  order: [Scoring; 2] = if are_headed {
+    [:same_heading, :same_values]
+  } else {
+    [:same_values, :same_heading]
+  }
+
+  for scoring in order {
     likely = column_matching.candidates(columns, old_columns, new_columns, scoring)
     column_matching.join_closest(edit columns, likely, old_sheet, new_sheet, guess.rows)
   }
@@ -60,6 +72,10 @@ pub fn correct_layout(old_sheet: Sheet, new_sheet: Sheet, guess: Layout) -> Layo
   steady = row_matching.steady_columns(columns, old_columns, new_columns)
   matcher = packs.Matcher(old_sheet, new_sheet, columns, steady, guess.rows)
   Layout { rows: matcher.match_rows(row_matching.choose_keys(old_sheet, steady)), columns }
+}
+
+fn both_have_headings(old_sheet: Sheet, new_sheet: Sheet) -> Bool {
+  headings.are_certain(old_sheet) and headings.are_certain(new_sheet)
 }
 
 // ## Rows and columns

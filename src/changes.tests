@@ -685,6 +685,13 @@ test "the first product's old price can move to the next column, and leave the o
     == ["cell_changed,1,2,1,2,p1,1.60,1.50,1.60", "cell_changed,1,3,1,3,p1,1.50,1.40,1.50"]
 }
 
+test "headings that are numbers still count when every price changes" {
+  before = parse("ref,10,100\np1,1.50,1.40\np2,3.00,2.90")
+  listed = changes_between(before, parse("ref,10,100\np1,1.65,1.55\np2,3.15,3.05"))
+  expect listed.map(change => "{change.old_value} {change.new_value}")
+    == ["1.50 1.65", "1.40 1.55", "3.00 3.15", "2.90 3.05"]
+}
+
 // Beside a code and a price, its columns have few values, so the first row's are often another
 // column's from the week before. Its rows and those columns are shuffled.
 fn unheaded_sheet(seed: u64, week: Size) -> Sheet {

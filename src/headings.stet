@@ -58,6 +58,12 @@ pub fn count_title_rows(sheet: Sheet) -> Row {
   fullest?.at else wide.first()?.at else 0
 }
 
+// A row that has a number, and no known heading, may be the first product of a sheet without any.
+pub fn are_certain(sheet: Sheet) -> Bool {
+  row = survey(sheet, count_title_rows(sheet))
+  row.has_known_heading or not row.has_number
+}
+
 data TopRow {
   at: Row,
   filled: Int = 0,
