@@ -315,6 +315,22 @@ test "line numbers are recognized on a sheet that's half titles" {
   expect sources(correct_layout(before, after, guess(before, after)).rows)[5..] == [7, 5, 6]
 }
 
+test "a note at the foot of the sheet doesn't make its line numbers pass for codes" {
+  (top, foot) = ("line,ref,price\n", "\nPrices exclude VAT,,")
+  before = parse(top + "1,p7,1.50\n2,p8,3.00\n3,p9,4.00" + foot)
+  after = parse(top + "1,p8,3.00\n2,p9,4.00" + foot)
+  expect sources(correct_layout(before, after, guess(before, after)).rows) == [0, 2, 3, 4]
+}
+
+test "prices in the first column, or in whole pence, don't pass for codes" {
+  (low, high) = each(("1.50", "3.00"), ("150", "300"))
+  before = parse("price,ref\n{low},p7\n{high},p8")
+  expect lines_between(before, parse("price,ref\n{high},p7\n{low},p8")) == [
+    "cell_changed,2,1,2,1,{high},price,{low},{high}",
+    "cell_changed,3,1,3,1,{low},price,{high},{low}",
+  ]
+}
+
 test "a renamed pack isn't confused with a new one that has its old name" {
   heading = each("pack", "format")
   after = pack_sheet([bag, "007,salt,5kg,6.00", "007,rock salt,25kg,21.00"], pack_heading: heading)
