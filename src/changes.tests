@@ -215,11 +215,14 @@ data Catalog {
   products: [Product; 3],
   plain_have_packs: Bool,
   plain_are_repriced: Bool,
+  has_blank_row: Bool,
+  has_footnote: Bool,
   title: Title,
   seed: u64,
 }
 
-data Entry { code: Text, name: Text, pack: Text, price: Text }
+// One that has no code isn't a product, and has just its name, in the first column.
+data Entry { code: Text = "", name: Text = "", pack: Text = "", price: Text = "" }
 
 fn Catalog.entries(self, week: Size, plain_count: Size) -> List<Entry> {
   var entries = numbers(100, 100 + plain_count).map(code => Entry {
@@ -238,7 +241,9 @@ fn Catalog.entries(self, week: Size, plain_count: Size) -> List<Entry> {
   }
 
   var rng = random.new(@seed +% u64(week))
+  if @has_blank_row { entries.push(Entry {}) }
   rng.shuffle(edit entries)
+  if @has_footnote { entries.push(Entry { name: "Prices exclude VAT" }) }
   entries
 }
 
@@ -246,6 +251,7 @@ fn Catalog.entries(self, week: Size, plain_count: Size) -> List<Entry> {
 const layouts: List<Text> = [
   "ref name format price",
   "ref format price",
+  "price code name pack",
   "line depot ref name format price",
   "code name pack price",
   "code description pack price",
@@ -263,6 +269,10 @@ fn sheet_of(title: Title, week: Size, headings: Str, entries: [Entry]) -> Sheet 
     if line == 0 { return names[column] }
 
     entry = entries[line - 1]
+    if entry.code.is_empty() {
+      return if column == 0 { entry.name } else { "" }
+    }
+
     match names[column] {
       "line" => "{line}"
       "code" | "ref" => entry.code
@@ -284,6 +294,8 @@ fn Catalog.expect_own_old_rows(self, headings: Str, plain_count: Size) {
   top = before.shape.rows - old_entries.size
   rows = correct_layout(before, after, guess(before, after)).rows
   for new_at, entry in new_entries {
+    if entry.code.is_empty() { continue }
+
     source = rows.source(top + new_at).map(row => copy old_entries[row - top])
     had_pack = old_entries.count(other => other.is_same_pack(entry))
     if had_pack >= new_entries.count(other => other.is_same_pack(entry)) {
@@ -580,14 +592,13 @@ fn Redesign.sheet(self, week: Size, product_count: Size) -> Sheet {
   })
 }
 
-// Where no heading names the code, it's looked for from the left (NOTES.md). A column whose values
-// pass from one product to another can then mislead the rows, which leaves only headings to go by.
+// Where no heading names the code, it's looked for from the left (NOTES.md). Values that pass from
+// one product to another can then mislead the rows, unless they're prices.
 fn Redesign.has_false_code(self) -> Bool {
   present = @fields_in(0)
   before_code = present[..present.find("code") else 0]
-  @code.old_heading != "code" and before_code.any(field => {
-    field is "price" | "cost" | "grade" | "size" and @fate(field) == :rewritten
-  })
+  @code.old_heading != "code"
+    and before_code.any(field => { field is "grade" | "size" and @fate(field) == :rewritten })
 }
 
 fn Redesign.expect_own_old_columns(self, product_count: Size) {
