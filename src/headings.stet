@@ -3,7 +3,7 @@
 import ./sheets { Column, Row, Sheet }
 
 // How many rows of titles and headings may come before a sheet's first product.
-pub const max_heading_rows = 10
+const max_heading_rows = 10
 
 // Values alone can't always tell codes with several packs from families of products, or from names.
 pub const code_headings: List<Text> = ["code", "item code", "product code", "sku"]
@@ -88,7 +88,7 @@ fn survey(sheet: Sheet, at: Row) -> TopRow {
 }
 
 // A price counts even if it has its currency beside it.
-fn is_number(cell: Str) -> Bool {
+pub fn is_number(cell: Str) -> Bool {
   cell.to_float() is not none or cell.words().any(word => has_two_decimals(word))
 }
 
@@ -105,6 +105,10 @@ pub fn find_headed(sheet: Sheet, columns: [Column], headings: [Text]) -> Column?
   }
 
   none
+}
+
+pub fn mentions_price(heading: Str) -> Bool {
+  heading.words().any(word => is_one_of(word, price_headings))
 }
 
 fn is_one_of(text: Str, headings: [Text]) -> Bool {

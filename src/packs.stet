@@ -3,7 +3,8 @@
 import ./fingerprints { hash_row }
 import ./headings { code_headings, find_headed, pack_headings }
 import ./pairing { Pairing }
-import ./row_matching { RowKeys, has_line_numbers, has_prices, partner, partners }
+import ./roles
+import ./row_matching { RowKeys, partner, partners }
 import ./sheets { Column, Sheet }
 
 // A Column here is always a position in the old sheet.
@@ -29,14 +30,13 @@ pub fn Matcher.new(
   steady: [Column],
   guessed_rows: Pairing,
 ) -> Matcher {
+  role = roles.of_columns(old_sheet)
   var compared = List<Column>()
   for column in 0..old_sheet.shape.columns {
-    if columns.target(column) is not none and not has_line_numbers(old_sheet, column) {
-      compared.push(column)
-    }
+    if columns.target(column) is not none and role[column] != :line_number { compared.push(column) }
   }
 
-  first_price = compared.find_where(column => has_prices(old_sheet, column)) else compared.size
+  first_price = compared.find_where(column => role[column] == :price) else compared.size
   before_prices = Set.of(compared[..first_price])
   for column in steady { compared.push_unique(column) }
   pack = find_headed(old_sheet, compared, pack_headings)

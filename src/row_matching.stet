@@ -1,9 +1,8 @@
 // Guesses which new rows are which old ones, once the columns have been matched.
 import ./fingerprints { ColumnFingerprint, Recipe, RowFingerprints, hash_in_row, hash_row }
-import ./headings {
-  code_headings, count_title_rows, find_headed, has_two_decimals, max_heading_rows,
-}
+import ./headings { code_headings, count_title_rows, find_headed }
 import ./pairing { Pairing }
+import ./roles
 import ./sheets { Column, Sheet }
 
 // A column that has kept fewer of its values than this is no help in recognizing rows.
@@ -37,9 +36,8 @@ pub fn steady_columns(
 pub data RowKeys { code: Column?, recipe: Recipe }
 
 pub fn choose_keys(old_sheet: Sheet, steady: [Column]) -> RowKeys {
-  labels = steady.filter(
-    column => not has_prices(old_sheet, column) and not has_line_numbers(old_sheet, column)
-  )
+  role = roles.of_columns(old_sheet)
+  labels = steady.filter(column => role[column] == :label)
   if find_headed(old_sheet, steady, code_headings) is some(code) {
     var key = find_key(old_sheet, [code] + labels.filter(column => column != code))
     key.push_unique(code)
@@ -49,7 +47,7 @@ pub fn choose_keys(old_sheet: Sheet, steady: [Column]) -> RowKeys {
   var key = find_key(old_sheet, labels)
   code = infer_code(old_sheet, labels, key) else {
     // Line numbers come last, because one inserted row changes all those below it.
-    columns = steady.sorted_by(column => has_line_numbers(old_sheet, column))
+    columns = steady.sorted_by(column => role[column] == :line_number)
     return RowKeys { code: none, recipe: recipe_with(find_key(old_sheet, columns), steady) }
   }
 
@@ -124,32 +122,6 @@ fn find_key(old_sheet: Sheet, columns: [Column]) -> List<Column> {
 fn count_distinct_rows(sheet: Sheet, columns: [Column]) -> Size {
   top = count_title_rows(sheet)
   Set.of(List.filled_by(sheet.shape.rows - top, at => hash_row(sheet, top + at, columns))).size
-}
-
-// Codes may count up from 1 as well, but a line's number is never repeated.
-pub fn has_line_numbers(sheet: Sheet, column: Column) -> Bool {
-  counts_rows = sample_rows(sheet).all(row => {
-    sheet.cell(row, column).to_int() is some(number) and row - max_heading_rows < number <= row + 1
-  })
-
-  if not counts_rows { return false }
-
-  var seen = Set<Int>()
-  for row in count_title_rows(sheet)..sheet.shape.rows {
-    if sheet.cell(row, column).to_int() is some(number) and not seen.add(number) { return false }
-  }
-
-  true
-}
-
-// A price ends in two decimal places, and is never in the first column.
-pub fn has_prices(sheet: Sheet, column: Column) -> Bool {
-  column > 0 and sample_rows(sheet).any(row => has_two_decimals(sheet.cell(row, column)))
-}
-
-// The middle row and the last, of those below any title.
-fn sample_rows(sheet: Sheet) -> [Int; 2] {
-  [(count_title_rows(sheet) + sheet.shape.rows) / 2, sheet.shape.rows - 1]
 }
 
 // Turns a recipe for the old sheet into the same one for the new.
