@@ -360,6 +360,12 @@ test "a repriced pack isn't confused with a new one that has its old price" {
     == ["row_inserted,3,,,,007,,,", "cell_changed,4,4,3,4,007,price,1.40,1.45"]
 }
 
+test "a pack that takes another's price isn't confused with it, even if prices come first" {
+  before = parse("code,price,size\n007,1.50,1kg\n007,1.40,900g")
+  expect lines_between(before, parse("code,price,size\n007,1.60,1kg\n007,1.50,900g"))
+    == ["cell_changed,2,2,2,2,007,price,1.50,1.60", "cell_changed,3,2,3,2,007,price,1.40,1.50"]
+}
+
 test "rows that nothing tells apart stay with their neighbors" {
   others = other_products()
   before = pack_sheet([",,,", sack], others + [",,,", sack])
