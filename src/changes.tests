@@ -251,6 +251,8 @@ fn Catalog.entries(self, week: Size, plain_count: Size) -> List<Entry> {
 const layouts: List<Text> = [
   "ref name format price",
   "ref format price",
+  "ref name price format",
+  "price ref name format",
   "price code name pack",
   "line depot ref name format price",
   "code name pack price",
