@@ -2,7 +2,7 @@
 
 ## Open questions
 - When a product loses one pack and gains another at a new price, is that one row that changed, or two? It's listed as an edit if up to 5% of the sheet's rows are further packs, and otherwise as a removal and an insertion.
-- If a row keeps its pack but takes another pack's name, "from the left" and rule 7 disagree. Rule 7 wins where a heading shows which column is the pack. Do suppliers use headings for codes and packs other than those in README.md?
+- If a row keeps its pack but takes another pack's name or price, "from the left" and rule 7 can disagree. Rule 7 always wins over a price, and over a name where a heading shows which column is the pack. Do suppliers use headings for codes and packs other than those in README.md?
 
 ## Rules that must always hold
 1. **Last week's sheet stays until the new one is right.** A sheet is replaced only by one whose whole checksum is the one that the supplier offered, and all at once.
@@ -31,7 +31,7 @@
 - An inserted or removed row or column is one line of the change list, without its cells. Only the fewest moves that explain the new order are listed.
 - In the change list, a column is the same one if it keeps its heading, or about 70% of its values. Of several such columns, it's the one that differs in the fewest cells, counted over a sample of the rows where there are very many. A row is the same one if it keeps a code that's its own, or a shared code and a cell that told that code's old rows apart. So is one that keeps its key, which is the leftmost columns that tell 95% of the old rows apart, or that alone has all of its other cells.
 - Where no heading names the code, it's the leftmost column that has under two rows to a value, or that's in the key and has up to 20. Where a sheet has one, prices and line numbers are never in the key.
-- Rows that share a code or a key are told apart by a column that's headed as the pack, and then by their other columns, from the left. A column in which their old rows were all alike, such as the name, counts after those that differed, but before a price.
+- Rows that share a code or a key are told apart by a column that's headed as the pack, and then by their other columns, from the left. A column in which their old rows were all alike, such as the name, counts after those that differed, and prices count after both.
 - A column has prices if a third of its values are numbers and its heading has the word `price` or `cost`, or if a third end in two decimal places and it isn't the first. It has line numbers if a third of its rows have whole numbers, which rise and never pass their row's own number.
 - The server drops a client that's silent for two minutes. A token can run two updates or change lists at once, and a request that waits 130 s for its turn is told to try later.
 - A command exits with 2 for a bad option or a missing token, and with 1 for any other failure. The server exits with 3 if its data is in use, and 4 if it's damaged.

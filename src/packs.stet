@@ -3,7 +3,7 @@
 import ./fingerprints { hash_row }
 import ./headings { code_headings, find_headed, pack_headings }
 import ./pairing { Pairing }
-import ./roles
+import ./roles { Role }
 import ./row_matching { RowKeys, partner, partners }
 import ./sheets { Column, Sheet }
 
@@ -14,7 +14,7 @@ pub type Matcher {
   columns: read Pairing,
   compared: List<Column>,
   pack: Column?,
-  before_prices: Set<Column>,
+  role: List<Role>,
   guessed_rows: read Pairing,
 }
 
@@ -36,11 +36,9 @@ pub fn Matcher.new(
     if columns.target(column) is not none and role[column] != :line_number { compared.push(column) }
   }
 
-  first_price = compared.find_where(column => role[column] == :price) else compared.size
-  before_prices = Set.of(compared[..first_price])
   for column in steady { compared.push_unique(column) }
   pack = find_headed(old_sheet, compared, pack_headings)
-  Matcher { old_sheet, new_sheet, columns, compared, pack, before_prices, guessed_rows }
+  Matcher { old_sheet, new_sheet, columns, compared, pack, role, guessed_rows }
 }
 
 // Pairs the rows that kept their code, then those that kept their key, and then those that kept
@@ -112,11 +110,10 @@ fn Matcher.is_kept(self, old_row: u32, new_row: u32, column: Column) -> Bool {
 }
 
 // A column that's headed as the pack counts first, and the others from the left. But a name that
-// all the old rows had says less than a size that told them apart, though more than a price, so
-// such a column goes just before the first price.
+// all the old rows had says less than a size that told them apart, and a price says less still.
 fn Matcher.column_order(self, telling: [Column]) -> List<Column> {
-  first = Set.of(telling.filter(column => @before_prices.has(column)))
-  @compared.sorted_by(column => (@pack != column, not first.has(column)))
+  first = Set.of(telling.filter(column => @role[column] == :label))
+  @compared.sorted_by(column => (@pack != column, Int(@role[column]), not first.has(column)))
 }
 
 fn Matcher.tells_apart(self, group: Group, column: Column) -> Bool {

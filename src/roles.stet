@@ -6,6 +6,7 @@ import ./sheets { Row, Sheet }
 // A column is judged by many rows, since some are blank, or notes, or products that have no price.
 const sample_rows = 1_000
 
+// Those that say most about a row come first.
 pub type Role = label | price | line_number
 
 pub fn of_columns(sheet: Sheet) -> List<Role> {
