@@ -483,6 +483,20 @@ test "rows of one code and pack are told apart by the leftmost cell that was kep
   ]
 }
 
+// ## Products that come and go
+
+test "when a supplier replaces its range, the old products aren't compared with the new" {
+  replacements = numbers(600, 640).map(code => "{code},other{code},each,{code}.00")
+  listed = changes_between(pack_sheet([]), pack_sheet([], replacements))
+  expect listed.map(change => change.kind)
+    == List.filled(40, Kind.row_removed) + List.filled(40, Kind.row_inserted)
+}
+
+test "two products aren't the same just because neither has a code" {
+  expect lines_between(pack_sheet([",pears,tray,3.00"]), pack_sheet([",lobster,each,45.00"]))
+    == ["row_removed,,,2,,,,,", "row_inserted,2,,,,,,,"]
+}
+
 // ## Columns
 
 test "a column that's inserted under the title isn't taken for the one that was there" {
