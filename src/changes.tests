@@ -221,7 +221,7 @@ data Catalog {
   seed: u64,
 }
 
-// One that has no code isn't a product, and has just its name, in the first column.
+// One that has no price isn't a product, and has just its name, in the first column.
 data Entry { code: Text = "", name: Text = "", pack: Text = "", price: Text = "" }
 
 fn Catalog.entries(self, week: Size, plain_count: Size) -> List<Entry> {
@@ -271,7 +271,7 @@ fn sheet_of(title: Title, week: Size, headings: Str, entries: [Entry]) -> Sheet 
     if line == 0 { return names[column] }
 
     entry = entries[line - 1]
-    if entry.code.is_empty() {
+    if entry.price.is_empty() {
       return if column == 0 { entry.name } else { "" }
     }
 
@@ -296,7 +296,7 @@ fn Catalog.expect_own_old_rows(self, headings: Str, plain_count: Size) {
   top = before.shape.rows - old_entries.size
   rows = correct_layout(before, after, guess(before, after)).rows
   for new_at, entry in new_entries {
-    if entry.code.is_empty() { continue }
+    if entry.price.is_empty() { continue }
 
     source = rows.source(top + new_at).map(row => copy old_entries[row - top])
     had_pack = old_entries.count(other => other.is_same_pack(entry))
@@ -495,6 +495,60 @@ test "when a supplier replaces its range, the old products aren't compared with 
 test "two products aren't the same just because neither has a code" {
   expect lines_between(pack_sheet([",pears,tray,3.00"]), pack_sheet([",lobster,each,45.00"]))
     == ["row_removed,,,2,,,,,", "row_inserted,2,,,,,,,"]
+}
+
+table Turnover | percent: Int {
+  slight       | 5
+  half         | 50
+  most         | 90
+  total        | 100
+}
+
+// Two weeks of a shuffled sheet, between which some of the products are replaced.
+data Season {
+  turnover: Turnover,
+  has_two_packs: Bool,
+  has_uncoded: Bool,
+  is_repriced: Bool,
+  title: Title,
+  seed: u64,
+}
+
+fn Season.entries(self, week: Size) -> List<Entry> {
+  first = 1_000 + week * @turnover.percent
+  var entries = List<Entry>()
+  for product in first..first + 100 {
+    for size in 1..=1 + Int(@has_two_packs) {
+      entries.push(Entry {
+        code: if @has_uncoded and product % 50 == 0 { "" } else { "p{product}" },
+        name: "item{product}",
+        pack: if product % 100 == 1 { "{size} drums" } else { "{size}kg" },
+        price: "{product * 2 + size}.{if @is_repriced { week } else { 0 }}0",
+      })
+    }
+  }
+
+  var rng = random.new(@seed +% u64(week))
+  rng.shuffle(edit entries)
+  entries
+}
+
+test "however many products are replaced, just those that stay are compared" (season: Season) {
+  (old_entries, new_entries) = (season.entries(0), season.entries(1))
+  for headings in [
+    "code name pack price",
+    "ref name format price",
+    "line depot code name pack price",
+  ] {
+    before = sheet_of(season.title, 0, headings, old_entries)
+    after = sheet_of(season.title, 1, headings, new_entries)
+    top = before.shape.rows - old_entries.size
+    rows = correct_layout(before, after, guess(before, after)).rows
+    for at, entry in new_entries {
+      own = old_entries.find_where(other => other.name == entry.name and other.pack == entry.pack)
+      expect rows.source(top + at).map(row => row - top) == own
+    }
+  }
 }
 
 // ## Columns
