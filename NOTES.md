@@ -30,6 +30,8 @@
 - If that row has a number and none of those names, the sheet may have no headings, so columns are matched by their values first.
 - An inserted or removed row or column is one line of the change list, without its cells. Only the fewest moves that explain the new order are listed.
 - In the change list, a column is the same one if it keeps its heading, or about 70% of its values. Of several such columns, it's the one that differs in the fewest cells, counted over a sample of the rows where there are very many. A row is the same one if it keeps a code that's its own, or a shared code and a cell that told that code's old rows apart. So is one that keeps its key, which is the leftmost columns that tell 95% of the old rows apart, or that alone has all of its other cells.
+- A row whose code is empty is known by the leftmost other columns that tell the rows apart, such as its name.
+- A column that kept under a quarter of its values, such as a date, is left out of the key, unless most rows can't be found without it.
 - Where no heading names the code, it's the leftmost column that has under two rows to a value, or that's in the key and has up to 20. Where a sheet has one, prices and line numbers are never in the key.
 - Rows that share a code or a key are told apart by a column that's headed as the pack, and then by their other columns, from the left. A column in which their old rows were all alike, such as the name, counts after those that differed, and prices count after both.
 - A column has prices if a third of its values are numbers and its heading has the word `price` or `cost`, or if a third end in two decimal places and it isn't the first. It has line numbers if a third of its rows have whole numbers, which rise and never pass their row's own number.

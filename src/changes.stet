@@ -71,7 +71,7 @@ pub fn correct_layout(old_sheet: Sheet, new_sheet: Sheet, guess: Layout) -> Layo
 
   steady = row_matching.steady_columns(columns, old_columns, new_columns)
   matcher = packs.Matcher(old_sheet, new_sheet, columns, steady, guess.rows)
-  Layout { rows: matcher.match_rows(row_matching.choose_keys(old_sheet, steady)), columns }
+  Layout { rows: matcher.match_rows(), columns }
 }
 
 fn both_have_headings(old_sheet: Sheet, new_sheet: Sheet) -> Bool {

@@ -4,7 +4,7 @@ import ./fingerprints { hash_row }
 import ./headings { code_headings, find_headed, pack_headings }
 import ./pairing { Pairing }
 import ./roles { Role }
-import ./row_matching { RowKeys, partner, partners }
+import ./row_matching { RowKeys, choose_keys, count_distinct_rows, find_key, partner, partners }
 import ./sheets { Column, Sheet }
 
 // A Column here is always a position in the old sheet.
@@ -12,6 +12,7 @@ pub type Matcher {
   old_sheet: read Sheet,
   new_sheet: read Sheet,
   columns: read Pairing,
+  steady: [Column],
   compared: List<Column>,
   pack: Column?,
   role: List<Role>,
@@ -38,26 +39,88 @@ pub fn Matcher.new(
 
   for column in steady { compared.push_unique(column) }
   pack = find_headed(old_sheet, compared, pack_headings)
-  Matcher { old_sheet, new_sheet, columns, compared, pack, role, guessed_rows }
+  Matcher { old_sheet, new_sheet, columns, steady, compared, pack, role, guessed_rows }
 }
 
 // Pairs the rows that kept their code, then those that kept their key, and then those that kept
 // everything else.
-pub fn Matcher.match_rows(self, keys: RowKeys) -> Pairing {
+pub fn Matcher.match_rows(self) -> Pairing {
+  keys = @keys()
   key = keys.recipe.key
   var rows = Pairing(@old_sheet.shape.rows, @new_sheet.shape.rows)
 
-  // The codes aren't steady if most products were replaced, but those that remain still count.
+  // The codes aren't steady if most were rewritten, but those that remain still count.
   code_column = find_headed(@old_sheet, @compared, code_headings) else keys.code
-  if code_column is some(code) and key != [code] { @join_by(edit rows, [code], key) }
-  @join_by(edit rows, key, key)
+  if code_column is some(code) {
+    names = @names_of_uncoded(code, keys)
+    if key != [code] {
+      @join_by(edit rows, @hashes_or_names([code], code, names), key)
+    }
+
+    @join_by(edit rows, @hashes_or_names(key, code, names), key)
+  } else {
+    @join_by(edit rows, @hashes(key), key)
+  }
 
   // A row whose code was edited has to keep its pack, even where that's in the key.
-  var rest = keys.recipe.rest
-  if keys.code is some(code) and key.has(code) { rest += key.filter(column => column != code) }
-  (old_rests, new_rests) = @hashes(rest)
+  edited: List<Column> = if keys.code is some(code) and key.has(code) { [code] } else { key }
+  (old_rests, new_rests) = @hashes(@compared.filter(column => not edited.has(column)))
   rows.join_unique(old_rests, new_rests)
   rows
+}
+
+// A label that isn't steady may have been rewritten, as a date is. But if the other columns can't
+// find the rows without it, it's the products that were replaced.
+fn Matcher.keys(self) -> RowKeys {
+  keys = choose_keys(@old_sheet, @steady)
+  unsteady = @compared.filter(column => @role[column] == :label and not @steady.has(column))
+  if unsteady.is_empty() or @finds_rows(keys) { return keys }
+  choose_keys(@old_sheet, (unsteady + @steady).sorted())
+}
+
+fn Matcher.finds_rows(self, keys: RowKeys) -> Bool {
+  (old_count, new_count) = (@old_sheet.shape.rows, @new_sheet.shape.rows)
+  if keys.code is some(code) and 2 * count_distinct_rows(@old_sheet, [code]) > old_count {
+    return true
+  }
+
+  var rows = Pairing(old_count, new_count), found = 0
+  (old_keys, new_keys) = @hashes(keys.recipe.key.filter(column => @role[column] == :label))
+  rows.join_unique(old_keys, new_keys)
+  for row in 0..new_count { found += Int(rows.source(row) is not none) }
+  2 * found >= min(old_count, new_count)
+}
+
+// Returns the columns that identify a row that has no code, if there is such a row.
+fn Matcher.names_of_uncoded(self, code: Column, keys: RowKeys) -> List<Column> {
+  if every row in 0..@old_sheet.shape.rows { not @old_sheet.cell(row, code).is_empty() } {
+    return []
+  }
+
+  usable = (keys.recipe.key + keys.recipe.rest).sorted()
+  find_key(@old_sheet, usable.filter(column => column != code and @role[column] == :label))
+}
+
+// Two rows aren't alike just because neither has a code, so such a row's hash takes in its name.
+fn Matcher.hashes_or_names(
+  self,
+  columns: [Column],
+  code: Column,
+  names: [Column],
+) -> (List<u64>, List<u64>) {
+  var hashes = @hashes(columns)
+  if columns.has(code) {
+    add_names(edit hashes.0, @old_sheet, code, names)
+    add_names(edit hashes.1, @new_sheet, partner(code, @columns), partners(names, @columns))
+  }
+
+  hashes
+}
+
+fn add_names(edit hashes: [u64], sheet: Sheet, code: Column, names: [Column]) {
+  for row, edit hash in hashes {
+    if sheet.cell(row, code).is_empty() { hash +%= hash_row(sheet, row, names) }
+  }
 }
 
 // Hashes each old row and each new row over some of the columns.
@@ -69,9 +132,9 @@ fn Matcher.hashes(self, old_columns: [Column]) -> (List<u64>, List<u64>) {
   )
 }
 
-// Pairs free rows that are alike in the columns of `code`, each with the one that's most like it.
-fn Matcher.join_by(self, edit rows: Pairing, code: [Column], key: [Column]) {
-  (old_codes, new_codes) = @hashes(code)
+// Pairs free rows that have the same hash, each with the one that's most like it.
+fn Matcher.join_by(self, edit rows: Pairing, hashes: (List<u64>, List<u64>), key: [Column]) {
+  (old_codes, new_codes) = hashes
   rows.join_unique(old_codes, new_codes)
 
   var groups = Map<u64, Group>()
@@ -85,9 +148,7 @@ fn Matcher.join_by(self, edit rows: Pairing, code: [Column], key: [Column]) {
 
   var closest = copy rows
   for _, group in groups {
-    // Rows that have no code are left to be known by their keys.
-    first = group.old_rows.first() else continue
-    if code != key and code.all(column => @old_sheet.cell(first, column).is_empty()) { continue }
+    if group.old_rows.is_empty() { continue }
 
     telling = @compared.filter(column => @tells_apart(group, column))
     @join_closest(edit closest, group, @column_order(telling))

@@ -92,7 +92,7 @@ fn infer_code(sheet: Sheet, labels: [Column], key: [Column]) -> Column? {
 // Finds the columns that identify an old row. It takes columns from the left until they tell the
 // rows apart, since sheets put prices after what they're for, and then drops any that the others
 // can do without. Titles are left out, since only the first column could tell them apart.
-fn find_key(old_sheet: Sheet, columns: [Column]) -> List<Column> {
+pub fn find_key(old_sheet: Sheet, columns: [Column]) -> List<Column> {
   needed = (count_distinct_rows(old_sheet, columns) * min_percent_told_apart).ceil_div(100)
   top = count_title_rows(old_sheet)
   var key = List<Column>(), hashes = List.filled(old_sheet.shape.rows - top, u64(0))
@@ -119,7 +119,7 @@ fn find_key(old_sheet: Sheet, columns: [Column]) -> List<Column> {
   key
 }
 
-fn count_distinct_rows(sheet: Sheet, columns: [Column]) -> Size {
+pub fn count_distinct_rows(sheet: Sheet, columns: [Column]) -> Size {
   top = count_title_rows(sheet)
   Set.of(List.filled_by(sheet.shape.rows - top, at => hash_row(sheet, top + at, columns))).size
 }
