@@ -1,5 +1,6 @@
 #!/usr/bin/env python3
 """Updates sheets in which a great many rows share a code, and checks that none takes long."""
+import random
 import subprocess
 import sys
 
@@ -23,6 +24,10 @@ def one_flag(row, width):
     return ["x" if column == row % width else "" for column in range(width)]
 
 
+def some_flags(_row, width):
+    return rng.choices(["", "x"], k=width)
+
+
 def check_update(width, old_count, old_flags, new_count, new_flags):
     write_sheet([])
     publish()
@@ -41,5 +46,9 @@ def check_update(width, old_count, old_flags, new_count, new_flags):
     assert counts.get("row_inserted", 0) - counts.get("row_removed", 0) == new_count - old_count
 
 
+rng = random.Random(1)
 with server():
-    check_update(1_000, 4_000, no_flags, 2_000, one_flag)
+    for width, many in [(18, 100_000), (100, 20_000), (1_000, 4_000)]:
+        for varied in [some_flags, one_flag]:
+            check_update(width, many, no_flags, many // 2, varied)
+            check_update(width, many // 2, varied, many, no_flags)
