@@ -151,7 +151,8 @@ fn Matcher.join_by(self, edit rows: Pairing, hashes: (List<u64>, List<u64>), key
     if group.old_rows.is_empty() { continue }
 
     telling = @compared.filter(column => @tells_apart(group, column))
-    @join_closest(edit closest, group, @column_order(telling))
+    var budget = group.search_budget(@compared.size)
+    @join_closest(edit closest, group, @column_order(telling), edit budget)
     for new_row in group.new_rows {
       old_row = closest.source(new_row) else continue
       is_new = is_new_pack(telling, key, column => @is_kept(old_row, new_row, column))
@@ -184,15 +185,18 @@ fn Matcher.tells_apart(self, group: Group, column: Column) -> Bool {
 
 // Pairs as many of a group's rows as it can. Rows that are alike in an earlier column of `order`
 // come before those that are alike only in later ones.
-fn Matcher.join_closest(self, edit rows: Pairing, group: Group, order: [Column]) {
+fn Matcher.join_closest(self, edit rows: Pairing, group: Group, order: [Column], edit budget: Int) {
   decreases order.size
 
   var free = group.without_paired(rows)
   for place, column in order {
-    if free.old_rows.size * free.new_rows.size <= 1 { break }
+    if free.old_rows.size * free.new_rows.size <= 1 or budget <= 0 { break }
+    budget -= free.size()
     for _, alike in @split(free, column) {
       // allow(deep-input): each level uses up a column, and a sheet has at most 2,000.
-      if alike != free { @join_closest(edit rows, alike, order[place + 1..]) }
+      if alike != free {
+        @join_closest(edit rows, alike, order[place + 1..], edit budget)
+      }
     }
 
     free = free.without_paired(rows)
@@ -225,6 +229,13 @@ fn Matcher.split(self, group: Group, column: Column) -> Map<u64, Group> {
 
   parts
 }
+
+fn Group.size(self) -> Int { @old_rows.size + @new_rows.size }
+
+// How many cells a search may look at. A row that's passed over is looked at again, so a full
+// search can take the square of a group's size. This is enough for any group of up to 40 rows, and
+// for the first column of any at all.
+fn Group.search_budget(self, column_count: Size) -> Int { column_count * (4 * @size() + 1_000) }
 
 fn Group.without_paired(self, rows: Pairing) -> Group {
   Group {
