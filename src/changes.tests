@@ -497,11 +497,20 @@ test "two products aren't the same just because neither has a code" {
     == ["row_removed,,,2,,,,,", "row_inserted,2,,,,,,,"]
 }
 
-table Turnover | percent: Int {
-  slight       | 5
-  half         | 50
-  most         | 90
-  total        | 100
+test "stock levels that happen to match don't make new products the old ones" {
+  before = numbers(0, 30).map(at => "p{at},{at}.50,{60 - at}\n").join("")
+  after = numbers(30, 60).map(at => "p{at},{at}.50,{110 - at}\n").join("")
+  top = "code,price,stock\n"
+  listed = changes_between(parse(top + before), parse(top + after))
+  expect listed.count(change => change.kind == :row_removed) == 30
+}
+
+table Turnover   | percent: Int {
+  slight         | 5
+  half           | 50
+  three_quarters | 75
+  most           | 90
+  total          | 100
 }
 
 // Two weeks of a shuffled sheet, between which some of the products are replaced.
@@ -538,6 +547,7 @@ test "however many products are replaced, just those that stay are compared" (se
   for headings in [
     "code name pack price",
     "ref name format price",
+    "name pack code price",
     "line depot code name pack price",
   ] {
     before = sheet_of(season.title, 0, headings, old_entries)
@@ -793,6 +803,13 @@ test "headings that are numbers still count when every price changes" {
   listed = changes_between(before, parse("ref,10,100\np1,1.65,1.55\np2,3.15,3.05"))
   expect listed.map(change => "{change.old_value} {change.new_value}")
     == ["1.50 1.65", "1.40 1.55", "3.00 3.15", "2.90 3.05"]
+}
+
+test "a title doesn't stand in for headings that a sheet doesn't have" {
+  before = numbers(1, 20).map(at => "\np{at},item{at},each,{at}.50").join("")
+  after = before.replace("\np", "\nbrand,p")
+  lines = lines_between(parse("From:,Acme,," + before), parse("From:,Acme,,," + after))
+  expect lines.filter(line => line.starts_with("column")) == ["column_inserted,,1,,,,From:,,"]
 }
 
 // Beside a code and a price, its columns have few values, so the first row's are often another
