@@ -49,7 +49,7 @@ fn first_cell(sheet: Sheet, column: Int, top: Row) -> Str {
 
 // The headings are in the first row that has a known one, or else the fullest above any number.
 pub fn count_title_rows(sheet: Sheet) -> Row {
-  rows = List.filled_by(min(max_heading_rows, sheet.shape.rows), row => survey(sheet, row))
+  rows = top_rows(sheet)
   if rows.first_where(row => row.has_known_heading) is some(row) { return row.at }
 
   wide = rows.filter(row => row.goes_past_first_column)
@@ -58,10 +58,12 @@ pub fn count_title_rows(sheet: Sheet) -> Row {
   fullest?.at else wide.first()?.at else 0
 }
 
-// A row that has a number, and no known heading, may be the first product of a sheet without any.
+// On a sheet without headings, that row is the first product, which has a number, or a title, which
+// leaves much of its row empty.
 pub fn are_certain(sheet: Sheet) -> Bool {
   row = survey(sheet, count_title_rows(sheet))
-  row.has_known_heading or not row.has_number
+  row.has_known_heading
+    or (not row.has_number and top_rows(sheet).all(other => other.filled < 2 * row.filled))
 }
 
 data TopRow {
@@ -70,6 +72,10 @@ data TopRow {
   goes_past_first_column: Bool = false,
   has_known_heading: Bool = false,
   has_number: Bool = false,
+}
+
+fn top_rows(sheet: Sheet) -> List<TopRow> {
+  List.filled_by(min(max_heading_rows, sheet.shape.rows), row => survey(sheet, row))
 }
 
 fn survey(sheet: Sheet, at: Row) -> TopRow {

@@ -14,6 +14,7 @@ pub type Matcher {
   columns: read Pairing,
   steady: [Column],
   compared: List<Column>,
+  headed_code: Column?,
   pack: Column?,
   role: List<Role>,
   guessed_rows: read Pairing,
@@ -38,8 +39,9 @@ pub fn Matcher.new(
   }
 
   for column in steady { compared.push_unique(column) }
+  headed_code = find_headed(old_sheet, compared, code_headings)
   pack = find_headed(old_sheet, compared, pack_headings)
-  Matcher { old_sheet, new_sheet, columns, steady, compared, pack, role, guessed_rows }
+  Matcher { old_sheet, new_sheet, columns, steady, compared, headed_code, pack, role, guessed_rows }
 }
 
 // Pairs the rows that kept their code, then those that kept their key, and then those that kept
@@ -50,9 +52,9 @@ pub fn Matcher.match_rows(self) -> Pairing {
   var rows = Pairing(@old_sheet.shape.rows, @new_sheet.shape.rows)
 
   // The codes aren't steady if most were rewritten, but those that remain still count.
-  code_column = find_headed(@old_sheet, @compared, code_headings) else keys.code
+  code_column = @headed_code else keys.code
   if code_column is some(code) {
-    names = @names_of_uncoded(code, keys)
+    names = @names_of_uncoded(code)
     if key != [code] {
       @join_by(edit rows, @hashes_or_names([code], code, names), key)
     }
@@ -80,7 +82,9 @@ fn Matcher.keys(self) -> RowKeys {
 
 fn Matcher.finds_rows(self, keys: RowKeys) -> Bool {
   (old_count, new_count) = (@old_sheet.shape.rows, @new_sheet.shape.rows)
-  if keys.code is some(code) and 2 * count_distinct_rows(@old_sheet, [code]) > old_count {
+  if keys.code is some(code)
+      and (@headed_code else code) == code
+      and 2 * count_distinct_rows(@old_sheet, [code]) > old_count {
     return true
   }
 
@@ -92,13 +96,13 @@ fn Matcher.finds_rows(self, keys: RowKeys) -> Bool {
 }
 
 // Returns the columns that identify a row that has no code, if there is such a row.
-fn Matcher.names_of_uncoded(self, code: Column, keys: RowKeys) -> List<Column> {
+fn Matcher.names_of_uncoded(self, code: Column) -> List<Column> {
   if every row in 0..@old_sheet.shape.rows { not @old_sheet.cell(row, code).is_empty() } {
     return []
   }
 
-  usable = (keys.recipe.key + keys.recipe.rest).sorted()
-  find_key(@old_sheet, usable.filter(column => column != code and @role[column] == :label))
+  labels = @compared.filter(column => column != code and @role[column] == :label)
+  find_key(@old_sheet, labels.sorted_by(column => not @steady.has(column)))
 }
 
 // Two rows aren't alike just because neither has a code, so such a row's hash takes in its name.
