@@ -3,6 +3,11 @@
 ## Open questions
 - When a product loses one pack and gains another at a new price, is that one row that changed, or two? It's listed as an edit if up to 5% of the sheet's rows are further packs, and otherwise as a removal and an insertion.
 - If a row keeps its pack but takes another pack's name or price, "from the left" and rule 7 can disagree. Rule 7 always wins over a price, and over a name where a heading shows which column is the pack. Do suppliers use headings for codes and packs other than those in README.md?
+- Does a supplier date its price heading, as in `price 8 May`, or send no headings? If over about 30% of that column's values change, it's listed as removed and inserted, so no new price is shown. Without headings the same goes for the codes when most products are replaced, and unrelated rows are then paired. The alternative is to compare a new column with the one whose place it took, which would invent edits when it really is new.
+- Should a new code ever count as an edit? A withdrawn product and a new one are listed as one row whose code changed, if they alone have all the same other cells. On a sheet of just codes and prices, that takes only the same price. The alternative lists a corrected code as a removal and an insertion.
+- Could suppliers be required to head their codes as README.md says? Otherwise, on a small sheet, families or stock levels can pass for the code. And codes that count up from 1 pass for line numbers, so a product that's both renamed and repriced is listed as removed and inserted.
+- Should an update have a time limit, or readers a place of their own? Two suppliers that send very slowly can hold all three places for as long as they keep answering. Every other `send` and `changes` is then refused as busy, though `status` and `fetch` work. A limit would make an honest sender on a slow link run `send` again.
+- Should the change list shorten `item` and `heading`? They're repeated in full on every line, so a heading of 256 KiB turns 2,000 new prices into a list of 524 MB.
 
 ## Rules that must always hold
 1. **Last week's sheet stays until the new one is right.** A sheet is replaced only by one whose whole checksum is the one that the supplier offered, and all at once.
@@ -35,5 +40,5 @@
 - Where no heading names the code, it's the leftmost column that has under two rows to a value, or that's in the key and has up to 20. Where a sheet has one, prices and line numbers are never in the key.
 - Rows that share a code or a key are told apart by a column that's headed as the pack, and then by their other columns, from the left. A column in which their old rows were all alike, such as the name, counts after those that differed, and prices count after both.
 - A column has prices if a third of its values are numbers and its heading has the word `price` or `cost`, or if a third end in two decimal places and it isn't the first. It has line numbers if a third of its rows have whole numbers, which rise and never pass their row's own number.
-- The server drops a client that's silent for two minutes. A token can run two updates or change lists at once, and a request that waits 130 s for its turn is told to try later.
-- A command exits with 2 for a bad option or a missing token, and with 1 for any other failure. The server exits with 3 if its data is in use, and 4 if it's damaged.
+- The server drops a client that's silent for two minutes, or that reads nothing for one, so save a long change list to a file before paging through it. A token can run two updates or change lists at once, and a request that waits 130 s for its turn is told to try later.
+- A command exits with 2 for a bad option or a missing token, with 101 if it can't write its output, and with 1 for any other failure. The server exits with 3 if its data is in use, and 4 if it's damaged.
