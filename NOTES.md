@@ -1,13 +1,9 @@
 # Notes
 
 ## Open questions
-- When a product loses one pack and gains another at a new price, is that one row that changed, or two? It's listed as an edit if up to 5% of the sheet's rows are further packs, and otherwise as a removal and an insertion.
-- If a row keeps its pack but takes another pack's name or price, "from the left" and rule 7 can disagree. Rule 7 always wins over a price, and over a name where a heading shows which column is the pack. Do suppliers use headings for codes and packs other than those in README.md?
 - Does a supplier date its price heading, as in `price 8 May`, or send no headings? If over about 30% of that column's values change, it's listed as removed and inserted, so no new price is shown. Without headings the same goes for the codes when most products are replaced, and unrelated rows are then paired. The alternative is to compare a new column with the one whose place it took, which would invent edits when it really is new.
 - Should a new code ever count as an edit? A withdrawn product and a new one are listed as one row whose code changed, if they alone have all the same other cells. On a sheet of just codes and prices, that takes only the same price. The alternative lists a corrected code as a removal and an insertion.
-- Could suppliers be required to head their codes as README.md says? Otherwise, on a small sheet, families or stock levels can pass for the code. And codes that count up from 1 pass for line numbers, so a product that's both renamed and repriced is listed as removed and inserted.
 - Should an update have a time limit, or readers a place of their own? Two suppliers that send very slowly can hold all three places for as long as they keep answering. Every other `send` and `changes` is then refused as busy, though `status` and `fetch` work. A limit would make an honest sender on a slow link run `send` again.
-- Should the change list shorten `item` and `heading`? They're repeated in full on every line, so a heading of 256 KiB turns 2,000 new prices into a list of 524 MB.
 
 ## Rules that must always hold
 1. **Last week's sheet stays until the new one is right.** A sheet is replaced only by one whose whole checksum is the one that the supplier offered, and all at once.
@@ -23,6 +19,10 @@
 - Settled by the owner: a sheet is a UTF-8 CSV file whose rows are all equally long.
 - Settled by the owner: each sheet has a token of its own, and connections aren't encrypted.
 - Settled by the owner: only the current sheet and its change list can be read, so a reader that skips an update misses that update's list.
+- Settled by the owner: a product whose code is its own may change its pack and its price in one row. One that has several packs, and swaps one for another at a new price, is listed as an edit if up to 5% of the sheet's rows are further packs, and otherwise as a removal and an insertion.
+- Settled by the owner: rule 7 outranks "from the left", so prices count last in telling packs apart.
+- Settled by the owner: only the headings in README.md name the code or the pack, and suppliers needn't use them. The guess stays as it is.
+- Settled by the owner: `item` and `heading` are never shortened, so a heading of 256 KiB turns 2,000 new prices into a list of 524 MB.
 - A cell is its CSV value. Needless quotes, line endings and a byte-order mark aren't kept, and `fetch` ends lines with LF.
 - A row of another width than the first is refused, with its line number. A blank line is a row of one empty cell.
 - Cells are printed as they are, so a spreadsheet that opens the output may run one that begins with `=`.
