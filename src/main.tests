@@ -44,13 +44,13 @@ fn send_cells(text: Str) -> Int? {
 fn fetch() -> Text { run("fetch acme").stdout }
 
 // These play a sender of `text` by hand, on a connection that stays open.
-fn offer(connection: Str, text: Str) -> Reply? {
-  answer_until_asked_for_cells(connection, text, offer_frame(text))
+fn offer(connection: Str, text: Str, supplier: Str = "acme") -> Reply? {
+  answer_until_asked_for_cells(connection, text, offer_frame(text, supplier))
 }
 
-fn offer_frame(text: Str) -> List<u8> {
+fn offer_frame(text: Str, supplier: Str = "acme") -> List<u8> {
   action = Action.send(sheet_csv.parse(text).identity())
-  wire.frame(Request { token: token_of("acme"), sheet: "acme", action })
+  wire.frame(Request { token: token_of(supplier), sheet: supplier, action })
 }
 
 fn send_batch(connection: Str, text: Str, cells_csv: Str) -> Reply? {
@@ -463,6 +463,31 @@ test "a reader can read any sheet, and send none" {
         run("send {name} prices.csv", "reader/kitchen"),
         "that token may not do that",
       )
+    }
+  })
+}
+
+// ## Places
+
+const other_suppliers: List<Text> = ["acm", "acme2", "rival"]
+
+fn expect_list_at_once(lines: [Text]) {
+  since = checkpoint()
+  expect run("changes acme", "reader/kitchen").stdout.lines()[1..].join("\n") == lines.join("\n")
+  expect checkpoint().at - since.at < 1_000
+}
+
+test "the kitchen gets its list while three slow suppliers are sending, and they then finish" {
+  with_server(() => {
+    for text in [last_week, this_week] { _ = send_cells(text) }
+    for supplier in other_suppliers {
+      expect offer(supplier, "a,1\n", supplier) is some(:question(:cells(_)))
+    }
+
+    expect_list_at_once(["column_inserted,,2,,,,unit,,", "cell_changed,3,3,3,2,008,price,0,0.10"])
+    for supplier in other_suppliers {
+      expect send_batch(supplier, "a,1\n", "a,1") is some(:edition(_))
+      expect run("fetch {supplier}", supplier).stdout == "a,1\n"
     }
   })
 }
