@@ -3,7 +3,7 @@ import bytes
 import tasks
 import server/scenarios {
   CommandResult, checkpoint, close, host, power_loss, send_sigterm, set_disk_fault, start,
-  stored_rows, wait, write_bytes,
+  stored_rows, wait, write_bytes, write_bytes_until,
 }
 import ./cells { max_cell_bytes }
 import ./protocol { Action, Answer, Reply, Request }
@@ -488,6 +488,40 @@ test "the kitchen gets its list while three slow suppliers are sending, and they
     for supplier in other_suppliers {
       expect send_batch(supplier, "a,1\n", "a,1") is some(:edition(_))
       expect run("fetch {supplier}", supplier).stdout == "a,1\n"
+    }
+  })
+}
+
+// What a supplier begins on a connection, before it stops answering or reading.
+type Stall = sending | listing | fetching
+
+fn stall(connection: Str, supplier: Str, how: Stall) {
+  action: Action = match how {
+    :sending => :send(sheet_csv.parse("a,1\n").identity())
+    :listing => :changes
+    :fetching => :fetch
+  }
+
+  request = Request { token: token_of(supplier), sheet: supplier, action }
+  _ = write_bytes_until(connection, wire.frame(request), 0s, _ => true)
+  wait(100ms)
+}
+
+// Each gets a sheet and a change list that are too long for the network to hold.
+fn publish_long_items(suppliers: [Text]) {
+  write_csv("long.csv", "x".repeat(max_cell_bytes) + "\n")
+  for supplier in suppliers {
+    expect run("send {supplier} long.csv", supplier).exit_code == 0
+  }
+}
+
+test "whatever suppliers have begun or are waiting for, the kitchen gets its list at once" {
+  with_server(() => {
+    _ = send_cells("a\n")
+    publish_long_items(other_suppliers)
+    for round, how in [each(Stall.all), each(Stall.all), each(Stall.all)] {
+      for supplier in other_suppliers { stall("{supplier} {round}", supplier, how) }
+      expect_list_at_once(["column_inserted,,1,,,,a,,", "row_inserted,1,,,,a,,,"])
     }
   })
 }
