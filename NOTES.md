@@ -3,7 +3,6 @@
 ## Open questions
 - Does a supplier date its price heading, as in `price 8 May`, or send no headings? If over about 30% of that column's values change, it's listed as removed and inserted, so no new price is shown. Without headings the same goes for the codes when most products are replaced, and unrelated rows are then paired. The alternative is to compare a new column with the one whose place it took, which would invent edits when it really is new.
 - Should a new code ever count as an edit? A withdrawn product and a new one are listed as one row whose code changed, if they alone have all the same other cells. On a sheet of just codes and prices, that takes only the same price. The alternative lists a corrected code as a removal and an insertion.
-- Should an update have a time limit, or readers a place of their own? Two suppliers that send very slowly can hold all three places for as long as they keep answering. Every other `send` and `changes` is then refused as busy, though `status` and `fetch` work. A limit would make an honest sender on a slow link run `send` again.
 
 ## Rules that must always hold
 1. **Last week's sheet stays until the new one is right.** A sheet is replaced only by one whose whole checksum is the one that the supplier offered, and all at once.
@@ -13,6 +12,7 @@
 5. **The change list hides nothing and invents nothing.** Every inserted or removed row and column is in it, and so is each other cell that differs, and no cell that doesn't.
 6. **No other supplier can read or replace my sheet.**
 7. **A pack is compared with itself.** A row that keeps its code and its pack is compared with its own old row, and never with another pack's, wherever it has moved and whatever its price is now.
+8. **No supplier can keep the kitchen from its change lists by holding the server's places.** A reader's `changes` never waits for a place that a supplier's token holds, whether that supplier is sending or reading.
 
 ## Other rules
 - A token that may not use a sheet gets the same refusal whether or not the sheet exists.

@@ -25,6 +25,8 @@ pub fn check(socket: net.Conn, request: Request, tokens: config.Tokens) -> Text 
   }
 }
 
+pub fn is_reader(holder: Str) -> Bool { holder.starts_with(reader_prefix) }
+
 fn is_allowed(holder: Str, request: Request) -> Bool {
   // Only a sheet's own supplier may replace it, and no other supplier may read it.
   claim if result and request.action is :send(_) {
@@ -37,7 +39,7 @@ fn is_allowed(holder: Str, request: Request) -> Bool {
   claim if holder == request.sheet and not holder.starts_with(reader_prefix) { result }
   claim if holder.starts_with(reader_prefix) and request.action is not :send(_) { result }
 
-  if not holder.starts_with(reader_prefix) { return holder == request.sheet }
+  if not is_reader(holder) { return holder == request.sheet }
 
   match request.action {
     :status | :fetch | :changes => true

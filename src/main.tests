@@ -18,7 +18,7 @@ const last_week = "code,price\n007,1.50\n008,0\n009,2\n"
 const this_week = "code,unit,price\n007,kg,1.50\n008,,0.10\n009,l,2\n"  // five cells are new
 
 fn with_server(scene: fn()) {
-  holders = ["acm", "acme", "acme2", "rival", "reader/kitchen"]
+  holders = ["acm", "acme", "acme2", "rival", "reader/kitchen", "reader/bar"]
   tokens = holders.map(name => "{name}:{token_of(name)}").join(",")
   scenarios.run(main, settings: ["TOKENS={tokens}", "serve", "--listen", "0.0.0.0:8090"], scene)
 }
@@ -492,17 +492,17 @@ test "the kitchen gets its list while three slow suppliers are sending, and they
   })
 }
 
-// What a supplier begins on a connection, before it stops answering or reading.
+// What a client begins on a connection, before it stops answering or reading.
 type Stall = sending | listing | fetching
 
-fn stall(connection: Str, supplier: Str, how: Stall) {
+fn stall(connection: Str, holder: Str, sheet: Str, how: Stall) {
   action: Action = match how {
     :sending => :send(sheet_csv.parse("a,1\n").identity())
     :listing => :changes
     :fetching => :fetch
   }
 
-  request = Request { token: token_of(supplier), sheet: supplier, action }
+  request = Request { token: token_of(holder), sheet, action }
   _ = write_bytes_until(connection, wire.frame(request), 0s, _ => true)
   wait(100ms)
 }
@@ -520,9 +520,26 @@ test "whatever suppliers have begun or are waiting for, the kitchen gets its lis
     _ = send_cells("a\n")
     publish_long_items(other_suppliers)
     for round, how in [each(Stall.all), each(Stall.all), each(Stall.all)] {
-      for supplier in other_suppliers { stall("{supplier} {round}", supplier, how) }
+      for supplier in other_suppliers { stall("{supplier} {round}", supplier, supplier, how) }
       expect_list_at_once(["column_inserted,,1,,,,a,,", "row_inserted,1,,,,a,,,"])
     }
+  })
+}
+
+test "a fourth supplier waits for a place, and so does a fourth reader" {
+  with_server(() => {
+    publish_long_items(other_suppliers + ["acme"])
+    (holders, fourth) = each(
+      (["acm", "acme2", "rival"], "acme"),
+      (["reader/bar", "reader/bar", "reader/kitchen"], "reader/kitchen"),
+    )
+
+    for at, sheet in other_suppliers { stall(sheet, holders[at], sheet, :listing) }
+
+    // The first of those is dropped once it has read nothing for a minute.
+    since = checkpoint()
+    expect run("changes acme", fourth).exit_code == 0
+    expect 50_000 < checkpoint().at - since.at < 70_000
   })
 }
 

@@ -15,9 +15,10 @@ import ./wire { BadMessage }
 
 const max_request_bytes = 4_096
 
-// An update or a change list holds whole sheets in memory, so only a few run at once. A token's
-// holder gets two, so that it can reconnect while the server still waits on its lost connection.
-const max_large_jobs = 3
+// An update or a change list holds whole sheets in memory, so only a few run at once. Suppliers may
+// be slow for as long as they like, so readers have a pool of their own. A token's holder gets two
+// jobs, so that it can reconnect while the server still waits on its lost connection.
+const max_large_jobs_per_pool = 3
 const max_large_jobs_per_holder = 2
 
 pub const options: listener.Options = listener.Options {
@@ -99,10 +100,11 @@ fn handle_request(edit connection: Connection, tokens: config.Tokens) {
 }
 
 fn as_large_job<R, E>(holder: Str, job: fn() -> R fails E) -> R {
+  pool = if access.is_reader(holder) { "readers' jobs" } else { "suppliers' jobs" }
   in_slot(
     "jobs of {holder}",
     max_large_jobs_per_holder,
-    () => in_slot("all jobs", max_large_jobs, job),
+    () => in_slot(pool, max_large_jobs_per_pool, job),
   )
 }
 
