@@ -505,6 +505,18 @@ test "stock levels that happen to match don't make new products the old ones" {
   expect listed.count(change => change.kind == :row_removed) == 30
 }
 
+test "a new product doesn't pass for a withdrawn one that had its price" {
+  before = parse("code,price\nA1,1.50\nB2,3.00\nC3,4.25")
+  expect lines_between(before, parse("code,price\nA1,1.50\nC3,4.25\nZ9,3.00"))
+    == ["row_removed,,,3,,B2,,,", "row_inserted,4,,,,Z9,,,"]
+}
+
+test "under a heading that names it, a corrected code is a removal and an insertion" {
+  before = parse("code,name,price\n007,salt,1.50\n008,oil,2.00")
+  expect lines_between(before, parse("code,name,price\n7,salt,1.50\n008,oil,2.00"))
+    == ["row_removed,,,2,,007,,,", "row_inserted,2,,,,7,,,"]
+}
+
 table Turnover   | percent: Int {
   slight         | 5
   half           | 50
