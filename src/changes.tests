@@ -573,6 +573,53 @@ test "however many products are replaced, just those that stay are compared" (se
   }
 }
 
+// One week of a sheet whose products are easily confused. A code of 0 is left empty.
+type Few = Int where 0 <= it < 8
+data Offering { code: Few, name: Pounds, price: Pounds }
+type CodeHeading = Int where 0 <= it < 4
+data Range { products: [Offering?; 6], code_heading: CodeHeading, is_code_first: Bool }
+
+fn Range.sheet(self, title: Title, week: Size, others: Str, prefix: Str) -> (Sheet, List<Text>) {
+  entries = @products.filter_map(listed => listed.map(product => Entry {
+    code: if product.code == 0 { "" } else { "{prefix}{product.code}" },
+    name: "item{product.name}",
+    price: "{product.price}.50",
+  }))
+
+  plain =
+    sheet_of(title, week, if @is_code_first { "code {others}" } else { "{others} code" }, entries)
+  heading = ["code", "SKU", "Item code", "product code"][@code_heading]
+  sheet = sheet_by(plain.shape.rows, plain.shape.columns, (row, column) => {
+    if plain.cell(row, column) == "code" { heading } else { plain.cell(row, column) }
+  })
+
+  (sheet, entries.map(entry => copy entry.code))
+}
+
+test "under a heading that names it, a code is compared with itself, and never with another" (
+  from: Range,
+  to: Range,
+  title: Title,
+) {
+  for others in ["price", "name price", "line name"] {
+    // With no prefix, codes may look like line numbers.
+    for prefix in ["p", ""] {
+      (before, old_codes) = from.sheet(title, 0, others, prefix)
+      (after, new_codes) = to.sheet(title, 1, others, prefix)
+      (old_top, new_top) = (before.shape.rows - old_codes.size, after.shape.rows - new_codes.size)
+      rows = correct_layout(before, after, guess(before, after)).rows
+      for at, code in new_codes {
+        if code.is_empty() { continue }
+
+        source = rows.source(new_top + at).map(row => row - old_top)
+        was = old_codes.get(source else -1) else ""
+        is_own = [old_codes, new_codes].all(codes => codes.count(other => other == code) == 1)
+        expect was == code or (was.is_empty() and not is_own)
+      }
+    }
+  }
+}
+
 // ## Columns
 
 test "a column that's inserted under the title isn't taken for the one that was there" {
