@@ -2,7 +2,6 @@
 
 ## Open questions
 - Does a supplier date its price heading, as in `price 8 May`, or send no headings? If over about 30% of that column's values change, it's listed as removed and inserted, so no new price is shown. Without headings the same goes for the codes when most products are replaced, and unrelated rows are then paired. The alternative is to compare a new column with the one whose place it took, which would invent edits when it really is new.
-- Should a new code ever count as an edit? A withdrawn product and a new one are listed as one row whose code changed, if they alone have all the same other cells. On a sheet of just codes and prices, that takes only the same price. The alternative lists a corrected code as a removal and an insertion.
 
 ## Rules that must always hold
 1. **Last week's sheet stays until the new one is right.** A sheet is replaced only by one whose whole checksum is the one that the supplier offered, and all at once.
@@ -13,6 +12,7 @@
 6. **No other supplier can read or replace my sheet.**
 7. **A pack is compared with itself.** A row that keeps its code and its pack is compared with its own old row, and never with another pack's, wherever it has moved and whatever its price is now.
 8. **No supplier can keep the kitchen from its change lists by holding the server's places.** A reader's `changes` never waits for a place that a supplier's token holds, whether that supplier is sending or reading.
+9. **Under a heading that names the code, a product is never compared with one that has another code.** That takes such a heading in both sheets. Titles, the row of headings and rows whose code is empty have no code.
 
 ## Other rules
 - A token that may not use a sheet gets the same refusal whether or not the sheet exists.
@@ -34,7 +34,8 @@
 - The headings are in the first of the top ten rows that names the code, the pack, `price` or `cost`, or else in the fullest one above any number. The rows above are titles, and play no part in choosing the key.
 - If that row has none of those names, and has a number or is half empty, the sheet may have no headings, so columns are matched by their values first.
 - An inserted or removed row or column is one line of the change list, without its cells. Only the fewest moves that explain the new order are listed.
-- In the change list, a column is the same one if it keeps its heading, or about 70% of its values. Of several such columns, it's the one that differs in the fewest cells, counted over a sample of the rows where there are very many. A row is the same one if it keeps a code that's its own, or a shared code and a cell that told that code's old rows apart. So is one that keeps its key, which is the leftmost columns that tell 95% of the old rows apart, or that alone has all of its other cells.
+- In the change list, a column is the same one if it keeps its heading, or about 70% of its values. Of several such columns, it's the one that differs in the fewest cells, counted over a sample of the rows where there are very many. A row is the same one if it keeps a code that's its own, or a shared code and a cell that told that code's old rows apart. So is one that keeps its key, which is the leftmost columns that tell 95% of the old rows apart, or that alone has all of its other cells, unless rule 9 forbids it.
+- Of several headings that name the code, the first whose column is in both sheets counts, or else the first in each. Any text below it is a code, so a reworded footnote in that column is listed as removed and inserted.
 - A row whose code is empty is known by the leftmost other columns that tell the rows apart, such as its name.
 - A column that kept under a quarter of its values, such as a date, is left out of the key, unless most rows can't be found without it.
 - Where no heading names the code, it's the leftmost column that has under two rows to a value, or that's in the key and has up to 20. Where a sheet has one, prices and line numbers are never in the key.

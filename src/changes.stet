@@ -1,4 +1,5 @@
 // Works out the change list between two whole sheets.
+import ./codes
 import ./column_matching { Scoring }
 import ./fingerprints
 import ./headings
@@ -71,7 +72,10 @@ pub fn correct_layout(old_sheet: Sheet, new_sheet: Sheet, guess: Layout) -> Layo
 
   steady = row_matching.steady_columns(columns, old_columns, new_columns)
   matcher = packs.Matcher(old_sheet, new_sheet, columns, steady, guess.rows)
-  Layout { rows: matcher.match_rows(), columns }
+  headed_codes = codes.find(old_sheet, new_sheet, columns)
+  var rows = matcher.match_rows(headed_codes)
+  if headed_codes is some(headed) { rows = headed.vet(rows, old_sheet, new_sheet) }
+  Layout { rows, columns }
 }
 
 fn both_have_headings(old_sheet: Sheet, new_sheet: Sheet) -> Bool {

@@ -517,6 +517,34 @@ test "under a heading that names it, a corrected code is a removal and an insert
     == ["row_removed,,,2,,007,,,", "row_inserted,2,,,,7,,,"]
 }
 
+test "a code that's guessed, filled in or left out is still an edit" {
+  (heading, was, now) = each(("ref", "007", "7"), ("code", "", "7"), ("code", "007", ""))
+  before = parse("{heading},name,price\n{was},salt,1.50\n008,oil,2.00")
+  expect lines_between(before, parse("{heading},name,price\n{now},salt,1.50\n008,oil,2.00"))
+    == ["cell_changed,2,1,2,1,{now},{heading},{was},{now}"]
+}
+
+test "a code is still an edit if just one of the sheets names it" {
+  (was, now) = each(("code", "ref"), ("ref", "code"))
+  before = parse("{was},name,pack,price\n{bag}\n" + other_products().join("\n"))
+  after = parse("{now},name,pack,price\n7,salt,1kg,1.50\n" + other_products().join("\n"))
+  expect lines_between(before, after)
+    == ["cell_changed,1,1,1,1,{now},{now},{was},{now}", "cell_changed,2,1,2,1,7,{now},007,7"]
+}
+
+test "a title and a heading aren't codes" {
+  products = other_products().join("\n")
+  before = parse("Week 1,,,\ncode,name,pack,price\n" + products)
+  expect lines_between(before, parse("Week 2,,,\nsku,name,pack,price\n" + products))
+    == ["cell_changed,1,1,1,1,Week 2,sku,Week 1,Week 2", "cell_changed,2,1,2,1,sku,sku,code,sku"]
+}
+
+test "a second column of codes isn't compared with the first" {
+  before = parse("code,price\nA1,1.50\nB2,3.00")
+  expect lines_between(before, parse("sku,code,price\nB2,A1,1.60\nA1,B2,3.00"))
+    == ["column_inserted,,1,,,,sku,,", "cell_changed,2,3,2,2,B2,price,1.50,1.60"]
+}
+
 table Turnover   | percent: Int {
   slight         | 5
   half           | 50

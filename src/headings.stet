@@ -102,11 +102,17 @@ pub fn has_two_decimals(text: Str) -> Bool {
   text.bytes.last_items(3) is ['.' | ',', '0'..='9', '0'..='9']
 }
 
-// Looks through the top rows, since headings may take up several.
+pub data Position { row: Row, column: Column }
+
 pub fn find_headed(sheet: Sheet, columns: [Column], headings: [Text]) -> Column? {
+  locate(sheet, columns, headings)?.column
+}
+
+// Looks through the top rows, since headings may take up several.
+pub fn locate(sheet: Sheet, columns: [Column], headings: [Text]) -> Position? {
   for row in 0..min(max_heading_rows, sheet.shape.rows) {
     for column in columns {
-      if is_one_of(sheet.cell(row, column), headings) { return column }
+      if is_one_of(sheet.cell(row, column), headings) { return Position { row, column } }
     }
   }
 

@@ -1,7 +1,8 @@
 // Tells apart rows that have the same code, such as the packs of one product. That takes their
 // cells and not just their fingerprints, so it's done once the server has both sheets.
-import ./fingerprints { hash_row }
-import ./headings { code_headings, find_headed, pack_headings }
+import ./codes { Codes, code_of }
+import ./fingerprints { hash_in_row, hash_row }
+import ./headings { Position, code_headings, find_headed, pack_headings }
 import ./pairing { Pairing }
 import ./roles { Role }
 import ./row_matching { RowKeys, choose_keys, count_distinct_rows, find_key, partner, partners }
@@ -46,10 +47,16 @@ pub fn Matcher.new(
 
 // Pairs the rows that kept their code, then those that kept their key, and then those that kept
 // everything else.
-pub fn Matcher.match_rows(self) -> Pairing {
+pub fn Matcher.match_rows(self, headed: Codes?) -> Pairing {
   keys = @keys()
   key = keys.recipe.key
   var rows = Pairing(@old_sheet.shape.rows, @new_sheet.shape.rows)
+
+  // The passes below see only the columns that are compared, and headed codes may not be.
+  if headed is some(both) and not @goes_by(both) {
+    old_codes = hash_codes(@old_sheet, both.old_heading, uncoded: 0)
+    @join_by(edit rows, (old_codes, hash_codes(@new_sheet, both.new_heading, uncoded: 1)), key)
+  }
 
   // The codes aren't steady if most were rewritten, but those that remain still count.
   code_column = @headed_code else keys.code
@@ -69,6 +76,19 @@ pub fn Matcher.match_rows(self) -> Pairing {
   (old_rests, new_rests) = @hashes(@compared.filter(column => not edited.has(column)))
   rows.join_unique(old_rests, new_rests)
   rows
+}
+
+fn Matcher.goes_by(self, headed: Codes) -> Bool {
+  column = headed.old_heading.column
+  @headed_code == column and partner(column, @columns) == headed.new_heading.column
+}
+
+// Rows that have no code get `uncoded`, which differs between the sheets so that they don't match.
+fn hash_codes(sheet: Sheet, heading: Position, uncoded: u64) -> List<u64> {
+  List<u64>.filled_by(sheet.shape.rows, row => {
+    code = code_of(sheet, heading, row)
+    if code.is_empty() { uncoded } else { hash_in_row(code, 0) }
+  })
 }
 
 // A label that isn't steady may have been rewritten, as a date is. But if the other columns can't

@@ -1,0 +1,54 @@
+// Where both sheets have a heading that names the code, the codes settle which product is which.
+import ./headings { Position, code_headings, locate }
+import ./pairing { Pairing }
+import ./row_matching { partner }
+import ./sheets { Column, Sheet }
+
+// Where each sheet's codes are headed. The two columns needn't be paired, since the heading may
+// have gone from `code` to `sku` while many products were replaced.
+pub data Codes { old_heading: Position, new_heading: Position }
+
+// Of several such headings, say `code` and `sku`, it takes one whose column is in both sheets.
+pub fn find(old_sheet: Sheet, new_sheet: Sheet, columns: Pairing) -> Codes? {
+  (old_columns, new_columns) = (all_columns(old_sheet), all_columns(new_sheet))
+  in_both = old_columns.filter(column => {
+    columns.target(column) is not none
+      and locate(new_sheet, [partner(column, columns)], code_headings) is not none
+  })
+
+  if locate(old_sheet, in_both, code_headings) is some(old_heading) {
+    new_heading = try locate(new_sheet, [partner(old_heading.column, columns)], code_headings)
+    return Codes { old_heading, new_heading }
+  }
+
+  Codes {
+    old_heading: try locate(old_sheet, old_columns, code_headings),
+    new_heading: try locate(new_sheet, new_columns, code_headings),
+  }
+}
+
+fn all_columns(sheet: Sheet) -> List<Column> {
+  List.filled_by(sheet.shape.columns, at => Column(at))
+}
+
+// Titles and headings have no code.
+pub fn code_of(sheet: Sheet, heading: Position, row: Int) -> Str {
+  if row <= heading.row { "" } else { sheet.cell(row, heading.column) }
+}
+
+pub fn Codes.differ(self, old_sheet: Sheet, old_row: Int, new_sheet: Sheet, new_row: Int) -> Bool {
+  was = code_of(old_sheet, @old_heading, old_row)
+  now = code_of(new_sheet, @new_heading, new_row)
+  not was.is_empty() and not now.is_empty() and was != now
+}
+
+// Returns the pairs of rows whose codes don't differ.
+pub fn Codes.vet(self, rows: Pairing, old_sheet: Sheet, new_sheet: Sheet) -> Pairing {
+  var vetted = Pairing(rows.old_count(), rows.new_count())
+  for new_row in 0..rows.new_count() {
+    old_row = rows.source(new_row) else continue
+    if not @differ(old_sheet, old_row, new_sheet, new_row) { vetted.join_if_free(old_row, new_row) }
+  }
+
+  vetted
+}
