@@ -810,6 +810,39 @@ test "a column that keeps its heading or its values is compared with its old one
   for product_count in [20, 120] { redesign.expect_own_old_columns(product_count) }
 }
 
+// ## Dated headings
+
+test "a heading whose date changes doesn't hide the new prices" {
+  before = parse("code,price 1 Jan\n007,1.50\n008,2.00")
+  expect lines_between(before, parse("code,price 8 Jan\n007,1.60\n008,2.10")) == [
+    "cell_changed,1,2,1,2,code,price 8 Jan,price 1 Jan,price 8 Jan",
+    "cell_changed,2,2,2,2,007,price 8 Jan,1.50,1.60",
+    "cell_changed,3,2,3,2,008,price 8 Jan,2.00,2.10",
+  ]
+}
+
+test "a depot's dated column isn't taken for another's whose price it now has" {
+  before = parse("code,York 2027-01-01,Hull 2027-01-01\n007,1.50,1.60")
+  expect lines_between(before, parse("code,York 2027-01-08,Hull 2027-01-08\n007,1.60,1.70")) == [
+    "cell_changed,1,2,1,2,code,York 2027-01-08,York 2027-01-01,York 2027-01-08",
+    "cell_changed,1,3,1,3,code,Hull 2027-01-08,Hull 2027-01-01,Hull 2027-01-08",
+    "cell_changed,2,2,2,2,007,York 2027-01-08,1.50,1.60",
+    "cell_changed,2,3,2,3,007,Hull 2027-01-08,1.60,1.70",
+  ]
+}
+
+test "headings that only their dates tell apart keep their dates" {
+  before = parse("code,price 1 Jan,price 8 Jan\n007,1.50,1.60\n008,2.00,2.10")
+  expect lines_between(before, parse("code,price 8 Jan,price 15 Jan\n007,1.60,1.70\n008,2.10,2.20"))
+    == ["column_removed,,,,2,,price 1 Jan,,", "column_inserted,,3,,,,price 15 Jan,,"]
+}
+
+test "a number in a heading isn't a date" {
+  before = parse("code,price per 10\n007,1.50\n008,2.00")
+  expect lines_between(before, parse("code,price per 100\n007,14.00\n008,19.00"))
+    == ["column_removed,,,,2,,price per 10,,", "column_inserted,,2,,,,price per 100,,"]
+}
+
 // ## Columns that their headings don't tell apart
 
 test "when one of two depots is dropped, the other's prices aren't listed as changed" {
