@@ -843,6 +843,65 @@ test "a number in a heading isn't a date" {
     == ["column_removed,,,,2,,price per 10,,", "column_inserted,,2,,,,price per 100,,"]
 }
 
+type DateStyle = undated | day_first | month_first | in_full | dashed | slashed
+
+fn DateStyle.after(self, heading: Str, week: Size) -> Text {
+  day = 1 + 7 * week
+  match self {
+    :undated => heading
+    :day_first => "{heading} {day} Jan"
+    :month_first => "{heading} MAY {day} 2027"
+    :in_full => "{heading} 0{day} september 2027"
+    :dashed => "{heading} 2027-01-0{day}"
+    :slashed => "{heading} {day}/1/27"
+  }
+}
+
+const dated_fields: List<Text> = ["price", "York", "Hull"]
+
+// Two weeks of a sheet whose columns are shuffled, and have a date in any style. Each column's
+// figures all change, to those that the next one had.
+data Reissue { styles: [[DateStyle; 2]; 3], has_dated_key: Bool, title: Title, seed: u64 }
+
+fn Reissue.heading(self, field: Int, week: Size) -> Text {
+  if field < 3 { return @styles[field][week].after(dated_fields[field], week) }
+  if @has_dated_key { DateStyle.day_first.after("ref", week) } else { "code" }
+}
+
+fn Reissue.order(self, week: Size) -> List<Int> {
+  var order = numbers(0, 3), rng = random.new(@seed +% u64(week))
+  rng.shuffle(edit order)
+  [3] + order
+}
+
+fn Reissue.sheet(self, week: Size, product_count: Size) -> Sheet {
+  (titles, order) = (@title.rows(0, 4), @order(week))
+  sheet_by(titles.size + 1 + product_count, 4, (row, column) => {
+    if row < titles.size { return titles[row][column] }
+    if row == titles.size { return @heading(order[column], week) }
+    if column == 0 { "p{row}" } else { "{row}.{order[column] + week}0" }
+  })
+}
+
+test "a column whose heading changes only in its date has every changed cell listed" (
+  reissue: Reissue,
+) {
+  for product_count in [1, 3, 60] {
+    (before, after) = (reissue.sheet(0, product_count), reissue.sheet(1, product_count))
+    listed = changes_between(before, after)
+    expect listed.all(change => change.kind is :cell_changed | :column_moved)
+
+    for column, field in reissue.order(1) {
+      old_column = reissue.order(0).find(field) else panic("each week has every field")
+      rows = numbers(0, after.shape.rows)
+        .filter(row => before.cell(row, old_column) != after.cell(row, column))
+      shown = listed.filter(change => change.kind == :cell_changed and change.column == column)
+      expect shown.map(change => Int(change.row else panic("a cell has a row"))) == rows
+      expect shown.all(change => change.old_column == old_column and change.old_row == change.row)
+    }
+  }
+}
+
 // ## Columns that their headings don't tell apart
 
 test "when one of two depots is dropped, the other's prices aren't listed as changed" {
