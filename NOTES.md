@@ -1,7 +1,6 @@
 # Notes
 
 ## Open questions
-- Does a supplier date its price heading, as in `price 8 May`, or send no headings? If over about 30% of that column's values change, it's listed as removed and inserted, so no new price is shown. Without headings the same goes for the codes when most products are replaced, and unrelated rows are then paired. The alternative is to compare a new column with the one whose place it took, which would invent edits when it really is new.
 
 ## Rules that must always hold
 1. **Last week's sheet stays until the new one is right.** A sheet is replaced only by one whose whole checksum is the one that the supplier offered, and all at once.
@@ -13,6 +12,7 @@
 7. **A pack is compared with itself.** A row that keeps its code and its pack is compared with its own old row, and never with another pack's, wherever it has moved and whatever its price is now.
 8. **No supplier can keep the kitchen from its change lists by holding the server's places.** A reader's `changes` never waits for a place that a supplier's token holds, whether that supplier is sending or reading.
 9. **Under a heading that names the code, a product is never compared with one that has another code.** That takes such a heading in both sheets. Titles, the row of headings and rows whose code is empty have no code.
+10. **A column whose heading changes only in its date, and is otherwise its own, has every changed cell listed.** That includes the heading's own cell. Two columns are never paired just because one took the other's place.
 
 ## Other rules
 - A token that may not use a sheet gets the same refusal whether or not the sheet exists.
@@ -31,10 +31,11 @@
 - Sending the current sheet again makes no new version, and leaves the change list as it was. An empty file publishes an empty sheet.
 - Where a column's edits are crowded, strips of up to 16 cells are fetched whole, unchanged cells included.
 - The change list counts rows and columns from 1, with the headings as an ordinary row. `item` is the row's first cell, and `heading` the column's first that isn't empty, below any title. A heading that's repeated or missing takes in the cell above it, as in `London price`.
-- The headings are in the first of the top ten rows that names the code, the pack, `price` or `cost`, or else in the fullest one above any number. The rows above are titles, and play no part in choosing the key.
-- If that row has none of those names, and has a number or is half empty, the sheet may have no headings, so columns are matched by their values first.
+- The headings are in the first of the top ten rows that names the code, the pack, `price` or `cost`, or else in the first that has `price` or `cost` with a date and is as full as any, or else in the fullest one above any number. The rows above are titles, and play no part in choosing the key.
+- If that row has none of those names, and has a number or is half empty, the sheet may have no headings, so columns are matched by their values first, and a date that has another below it is taken for a value.
+- In a heading's date, the day is 1 to 31 in one or two digits. A heading may be just a date. A dated `code` or `pack` doesn't name the code or the pack.
 - An inserted or removed row or column is one line of the change list, without its cells. Only the fewest moves that explain the new order are listed.
-- In the change list, a column is the same one if it keeps its heading, or about 70% of its values. Of several such columns, it's the one that differs in the fewest cells, counted over a sample of the rows where there are very many. A row is the same one if it keeps a code that's its own, or a shared code and a cell that told that code's old rows apart. So is one that keeps its key, which is the leftmost columns that tell 95% of the old rows apart, or that alone has all of its other cells, unless rule 9 forbids it.
+- In the change list, a column is the same one if it keeps its heading, apart from any date, or about 70% of its values. Of several such columns, it's the one that differs in the fewest cells, counted over a sample of the rows where there are very many. A row is the same one if it keeps a code that's its own, or a shared code and a cell that told that code's old rows apart. So is one that keeps its key, which is the leftmost columns that tell 95% of the old rows apart, or that alone has all of its other cells, unless rule 9 forbids it.
 - Of several headings that name the code, the first whose column is in both sheets counts, or else the first in each. Any text below it is a code, so a reworded footnote in that column is listed as removed and inserted.
 - A row whose code is empty is known by the leftmost other columns that tell the rows apart, such as its name.
 - A column that kept under a quarter of its values, such as a date, is left out of the key, unless most rows can't be found without it.

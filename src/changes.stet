@@ -50,7 +50,9 @@ pub fn correct_layout(old_sheet: Sheet, new_sheet: Sheet, guess: Layout) -> Layo
   are_headed = both_have_headings(old_sheet, new_sheet)
   if are_headed {
     columns.join_unique(headings.of(old_sheet), headings.of(new_sheet))
+    columns.join_unique(headings.undated(old_sheet), headings.undated(new_sheet))
     columns.join_unique(headings.in_full(old_sheet), headings.in_full(new_sheet))
+    columns.join_unique(headings.undated_in_full(old_sheet), headings.undated_in_full(new_sheet))
   }
 
   columns.join_equal(
@@ -70,16 +72,38 @@ pub fn correct_layout(old_sheet: Sheet, new_sheet: Sheet, guess: Layout) -> Layo
     column_matching.join_closest(edit columns, likely, old_sheet, new_sheet, guess.rows)
   }
 
+  if not are_headed {
+    columns.join_unique(
+      headings.undated_unless_values(old_sheet),
+      headings.undated_unless_values(new_sheet),
+    )
+  }
+
   steady = row_matching.steady_columns(columns, old_columns, new_columns)
   matcher = packs.Matcher(old_sheet, new_sheet, columns, steady, guess.rows)
   headed_codes = codes.find(old_sheet, new_sheet, columns)
   var rows = matcher.match_rows(headed_codes)
+
+  // A new date in the key's heading would otherwise make the row of headings a new row.
+  if are_headed and has_new_date(old_sheet, new_sheet, columns) {
+    rows.join_if_free(headings.count_title_rows(old_sheet), headings.count_title_rows(new_sheet))
+  }
+
   if headed_codes is some(headed) { rows = headed.vet(rows, old_sheet, new_sheet) }
   Layout { rows, columns }
 }
 
 fn both_have_headings(old_sheet: Sheet, new_sheet: Sheet) -> Bool {
   headings.are_certain(old_sheet) and headings.are_certain(new_sheet)
+}
+
+fn has_new_date(old_sheet: Sheet, new_sheet: Sheet, columns: Pairing) -> Bool {
+  (was, now) = (headings.of(old_sheet), headings.of(new_sheet))
+  any new_at in 0..now.size {
+    columns.source(new_at) is some(old_at)
+      and was[old_at] != now[new_at]
+      and headings.without_date(was[old_at]) == headings.without_date(now[new_at])
+  }
 }
 
 // ## Rows and columns

@@ -1,3 +1,4 @@
+import arrays
 import random
 import ./reconcile
 import ./samples { Confusing, numbers, price_sheet, sheet_by, sources }
@@ -841,6 +842,49 @@ test "a number in a heading isn't a date" {
   before = parse("code,price per 10\n007,1.50\n008,2.00")
   expect lines_between(before, parse("code,price per 100\n007,14.00\n008,19.00"))
     == ["column_removed,,,,2,,price per 10,,", "column_inserted,,2,,,,price per 100,,"]
+}
+
+// Returns the lines about columns, when two products' figures all change under these headings.
+fn column_lines(old_top: Str, new_top: Str) -> List<Text> {
+  [before, after] = arrays.map([(old_top, 1), (new_top, 2)], ((top, week)) => {
+    width = parse(top).shape.columns
+    rows = [1, 2].map(row => "p{row}" + numbers(1, width).map(at => ",{week}{at}.{row}0").join(""))
+    parse(top + "\n" + rows.join("\n"))
+  })
+
+  lines_between(before, after).filter(line => line.starts_with("column"))
+}
+
+test "a date is no bar under any title, beside any heading, or as the whole heading" {
+  top = each(
+    "code,DATE",
+    "ref,10,York DATE",
+    "Week,1\nref,cost DATE",
+    ",York,Hull\ncode,price DATE,price DATE",
+  )
+  expect column_lines(top.replace("DATE", "1 Jan"), top.replace("DATE", "8 Jan")).is_empty()
+}
+
+test "a depot's dated prices are still compared when it's the only depot left" {
+  expect column_lines(",York,Hull\ncode,price 1 Jan,price 1 Jan", ",Hull\ncode,price 8 Jan")
+    == ["column_removed,,,,2,,York price 1 Jan,,"]
+}
+
+test "a dated column that isn't alone in both sheets isn't paired by its place" {
+  title = each("", ",Acme,\n")
+  (two, one) = (title + "code,price 1 Jan,price 8 Jan", title + "code,price 15 Jan,stock")
+  expect column_lines(two, one).size == 4 and column_lines(one, two).size == 4
+}
+
+test "an empty column isn't the one that's headed with just a date" {
+  expect lines_between(parse("code,,1 Jan\np1,,1.50"), parse("code,,8 Jan\np1,,1.60"))
+    == ["cell_changed,1,3,1,3,code,8 Jan,1 Jan,8 Jan", "cell_changed,2,3,2,3,p1,8 Jan,1.50,1.60"]
+}
+
+test "without headings, the first product's date isn't a dated heading" {
+  before = "p1,salt,1.50,due 1 Jan\np2,oil,3.00,due 1 Jan"
+  expect lines_between(parse(before), parse(before.replace("1 Jan", "8 Jan")))
+    == ["column_removed,,,,4,,due 1 Jan,,", "column_inserted,,4,,,,due 8 Jan,,"]
 }
 
 type DateStyle = undated | day_first | month_first | in_full | dashed | slashed

@@ -1,5 +1,6 @@
 // Finds a sheet's headings. The rows above them are titles, which stay where they are when columns
 // move, and so are no help in recognizing a column.
+import ./dates
 import ./sheets { Column, Row, Sheet }
 
 // How many rows of titles and headings may come before a sheet's first product.
@@ -31,6 +32,36 @@ pub fn in_full(sheet: Sheet) -> List<Text> {
   List.filled_by(sheet.shape.columns, column => full_heading(sheet, column, top))
 }
 
+// Each heading without its date. A column that's all empty has none.
+pub fn undated(sheet: Sheet) -> List<Text?> { of(sheet).map(heading => without_date(heading)) }
+
+// The same with the cell above, but not for headings that only their dates tell apart. A title over
+// one of those would pair it by its place.
+pub fn undated_in_full(sheet: Sheet) -> List<Text?> {
+  (short, full) = (undated(sheet), in_full(sheet))
+  var counts = Map<Text?, Int>()
+  for heading in short { counts.increment(heading) }
+
+  List<Text?>.filled_by(short.size, column => {
+    if counts.get(short[column]) == 1 { without_date(full[column]) } else { none }
+  })
+}
+
+// On a sheet that may have no headings, a date that has another below it is a product's.
+pub fn undated_unless_values(sheet: Sheet) -> List<Text?> {
+  if are_certain(sheet) { return undated(sheet) }
+
+  (found, below) = (of(sheet), count_title_rows(sheet) + 1)
+  List<Text?>.filled_by(found.size, column => {
+    if dates.strip(first_cell(sheet, column, below)) is not none { return found[column] }
+    without_date(found[column])
+  })
+}
+
+pub fn without_date(heading: Str) -> Text? {
+  if heading.is_empty() { none } else { copy (dates.strip(heading) else heading) }
+}
+
 fn full_heading(sheet: Sheet, column: Int, top: Row) -> Text {
   above = if top == 0 { "" } else { sheet.cell(top - 1, column) }
   if above.is_empty() { return first_cell(sheet, column, top) }
@@ -39,7 +70,7 @@ fn full_heading(sheet: Sheet, column: Int, top: Row) -> Text {
   if cell.is_empty() { above } else { "{above} {cell}" }
 }
 
-fn first_cell(sheet: Sheet, column: Int, top: Row) -> Str {
+fn first_cell(sheet: Sheet, column: Int, top: Int) -> Str {
   for row in top..sheet.shape.rows {
     if not sheet.cell(row, column).is_empty() { return sheet.cell(row, column) }
   }
@@ -51,6 +82,11 @@ fn first_cell(sheet: Sheet, column: Int, top: Row) -> Str {
 pub fn count_title_rows(sheet: Sheet) -> Row {
   rows = top_rows(sheet)
   if rows.first_where(row => row.has_known_heading) is some(row) { return row.at }
+
+  // `price 8 Jan` may be a title, unless no row is fuller.
+  for row in rows {
+    if row.has_dated_price and rows.all(other => other.filled <= row.filled) { return row.at }
+  }
 
   wide = rows.filter(row => row.goes_past_first_column)
   first_product = wide.find_where(row => row.has_number) else wide.size
@@ -71,6 +107,7 @@ data TopRow {
   filled: Int = 0,
   goes_past_first_column: Bool = false,
   has_known_heading: Bool = false,
+  has_dated_price: Bool = false,
   has_number: Bool = false,
 }
 
@@ -87,10 +124,18 @@ fn survey(sheet: Sheet, at: Row) -> TopRow {
     row.filled += 1
     if column > 0 { row.goes_past_first_column = true }
     if is_one_of(cell, known_headings) { row.has_known_heading = true }
+    if is_dated_price(cell) { row.has_dated_price = true }
     if is_number(cell) { row.has_number = true }
   }
 
   row
+}
+
+// It looks at the start first, since a cell can be long.
+fn is_dated_price(cell: Str) -> Bool {
+  price_headings.any(heading => cell.trim_start().bytes.starts_with_no_case_ascii(heading))
+    and dates.strip(cell) is some(heading)
+    and is_one_of(heading, price_headings)
 }
 
 // A price counts even if it has its currency beside it.

@@ -14,6 +14,12 @@ test "above a known heading, a title may fill its row or have a number" {
   expect headings_of("VAT,20.00\nref,price\n007,1") == ["ref", "price"]
 }
 
+test "a dated price marks the headings, but not from a title" {
+  expect headings_of("VAT,20.00\nref,price 8 Jan\n007,1") == ["ref", "price 8 Jan"]
+  expect headings_of("Price 8 Jan,\nref,rate\n007,1") == ["ref", "rate"]
+  expect headings_of("Acme,Price 8 Jan\ncode,rate\n007,1") == ["code", "rate"]
+}
+
 test "a heading that's missing doesn't turn the others into a title" {
   expect headings_of("ref,rate,\nA7,1.50 EUR,new") == ["ref", "rate", "new"]
 }
