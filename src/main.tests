@@ -492,6 +492,20 @@ test "the kitchen gets its list while three slow suppliers are sending, and they
   })
 }
 
+// Sends a frame a byte at a time, with these pauses, and then the rest.
+fn trickle(connection: Str, frame: [u8], pauses: [Duration]) -> Reply? {
+  for at, pause in pauses { _ = write_bytes(connection, frame[at..at + 1], pause) }
+  exchange(connection, frame[pauses.size..])
+}
+
+test "an answer that takes over five minutes to arrive is still accepted" {
+  with_server(() => {
+    expect offer("slow", last_week) is some(:question(:cells(_)))
+    answer = wire.frame(Answer.cells(sheet_csv.parse(last_week).cells))
+    expect trickle("slow", answer, List.filled(6, 1m)) is some(:question(:checksums(_, _)))
+  })
+}
+
 // What a client begins on a connection, before it stops answering or reading.
 type Stall = sending | listing | fetching
 
