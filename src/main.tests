@@ -506,6 +506,31 @@ test "an answer that takes over five minutes to arrive is still accepted" {
   })
 }
 
+test "however long each of its answers takes, an update is published" {
+  with_server(() => {
+    _ = send_cells(before_swap)
+    var reply = exchange("slow", offer_frame(after_swap))
+    while reply is some(:question(question)) {
+      answer = wire.frame(sender.answer(sheet_csv.parse(after_swap), question))
+      reply = trickle("slow", answer, List.filled(answer.size - 1, 110s))
+    }
+
+    expect reply is some(:edition(_)) and fetch() == after_swap
+  })
+}
+
+test "a client that hasn't shown a token gets only five minutes for its request" {
+  with_server(() => {
+    frame = offer_frame(last_week)
+    expect trickle("quick", frame, List.filled(4, 1m)) is some(:question(_))
+    for at in 0..4 {
+      expect not write_bytes("slow", frame[at..at + 1], 70s).is_closed()
+    }
+
+    expect write_bytes("slow", frame[4..5], 70s).is_closed()
+  })
+}
+
 // What a client begins on a connection, before it stops answering or reading.
 type Stall = sending | listing | fetching
 
