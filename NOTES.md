@@ -43,4 +43,5 @@
 - Rows that share a code or a key are told apart by a column that's headed as the pack, and then by their other columns, from the left. A column in which their old rows were all alike, such as the name, counts after those that differed, and prices count after both.
 - A column has prices if a third of its values are numbers and its heading has the word `price` or `cost`, or if a third end in two decimal places and it isn't the first. It has line numbers if a third of its rows have whole numbers, which rise and never pass their row's own number.
 - The server drops a client that's silent for two minutes, or that reads nothing for one, so save a long change list to a file before paging through it. A token can run two updates or change lists at once, and a request that waits 130 s for its turn is told to try later.
+- A request has five minutes to arrive, and an update's answers have no limit. A command gives up on a server that's silent for five minutes, to which `send` adds a second for each 100 bytes of its last answer.
 - A command exits with 2 for a bad option or a missing token, with 101 if it can't write its output, and with 1 for any other failure. The server exits with 3 if its data is in use, and 4 if it's damaged.

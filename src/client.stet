@@ -12,6 +12,9 @@ import ./wire { BadMessage }
 
 const patience = 5m
 
+// An answer may still be crossing a slow link long after it was written.
+const patience_per_byte = 10ms
+
 // A sheet on a server.
 pub data Remote { server: settings.Peer, token: settings.Secret, sheet: Text }
 
@@ -57,9 +60,11 @@ pub fn Remote.send(self, sheet: Sheet) -> Receipt {
 
       :question(question) = reply else fail BadMessage {}
       answer = sender.answer(sheet, question)
+      answer_bytes = wire.frame(answer).size
+      connection.idle_timeout = patience + patience_per_byte * answer_bytes
       wire.send(edit connection, answer)
       if answer is :cells(batch) { cells_sent += batch.count() }
-      bytes += wire.frame(reply).size + wire.frame(answer).size
+      bytes += wire.frame(reply).size + answer_bytes
     }
   })
 }

@@ -1,6 +1,7 @@
 // The server's side of one connection: it reads the request, and carries it out or refuses it.
 import error
 import net
+import tasks
 import server/config
 import server/listener { Connection, EndReason }
 import server/saved_state
@@ -15,17 +16,16 @@ import ./wire { BadMessage }
 
 const max_request_bytes = 4_096
 
+// Only the request has a time limit. An update's answers may come over a slow link.
+const max_request_time = 5m
+
 // An update or a change list holds whole sheets in memory, so only a few run at once. Suppliers may
 // be slow for as long as they like, so readers have a pool of their own. A token's holder gets two
 // jobs, so that it can reconnect while the server still waits on its lost connection.
 const max_large_jobs_per_pool = 3
 const max_large_jobs_per_holder = 2
 
-pub const options: listener.Options = listener.Options {
-  idle_timeout: 2m,
-  request_read_timeout: 5m,
-  shutdown_timeout: 4s,
-}
+pub const options: listener.Options = listener.Options { idle_timeout: 2m, shutdown_timeout: 4s }
 
 spec fn was_allowed(name: Str) -> Bool {
   any access.check(_, allowed, _) returned _ { allowed.sheet == name }
@@ -86,7 +86,10 @@ fn handle_request(edit connection: Connection, tokens: config.Tokens) {
   }
 
   connection.mark_idle()  // A shutdown doesn't wait for a client that has asked for nothing.
-  request = wire.receive<Request>(edit connection, max_request_bytes)
+  request = tasks.limit_waits(
+    max_request_time,
+    () => wire.receive<Request>(edit connection, max_request_bytes),
+  )
   holder = access.check(connection.socket, request, tokens)
   match request.action {
     :status => reads.send_status(edit connection, request.sheet)
