@@ -4,7 +4,7 @@ import ./column_matching { Scoring }
 import ./fingerprints
 import ./headings
 import ./packs
-import ./pairing { Layout, Pairing, share_sole_key }
+import ./pairing { Layout, Pairing }
 import ./row_matching
 import ./sheets { Column, Row, Sheet }
 
@@ -33,12 +33,17 @@ pub data Change {
 // Matches the sheets again, now that the server has both, so that a mistake in the guess doesn't
 // reach the change list. Columns are compared row by row, and rows column by column.
 pub fn correct_layout(old_sheet: Sheet, new_sheet: Sheet, guess: Layout) -> Layout {
-  // A column that keeps a heading of its own is compared with its old one, whatever was guessed.
-  claim every old_at in 0..old_sheet.shape.columns {
-    every new_at in 0..new_sheet.shape.columns {
-      if both_have_headings(old_sheet, new_sheet)
-          and share_sole_key(headings.of(old_sheet), old_at, headings.of(new_sheet), new_at) {
-        result.columns.are_paired(old_at, new_at)
+  // A column that keeps a heading of its own, whatever its date, is compared with its old one.
+  claim if both_have_headings(old_sheet, new_sheet) {
+    result.columns.has_sole_pairs(headings.of(old_sheet), headings.of(new_sheet))
+      and result.columns.has_sole_pairs(headings.undated(old_sheet), headings.undated(new_sheet))
+  }
+
+  // Under a heading that names the code, a product is never compared with one that has another.
+  claim if codes.find(old_sheet, new_sheet, result.columns) is some(headed) {
+    every new_row in 0..result.rows.new_count() {
+      if result.rows.source(new_row) is some(old_row) {
+        not headed.differ(old_sheet, old_row, new_sheet, new_row)
       }
     }
   }
@@ -46,21 +51,14 @@ pub fn correct_layout(old_sheet: Sheet, new_sheet: Sheet, guess: Layout) -> Layo
   old_columns =
     fingerprints.of_labeled_columns(old_sheet, row => guess.rows.target(row).map(_ => u32(row)))
   new_columns = fingerprints.of_labeled_columns(new_sheet, row => guess.rows.source(row))
-  var columns = Pairing(old_sheet.shape.columns, new_sheet.shape.columns)
-  are_headed = both_have_headings(old_sheet, new_sheet)
-  if are_headed {
-    columns.join_unique(headings.of(old_sheet), headings.of(new_sheet))
-    columns.join_unique(headings.undated(old_sheet), headings.undated(new_sheet))
-    columns.join_unique(headings.in_full(old_sheet), headings.in_full(new_sheet))
-    columns.join_unique(headings.undated_in_full(old_sheet), headings.undated_in_full(new_sheet))
-  }
-
+  var columns = match_headings(old_sheet, new_sheet)
   columns.join_equal(
     fingerprints.hash_labeled_columns(old_sheet, row => guess.rows.target(row).map(_ => u32(row))),
     fingerprints.hash_labeled_columns(new_sheet, row => guess.rows.source(row)),
   )
 
   // Cells that may not be headings count only where the values show nothing.
+  are_headed = both_have_headings(old_sheet, new_sheet)
   order: [Scoring; 2] = if are_headed {
     [:same_heading, :same_values]
   } else {
@@ -91,6 +89,31 @@ pub fn correct_layout(old_sheet: Sheet, new_sheet: Sheet, guess: Layout) -> Layo
 
   if headed_codes is some(headed) { rows = headed.vet(rows, old_sheet, new_sheet) }
   Layout { rows, columns }
+}
+
+fn match_headings(old_sheet: Sheet, new_sheet: Sheet) -> Pairing {
+  claim if both_have_headings(old_sheet, new_sheet) {
+    result.has_sole_pairs(headings.of(old_sheet), headings.of(new_sheet))
+      and result.has_sole_pairs(headings.undated(old_sheet), headings.undated(new_sheet))
+  }
+
+  var columns = Pairing(old_sheet.shape.columns, new_sheet.shape.columns)
+  if both_have_headings(old_sheet, new_sheet) {
+    (old_undated, new_undated) = (headings.undated(old_sheet), headings.undated(new_sheet))
+    columns.join_unique(headings.of(old_sheet), headings.of(new_sheet))
+
+    // Equal headings are equal without their dates, so the next step finds none of its own taken.
+    prove every new_at in 0..new_undated.size {
+      if columns.source(new_at) is some(old_at) { old_undated[old_at] == new_undated[new_at] }
+    }
+
+    columns.join_unique(old_undated, new_undated)
+    prove columns.has_sole_pairs(old_undated, new_undated)
+    columns.join_unique(headings.in_full(old_sheet), headings.in_full(new_sheet))
+    columns.join_unique(headings.undated_in_full(old_sheet), headings.undated_in_full(new_sheet))
+  }
+
+  columns
 }
 
 fn both_have_headings(old_sheet: Sheet, new_sheet: Sheet) -> Bool {

@@ -44,6 +44,13 @@ pub fn Codes.differ(self, old_sheet: Sheet, old_row: Int, new_sheet: Sheet, new_
 
 // Returns the pairs of rows whose codes don't differ.
 pub fn Codes.vet(self, rows: Pairing, old_sheet: Sheet, new_sheet: Sheet) -> Pairing {
+  claim result.new_count() == rows.new_count()
+  claim every new_row in 0..rows.new_count() {
+    if result.source(new_row) is some(old_row) {
+      not @differ(old_sheet, old_row, new_sheet, new_row)
+    }
+  }
+
   var vetted = Pairing(rows.old_count(), rows.new_count())
   for new_row in 0..rows.new_count() {
     old_row = rows.source(new_row) else continue

@@ -51,8 +51,31 @@ spec fn Pairing.are_free(self, old_at: Int, new_at: Int) -> Bool {
   @targets.get(old_at) is some(none) and @sources.get(new_at) is some(none)
 }
 
+// Whether each pair that `earlier` lacked has the same key on both sides.
+spec fn Pairing.has_joined_only_equal<K: Exact + Equal>(
+  self,
+  earlier: Pairing,
+  old_keys: [K],
+  new_keys: [K],
+) -> Bool {
+  every new_at, source in @sources {
+    if source is some(old_at) and not earlier.are_paired(old_at, new_at) {
+      old_at < old_keys.size and new_at < new_keys.size and old_keys[old_at] == new_keys[new_at]
+    }
+  }
+}
+
+// Whether it pairs every two positions that alone have some key.
+pub spec fn Pairing.has_sole_pairs<K: Exact + Equal>(self, old_keys: [K], new_keys: [K]) -> Bool {
+  every old_at in 0..old_keys.size {
+    every new_at in 0..new_keys.size {
+      if share_sole_key(old_keys, old_at, new_keys, new_at) { @are_paired(old_at, new_at) }
+    }
+  }
+}
+
 // Whether two positions have the same key, and no other on either side has it.
-pub spec fn share_sole_key<K: Exact + Equal>(
+spec fn share_sole_key<K: Exact + Equal>(
   old_keys: [K],
   old_at: Int,
   new_keys: [K],
@@ -98,10 +121,13 @@ pub fn Pairing.join_unique<K: Key + Copy>(edit self, old_keys: [K], new_keys: [K
     }
   }
 
+  claim @has_joined_only_equal(old self, old_keys, new_keys)
+
   old_positions = sole_positions(old_keys)
   new_positions = sole_positions(new_keys)
   for key, position in new_positions {
     invariant @extends(old self)
+    invariant @has_joined_only_equal(old self, old_keys, new_keys)
     invariant every old_at in 0..old_keys.size {
       every new_at in 0..new_keys.size {
         if share_sole_key(old_keys, old_at, new_keys, new_at)
