@@ -2,20 +2,26 @@
 import contextlib
 import os
 import re
+import resource
 import subprocess
 import time
 
 PROGRAM = os.environ["PROGRAM"]
 PORT = int(os.environ["PORT"])
 TOKEN = "a-token-that-is-only-for-tests"
-ENV = {**os.environ, "TOKENS": f"acme:{TOKEN}", "TOKEN": TOKEN}
+READER_TOKEN = "a-reader-token-that-is-only-for-tests"
+ENV = {**os.environ, "TOKENS": f"acme:{TOKEN},reader/kitchen:{READER_TOKEN}"}
 
 
 @contextlib.contextmanager
-def server():
+def server(max_files=None):
     """Serves the folder data/, and is killed without warning at the end."""
+    def limit():
+        if max_files:
+            resource.setrlimit(resource.RLIMIT_NOFILE, (max_files, max_files))
+
     command = [PROGRAM, "serve", "--listen", f"127.0.0.1:{PORT}"]
-    with subprocess.Popen(command, env=ENV, stdout=subprocess.PIPE) as process:
+    with subprocess.Popen(command, env=ENV, stdout=subprocess.PIPE, preexec_fn=limit) as process:
         try:
             assert process.stdout.readline().startswith(b"listening")
             yield process
@@ -23,9 +29,9 @@ def server():
             process.kill()
 
 
-def start(command, *arguments, port=PORT):
+def start(command, *arguments, port=PORT, token=TOKEN):
     words = [PROGRAM, command, "acme", *arguments, "--server", f"127.0.0.1:{port}"]
-    return subprocess.Popen(words, env=ENV, stdout=subprocess.PIPE)
+    return subprocess.Popen(words, env={**ENV, "TOKEN": token}, stdout=subprocess.PIPE)
 
 
 def run(command, *arguments):
