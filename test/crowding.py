@@ -41,4 +41,5 @@ with server():
     publish()
 
 write_sheet([["another sheet"]])
-check_crowd("send", "sheet.csv")
+for stalled in [["send", "sheet.csv"], ["changes"], ["fetch"]]:
+    check_crowd(*stalled)
