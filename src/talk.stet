@@ -91,15 +91,29 @@ fn handle_request(edit connection: Connection, tokens: config.Tokens) {
     () => wire.receive<Request>(edit connection, max_request_bytes),
   )
   holder = access.check(connection.socket, request, tokens)
-  match request.action {
-    :status => reads.send_status(edit connection, request.sheet)
-    :fetch => reads.send_sheet(edit connection, request.sheet)
-    :changes => as_large_job(holder, () => reads.send_changes(edit connection, request.sheet))
-    :send(offer) => {
-      edition = as_large_job(holder, () => update.run(edit connection, request.sheet, offer))
-      wire.send(edit connection, Reply.edition(edition))
+  leaving_room_for_readers(holder, () => {
+    match request.action {
+      :status => reads.send_status(edit connection, request.sheet)
+      :fetch => reads.send_sheet(edit connection, request.sheet)
+      :changes => as_large_job(holder, () => reads.send_changes(edit connection, request.sheet))
+      :send(offer) => {
+        edition = as_large_job(holder, () => update.run(edit connection, request.sheet, offer))
+        wire.send(edit connection, Reply.edition(edition))
+      }
     }
+  })
+}
+
+// A request holds a connection even while it waits for a place, so suppliers get only half of them.
+fn leaving_room_for_readers<E>(holder: Str, work: fn() fails E) {
+  if access.is_reader(holder) { return work() }
+
+  limit = slots.Limit {
+    name: "connections",
+    max_per_key: options.effective_max_connections().ceil_div(2),
   }
+
+  slots.try_run(limit, "suppliers", work) else fail Refusal.busy
 }
 
 fn as_large_job<R, E>(holder: Str, job: fn() -> R fails E) -> R {
