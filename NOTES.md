@@ -1,6 +1,8 @@
 # Notes
 
 ## Open questions
+- Do suppliers write dates as `8th Jan`, `Jan 8, 2027`, `8 Sept` or `8.1.2027`? The owner's rule doesn't name those, so they aren't dates, and such a column is listed as removed and inserted when most of its values change.
+- Are suppliers' links slow toward them too? An answer may take any time, but a sender that needs minutes to receive one large question is dropped as silent. Allowing for that would make a lost connection keep its place for longer.
 
 ## Rules that must always hold
 1. **Last week's sheet stays until the new one is right.** A sheet is replaced only by one whose whole checksum is the one that the supplier offered, and all at once.
