@@ -1,4 +1,3 @@
-import arrays
 import random
 import ./reconcile
 import ./samples { Confusing, numbers, price_sheet, sheet_by, sources }
@@ -844,14 +843,15 @@ test "a number in a heading isn't a date" {
     == ["column_removed,,,,2,,price per 10,,", "column_inserted,,2,,,,price per 100,,"]
 }
 
-// Returns the lines about columns, when two products' figures all change under these headings.
-fn column_lines(old_top: Str, new_top: Str) -> List<Text> {
-  [before, after] = arrays.map([(old_top, 1), (new_top, 2)], ((top, week)) => {
-    width = parse(top).shape.columns
-    rows = [1, 2].map(row => "p{row}" + numbers(1, width).map(at => ",{week}{at}.{row}0").join(""))
-    parse(top + "\n" + rows.join("\n"))
-  })
+fn two_products_under(top: Str, week: Size) -> Sheet {
+  width = parse(top).shape.columns
+  rows = [1, 2].map(row => "p{row}" + numbers(1, width).map(at => ",{week}{at}.{row}0").join(""))
+  parse(top + "\n" + rows.join("\n"))
+}
 
+// Returns the lines about columns, when all the figures change under these headings.
+fn column_lines(old_top: Str, new_top: Str) -> List<Text> {
+  (before, after) = (two_products_under(old_top, 1), two_products_under(new_top, 2))
   lines_between(before, after).filter(line => line.starts_with("column"))
 }
 
