@@ -865,6 +865,12 @@ test "a date is no bar under any title, beside any heading, or as the whole head
   expect column_lines(top.replace("DATE", "1 Jan"), top.replace("DATE", "8 Jan")).is_empty()
 }
 
+test "beside a heading that's a number, a dated price still outranks its old values" {
+  before = parse("ref,10,price 1 Jan\np1,a,1.50\np2,b,2.50\np3,c,3.50")
+  after = parse("ref,10,price 8 Jan,was\np1,a,1.60,1.50\np2,b,2.60,2.50\np3,c,3.60,3.50")
+  expect sources(correct_layout(before, after, guess(before, after)).columns) == [0, 1, 2, none]
+}
+
 test "a depot's dated prices are still compared when it's the only depot left" {
   expect column_lines(",York,Hull\ncode,price 1 Jan,price 1 Jan", ",Hull\ncode,price 8 Jan")
     == ["column_removed,,,,2,,York price 1 Jan,,"]

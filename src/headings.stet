@@ -98,8 +98,9 @@ pub fn count_title_rows(sheet: Sheet) -> Row {
 // leaves much of its row empty.
 pub fn are_certain(sheet: Sheet) -> Bool {
   row = survey(sheet, count_title_rows(sheet))
+  may_be_product = row.has_number and not row.has_dated_price
   row.has_known_heading
-    or (not row.has_number and top_rows(sheet).all(other => other.filled < 2 * row.filled))
+    or (not may_be_product and top_rows(sheet).all(other => other.filled < 2 * row.filled))
 }
 
 data TopRow {
