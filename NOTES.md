@@ -1,8 +1,7 @@
 # Notes
 
 ## Open questions
-- Do suppliers write dates as `8th Jan`, `Jan 8, 2027`, `8 Sept` or `8.1.2027`? The owner's rule doesn't name those, so they aren't dates, and such a column is listed as removed and inserted when most of its values change.
-- Are suppliers' links slow toward them too? An answer may take any time, but a sender that needs minutes to receive one large question is dropped as silent. Allowing for that would make a lost connection keep its place for longer.
+None.
 
 ## Rules that must always hold
 1. **Last week's sheet stays until the new one is right.** A sheet is replaced only by one whose whole checksum is the one that the supplier offered, and all at once.
@@ -12,15 +11,19 @@
 5. **The change list hides nothing and invents nothing.** Every inserted or removed row and column is in it, and so is each other cell that differs, and no cell that doesn't.
 6. **No other supplier can read or replace my sheet.**
 7. **A pack is compared with itself.** A row that keeps its code and its pack is compared with its own old row, and never with another pack's, wherever it has moved and whatever its price is now.
-8. **No supplier can keep the kitchen from its change lists by holding the server's places.** A reader's `changes` never waits for a place that a supplier's token holds, whether that supplier is sending or reading.
+8. **No supplier can keep the kitchen from its change lists by holding the server's places.** A reader's `changes` or `fetch --at` never waits for a place that a supplier's token holds, whether that supplier is sending or reading.
 9. **Under a heading that names the code, a product is never compared with one that has another code.** That takes such a heading in both sheets. Titles, the row of headings and rows whose code is empty have no code.
 10. **A column whose heading changes only in its date, and is otherwise its own, has every changed cell listed.** That includes the heading's own cell. Two columns are never paired just because one took the other's place.
+11. **A kept version reads exactly as it was published,** whatever is sent later, and after any crash.
+12. **The list between two versions depends on those two sheets alone,** and not on what came between. It's the list that there would have been if the later had been sent straight after the earlier.
+13. **A version that isn't kept is refused,** and never answered from another.
 
 ## Other rules
 - A token that may not use a sheet gets the same refusal whether or not the sheet exists.
 - Settled by the owner: a sheet is a UTF-8 CSV file whose rows are all equally long.
 - Settled by the owner: each sheet has a token of its own, and connections aren't encrypted.
-- Settled by the owner: only the current sheet and its change list can be read, so a reader that skips an update misses that update's list.
+- Settled by the owner: no more forms count as dates, and a sender that needs minutes to receive one question may be dropped.
+- Settled by the owner: an update's answers have no time limit, and suppliers get at most half of the connections.
 - Settled by the owner: a product whose code is its own may change its pack and its price in one row. One that has several packs, and swaps one for another at a new price, is listed as an edit if up to 5% of the sheet's rows are further packs, and otherwise as a removal and an insertion.
 - Settled by the owner: rule 7 outranks "from the left", so prices count last in telling packs apart.
 - Settled by the owner: only the headings in README.md name the code or the pack, and suppliers needn't use them. The guess stays as it is.
@@ -29,6 +32,12 @@
 - A row of another width than the first is refused, with its line number. A blank line is a row of one empty cell.
 - Cells are printed as they are, so a spreadsheet that opens the output may run one that begins with `=`.
 - A sheet's latest offer wins. An earlier sender is refused at its next save, and its progress is kept only if both offered the same sheet.
+- A sheet keeps its newest `--keep` versions, from 2 to 1,000 and 60 by default. The oldest go sooner where those before the current one take over 512 MiB as stored, but the last two always stay. Versions go only when that sheet publishes another.
+- `changes` goes from `--since` to `--at`. `--at` defaults to the current version, and `--since` to the one before `--at`. Version 0 is the empty sheet, and `--since 0` is always allowed.
+- If both versions are missing, the refusal names the earlier, even where that's the default. So `changes --at 9` names version 8 if the newest is 5.
+- A sheet that has never been published has no versions, so `history`, `--at` and `--since 0` are all told that it hasn't been published.
+- A read takes its versions when its request arrives, before any wait for a place. Whoever may read a sheet may read its versions.
+- A version that was published before versions were kept has no time in `history`.
 - An unfinished update is kept until that sheet's next offer. One that fails its checksum is discarded.
 - Sending the current sheet again makes no new version, and leaves the change list as it was. An empty file publishes an empty sheet.
 - Where a column's edits are crowded, strips of up to 16 cells are fetched whole, unchanged cells included.
@@ -44,6 +53,6 @@
 - Where no heading names the code, it's the leftmost column that has under two rows to a value, or that's in the key and has up to 20. Where a sheet has one, prices and line numbers are never in the key.
 - Rows that share a code or a key are told apart by a column that's headed as the pack, and then by their other columns, from the left. A column in which their old rows were all alike, such as the name, counts after those that differed, and prices count after both.
 - A column has prices if a third of its values are numbers and its heading has the word `price` or `cost`, or if a third end in two decimal places and it isn't the first. It has line numbers if a third of its rows have whole numbers, which rise and never pass their row's own number.
-- The server drops a client that's silent for two minutes, or that reads nothing for one, so save a long change list to a file before paging through it. A token can run two updates or change lists at once, and a request that waits 130 s for its turn is told to try later.
+- The server drops a client that's silent for two minutes, or that reads nothing for one, so save a long change list to a file before paging through it. A token can run two updates, change lists or `fetch --at` at once, and a request that waits 130 s for its turn is told to try later.
 - A request has five minutes to arrive, and an update's answers have no limit. A command gives up on a server that's silent for five minutes, to which `send` adds a second for each 100 bytes of its last answer.
 - A command exits with 2 for a bad option or a missing token, with 101 if it can't write its output, and with 1 for any other failure. The server exits with 3 if its data is in use, and 4 if it's damaged.
