@@ -184,6 +184,32 @@ test "in a sheet's first change list, everything is inserted" {
   })
 }
 
+// Publishes a sheet's true cells, after giving another sheet's fingerprints.
+fn send_with_fingerprints_of(other: Str, text: Str) {
+  var reply = exchange("misleading", offer_frame(text))
+  while reply is some(:question(question)) {
+    sheet = sheet_csv.parse(if question is :columns | :rows(_, _, _) { other } else { text })
+    reply = exchange("misleading", wire.frame(sender.answer(sheet, question)))
+  }
+
+  expect reply is some(:edition(_))
+}
+
+test "a sender's false fingerprints can't hide a new price" {
+  with_server(() => {
+    _ = send_cells("item,each\nsalt,1\noil,2\nrice,3\ntea,4\njam,5\negg,6\nham,7\n")
+    send_with_fingerprints_of(
+      "x,x\n".repeat(9),
+      "item,per unit\nfig,8\nsalt,1\noil,2\nrice,3\ntea,9\njam,5\negg,6\nham,7\n",
+    )
+    expect run("changes acme").stdout.lines()[1..] == [
+      "row_inserted,2,,,,fig,,,",
+      "cell_changed,1,2,1,2,item,per unit,each,per unit",
+      "cell_changed,6,2,5,2,tea,per unit,4,9",
+    ]
+  })
+}
+
 // ## Interruptions
 
 // Publishes last week's sheet, and sends two of this week's new cells on an open connection.

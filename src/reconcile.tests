@@ -76,6 +76,14 @@ test "any sheet can be updated to any other" (before: Confusing, after: Confusin
   _ = cost(before.sheet(), after.sheet())
 }
 
+test "the server guesses by itself just as it does with an honest sender" (
+  from: Confusing,
+  to: Confusing,
+) {
+  (before, after) = (from.sheet(), to.sheet())
+  expect guess_unaided(before, after) == guess(before, after)
+}
+
 test "no shuffle of rows and headed columns costs a cell" (values: Confusing, seed: u64) {
   body = values.sheet()
   Shape { rows, columns } = body.shape

@@ -2,7 +2,6 @@
 import tasks
 import server/listener { Connection }
 import server/rules
-import ./changes
 import ./drafts { Draft }
 import ./pairing { Layout }
 import ./protocol { Answer, Edition, Question, Refusal, Reply }
@@ -29,7 +28,7 @@ pub fn run(edit connection: Connection, name: Str, offer: Identity) -> Edition {
     fail Refusal.wrong_checksum
   }
 
-  layout = work.aside(() => changes.correct_layout(old_sheet.value, verified.sheet.value, guess))
+  layout = work.aside(() => reconcile.layout_between(old_sheet.value, verified.sheet.value))
   publish(ticket, verified, layout)
 }
 
