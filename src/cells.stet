@@ -26,6 +26,9 @@ pub fn Cells.count(self) -> Size { @ends.size }
 
 pub fn Cells.text_bytes(self) -> Size { @text.size }
 
+// The room that they take in memory. On disk they take a little less.
+pub fn Cells.stored_bytes(self) -> Int { @text.size + 4 * @ends.size }
+
 pub fn Cells.at(self, index: Int) -> Str {
   require 0 <= index < @count()
   claim result.bytes == @bytes_at(index)

@@ -1,5 +1,5 @@
 import random
-import ./samples { Confusing, numbers, price_sheet, sheet_by }
+import ./samples { Confusing, any_pairing, numbers, price_sheet, sheet_by }
 import ./sender
 import ./sheet_csv { parse }
 
@@ -99,15 +99,6 @@ fn with_headings(body: Sheet, rows: [Int], columns: [Int]) -> Sheet {
     if row == 0 { return "heading {columns[column]}" }
     body.cell(rows[row - 1], columns[column])
   })
-}
-
-fn any_pairing(old_count: Size, new_count: Size, pairs: [(u8, u8)]) -> Pairing {
-  var paired = Pairing(old_count, new_count)
-  if old_count > 0 and new_count > 0 {
-    for (from, to) in pairs { paired.join_if_free(from % old_count, to % new_count) }
-  }
-
-  paired
 }
 
 test "however wrong the matching is, the sender's sheet comes out" (

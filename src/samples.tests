@@ -43,6 +43,15 @@ pub fn sources(pairing: Pairing) -> List<u32?> {
   List.filled_by(pairing.new_count(), at => pairing.source(at))
 }
 
+pub fn any_pairing(old_count: Size, new_count: Size, pairs: [(u8, u8)]) -> Pairing {
+  var paired = Pairing(old_count, new_count)
+  if old_count > 0 and new_count > 0 {
+    for (from, to) in pairs { paired.join_if_free(from % old_count, to % new_count) }
+  }
+
+  paired
+}
+
 // A small sheet of values that are easily confused, so that its rows and columns often look alike.
 pub data Confusing { columns: Width, values: List<Lookalike> }
 pub type Width = Int where 1 <= it <= 4
