@@ -11,6 +11,7 @@ import server/listener
 import server/saved_state
 import ./client { Remote }
 import ./protocol { Edition }
+import ./retention { Limits, VersionCount }
 import ./sheet_csv
 import ./state { database }
 import ./talk
@@ -27,8 +28,9 @@ type Command =
 Command is cli.Cli
 
 data ServerOptions {
-  listen: net.Address,  // where clients connect
-  data: cli.File?,      // the folder that holds the sheets (data by default)
+  listen: net.Address,      // where clients connect
+  data: cli.File?,          // the folder that holds the sheets (data by default)
+  keep: VersionCount = 60,  // how many of each sheet's versions to keep
 }
 
 data ClientOptions {
@@ -53,17 +55,17 @@ fn serve(options: ServerOptions) {
   tokens = config.tokens_from_env("TOKENS")
   folder: Path = options.data?.path() else "data"
   with saved_state.Store = database.open_in(folder) {
-    database.upkeep().run(() => listen(options.listen, tokens))
+    database.upkeep().run(() => listen(options.listen, tokens, Limits { versions: options.keep }))
   }
 }
 
-fn listen(address: net.Address, tokens: config.Tokens) {
+fn listen(address: net.Address, tokens: config.Tokens, limits: Limits) {
   has_listened = listener.serve(
     address.host,
     address.port,
     talk.options,
     port => Console.line("listening on {address.line_with_port(port)}"),
-    connection => talk.handle_connection(edit connection, tokens),
+    connection => talk.handle_connection(edit connection, tokens, limits),
     talk.send_goodbye,
   )
   if not has_listened { tasks.quit(1) }

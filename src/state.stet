@@ -2,12 +2,15 @@
 //
 // A sheet is too large to save in one change. So its pages are staged under the next version, where
 // no reader looks, and one small change then publishes that version.
+part versions
+
 import server/saved_state
 import server/store
 import ./cells { Cells, same_cells_are_equal }
 import ./drafts { Batch }
 import ./pairing { Layout }
 import ./protocol { Edition, Refusal }
+import ./retention
 import ./sheets { Identity, Sheet, Checksummed }
 
 // A sheet's name and one of its versions.
@@ -30,7 +33,8 @@ pub type State {
   pages: store.Table<PageKey, Page> = store.Table(),
   uploads: store.Table<Text, Upload> = store.Table(),
 
-  // How each version's rows and columns match those of the one before.
+  // How the current version's rows and columns match those of the one before, and an upload's
+  // guess.
   layouts: store.Table<EditionKey, Layout> = store.Table(),
 
   // What each upload has received, in order.
@@ -56,18 +60,35 @@ pub State is saved_state.Stored {
     )
     tx.guard_rule("a published edition's cells never change", pages_are_fixed)
 
-    // The current edition and the one before it stay as they are.
-    last_two_stay = after.editions.all_changes(
+    only_oldest_go = after.editions.all_changes(
       before.editions,
-      ((name, version), was, now) => was is none
-        or (now is none
-          and version.checked_add(2) is some(later)
-          and after.editions.has((name, later))),
+      (key, was, now) => was is none or (now is none and after.may_lack(key, before)),
     )
-    kept_last_two = tx.keeps_rule("an edition stays until two more follow it", last_two_stay)
-    proved require kept_last_two
+    tx.guard_rule("only the oldest editions go, as another is published", only_oldest_go)
 
+    proved require after.keeps_last_two(before)
     proved require after.new_editions_match_pages(before)
+  }
+}
+
+fn State.may_lack(self, key: EditionKey, before: State) -> Bool {
+  (name, version) = key
+  newest = @current_edition(name)?.version else return false
+  version <= newest - 2
+    and not before.editions.has((name, newest))
+    and not @editions.has((name, version - 1))
+}
+
+// An edition stays as it is, until one that's at least two later is published.
+spec fn State.keeps_last_two(self, before: State) -> Bool {
+  every key: EditionKey {
+    if before.editions.row(key) is some(edition) and @editions.row(key) != edition {
+      @editions.row(key) is none and any later: Int {
+        later >= key.1 + 2
+          and @editions.row((key.0, later)) is not none
+          and before.editions.row((key.0, later)) is none
+      }
+    }
   }
 }
 
@@ -238,32 +259,29 @@ pub fn State.stage_page(edit self, ticket: Ticket, page: Cells) {
   @pages.insert((ticket.name, ticket.version, number), Page { cells: page })
 }
 
-// Publishes a sheet whose pages have all been staged. The one before is kept for the change list.
+// Publishes a sheet whose pages have all been staged.
 pub fn State.publish(edit self, ticket: Ticket, verified: Checksummed, layout: Layout) -> Edition {
   claim @spares_others(old self, ticket.name)
   claim if succeeds {
     @pages_hold((ticket.name, ticket.version), verified.sheet.cells)
   }
 
-  // It adds the new edition, withdraws the one before last, and leaves the others.
+  // It adds the new edition, and leaves the others.
   claim if succeeds {
     (old @editions).row((ticket.name, ticket.version)) is none and every key: EditionKey {
       if key == (ticket.name, ticket.version) {
         @editions.row(key)?.identity == verified.identity
-      } else if key.0 != ticket.name or key.1 != ticket.version - 2 {
-        @editions.row(key) == (old @editions).row(key)
       } else {
-        @editions.row(key) is none
+        @editions.row(key) == (old @editions).row(key)
       }
     }
   }
 
   @check_ticket(ticket)
+  _ = @layouts.remove_range(:under(ticket.name))
   @layouts.put((ticket.name, ticket.version), layout)
   @editions.insert((ticket.name, ticket.version), Published { identity: verified.identity })
   @end_upload(ticket.name)
-  @editions.remove((ticket.name, ticket.version - 2))
-  @drop_contents(ticket.name, ticket.version - 2)
 
   // The pages were saved by earlier changes, which this one can't otherwise vouch for.
   if not @has_staged(ticket, verified.sheet.cells) {

@@ -1,6 +1,7 @@
 import sim
 import tasks
 import ./pairing { Pairing }
+import ./samples { numbers }
 import ./sheet_csv { parse }
 
 const any_layout = Layout { rows: Pairing(0, 0), columns: Pairing(0, 0) }
@@ -17,10 +18,16 @@ fn stage(edit state: State, text: Str, ticket_id: Str) -> Ticket {
   ticket
 }
 
-fn update(edit state: State, text: Str) -> Edition {
+const keep_two = retention.Limits { versions: 2 }
+
+fn update(edit state: State, text: Str, limits: retention.Limits = keep_two) -> Edition {
   ticket = stage(edit state, text, "ticket for {text}")
-  state.publish(ticket, verified(text), any_layout)
+  edition = state.publish(ticket, verified(text), any_layout)
+  state.drop_oldest(ticket, limits)
+  edition
 }
+
+fn kept_versions(state: State) -> List<Int> { state.editions.all().map(row => row.key().1) }
 
 test "a staged sheet isn't seen until it's published" {
   var state = State {}
@@ -52,11 +59,29 @@ test "offering the current sheet makes no new version, and ends any other upload
   expect state.publish(ticket, verified("a,2"), any_layout) fails :superseded
 }
 
-test "only the last two versions are kept" {
+test "only the newest versions are kept, and only the last one's layout" {
   var state = State {}
-  for week in 1..=5 { _ = update(edit state, "a,{week}") }
-  expect state.editions.size() == 2 and state.pages.size() == 2 and state.layouts.size() == 2
+  keep = each(2..=5)
+  for week in 1..=5 {
+    _ = update(edit state, "a,{week}", retention.Limits { versions: keep })
+  }
+
+  expect kept_versions(state) == numbers(6 - keep, 6)
+  expect state.pages.size() == keep and state.layouts.size() == 1
   expect state.uploads.size() == 0 and state.batches.size() == 0
+}
+
+test "the oldest versions go sooner where they take too much room, but the last two stay" {
+  var state = State {}
+  limits = retention.Limits { versions: 60, older_bytes: 30 }
+  for week in 1..=5 { _ = update(edit state, "a,{week}", limits) }  // Each takes 10 bytes.
+  expect kept_versions(state) == [2, 3, 4, 5]
+
+  _ = update(edit state, "long".repeat(10), limits)
+  expect kept_versions(state) == [3, 4, 5, 6]
+
+  _ = update(edit state, "a,7", limits)
+  expect kept_versions(state) == [6, 7]
 }
 
 // Returns whether the rules allow an edit, while version 1 is published and "a,2" is on offer.
@@ -86,6 +111,29 @@ test "the store refuses to withdraw the current edition, or to give it another i
   offered = Published { identity: parse("a,2").identity() }
   expect not is_allowed((state, _) => state.editions.remove(("acme", 1)))
   expect not is_allowed((state, _) => state.editions.put(("acme", 1), offered))
+}
+
+// Returns whether the rules allow some of versions 1 to 4 to go, perhaps as version 5 is published.
+fn may_drop(versions: [Int], is_publishing: Bool) -> Bool {
+  var before = State {}
+  for week in 1..=4 {
+    _ = update(edit before, "a,{week}", retention.Limits { versions: 4 })
+  }
+
+  ticket = stage(edit before, "a,5", "fifth")
+
+  var after = copy before, tx = saved_state.fake_tx("", Moment.epoch())
+  if is_publishing { _ = after.publish(ticket, verified("a,5"), any_layout) }
+  for version in versions { after.editions.remove(("acme", version)) }
+  saved_state.run_rules(before, after, edit tx)
+  tx.broken_rule is none
+}
+
+test "the store drops only the oldest versions, and only as another is published" {
+  expect may_drop([1, 2, 3], is_publishing: true)
+  expect not may_drop([1], is_publishing: false)
+  expect not may_drop([2], is_publishing: true)
+  expect not may_drop([1, 2, 3, 4], is_publishing: true)
 }
 
 // Returns what readers get if "a,00,,b" is published from these pages, or none if it's stopped.

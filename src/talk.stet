@@ -10,6 +10,7 @@ import ./access
 import ./cells { TooMuchText }
 import ./protocol { Refusal, Reply, Request }
 import ./reads
+import ./retention { Limits }
 import ./state { State }
 import ./update
 import ./wire { BadMessage }
@@ -31,7 +32,7 @@ spec fn was_allowed(name: Str) -> Bool {
   any access.check(_, allowed, _) returned _ { allowed.sheet == name }
 }
 
-pub fn handle_connection(edit connection: Connection, tokens: config.Tokens) {
+pub fn handle_connection(edit connection: Connection, tokens: config.Tokens, limits: Limits) {
   // The store isn't touched until the request has been allowed, so a refusal tells nothing.
   claim before saved_state.Database.state { access.check returned _ }
   claim before saved_state.Database.change { access.check returned _ }
@@ -49,7 +50,7 @@ pub fn handle_connection(edit connection: Connection, tokens: config.Tokens) {
   claim before State.each_batch(_, name, _) { was_allowed(name) }
   claim before State.offer(_, name, _, _) { was_allowed(name) }
 
-  handle_request(edit connection, tokens) catch e {
+  handle_request(edit connection, tokens, limits) catch e {
     refusal: Refusal = match e {
       protocol.Refusal(reason) => reason
       BadMessage(_) => :bad_message
@@ -65,9 +66,9 @@ pub fn handle_connection(edit connection: Connection, tokens: config.Tokens) {
   }
 }
 
-fn handle_request(edit connection: Connection, tokens: config.Tokens) {
+fn handle_request(edit connection: Connection, tokens: config.Tokens, limits: Limits) {
   // Nothing is done to a sheet unless the request names it and has been allowed.
-  claim before update.run(_, name, _) {
+  claim before update.run(_, name, _, _) {
     any access.check(_, allowed, _) returned _ {
       allowed.sheet == name and allowed.action is :send(_)
     }
@@ -97,7 +98,8 @@ fn handle_request(edit connection: Connection, tokens: config.Tokens) {
       :fetch => reads.send_sheet(edit connection, request.sheet)
       :changes => as_large_job(holder, () => reads.send_changes(edit connection, request.sheet))
       :send(offer) => {
-        edition = as_large_job(holder, () => update.run(edit connection, request.sheet, offer))
+        edition =
+          as_large_job(holder, () => update.run(edit connection, request.sheet, offer, limits))
         wire.send(edit connection, Reply.edition(edition))
       }
     }

@@ -6,14 +6,15 @@ import ./drafts { Draft }
 import ./pairing { Layout }
 import ./protocol { Answer, Edition, Question, Refusal, Reply }
 import ./reconcile
+import ./retention { Limits }
 import ./sheets { Identity, Shape, Sheet, Checksummed }
 import ./state { State, Ticket, database }
 import ./wire
 import ./work
 
-pub fn run(edit connection: Connection, name: Str, offer: Identity) -> Edition {
+pub fn run(edit connection: Connection, name: Str, offer: Identity, limits: Limits) -> Edition {
   // Nothing is published unless its whole checksum is the one that was offered.
-  claim before publish(_, published, _) { published.identity == offer }
+  claim before publish(verified: published) { published.identity == offer }
 
   opening = database.change(rules.no_caller(), (state, tx) => state.offer(name, offer, tx.new_id()))
   ticket = match opening {
@@ -29,7 +30,7 @@ pub fn run(edit connection: Connection, name: Str, offer: Identity) -> Edition {
   }
 
   layout = work.aside(() => reconcile.layout_between(old_sheet.value, verified.sheet.value))
-  publish(ticket, verified, layout)
+  publish(ticket, verified, layout, limits)
 }
 
 fn find_layout(
@@ -83,7 +84,7 @@ fn ask(edit connection: Connection, question: Question) -> Answer {
   wire.receive<Answer>(edit connection)
 }
 
-fn publish(ticket: Ticket, verified: Checksummed, layout: Layout) -> Edition {
+fn publish(ticket: Ticket, verified: Checksummed, layout: Layout, limits: Limits) -> Edition {
   var staged = 0
   while staged < verified.sheet.cells.count() {
     page = verified.sheet.cells.batch_from(staged)
@@ -93,6 +94,8 @@ fn publish(ticket: Ticket, verified: Checksummed, layout: Layout) -> Edition {
 
   database.change(rules.no_caller(), (state, tx) => {
     tx.log_after_commit("published version {ticket.version} of {ticket.name}")
-    state.publish(ticket, verified, layout)
+    edition = state.publish(ticket, verified, layout)
+    state.drop_oldest(ticket, limits)
+    edition
   })
 }
