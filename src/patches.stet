@@ -55,7 +55,13 @@ pub fn Patch.between(sheet: Sheet, next: Sheet, layout: Layout) -> Patch? {
 
   if bytes_saved <= piece.stored_bytes() { return none }
   if not piece.indexes.is_empty() { pieces.push(piece) }
-  Patch { outline, pieces }
+
+  // The patch is about to be the only copy of the sheet.
+  patch = Patch { outline, pieces }
+  var trail = Trail(sheet.shape)
+  trail.follow(patch)
+  if trail.finish(next) != sheet { panic("a patch gives its sheet back") }
+  patch
 }
 
 fn runs(pairs: Pairing) -> List<Run> {

@@ -45,7 +45,9 @@ fn load_changes(name: Str) -> Frozen<ChangeList> {
   version = saved.current_edition(name)?.version else fail Refusal.no_such_sheet
   work.aside(() => {
     layout = saved.layout(name, version) else panic("an edition is published with its layout")
-    Frozen.of(ChangeList(saved.sheet(name, version - 1), saved.sheet(name, version), layout))
+    new_sheet = saved.sheet(name, version)
+    old_sheet = saved.sheet_before(name, version - 1, version, new_sheet)
+    Frozen.of(ChangeList(old_sheet, new_sheet, layout))
   })
 }
 

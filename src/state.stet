@@ -9,6 +9,7 @@ import server/store
 import ./cells { Cells, same_cells_are_equal }
 import ./drafts { Batch }
 import ./pairing { Layout }
+import ./patches { Outline, Patch, Piece, Trail }
 import ./protocol { Edition, Refusal }
 import ./retention
 import ./sheets { Identity, Sheet, Checksummed }
@@ -37,6 +38,10 @@ pub type State {
   // guess.
   layouts: store.Table<EditionKey, Layout> = store.Table(),
 
+  // An earlier version that has an outline is kept as a patch, and has pieces in place of pages.
+  outlines: store.Table<EditionKey, Outline> = store.Table(),
+  pieces: store.Table<PageKey, Piece> = store.Table(),
+
   // What each upload has received, in order.
   batches: store.Table<(Text, Int), Batch> = store.Table(),
 }
@@ -56,9 +61,20 @@ pub State is saved_state.Stored {
 
     pages_are_fixed = after.pages.all_changes(
       before.pages,
-      ((name, version, _), _, _) => not after.editions.has((name, version)),
+      ((name, version, _), _, now) => not after.editions.has((name, version))
+        or (now is none and after.outlines.has((name, version))),
     )
-    tx.guard_rule("a published edition's cells never change", pages_are_fixed)
+    tx.guard_rule("a published edition's pages stay until it has a patch", pages_are_fixed)
+
+    pieces_are_fixed = after.pieces.all_changes(
+      before.pieces,
+      ((name, version, _), _, _) => not after.outlines.has((name, version)),
+    )
+    outlines_are_fixed = after.outlines.all_changes(
+      before.outlines,
+      (key, was, _) => was is none or not after.editions.has(key),
+    )
+    tx.guard_rule("an edition's patch never changes", pieces_are_fixed and outlines_are_fixed)
 
     only_oldest_go = after.editions.all_changes(
       before.editions,
@@ -152,7 +168,7 @@ fn State.has_staged(self, ticket: Ticket, cells: Cells) -> Bool {
 }
 
 // Version 0 is the empty sheet, which every sheet starts from.
-pub fn State.sheet(self, name: Str, version: Int) -> Sheet {
+pub fn State.whole_sheet(self, name: Str, version: Int) -> Sheet {
   claim every cells: Cells {
     if version != 0 and @pages_hold((name, version), cells) { result.cells == cells }
   }
@@ -196,11 +212,15 @@ spec fn State.spares_others(self, before: State, name: Str) -> Bool {
     if key.0 != name {
       identical(@editions.row(key), before.editions.row(key))
         and identical(@layouts.row(key), before.layouts.row(key))
+        and identical(@outlines.row(key), before.outlines.row(key))
         and identical(@batches.row(key), before.batches.row(key))
     }
   })
     and (every key: PageKey {
-      if key.0 != name { identical(@pages.row(key), before.pages.row(key)) }
+      if key.0 != name {
+        identical(@pages.row(key), before.pages.row(key))
+          and identical(@pieces.row(key), before.pieces.row(key))
+      }
     })
     and (every key: Text {
       if key != name { identical(@uploads.row(key), before.uploads.row(key)) }
@@ -219,7 +239,7 @@ pub fn State.offer(edit self, name: Str, offer: Identity, ticket_id: Str) -> Ope
   current = @current_edition(name)
   version = (current?.version else 0) + 1
   if @uploads.get(name)?.offer == offer {
-    _ = @pages.remove_range(:under((name, version)))
+    @drop_staged(name, version)
   } else {
     @drop_upload(name, version)
   }
@@ -301,7 +321,8 @@ pub fn State.abandon(edit self, ticket: Ticket) {
 
 fn State.drop_upload(edit self, name: Str, version: Int) {
   @end_upload(name)
-  @drop_contents(name, version)
+  @layouts.remove((name, version))
+  @drop_staged(name, version)
 }
 
 fn State.end_upload(edit self, name: Str) {
@@ -309,7 +330,8 @@ fn State.end_upload(edit self, name: Str) {
   _ = @batches.remove_range(:under(name))
 }
 
-fn State.drop_contents(edit self, name: Str, version: Int) {
-  @layouts.remove((name, version))
+// An update stages the new version's pages, and the pieces of a patch for the current one.
+fn State.drop_staged(edit self, name: Str, version: Int) {
   _ = @pages.remove_range(:under((name, version)))
+  _ = @pieces.remove_range(:under((name, version - 1)))
 }

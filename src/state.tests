@@ -1,7 +1,8 @@
 import sim
 import tasks
 import ./pairing { Pairing }
-import ./samples { numbers }
+import ./reconcile
+import ./samples { numbers, price_sheet }
 import ./sheet_csv { parse }
 
 const any_layout = Layout { rows: Pairing(0, 0), columns: Pairing(0, 0) }
@@ -168,4 +169,121 @@ test "a sheet isn't published if a page is missing, repeated, out of order or di
   )
   sim.allow_panics(1)
   expect publish_from(pages) is none
+}
+
+// ## Patches
+
+// Publishes a sheet as an update does, and returns the state as it was just before.
+fn update_with_patch(edit state: State, sheet: Sheet, limits: retention.Limits) -> State {
+  :opened(ticket) = state.offer("acme", sheet.identity(), "id") else return copy state
+  old_sheet = state.whole_sheet("acme", ticket.version - 1)
+  layout = reconcile.layout_between(old_sheet, sheet)
+  patch = Patch.between(old_sheet, sheet, layout)
+  if sheet.cells.count() > 0 { state.stage_page(ticket, sheet.cells) }
+  for piece in patch?.pieces else [] { state.stage_piece(ticket, piece) }
+
+  staged = copy state
+  _ = state.publish(ticket, Checksummed(sheet), layout)
+  if patch is some(made) { state.keep_as_patch(ticket, made) }
+  state.drop_oldest(ticket, limits)
+  staged
+}
+
+const sixty = retention.Limits { versions: 60 }
+
+fn in_week(number: Int) -> Sheet {
+  price_sheet("code name price", numbers(number, 100 + number), repriced: [50 + number])
+}
+
+type Step = add(u8) | remove(u8) | reprice(u8) | move(u8) | turn_columns | toggle_brand | empty
+
+// Returns the sheet that a supplier sends after each step.
+fn sheets_after(steps: [Step]) -> List<Sheet> {
+  var products = numbers(0, 12), repriced = List<Int>(), sent = List<Sheet>()
+  var columns: List<Text> = ["code", "name", "price"]
+  for step in steps {
+    match step {
+      :add(at) => products.insert(at % products.size, Int(at))
+      :remove(at) => if products.size > 1 { _ = products.remove(at % products.size) }
+      :reprice(at) => repriced = [products[at % products.size]]
+      :move(at) => products.push(products.remove(at % products.size))
+      :turn_columns => columns.push(columns.remove(0))
+      :toggle_brand => if columns.has("brand") {
+        columns.retain(column => column != "brand")
+      } else {
+        columns.insert(1, "brand")
+      }
+      :empty => {}
+    }
+
+    sent.push(
+      if step is :empty {
+        Sheet.empty()
+      } else {
+        price_sheet(columns.join(" "), products, repriced)
+      }
+    )
+  }
+
+  sent.dedup()
+  sent
+}
+
+test "each kept version reads as it was sent, by itself or from any later one" (steps: [Step; 12]) {
+  var state = State {}
+  sent = sheets_after(steps)
+  for sheet in sent {
+    _ = update_with_patch(edit state, sheet, retention.Limits { versions: 9 })
+  }
+
+  expect kept_versions(state) == numbers(max(1, sent.size - 8), sent.size + 1)
+  for version in kept_versions(state) {
+    expect state.sheet("acme", version) == sent[version - 1]
+    for later in version + 1..=sent.size {
+      expect state.sheet_before("acme", version, later, sent[later - 1]) == sent[version - 1]
+    }
+  }
+}
+
+test "a patch takes the place of a version's pages, counts as its size, and goes with it" {
+  var state = State {}
+
+  // A sheet takes some 3,900 bytes, and a patch 124, for one row, two prices and three runs.
+  limits = retention.Limits { versions: 60, older_bytes: 680 }
+  for number in 1..=9 { _ = update_with_patch(edit state, in_week(number), limits) }
+  expect kept_versions(state) == [4, 5, 6, 7, 8, 9]
+  expect (state.pages.size(), state.outlines.size(), state.pieces.size()) == (1, 5, 5)
+}
+
+test "an update that staged a patch and was never published leaves none of it" {
+  var state = State {}
+  _ = update_with_patch(edit state, in_week(1), sixty)
+  state = update_with_patch(edit state, in_week(2), sixty)
+  expect state.pieces.size() == 1 and state.sheet("acme", 1) == in_week(1)
+
+  _ = update_with_patch(edit state, in_week(each(1..=3)), sixty)
+  expect state.pieces.size() == state.outlines.size() and state.sheet("acme", 1) == in_week(1)
+}
+
+test "a patch that has been damaged is never read as its sheet" {
+  var state = State {}
+  for number in 1..=2 { _ = update_with_patch(edit state, in_week(number), sixty) }
+  _ = state.pieces.update(("acme", 1, 0), piece => piece.indexes.swap(0, 1))
+  sim.allow_panics(1)
+  expect tasks.isolated(() => state.sheet("acme", 1)) fails _
+}
+
+test "the store refuses an edit to a patch" {
+  var before = State {}
+  for number in 1..=2 { _ = update_with_patch(edit before, in_week(number), sixty) }
+
+  var after = copy before, tx = saved_state.fake_tx("", Moment.epoch())
+  match each(0..3) {
+    0 => after.outlines.remove(("acme", 1))
+    1 => after.pieces.remove(("acme", 1, 0))
+    else => after.pieces.put(("acme", 1, 1), Piece {})
+  }
+
+  saved_state.run_rules(before, after, edit tx)
+  expect tx.broken_rule is not none
 }

@@ -45,7 +45,9 @@ pub fn handle_connection(edit connection: Connection, tokens: config.Tokens, lim
   // the offer's ticket, and touches only the sheet that it names.
   claim before State.current_edition(_, name) { was_allowed(name) }
   claim before State.page(_, name, _, _) { was_allowed(name) }
+  claim before State.whole_sheet(_, name, _) { was_allowed(name) }
   claim before State.sheet(_, name, _) { was_allowed(name) }
+  claim before State.sheet_before(_, name, _, _, _) { was_allowed(name) }
   claim before State.layout(_, name, _) { was_allowed(name) }
   claim before State.each_batch(_, name, _) { was_allowed(name) }
   claim before State.offer(_, name, _, _) { was_allowed(name) }

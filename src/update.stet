@@ -4,6 +4,7 @@ import server/listener { Connection }
 import server/rules
 import ./drafts { Draft }
 import ./pairing { Layout }
+import ./patches { Patch }
 import ./protocol { Answer, Edition, Question, Refusal, Reply }
 import ./reconcile
 import ./retention { Limits }
@@ -30,7 +31,10 @@ pub fn run(edit connection: Connection, name: Str, offer: Identity, limits: Limi
   }
 
   layout = work.aside(() => reconcile.layout_between(old_sheet.value, verified.sheet.value))
-  publish(ticket, verified, layout, limits)
+
+  // The guess makes the smaller patch, since it pairs whatever is alike, even under another code.
+  patch = work.aside(() => Frozen.of(Patch.between(old_sheet.value, verified.sheet.value, guess)))
+  publish(ticket, verified, layout, patch, limits)
 }
 
 fn find_layout(
@@ -69,7 +73,7 @@ fn rebuild(
 
 fn load_old_sheet(ticket: Ticket) -> Frozen<Sheet> {
   saved = snapshot(ticket)
-  work.aside(() => Frozen.of(saved.sheet(ticket.name, ticket.version - 1)))
+  work.aside(() => Frozen.of(saved.whole_sheet(ticket.name, ticket.version - 1)))
 }
 
 // Once a ticket is void, the saved layout and batches may be another offer's.
@@ -84,7 +88,13 @@ fn ask(edit connection: Connection, question: Question) -> Answer {
   wire.receive<Answer>(edit connection)
 }
 
-fn publish(ticket: Ticket, verified: Checksummed, layout: Layout, limits: Limits) -> Edition {
+fn publish(
+  ticket: Ticket,
+  verified: Checksummed,
+  layout: Layout,
+  patch: Frozen<Patch?>,
+  limits: Limits,
+) -> Edition {
   var staged = 0
   while staged < verified.sheet.cells.count() {
     page = verified.sheet.cells.batch_from(staged)
@@ -92,9 +102,16 @@ fn publish(ticket: Ticket, verified: Checksummed, layout: Layout, limits: Limits
     staged += page.count()
   }
 
+  if patch.value is some(made) {
+    for piece in made.pieces {
+      database.change(rules.no_caller(), (state, _) => state.stage_piece(ticket, piece))
+    }
+  }
+
   database.change(rules.no_caller(), (state, tx) => {
     tx.log_after_commit("published version {ticket.version} of {ticket.name}")
     edition = state.publish(ticket, verified, layout)
+    if patch.value is some(made) { state.keep_as_patch(ticket, made) }
     state.drop_oldest(ticket, limits)
     edition
   })

@@ -1,7 +1,75 @@
 // A sheet's earlier versions. Those that are kept always run without a gap up to the current one.
+// Each is a patch against the next, unless that would save no room or an older server left it
+// whole.
 part of state
 
+// ## Reading
+
+pub fn State.sheet(self, name: Str, version: Int) -> Sheet {
+  whole = @first_whole(name, version)
+  if whole == version { return @whole_sheet(name, version) }
+  @restore(name, version, whole, @whole_sheet(name, whole))
+}
+
+// The same, for a caller that has a later version already.
+pub fn State.sheet_before(self, name: Str, version: Int, later: Int, later_sheet: Sheet) -> Sheet {
+  require version < later
+
+  if @first_whole(name, version) < later { return @sheet(name, version) }
+  @restore(name, version, later, later_sheet)
+}
+
+fn State.first_whole(self, name: Str, from: Int) -> Int {
+  var version = from
+  while @outlines.has((name, version)) { version += 1 }
+  version
+}
+
+fn State.restore(self, name: Str, version: Int, later: Int, later_sheet: Sheet) -> Sheet {
+  edition = @editions.get((name, version)) else panic("only a version that's kept is read")
+  var trail = Trail(edition.identity.shape)
+  for step in version..later {
+    outline = @outlines.get((name, step)) else panic("each version on the way is a patch")
+    trail.follow(Patch { outline, pieces: @pieces_of(name, step) })
+  }
+
+  sheet = trail.finish(later_sheet)
+  if sheet.identity() != edition.identity {
+    panic("patches give back the sheet that was published")
+  }
+
+  sheet
+}
+
+fn State.pieces_of(self, name: Str, version: Int) -> List<Piece> {
+  @pieces.all().under((name, version)).values()
+}
+
 // ## Keeping
+
+// Saves part of a patch for the version that the ticket's will follow.
+pub fn State.stage_piece(edit self, ticket: Ticket, piece: Piece) {
+  claim @spares_others(old self, ticket.name)
+  claim identical(@editions, old @editions)
+
+  @check_ticket(ticket)
+  number = @pieces.count_under((ticket.name, ticket.version - 1))
+  @pieces.insert((ticket.name, ticket.version - 1, number), piece)
+}
+
+// Once the ticket's version has been published, the staged patch takes the place of the one before.
+pub fn State.keep_as_patch(edit self, ticket: Ticket, patch: Patch) {
+  claim @spares_others(old self, ticket.name)
+  claim identical(@editions, old @editions)
+
+  version = ticket.version - 1
+  if @pieces_of(ticket.name, version) != patch.pieces {
+    panic("a patch is staged before it takes a sheet's place")
+  }
+
+  @outlines.insert((ticket.name, version), patch.outline)
+  _ = @pages.remove_range(:under((ticket.name, version)))
+}
 
 // Drops the versions that the limits leave no room for, once the ticket's has been published.
 pub fn State.drop_oldest(edit self, ticket: Ticket, limits: retention.Limits) {
@@ -11,12 +79,18 @@ pub fn State.drop_oldest(edit self, ticket: Ticket, limits: retention.Limits) {
   kept = limits.count_kept(older.map(((_, version)) => @stored_bytes(ticket.name, version)))
   for version in ticket.version - older.size..ticket.version - kept {
     @editions.remove((ticket.name, version))
-    @drop_contents(ticket.name, version)
+    @outlines.remove((ticket.name, version))
+    _ = @pieces.remove_range(:under((ticket.name, version)))
+    _ = @pages.remove_range(:under((ticket.name, version)))
   }
 }
 
 fn State.stored_bytes(self, name: Str, version: Int) -> Size {
-  var total = 0
+  var total = @outlines.read((name, version), outline => outline.stored_bytes()) else 0
+  for row in @pieces.all().under((name, version)) {
+    total += row.read(piece => piece.stored_bytes())
+  }
+
   for row in @pages.all().under((name, version)) {
     total += row.read(page => page.cells.stored_bytes())
   }
