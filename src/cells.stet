@@ -112,7 +112,10 @@ pub fn Cells.extend(edit self, more: Cells) {
     @count() == old @count() + more.count() and @holds(old @count(), more)
   }
 
-  for index in 0..more.count() { @push(more.at(index)) }
+  offset = @text.size
+  if offset + more.text.size > max_text_bytes { fail TooMuchText {} }
+  @text.add(more.text)
+  for end in more.ends { @ends.push(u32(offset + end)) }
 }
 
 pub fn Cells.is_full_batch(self) -> Bool { @count() >= batch_cells or @text.size >= batch_bytes }

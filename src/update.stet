@@ -30,10 +30,12 @@ pub fn run(edit connection: Connection, name: Str, offer: Identity, limits: Limi
     fail Refusal.wrong_checksum
   }
 
-  layout = work.aside(() => reconcile.layout_between(old_sheet.value, verified.sheet.value))
+  // Matching the sheets takes about as long as saving them, so the two go on side by side.
+  (patch, layout) = tasks.all(
+    () => stage(ticket, old_sheet.value, verified.sheet.value, guess),
+    () => work.aside(() => reconcile.layout_between(old_sheet.value, verified.sheet.value)),
+  )
 
-  // The guess makes the smaller patch, since it pairs whatever is alike, even under another code.
-  patch = work.aside(() => Frozen.of(Patch.between(old_sheet.value, verified.sheet.value, guess)))
   publish(ticket, verified, layout, patch, limits)
 }
 
@@ -88,6 +90,26 @@ fn ask(edit connection: Connection, question: Question) -> Answer {
   wire.receive<Answer>(edit connection)
 }
 
+// Saves the new sheet's pages, and the pieces of a patch for the old one, which it returns.
+fn stage(ticket: Ticket, old_sheet: Sheet, new_sheet: Sheet, guess: Layout) -> Frozen<Patch?> {
+  var staged = 0
+  while staged < new_sheet.cells.count() {
+    page = new_sheet.cells.batch_from(staged)
+    database.change(rules.no_caller(), (state, _) => state.stage_page(ticket, page))
+    staged += page.count()
+  }
+
+  // The guess makes the smaller patch, since it pairs whatever is alike, even under another code.
+  patch = work.aside(() => Frozen.of(Patch.between(old_sheet, new_sheet, guess)))
+  if patch.value is some(made) {
+    for piece in made.pieces {
+      database.change(rules.no_caller(), (state, _) => state.stage_piece(ticket, piece))
+    }
+  }
+
+  patch
+}
+
 fn publish(
   ticket: Ticket,
   verified: Checksummed,
@@ -95,19 +117,6 @@ fn publish(
   patch: Frozen<Patch?>,
   limits: Limits,
 ) -> Edition {
-  var staged = 0
-  while staged < verified.sheet.cells.count() {
-    page = verified.sheet.cells.batch_from(staged)
-    database.change(rules.no_caller(), (state, _) => state.stage_page(ticket, page))
-    staged += page.count()
-  }
-
-  if patch.value is some(made) {
-    for piece in made.pieces {
-      database.change(rules.no_caller(), (state, _) => state.stage_piece(ticket, piece))
-    }
-  }
-
   database.change(rules.no_caller(), (state, tx) => {
     tx.log_after_commit("published version {ticket.version} of {ticket.name}")
     edition = state.publish(ticket, verified, layout)
