@@ -5,7 +5,7 @@ import settings
 import server/listener { Connection, EndReason }
 import ./cells { Cells }
 import ./changes { Change }
-import ./protocol { Action, Edition, Refusal, Reply, Request }
+import ./protocol { Action, Edition, KeptVersion, Refusal, Reply, Request }
 import ./sender
 import ./sheets { Sheet }
 import ./wire { BadMessage }
@@ -20,6 +20,13 @@ pub data Remote { server: settings.Peer, token: settings.Secret, sheet: Text }
 
 pub fn Remote.status(self) -> Edition {
   @request(:status, (edit connection) => receive_edition(edit connection))
+}
+
+pub fn Remote.history(self) -> List<KeptVersion> {
+  @request(:history, (edit connection) => {
+    :history(versions) = receive(edit connection) else fail BadMessage {}
+    versions
+  })
 }
 
 pub fn Remote.fetch(self) -> Sheet {

@@ -24,6 +24,7 @@ type Command =
   | fetch(sheet: Text, ClientOptions)                 // print a sheet as CSV
   | changes(sheet: Text, ClientOptions)               // print what its last update changed, as CSV
   | status(sheet: Text, ClientOptions)                // print a sheet's version, size and checksum
+  | history(sheet: Text, ClientOptions)               // print the versions that are kept, as CSV
 
 Command is cli.Cli
 
@@ -47,6 +48,7 @@ fn main() {
     }
     :changes(sheet, options) => print_changes(options.remote(sheet))
     :status(sheet, options) => { Console.print(describe(options.remote(sheet).status())) }
+    :history(sheet, options) => print_history(options.remote(sheet))
   }
 }
 
@@ -92,6 +94,11 @@ fn print_changes(remote: Remote) {
     change => Stdout.write(replace(edit headings, "") + sheet_csv.change_line(change))
   )
   Stdout.write(headings)
+}
+
+fn print_history(remote: Remote) {
+  lines = remote.history().map(kept => sheet_csv.history_line(kept))
+  Stdout.write(sheet_csv.history_headings + lines.join(""))
 }
 
 fn describe(edition: Edition) -> Text {

@@ -2,8 +2,8 @@
 import bytes
 import tasks
 import server/scenarios {
-  CommandResult, checkpoint, close, host, power_loss, send_sigterm, set_disk_fault, start,
-  stored_rows, wait, write_bytes, write_bytes_until,
+  CommandResult, checkpoint, close, host, move_clock, power_loss, send_sigterm, set_disk_fault,
+  start, stored_rows, wait, write_bytes, write_bytes_until,
 }
 import ./cells { max_cell_bytes }
 import ./protocol { Action, Answer, Reply, Request }
@@ -17,10 +17,13 @@ with scenarios
 const last_week = "code,price\n007,1.50\n008,0\n009,2\n"
 const this_week = "code,unit,price\n007,kg,1.50\n008,,0.10\n009,l,2\n"  // five cells are new
 
-fn with_server(scene: fn()) {
+fn with_server(scene: fn()) { with_server_options([], scene) }
+
+fn with_server_options(options: [Text], scene: fn()) {
   holders = ["acm", "acme", "acme2", "rival", "reader/kitchen", "reader/bar"]
   tokens = holders.map(name => "{name}:{token_of(name)}").join(",")
-  scenarios.run(main, settings: ["TOKENS={tokens}", "serve", "--listen", "0.0.0.0:8090"], scene)
+  command: List<Text> = ["TOKENS={tokens}", "serve", "--listen", "0.0.0.0:8090"]
+  scenarios.run(main, settings: command + options, scene)
 }
 
 fn token_of(holder: Str) -> Text { "the-secret-token-of-{holder}" }
@@ -78,7 +81,7 @@ fn is_failure(outcome: CommandResult, message: Str) -> Bool {
 
 test "a sheet that was never sent can't be read" {
   with_server(() => {
-    command = each("status", "fetch", "changes")
+    command = each("status", "fetch", "changes", "history")
     expect is_failure(run("{command} acme"), "that sheet hasn't been published")
   })
 }
@@ -393,6 +396,71 @@ test "with two senders and a reader at once, only whole sheets are seen" {
     served = fetch()
     expect (served == this_week and first.exit_code == 0)
       or (served == other and second.exit_code == 0)
+  })
+}
+
+// ## Versions
+
+const january: List<Text> = [
+  "code,price 1 Jan\nA1,1.50\nB2,3.00\nC3,4.25\n",
+  "code,price 8 Jan\nA1,1.60\nB2,3.10\nC3,4.25\nD4,0.90\n",
+  "",
+  "code,price 15 Jan\nA1,1.70\nB2,3.00\nZ9,4.25\n",
+]
+
+fn with_january(scene: fn()) {
+  with_server_options(["--keep", "4"], () => {
+    for text in january { _ = send_cells(text) }
+    scene()
+  })
+}
+
+fn kitchen(command: Str) -> CommandResult { run(command, "reader/kitchen") }
+
+fn kept_versions() -> List<Int?> {
+  kitchen("history acme").stdout.lines()[1..].map(line => line.cut(',').0.to_int())
+}
+
+test "the history has each version's time, size and checksum" {
+  with_server_options(["--keep", "4"], () => {
+    var expected = "version,published,rows,columns,checksum\n"
+    for at, size in ["4,2", "5,2", "0,0", "4,2"] {
+      // Each is sent within one second, so that its time is known.
+      move_clock(Duration.from_ms(3_600_000 - checkpoint().at % 3_600_000))
+      write_csv("prices.csv", january[at])
+      receipt = run("send acme prices.csv").stdout
+      checksum = receipt.lines()[0].cut_last(' ').1 else ""
+      expected.add("{at + 1},2027-03-01T1{at}:00:00Z,{size},{checksum}\n")
+    }
+
+    expect kitchen("history acme") == CommandResult { stdout: expected }
+  })
+}
+
+test "sending the current sheet leaves the history, and sending an earlier one adds to it" {
+  with_january(() => {
+    history = kitchen("history acme")
+    _ = send_cells(january[3])
+    expect kitchen("history acme") == history
+
+    _ = send_cells(january[1])
+    expect kept_versions() == [2, 3, 4, 5]
+  })
+}
+
+test "a server keeps 60 versions unless it's told otherwise" {
+  with_server(() => {
+    for week in 1..=61 { expect play_sender("week {week}", "{week}\n").is_done }
+    expect kept_versions().size == 60 and kept_versions()[0] == 2
+  })
+}
+
+test "a server won't start with a number of versions that's out of range" {
+  with_server(() => {
+    keep = each("1", "1001", "0", "-2", "2.5", "all")
+    outcome = host("other")
+      .run_command("TOKENS=a:{token_of("a")} serve --listen 0.0.0.0:8091 --keep {keep}")
+    expect outcome.exit_code == 2 and outcome.stderr.contains("--keep")
   })
 }
 

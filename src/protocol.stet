@@ -14,14 +14,16 @@ pub type Action =
   | fetch           // The replies are the current edition, and then its cells in reading order.
   | changes         // The replies are batches of the latest change list, and then an empty batch.
   | send(Identity)  // The replies are questions, and at last the edition that has this identity.
+  | history         // The reply lists the versions that are kept.
 
 // Everything that the server says.
 pub type Reply =
   | edition(Edition)
   | cells(Cells)
   | changes(List<Change>)
+  | history(List<KeptVersion>)  // oldest first
   | question(Question)  // The client sends an Answer.
-  | refused(Refusal)    // This can come in place of any other reply, and ends the connection.
+  | refused(Refusal)  // This can come in place of any other reply, and ends the connection.
 
 pub Reply is Bytes
 
@@ -42,6 +44,8 @@ pub Answer is Bytes
 
 // A published version of a sheet. The first is version 1.
 pub data Edition { version: Int, identity: Identity }
+
+pub data KeptVersion { edition: Edition, published: Moment? }
 
 pub table Refusal | message: Literal {
   bad_message     | "the server didn't understand a message"

@@ -13,6 +13,12 @@ pub fn send_status(edit connection: Connection, name: Str) {
   wire.send(edit connection, Reply.edition(edition))
 }
 
+pub fn send_history(edit connection: Connection, name: Str) {
+  versions = database.state().history(name)
+  if versions.is_empty() { fail Refusal.no_such_sheet }
+  wire.send(edit connection, Reply.history(versions))
+}
+
 pub fn send_sheet(edit connection: Connection, name: Str) {
   saved = database.state()
   edition = saved.current_edition(name) else fail Refusal.no_such_sheet

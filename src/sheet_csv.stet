@@ -1,9 +1,12 @@
-// Reads and writes sheets as CSV, and writes change lists.
+// Reads and writes sheets as CSV, and writes change lists and histories.
+import codec
 import csv
 import error
+import time
 import ./cells { Cells, TooMuchText, max_cell_bytes, max_text_bytes }
 import ./changes { Change }
-import ./sheets { Shape, Sheet, max_cells, max_columns, max_rows }
+import ./protocol { KeptVersion }
+import ./sheets { Identity, Shape, Sheet, max_cells, max_columns, max_rows }
 
 pub fn parse(text: Str) -> Sheet {
   var reader = csv.reader_with_blank_lines(text.trim_prefix("\u{feff}"), ',')
@@ -56,6 +59,14 @@ pub fn change_line(change: Change) -> Text {
     change.old_value,
     change.new_value,
   ])
+}
+
+pub const history_headings = "version,published,rows,columns,checksum\n"
+
+pub fn history_line(kept: KeptVersion) -> Text {
+  Identity { shape, checksum } = kept.edition.identity
+  published = kept.published.map(moment => time.Timestamp.of(moment).format_fixed(0)) else ""
+  "{kept.edition.version},{published},{shape.rows},{shape.columns},{codec.hex(checksum)}\n"
 }
 
 // People count rows and columns from 1.

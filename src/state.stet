@@ -10,7 +10,7 @@ import ./cells { Cells, same_cells_are_equal }
 import ./drafts { Batch }
 import ./pairing { Layout }
 import ./patches { Outline, Patch, Piece, Trail }
-import ./protocol { Edition, Refusal }
+import ./protocol { Edition, KeptVersion, Refusal }
 import ./retention
 import ./sheets { Identity, Sheet, Checksummed }
 
@@ -20,7 +20,8 @@ type EditionKey = (Text, Int)
 // The same, and a page's number.
 type PageKey = (Text, Int, Int)
 
-data Published { identity: Identity }
+// Servers that kept only two versions saved no time.
+data Published { identity: Identity, time: Moment? = none }
 data Page { cells: Cells }
 
 // A sheet's unfinished update, and the one connection that may carry it on.
@@ -280,7 +281,13 @@ pub fn State.stage_page(edit self, ticket: Ticket, page: Cells) {
 }
 
 // Publishes a sheet whose pages have all been staged.
-pub fn State.publish(edit self, ticket: Ticket, verified: Checksummed, layout: Layout) -> Edition {
+pub fn State.publish(
+  edit self,
+  ticket: Ticket,
+  verified: Checksummed,
+  layout: Layout,
+  time: Moment,
+) -> Edition {
   claim @spares_others(old self, ticket.name)
   claim if succeeds {
     @pages_hold((ticket.name, ticket.version), verified.sheet.cells)
@@ -300,7 +307,7 @@ pub fn State.publish(edit self, ticket: Ticket, verified: Checksummed, layout: L
   @check_ticket(ticket)
   _ = @layouts.remove_range(:under(ticket.name))
   @layouts.put((ticket.name, ticket.version), layout)
-  @editions.insert((ticket.name, ticket.version), Published { identity: verified.identity })
+  @editions.insert((ticket.name, ticket.version), Published { identity: verified.identity, time })
   @end_upload(ticket.name)
 
   // The pages were saved by earlier changes, which this one can't otherwise vouch for.

@@ -6,6 +6,7 @@ import ./samples { numbers, price_sheet }
 import ./sheet_csv { parse }
 
 const any_layout = Layout { rows: Pairing(0, 0), columns: Pairing(0, 0) }
+const any_time = Moment.epoch()
 
 fn verified(text: Str) -> Checksummed { Checksummed(parse(text)) }
 
@@ -23,7 +24,7 @@ const keep_two = retention.Limits { versions: 2 }
 
 fn update(edit state: State, text: Str, limits: retention.Limits = keep_two) -> Edition {
   ticket = stage(edit state, text, "ticket for {text}")
-  edition = state.publish(ticket, verified(text), any_layout)
+  edition = state.publish(ticket, verified(text), any_layout, any_time)
   state.drop_oldest(ticket, limits)
   edition
 }
@@ -36,7 +37,7 @@ test "a staged sheet isn't seen until it's published" {
   ticket = stage(edit state, "a,2", "second")
   expect state.current_edition("acme") == first and state.sheet("acme", 1) == parse("a,1")
 
-  second = state.publish(ticket, verified("a,2"), any_layout)
+  second = state.publish(ticket, verified("a,2"), any_layout, any_time)
   expect state.current_edition("acme") == second and state.sheet("acme", 2) == parse("a,2")
 }
 
@@ -45,10 +46,10 @@ test "a later offer voids an earlier one's ticket and pages, even if it's for th
   early = stage(edit state, each("a,1", "a,2"), "early")
   late = stage(edit state, "a,2", "late")
   expect state.stage_page(early, Cells()) fails :superseded
-  expect state.publish(early, verified("a,2"), any_layout) fails :superseded
+  expect state.publish(early, verified("a,2"), any_layout, any_time) fails :superseded
   expect state.abandon(early) fails :superseded
 
-  _ = state.publish(late, verified("a,2"), any_layout)
+  _ = state.publish(late, verified("a,2"), any_layout, any_time)
   expect state.sheet("acme", 1) == parse("a,2")
 }
 
@@ -57,7 +58,7 @@ test "offering the current sheet makes no new version, and ends any other upload
   first = update(edit state, "a,1")
   ticket = stage(edit state, "a,2", "second")
   expect state.offer("acme", first.identity, "third") == :unchanged(first)
-  expect state.publish(ticket, verified("a,2"), any_layout) fails :superseded
+  expect state.publish(ticket, verified("a,2"), any_layout, any_time) fails :superseded
 }
 
 test "only the newest versions are kept, and only the last one's layout" {
@@ -99,10 +100,10 @@ fn is_allowed(make_edit: fn(edit State, Ticket) fails Refusal) -> Bool {
 
 test "the store refuses a sheet that wasn't offered, and an edit to a published one" {
   (offered, other) = (verified("a,2"), verified("a,3"))
-  expect is_allowed((state, ticket) => _ = state.publish(ticket, offered, any_layout))
+  expect is_allowed((state, ticket) => _ = state.publish(ticket, offered, any_layout, any_time))
   expect not is_allowed((state, ticket) => {
     state.pages.put(("acme", 2, 0), Page { cells: other.sheet.cells })
-    _ = state.publish(ticket, other, any_layout)
+    _ = state.publish(ticket, other, any_layout, any_time)
   })
 
   expect not is_allowed((state, _) => state.pages.remove(("acme", 1, 0)))
@@ -124,7 +125,10 @@ fn may_drop(versions: [Int], is_publishing: Bool) -> Bool {
   ticket = stage(edit before, "a,5", "fifth")
 
   var after = copy before, tx = saved_state.fake_tx("", Moment.epoch())
-  if is_publishing { _ = after.publish(ticket, verified("a,5"), any_layout) }
+  if is_publishing {
+    _ = after.publish(ticket, verified("a,5"), any_layout, any_time)
+  }
+
   for version in versions { after.editions.remove(("acme", version)) }
   saved_state.run_rules(before, after, edit tx)
   tx.broken_rule is none
@@ -144,7 +148,7 @@ fn publish_from(pages: Str) -> Sheet? {
     var state = State {}
     :opened(ticket) = state.offer("acme", sheet.identity, "id") else panic("the sheet is a new one")
     for page in pages.split('|') { state.stage_page(ticket, parse(page).cells) }
-    _ = state.publish(ticket, sheet, any_layout)
+    _ = state.publish(ticket, sheet, any_layout, any_time)
     state.sheet("acme", 1)
   }) catch _ {
     return none
@@ -183,7 +187,7 @@ fn update_with_patch(edit state: State, sheet: Sheet, limits: retention.Limits) 
   for piece in patch?.pieces else [] { state.stage_piece(ticket, piece) }
 
   staged = copy state
-  _ = state.publish(ticket, Checksummed(sheet), layout)
+  _ = state.publish(ticket, Checksummed(sheet), layout, any_time)
   if patch is some(made) { state.keep_as_patch(ticket, made) }
   state.drop_oldest(ticket, limits)
   staged
@@ -286,4 +290,19 @@ test "the store refuses an edit to a patch" {
 
   saved_state.run_rules(before, after, edit tx)
   expect tx.broken_rule is not none
+}
+
+test "two whole versions with no times, as an older server saved them, stay as more follow" {
+  var state = State {}
+  for version in 7..=8 {
+    state.editions.put(("acme", version), Published { identity: in_week(version).identity() })
+    state.pages.put(("acme", version, 0), Page { cells: in_week(version).cells })
+    state.layouts.put(("acme", version), any_layout)
+  }
+
+  for number in 9..=10 { _ = update_with_patch(edit state, in_week(number), sixty) }
+  expect state.history("acme").map(kept => kept.published) == [none, none, any_time, any_time]
+  version = each(7..10)
+  expect state.sheet("acme", version) == in_week(version)
+  expect state.sheet_before("acme", version, 10, in_week(10)) == in_week(version)
 }

@@ -44,6 +44,7 @@ pub fn handle_connection(edit connection: Connection, tokens: config.Tokens, lim
   // Only the sheet that the request was allowed for is read or offered. Every other change takes
   // the offer's ticket, and touches only the sheet that it names.
   claim before State.current_edition(_, name) { was_allowed(name) }
+  claim before State.history(_, name) { was_allowed(name) }
   claim before State.page(_, name, _, _) { was_allowed(name) }
   claim before State.whole_sheet(_, name, _) { was_allowed(name) }
   claim before State.sheet(_, name, _) { was_allowed(name) }
@@ -80,6 +81,10 @@ fn handle_request(edit connection: Connection, tokens: config.Tokens, limits: Li
     any access.check(_, allowed, _) returned _ { allowed.sheet == name }
   }
 
+  claim before reads.send_history(_, name) {
+    any access.check(_, allowed, _) returned _ { allowed.sheet == name }
+  }
+
   claim before reads.send_sheet(_, name) {
     any access.check(_, allowed, _) returned _ { allowed.sheet == name }
   }
@@ -97,6 +102,7 @@ fn handle_request(edit connection: Connection, tokens: config.Tokens, limits: Li
   leaving_room_for_readers(holder, () => {
     match request.action {
       :status => reads.send_status(edit connection, request.sheet)
+      :history => reads.send_history(edit connection, request.sheet)
       :fetch => reads.send_sheet(edit connection, request.sheet)
       :changes => as_large_job(holder, () => reads.send_changes(edit connection, request.sheet))
       :send(offer) => {

@@ -119,7 +119,7 @@ fn publish(
 ) -> Edition {
   database.change(rules.no_caller(), (state, tx) => {
     tx.log_after_commit("published version {ticket.version} of {ticket.name}")
-    edition = state.publish(ticket, verified, layout)
+    edition = state.publish(ticket, verified, layout, tx.now)
     if patch.value is some(made) { state.keep_as_patch(ticket, made) }
     state.drop_oldest(ticket, limits)
     edition

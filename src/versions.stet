@@ -5,6 +5,13 @@ part of state
 
 // ## Reading
 
+pub fn State.history(self, name: Str) -> List<KeptVersion> {
+  @editions.all().under(name).map(row => {
+    Published { identity, time } = row.value()
+    KeptVersion { edition: Edition { version: row.key().1, identity }, published: time }
+  })
+}
+
 pub fn State.sheet(self, name: Str, version: Int) -> Sheet {
   whole = @first_whole(name, version)
   if whole == version { return @whole_sheet(name, version) }
