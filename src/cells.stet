@@ -133,6 +133,15 @@ pub fn Cells.batch_from(self, start: Size) -> Cells {
   batch
 }
 
+pub fn Cells.each_batch<E>(self, visit: fn(take Cells) fails E) fails E {
+  var start = 0
+  while start < @count() {
+    batch = @batch_from(start)
+    start += batch.count()
+    visit(batch)
+  }
+}
+
 // Cells are sent and saved with their sizes and not their ends, since a size usually takes a byte.
 pub Cells is StandIn {
   fn stand_in(self) -> (List<Size>, Text) {

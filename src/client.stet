@@ -5,7 +5,7 @@ import settings
 import server/listener { Connection, EndReason }
 import ./cells { Cells }
 import ./changes { Change }
-import ./protocol { Action, Edition, KeptVersion, Refusal, Reply, Request }
+import ./protocol { Action, Edition, KeptVersion, NotKept, Refusal, Reply, Request, Version }
 import ./sender
 import ./sheets { Sheet }
 import ./wire { BadMessage }
@@ -29,9 +29,12 @@ pub fn Remote.history(self) -> List<KeptVersion> {
   })
 }
 
-pub fn Remote.fetch(self) -> Sheet {
-  @request(:fetch, (edit connection) => {
-    identity = receive_edition(edit connection).identity
+pub fn Remote.fetch(self, at: Version?) -> Sheet {
+  action: Action = if at is some(version) { :fetch_at(version) } else { :fetch }
+  @request(action, (edit connection) => {
+    Edition { version, identity } = receive_edition(edit connection)
+    if at is not none and at != version { fail BadMessage {} }
+
     var all_cells = Cells()
     while all_cells.count() < identity.shape.area() {
       :cells(page) = receive(edit connection) else fail BadMessage {}
@@ -80,7 +83,7 @@ pub fn Remote.send(self, sheet: Sheet) -> Receipt {
 fn Remote.request<T: Owned>(
   self,
   action: Action,
-  converse: fn(edit Connection) -> T fails Refusal | BadMessage | EndReason,
+  converse: fn(edit Connection) -> T fails Refusal | NotKept | BadMessage | EndReason,
 ) -> T {
   socket = net.connect(@server.host, @server.port)
   var connection = listener.wrap_outgoing(socket.id(), patience)
@@ -90,6 +93,9 @@ fn Remote.request<T: Owned>(
   } catch e {
     match e {
       Refusal(reason) => fail error.other("{reason.message}")
+      NotKept { version, oldest, newest } => fail error.other(
+        "version {version} isn't kept: the oldest is {oldest} and the newest is {newest}"
+      )
       BadMessage(_) => fail error.other("the server sent something that makes no sense")
       EndReason(_) => fail error.other("the connection was lost")
     }
@@ -99,6 +105,7 @@ fn Remote.request<T: Owned>(
 fn receive(edit connection: Connection) -> Reply {
   reply = wire.receive<Reply>(edit connection)
   if reply is :refused(reason) { fail reason }
+  if reply is :not_kept(missing) { fail missing }
   reply
 }
 

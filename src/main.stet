@@ -10,7 +10,7 @@ import server/config
 import server/listener
 import server/saved_state
 import ./client { Remote }
-import ./protocol { Edition }
+import ./protocol { Edition, Version }
 import ./retention { Limits, VersionCount }
 import ./sheet_csv
 import ./state { database }
@@ -21,7 +21,7 @@ import ./talk
 type Command =
   | serve(ServerOptions)                              // run the server
   | send(sheet: Text, file: cli.File, ClientOptions)  // update a sheet from a CSV file
-  | fetch(sheet: Text, ClientOptions)                 // print a sheet as CSV
+  | fetch(sheet: Text, FetchOptions)                  // print a sheet as CSV
   | changes(sheet: Text, ClientOptions)               // print what its last update changed, as CSV
   | status(sheet: Text, ClientOptions)                // print a sheet's version, size and checksum
   | history(sheet: Text, ClientOptions)               // print the versions that are kept, as CSV
@@ -38,17 +38,24 @@ data ClientOptions {
   server: settings.Peer,  // where the server is
 }
 
+data FetchOptions {
+  server: settings.Peer,  // where the server is
+  at: Version?,           // the version to print (the current one by default)
+}
+
 fn main() {
   match cli.read<Command>("sheets") {
     :serve(options) => serve(options)
-    :send(sheet, file, options) => send(options.remote(sheet), file.path())
+    :send(sheet, file, options) => send(remote_sheet(options.server, sheet), file.path())
     :fetch(sheet, options) => {
-      fetched = options.remote(sheet).fetch()
+      fetched = remote_sheet(options.server, sheet).fetch(options.at)
       sheet_csv.write_sheet(fetched, line => Stdout.write(line))
     }
-    :changes(sheet, options) => print_changes(options.remote(sheet))
-    :status(sheet, options) => { Console.print(describe(options.remote(sheet).status())) }
-    :history(sheet, options) => print_history(options.remote(sheet))
+    :changes(sheet, options) => print_changes(remote_sheet(options.server, sheet))
+    :status(sheet, options) => {
+      Console.print(describe(remote_sheet(options.server, sheet).status()))
+    }
+    :history(sheet, options) => print_history(remote_sheet(options.server, sheet))
   }
 }
 
@@ -73,9 +80,9 @@ fn listen(address: net.Address, tokens: config.Tokens, limits: Limits) {
   if not has_listened { tasks.quit(1) }
 }
 
-fn ClientOptions.remote(self, sheet: Str) -> Remote {
+fn remote_sheet(server: settings.Peer, sheet: Str) -> Remote {
   token = settings.secret("TOKEN") else fail config.exit_error(2, "set TOKEN to your token")
-  Remote { server: @server, token, sheet }
+  Remote { server, token, sheet }
 }
 
 fn send(remote: Remote, file: Path) {

@@ -81,7 +81,7 @@ fn is_failure(outcome: CommandResult, message: Str) -> Bool {
 
 test "a sheet that was never sent can't be read" {
   with_server(() => {
-    command = each("status", "fetch", "changes", "history")
+    command = each("status", "fetch", "changes", "history", "fetch --at 1")
     expect is_failure(run("{command} acme"), "that sheet hasn't been published")
   })
 }
@@ -461,6 +461,43 @@ test "a server won't start with a number of versions that's out of range" {
     outcome = host("other")
       .run_command("TOKENS=a:{token_of("a")} serve --listen 0.0.0.0:8091 --keep {keep}")
     expect outcome.exit_code == 2 and outcome.stderr.contains("--keep")
+  })
+}
+
+test "each kept version can be fetched, even after a power failure" {
+  with_january(() => {
+    power_loss()
+    start([])
+    for at, text in january {
+      expect kitchen("fetch acme --at {at + 1}") == CommandResult { stdout: text }
+    }
+  })
+}
+
+fn is_not_kept(command: Str, version: Int) -> Bool {
+  is_failure(
+    kitchen(command),
+    "version {version} isn't kept: the oldest is 2 and the newest is 5\n",
+  )
+}
+
+test "a version that has gone, or is still to come, isn't fetched" {
+  with_january(() => {
+    _ = send_cells(january[1])
+
+    // The next version is on its way.
+    expect offer("sender", last_week) is some(:question(_))
+    for version in [1, 6, Int.max_value()] {
+      expect is_not_kept("fetch acme --at {version}", version)
+    }
+  })
+}
+
+test "an earlier version that takes several batches is fetched whole" {
+  with_server(() => {
+    for price in ["1.50", "1.60"] { _ = send_cells(long_sheet(price)) }
+    expect stored_rows("outlines").size == 1
+    expect kitchen("fetch acme --at 1").stdout == long_sheet("1.50")
   })
 }
 

@@ -10,11 +10,12 @@ pub data Request { token: Text, sheet: Text, action: Action }
 pub Request is Bytes
 
 pub type Action =
-  | status          // The reply is the current edition.
-  | fetch           // The replies are the current edition, and then its cells in reading order.
-  | changes         // The replies are batches of the latest change list, and then an empty batch.
+  | status  // The reply is the current edition.
+  | fetch  // The replies are the current edition, and then its cells in reading order.
+  | changes  // The replies are batches of the latest change list, and then an empty batch.
   | send(Identity)  // The replies are questions, and at last the edition that has this identity.
-  | history         // The reply lists the versions that are kept.
+  | history  // The reply lists the versions that are kept.
+  | fetch_at(Version)  // The replies are as for `fetch`.
 
 // Everything that the server says.
 pub type Reply =
@@ -24,6 +25,7 @@ pub type Reply =
   | history(List<KeptVersion>)  // oldest first
   | question(Question)  // The client sends an Answer.
   | refused(Refusal)  // This can come in place of any other reply, and ends the connection.
+  | not_kept(NotKept)  // So can this.
 
 pub Reply is Bytes
 
@@ -42,10 +44,15 @@ pub type Answer =
 
 pub Answer is Bytes
 
+pub type Version = Int where it >= 1
+
 // A published version of a sheet. The first is version 1.
 pub data Edition { version: Int, identity: Identity }
 
 pub data KeptVersion { edition: Edition, published: Moment? }
+
+// A version that has gone, or doesn't exist yet.
+pub data NotKept { version: Int, oldest: Int, newest: Int }
 
 pub table Refusal | message: Literal {
   bad_message     | "the server didn't understand a message"

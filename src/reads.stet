@@ -4,7 +4,7 @@ import server/listener { Connection }
 import ./cells { batch_bytes }
 import ./changes { Change, ChangeList }
 import ./protocol { Refusal, Reply }
-import ./state { database }
+import ./state { State, database }
 import ./wire
 import ./work
 
@@ -29,6 +29,13 @@ pub fn send_sheet(edit connection: Connection, name: Str) {
     wire.send(edit connection, Reply.cells(page))
     number += 1
   }
+}
+
+pub fn send_version(edit connection: Connection, saved: State, name: Str, version: Int) {
+  edition = saved.edition(name, version)
+  sheet = work.aside(() => Frozen.of(saved.sheet(name, version)))
+  wire.send(edit connection, Reply.edition(edition))
+  sheet.cells.each_batch(batch => wire.send(edit connection, Reply.cells(batch)))
 }
 
 pub fn send_changes(edit connection: Connection, name: Str) {

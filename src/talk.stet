@@ -8,10 +8,10 @@ import server/saved_state
 import server/slots
 import ./access
 import ./cells { TooMuchText }
-import ./protocol { Refusal, Reply, Request }
+import ./protocol { NotKept, Refusal, Reply, Request }
 import ./reads
 import ./retention { Limits }
-import ./state { State }
+import ./state { State, database }
 import ./update
 import ./wire { BadMessage }
 
@@ -20,9 +20,10 @@ const max_request_bytes = 4_096
 // Only the request has a time limit. An update's answers may come over a slow link.
 const max_request_time = 5m
 
-// An update or a change list holds whole sheets in memory, so only a few run at once. Suppliers may
-// be slow for as long as they like, so readers have a pool of their own. A token's holder gets two
-// jobs, so that it can reconnect while the server still waits on its lost connection.
+// An update, a change list or an earlier version holds whole sheets in memory, so only a few run at
+// once. Suppliers may be slow for as long as they like, so readers have a pool of their own. A
+// token's holder gets two jobs, so that it can reconnect while the server still waits on its lost
+// connection.
 const max_large_jobs_per_pool = 3
 const max_large_jobs_per_holder = 2
 
@@ -45,6 +46,7 @@ pub fn handle_connection(edit connection: Connection, tokens: config.Tokens, lim
   // the offer's ticket, and touches only the sheet that it names.
   claim before State.current_edition(_, name) { was_allowed(name) }
   claim before State.history(_, name) { was_allowed(name) }
+  claim before State.edition(_, name, _) { was_allowed(name) }
   claim before State.page(_, name, _, _) { was_allowed(name) }
   claim before State.whole_sheet(_, name, _) { was_allowed(name) }
   claim before State.sheet(_, name, _) { was_allowed(name) }
@@ -56,6 +58,7 @@ pub fn handle_connection(edit connection: Connection, tokens: config.Tokens, lim
   handle_request(edit connection, tokens, limits) catch e {
     refusal: Refusal = match e {
       protocol.Refusal(reason) => reason
+      NotKept(missing) => return wire.send(edit connection, Reply.not_kept(missing))
       BadMessage(_) => :bad_message
       TooMuchText(_) => :too_large
       error.Error(failure) => {
@@ -89,6 +92,10 @@ fn handle_request(edit connection: Connection, tokens: config.Tokens, limits: Li
     any access.check(_, allowed, _) returned _ { allowed.sheet == name }
   }
 
+  claim before reads.send_version(_, _, name, _) {
+    any access.check(_, allowed, _) returned _ { allowed.sheet == name }
+  }
+
   claim before reads.send_changes(_, name) {
     any access.check(_, allowed, _) returned _ { allowed.sheet == name }
   }
@@ -104,6 +111,9 @@ fn handle_request(edit connection: Connection, tokens: config.Tokens, limits: Li
       :status => reads.send_status(edit connection, request.sheet)
       :history => reads.send_history(edit connection, request.sheet)
       :fetch => reads.send_sheet(edit connection, request.sheet)
+      :fetch_at(version) => as_large_read(holder, saved => {
+        reads.send_version(edit connection, saved, request.sheet, version)
+      })
       :changes => as_large_job(holder, () => reads.send_changes(edit connection, request.sheet))
       :send(offer) => {
         edition =
@@ -124,6 +134,12 @@ fn leaving_room_for_readers<E>(holder: Str, work: fn() fails E) {
   }
 
   slots.try_run(limit, "suppliers", work) else fail Refusal.busy
+}
+
+// The snapshot comes first, so that no version goes while the request waits for its place.
+fn as_large_read<E>(holder: Str, send: fn(State) fails E) {
+  saved = database.state()
+  as_large_job(holder, () => send(saved.value))
 }
 
 fn as_large_job<R, E>(holder: Str, job: fn() -> R fails E) -> R {

@@ -92,12 +92,9 @@ fn ask(edit connection: Connection, question: Question) -> Answer {
 
 // Saves the new sheet's pages, and the pieces of a patch for the old one, which it returns.
 fn stage(ticket: Ticket, old_sheet: Sheet, new_sheet: Sheet, guess: Layout) -> Frozen<Patch?> {
-  var staged = 0
-  while staged < new_sheet.cells.count() {
-    page = new_sheet.cells.batch_from(staged)
+  new_sheet.cells.each_batch(page => {
     database.change(rules.no_caller(), (state, _) => state.stage_page(ticket, page))
-    staged += page.count()
-  }
+  })
 
   // The guess makes the smaller patch, since it pairs whatever is alike, even under another code.
   patch = work.aside(() => Frozen.of(Patch.between(old_sheet, new_sheet, guess)))

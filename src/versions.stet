@@ -12,6 +12,23 @@ pub fn State.history(self, name: Str) -> List<KeptVersion> {
   })
 }
 
+pub fn State.edition(self, name: Str, version: Int) -> Edition {
+  // A version is refused unless it's kept, and is never answered from another.
+  claim succeeds == (@editions.row((name, version)) is not none)
+  claim if succeeds {
+    result.version == version and @editions.row((name, version))?.identity == result.identity
+  }
+
+  if @editions.get((name, version)) is some(found) {
+    return Edition { version, identity: found.identity }
+  }
+
+  kept = @editions.all().under(name).keys()
+  (some((_, oldest)), some((_, newest))) =
+    (kept.first(), kept.last()) else fail Refusal.no_such_sheet
+  fail NotKept { version, oldest, newest }
+}
+
 pub fn State.sheet(self, name: Str, version: Int) -> Sheet {
   whole = @first_whole(name, version)
   if whole == version { return @whole_sheet(name, version) }
