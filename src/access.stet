@@ -42,7 +42,7 @@ fn is_allowed(holder: Str, request: Request) -> Bool {
   if not is_reader(holder) { return holder == request.sheet }
 
   match request.action {
-    :status | :fetch | :changes | :history | :fetch_at(_) => true
+    :status | :fetch | :changes | :history | :fetch_at(_) | :changes_in(_) => true
     :send(_) => false
   }
 }

@@ -5,7 +5,7 @@ import settings
 import server/listener { Connection, EndReason }
 import ./cells { Cells }
 import ./changes { Change }
-import ./protocol { Action, Edition, KeptVersion, NotKept, Refusal, Reply, Request, Version }
+import ./protocol { Action, Edition, KeptVersion, NotKept, Refusal, Reply, Request, Span, Version }
 import ./sender
 import ./sheets { Sheet }
 import ./wire { BadMessage }
@@ -48,8 +48,9 @@ pub fn Remote.fetch(self, at: Version?) -> Sheet {
   })
 }
 
-pub fn Remote.each_change(self, visit: fn(Change)) {
-  @request(:changes, (edit connection) => {
+pub fn Remote.each_change(self, span: Span, visit: fn(Change)) {
+  action: Action = if span == Span {} { :changes } else { :changes_in(span) }
+  @request(action, (edit connection) => {
     loop {
       :changes(batch) = receive(edit connection) else fail BadMessage {}
       if batch.is_empty() { return }

@@ -10,7 +10,7 @@ import server/config
 import server/listener
 import server/saved_state
 import ./client { Remote }
-import ./protocol { Edition, Version }
+import ./protocol { Edition, Span, Version, VersionOrZero, is_in_order }
 import ./retention { Limits, VersionCount }
 import ./sheet_csv
 import ./state { database }
@@ -22,7 +22,7 @@ type Command =
   | serve(ServerOptions)                              // run the server
   | send(sheet: Text, file: cli.File, ClientOptions)  // update a sheet from a CSV file
   | fetch(sheet: Text, FetchOptions)                  // print a sheet as CSV
-  | changes(sheet: Text, ClientOptions)               // print what its last update changed, as CSV
+  | changes(sheet: Text, ChangesOptions)              // print what changed in a sheet, as CSV
   | status(sheet: Text, ClientOptions)                // print a sheet's version, size and checksum
   | history(sheet: Text, ClientOptions)               // print the versions that are kept, as CSV
 
@@ -43,6 +43,12 @@ data FetchOptions {
   at: Version?,           // the version to print (the current one by default)
 }
 
+data ChangesOptions {
+  server: settings.Peer,  // where the server is
+  since: VersionOrZero?,  // the version to start from (the one before --at by default)
+  at: Version?,           // the version to end at (the current one by default)
+} where is_in_order(since, at), "--since is above --at"
+
 fn main() {
   match cli.read<Command>("sheets") {
     :serve(options) => serve(options)
@@ -51,7 +57,12 @@ fn main() {
       fetched = remote_sheet(options.server, sheet).fetch(options.at)
       sheet_csv.write_sheet(fetched, line => Stdout.write(line))
     }
-    :changes(sheet, options) => print_changes(remote_sheet(options.server, sheet))
+    :changes(sheet, options) => {
+      print_changes(remote_sheet(options.server, sheet), Span {
+        since: options.since,
+        at: options.at,
+      })
+    }
     :status(sheet, options) => {
       Console.print(describe(remote_sheet(options.server, sheet).status()))
     }
@@ -94,11 +105,12 @@ fn send(remote: Remote, file: Path) {
   )
 }
 
-fn print_changes(remote: Remote) {
+fn print_changes(remote: Remote, span: Span) {
   // The headings wait for the server's reply, so that a refusal prints nothing.
   var headings: Text = sheet_csv.change_headings
   remote.each_change(
-    change => Stdout.write(replace(edit headings, "") + sheet_csv.change_line(change))
+    span,
+    change => Stdout.write(replace(edit headings, "") + sheet_csv.change_line(change)),
   )
   Stdout.write(headings)
 }

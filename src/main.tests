@@ -81,7 +81,7 @@ fn is_failure(outcome: CommandResult, message: Str) -> Bool {
 
 test "a sheet that was never sent can't be read" {
   with_server(() => {
-    command = each("status", "fetch", "changes", "history", "fetch --at 1")
+    command = each("status", "fetch", "changes", "history", "fetch --at 1", "changes --since 0")
     expect is_failure(run("{command} acme"), "that sheet hasn't been published")
   })
 }
@@ -498,6 +498,98 @@ test "an earlier version that takes several batches is fetched whole" {
     for price in ["1.50", "1.60"] { _ = send_cells(long_sheet(price)) }
     expect stored_rows("outlines").size == 1
     expect kitchen("fetch acme --at 1").stdout == long_sheet("1.50")
+  })
+}
+
+fn listed(command: Str) -> List<Text> {
+  outcome = kitchen(command)
+  expect outcome.exit_code == 0 and outcome.stdout.starts_with(sheet_csv.change_headings)
+  outcome.stdout.lines()[1..].map(line => copy line)
+}
+
+test "the list since an earlier version leaves out what came between" {
+  with_january(() => {
+    expect listed("changes acme --since 1") == [
+      "row_removed,,,4,,C3,,,",
+      "row_inserted,4,,,,Z9,,,",
+      "cell_changed,1,2,1,2,code,price 15 Jan,price 1 Jan,price 15 Jan",
+      "cell_changed,2,2,2,2,A1,price 15 Jan,1.50,1.70",
+    ]
+
+    expect listed("changes acme --since 4") == []
+    expect listed("changes acme --since 0") == listed("changes acme")
+    expect listed("changes acme").map(line => copy line.cut('_').0)
+      == ["column", "column", "row", "row", "row", "row"]
+  })
+}
+
+test "an earlier update's list can still be read" {
+  with_january(() => {
+    expect listed(each("changes acme --at 2", "changes acme --since 1 --at 2")) == [
+      "row_inserted,5,,,,D4,,,",
+      "cell_changed,1,2,1,2,code,price 8 Jan,price 1 Jan,price 8 Jan",
+      "cell_changed,2,2,2,2,A1,price 8 Jan,1.50,1.60",
+      "cell_changed,3,2,3,2,B2,price 8 Jan,3.00,3.10",
+    ]
+  })
+}
+
+test "the list between any two versions is the one that sending just those gives" {
+  with_server(() => {
+    sent: List<Text> = [before_swap, after_swap, "", last_week, this_week, last_week] + january[..2]
+    for text in sent { _ = send_cells(text) }
+
+    since = each(0..sent.size)
+    write_csv("since.csv", if since == 0 { "" } else { sent[since - 1] })
+    for at in since + 1..=sent.size {
+      write_csv("at.csv", sent[at - 1])
+      for file in ["since.csv", "at.csv"] {
+        expect run("send rival {file}", "rival").exit_code == 0
+      }
+
+      is_resent = (since, at) is (0, 3) | (4, 6)
+      expect listed("changes acme --since {since} --at {at}")
+        == if is_resent { [] } else { listed("changes rival") }
+    }
+  })
+}
+
+test "a list is refused if either version is missing, and names the earlier if both are" {
+  with_january(() => {
+    _ = send_cells(january[1])
+    expect listed("changes acme --since 2") == []
+    expect listed("changes acme --since 0 --at 2").size == 7
+    for (options, version) in [
+      ("--since 1", 1),
+      ("--at 2", 1),
+      ("--at 1", 1),
+      ("--since 1 --at 1", 1),
+      ("--since 1 --at 6", 1),
+      ("--since 0 --at 6", 6),
+      ("--since 6", 6),
+      ("--at 6", 6),
+      ("--at 9", 8),
+    ] {
+      expect is_not_kept("changes acme {options}", version)
+    }
+  })
+}
+
+test "a version that's out of range, or isn't a whole number, is a bad option" {
+  with_january(() => {
+    for command in [
+      "changes acme --since 4 --at 3",
+      "changes acme --since last",
+      "changes acme --since -1",
+      "changes acme --since 1.0",
+      "changes acme --at 0",
+      "fetch acme --at 0",
+      "fetch acme --at 1e0",
+      "fetch acme --at=",
+    ] {
+      outcome = kitchen(command)
+      expect outcome.exit_code == 2 and outcome.stdout == ""
+    }
   })
 }
 

@@ -16,6 +16,7 @@ pub type Action =
   | send(Identity)  // The replies are questions, and at last the edition that has this identity.
   | history  // The reply lists the versions that are kept.
   | fetch_at(Version)  // The replies are as for `fetch`.
+  | changes_in(Span)  // The replies are as for `changes`.
 
 // Everything that the server says.
 pub type Reply =
@@ -45,6 +46,17 @@ pub type Answer =
 pub Answer is Bytes
 
 pub type Version = Int where it >= 1
+
+// Version 0 is the empty sheet.
+pub type VersionOrZero = Int where it >= 0
+
+// The versions that a change list goes from and to. `at` defaults to the current one, and `since`
+// to the one before `at`.
+pub data Span { since: VersionOrZero? = none, at: Version? = none } where is_in_order(since, at)
+
+pub fn is_in_order(since: Int?, at: Int?) -> Bool {
+  if since is some(from) and at is some(to) { from <= to } else { true }
+}
 
 // A published version of a sheet. The first is version 1.
 pub data Edition { version: Int, identity: Identity }

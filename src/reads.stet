@@ -3,7 +3,8 @@
 import server/listener { Connection }
 import ./cells { batch_bytes }
 import ./changes { Change, ChangeList }
-import ./protocol { Refusal, Reply }
+import ./protocol { Refusal, Reply, Span }
+import ./reconcile
 import ./state { State, database }
 import ./wire
 import ./work
@@ -38,9 +39,32 @@ pub fn send_version(edit connection: Connection, saved: State, name: Str, versio
   sheet.cells.each_batch(batch => wire.send(edit connection, Reply.cells(batch)))
 }
 
-pub fn send_changes(edit connection: Connection, name: Str) {
+pub fn send_changes(edit connection: Connection, saved: State, name: Str, span: Span) {
+  (since, at) = saved.ends_of(name, span)
+  if since.identity != at.identity {
+    list = work.aside(() => {
+      new_sheet = saved.sheet(name, at.version)
+      old_sheet = saved.sheet_before(name, since.version, at.version, new_sheet)
+
+      // The last update saved its matching, which makes the usual request quick.
+      layout = if span == Span {} {
+        saved.layout(name, at.version) else panic("an edition is published with its layout")
+      } else {
+        reconcile.layout_between(old_sheet, new_sheet)
+      }
+
+      Frozen.of(ChangeList(old_sheet, new_sheet, layout))
+    })
+
+    send_batches(edit connection, list.value)
+  }
+
+  wire.send(edit connection, Reply.changes([]))
+}
+
+fn send_batches(edit connection: Connection, list: ChangeList) {
   var batch = List<Change>(), bytes = 0
-  load_changes(name).each(change => {
+  list.each(change => {
     bytes += rough_size(change)
     batch.push(change)
     if bytes >= batch_bytes {
@@ -50,18 +74,6 @@ pub fn send_changes(edit connection: Connection, name: Str) {
   })
 
   if not batch.is_empty() { wire.send(edit connection, Reply.changes(batch)) }
-  wire.send(edit connection, Reply.changes([]))
-}
-
-fn load_changes(name: Str) -> Frozen<ChangeList> {
-  saved = database.state()
-  version = saved.current_edition(name)?.version else fail Refusal.no_such_sheet
-  work.aside(() => {
-    layout = saved.layout(name, version) else panic("an edition is published with its layout")
-    new_sheet = saved.sheet(name, version)
-    old_sheet = saved.sheet_before(name, version - 1, version, new_sheet)
-    Frozen.of(ChangeList(old_sheet, new_sheet, layout))
-  })
 }
 
 fn rough_size(change: Change) -> Int {

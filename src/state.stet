@@ -10,7 +10,7 @@ import ./cells { Cells, same_cells_are_equal }
 import ./drafts { Batch }
 import ./pairing { Layout }
 import ./patches { Outline, Patch, Piece, Trail }
-import ./protocol { Edition, KeptVersion, NotKept, Refusal }
+import ./protocol { Edition, KeptVersion, NotKept, Refusal, Span }
 import ./retention
 import ./sheets { Identity, Sheet, Checksummed }
 

@@ -8,7 +8,7 @@ import server/saved_state
 import server/slots
 import ./access
 import ./cells { TooMuchText }
-import ./protocol { NotKept, Refusal, Reply, Request }
+import ./protocol { NotKept, Refusal, Reply, Request, Span }
 import ./reads
 import ./retention { Limits }
 import ./state { State, database }
@@ -47,6 +47,7 @@ pub fn handle_connection(edit connection: Connection, tokens: config.Tokens, lim
   claim before State.current_edition(_, name) { was_allowed(name) }
   claim before State.history(_, name) { was_allowed(name) }
   claim before State.edition(_, name, _) { was_allowed(name) }
+  claim before State.ends_of(_, name, _) { was_allowed(name) }
   claim before State.page(_, name, _, _) { was_allowed(name) }
   claim before State.whole_sheet(_, name, _) { was_allowed(name) }
   claim before State.sheet(_, name, _) { was_allowed(name) }
@@ -96,7 +97,7 @@ fn handle_request(edit connection: Connection, tokens: config.Tokens, limits: Li
     any access.check(_, allowed, _) returned _ { allowed.sheet == name }
   }
 
-  claim before reads.send_changes(_, name) {
+  claim before reads.send_changes(_, _, name, _) {
     any access.check(_, allowed, _) returned _ { allowed.sheet == name }
   }
 
@@ -114,7 +115,12 @@ fn handle_request(edit connection: Connection, tokens: config.Tokens, limits: Li
       :fetch_at(version) => as_large_read(holder, saved => {
         reads.send_version(edit connection, saved, request.sheet, version)
       })
-      :changes => as_large_job(holder, () => reads.send_changes(edit connection, request.sheet))
+      :changes => as_large_read(holder, saved => {
+        reads.send_changes(edit connection, saved, request.sheet, Span {})
+      })
+      :changes_in(span) => as_large_read(holder, saved => {
+        reads.send_changes(edit connection, saved, request.sheet, span)
+      })
       :send(offer) => {
         edition =
           as_large_job(holder, () => update.run(edit connection, request.sheet, offer, limits))

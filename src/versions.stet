@@ -29,6 +29,29 @@ pub fn State.edition(self, name: Str, version: Int) -> Edition {
   fail NotKept { version, oldest, newest }
 }
 
+// Returns the editions that a change list goes from and to. If both are missing, it names the
+// first.
+pub fn State.ends_of(self, name: Str, span: Span) -> (Edition, Edition) {
+  claim if succeeds {
+    (span.at is none or span.at == result.1.version)
+      and result.0.version == (span.since else (result.1.version - 1))
+      and @editions.row((name, result.1.version))?.identity == result.1.identity
+      and (result.0.version == 0
+        or @editions.row((name, result.0.version))?.identity == result.0.identity)
+  }
+
+  current = @current_edition(name) else fail Refusal.no_such_sheet
+  at = span.at else current.version
+  since = span.since else (at - 1)
+  first = if since == 0 {
+    Edition { version: 0, identity: Sheet.empty().identity() }
+  } else {
+    @edition(name, since)
+  }
+
+  (first, @edition(name, at))
+}
+
 pub fn State.sheet(self, name: Str, version: Int) -> Sheet {
   whole = @first_whole(name, version)
   if whole == version { return @whole_sheet(name, version) }
