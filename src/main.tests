@@ -2,12 +2,12 @@
 import bytes
 import tasks
 import server/scenarios {
-  CommandResult, checkpoint, close, host, move_clock, power_loss, send_sigterm, set_disk_fault,
-  start, stored_rows, wait, write_bytes, write_bytes_until,
+  CommandResult, checkpoint, close, host, kill, move_clock, power_loss, send_sigterm,
+  set_disk_fault, start, stored_rows, wait, write_bytes, write_bytes_until,
 }
 import ./cells { max_cell_bytes }
-import ./protocol { Action, Answer, Reply, Request }
-import ./samples { sheet_by }
+import ./protocol { Action, Answer, Reply, Request, Span }
+import ./samples { numbers, price_sheet, sheet_by }
 import ./sender
 import ./sheet_csv
 import ./wire
@@ -593,6 +593,81 @@ test "a version that's out of range, or isn't a whole number, is a bad option" {
   })
 }
 
+test "a restart with a smaller --keep drops nothing until that sheet's next version" {
+  with_january(() => {
+    _ = send_cells(january[1])
+    history = kitchen("history acme")
+    expect offer("sender", last_week) is some(:question(:cells(_)))
+    kill()
+    start(["serve", "--listen", "0.0.0.0:8090", "--keep", "2"])
+
+    // Nor does another sheet's update, or the current sheet sent again.
+    expect run("send rival prices.csv", "rival").exit_code == 0
+    _ = send_cells(january[1])
+    expect kitchen("history acme") == history and kitchen("fetch acme --at 2").stdout == january[1]
+
+    _ = send_cells(last_week)
+    expect kept_versions() == [5, 6]
+  })
+}
+
+// These are enough alike to be kept as patches.
+fn weekly(week: Int) -> Text {
+  var text = ""
+  sheet = price_sheet("code name price", numbers(week, week + 12), repriced: [week + 5])
+  sheet_csv.write_sheet(sheet, line => text.add(line))
+  text
+}
+
+// Keeps three versions, and begins with them.
+fn with_three_weeks(scene: fn()) {
+  with_server_options(["--keep", "3"], () => {
+    for week in 1..=3 { _ = send_cells(weekly(week)) }
+    expect stored_rows("outlines").size == 2
+    scene()
+  })
+}
+
+fn expect_weeks(first: Int, last: Int) {
+  expect kept_versions() == numbers(first, last + 1).map(week => some(week))
+  for week in first..=last {
+    expect kitchen("fetch acme --at {week}").stdout == weekly(week)
+  }
+}
+
+test "whatever fails in an update, every kept version reads as it was published" {
+  with_three_weeks(() => {
+    write_csv("next.csv", weekly(4))
+    outcome = simulate(() => run("send acme next.csv"))
+    newest = if outcome.exit_code == 0 or fetch() == weekly(4) { 4 } else { 3 }
+    expect_weeks(newest - 2, newest)
+
+    for week in 4..=5 { _ = send_cells(weekly(week)) }
+    power_loss()
+    start([])
+    expect_weeks(3, 5)
+  })
+}
+
+test "readers get the versions that they ask for, or a refusal, while an update drops one" {
+  with_three_weeks(() => {
+    list = kitchen("changes acme --since 1 --at 3")
+    write_csv("next.csv", weekly(4))
+    (sent, fetched, compared) = simulate(only: [], () => {
+      tasks.all(
+        () => run("send acme next.csv"),
+        () => kitchen("fetch acme --at 1"),
+        () => kitchen("changes acme --since 1 --at 3"),
+      )
+    })
+
+    refusal = "version 1 isn't kept: the oldest is 2 and the newest is 4"
+    expect sent.exit_code == 0
+    expect fetched == CommandResult { stdout: weekly(1) } or is_failure(fetched, refusal)
+    expect compared == list or is_failure(compared, refusal)
+  })
+}
+
 // ## Access
 
 test "another supplier or a stranger can neither read a sheet nor disturb its update" {
@@ -610,7 +685,14 @@ test "another supplier or a stranger can neither read a sheet nor disturb its up
 // All that a holder is sent for each request about acme's sheet, and how long the replies take.
 fn replies_to(holder: Str) -> List<(List<u8>, Bool, Int)> {
   offers = [last_week, this_week].map(text => Action.send(sheet_csv.parse(text).identity()))
-  actions: List<Action> = [:status, :fetch, :changes]
+  actions: List<Action> = [
+    :status,
+    :fetch,
+    :changes,
+    :history,
+    :fetch_at(1),
+    :changes_in(Span { since: 99 }),
+  ]
   (actions + offers).map(action => {
     since = checkpoint()
     request = Request { token: token_of(holder), sheet: "acme", action }
@@ -622,7 +704,7 @@ fn replies_to(holder: Str) -> List<(List<u8>, Bool, Int)> {
 test "an outsider can't tell whether a sheet exists, what it holds, or whether it's being sent" {
   with_server(() => {
     holder = each("rival", "acm", "acme2", "stranger")
-    denials = List.filled(5, (wire.frame(Reply.refused(:denied)), true, 0))
+    denials = List.filled(8, (wire.frame(Reply.refused(:denied)), true, 0))
     expect replies_to(holder) == denials
 
     expect offer("first", last_week) is some(:question(_))
@@ -641,6 +723,14 @@ test "an outsider can't tell whether a sheet exists, what it holds, or whether i
   })
 }
 
+test "another supplier is refused a sheet's versions, whichever exist" {
+  with_january(() => {
+    for command in ["history acme", "fetch acme --at 2", "changes acme --since 99"] {
+      expect is_failure(run(command, "rival"), "that token may not do that")
+    }
+  })
+}
+
 test "a name that has no token is refused just as another supplier's is" {
   with_server(() => {
     _ = send_cells(last_week)
@@ -656,7 +746,8 @@ test "a name that has no token is refused just as another supplier's is" {
 fn own_session(holder: Str) -> List<CommandResult> {
   write_csv("first.csv", last_week)
   write_csv("second.csv", this_week)
-  reads = ["status", "fetch", "changes"].map(command => "{command} {holder}")
+  commands: List<Text> = ["fetch --at 1", "changes --since 1", "status", "fetch", "changes"]
+  reads = commands.map(command => "{command} {holder}")
   (reads + ["send {holder} first.csv", "send {holder} second.csv"] + reads).map(
     command => run(command, holder)
   )
@@ -677,8 +768,8 @@ test "a supplier's own sheet shows nothing of another's, even with the same cell
 test "a reader can read any sheet, and send none" {
   with_server(() => {
     _ = send_cells(last_week)
-    for command in ["status acme", "fetch acme", "changes acme"] {
-      expect run(command, "reader/kitchen") == run(command)
+    for command in ["status", "fetch", "changes", "history", "fetch --at 1", "changes --since 0"] {
+      expect run("{command} acme", "reader/kitchen") == run("{command} acme")
     }
 
     for name in ["acme", "reader/kitchen"] {
@@ -755,13 +846,14 @@ test "a client that hasn't shown a token gets only five minutes for its request"
 }
 
 // What a client begins on a connection, before it stops answering or reading.
-type Stall = sending | listing | fetching
+type Stall = sending | listing | fetching | fetching_version
 
 fn stall(connection: Str, holder: Str, sheet: Str, how: Stall) {
   action: Action = match how {
     :sending => :send(sheet_csv.parse("a,1\n").identity())
     :listing => :changes
     :fetching => :fetch
+    :fetching_version => :fetch_at(1)
   }
 
   request = Request { token: token_of(holder), sheet, action }
@@ -802,6 +894,42 @@ test "a fourth supplier waits for a place, and so does a fourth reader" {
     since = checkpoint()
     expect run("changes acme", fourth).exit_code == 0
     expect 50_000 < checkpoint().at - since.at < 70_000
+  })
+}
+
+test "a read that waits for a place keeps its versions, though they go meanwhile" {
+  with_three_weeks(() => {
+    command = each("fetch acme --at 1", "changes acme --since 1")
+    expected = kitchen(command)
+    publish_long_items(["rival"])
+    for connection in ["first", "second"] { stall(connection, "reader/kitchen", "rival", :listing) }
+
+    (outcome, _) = tasks.all(
+      () => kitchen(command),
+      () => {
+        wait(1s)
+        for week in 4..=6 { _ = send_cells(weekly(week)) }
+        expect kept_versions() == [4, 5, 6]
+      },
+    )
+
+    expect expected.exit_code == 0 and outcome == expected
+  })
+}
+
+test "the kitchen reads earlier versions at once, whatever places suppliers hold" {
+  with_three_weeks(() => {
+    publish_long_items(other_suppliers)
+    how = each(Stall.all)
+    for supplier in other_suppliers { stall(supplier, supplier, supplier, how) }
+
+    since = checkpoint()
+    expect kitchen("fetch acme --at 1").stdout == weekly(1)
+    expect kitchen("changes acme --since 1").exit_code == 0
+
+    // The history needs no place, even for a supplier.
+    expect run("history acme").exit_code == 0
+    expect checkpoint().at - since.at < 1_000
   })
 }
 
