@@ -3,13 +3,14 @@
 
 Run it in an empty folder, with PROGRAM and PORT set. It takes minutes, and some 5 GB of memory.
 """
+import hashlib
 import os
 import shutil
 import sys
 
 sys.dont_write_bytecode = True
 sys.path.insert(0, os.path.join(os.path.dirname(__file__), "..", "test"))
-from harness import count_changes, publish, server, start, write_sheet
+from harness import count_changes, publish, run, server, start, write_sheet
 
 
 def check_size(rows, columns, cell_bytes):
@@ -26,11 +27,14 @@ def check_size(rows, columns, cell_bytes):
     with server():
         write_sheet(sheet(range(columns), "0"))
         assert publish()[0] == rows * columns
+        first = hashlib.sha256(run("fetch")).digest()
 
         order = [0, columns, *range(1, columns - 1)]
         write_sheet(sheet(order, "0"))
         assert publish()[0] == rows
         assert count_changes() == {"column_removed": 1, "column_inserted": 1}
+        assert count_changes("--since", "1") == {"column_removed": 1, "column_inserted": 1}
+        assert hashlib.sha256(run("fetch", "--at", "1")).digest() == first
 
         write_sheet(sheet(order, "x"))
         publish()

@@ -14,13 +14,13 @@ ENV = {**os.environ, "TOKENS": f"acme:{TOKEN},reader/kitchen:{READER_TOKEN}"}
 
 
 @contextlib.contextmanager
-def server(max_files=None):
+def server(max_files=None, options=()):
     """Serves the folder data/, and is killed without warning at the end."""
     def limit():
         if max_files:
             resource.setrlimit(resource.RLIMIT_NOFILE, (max_files, max_files))
 
-    command = [PROGRAM, "serve", "--listen", f"127.0.0.1:{PORT}"]
+    command = [PROGRAM, "serve", "--listen", f"127.0.0.1:{PORT}", *options]
     with subprocess.Popen(command, env=ENV, stdout=subprocess.PIPE, preexec_fn=limit) as process:
         try:
             assert process.stdout.readline().startswith(b"listening")
@@ -58,10 +58,10 @@ def publish():
     return cells, exchanged
 
 
-def count_changes():
+def count_changes(*options):
     """Returns how many lines of each kind the change list has."""
     counts = {}
-    with start("changes") as client:
+    with start("changes", *options) as client:
         client.stdout.readline()
         for line in client.stdout:
             kind = line[:line.index(b",")].decode()
@@ -69,3 +69,20 @@ def count_changes():
 
     assert client.returncode == 0
     return counts
+
+
+def kept_versions():
+    return [int(line.split(b",")[0]) for line in run("history").splitlines()[1:]]
+
+
+def report_usage(process):
+    """Prints the server's peak memory, where the system shows it. Returns the size of its data."""
+    with contextlib.suppress(FileNotFoundError), open(f"/proc/{process.pid}/status") as status:
+        print("peak memory:", re.search(r"VmHWM:\s*(.*)", status.read())[1])
+
+    size = 0
+    for entry in os.scandir("data"):
+        with contextlib.suppress(FileNotFoundError):  # The server may be rewriting its log.
+            size += entry.stat().st_size
+    print(f"data: {size:,} bytes", flush=True)
+    return size
