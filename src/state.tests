@@ -24,9 +24,8 @@ const keep_two = retention.Limits { versions: 2 }
 
 fn update(edit state: State, text: Str, limits: retention.Limits = keep_two) -> Edition {
   ticket = stage(edit state, text, "ticket for {text}")
-  edition = state.publish(ticket, verified(text), any_layout, any_time)
   state.drop_oldest(ticket, limits)
-  edition
+  state.publish(ticket, verified(text), any_layout, any_time)
 }
 
 fn kept_versions(state: State) -> List<Int> { state.editions.all().map(row => row.key().1) }
@@ -47,6 +46,8 @@ test "a later offer voids an earlier one's ticket and pages, even if it's for th
   late = stage(edit state, "a,2", "late")
   expect state.stage_page(early, Cells()) fails :superseded
   expect state.publish(early, verified("a,2"), any_layout, any_time) fails :superseded
+  expect state.stage_piece(early, Piece {}) fails :superseded
+  expect state.drop_oldest(early, keep_two) fails :superseded
   expect state.abandon(early) fails :superseded
 
   _ = state.publish(late, verified("a,2"), any_layout, any_time)
@@ -187,9 +188,9 @@ fn update_with_patch(edit state: State, sheet: Sheet, limits: retention.Limits) 
   for piece in patch?.pieces else [] { state.stage_piece(ticket, piece) }
 
   staged = copy state
-  _ = state.publish(ticket, Checksummed(sheet), layout, any_time)
   if patch is some(made) { state.keep_as_patch(ticket, made) }
   state.drop_oldest(ticket, limits)
+  _ = state.publish(ticket, Checksummed(sheet), layout, any_time)
   staged
 }
 

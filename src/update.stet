@@ -116,9 +116,8 @@ fn publish(
 ) -> Edition {
   database.change(rules.no_caller(), (state, tx) => {
     tx.log_after_commit("published version {ticket.version} of {ticket.name}")
-    edition = state.publish(ticket, verified, layout, tx.now)
     if patch.value is some(made) { state.keep_as_patch(ticket, made) }
     state.drop_oldest(ticket, limits)
-    edition
+    state.publish(ticket, verified, layout, tx.now)
   })
 }

@@ -40,6 +40,9 @@ pub fn State.ends_of(self, name: Str, span: Span) -> (Edition, Edition) {
         or @editions.row((name, result.0.version))?.identity == result.0.identity)
   }
 
+  claim before State.current_edition(_, looked_up) { looked_up == name }
+  claim before State.edition(_, looked_up, _) { looked_up == name }
+
   current = @current_edition(name) else fail Refusal.no_such_sheet
   at = span.at else current.version
   since = span.since else (at - 1)
@@ -52,7 +55,20 @@ pub fn State.ends_of(self, name: Str, span: Span) -> (Edition, Edition) {
   (first, @edition(name, at))
 }
 
+// A patched version has the checksum that was published, and a whole one has its pages' cells.
+spec fn State.reads_as(self, key: EditionKey, sheet: Sheet) -> Bool {
+  if @outlines.row(key) is not none {
+    return @editions.row(key) is some(edition) and sheet.has_identity(edition.identity)
+  }
+
+  every cells: Cells {
+    if key.1 != 0 and @pages_hold(key, cells) { sheet.cells == cells }
+  }
+}
+
 pub fn State.sheet(self, name: Str, version: Int) -> Sheet {
+  claim @reads_as((name, version), result)
+
   whole = @first_whole(name, version)
   if whole == version { return @whole_sheet(name, version) }
   @restore(name, version, whole, @whole_sheet(name, whole))
@@ -61,18 +77,23 @@ pub fn State.sheet(self, name: Str, version: Int) -> Sheet {
 // The same, for a caller that has a later version already.
 pub fn State.sheet_before(self, name: Str, version: Int, later: Int, later_sheet: Sheet) -> Sheet {
   require version < later
+  claim @reads_as((name, version), result)
 
   if @first_whole(name, version) < later { return @sheet(name, version) }
   @restore(name, version, later, later_sheet)
 }
 
 fn State.first_whole(self, name: Str, from: Int) -> Int {
+  claim result >= from and (result == from) == (@outlines.row((name, from)) is none)
+
   var version = from
   while @outlines.has((name, version)) { version += 1 }
   version
 }
 
 fn State.restore(self, name: Str, version: Int, later: Int, later_sheet: Sheet) -> Sheet {
+  claim @editions.row((name, version)) is some(kept) and result.has_identity(kept.identity)
+
   edition = @editions.get((name, version)) else panic("only a version that's kept is read")
   var trail = Trail(edition.identity.shape)
   for step in version..later {
@@ -104,11 +125,12 @@ pub fn State.stage_piece(edit self, ticket: Ticket, piece: Piece) {
   @pieces.insert((ticket.name, ticket.version - 1, number), piece)
 }
 
-// Once the ticket's version has been published, the staged patch takes the place of the one before.
+// The staged patch takes the current version's place, in the change that publishes the ticket's.
 pub fn State.keep_as_patch(edit self, ticket: Ticket, patch: Patch) {
   claim @spares_others(old self, ticket.name)
   claim identical(@editions, old @editions)
 
+  @check_ticket(ticket)
   version = ticket.version - 1
   if @pieces_of(ticket.name, version) != patch.pieces {
     panic("a patch is staged before it takes a sheet's place")
@@ -118,11 +140,16 @@ pub fn State.keep_as_patch(edit self, ticket: Ticket, patch: Patch) {
   _ = @pages.remove_range(:under((ticket.name, version)))
 }
 
-// Drops the versions that the limits leave no room for, once the ticket's has been published.
+// Drops the versions that the limits leave no room for, in the change that publishes the ticket's.
 pub fn State.drop_oldest(edit self, ticket: Ticket, limits: retention.Limits) {
   claim @spares_others(old self, ticket.name)
+  claim every key: EditionKey {
+    identical(@editions.row(key), (old @editions).row(key))
+      or (@editions.row(key) is none and key.0 == ticket.name and key.1 <= ticket.version - 2)
+  }
 
-  older = @editions.all().under(ticket.name).before((ticket.name, ticket.version)).reversed().keys()
+  @check_ticket(ticket)
+  older = @editions.all().under(ticket.name).reversed().keys()
   kept = limits.count_kept(older.map(((_, version)) => @stored_bytes(ticket.name, version)))
   for version in ticket.version - older.size..ticket.version - kept {
     @editions.remove((ticket.name, version))
