@@ -88,9 +88,10 @@ pub State is saved_state.Stored {
   }
 }
 
+// Whether an edition may have gone in the change from `before`.
 fn State.may_lack(self, key: EditionKey, before: State) -> Bool {
   (name, version) = key
-  newest = @current_edition(name)?.version else return false
+  newest = @editions.all().under(name).reversed().limit(1).keys().first()?.1 else return false
   version <= newest - 2
     and not before.editions.has((name, newest))
     and not @editions.has((name, version - 1))

@@ -40,9 +40,6 @@ pub fn State.ends_of(self, name: Str, span: Span) -> (Edition, Edition) {
         or @editions.row((name, result.0.version))?.identity == result.0.identity)
   }
 
-  claim before State.current_edition(_, looked_up) { looked_up == name }
-  claim before State.edition(_, looked_up, _) { looked_up == name }
-
   current = @current_edition(name) else fail Refusal.no_such_sheet
   at = span.at else current.version
   since = span.since else (at - 1)
