@@ -32,12 +32,11 @@ None.
 - A row of another width than the first is refused, with its line number. A blank line is a row of one empty cell.
 - Cells are printed as they are, so a spreadsheet that opens the output may run one that begins with `=`.
 - A sheet's latest offer wins. An earlier sender is refused at its next save, and its progress is kept only if both offered the same sheet.
-- A sheet keeps its newest `--keep` versions, from 2 to 1,000 and 60 by default. The oldest go sooner where those before the current one take over 512 MiB as stored, but the last two always stay. Versions go only when that sheet publishes another.
-- `changes` goes from `--since` to `--at`. `--at` defaults to the current version, and `--since` to the one before `--at`. Version 0 is the empty sheet, and `--since 0` is always allowed.
 - If both versions are missing, the refusal names the earlier, even where that's the default. So `changes --at 9` names version 8 if the newest is 5.
 - A sheet that has never been published has no versions, so `history`, `--at` and `--since 0` are all told that it hasn't been published.
 - A read takes its versions when its request arrives, before any wait for a place. Whoever may read a sheet may read its versions.
-- A version that was published before versions were kept has no time in `history`.
+- Plain `changes` prints the list that was made when the current version was published, even by an older server. With `--since` or `--at`, it's made afresh under today's rules.
+- A version number past 2^63 - 1 is a bad option, and not a version that's still to come.
 - An unfinished update is kept until that sheet's next offer. One that fails its checksum is discarded.
 - Sending the current sheet again makes no new version, and leaves the change list as it was. An empty file publishes an empty sheet.
 - Where a column's edits are crowded, strips of up to 16 cells are fetched whole, unchanged cells included.

@@ -611,6 +611,24 @@ test "a restart with a smaller --keep drops nothing until that sheet's next vers
   })
 }
 
+test "the kitchen's routine misses no update that lands between its commands" {
+  with_server(() => {
+    var seen = 0, sent = 0, inserted = List<Text>()
+    _ = send_cells("code\n")
+    for _ in 0..3 {
+      some(some(newest)) = kept_versions().last() else panic("a version is kept")
+      sent += 1
+      _ = send_cells("code\n" + numbers(0, sent).map(code => "A{code}\n").join(""))
+      inserted.extend(listed("changes acme --since {seen} --at {newest}"))
+      seen = newest
+    }
+
+    inserted.extend(listed("changes acme --since {seen}"))
+    expect inserted.map(line => copy (line.split(',').get(5) else ""))
+      == ["", "code", "A0", "A1", "A2"]
+  })
+}
+
 // These are enough alike to be kept as patches.
 fn weekly(week: Int) -> Text {
   var text = ""
