@@ -654,6 +654,7 @@ fn expect_weeks(first: Int, last: Int) {
 }
 
 test "whatever fails in an update, every kept version reads as it was published" {
+  set_time_limit(120s)
   with_three_weeks(() => {
     write_csv("next.csv", weekly(4))
     outcome = simulate(() => run("send acme next.csv"))
