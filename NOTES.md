@@ -1,7 +1,8 @@
 # Notes
 
 ## Open questions
-None.
+- **May a version's time outlive it?** A time can give just what its number gives only if the times of dropped versions are known. So they're kept for good, outside `--keep` and the 512 MiB, at one small row for each version.
+- **Which wins if the server's clock has been set back,** so that `history` shows a time that's still to come? I've put rule 15 first, so an earlier time never gives that version, even if that time is still to come as well.
 
 ## Rules that must always hold
 1. **Last week's sheet stays until the new one is right.** A sheet is replaced only by one whose whole checksum is the one that the supplier offered, and all at once.
@@ -17,6 +18,8 @@ None.
 11. **A kept version reads exactly as it was published,** whatever is sent later, and after any crash.
 12. **The list between two versions depends on those two sheets alone,** and not on what came between. It's the list that there would have been if the later had been sent straight after the earlier.
 13. **A version that isn't kept is refused,** and never answered from another.
+14. **Asking by a time gives exactly what asking by that version's number gives.** That includes the refusal of a version that has gone.
+15. **A time never brings us a price that was published after it,** going by the second that `history` gives.
 
 ## Other rules
 - A token that may not use a sheet gets the same refusal whether or not the sheet exists.
@@ -33,9 +36,13 @@ None.
 - Cells are printed as they are, so a spreadsheet that opens the output may run one that begins with `=`.
 - A sheet's latest offer wins. An earlier sender is refused at its next save, and its progress is kept only if both offered the same sheet.
 - If both versions are missing, the refusal names the earlier, even where that's the default. So `changes --at 9` names version 8 if the newest is 5.
-- A sheet that has never been published has no versions, so `history`, `--at` and `--since 0` are all told that it hasn't been published.
+- A sheet that has never been published has no versions, so `history`, `--at` and `--since`, with any number or time, are all told that it hasn't been published.
 - A read takes its versions when its request arrives, before any wait for a place. Whoever may read a sheet may read its versions.
 - Plain `changes` prints the list that was made when the current version was published, even by an older server. With `--since` or `--at`, it's made afresh under today's rules.
+- A time stands for the highest version that had been published by the end of that second, even where the clock was set back between versions.
+- A time is refused with exit 1 if it may fall in a version whose time an older server didn't keep. But a time that isn't past yet stands for the current version, even if that has no time.
+- Times are turned into numbers before anything else is looked up, `--at`'s first. So an `--at` before the first version exits with 1 whatever `--since` is, and a `--since` that comes to a later version exits with 2 whether or not either is kept.
+- A time has a capital `T` and `Z`, no fraction and no leap second, and its year has four digits.
 - A version number past 2^63 - 1 is a bad option, and not a version that's still to come.
 - An unfinished update is kept until that sheet's next offer. One that fails its checksum is discarded.
 - Sending the current sheet again makes no new version, and leaves the change list as it was. An empty file publishes an empty sheet.
@@ -54,4 +61,4 @@ None.
 - A column has prices if a third of its values are numbers and its heading has the word `price` or `cost`, or if a third end in two decimal places and it isn't the first. It has line numbers if a third of its rows have whole numbers, which rise and never pass their row's own number.
 - The server drops a client that's silent for two minutes, or that reads nothing for one, so save a long change list to a file before paging through it. A token can run two updates, change lists or `fetch --at` at once, and a request that waits 130 s for its turn is told to try later.
 - A request has five minutes to arrive, and an update's answers have no limit. A command gives up on a server that's silent for five minutes, to which `send` adds a second for each 100 bytes of its last answer.
-- A command exits with 2 for a bad option or a missing token, with 101 if it can't write its output, and with 1 for any other failure. The server exits with 3 if its data is in use, and 4 if it's damaged.
+- A command exits with 2 for a bad option, a `--since` that comes after `--at`, or a missing token, with 101 if it can't write its output, and with 1 for any other failure. The server exits with 3 if its data is in use, and 4 if it's damaged.
