@@ -66,6 +66,9 @@ pub data KeptVersion { edition: Edition, published: Moment? }
 // A version that has gone, or doesn't exist yet.
 pub data NotKept { version: Int, oldest: Int, newest: Int }
 
+// A time that stands for no version.
+pub type NoVersion = unknown(Moment)  // An older server didn't keep the times that would tell.
+
 pub table Refusal | message: Literal {
   bad_message     | "the server didn't understand a message"
   denied          | "that token may not do that"

@@ -10,7 +10,7 @@ import ./cells { Cells, same_cells_are_equal }
 import ./drafts { Batch }
 import ./pairing { Layout }
 import ./patches { Outline, Patch, Piece, Trail }
-import ./protocol { Edition, KeptVersion, NotKept, Refusal, Span }
+import ./protocol { Edition, KeptVersion, NoVersion, NotKept, Refusal, Span, VersionOrZero }
 import ./retention
 import ./sheets { Identity, Sheet, Checksummed }
 
@@ -42,6 +42,9 @@ pub type State {
   // An earlier version that has an outline is kept as a patch, and has pieces in place of pages.
   outlines: store.Table<EditionKey, Outline> = store.Table(),
   pieces: store.Table<PageKey, Piece> = store.Table(),
+
+  // When each version that has gone was published, so that a time still leads to its number.
+  dropped_times: store.Table<EditionKey, Moment> = store.Table(),
 
   // What each upload has received, in order.
   batches: store.Table<(Text, Int), Batch> = store.Table(),
@@ -215,6 +218,7 @@ spec fn State.spares_others(self, before: State, name: Str) -> Bool {
       identical(@editions.row(key), before.editions.row(key))
         and identical(@layouts.row(key), before.layouts.row(key))
         and identical(@outlines.row(key), before.outlines.row(key))
+        and identical(@dropped_times.row(key), before.dropped_times.row(key))
         and identical(@batches.row(key), before.batches.row(key))
     }
   })

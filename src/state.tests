@@ -307,3 +307,71 @@ test "two whole versions with no times, as an older server saved them, stay as m
   expect state.sheet("acme", version) == in_week(version)
   expect state.sheet_before("acme", version, 10, in_week(10)) == in_week(version)
 }
+
+// ## Times
+
+fn at_ms(ms: Int) -> Moment { Moment.from_ms(ms) }
+
+// Publishes a version at each of these times, in milliseconds.
+fn publish_at(edit state: State, times: [Int], keep: retention.VersionCount) {
+  for ms in times {
+    text = "after,{state.current_edition("acme")?.version else 0}"
+    ticket = stage(edit state, text, text)
+    state.drop_oldest(ticket, retention.Limits { versions: keep })
+    _ = state.publish(ticket, verified(text), any_layout, at_ms(ms))
+  }
+}
+
+test "a time leads to the last version published by its second, whatever has gone" (
+  tenths: [u8; 7],
+  asked: u8,
+  now: u8,
+) {
+  var state = State {}
+  publish_at(edit state, tenths.map(tenth => Int(tenth) * 100), keep: each(2, 4, 7))
+
+  var expected = 0
+  for at, tenth in tenths {
+    if tenth / 10 <= asked / 10 { expected = at + 1 }
+  }
+
+  expect state.version_at("acme", at_ms(Int(asked) * 100), at_ms(Int(now) * 100)) == expected
+}
+
+test "a version is never given for a time before its own, though the clock was set back" {
+  var state = State {}
+  publish_at(edit state, [10_000, 30_000, 20_000, 90_000], keep: each(2, 4))
+  found =
+    [9, 10, 20, 30, 89, 90].map(s => state.version_at("acme", at_ms(s * 1_000), at_ms(40_000)))
+  expect found == [0, 1, 3, 3, 3, 4]
+}
+
+// Versions 7 and 8, as an older server left them.
+fn left_by_older_server(time: Moment?) -> State {
+  var state = State {}
+  for version in 7..=8 {
+    state.editions.put(("acme", version), Published { identity: in_week(version).identity(), time })
+  }
+
+  state
+}
+
+test "a current version that has no time is given only for a time that isn't past" {
+  state = left_by_older_server(time: none)
+  expect state.version_at("acme", at_ms(each(50_000, 99_000)), now: at_ms(50_999)) == 8
+  expect state.version_at("acme", at_ms(each(0, 49_000)), now: at_ms(50_000)) fails :unknown(_)
+}
+
+test "a time is refused if it may fall in a version whose time an older server didn't keep" {
+  var state = left_by_older_server(time: none)
+  publish_at(edit state, [20_000, 30_000], keep: each(2, 4))
+  now = at_ms(each(0, 50_000))
+  expect state.version_at("acme", at_ms(19_000), now) fails :unknown(_)
+  expect state.version_at("acme", at_ms(20_000), now) == 9
+}
+
+test "the time before the versions that an older server kept isn't taken for the empty sheet" {
+  state = left_by_older_server(time: at_ms(20_000))
+  expect state.version_at("acme", at_ms(19_000), now: at_ms(50_000)) fails :unknown(_)
+  expect state.version_at("acme", at_ms(20_000), now: at_ms(50_000)) == 8
+}

@@ -52,6 +52,73 @@ pub fn State.ends_of(self, name: Str, span: Span) -> (Edition, Edition) {
   (first, @edition(name, at))
 }
 
+// Returns the version that was current in the second of `time`, whether or not it's still kept.
+pub fn State.version_at(self, name: Str, time: Moment, now: Moment) -> VersionOrZero {
+  // No price is from after that second.
+  claim if succeeds and result > 0 and @editions.row((name, result))?.time is some(published) {
+    published.micros() < (time.seconds() + 1) * 1_000_000
+  }
+
+  // It's the newest that's known to have been published by then, and all that follow are later.
+  claim if succeeds {
+    @current_edition(name) is some(current)
+      and @rest_came_after(name, result, current.version, time)
+      and (result == 0 or @was_published_by(name, result, current.version, time, now))
+  }
+
+  // It fails only if it comes to a version that may have been published either before or after.
+  claim if fails and @current_edition(name) is some(current) {
+    any version in 1..=current.version {
+      @time_of(name, version) is none
+        and not @was_published_by(name, version, current.version, time, now)
+        and @rest_came_after(name, version, current.version, time)
+    }
+  }
+
+  current = @current_edition(name) else fail Refusal.no_such_sheet
+
+  // The times needn't be in order, since a clock can be set back.
+  for version in reverse 1..current.version + 1 {
+    invariant @rest_came_after(name, version - 1, current.version, time)
+
+    published = @time_of(name, version) else {
+      if version == current.version and now.seconds() <= time.seconds() { return version }
+      fail NoVersion.unknown(time)
+    }
+
+    if published.seconds() <= time.seconds() { return version }
+  }
+
+  0
+}
+
+spec fn State.was_published_by(
+  self,
+  name: Str,
+  version: Int,
+  current: Int,
+  time: Moment,
+  now: Moment,
+) -> Bool {
+  if @time_of(name, version) is some(published) { return published.seconds() <= time.seconds() }
+  version == current and now.seconds() <= time.seconds()
+}
+
+// Whether each version that follows `version` is known to be from a later second than `time`.
+spec fn State.rest_came_after(self, name: Str, version: Int, current: Int, time: Moment) -> Bool {
+  every later: Int {
+    if version < later <= current {
+      @time_of(name, later) is some(published) and published.seconds() > time.seconds()
+    }
+  }
+}
+
+// It's none if an older server saved no time, or dropped it with the version.
+fn State.time_of(self, name: Str, version: Int) -> Moment? {
+  if @editions.get((name, version)) is some(kept) { return kept.time }
+  @dropped_times.get((name, version))
+}
+
 // A patched version has the checksum that was published, and a whole one has its pages' cells.
 spec fn State.reads_as(self, key: EditionKey, sheet: Sheet) -> Bool {
   if @outlines.row(key) is not none {
@@ -145,10 +212,21 @@ pub fn State.drop_oldest(edit self, ticket: Ticket, limits: retention.Limits) {
       or (@editions.row(key) is none and key.0 == ticket.name and key.1 <= ticket.version - 2)
   }
 
+  // No version's time is lost or changed.
+  claim every version: Int {
+    if (old self).time_of(ticket.name, version) is some(time) {
+      @time_of(ticket.name, version) == time
+    }
+  }
+
   @check_ticket(ticket)
   older = @editions.all().under(ticket.name).reversed().keys()
   kept = limits.count_kept(older.map(((_, version)) => @stored_bytes(ticket.name, version)))
   for version in ticket.version - older.size..ticket.version - kept {
+    if @editions.get((ticket.name, version))?.time is some(time) {
+      @dropped_times.put((ticket.name, version), time)
+    }
+
     @editions.remove((ticket.name, version))
     @outlines.remove((ticket.name, version))
     _ = @pieces.remove_range(:under((ticket.name, version)))
