@@ -5,7 +5,10 @@ import settings
 import server/listener { Connection, EndReason }
 import ./cells { Cells }
 import ./changes { Change }
-import ./protocol { Action, Edition, KeptVersion, NotKept, Refusal, Reply, Request, Span, Version }
+import ./points { At, time_text }
+import ./protocol {
+  Action, Edition, KeptVersion, NoVersion, NotKept, Refusal, Reply, Request, Span,
+}
 import ./sender
 import ./sheets { Sheet }
 import ./wire { BadMessage }
@@ -29,11 +32,16 @@ pub fn Remote.history(self) -> List<KeptVersion> {
   })
 }
 
-pub fn Remote.fetch(self, at: Version?) -> Sheet {
-  action: Action = if at is some(version) { :fetch_at(version) } else { :fetch }
+pub fn Remote.fetch(self, at: At?) -> Sheet {
+  action: Action = match at {
+    none => :fetch
+    some(:number(version)) => :fetch_at(version)
+    some(:time(time)) => :fetch_at_time(time)
+  }
+
   @request(action, (edit connection) => {
     Edition { version, identity } = receive_edition(edit connection)
-    if at is not none and at != version { fail BadMessage {} }
+    if action is :fetch_at(asked) and asked != version { fail BadMessage {} }
 
     var all_cells = Cells()
     while all_cells.count() < identity.shape.area() {
@@ -84,7 +92,7 @@ pub fn Remote.send(self, sheet: Sheet) -> Receipt {
 fn Remote.request<T: Owned>(
   self,
   action: Action,
-  converse: fn(edit Connection) -> T fails Refusal | NotKept | BadMessage | EndReason,
+  converse: fn(edit Connection) -> T fails Refusal | NotKept | NoVersion | BadMessage | EndReason,
 ) -> T {
   socket = net.connect(@server.host, @server.port)
   var connection = listener.wrap_outgoing(socket.id(), patience)
@@ -97,6 +105,11 @@ fn Remote.request<T: Owned>(
       NotKept { version, oldest, newest } => fail error.other(
         "version {version} isn't kept: the oldest is {oldest} and the newest is {newest}"
       )
+      NoVersion(:too_early(time)) =>
+        fail error.other("nothing had been published by {time_text(time)}")
+      NoVersion(:unknown(time)) => fail error.other(
+        "the version at {time_text(time)} isn't known, since an older server didn't keep its time"
+      )
       BadMessage(_) => fail error.other("the server sent something that makes no sense")
       EndReason(_) => fail error.other("the connection was lost")
     }
@@ -107,6 +120,7 @@ fn receive(edit connection: Connection) -> Reply {
   reply = wire.receive<Reply>(edit connection)
   if reply is :refused(reason) { fail reason }
   if reply is :not_kept(missing) { fail missing }
+  if reply is :no_version(reason) { fail reason }
   reply
 }
 

@@ -10,6 +10,7 @@ import server/config
 import server/listener
 import server/saved_state
 import ./client { Remote }
+import ./points { At }
 import ./protocol { Edition, Span, Version, VersionOrZero, is_in_order }
 import ./retention { Limits, VersionCount }
 import ./sheet_csv
@@ -40,7 +41,7 @@ data ClientOptions {
 
 data FetchOptions {
   server: settings.Peer,  // where the server is
-  at: Version?,           // the version to print (the current one by default)
+  at: At?,  // the version to print, by number, date or time (the current one by default)
 }
 
 data ChangesOptions {

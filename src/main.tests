@@ -1,6 +1,7 @@
 // These tests run the real server and the real client on a simulated network, disk and clock.
 import bytes
 import tasks
+import time
 import server/scenarios {
   CommandResult, checkpoint, close, host, kill, move_clock, power_loss, send_sigterm,
   set_disk_fault, start, stored_rows, wait, write_bytes, write_bytes_until,
@@ -81,7 +82,15 @@ fn is_failure(outcome: CommandResult, message: Str) -> Bool {
 
 test "a sheet that was never sent can't be read" {
   with_server(() => {
-    command = each("status", "fetch", "changes", "history", "fetch --at 1", "changes --since 0")
+    command = each(
+      "status",
+      "fetch",
+      "changes",
+      "history",
+      "fetch --at 1",
+      "changes --since 0",
+      "fetch --at 2027-01-08",
+    )
     expect is_failure(run("{command} acme"), "that sheet hasn't been published")
   })
 }
@@ -687,6 +696,103 @@ test "readers get the versions that they ask for, or a refusal, while an update 
   })
 }
 
+// ## Dates and times
+
+const dated: List<(Text, Text)> = [
+  ("2027-01-01T09:00:00Z", "code,price\nA1,1.50\nB2,3.00\n"),
+  ("2027-01-08T09:30:00.8Z", "code,price\nA1,1.60\nB2,3.00\n"),
+  ("2027-01-08T23:59:59Z", "code,price\nA1,1.65\nB2,3.00\n"),
+  ("2027-01-09T00:00:00Z", "code,price\nA1,1.65\nB2,3.10\nC3,4.25\n"),
+  ("2027-01-09T00:00:00.5Z", "code,price\nA1,1.65\nB2,3.20\nC3,4.25\n"),
+]
+
+fn set_clock(to: Str) {
+  moment = time.parse(to) else panic("the time is well written")
+  move_clock(moment - Moment.from_ms(checkpoint().at))
+}
+
+fn with_dated(keep: Int, scene: fn()) {
+  with_server_options(["--keep", "{keep}"], () => {
+    for (published, text) in dated {
+      set_clock(published)
+      _ = send_cells(text)
+    }
+
+    times =
+      kitchen("history acme").stdout.lines()[1..].map(line => copy line.cut(',').1?.first_bytes(19))
+    expect times == dated.last_items(keep).map(((published, _)) => some(copy published[..19]))
+    scene()
+  })
+}
+
+test "a time fetches the version that was current in that second" {
+  with_dated(60, () => {
+    for (at, version) in [
+      ("2027-01-01T09:00:00Z", 1),
+      ("2027-01-05", 1),
+      ("2027-01-08T09:29:59Z", 1),
+      ("2027-01-08T09:30:00Z", 2),
+      ("2027-01-08T23:59:58Z", 2),
+      ("2027-01-08", 3),
+      ("2027-01-09T00:00:00Z", 5),
+      ("2099-01-01", 5),
+      ("9999-12-31", 5),
+    ] {
+      expect kitchen("fetch acme --at {at}") == CommandResult { stdout: dated[version - 1].1 }
+    }
+  })
+}
+
+test "nothing is fetched from before the first version, even once that has gone" {
+  with_dated(each(60, 2), () => {
+    for (at, in_full) in [
+      ("2026-12-31", "2026-12-31T23:59:59Z"),
+      ("2027-01-01T08:59:59Z", "2027-01-01T08:59:59Z"),
+      ("0000-01-01", "0000-01-01T23:59:59Z"),
+    ] {
+      expect is_failure(
+        kitchen("fetch acme --at {at}"),
+        "nothing had been published by {in_full}\n",
+      )
+    }
+  })
+}
+
+test "a time whose version has gone is refused as its number is, even after a power failure" {
+  with_dated(2, () => {
+    power_loss()
+    start([])
+    for at, version in Map.of_pairs([
+      ("2027-01-05", 1),
+      ("2027-01-08T12:00:00Z", 2),
+      ("2027-01-08", 3),
+    ]) {
+      outcome = kitchen("fetch acme --at {at}")
+      expect is_failure(
+        outcome,
+        "version {version} isn't kept: the oldest is 4 and the newest is 5",
+      )
+      expect outcome == kitchen("fetch acme --at {version}")
+    }
+  })
+}
+
+test "any other date or time is a bad option, and digits alone are a version's number" {
+  with_dated(60, () => {
+    for at in [
+      "2027-02-30", "2027-1-8", "8/1/2027", "2027-01-08T25:00:00Z", "2027-01-08T09:30:00+01:00",
+    ] {
+      outcome = kitchen("fetch acme --at {at}")
+      expect outcome.exit_code == 2 and outcome.stdout == ""
+    }
+
+    expect is_failure(
+      kitchen("fetch acme --at 20270108"),
+      "version 20270108 isn't kept: the oldest is 1 and the newest is 5",
+    )
+  })
+}
+
 // ## Access
 
 test "another supplier or a stranger can neither read a sheet nor disturb its update" {
@@ -711,6 +817,7 @@ fn replies_to(holder: Str) -> List<(List<u8>, Bool, Int)> {
     :history,
     :fetch_at(1),
     :changes_in(Span { since: 99 }),
+    :fetch_at_time(Moment.epoch()),
   ]
   (actions + offers).map(action => {
     since = checkpoint()
@@ -723,7 +830,7 @@ fn replies_to(holder: Str) -> List<(List<u8>, Bool, Int)> {
 test "an outsider can't tell whether a sheet exists, what it holds, or whether it's being sent" {
   with_server(() => {
     holder = each("rival", "acm", "acme2", "stranger")
-    denials = List.filled(8, (wire.frame(Reply.refused(:denied)), true, 0))
+    denials = List.filled(9, (wire.frame(Reply.refused(:denied)), true, 0))
     expect replies_to(holder) == denials
 
     expect offer("first", last_week) is some(:question(_))
@@ -745,6 +852,14 @@ test "an outsider can't tell whether a sheet exists, what it holds, or whether i
 test "another supplier is refused a sheet's versions, whichever exist" {
   with_january(() => {
     for command in ["history acme", "fetch acme --at 2", "changes acme --since 99"] {
+      expect is_failure(run(command, "rival"), "that token may not do that")
+    }
+  })
+}
+
+test "another supplier is refused a sheet by its date, whatever had been published" {
+  with_dated(60, () => {
+    for command in ["fetch acme --at 2027-01-05", "fetch acme --at 2026-12-31"] {
       expect is_failure(run(command, "rival"), "that token may not do that")
     }
   })

@@ -17,6 +17,7 @@ pub type Action =
   | history  // The reply lists the versions that are kept.
   | fetch_at(Version)  // The replies are as for `fetch`.
   | changes_in(Span)  // The replies are as for `changes`.
+  | fetch_at_time(Moment)  // The replies are as for `fetch`.
 
 // Everything that the server says.
 pub type Reply =
@@ -27,6 +28,7 @@ pub type Reply =
   | question(Question)  // The client sends an Answer.
   | refused(Refusal)  // This can come in place of any other reply, and ends the connection.
   | not_kept(NotKept)  // So can this.
+  | no_version(NoVersion)  // And this.
 
 pub Reply is Bytes
 
@@ -67,7 +69,9 @@ pub data KeptVersion { edition: Edition, published: Moment? }
 pub data NotKept { version: Int, oldest: Int, newest: Int }
 
 // A time that stands for no version.
-pub type NoVersion = unknown(Moment)  // An older server didn't keep the times that would tell.
+pub type NoVersion =
+  | too_early(Moment)  // Nothing had been published.
+  | unknown(Moment)    // An older server didn't keep the times that would tell.
 
 pub table Refusal | message: Literal {
   bad_message     | "the server didn't understand a message"

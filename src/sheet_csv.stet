@@ -2,9 +2,9 @@
 import codec
 import csv
 import error
-import time
 import ./cells { Cells, TooMuchText, max_cell_bytes, max_text_bytes }
 import ./changes { Change }
+import ./points
 import ./protocol { KeptVersion }
 import ./sheets { Identity, Shape, Sheet, max_cells, max_columns, max_rows }
 
@@ -65,7 +65,7 @@ pub const history_headings = "version,published,rows,columns,checksum\n"
 
 pub fn history_line(kept: KeptVersion) -> Text {
   Identity { shape, checksum } = kept.edition.identity
-  published = kept.published.map(moment => time.Timestamp.of(moment).format_fixed(0)) else ""
+  published = kept.published.map(moment => points.time_text(moment)) else ""
   "{kept.edition.version},{published},{shape.rows},{shape.columns},{codec.hex(checksum)}\n"
 }
 

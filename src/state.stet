@@ -10,7 +10,9 @@ import ./cells { Cells, same_cells_are_equal }
 import ./drafts { Batch }
 import ./pairing { Layout }
 import ./patches { Outline, Patch, Piece, Trail }
-import ./protocol { Edition, KeptVersion, NoVersion, NotKept, Refusal, Span, VersionOrZero }
+import ./protocol {
+  Edition, KeptVersion, NoVersion, NotKept, Refusal, Span, Version, VersionOrZero,
+}
 import ./retention
 import ./sheets { Identity, Sheet, Checksummed }
 

@@ -8,12 +8,13 @@ import server/saved_state
 import server/slots
 import ./access
 import ./cells { TooMuchText }
-import ./protocol { NotKept, Refusal, Reply, Request, Span }
+import ./protocol { NoVersion, NotKept, Refusal, Reply, Request, Span }
 import ./reads
 import ./retention { Limits }
 import ./state { State, database }
 import ./update
 import ./wire { BadMessage }
+import ./work
 
 const max_request_bytes = 4_096
 
@@ -47,6 +48,7 @@ pub fn handle_connection(edit connection: Connection, tokens: config.Tokens, lim
   claim before State.current_edition(_, name) { was_allowed(name) }
   claim before State.history(_, name) { was_allowed(name) }
   claim before State.edition(_, name, _) { was_allowed(name) }
+  claim before State.version_at(_, name, _, _) { was_allowed(name) }
   claim before State.ends_of(_, name, _) { was_allowed(name) }
   claim before State.page(_, name, _, _) { was_allowed(name) }
   claim before State.whole_sheet(_, name, _) { was_allowed(name) }
@@ -60,6 +62,7 @@ pub fn handle_connection(edit connection: Connection, tokens: config.Tokens, lim
     refusal: Refusal = match e {
       protocol.Refusal(reason) => reason
       NotKept(missing) => return wire.send(edit connection, Reply.not_kept(missing))
+      NoVersion(reason) => return wire.send(edit connection, Reply.no_version(reason))
       BadMessage(_) => :bad_message
       TooMuchText(_) => :too_large
       error.Error(failure) => {
@@ -107,12 +110,17 @@ fn handle_request(edit connection: Connection, tokens: config.Tokens, limits: Li
     () => wire.receive<Request>(edit connection, max_request_bytes),
   )
   holder = access.check(connection.socket, request, tokens)
+  now = Clock.now()
   leaving_room_for_readers(holder, () => {
     match request.action {
       :status => reads.send_status(edit connection, request.sheet)
       :history => reads.send_history(edit connection, request.sheet)
       :fetch => reads.send_sheet(edit connection, request.sheet)
       :fetch_at(version) => as_large_read(holder, saved => {
+        reads.send_version(edit connection, saved, request.sheet, version)
+      })
+      :fetch_at_time(time) => as_large_read(holder, saved => {
+        version = work.aside(() => saved.published_at(request.sheet, time, now))
         reads.send_version(edit connection, saved, request.sheet, version)
       })
       :changes => as_large_read(holder, saved => {
@@ -131,15 +139,15 @@ fn handle_request(edit connection: Connection, tokens: config.Tokens, limits: Li
 }
 
 // A request holds a connection even while it waits for a place, so suppliers get only half of them.
-fn leaving_room_for_readers<E>(holder: Str, work: fn() fails E) {
-  if access.is_reader(holder) { return work() }
+fn leaving_room_for_readers<E>(holder: Str, job: fn() fails E) {
+  if access.is_reader(holder) { return job() }
 
   limit = slots.Limit {
     name: "connections",
     max_per_key: options.effective_max_connections().ceil_div(2),
   }
 
-  slots.try_run(limit, "suppliers", work) else fail Refusal.busy
+  slots.try_run(limit, "suppliers", job) else fail Refusal.busy
 }
 
 // The snapshot comes first, so that no version goes while the request waits for its place.

@@ -92,6 +92,11 @@ pub fn State.version_at(self, name: Str, time: Moment, now: Moment) -> VersionOr
   0
 }
 
+// The same for `--at`, which can't be the empty sheet from before the first version.
+pub fn State.published_at(self, name: Str, time: Moment, now: Moment) -> Version {
+  Version.of(@version_at(name, time, now)) else fail NoVersion.too_early(time)
+}
+
 spec fn State.was_published_by(
   self,
   name: Str,
