@@ -43,7 +43,7 @@ fn is_allowed(holder: Str, request: Request) -> Bool {
 
   match request.action {
     :status | :fetch | :changes | :history | :fetch_at(_) | :changes_in(_) => true
-    :fetch_at_time(_) => true
+    :fetch_at_time(_) | :changes_during(_) => true
     :send(_) => false
   }
 }

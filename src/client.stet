@@ -2,12 +2,13 @@
 import error
 import net
 import settings
+import server/config
 import server/listener { Connection, EndReason }
 import ./cells { Cells }
 import ./changes { Change }
 import ./points { At, time_text }
 import ./protocol {
-  Action, Edition, KeptVersion, NoVersion, NotKept, Refusal, Reply, Request, Span,
+  Action, Edition, KeptVersion, NoVersion, NotKept, Period, Refusal, Reply, Request, Span,
 }
 import ./sender
 import ./sheets { Sheet }
@@ -56,15 +57,24 @@ pub fn Remote.fetch(self, at: At?) -> Sheet {
   })
 }
 
-pub fn Remote.each_change(self, span: Span, visit: fn(Change)) {
-  action: Action = if span == Span {} { :changes } else { :changes_in(span) }
-  @request(action, (edit connection) => {
+pub fn Remote.each_change(self, period: Period, visit: fn(Change)) {
+  @request(changes_action(period), (edit connection) => {
     loop {
       :changes(batch) = receive(edit connection) else fail BadMessage {}
       if batch.is_empty() { return }
       for change in batch { visit(change) }
     }
   })
+}
+
+// Each request takes its oldest form, so that an older server answers all that it can.
+fn changes_action(period: Period) -> Action {
+  if period == Period {} { return :changes }
+  if period.since is some(:time(_)) or period.at is some(:time(_)) {
+    return :changes_during(period)
+  }
+
+  :changes_in(Span { since: period.since?.version(), at: period.at?.version() })
 }
 
 // What an update published, and what it cost. `bytes` counts the questions and their answers.
@@ -101,6 +111,7 @@ fn Remote.request<T: Owned>(
     converse(edit connection)
   } catch e {
     match e {
+      Refusal(:out_of_order) => fail config.exit_error(2, "{Refusal.out_of_order.message}")
       Refusal(reason) => fail error.other("{reason.message}")
       NotKept { version, oldest, newest } => fail error.other(
         "version {version} isn't kept: the oldest is {oldest} and the newest is {newest}"

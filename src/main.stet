@@ -10,8 +10,8 @@ import server/config
 import server/listener
 import server/saved_state
 import ./client { Remote }
-import ./points { At }
-import ./protocol { Edition, Span, Version, VersionOrZero, is_in_order }
+import ./points { At, Since }
+import ./protocol { Edition, Period, is_in_order }
 import ./retention { Limits, VersionCount }
 import ./sheet_csv
 import ./state { database }
@@ -41,14 +41,14 @@ data ClientOptions {
 
 data FetchOptions {
   server: settings.Peer,  // where the server is
-  at: At?,  // the version to print, by number, date or time (the current one by default)
+  at: At?,                // the number, date or time to print (the current version by default)
 }
 
 data ChangesOptions {
   server: settings.Peer,  // where the server is
-  since: VersionOrZero?,  // the version to start from (the one before --at by default)
-  at: Version?,           // the version to end at (the current one by default)
-} where is_in_order(since, at), "--since is above --at"
+  since: Since?,  // the number, date or time to start from (the version before --at by default)
+  at: At?,  // the number, date or time to end at (the current version by default)
+} where is_in_order(since?.version(), at?.version()), "--since is above --at"
 
 fn main() {
   match cli.read<Command>("sheets") {
@@ -59,7 +59,7 @@ fn main() {
       sheet_csv.write_sheet(fetched, line => Stdout.write(line))
     }
     :changes(sheet, options) => {
-      print_changes(remote_sheet(options.server, sheet), Span {
+      print_changes(remote_sheet(options.server, sheet), Period {
         since: options.since,
         at: options.at,
       })
@@ -106,11 +106,11 @@ fn send(remote: Remote, file: Path) {
   )
 }
 
-fn print_changes(remote: Remote, span: Span) {
+fn print_changes(remote: Remote, period: Period) {
   // The headings wait for the server's reply, so that a refusal prints nothing.
   var headings: Text = sheet_csv.change_headings
   remote.each_change(
-    span,
+    period,
     change => Stdout.write(replace(edit headings, "") + sheet_csv.change_line(change)),
   )
   Stdout.write(headings)

@@ -7,7 +7,7 @@ import server/scenarios {
   set_disk_fault, start, stored_rows, wait, write_bytes, write_bytes_until,
 }
 import ./cells { max_cell_bytes }
-import ./protocol { Action, Answer, Reply, Request, Span }
+import ./protocol { Action, Answer, Period, Reply, Request, Span }
 import ./samples { numbers, price_sheet, sheet_by }
 import ./sender
 import ./sheet_csv
@@ -90,6 +90,7 @@ test "a sheet that was never sent can't be read" {
       "fetch --at 1",
       "changes --since 0",
       "fetch --at 2027-01-08",
+      "changes --since 2027-01-08",
     )
     expect is_failure(run("{command} acme"), "that sheet hasn't been published")
   })
@@ -793,6 +794,81 @@ test "any other date or time is a bad option, and digits alone are a version's n
   })
 }
 
+test "a list can start and end at a number or a time" {
+  with_dated(60, () => {
+    for options in [
+      "--since 2027-01-05 --at 2027-01-08",
+      "--since 1 --at 2027-01-08",
+      "--since 2027-01-05 --at 3",
+    ] {
+      expect listed("changes acme {options}") == ["cell_changed,2,2,2,2,A1,price,1.50,1.65"]
+    }
+
+    expect listed("changes acme --at 2027-01-08") == ["cell_changed,2,2,2,2,A1,price,1.60,1.65"]
+    expect listed("changes acme --since 2027-01-08")
+      == ["row_inserted,4,,,,C3,,,", "cell_changed,3,2,3,2,B2,price,3.00,3.20"]
+  })
+}
+
+test "two times in one version have an empty list, whichever is the later" {
+  with_dated(60, () => {
+    expect listed("changes acme --since 2027-01-02 --at 2027-01-07") == []
+    expect listed("changes acme --since 2027-01-07 --at 2027-01-02") == []
+    expect listed("changes acme --since 2099-01-01") == []
+  })
+}
+
+test "a list can start before the first version, even once that has gone, but can't end there" {
+  with_dated(each(60, 2), () => {
+    lines = listed("changes acme --since 2026-12-31")
+    expect lines == listed("changes acme --since 0")
+    expect lines.map(line => copy line.cut(',').0)
+      == List<Text>.filled(2, "column_inserted") + List<Text>.filled(4, "row_inserted")
+
+    for since in ["", "--since 0", "--since 4", "--since 2026-12-30", "--since 2027-01-08"] {
+      expect is_failure(
+        kitchen("changes acme --at 2026-12-31 {since}".trim()),
+        "nothing had been published by 2026-12-31T23:59:59Z\n",
+      )
+    }
+  })
+}
+
+test "a --since that comes to a later version than --at is a bad option" {
+  with_dated(60, () => {
+    by_numbers = kitchen("changes acme --since 4 --at 3")
+    expect by_numbers.exit_code == 2 and by_numbers.stdout == ""
+    for options in ["--since 2027-01-09 --at 2027-01-08", "--since 4 --at 2027-01-08"] {
+      expect kitchen("changes acme {options}") == by_numbers
+    }
+  })
+}
+
+// Pairs of an option by number, and the same by time where a time can name that version.
+fn each_way(option: Str) -> List<(Text, Text)> {
+  [
+    ("", ""),
+    (" {option} 1", " {option} 2027-01-05"),
+    (" {option} 2", " {option} 2027-01-08T09:30:00Z"),
+    (" {option} 3", " {option} 2027-01-08"),
+    (" {option} 4", " {option} 4"),  // It was replaced within its second.
+    (" {option} 5", " {option} 2027-01-09"),
+    (" {option} 9", " {option} 9"),
+  ]
+}
+
+test "every list by time is the list by number, or the same refusal" {
+  with_dated(each(60, 4, 2), () => {
+    (since, since_time) = each(each_way("--since") + [(" --since 0", " --since 2026-12-31")])
+    for (at, at_time) in each_way("--at") {
+      by_numbers = kitchen("changes acme{since}{at}")
+      for options in [since_time + at, since + at_time, since_time + at_time] {
+        expect kitchen("changes acme{options}") == by_numbers
+      }
+    }
+  })
+}
+
 // ## Access
 
 test "another supplier or a stranger can neither read a sheet nor disturb its update" {
@@ -818,6 +894,7 @@ fn replies_to(holder: Str) -> List<(List<u8>, Bool, Int)> {
     :fetch_at(1),
     :changes_in(Span { since: 99 }),
     :fetch_at_time(Moment.epoch()),
+    :changes_during(Period { since: :number(99), at: :time(Moment.epoch()) }),
   ]
   (actions + offers).map(action => {
     since = checkpoint()
@@ -830,7 +907,7 @@ fn replies_to(holder: Str) -> List<(List<u8>, Bool, Int)> {
 test "an outsider can't tell whether a sheet exists, what it holds, or whether it's being sent" {
   with_server(() => {
     holder = each("rival", "acm", "acme2", "stranger")
-    denials = List.filled(9, (wire.frame(Reply.refused(:denied)), true, 0))
+    denials = List.filled(10, (wire.frame(Reply.refused(:denied)), true, 0))
     expect replies_to(holder) == denials
 
     expect offer("first", last_week) is some(:question(_))
@@ -859,7 +936,11 @@ test "another supplier is refused a sheet's versions, whichever exist" {
 
 test "another supplier is refused a sheet by its date, whatever had been published" {
   with_dated(60, () => {
-    for command in ["fetch acme --at 2027-01-05", "fetch acme --at 2026-12-31"] {
+    for command in [
+      "fetch acme --at 2027-01-05",
+      "fetch acme --at 2026-12-31",
+      "changes acme --since 4 --at 2027-01-08",
+    ] {
       expect is_failure(run(command, "rival"), "that token may not do that")
     }
   })

@@ -28,9 +28,14 @@ pub Point is FromText {
 
 // Version 0 is the empty sheet, which a list can start from but nothing can end at.
 pub type At = Point where it.is_at_least(1), "must be at least 1"
+pub type Since = Point where it.is_at_least(0), "must be at least 0"
 
 pub fn Point.is_at_least(self, lowest: Int) -> Bool {
   if self is :number(version) { version >= lowest } else { true }
+}
+
+pub fn Point.version(self) -> Int? {
+  if self is :number(version) { version } else { none }
 }
 
 // Writes a time in UTC, without any fraction of its second.

@@ -3,6 +3,7 @@ import bytes { Bytes }
 import ./cells { Cells }
 import ./changes { Change }
 import ./fingerprints { ColumnFingerprint, Recipe, RowFingerprints }
+import ./points { At, Since }
 import ./sheets { Identity, Rectangle, Row }
 
 // A client's first message. A connection carries just one request.
@@ -18,6 +19,7 @@ pub type Action =
   | fetch_at(Version)  // The replies are as for `fetch`.
   | changes_in(Span)  // The replies are as for `changes`.
   | fetch_at_time(Moment)  // The replies are as for `fetch`.
+  | changes_during(Period)  // The replies are as for `changes`.
 
 // Everything that the server says.
 pub type Reply =
@@ -56,6 +58,9 @@ pub type VersionOrZero = Int where it >= 0
 // to the one before `at`.
 pub data Span { since: VersionOrZero? = none, at: Version? = none } where is_in_order(since, at)
 
+// The same, where either end may be a time.
+pub data Period { since: Since? = none, at: At? = none }
+
 pub fn is_in_order(since: Int?, at: Int?) -> Bool {
   if since is some(from) and at is some(to) { from <= to } else { true }
 }
@@ -82,4 +87,5 @@ pub table Refusal | message: Literal {
   too_large       | "the sheet has too much text"
   not_saved       | "the server couldn't save its data, so try again later"
   busy            | "the server is busy, so try again later"
+  out_of_order    | "--since is above --at"
 }

@@ -10,8 +10,10 @@ import ./cells { Cells, same_cells_are_equal }
 import ./drafts { Batch }
 import ./pairing { Layout }
 import ./patches { Outline, Patch, Piece, Trail }
+import ./points { Point }
 import ./protocol {
-  Edition, KeptVersion, NoVersion, NotKept, Refusal, Span, Version, VersionOrZero,
+  Edition, KeptVersion, NoVersion, NotKept, Period, Refusal, Span, Version, VersionOrZero,
+  is_in_order,
 }
 import ./retention
 import ./sheets { Identity, Sheet, Checksummed }

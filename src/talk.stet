@@ -129,6 +129,10 @@ fn handle_request(edit connection: Connection, tokens: config.Tokens, limits: Li
       :changes_in(span) => as_large_read(holder, saved => {
         reads.send_changes(edit connection, saved, request.sheet, span)
       })
+      :changes_during(period) => as_large_read(holder, saved => {
+        span = work.aside(() => saved.span_of(request.sheet, period, now))
+        reads.send_changes(edit connection, saved, request.sheet, span)
+      })
       :send(offer) => {
         edition =
           as_large_job(holder, () => update.run(edit connection, request.sheet, offer, limits))

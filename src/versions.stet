@@ -59,12 +59,7 @@ pub fn State.version_at(self, name: Str, time: Moment, now: Moment) -> VersionOr
     published.micros() < (time.seconds() + 1) * 1_000_000
   }
 
-  // It's the newest that's known to have been published by then, and all that follow are later.
-  claim if succeeds {
-    @current_edition(name) is some(current)
-      and @rest_came_after(name, result, current.version, time)
-      and (result == 0 or @was_published_by(name, result, current.version, time, now))
-  }
+  claim if succeeds { @was_current(name, result, time, now) }
 
   // It fails only if it comes to a version that may have been published either before or after.
   claim if fails and @current_edition(name) is some(current) {
@@ -94,7 +89,47 @@ pub fn State.version_at(self, name: Str, time: Moment, now: Moment) -> VersionOr
 
 // The same for `--at`, which can't be the empty sheet from before the first version.
 pub fn State.published_at(self, name: Str, time: Moment, now: Moment) -> Version {
+  claim if succeeds { @was_current(name, result, time, now) }
+
   Version.of(@version_at(name, time, now)) else fail NoVersion.too_early(time)
+}
+
+// Puts a version's number in place of each time.
+pub fn State.span_of(self, name: Str, period: Period, now: Moment) -> Span {
+  claim if succeeds {
+    @stands_for(name, period.since, now, result.since)
+      and @stands_for(name, period.at, now, result.at)
+  }
+
+  at: Version? = match period.at {
+    none => none
+    some(:number(version)) => version
+    some(:time(time)) => @published_at(name, time, now)
+  }
+
+  since: VersionOrZero? = match period.since {
+    none => none
+    some(:number(version)) => version
+    some(:time(time)) => @version_at(name, time, now)
+  }
+
+  if not is_in_order(since, at) { fail Refusal.out_of_order }
+  Span { since, at }
+}
+
+spec fn State.stands_for(self, name: Str, point: Point?, now: Moment, version: Int?) -> Bool {
+  match point {
+    none => version is none
+    some(:number(number)) => version == number
+    some(:time(time)) => version is some(found) and @was_current(name, found, time, now)
+  }
+}
+
+// It's the newest that's known to have been published by then, and all that follow are later.
+spec fn State.was_current(self, name: Str, version: Int, time: Moment, now: Moment) -> Bool {
+  @current_edition(name) is some(current)
+    and @rest_came_after(name, version, current.version, time)
+    and (version == 0 or @was_published_by(name, version, current.version, time, now))
 }
 
 spec fn State.was_published_by(
