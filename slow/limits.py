@@ -36,6 +36,10 @@ def check_size(rows, columns, cell_bytes):
         assert count_changes("--since", "1") == {"column_removed": 1, "column_inserted": 1}
         assert hashlib.sha256(run("fetch", "--at", "1")).digest() == first
 
+        first_time = run("history").decode().splitlines()[1].split(",")[1]
+        assert hashlib.sha256(run("fetch", "--at", first_time)).digest() == first
+        assert count_changes("--since", first_time) == {"column_removed": 1, "column_inserted": 1}
+
         write_sheet(sheet(order, "x"))
         publish()
         assert count_changes() == {"cell_changed": (rows - 1) * (columns - 1)}

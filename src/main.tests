@@ -869,6 +869,59 @@ test "every list by time is the list by number, or the same refusal" {
   })
 }
 
+test "a time brings no later price while updates land, and drop its version" {
+  with_dated(2, () => {
+    set_clock("2027-01-15T09:00:00Z")
+    write_csv("first.csv", last_week)
+    write_csv("second.csv", this_week)
+    (sent, fetched, compared) = simulate(only: [], () => {
+      tasks.all(
+        () => (run("send acme first.csv").exit_code, run("send acme second.csv").exit_code),
+        () => kitchen("fetch acme --at 2027-01-14"),
+        () => kitchen("changes acme --since 2027-01-10 --at 2027-01-14"),
+      )
+    })
+
+    refusal = "version 5 isn't kept: the oldest is 6 and the newest is 7"
+    expect sent == (0, 0)
+    expect fetched == CommandResult { stdout: dated[4].1 } or is_failure(fetched, refusal)
+    expect compared == CommandResult { stdout: sheet_csv.change_headings }
+      or is_failure(compared, refusal)
+  })
+}
+
+test "whatever fails in an update that drops a version, each time keeps its number" {
+  set_time_limit(120s)
+  with_server_options(["--keep", "2"], () => {
+    for day in 1..=2 {
+      set_clock("2027-01-0{day}T09:00:00Z")
+      _ = send_cells("{day}\n")
+    }
+
+    set_clock("2027-01-03T09:00:00Z")
+    write_csv("next.csv", "3\n")
+    _ = simulate(() => run("send acme next.csv"))
+    for day in 1..=2 {
+      expect kitchen("fetch acme --at 2027-01-0{day}") == kitchen("fetch acme --at {day}")
+    }
+
+    expect is_failure(kitchen("fetch acme --at 2026-12-31"), "nothing had been published")
+  })
+}
+
+test "once the clock has been set back, a time still brings nothing that history shows as later" {
+  with_dated(60, () => {
+    set_clock("2027-01-06T09:00:00Z")
+    expect kitchen("fetch acme --at 2027-01-07").stdout == dated[0].1
+
+    _ = send_cells(last_week)
+    expect kitchen("fetch acme --at 2027-01-05").stdout == dated[0].1
+    for at in ["2027-01-06", "2027-01-08", "2099-01-01"] {
+      expect kitchen("fetch acme --at {at}").stdout == last_week
+    }
+  })
+}
+
 // ## Access
 
 test "another supplier or a stranger can neither read a sheet nor disturb its update" {
@@ -1114,7 +1167,12 @@ test "a fourth supplier waits for a place, and so does a fourth reader" {
 
 test "a read that waits for a place keeps its versions, though they go meanwhile" {
   with_three_weeks(() => {
-    command = each("fetch acme --at 1", "changes acme --since 1")
+    command = each(
+      "fetch acme --at 1",
+      "changes acme --since 1",
+      "fetch acme --at 2099-01-01",
+      "changes acme --at 2099-01-01",
+    )
     expected = kitchen(command)
     publish_long_items(["rival"])
     for connection in ["first", "second"] { stall(connection, "reader/kitchen", "rival", :listing) }
@@ -1141,6 +1199,8 @@ test "the kitchen reads earlier versions at once, whatever places suppliers hold
     since = checkpoint()
     expect kitchen("fetch acme --at 1").stdout == weekly(1)
     expect kitchen("changes acme --since 1").exit_code == 0
+    expect kitchen("fetch acme --at 2099-01-01").stdout == weekly(3)
+    expect kitchen("changes acme --since 2026-12-31").exit_code == 0
 
     // The history needs no place, even for a supplier.
     expect run("history acme").exit_code == 0

@@ -67,6 +67,15 @@ with server() as process:
     since_first = timed("changes", "--since", "1")
     report_usage(process)
 
+    # Several versions may share a second, and then the last of them counts.
+    times = [line.split(",")[1] for line in run("history").decode().splitlines()[1:]]
+    last_in_second = {published: str(at + 1) for at, published in enumerate(times)}
+    since, at = times[0], times[WEEKS // 2]
+    assert timed("fetch", "--at", since) == run("fetch", "--at", last_in_second[since])
+    assert timed("changes", "--since", since, "--at", at) == run(
+        "changes", "--since", last_in_second[since], "--at", last_in_second[at]
+    )
+
 shutil.rmtree("data")
 with server():
     send(first)
