@@ -10,7 +10,7 @@ import server/config
 import server/listener
 import server/saved_state
 import ./client { Remote }
-import ./points { At, Since }
+import ./points { Point, is_at_least }
 import ./protocol { Edition, Period, is_in_order }
 import ./retention { Limits, VersionCount }
 import ./sheet_csv
@@ -41,14 +41,21 @@ data ClientOptions {
 
 data FetchOptions {
   server: settings.Peer,  // where the server is
-  at: At?,                // the number, date or time to print (the current version by default)
-}
+  at: Point?,             // the number, date or time to print (the current version by default)
+} where is_at_least(at, 1), "--at must be at least 1"
+
+FetchOptions is cli.Cli { at as "--at WHEN" }
 
 data ChangesOptions {
   server: settings.Peer,  // where the server is
-  since: Since?,  // the number, date or time to start from (the version before --at by default)
-  at: At?,  // the number, date or time to end at (the current version by default)
-} where is_in_order(since?.version(), at?.version()), "--since is above --at"
+  since: Point?,  // the number, date or time to start from (the version before --at by default)
+  at: Point?,  // the number, date or time to end at (the current version by default)
+}
+  where is_at_least(since, 0), "--since must be at least 0",
+    is_at_least(at, 1), "--at must be at least 1",
+    is_in_order(since?.version(), at?.version()), "--since is above --at"
+
+ChangesOptions is cli.Cli { since as "--since WHEN", at as "--at WHEN" }
 
 fn main() {
   match cli.read<Command>("sheets") {

@@ -603,6 +603,14 @@ test "a version that's out of range, or isn't a whole number, is a bad option" {
   })
 }
 
+test "a number that's too low is told its limit" {
+  with_server(() => {
+    expect kitchen("{each("fetch", "changes")} acme --at 0").stderr
+      == "error: --at must be at least 1\n"
+    expect kitchen("changes acme --since -1").stderr == "error: --since must be at least 0\n"
+  })
+}
+
 test "a restart with a smaller --keep drops nothing until that sheet's next version" {
   with_january(() => {
     _ = send_cells(january[1])

@@ -27,11 +27,12 @@ pub Point is FromText {
 }
 
 // Version 0 is the empty sheet, which a list can start from but nothing can end at.
-pub type At = Point where it.is_at_least(1), "must be at least 1"
-pub type Since = Point where it.is_at_least(0), "must be at least 0"
+pub type At = Point where is_at_least(it, 1)
+pub type Since = Point where is_at_least(it, 0)
 
-pub fn Point.is_at_least(self, lowest: Int) -> Bool {
-  if self is :number(version) { version >= lowest } else { true }
+// Only a number can be too low.
+pub fn is_at_least(point: Point?, lowest: Int) -> Bool {
+  if point is some(:number(version)) { version >= lowest } else { true }
 }
 
 pub fn Point.version(self) -> Int? {
