@@ -140,6 +140,7 @@ pub fn Draft.missing_rectangles(self, first_row: Row, enough: Size) -> List<Rect
   var rectangles = List<Rectangle>(), count = 0
   var latest = List<Size?>.filled(@shape.columns, none)  // the last rectangle with each left edge
   for row in first_row..@shape.rows {
+    // The rectangles hold only missing cells, and none is missing above the first.
     invariant if rectangles.size == 0 { count == 0 }
     invariant @lacks_none_between(first_row, rectangles.first()?.top else row)
     invariant every rectangle in rectangles { @lacks_all(rectangle) }

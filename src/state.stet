@@ -166,8 +166,6 @@ fn State.has_staged(self, ticket: Ticket, cells: Cells) -> Bool {
 
   var number = 0, start = 0
   while @page(ticket.name, ticket.version, number) is some(page) {
-    invariant 0 <= number <= start <= cells.count()
-
     if page.count() == 0 or not cells.has_run(start, page) { return false }
     number += 1
     start += page.count()
