@@ -77,3 +77,103 @@ I saw each of these. They aren't counted as bugs, since the notes allow them or 
 - **Unfinished requests can shut out the kitchen, and need no token.** With the server limited to 128 open files, I opened 128 connections and sent five bytes on each. A reader's `changes` was then refused as busy, and still was 18 s later. A request may take five minutes, and rule 8 covers only the places that a token holds.
 - **A data file that's cut short after a crash loses confirmed versions, and the server still starts.** I killed the server and cut its log in half, and it came up at version 1 of 4. After a clean stop, the same cut is refused with exit 4.
 - **A supplier's formula reaches the kitchen's spreadsheet.** `=1+1` is printed as it is in the change list.
+
+## 8 January 2027, at 4a61969
+A second look at the same code, where the review above didn't go. I found five more bugs, numbered on from its four, and again all in the change list. In each, the command exits with 0 and gives no warning. None needs a stray `pack`, `price` or `code`, which is the only trouble that README.md warns of.
+
+### What I tried
+- Some 70 pairs of sheets made by hand, with numbers in titles, two rows of headings, missing headings, sizes that look like prices, and codes left blank under the first pack.
+- About 2,500 drawn catalogs with packs, sections, repeated rows of headings, footers and line numbers. No kept row was lost or compared with another.
+- 600 updates through a proxy that damaged a message or cut the connection. None published a wrong sheet or crashed the server, and sending again always worked.
+- Four queued sends of one sheet, with and without the first three being killed. The last always won.
+- 24 stops and kills during or just after updates of 400,000 rows, and writes that failed and then worked again. No confirmed version was lost.
+- Three suppliers updating or listing 1,500,000 rows by 20 at once. A reader of a small sheet never waited over 0.1 s.
+- `fetch`'s output sent back, with odd cells, and a data folder that was removed, replaced or restored.
+
+### Bugs
+They're written as above: send the first sheet and then the second, and run `changes`.
+
+**5. A number in a title hides the new prices.**
+
+    Acme,,Week,1 / Ref,Name,Unit,Net price / A1,salt,kg,1.50 / B2,oil,l,3.00
+    Acme,,Week,2 / Ref,Name,Unit,Net price / A1,salt,kg,1.60 / B2,oil,l,3.10
+
+`Net price` keeps its heading, so by NOTES.md it's the same column, and both prices should be listed, as they are with `Acme,,,Week 1` on top. The program lists no price:
+
+    column_removed,,,,4,,1,,
+    column_inserted,,4,,,,2,,
+
+With 2,000 products, none of 1,000 rises was listed. A title dated `08.01.27` does the same, though `08/01/27` doesn't. So does a title that fills its row, such as `Acme,Leeds,Week 1` over three columns.
+
+The number needn't change. Under `Account,12345` I added Leeds before `London,York` as prices rose, and London's old prices were compared with Leeds's. Under the same title and `Ref,Net,Last net`, I raised 2,000 prices and put the old ones in `Last net`, and no price was listed. Both lists are right with `AC12345`.
+
+NOTES.md's line on which row has the headings doesn't say what happens when a number comes first.
+
+**6. Under depots' names that each span two columns, one depot's prices are compared with another's.** This is how a spreadsheet exports merged headings.
+
+    ,London,,York, / code,each,case,each,case / A1,1.50,15.00,1.20,12.00 / B2,3.00,30.00,2.50,25.00
+    ,York, / code,each,case / A1,1.30,13.00 / B2,2.60,26.00
+
+London has gone, and York's four prices have risen. The list should say so, as it does with `,London,London,York,York` and `,York,York` on top. Rule 10 forbids pairing two columns because one took the other's place. The program removes York's `case`, and says that case prices fell, from London's:
+
+    column_removed,,,,2,,London each,,
+    column_removed,,,,5,,case,,
+    column_moved,,2,,4,,each,,
+    cell_changed,3,2,3,4,A1,each,1.20,1.30
+    cell_changed,3,3,3,3,A1,case,15.00,13.00
+    cell_changed,4,2,4,4,B2,each,2.50,2.60
+    cell_changed,4,3,4,3,B2,case,30.00,26.00
+
+With 2,000 products that all rose, it listed 2,000 falls. Depots are also crossed when one is added in front, or two change places. When only half of the prices rose, the lists were right.
+
+**7. Two columns that have no headings are crossed because of one product's price.**
+
+    code,, / A1,1.50,1.60 / B2,3.00,3.20 / C3,4.00,4.30
+    code,, / A1,1.60,1.70 / B2,3.00,3.20 / C3,4.00,4.30
+
+Only A1's two prices have changed. README.md says that columns with no headings aren't taken for each other. The program leaves out both rises, and lists falls that never happened:
+
+    column_removed,,,,2,,1.50,,
+    column_inserted,,3,,,,1.70,,
+    cell_changed,3,2,3,3,B2,1.60,3.20,3.00
+    cell_changed,4,2,4,3,C3,1.60,4.30,4.00
+
+With 2,000 products, those two edits gave 1,999 false falls. With `1.61` as A1's new first price, the list was just the two edits.
+
+A column with no heading can also hide a dated one's prices, against rule 10. From `code,1 Jan, / A1,1.50, / B2,3.00,` to `code,8 Jan, / A1,1.60, / B2,3.10,5 Feb`, no price is listed. With `soon` in place of `5 Feb`, both are.
+
+**8. Sizes such as `0.75` and `1.50` are compared with each other when their stock changes.**
+
+    code,litres,stock,price / W1,0.75,in,9.00 / W1,1.50,out,17.00
+    code,litres,stock,price / W1,0.75,out,9.00 / W1,1.50,in,17.00
+
+Each row keeps its code, its size, its price and its place. README.md has them told apart from the left, and rule 7 has each compared with itself. The list should be the two changes of stock, as it is with `75cl` and `150cl`. The program lists two new prices:
+
+    row_moved,2,,3,,W1,,,
+    cell_changed,2,2,3,2,W1,litres,1.50,0.75
+    cell_changed,2,4,3,4,W1,price,17.00,9.00
+    cell_changed,3,2,2,2,W1,litres,0.75,1.50
+    cell_changed,3,4,2,4,W1,price,9.00,17.00
+
+With 1,000 wines in two sizes, and only their stock redrawn, it listed 226 changes of price. NOTES.md's line on which columns have prices allows this, but rule 7 doesn't.
+
+**9. With one blank heading, prices such as `150p` or `£3` aren't listed.**
+
+    ,Name,Net / A1,salt,150p / B2,oil,300p
+    ,Name,Net / A1,salt,160p / B2,oil,310p
+
+`Net` keeps its heading, so both prices should be listed, as they are with `Ref` in the corner, or when they're written as `1.50`. The program names the column after A1's price:
+
+    column_removed,,,,3,,150p,,
+    column_inserted,,3,,,,160p,,
+
+It did the same to 2,000 products, in pence and in whole pounds.
+
+### For the owner to decide
+I saw each of these too. The notes allow them or don't speak of them, but each could hurt.
+
+- **Packs whose code is written only on the first row can be crossed between products.** I withdrew `A1,salt,1kg,1.50 / ,,5kg,6.00` and added `Z9,saffron,1kg,30.00 / ,,5kg,120.00`, and the list had 6.00 rising to 120.00. When one of 1,000 such products went and every price rose, 88 rows were compared with another product's. Should a blank code mean the one above?
+- **After the data is lost or restored, the kitchen's routine can miss an update.** Version numbers are then used again. I published version 2, put back a copy from before it, and sent a sheet in which B2 went from 3.00 to 9.00. That became version 2 as well, so with 2 in `acme.seen` the list was empty, with exit 0. A server whose folder has gone starts again from version 1, with only a warning in its log. README.md says nothing of backups.
+- **A data folder that's replaced under a running server takes confirmed updates with it.** I moved the folder aside and put a copy in its place. The next `send` was confirmed, and was gone after a restart. If the folder is deleted instead, `send` is refused.
+- **A date above a repeated heading hides a general price rise.** With `London 1 Jan` and `York 1 Jan` above `price,price`, the next week's dates had both columns listed as removed and inserted.
+- **A file that's separated by semicolons or tabs is published as one column,** if it has no commas. Each new price is then listed as a row removed and a row inserted.
