@@ -1063,3 +1063,59 @@ test "without headings, a shuffle of rows and columns is still listed as just mo
   listed = changes_between(unheaded_sheet(seed, 0), unheaded_sheet(seed, 1))
   expect listed.count(change => change.kind is not :row_moved | :column_moved) == 0
 }
+
+// ## Which row has the headings
+
+// A spaced slash separates rows.
+fn slashed(text: Str) -> Sheet { parse(text.replace(" / ", "\n")) }
+
+test "a product that's sold by the pack doesn't hide the new prices" {
+  before = slashed("ref,unit,price 1 Jan / A1,kg,1.50 / B2,pack,3.00")
+  after = slashed("ref,unit,price 8 Jan / A1,kg,1.60 / B2,pack,3.10")
+  expect lines_between(before, after) == [
+    "cell_changed,1,3,1,3,ref,price 8 Jan,price 1 Jan,price 8 Jan",
+    "cell_changed,2,3,2,3,A1,price 8 Jan,1.50,1.60",
+    "cell_changed,3,3,3,3,B2,price 8 Jan,3.00,3.10",
+  ]
+}
+
+test "a product that's sold by the pack doesn't cross two depots" {
+  before = slashed("ref,unit,London,York / A1,kg,1.50,1.60 / B2,pack,3.00,3.10")
+  after = slashed("ref,unit,London,York / A1,kg,1.55,1.65 / B2,pack,3.10,3.20")
+  expect lines_between(before, after) == [
+    "cell_changed,2,3,2,3,A1,London,1.50,1.55",
+    "cell_changed,2,4,2,4,A1,York,1.60,1.65",
+    "cell_changed,3,3,3,3,B2,London,3.00,3.10",
+    "cell_changed,3,4,3,4,B2,York,3.10,3.20",
+  ]
+}
+
+test "a number in a title doesn't hide the new prices" {
+  before = slashed("Acme,,Week,1 / Ref,Name,Unit,Net price / A1,salt,kg,1.50 / B2,oil,l,3.00")
+  after = slashed("Acme,,Week,2 / Ref,Name,Unit,Net price / A1,salt,kg,1.60 / B2,oil,l,3.10")
+  expect lines_between(before, after) == [
+    "cell_changed,1,4,1,4,Acme,Net price,1,2",
+    "cell_changed,3,4,3,4,A1,Net price,1.50,1.60",
+    "cell_changed,4,4,4,4,B2,Net price,3.00,3.10",
+  ]
+}
+
+test "with Price above the depots' names, a new depot doesn't pass for a price rise" {
+  before = slashed(",Price, / code,London,York / A1,1.50,1.55 / B2,4.00,4.05")
+  after = slashed(",Price,, / code,Leeds,London,York / A1,1.90,1.50,1.55 / B2,4.40,4.00,4.05")
+  expect lines_between(before, after)
+    == ["column_inserted,,2,,,,Leeds,,", "cell_changed,1,3,1,2,,London,Price,"]
+}
+
+test "a unit of pack doesn't make its column the pack" {
+  before = slashed("code,size,unit,price / A1,1kg,each,1.50 / A1,5kg,pack,6.00")
+  after = slashed("code,size,unit,price / A1,1kg,pack,1.50 / A1,5kg,case,6.00")
+  expect lines_between(before, after)
+    == ["cell_changed,2,3,2,3,A1,unit,each,pack", "cell_changed,3,3,3,3,A1,unit,pack,case"]
+}
+
+test "a title that has the supplier's Code doesn't make its column the code" {
+  before = slashed("Code,AC01, / group,sku,price / dry,A1,1.50 / dry,B2,3.00 / wet,C3,4.25")
+  after = slashed("Code,AC01, / group,sku,price / dry,A1,1.50 / dry,Z9,3.00 / wet,C3,4.25")
+  expect lines_between(before, after) == ["row_removed,,,4,,dry,,,", "row_inserted,4,,,,dry,,,"]
+}
