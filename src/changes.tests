@@ -1119,3 +1119,66 @@ test "a title that has the supplier's Code doesn't make its column the code" {
   after = slashed("Code,AC01, / group,sku,price / dry,A1,1.50 / dry,Z9,3.00 / wet,C3,4.25")
   expect lines_between(before, after) == ["row_removed,,,4,,dry,,,", "row_inserted,4,,,,dry,,,"]
 }
+
+// Titles and units may read like headings, and titles like products.
+const title_cells: List<Text> = [
+  "", "Acme", "Week 1", "1", "12345", "08.01.27", "20.00", "Price", "Code", "pack", "price 8 Jan",
+]
+
+const units: List<Text> = ["kg", "pack", "Pack size", "each", "sku", "price", "cost"]
+
+type TitleCell = Int where 0 <= it < 11
+type Unit = Int where 0 <= it < 7
+type Gap = Int where 0 <= it < 5
+
+// A title leaves at least one cell empty.
+data TitleLine { cells: [TitleCell; 5], gap: Gap }
+
+table Wording | old_headings: Str               | new_headings: Str {
+  named       | "code,size,unit,price,cost"     | "code,size,unit,price,cost"
+  coded       | "SKU,size,unit,London,York"     | "SKU,size,unit,London,York"
+  unnamed     | "Ref,Size,Unit,Net price,Last"  | "Ref,Size,Unit,Net price,Last"
+  dated       | "ref,size,unit,York 1 Jan,Hull" | "ref,size,unit,York 8 Jan,Hull"
+  numbered    | "ref,size,unit,Depot 1,Depot 2" | "ref,size,unit,Depot 1,Depot 2"
+}
+
+// Two weeks of a sheet whose products come in two sizes. Its titles and units change freely, and
+// each price rises to what the next column had. One product may have no price yet.
+data Circular {
+  titles: [[TitleLine?; 3]; 2],
+  wording: Wording,
+  units: [[Unit; 4]; 2],
+  unpriced: Gap?,
+}
+
+fn Circular.rows(self, week: Size, count: Size) -> List<Text> {
+  List<Text>.filled_by(count, at => {
+    (labels, unit) = ("A{at / 2},{1 + at % 2}kg", @units[week][at % 4])
+    if @unpriced is some(row) and row == at { return "{labels},{units[unit % 4]},POA,POA" }
+    "{labels},{units[unit]},{at}.{week + 1}0,{at}.{week + 2}0"
+  })
+}
+
+fn Circular.sheet(self, week: Size, count: Size) -> Sheet {
+  titles = @titles[week].filter_map(title => title.map(line => {
+    numbers(0, 5)
+      .map(at => copy title_cells[if at == line.gap { 0 } else { line.cells[at] }])
+      .join(",")
+  }))
+
+  wording = if week == 0 { @wording.old_headings } else { @wording.new_headings }
+  parse((titles + [copy wording] + @rows(week, count)).join("\n"))
+}
+
+test "whatever the titles and the units say, each price is compared with its own old one" (
+  circular: Circular,
+) {
+  for count in [2, 4, 60] {
+    (before, after) = (circular.sheet(0, count), circular.sheet(1, count))
+    layout = correct_layout(before, after, guess(before, after))
+    expect sources(layout.columns) == [0, 1, 2, 3, 4]
+
+    (old_top, new_top) = (before.shape.rows - count, after.shape.rows - count)
+    for at in 0..count { expect layout.rows.source(new_top + at) == u32(old_top + at) }
+  }
+}
