@@ -1,8 +1,10 @@
 // Where both sheets have a heading that names the code, the codes settle which product is which.
-import ./headings { Position, code_headings, locate }
+import ./headings { code_headings, columns_headed, count_title_rows }
 import ./pairing { Pairing }
 import ./row_matching { partner }
-import ./sheets { Column, Sheet }
+import ./sheets { Column, Row, Sheet }
+
+pub data Position { row: Row, column: Column }
 
 // Where each sheet's codes are headed. The two columns needn't be paired, since the heading may
 // have gone from `code` to `sku` while many products were replaced.
@@ -10,25 +12,18 @@ pub data Codes { old_heading: Position, new_heading: Position }
 
 // Of several such headings, say `code` and `sku`, it takes one whose column is in both sheets.
 pub fn find(old_sheet: Sheet, new_sheet: Sheet, columns: Pairing) -> Codes? {
-  (old_columns, new_columns) = (all_columns(old_sheet), all_columns(new_sheet))
-  in_both = old_columns.filter(column => {
-    columns.target(column) is not none
-      and locate(new_sheet, [partner(column, columns)], code_headings) is not none
+  old_columns = columns_headed(old_sheet, code_headings)
+  new_columns = columns_headed(new_sheet, code_headings)
+  in_both = old_columns.first_where(column => {
+    columns.target(column) is not none and new_columns.has(partner(column, columns))
   })
 
-  if locate(old_sheet, in_both, code_headings) is some(old_heading) {
-    new_heading = try locate(new_sheet, [partner(old_heading.column, columns)], code_headings)
-    return Codes { old_heading, new_heading }
-  }
-
+  old_column = try (in_both else old_columns.first())
+  new_column = try (in_both.map(column => partner(column, columns)) else new_columns.first())
   Codes {
-    old_heading: try locate(old_sheet, old_columns, code_headings),
-    new_heading: try locate(new_sheet, new_columns, code_headings),
+    old_heading: Position { row: count_title_rows(old_sheet), column: old_column },
+    new_heading: Position { row: count_title_rows(new_sheet), column: new_column },
   }
-}
-
-fn all_columns(sheet: Sheet) -> List<Column> {
-  List.filled_by(sheet.shape.columns, at => Column(at))
 }
 
 // Titles and headings have no code.

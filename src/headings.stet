@@ -78,39 +78,67 @@ fn first_cell(sheet: Sheet, column: Int, top: Int) -> Str {
   ""
 }
 
-// The headings are in the first row that has a known one, or else the fullest above any number.
+// The headings are in the top row, unless a row of words below it fills one of its gaps, and so on
+// down. Whatever is above a row that names the code, or else the price, is a title.
 pub fn count_title_rows(sheet: Sheet) -> Row {
-  rows = top_rows(sheet)
-  if rows.first_where(row => row.has_known_heading) is some(row) { return row.at }
+  rows = top_rows(sheet).filter(row => row.goes_past_first_column or row.names_code)
+  start = rows.find_where(row => row.names_code) else rows.find_where(row => row.names_price) else 0
 
-  // `price 8 Jan` may be a title, unless no row is fuller.
-  for row in rows {
-    if row.has_dated_price and rows.all(other => other.filled <= row.filled) { return row.at }
+  // A product that has no price can be all words too, but is seldom fuller than those above it.
+  var top = rows.get(start)?.at else return 0
+  var most_between = 0
+  for row in rows[start + 1..] {
+    if row.is_words() and row.filled > most_between and fills_gap(sheet, top, row.at) {
+      top = row.at
+      most_between = 0
+    } else {
+      most_between = max(most_between, row.filled)
+    }
   }
 
-  wide = rows.filter(row => row.goes_past_first_column)
-  first_product = wide.find_where(row => row.has_number) else wide.size
-  fullest = wide[..first_product].min_by(row => (-row.filled, row.at))
-  fullest?.at else wide.first()?.at else 0
+  top
+}
+
+fn fills_gap(sheet: Sheet, upper: Row, lower: Row) -> Bool {
+  any column in 0..sheet.shape.columns {
+    below = sheet.cell(lower, column)
+    not below.is_empty() and is_gap(sheet.cell(upper, column), below)
+  }
+}
+
+// `Week 1` is a gap above `Net`, but `per 100g` isn't one above `150p`.
+fn is_gap(cell: Str, below: Str) -> Bool {
+  cell.is_empty() or is_number(cell) or (has_digit(cell) and not has_digit(below))
+}
+
+// A heading's date doesn't count.
+fn has_digit(cell: Str) -> Bool {
+  (dates.strip(cell) else cell).bytes.any(byte => byte.is_digit())
 }
 
 // On a sheet without headings, that row is the first product, which has a number, or a title, which
 // leaves much of its row empty.
 pub fn are_certain(sheet: Sheet) -> Bool {
   row = survey(sheet, count_title_rows(sheet))
-  may_be_product = row.has_number and not row.has_dated_price
-  row.has_known_heading
-    or (not may_be_product and top_rows(sheet).all(other => other.filled < 2 * row.filled))
+  may_be_product = row.has_number and not row.names_price
+  filled = labels(sheet).count(label => not label.is_empty())
+  not columns_headed(sheet, known_headings).is_empty()
+    or (not may_be_product and top_rows(sheet).all(other => other.filled < 2 * filled))
 }
 
 data TopRow {
   at: Row,
   filled: Int = 0,
   goes_past_first_column: Bool = false,
-  has_known_heading: Bool = false,
-  has_dated_price: Bool = false,
+  has_digit_in_first_cell: Bool = false,
   has_number: Bool = false,
+  names_code: Bool = false,
+  names_price: Bool = false,
 }
+
+fn TopRow.is_words(self) -> Bool { not @has_digit_in_first_cell and not @has_number }
+
+fn TopRow.is_product(self) -> Bool { @has_digit_in_first_cell and @has_number }
 
 fn top_rows(sheet: Sheet) -> List<TopRow> {
   List.filled_by(min(max_heading_rows, sheet.shape.rows), row => survey(sheet, row))
@@ -124,19 +152,19 @@ fn survey(sheet: Sheet, at: Row) -> TopRow {
 
     row.filled += 1
     if column > 0 { row.goes_past_first_column = true }
-    if is_one_of(cell, known_headings) { row.has_known_heading = true }
-    if is_dated_price(cell) { row.has_dated_price = true }
+    if column == 0 { row.has_digit_in_first_cell = has_digit(cell) }
     if is_number(cell) { row.has_number = true }
+    if is_one_of(cell, code_headings) { row.names_code = true }
+    if is_price(cell) { row.names_price = true }
   }
 
-  row
+  if row.is_product() { TopRow { ..row, names_code: false, names_price: false } } else { row }
 }
 
 // It looks at the start first, since a cell can be long.
-fn is_dated_price(cell: Str) -> Bool {
+fn is_price(cell: Str) -> Bool {
   price_headings.any(heading => cell.trim_start().bytes.starts_with_no_case_ascii(heading))
-    and dates.strip(cell) is some(heading)
-    and is_one_of(heading, price_headings)
+    and is_one_of(dates.strip(cell) else cell, price_headings)
 }
 
 // A price counts even if it has its currency beside it.
@@ -148,21 +176,34 @@ pub fn has_two_decimals(text: Str) -> Bool {
   text.bytes.last_items(3) is ['.' | ',', '0'..='9', '0'..='9']
 }
 
-pub data Position { row: Row, column: Column }
+// What says which column is the code, the pack or a price: its cell in the row of headings, or else
+// the nearest one above, since a heading may be merged down over several rows.
+pub fn labels(sheet: Sheet) -> List<Str> {
+  top = count_title_rows(sheet)
+  var found = List<Str>.filled(sheet.shape.columns, "")
+  if survey(sheet, top).is_product() { return found }
 
-pub fn find_headed(sheet: Sheet, columns: [Column], headings: [Text]) -> Column? {
-  locate(sheet, columns, headings)?.column
-}
-
-// Looks through the top rows, since headings may take up several.
-pub fn locate(sheet: Sheet, columns: [Column], headings: [Text]) -> Position? {
-  for row in 0..min(max_heading_rows, sheet.shape.rows) {
-    for column in columns {
-      if is_one_of(sheet.cell(row, column), headings) { return Position { row, column } }
+  for column, edit label in found {
+    for row in reverse 0..=top {
+      if label.is_empty() { label = sheet.cell(row, column) }
     }
   }
 
-  none
+  found
+}
+
+pub fn columns_headed(sheet: Sheet, headings: [Text]) -> List<Column> {
+  var columns = List<Column>()
+  for column, label in labels(sheet) {
+    if is_one_of(label, headings) { columns.push(Column(column)) }
+  }
+
+  columns
+}
+
+pub fn find_headed(sheet: Sheet, columns: [Column], headings: [Text]) -> Column? {
+  headed = columns_headed(sheet, headings)
+  columns.first_where(column => headed.has(column))
 }
 
 pub fn mentions_price(heading: Str) -> Bool {

@@ -1,8 +1,8 @@
 // Tells apart rows that have the same code, such as the packs of one product. That takes their
 // cells and not just their fingerprints, so it's done once the server has both sheets.
-import ./codes { Codes, code_of }
+import ./codes { Codes, Position, code_of }
 import ./fingerprints { hash_in_row, hash_row }
-import ./headings { Position, code_headings, find_headed, pack_headings }
+import ./headings { code_headings, find_headed, pack_headings }
 import ./pairing { Pairing }
 import ./roles { Role }
 import ./row_matching { RowKeys, choose_keys, count_distinct_rows, find_key, partner, partners }

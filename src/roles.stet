@@ -10,11 +10,11 @@ const sample_rows = 1_000
 pub type Role = label | price | line_number
 
 pub fn of_columns(sheet: Sheet) -> List<Role> {
-  top = count_title_rows(sheet)
+  (top, labels) = (count_title_rows(sheet), headings.labels(sheet))
   List<Role>.filled_by(sheet.shape.columns, column => {
     cells = sample(sheet, column, top)
     if has_line_numbers(sheet, column, top, cells) { return :line_number }
-    if has_prices(column, sheet.cell(top, column), cells) { :price } else { :label }
+    if has_prices(column, labels[column], cells) { :price } else { :label }
   })
 }
 
