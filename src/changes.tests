@@ -1182,3 +1182,20 @@ test "whatever the titles and the units say, each price is compared with its own
     for at in 0..count { expect layout.rows.source(new_top + at) == u32(old_top + at) }
   }
 }
+
+// ## Depots' names that span several columns
+
+test "when a depot whose name spans two columns goes, its prices aren't compared with another's" {
+  before = slashed(
+    ",London,,York, / code,each,case,each,case / A1,1.50,15.00,1.20,12.00 / B2,3.00,30.00,2.50,25.00"
+  )
+  after = slashed(",York, / code,each,case / A1,1.30,13.00 / B2,2.60,26.00")
+  expect lines_between(before, after) == [
+    "column_removed,,,,2,,London each,,",
+    "column_removed,,,,3,,London case,,",
+    "cell_changed,3,2,3,4,A1,each,1.20,1.30",
+    "cell_changed,3,3,3,5,A1,case,12.00,13.00",
+    "cell_changed,4,2,4,4,B2,each,2.50,2.60",
+    "cell_changed,4,3,4,5,B2,case,25.00,26.00",
+  ]
+}
