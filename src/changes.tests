@@ -1199,3 +1199,63 @@ test "when a depot whose name spans two columns goes, its prices aren't compared
     "cell_changed,4,3,4,5,B2,case,25.00,26.00",
   ]
 }
+
+const depot_names: List<Text> = ["London", "York", "Leeds"]
+const depot_fields: List<Text> = ["each", "case", "pallet"]
+
+type FieldCount = Int where 1 <= it <= 3
+
+// One week of a sheet that has the same few prices for each of its depots, in any order.
+data Network { is_merged: Bool, others_are_open: [Bool; 2], is_dated: Bool, seed: u64 }
+
+// Returns each price column's depot and field. London is always open.
+fn Network.columns(self, field_count: FieldCount) -> List<(Int, Int)> {
+  var depots = numbers(0, 3).filter(depot => depot == 0 or @others_are_open[depot - 1])
+  var rng = random.new(@seed), columns = List<(Int, Int)>()
+  rng.shuffle(edit depots)
+  for depot in depots {
+    var order = numbers(0, field_count)
+    rng.shuffle(edit order)
+    for field in order { columns.push((depot, field)) }
+  }
+
+  columns
+}
+
+// Each price rises to what the next depot charged.
+fn Network.sheet(self, week: Size, key: Str, field_count: FieldCount, count: Size) -> Sheet {
+  columns = @columns(field_count)
+  sheet_by(2 + count, 1 + columns.size, (row, column) => {
+    if column == 0 {
+      return if row == 0 { "" } else if row == 1 { key } else { "p{row}" }
+    }
+
+    (depot, field) = columns[column - 1]
+    is_covered = @is_merged and (column - 1) % field_count > 0
+    style: DateStyle = if @is_dated { :day_first } else { :undated }
+    match row {
+      0 => if is_covered { "" } else { depot_names[depot] }
+      1 => style.after(depot_fields[field], week)
+      else => "{row}{field}.{depot + week}0"
+    }
+  })
+}
+
+test "a column that keeps its heading and its depot, merged or not, is compared with its old one" (
+  from: Network,
+  to: Network,
+  field_count: FieldCount,
+) {
+  (old_columns, new_columns) = (from.columns(field_count), to.columns(field_count))
+  for key in ["code", "ref"] {
+    for count in [1, 60] {
+      (before, after) =
+        (from.sheet(0, key, field_count, count), to.sheet(1, key, field_count, count))
+      columns = correct_layout(before, after, guess(before, after)).columns
+      for at, column in new_columns {
+        own = old_columns.find(column) else continue
+        expect columns.source(1 + at) == u32(1 + own)
+      }
+    }
+  }
+}
