@@ -21,6 +21,7 @@
 14. **Asking by a time gives exactly what asking by that version's number gives.** That includes the refusal of a version that has gone.
 15. **A time never brings us a price that was published after it,** going by the second that `history` gives.
 16. **Below the headings, a unit of `pack` is treated like any other unit.**
+17. **A column that alone has its heading and its depot's name in both sheets, merged or not, is compared with its old one.**
 
 ## Other rules
 - A token that may not use a sheet gets the same refusal whether or not the sheet exists.
@@ -48,9 +49,10 @@
 - An unfinished update is kept until that sheet's next offer. One that fails its checksum is discarded.
 - Sending the current sheet again makes no new version, and leaves the change list as it was. An empty file publishes an empty sheet.
 - Where a column's edits are crowded, strips of up to 16 cells are fetched whole, unchanged cells included.
-- The change list counts rows and columns from 1, with the headings as an ordinary row. `item` is the row's first cell, and `heading` the column's first that isn't empty, below any title. A heading that's repeated or missing takes in the cell above it, as in `London price`.
+- The change list counts rows and columns from 1, with the headings as an ordinary row. `item` is the row's first cell, and `heading` the column's first that isn't empty, below any title. A heading that's missing takes in the cell above it, and one that's repeated takes in the name that covers it, as in `London price`.
 - README.md's rule finds the row of headings, and the code, the pack and the prices go by that row alone. An empty heading takes such a name from the nearest cell above. The rows above are titles, and play no part in choosing the key.
 - If that row doesn't name the code, the pack, `price` or `cost`, and is half empty or has a number but no dated price, the sheet may have no headings, so columns are matched by their values first, and a date that has another below it is taken for a value.
+- A name that covers every column with some heading may be a title, so those columns still count as keeping their heading when it changes.
 - In a heading's date, the day is 1 to 31 in one or two digits. A heading may be just a date. A dated `code` or `pack` doesn't name the code or the pack.
 - An inserted or removed row or column is one line of the change list, without its cells. Only the fewest moves that explain the new order are listed.
 - In the change list, a column is the same one if it keeps its heading, apart from any date, or about 70% of its values. Of several such columns, it's the one that differs in the fewest cells, counted over a sample of the rows where there are very many. A row is the same one if it keeps a code that's its own, or a shared code and a cell that told that code's old rows apart. So is one that keeps its key, which is the leftmost columns that tell 95% of the old rows apart, or that alone has all of its other cells, unless rule 9 forbids it.

@@ -1,4 +1,5 @@
 // Works out the change list between two whole sheets.
+import xxh
 import ./codes
 import ./column_matching { Scoring }
 import ./fingerprints
@@ -33,10 +34,8 @@ pub data Change {
 // Matches the sheets again, now that the server has both, so that a mistake in the guess doesn't
 // reach the change list. Columns are compared row by row, and rows column by column.
 pub fn correct_layout(old_sheet: Sheet, new_sheet: Sheet, guess: Layout) -> Layout {
-  // A column that keeps a heading of its own, whatever its date, is compared with its old one.
   claim if both_have_headings(old_sheet, new_sheet) {
-    result.columns.has_sole_pairs(headings.of(old_sheet), headings.of(new_sheet))
-      and result.columns.has_sole_pairs(headings.undated(old_sheet), headings.undated(new_sheet))
+    goes_by_headings(result.columns, old_sheet, new_sheet)
   }
 
   // Under a heading that names the code, a product is never compared with one that has another.
@@ -65,8 +64,12 @@ pub fn correct_layout(old_sheet: Sheet, new_sheet: Sheet, guess: Layout) -> Layo
     [:same_values, :same_heading]
   }
 
+  (old_untitled, new_untitled) = (hash_untitled(old_sheet), hash_untitled(new_sheet))
   for scoring in order {
-    likely = column_matching.candidates(columns, old_columns, new_columns, scoring)
+    likely = column_matching.candidates(columns, old_columns, new_columns, scoring, (was, now) => {
+      old_columns[was].heading == new_columns[now].heading or old_untitled[was] == new_untitled[now]
+    })
+
     column_matching.join_closest(edit columns, likely, old_sheet, new_sheet, guess.rows)
   }
 
@@ -91,29 +94,50 @@ pub fn correct_layout(old_sheet: Sheet, new_sheet: Sheet, guess: Layout) -> Layo
   Layout { rows, columns }
 }
 
+// A column that alone has its heading and its depot's name is compared with its old one. Failing
+// that, so is one that keeps a heading of its own, whatever its date.
+spec fn goes_by_headings(columns: Pairing, old_sheet: Sheet, new_sheet: Sheet) -> Bool {
+  (old_full, new_full) = (headings.in_full(old_sheet), headings.in_full(new_sheet))
+  (old_undated, new_undated) = (headings.undated(old_sheet), headings.undated(new_sheet))
+  columns.has_sole_pairs(old_full, new_full)
+    and columns.has_other_sole_pairs(
+      headings.of(old_sheet),
+      headings.of(new_sheet),
+      old_full,
+      new_full,
+    )
+    and columns.has_other_sole_pairs(old_undated, new_undated, old_full, new_full)
+}
+
 fn match_headings(old_sheet: Sheet, new_sheet: Sheet) -> Pairing {
   claim if both_have_headings(old_sheet, new_sheet) {
-    result.has_sole_pairs(headings.of(old_sheet), headings.of(new_sheet))
-      and result.has_sole_pairs(headings.undated(old_sheet), headings.undated(new_sheet))
+    goes_by_headings(result, old_sheet, new_sheet)
   }
 
   var columns = Pairing(old_sheet.shape.columns, new_sheet.shape.columns)
   if both_have_headings(old_sheet, new_sheet) {
+    (old_full, new_full) = (headings.in_full(old_sheet), headings.in_full(new_sheet))
     (old_undated, new_undated) = (headings.undated(old_sheet), headings.undated(new_sheet))
+    columns.join_unique(old_full, new_full)
     columns.join_unique(headings.of(old_sheet), headings.of(new_sheet))
 
-    // Equal headings are equal without their dates, so the next step finds none of its own taken.
+    // Equal headings are equal without their dates, so they take none of the next step's pairs.
     prove every new_at in 0..new_undated.size {
-      if columns.source(new_at) is some(old_at) { old_undated[old_at] == new_undated[new_at] }
+      if columns.source(new_at) is some(old_at) {
+        old_full[old_at] == new_full[new_at] or old_undated[old_at] == new_undated[new_at]
+      }
     }
 
     columns.join_unique(old_undated, new_undated)
-    prove columns.has_sole_pairs(old_undated, new_undated)
-    columns.join_unique(headings.in_full(old_sheet), headings.in_full(new_sheet))
+    prove columns.has_other_sole_pairs(old_undated, new_undated, old_full, new_full)
     columns.join_unique(headings.undated_in_full(old_sheet), headings.undated_in_full(new_sheet))
   }
 
   columns
+}
+
+fn hash_untitled(sheet: Sheet) -> List<u64> {
+  headings.untitled(sheet).map(heading => xxh.xxh64(heading))
 }
 
 fn both_have_headings(old_sheet: Sheet, new_sheet: Sheet) -> Bool {

@@ -1259,3 +1259,13 @@ test "a column that keeps its heading and its depot, merged or not, is compared 
     }
   }
 }
+
+test "a depot's column isn't compared with one that has its heading and no depot" {
+  expect column_lines(",York\ncode,price", ",,York\ncode,price,price")
+    == ["column_inserted,,2,,,,price,,"]
+}
+
+test "a title that changes above repeated headings doesn't hide their new prices" {
+  top = each("Week N,,,\ncode,stock,price,price", ",Week N,,\ncode,stock,price,price")
+  expect column_lines(top.replace("N", "1"), top.replace("N", "2")).is_empty()
+}

@@ -24,9 +24,11 @@ pub fn match_columns(
 ) -> Pairing {
   var columns = Pairing(old_columns.size, new_columns.size)
   columns.join_equal(old_columns, new_columns)
-  for candidate in candidates(columns, old_columns, new_columns, :transfer) {
-    columns.join_if_free(candidate.old_at, candidate.new_at)
-  }
+  likely = candidates(columns, old_columns, new_columns, :transfer, (old_at, new_at) => {
+    old_columns[old_at].heading == new_columns[new_at].heading
+  })
+
+  for candidate in likely { columns.join_if_free(candidate.old_at, candidate.new_at) }
 
   columns
 }
@@ -37,13 +39,15 @@ pub fn candidates(
   old_columns: [ColumnFingerprint],
   new_columns: [ColumnFingerprint],
   scoring: Scoring,
+  have_same_heading: fn(Size, Size) -> Bool,
 ) -> List<Candidate> {
   var found = List<Candidate>()
   for new_at, new_column in new_columns {
     if columns.source(new_at) is not none { continue }
     for old_at, old_column in old_columns {
       if columns.target(old_at) is not none { continue }
-      score = scoring.score(old_column, new_column)
+      bonus = if have_same_heading(old_at, new_at) { scoring.heading_bonus } else { 0 }
+      score = fingerprints.overlap(old_column, new_column).percent_of_both() + bonus
       if score >= scoring.min_score { found.push(Candidate { score, old_at, new_at }) }
     }
   }
@@ -89,9 +93,4 @@ fn count_differences(
 
   // Where most cells differ, the rest may agree by chance.
   differences.map(count => min(count, row_count / 2))
-}
-
-fn Scoring.score(self, old_column: ColumnFingerprint, new_column: ColumnFingerprint) -> Int {
-  bonus = if old_column.heading == new_column.heading { @heading_bonus } else { 0 }
-  fingerprints.overlap(old_column, new_column).percent_of_both() + bonus
 }

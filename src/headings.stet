@@ -13,29 +13,46 @@ const price_headings: List<Text> = ["price", "cost"]
 const known_headings: List<Text> = code_headings + pack_headings + price_headings
 
 // A column's heading is its first cell that isn't empty, below any title. Where it's missing, or
-// several columns have it, it takes in the cell above it, such as the name of a depot.
+// several columns have it, it takes in the name above it, such as a depot's.
 pub fn of(sheet: Sheet) -> List<Text> {
   top = count_title_rows(sheet)
   var counts = Map<Text, Int>()
   for column in 0..sheet.shape.columns { counts.increment(sheet.cell(top, column)) }
 
+  names = names_above(sheet, top)
   List<Text>.filled_by(sheet.shape.columns, column => {
     cell = sheet.cell(top, column)
     if not cell.is_empty() and counts.get(cell) == 1 { return cell }
-    full_heading(sheet, column, top)
+    full_heading(sheet, column, top, names[column])
   })
 }
 
-// Each heading with the cell above it, whether or not it needs that.
+// Each heading with the name above it, whether or not it needs that.
 pub fn in_full(sheet: Sheet) -> List<Text> {
   top = count_title_rows(sheet)
-  List.filled_by(sheet.shape.columns, column => full_heading(sheet, column, top))
+  names = names_above(sheet, top)
+  List.filled_by(sheet.shape.columns, column => full_heading(sheet, column, top, names[column]))
+}
+
+// A name that covers every column with some heading tells none of them apart, and may be a title
+// that changes each week. This leaves such names out.
+pub fn untitled(sheet: Sheet) -> List<Text> {
+  (top, found) = (count_title_rows(sheet), of(sheet))
+  var readings = Map<Str, Set<Str>>()
+  for column, heading in found {
+    readings.get_or_insert(sheet.cell(top, column), Set()).add(heading)
+  }
+
+  List<Text>.filled_by(found.size, column => {
+    cell = sheet.cell(top, column)
+    if not cell.is_empty() and readings.get(cell)?.size == 1 { cell } else { found[column] }
+  })
 }
 
 // Each heading without its date. A column that's all empty has none.
 pub fn undated(sheet: Sheet) -> List<Text?> { of(sheet).map(heading => without_date(heading)) }
 
-// The same with the cell above, but not for headings that only their dates tell apart. A title over
+// The same with the name above, but not for headings that only their dates tell apart. A title over
 // one of those would pair it by its place.
 pub fn undated_in_full(sheet: Sheet) -> List<Text?> {
   (short, full) = (undated(sheet), in_full(sheet))
@@ -62,8 +79,23 @@ pub fn without_date(heading: Str) -> Text? {
   if heading.is_empty() { none } else { copy (dates.strip(heading) else heading) }
 }
 
-fn full_heading(sheet: Sheet, column: Int, top: Row) -> Text {
-  above = if top == 0 { "" } else { sheet.cell(top - 1, column) }
+// A spreadsheet exports a merged name in the first of its columns, so a name covers the empty cells
+// to its right. It isn't the heading of a column there that has none.
+fn names_above(sheet: Sheet, top: Row) -> List<Str> {
+  var names = List<Str>.filled(sheet.shape.columns, "")
+  if top == 0 { return names }
+
+  var covering: Str = ""
+  for column, edit name in names {
+    above = sheet.cell(top - 1, column)
+    if not above.is_empty() { covering = above }
+    name = if sheet.cell(top, column).is_empty() { above } else { covering }
+  }
+
+  names
+}
+
+fn full_heading(sheet: Sheet, column: Int, top: Row, above: Str) -> Text {
   if above.is_empty() { return first_cell(sheet, column, top) }
 
   cell = sheet.cell(top, column)

@@ -26,7 +26,7 @@ test "a heading that's missing doesn't turn the others into a title" {
 
 test "columns that have the same heading are told apart by the cells above them" {
   expect headings_of(",London,,Leeds,\ncode,price,stock,price,stock\n007,1,2,3,4")
-    == ["code", "London price", "stock", "Leeds price", "stock"]
+    == ["code", "London price", "London stock", "Leeds price", "Leeds stock"]
 }
 
 test "headings may be split over two rows" {

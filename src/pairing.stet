@@ -74,6 +74,25 @@ pub spec fn Pairing.has_sole_pairs<K: Exact + Equal>(self, old_keys: [K], new_ke
   }
 }
 
+// The same, except where one of the two is paired with a position that has its first key.
+pub spec fn Pairing.has_other_sole_pairs<K: Exact + Equal, F: Exact + Equal>(
+  self,
+  old_keys: [K],
+  new_keys: [K],
+  old_first: [F],
+  new_first: [F],
+) -> Bool {
+  every old_at in 0..old_keys.size {
+    every new_at in 0..new_keys.size {
+      if share_sole_key(old_keys, old_at, new_keys, new_at) {
+        @are_paired(old_at, new_at)
+          or (@target(old_at) is some(target) and old_first[old_at] == new_first[target])
+          or (@source(new_at) is some(source) and old_first[source] == new_first[new_at])
+      }
+    }
+  }
+}
+
 // Whether two positions have the same key, and no other on either side has it.
 spec fn share_sole_key<K: Exact + Equal>(
   old_keys: [K],
