@@ -1269,3 +1269,23 @@ test "a title that changes above repeated headings doesn't hide their new prices
   top = each("Week N,,,\ncode,stock,price,price", ",Week N,,\ncode,stock,price,price")
   expect column_lines(top.replace("N", "1"), top.replace("N", "2")).is_empty()
 }
+
+// ## Columns that have no heading
+
+const seven_unchanged = "B2,3.00,3.20 / C3,4.00,4.30 / D4,5.00,5.40 / E5,6.00,6.50 / F6,7.00,7.60 / G7,8.00,8.70 / H8,9.00,9.80"
+
+test "two edits in columns that have no heading aren't listed as a fall in every price" {
+  before = slashed("code,, / A1,1.50,1.60 / {seven_unchanged}")
+  expect lines_between(before, slashed("code,, / A1,1.60,1.70 / {seven_unchanged}"))
+    == ["cell_changed,2,2,2,2,A1,1.60,1.50,1.60", "cell_changed,2,3,2,3,A1,1.70,1.60,1.70"]
+}
+
+test "a date in a column that has no heading doesn't hide a dated column's prices" {
+  before = slashed("code,1 Jan, / A1,1.50, / B2,3.00,")
+  lines = lines_between(before, slashed("code,8 Jan, / A1,1.60, / B2,3.10,5 Feb"))
+  expect lines.filter(line => line.contains(",8 Jan,")) == [
+    "cell_changed,1,2,1,2,code,8 Jan,1 Jan,8 Jan",
+    "cell_changed,2,2,2,2,A1,8 Jan,1.50,1.60",
+    "cell_changed,3,2,3,2,B2,8 Jan,3.00,3.10",
+  ]
+}
