@@ -1289,3 +1289,45 @@ test "a date in a column that has no heading doesn't hide a dated column's price
     "cell_changed,3,2,3,2,B2,8 Jan,3.00,3.10",
   ]
 }
+
+// Where there's no `code`, the sheet may have no headings at all.
+table Corner | top: Str {
+  named      | "code,,,\n"
+  titled     | "Acme,,,\ncode,,,\n"
+  unnamed    | "ref,,,\n"
+  partial    | "code,,net,\n"
+  bare       | ""
+}
+
+// One week of a sheet with three prices, whose first product draws on just a few.
+fn unlabeled_sheet(corner: Corner, first: [Pounds; 3], order: [Int], pence: Int) -> Sheet {
+  rows = numbers(0, 60).map(row => {
+    prices = order.map(at => if row == 0 { "{first[at]}.00" } else { "{row}{at}.{pence}" })
+    "p{row},{prices.join(",")}"
+  })
+
+  parse(corner.top + rows.join("\n"))
+}
+
+test "whatever the first product costs, columns that have no heading aren't crossed" (
+  corner: Corner,
+  was: [Pounds; 3],
+  now: [Pounds; 3],
+) {
+  before = unlabeled_sheet(corner, was, [0, 1, 2], 50)
+
+  // Those that keep their other prices are found, even if they move.
+  for order in [[0, 1, 2], [2, 1, 0]] {
+    after = unlabeled_sheet(corner, now, order, 50)
+    columns = correct_layout(before, after, guess(before, after)).columns
+    expect sources(columns)[1..] == order.map(at => some(u32(1 + at)))
+  }
+
+  // In a general rise, a column is still found if its first price stays.
+  after = unlabeled_sheet(corner, now, [0, 1, 2], 75)
+  columns = correct_layout(before, after, guess(before, after)).columns
+  for at in 0..3 {
+    source = columns.source(1 + at)
+    expect source == u32(1 + at) or (source is none and was[at] != now[at])
+  }
+}
