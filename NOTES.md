@@ -52,6 +52,7 @@
 - The change list counts rows and columns from 1, with the headings as an ordinary row. `item` is the row's first cell, and `heading` the column's first that isn't empty, below any title. A heading that's missing takes in the cell above it, and one that's repeated takes in the name that covers it, as in `London price`.
 - README.md's rule finds the row of headings, and the code, the pack and the prices go by that row alone. An empty heading takes such a name from the nearest cell above. The rows above are titles, and play no part in choosing the key.
 - If that row doesn't name the code, the pack, `price` or `cost`, and is half empty or has a number but no dated price, the sheet may have no headings, so columns are matched by their values first, and a date that has another below it is taken for a value.
+- A column that has no heading is shown under its first value, but is matched by its values. Failing that, it's the same column if it keeps its first value and its place among as many such columns. No column has a heading if the row that should have them is a product.
 - A name that covers every column with some heading may be a title, so those columns still count as keeping their heading when it changes.
 - In a heading's date, the day is 1 to 31 in one or two digits. A heading may be just a date. A dated `code` or `pack` doesn't name the code or the pack.
 - An inserted or removed row or column is one line of the change list, without its cells. Only the fewest moves that explain the new order are listed.

@@ -67,18 +67,25 @@ pub fn correct_layout(old_sheet: Sheet, new_sheet: Sheet, guess: Layout) -> Layo
   (old_untitled, new_untitled) = (hash_untitled(old_sheet), hash_untitled(new_sheet))
   for scoring in order {
     likely = column_matching.candidates(columns, old_columns, new_columns, scoring, (was, now) => {
-      old_columns[was].heading == new_columns[now].heading or old_untitled[was] == new_untitled[now]
+      old_untitled[was] is some(old_hash)
+        and new_untitled[now] is some(new_hash)
+        and (old_hash == new_hash or old_columns[was].heading == new_columns[now].heading)
     })
 
     column_matching.join_closest(edit columns, likely, old_sheet, new_sheet, guess.rows)
   }
 
   if not are_headed {
-    columns.join_unique(
+    columns.join_known(
       headings.undated_unless_values(old_sheet),
       headings.undated_unless_values(new_sheet),
     )
   }
+
+  columns.join_known(
+    headings.placed_first_values(old_sheet),
+    headings.placed_first_values(new_sheet),
+  )
 
   steady = row_matching.steady_columns(columns, old_columns, new_columns)
   matcher = packs.Matcher(old_sheet, new_sheet, columns, steady, guess.rows)
@@ -118,8 +125,8 @@ fn match_headings(old_sheet: Sheet, new_sheet: Sheet) -> Pairing {
   if both_have_headings(old_sheet, new_sheet) {
     (old_full, new_full) = (headings.in_full(old_sheet), headings.in_full(new_sheet))
     (old_undated, new_undated) = (headings.undated(old_sheet), headings.undated(new_sheet))
-    columns.join_unique(old_full, new_full)
-    columns.join_unique(headings.of(old_sheet), headings.of(new_sheet))
+    columns.join_known(old_full, new_full)
+    columns.join_known(headings.of(old_sheet), headings.of(new_sheet))
 
     // Equal headings are equal without their dates, so they take none of the next step's pairs.
     prove every new_at in 0..new_undated.size {
@@ -128,16 +135,16 @@ fn match_headings(old_sheet: Sheet, new_sheet: Sheet) -> Pairing {
       }
     }
 
-    columns.join_unique(old_undated, new_undated)
+    columns.join_known(old_undated, new_undated)
     prove columns.has_other_sole_pairs(old_undated, new_undated, old_full, new_full)
-    columns.join_unique(headings.undated_in_full(old_sheet), headings.undated_in_full(new_sheet))
+    columns.join_known(headings.undated_in_full(old_sheet), headings.undated_in_full(new_sheet))
   }
 
   columns
 }
 
-fn hash_untitled(sheet: Sheet) -> List<u64> {
-  headings.untitled(sheet).map(heading => xxh.xxh64(heading))
+fn hash_untitled(sheet: Sheet) -> List<u64?> {
+  headings.untitled(sheet).map(heading => heading.map(text => xxh.xxh64(text)))
 }
 
 fn both_have_headings(old_sheet: Sheet, new_sheet: Sheet) -> Bool {
@@ -272,8 +279,8 @@ pub fn ChangeList.new(
   take layout: Layout,
 ) -> ChangeList {
   ChangeList {
-    old_headings: headings.of(old_sheet),
-    new_headings: headings.of(new_sheet),
+    old_headings: headings.shown(old_sheet),
+    new_headings: headings.shown(new_sheet),
     columns: shifts(layout.columns),
     rows: shifts(layout.rows),
     edits: edits(old_sheet, new_sheet, layout),

@@ -888,7 +888,7 @@ test "an empty column isn't the one that's headed with just a date" {
 }
 
 test "without headings, the first product's date isn't a dated heading" {
-  before = "p1,salt,1.50,due 1 Jan\np2,oil,3.00,due 1 Jan"
+  before = each("p1", "pa") + ",salt,1.50,due 1 Jan\np2,oil,3.00,due 1 Jan"
   expect lines_between(parse(before), parse(before.replace("1 Jan", "8 Jan")))
     == ["column_removed,,,,4,,due 1 Jan,,", "column_inserted,,4,,,,due 8 Jan,,"]
 }

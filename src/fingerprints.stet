@@ -18,7 +18,8 @@ pub fn of_columns(sheet: Sheet) -> List<ColumnFingerprint> { of_labeled_columns(
 
 // Equal cells count as equal only if their rows have the same label. A row with none is left out.
 pub fn of_labeled_columns(sheet: Sheet, label_of: fn(Row) -> u32?) -> List<ColumnFingerprint> {
-  var columns = headings.of(sheet).map(heading => ColumnFingerprint { heading: xxh.xxh32(heading) })
+  var columns =
+    headings.shown(sheet).map(heading => ColumnFingerprint { heading: xxh.xxh32(heading) })
   for row in count_title_rows(sheet)..sheet.shape.rows {
     label = label_of(row) else continue
     for column in 0..sheet.shape.columns {
@@ -33,7 +34,7 @@ pub fn of_labeled_columns(sheet: Sheet, label_of: fn(Row) -> u32?) -> List<Colum
 // A hash of each column's heading, and of all the cells that `of_labeled_columns` takes a sample
 // of.
 pub fn hash_labeled_columns(sheet: Sheet, label_of: fn(Row) -> u32?) -> List<u64> {
-  var sums = headings.of(sheet).map(heading => xxh.xxh64(heading))
+  var sums = headings.shown(sheet).map(heading => xxh.xxh64(heading))
   for row in count_title_rows(sheet)..sheet.shape.rows {
     label = label_of(row) else continue
     for column, edit sum in sums { sum +%= hash_in_row(sheet.cell(row, column), label) }

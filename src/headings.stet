@@ -12,44 +12,66 @@ pub const pack_headings: List<Text> = ["pack", "pack size"]
 const price_headings: List<Text> = ["price", "cost"]
 const known_headings: List<Text> = code_headings + pack_headings + price_headings
 
-// A column's heading is its first cell that isn't empty, below any title. Where it's missing, or
-// several columns have it, it takes in the name above it, such as a depot's.
-pub fn of(sheet: Sheet) -> List<Text> {
+// What the change list calls each column: its heading, or else its first value.
+pub fn shown(sheet: Sheet) -> List<Text> {
+  (top, found) = (count_title_rows(sheet), of(sheet))
+  List<Text>.filled_by(found.size, column => found[column] else first_cell(sheet, column, top))
+}
+
+// Each column's heading, if it has one. Where its cell is empty, or several columns have the same,
+// it takes in the name above it, such as a depot's.
+pub fn of(sheet: Sheet) -> List<Text?> {
   top = count_title_rows(sheet)
   var counts = Map<Text, Int>()
   for column in 0..sheet.shape.columns { counts.increment(sheet.cell(top, column)) }
 
-  names = names_above(sheet, top)
-  List<Text>.filled_by(sheet.shape.columns, column => {
+  var found = in_full(sheet)
+  for column, edit heading in found {
     cell = sheet.cell(top, column)
-    if not cell.is_empty() and counts.get(cell) == 1 { return cell }
-    full_heading(sheet, column, top, names[column])
-  })
+    if heading is not none and not cell.is_empty() and counts.get(cell) == 1 { heading = copy cell }
+  }
+
+  found
 }
 
 // Each heading with the name above it, whether or not it needs that.
-pub fn in_full(sheet: Sheet) -> List<Text> {
+pub fn in_full(sheet: Sheet) -> List<Text?> {
   top = count_title_rows(sheet)
+  if survey(sheet, top).is_product() { return List<Text?>.filled(sheet.shape.columns, none) }
+
   names = names_above(sheet, top)
-  List.filled_by(sheet.shape.columns, column => full_heading(sheet, column, top, names[column]))
+  List.filled_by(names.size, column => under_name(names[column], sheet.cell(top, column)))
 }
 
 // A name that covers every column with some heading tells none of them apart, and may be a title
 // that changes each week. This leaves such names out.
-pub fn untitled(sheet: Sheet) -> List<Text> {
+pub fn untitled(sheet: Sheet) -> List<Text?> {
   (top, found) = (count_title_rows(sheet), of(sheet))
-  var readings = Map<Str, Set<Str>>()
+  var readings = Map<Str, Set<Text?>>()
   for column, heading in found {
     readings.get_or_insert(sheet.cell(top, column), Set()).add(heading)
   }
 
-  List<Text>.filled_by(found.size, column => {
-    cell = sheet.cell(top, column)
-    if not cell.is_empty() and readings.get(cell)?.size == 1 { cell } else { found[column] }
+  List<Text?>.filled_by(found.size, column => {
+    (heading, cell) = (try found[column], sheet.cell(top, column))
+    if not cell.is_empty() and readings.get(cell)?.size == 1 { copy cell } else { heading }
   })
 }
 
-// Each heading without its date. A column that's all empty has none.
+// The first value of each column that has no heading, with its place among such columns. By itself
+// the value says too little, since a price may rise to what the next column had.
+pub fn placed_first_values(sheet: Sheet) -> List<Text?> {
+  (top, found) = (count_title_rows(sheet), of(sheet))
+  missing = List.filled_by(found.size, column => column).filter(column => found[column] is none)
+  var values = List<Text?>.filled(found.size, none)
+  for place, column in missing {
+    values[column] = "{place} of {missing.size}: {first_cell(sheet, column, top)}"
+  }
+
+  values
+}
+
+// Each heading without its date.
 pub fn undated(sheet: Sheet) -> List<Text?> { of(sheet).map(heading => without_date(heading)) }
 
 // The same with the name above, but not for headings that only their dates tell apart. A title over
@@ -75,8 +97,9 @@ pub fn undated_unless_values(sheet: Sheet) -> List<Text?> {
   })
 }
 
-pub fn without_date(heading: Str) -> Text? {
-  if heading.is_empty() { none } else { copy (dates.strip(heading) else heading) }
+pub fn without_date(heading: Text?) -> Text? {
+  text = try heading
+  copy (dates.strip(text) else text)
 }
 
 // A spreadsheet exports a merged name in the first of its columns, so a name covers the empty cells
@@ -95,11 +118,9 @@ fn names_above(sheet: Sheet, top: Row) -> List<Str> {
   names
 }
 
-fn full_heading(sheet: Sheet, column: Int, top: Row, above: Str) -> Text {
-  if above.is_empty() { return first_cell(sheet, column, top) }
-
-  cell = sheet.cell(top, column)
-  if cell.is_empty() { above } else { "{above} {cell}" }
+fn under_name(name: Str, cell: Str) -> Text? {
+  if name.is_empty() and cell.is_empty() { return none }
+  if name.is_empty() or cell.is_empty() { "{name}{cell}" } else { "{name} {cell}" }
 }
 
 fn first_cell(sheet: Sheet, column: Int, top: Int) -> Str {

@@ -1,6 +1,6 @@
 import ./sheet_csv { parse }
 
-fn headings_of(text: Str) -> List<Text> { of(parse(text)) }
+fn headings_of(text: Str) -> List<Text> { shown(parse(text)) }
 
 test "a title isn't a heading" {
   expect headings_of("Acme,\n,\ncode,price\n007,1") == ["code", "price"]

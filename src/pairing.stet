@@ -66,10 +66,10 @@ spec fn Pairing.has_joined_only_equal<K: Exact + Equal>(
 }
 
 // Whether it pairs every two positions that alone have some key.
-pub spec fn Pairing.has_sole_pairs<K: Exact + Equal>(self, old_keys: [K], new_keys: [K]) -> Bool {
+pub spec fn Pairing.has_sole_pairs<K: Exact + Equal>(self, old_keys: [K?], new_keys: [K?]) -> Bool {
   every old_at in 0..old_keys.size {
     every new_at in 0..new_keys.size {
-      if share_sole_key(old_keys, old_at, new_keys, new_at) { @are_paired(old_at, new_at) }
+      if share_known_key(old_keys, old_at, new_keys, new_at) { @are_paired(old_at, new_at) }
     }
   }
 }
@@ -77,14 +77,14 @@ pub spec fn Pairing.has_sole_pairs<K: Exact + Equal>(self, old_keys: [K], new_ke
 // The same, except where one of the two is paired with a position that has its first key.
 pub spec fn Pairing.has_other_sole_pairs<K: Exact + Equal, F: Exact + Equal>(
   self,
-  old_keys: [K],
-  new_keys: [K],
+  old_keys: [K?],
+  new_keys: [K?],
   old_first: [F],
   new_first: [F],
 ) -> Bool {
   every old_at in 0..old_keys.size {
     every new_at in 0..new_keys.size {
-      if share_sole_key(old_keys, old_at, new_keys, new_at) {
+      if share_known_key(old_keys, old_at, new_keys, new_at) {
         @are_paired(old_at, new_at)
           or (@target(old_at) is some(target) and old_first[old_at] == new_first[target])
           or (@source(new_at) is some(source) and old_first[source] == new_first[new_at])
@@ -101,6 +101,15 @@ spec fn share_sole_key<K: Exact + Equal>(
   new_at: Int,
 ) -> Bool {
   is_sole(old_keys, old_at) and is_sole(new_keys, new_at) and old_keys[old_at] == new_keys[new_at]
+}
+
+spec fn share_known_key<K: Exact + Equal>(
+  old_keys: [K?],
+  old_at: Int,
+  new_keys: [K?],
+  new_at: Int,
+) -> Bool {
+  share_sole_key(old_keys, old_at, new_keys, new_at) and new_keys[new_at] is not none
 }
 
 spec fn is_sole<K: Exact + Equal>(keys: [K], at: Int) -> Bool {
@@ -159,6 +168,27 @@ pub fn Pairing.join_unique<K: Key + Copy>(edit self, old_keys: [K], new_keys: [K
     if position is some(new_at) and old_positions.get(key) is some(some(old_at)) {
       @join_if_free(old_at, new_at)
     }
+  }
+}
+
+// The same, where some positions have no key. Two of those aren't alike for that.
+pub fn Pairing.join_known<K: Key + Copy>(edit self, old_keys: [K?], new_keys: [K?]) {
+  claim @extends(old self)
+  claim every old_at in 0..old_keys.size {
+    every new_at in 0..new_keys.size {
+      if share_known_key(old_keys, old_at, new_keys, new_at)
+          and (old self).are_free(old_at, new_at) {
+        @are_paired(old_at, new_at)
+      }
+    }
+  }
+
+  claim @has_joined_only_equal(old self, old_keys, new_keys)
+
+  var joined = copy self
+  joined.join_unique(old_keys, new_keys)
+  for new_at, key in new_keys {
+    if key is not none and joined.source(new_at) is some(old_at) { @join_if_free(old_at, new_at) }
   }
 }
 
