@@ -159,6 +159,18 @@ test "a full disk leaves the old sheet, and the update works once there's room" 
   })
 }
 
+test "a sheet that's too wide is told its line and the limit" {
+  with_server(() => {
+    _ = send_cells(last_week)
+    write_csv("wide.csv", "x,".repeat(2_000) + "x\n")
+    outcome = run("send acme wide.csv")
+    expect outcome.exit_code == 1
+    expect outcome.stderr == "error: line 1: a sheet can have at most 2000 columns\n"
+    expect fetch() == last_week
+    expect send_cells("x,".repeat(1_999) + "x\n") == 2_000
+  })
+}
+
 test "an inserted column costs just its own cells" {
   with_server(() => {
     expect send_cells("code,price\n007,1.50\n008,0\n") == 6
