@@ -42,3 +42,9 @@ test "a file that isn't a table within the limits is refused" {
   expect is_refused(",".repeat(max_columns), "line 1")
   expect parse(",".repeat(max_columns - 1)).shape.columns == max_columns
 }
+
+test "a row that's too wide is told the limit, wherever it is and whatever its cells are" {
+  (line, extra, cell) = (each(1, 2, 40), each(1, 5_000), each("", "x", "\"a,b\""))
+  text = "a,b\n".repeat(line - 1) + "{cell},".repeat(max_columns + extra - 1) + cell
+  expect is_refused(text, "line {line}: a sheet can have at most 2000 columns")
+}
