@@ -13,7 +13,7 @@ pub fn parse(text: Str) -> Sheet {
   reader.max_cells = max_columns
 
   var all_cells = Cells(), rows = 0, columns = 0
-  while reader.next() {
+  while next_row(edit reader) {
     if rows == 0 { columns = reader.row.size }
     if reader.row.size != columns {
       found = reader.row.size
@@ -35,6 +35,12 @@ pub fn parse(text: Str) -> Sheet {
   }
 
   Sheet { shape: Shape { rows, columns }, cells: all_cells }
+}
+
+fn next_row(edit reader: csv.Reader) -> Bool {
+  reader.next() catch csv.ParseError { kind: :too_many_cells, line: line_number } {
+    fail error.other("line {line_number}: a sheet can have at most {max_columns} columns")
+  }
 }
 
 // Passes the sheet to `write`, a line at a time.
