@@ -2,7 +2,7 @@
 import xxh
 import ./codes
 import ./column_matching { Scoring }
-import ./fingerprints
+import ./fingerprints { ColumnFingerprint }
 import ./headings
 import ./packs
 import ./pairing { Layout, Pairing }
@@ -50,10 +50,50 @@ pub fn correct_layout(old_sheet: Sheet, new_sheet: Sheet, guess: Layout) -> Layo
   old_columns =
     fingerprints.of_labeled_columns(old_sheet, row => guess.rows.target(row).map(_ => u32(row)))
   new_columns = fingerprints.of_labeled_columns(new_sheet, row => guess.rows.source(row))
+  columns = match_columns(old_sheet, new_sheet, old_columns, new_columns, guess.rows)
+  steady = row_matching.steady_columns(columns, old_columns, new_columns)
+  matcher = packs.Matcher(old_sheet, new_sheet, columns, steady, guess.rows)
+  headed_codes = codes.find(old_sheet, new_sheet, columns)
+  var rows = matcher.match_rows(headed_codes)
+
+  // A new date in the key's heading would otherwise make the row of headings a new row.
+  if both_have_headings(old_sheet, new_sheet) and has_new_date(old_sheet, new_sheet, columns) {
+    rows.join_if_free(headings.count_title_rows(old_sheet), headings.count_title_rows(new_sheet))
+  }
+
+  if headed_codes is some(headed) { rows = headed.vet(rows, old_sheet, new_sheet) }
+  Layout { rows, columns }
+}
+
+// A column that alone has its heading and its depot's name is compared with its old one. Failing
+// that, so is one that keeps a heading of its own, whatever its date.
+spec fn goes_by_headings(columns: Pairing, old_sheet: Sheet, new_sheet: Sheet) -> Bool {
+  first = match_in_full(old_sheet, new_sheet)
+  columns.has_sole_pairs(headings.in_full(old_sheet), headings.in_full(new_sheet))
+    and columns.has_sole_pairs_after(first, headings.of(old_sheet), headings.of(new_sheet))
+    and columns.has_sole_pairs_after(
+      first,
+      headings.undated(old_sheet),
+      headings.undated(new_sheet),
+    )
+}
+
+fn match_columns(
+  old_sheet: Sheet,
+  new_sheet: Sheet,
+  old_columns: [ColumnFingerprint],
+  new_columns: [ColumnFingerprint],
+  rows: Pairing,
+) -> Pairing {
+  claim if both_have_headings(old_sheet, new_sheet) {
+    goes_by_headings(result, old_sheet, new_sheet)
+  }
+
   var columns = match_headings(old_sheet, new_sheet)
+  spec headed = columns
   columns.join_equal(
-    fingerprints.hash_labeled_columns(old_sheet, row => guess.rows.target(row).map(_ => u32(row))),
-    fingerprints.hash_labeled_columns(new_sheet, row => guess.rows.source(row)),
+    fingerprints.hash_labeled_columns(old_sheet, row => rows.target(row).map(_ => u32(row))),
+    fingerprints.hash_labeled_columns(new_sheet, row => rows.source(row)),
   )
 
   // Cells that may not be headings count only where the values show nothing.
@@ -66,13 +106,15 @@ pub fn correct_layout(old_sheet: Sheet, new_sheet: Sheet, guess: Layout) -> Layo
 
   (old_untitled, new_untitled) = (hash_untitled(old_sheet), hash_untitled(new_sheet))
   for scoring in order {
+    invariant columns.extends(headed)
+
     likely = column_matching.candidates(columns, old_columns, new_columns, scoring, (was, now) => {
       old_untitled[was] is some(old_hash)
         and new_untitled[now] is some(new_hash)
         and (old_hash == new_hash or old_columns[was].heading == new_columns[now].heading)
     })
 
-    column_matching.join_closest(edit columns, likely, old_sheet, new_sheet, guess.rows)
+    column_matching.join_closest(edit columns, likely, old_sheet, new_sheet, rows)
   }
 
   if not are_headed {
@@ -87,33 +129,8 @@ pub fn correct_layout(old_sheet: Sheet, new_sheet: Sheet, guess: Layout) -> Layo
     headings.placed_first_values(new_sheet),
   )
 
-  steady = row_matching.steady_columns(columns, old_columns, new_columns)
-  matcher = packs.Matcher(old_sheet, new_sheet, columns, steady, guess.rows)
-  headed_codes = codes.find(old_sheet, new_sheet, columns)
-  var rows = matcher.match_rows(headed_codes)
-
-  // A new date in the key's heading would otherwise make the row of headings a new row.
-  if are_headed and has_new_date(old_sheet, new_sheet, columns) {
-    rows.join_if_free(headings.count_title_rows(old_sheet), headings.count_title_rows(new_sheet))
-  }
-
-  if headed_codes is some(headed) { rows = headed.vet(rows, old_sheet, new_sheet) }
-  Layout { rows, columns }
-}
-
-// A column that alone has its heading and its depot's name is compared with its old one. Failing
-// that, so is one that keeps a heading of its own, whatever its date.
-spec fn goes_by_headings(columns: Pairing, old_sheet: Sheet, new_sheet: Sheet) -> Bool {
-  (old_full, new_full) = (headings.in_full(old_sheet), headings.in_full(new_sheet))
-  (old_undated, new_undated) = (headings.undated(old_sheet), headings.undated(new_sheet))
-  columns.has_sole_pairs(old_full, new_full)
-    and columns.has_other_sole_pairs(
-      headings.of(old_sheet),
-      headings.of(new_sheet),
-      old_full,
-      new_full,
-    )
-    and columns.has_other_sole_pairs(old_undated, new_undated, old_full, new_full)
+  prove columns.extends(headed)
+  columns
 }
 
 fn match_headings(old_sheet: Sheet, new_sheet: Sheet) -> Pairing {
@@ -121,25 +138,38 @@ fn match_headings(old_sheet: Sheet, new_sheet: Sheet) -> Pairing {
     goes_by_headings(result, old_sheet, new_sheet)
   }
 
-  var columns = Pairing(old_sheet.shape.columns, new_sheet.shape.columns)
-  if both_have_headings(old_sheet, new_sheet) {
-    (old_full, new_full) = (headings.in_full(old_sheet), headings.in_full(new_sheet))
-    (old_undated, new_undated) = (headings.undated(old_sheet), headings.undated(new_sheet))
-    columns.join_known(old_full, new_full)
-    columns.join_known(headings.of(old_sheet), headings.of(new_sheet))
-
-    // Equal headings are equal without their dates, so they take none of the next step's pairs.
-    prove every new_at in 0..new_undated.size {
-      if columns.source(new_at) is some(old_at) {
-        old_full[old_at] == new_full[new_at] or old_undated[old_at] == new_undated[new_at]
-      }
-    }
-
-    columns.join_known(old_undated, new_undated)
-    prove columns.has_other_sole_pairs(old_undated, new_undated, old_full, new_full)
-    columns.join_known(headings.undated_in_full(old_sheet), headings.undated_in_full(new_sheet))
+  if not both_have_headings(old_sheet, new_sheet) {
+    return Pairing(old_sheet.shape.columns, new_sheet.shape.columns)
   }
 
+  var columns = match_in_full(old_sheet, new_sheet)
+  spec first = columns
+  (old_undated, new_undated) = (headings.undated(old_sheet), headings.undated(new_sheet))
+  columns.join_known(headings.of(old_sheet), headings.of(new_sheet))
+
+  // Equal headings are equal without their dates, so they take none of the next step's pairs.
+  prove every new_at in 0..new_undated.size {
+    if columns.source(new_at) is some(old_at) and not first.are_paired(old_at, new_at) {
+      old_undated[old_at] == new_undated[new_at]
+    }
+  }
+
+  columns.join_known(old_undated, new_undated)
+  prove columns.has_sole_pairs_after(first, old_undated, new_undated)
+  columns.join_known(headings.undated_in_full(old_sheet), headings.undated_in_full(new_sheet))
+  columns
+}
+
+fn match_in_full(old_sheet: Sheet, new_sheet: Sheet) -> Pairing {
+  claim result.has_sole_pairs(headings.in_full(old_sheet), headings.in_full(new_sheet))
+  claim every new_at in 0..result.new_count() {
+    if result.source(new_at) is some(old_at) {
+      headings.in_full(old_sheet)[old_at] == headings.in_full(new_sheet)[new_at]
+    }
+  }
+
+  var columns = Pairing(old_sheet.shape.columns, new_sheet.shape.columns)
+  columns.join_known(headings.in_full(old_sheet), headings.in_full(new_sheet))
   columns
 }
 

@@ -21,6 +21,8 @@ pub fn shown(sheet: Sheet) -> List<Text> {
 // Each column's heading, if it has one. Where its cell is empty, or several columns have the same,
 // it takes in the name above it, such as a depot's.
 pub fn of(sheet: Sheet) -> List<Text?> {
+  claim result.size == sheet.shape.columns
+
   top = count_title_rows(sheet)
   var counts = Map<Text, Int>()
   for column in 0..sheet.shape.columns { counts.increment(sheet.cell(top, column)) }
@@ -36,11 +38,13 @@ pub fn of(sheet: Sheet) -> List<Text?> {
 
 // Each heading with the name above it, whether or not it needs that.
 pub fn in_full(sheet: Sheet) -> List<Text?> {
+  claim result.size == sheet.shape.columns
+
   top = count_title_rows(sheet)
   if survey(sheet, top).is_product() { return List<Text?>.filled(sheet.shape.columns, none) }
 
   names = names_above(sheet, top)
-  List.filled_by(names.size, column => under_name(names[column], sheet.cell(top, column)))
+  List.filled_by(sheet.shape.columns, column => under_name(names[column], sheet.cell(top, column)))
 }
 
 // A name that covers every column with some heading tells none of them apart, and may be a title

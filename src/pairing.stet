@@ -74,20 +74,17 @@ pub spec fn Pairing.has_sole_pairs<K: Exact + Equal>(self, old_keys: [K?], new_k
   }
 }
 
-// The same, except where one of the two is paired with a position that has its first key.
-pub spec fn Pairing.has_other_sole_pairs<K: Exact + Equal, F: Exact + Equal>(
+// The same, except where `earlier` had already paired one of the two.
+pub spec fn Pairing.has_sole_pairs_after<K: Exact + Equal>(
   self,
+  earlier: Pairing,
   old_keys: [K?],
   new_keys: [K?],
-  old_first: [F],
-  new_first: [F],
 ) -> Bool {
   every old_at in 0..old_keys.size {
     every new_at in 0..new_keys.size {
-      if share_known_key(old_keys, old_at, new_keys, new_at) {
+      if share_known_key(old_keys, old_at, new_keys, new_at) and earlier.are_free(old_at, new_at) {
         @are_paired(old_at, new_at)
-          or (@target(old_at) is some(target) and old_first[old_at] == new_first[target])
-          or (@source(new_at) is some(source) and old_first[source] == new_first[new_at])
       }
     }
   }
@@ -174,20 +171,17 @@ pub fn Pairing.join_unique<K: Key + Copy>(edit self, old_keys: [K], new_keys: [K
 // The same, where some positions have no key. Two of those aren't alike for that.
 pub fn Pairing.join_known<K: Key + Copy>(edit self, old_keys: [K?], new_keys: [K?]) {
   claim @extends(old self)
-  claim every old_at in 0..old_keys.size {
-    every new_at in 0..new_keys.size {
-      if share_known_key(old_keys, old_at, new_keys, new_at)
-          and (old self).are_free(old_at, new_at) {
-        @are_paired(old_at, new_at)
-      }
-    }
-  }
-
+  claim @has_sole_pairs_after(old self, old_keys, new_keys)
   claim @has_joined_only_equal(old self, old_keys, new_keys)
 
   var joined = copy self
   joined.join_unique(old_keys, new_keys)
   for new_at, key in new_keys {
+    invariant @extends(old self) and joined.extends(self)
+    invariant every earlier in 0..new_at {
+      if new_keys[earlier] is not none { @sources[earlier] == joined.sources[earlier] }
+    }
+
     if key is not none and joined.source(new_at) is some(old_at) { @join_if_free(old_at, new_at) }
   }
 }
