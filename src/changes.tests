@@ -1331,3 +1331,47 @@ test "whatever the first product costs, columns that have no heading aren't cros
     expect source == u32(1 + at) or (source is none and was[at] != now[at])
   }
 }
+
+// ## Long sheets
+
+// Each column that's in `prices` has figures of its own, and half of them rise by the week.
+fn long_sheet(top: Str, prices: [Int], week: Size) -> Sheet {
+  rows = numbers(0, 2_000).map(row => {
+    cells = prices.map(column => "{row}{column}.{10 + week * (row % 2)}").join(",")
+    "p{row},{if row == 2 { "pack" } else { "kg" }},{cells}"
+  })
+
+  slashed(top + " / " + rows.join("\n"))
+}
+
+test "every rise is listed among 2,000 products, under any of those titles and headings" {
+  top = each(
+    "ref,unit,London,York",
+    "Acme,,Week,DAY / Ref,Unit,Net price,Last",
+    "Acme,,,0DAY.01.27 / Ref,Unit,Net price,Last",
+    ",,Price, / ref,unit,London,York",
+    "code,unit,Price, / ,,London,York",
+    ",,London, / code,unit,each,case",
+  )
+
+  before = long_sheet(top.replace("DAY", "1"), [2, 3], 0)
+  after = long_sheet(top.replace("DAY", "8"), [2, 3], 1)
+  listed = changes_between(before, after)
+  expect listed.all(change => {
+    change.kind == :cell_changed
+      and (change.row, change.column) == (change.old_row, change.old_column)
+  })
+
+  expect listed.count(change => change.item.starts_with("p")) == 2_000
+}
+
+test "a new depot is just a new column among 2,000 products" {
+  (old_top, new_top) = each(
+    (",,Price, / ref,unit,London,York", ",,Price,, / ref,unit,Leeds,London,York"),
+    ("code,unit,Price, / ,,London,York", "code,unit,Price,, / ,,Leeds,London,York"),
+  )
+
+  listed = changes_between(long_sheet(old_top, [2, 3], 0), long_sheet(new_top, [4, 2, 3], 0))
+  expect listed.map(change => "{change.kind.name} {change.heading} {change.old_value}")
+    == ["column_inserted Leeds ", "cell_changed London Price"]
+}
