@@ -1,8 +1,7 @@
 # Notes
 
 ## Open questions
-- **May a version's time outlive it?** A time can give just what its number gives only if the times of dropped versions are known. So they're kept for good, outside `--keep` and the 512 MiB, at one small row for each version.
-- **Which wins if the server's clock has been set back,** so that `history` shows a time that's still to come? I've put rule 15 first, so an earlier time never gives that version, even if that time is still to come as well.
+- **Should a depot's name count where its headings aren't repeated?** From `,London,` to `,York,` above `code,each,case`, London's prices are compared with York's, and the name's cell is listed as changed. I've left that, since it looks just like a title that changes each week.
 
 ## Rules that must always hold
 1. **Last week's sheet stays until the new one is right.** A sheet is replaced only by one whose whole checksum is the one that the supplier offered, and all at once.
@@ -33,8 +32,11 @@
 - Settled by the owner: rule 7 outranks "from the left", so prices count last in telling packs apart.
 - Settled by the owner: only the headings in README.md name the code or the pack, and suppliers needn't use them. The guess stays as it is.
 - Settled by the owner: `item` and `heading` are never shortened, so a heading of 256 KiB turns 2,000 new prices into a list of 524 MB.
+- Settled by the owner: a dropped version's time is kept for good, outside `--keep` and the 512 MiB.
+- Settled by the owner: where the server's clock was set back, rule 15 wins, so an earlier time never gives a version whose time is still to come.
+- Settled by the owner: the findings under "Known limits" in README.md stay as they are.
 - A cell is its CSV value. Needless quotes, line endings and a byte-order mark aren't kept, and `fetch` ends lines with LF.
-- A row of another width than the first is refused, with its line number. A blank line is a row of one empty cell.
+- A row of another width than the first is refused, with its line number. One of over 2,000 cells is told that limit as well. A blank line is a row of one empty cell.
 - Cells are printed as they are, so a spreadsheet that opens the output may run one that begins with `=`.
 - A sheet's latest offer wins. An earlier sender is refused at its next save, and its progress is kept only if both offered the same sheet.
 - If both versions are missing, the refusal names the earlier, even where that's the default. So `changes --at 9` names version 8 if the newest is 5.
