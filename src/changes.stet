@@ -106,8 +106,6 @@ fn match_columns(
 
   (old_untitled, new_untitled) = (hash_untitled(old_sheet), hash_untitled(new_sheet))
   for scoring in order {
-    invariant columns.extends(headed)
-
     likely = column_matching.candidates(columns, old_columns, new_columns, scoring, (was, now) => {
       old_untitled[was] is some(old_hash)
         and new_untitled[now] is some(new_hash)

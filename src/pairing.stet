@@ -177,6 +177,7 @@ pub fn Pairing.join_known<K: Key + Copy>(edit self, old_keys: [K?], new_keys: [K
   var joined = copy self
   joined.join_unique(old_keys, new_keys)
   for new_at, key in new_keys {
+    // It takes over the pairs of `joined` one at a time, and has all the known ones so far.
     invariant @extends(old self) and joined.extends(self)
     invariant every earlier in 0..new_at {
       if new_keys[earlier] is not none { @sources[earlier] == joined.sources[earlier] }
