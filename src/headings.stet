@@ -14,26 +14,29 @@ const known_headings: List<Text> = code_headings + pack_headings + price_heading
 
 // What the change list calls each column: its heading, or else its first value.
 pub fn shown(sheet: Sheet) -> List<Text> {
-  (top, found) = (count_title_rows(sheet), of(sheet))
+  top = count_title_rows(sheet)
+  found = in_row(sheet, top)
   List<Text>.filled_by(found.size, column => found[column] else first_cell(sheet, column, top))
 }
 
 // Each column's heading, if it has one. Where its cell is empty, or several columns have the same,
 // it takes in the name above it, such as a depot's.
-pub fn of(sheet: Sheet) -> List<Text?> {
+pub fn of(sheet: Sheet) -> List<Text?> { in_row(sheet, count_title_rows(sheet)) }
+
+fn in_row(sheet: Sheet, top: Row) -> List<Text?> {
   claim result.size == sheet.shape.columns
 
-  top = count_title_rows(sheet)
+  if survey(sheet, top).is_product() { return List<Text?>.filled(sheet.shape.columns, none) }
+
   var counts = Map<Text, Int>()
   for column in 0..sheet.shape.columns { counts.increment(sheet.cell(top, column)) }
 
-  var found = in_full(sheet)
-  for column, edit heading in found {
+  names = names_above(sheet, top)
+  List<Text?>.filled_by(sheet.shape.columns, column => {
     cell = sheet.cell(top, column)
-    if heading is not none and not cell.is_empty() and counts.get(cell) == 1 { heading = copy cell }
-  }
-
-  found
+    if not cell.is_empty() and counts.get(cell) == 1 { return copy cell }
+    under_name(names[column], cell)
+  })
 }
 
 // Each heading with the name above it, whether or not it needs that.
@@ -50,7 +53,8 @@ pub fn in_full(sheet: Sheet) -> List<Text?> {
 // A name that covers every column with some heading tells none of them apart, and may be a title
 // that changes each week. This leaves such names out.
 pub fn untitled(sheet: Sheet) -> List<Text?> {
-  (top, found) = (count_title_rows(sheet), of(sheet))
+  top = count_title_rows(sheet)
+  found = in_row(sheet, top)
   var readings = Map<Str, Set<Text?>>()
   for column, heading in found {
     readings.get_or_insert(sheet.cell(top, column), Set()).add(heading)
@@ -65,7 +69,8 @@ pub fn untitled(sheet: Sheet) -> List<Text?> {
 // The first value of each column that has no heading, with its place among such columns. By itself
 // the value says too little, since a price may rise to what the next column had.
 pub fn placed_first_values(sheet: Sheet) -> List<Text?> {
-  (top, found) = (count_title_rows(sheet), of(sheet))
+  top = count_title_rows(sheet)
+  found = in_row(sheet, top)
   missing = List.filled_by(found.size, column => column).filter(column => found[column] is none)
   var values = List<Text?>.filled(found.size, none)
   for place, column in missing {
@@ -176,10 +181,11 @@ fn has_digit(cell: Str) -> Bool {
 // On a sheet without headings, that row is the first product, which has a number, or a title, which
 // leaves much of its row empty.
 pub fn are_certain(sheet: Sheet) -> Bool {
-  row = survey(sheet, count_title_rows(sheet))
+  top = count_title_rows(sheet)
+  (row, found) = (survey(sheet, top), labels(sheet, top))
   may_be_product = row.has_number and not row.names_price
-  filled = labels(sheet).count(label => not label.is_empty())
-  not columns_headed(sheet, known_headings).is_empty()
+  filled = found.count(label => not label.is_empty())
+  found.any(label => is_one_of(label, known_headings))
     or (not may_be_product and top_rows(sheet).all(other => other.filled < 2 * filled))
 }
 
@@ -235,8 +241,7 @@ pub fn has_two_decimals(text: Str) -> Bool {
 
 // What says which column is the code, the pack or a price: its cell in the row of headings, or else
 // the nearest one above, since a heading may be merged down over several rows.
-pub fn labels(sheet: Sheet) -> List<Str> {
-  top = count_title_rows(sheet)
+pub fn labels(sheet: Sheet, top: Row) -> List<Str> {
   var found = List<Str>.filled(sheet.shape.columns, "")
   if survey(sheet, top).is_product() { return found }
 
@@ -251,7 +256,7 @@ pub fn labels(sheet: Sheet) -> List<Str> {
 
 pub fn columns_headed(sheet: Sheet, headings: [Text]) -> List<Column> {
   var columns = List<Column>()
-  for column, label in labels(sheet) {
+  for column, label in labels(sheet, count_title_rows(sheet)) {
     if is_one_of(label, headings) { columns.push(Column(column)) }
   }
 

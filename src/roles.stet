@@ -10,7 +10,8 @@ const sample_rows = 1_000
 pub type Role = label | price | line_number
 
 pub fn of_columns(sheet: Sheet) -> List<Role> {
-  (top, labels) = (count_title_rows(sheet), headings.labels(sheet))
+  top = count_title_rows(sheet)
+  labels = headings.labels(sheet, top)
   List<Role>.filled_by(sheet.shape.columns, column => {
     cells = sample(sheet, column, top)
     if has_line_numbers(sheet, column, top, cells) { return :line_number }
