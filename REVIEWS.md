@@ -1,5 +1,5 @@
 # Reviews
-Bugs 1 to 7 have since been fixed, and so has 9 where the first cell has a digit. README.md gives what remains, under "Which row has the headings" and "Known limits".
+Bugs 1 to 7 have since been fixed, and so has 9 where products begin with a code. README.md gives what remains, under "Which row has the headings" and "Known limits".
 
 ## 8 January 2027, at 403795e
 I found four bugs, all in the change list. In each, the command exits with 0 and gives no warning. I found none in sending, storing or fetching a sheet, or in asking by a time.

@@ -164,14 +164,16 @@ pub fn count_title_rows(sheet: Sheet) -> Row {
 fn fills_gap(sheet: Sheet, upper: Row, lower: Row) -> Bool {
   any column in 0..sheet.shape.columns {
     below = sheet.cell(lower, column)
-    not below.is_empty() and is_gap(sheet.cell(upper, column), below)
+    not below.is_blank() and is_gap(sheet.cell(upper, column), below)
   }
 }
 
 // `Week 1` is a gap above `Net`, but `per 100g` isn't one above `150p`.
 fn is_gap(cell: Str, below: Str) -> Bool {
-  cell.is_empty() or is_number(cell) or (has_digit(cell) and not has_digit(below))
+  cell.is_blank() or is_number(cell) or (has_digit(cell) and not has_digit(below))
 }
+
+fn looks_like_code(cell: Str) -> Bool { not cell.trim().has(' ') and has_digit(cell) }
 
 // A heading's date doesn't count.
 fn has_digit(cell: Str) -> Bool {
@@ -193,15 +195,15 @@ data TopRow {
   at: Row,
   filled: Int = 0,
   goes_past_first_column: Bool = false,
-  has_digit_in_first_cell: Bool = false,
+  begins_with_code: Bool = false,
   has_number: Bool = false,
   names_code: Bool = false,
   names_price: Bool = false,
 }
 
-fn TopRow.is_words(self) -> Bool { not @has_digit_in_first_cell and not @has_number }
+fn TopRow.is_words(self) -> Bool { not @begins_with_code and not @has_number }
 
-fn TopRow.is_product(self) -> Bool { @has_digit_in_first_cell and @has_number }
+fn TopRow.is_product(self) -> Bool { @begins_with_code and @has_number }
 
 fn top_rows(sheet: Sheet) -> List<TopRow> {
   List.filled_by(min(max_heading_rows, sheet.shape.rows), row => survey(sheet, row))
@@ -211,11 +213,11 @@ fn survey(sheet: Sheet, at: Row) -> TopRow {
   var row = TopRow { at }
   for column in 0..sheet.shape.columns {
     cell = sheet.cell(at, column)
-    if cell.is_empty() { continue }
+    if cell.is_blank() { continue }
 
     row.filled += 1
     if column > 0 { row.goes_past_first_column = true }
-    if column == 0 { row.has_digit_in_first_cell = has_digit(cell) }
+    if column == 0 { row.begins_with_code = looks_like_code(cell) }
     if is_number(cell) { row.has_number = true }
     if is_one_of(cell, code_headings) { row.names_code = true }
     if is_price(cell) { row.names_price = true }

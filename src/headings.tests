@@ -47,6 +47,7 @@ test "a row is a title if a row of words below it fills one of its gaps" {
       "Acme,Week,1 / *ref,1kg,5kg / A1,1.50,6.00",
       "From:,Acme, / Account,12345, / ,, / *Ref,Name,Net / A1,salt,1.50",
       ",Price / *ref,London / A1,1.50",
+      ",Acme, / *price of week 0,ref,name / 1.50,A1,salt",
       "Code,AC01 / *sku,price / A1,1.50",
       "code,Price, / *,London,York / A1,1.50,1.55",
     )
@@ -70,6 +71,7 @@ test "a product that has no price, or a section's name, doesn't have the heading
       "*code,name,price, / A1,lobster,POA,new / B2,salt,1.50,",
       "*,unit,net / salt,kg,1.50 / lobster,each,POA",
       "*,name,net / Dry goods,, / A1,salt,1.50",
+      "*heading 0,heading 1 /  ,  / 0,7",
       "*,Name,Net / A1,salt,150p",
       "*item,per 100g / salt,150p",
       "*ref,10,100 / salt,1.50,1.40 / lobster,POA,POA",
