@@ -1,8 +1,5 @@
 # Notes
 
-## Open questions
-- **Should a depot's name count where its headings aren't repeated?** From `,London,` to `,York,` above `code,each,case`, London's prices are compared with York's, and the name's cell is listed as changed. I've left that, since it looks just like a title that changes each week.
-
 ## Rules that must always hold
 1. **Last week's sheet stays until the new one is right.** A sheet is replaced only by one whose whole checksum is the one that the supplier offered, and all at once.
 2. **Every cell reads exactly as it was written.** An empty cell, `0`, `00` and `007` are four different things.
@@ -34,6 +31,7 @@
 - Settled by the owner: `item` and `heading` are never shortened, so a heading of 256 KiB turns 2,000 new prices into a list of 524 MB.
 - Settled by the owner: a dropped version's time is kept for good, outside `--keep` and the 512 MiB.
 - Settled by the owner: where the server's clock was set back, rule 15 wins, so an earlier time never gives a version whose time is still to come.
+- Settled by the owner: a lone depot that takes another's place is compared with it.
 - Settled by the owner: the findings under "Known limits" in README.md stay as they are.
 - A cell is its CSV value. Needless quotes, line endings and a byte-order mark aren't kept, and `fetch` ends lines with LF.
 - A row of another width than the first is refused, with its line number. One of over 2,000 cells is told that limit as well. A blank line is a row of one empty cell.
