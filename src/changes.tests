@@ -483,6 +483,13 @@ test "rows of one code and pack are told apart by the leftmost cell that was kep
   ]
 }
 
+test "sizes that look like prices are told apart under the heading pack" {
+  before = slashed("code,pack,stock,price / W1,0.75,in,9.00 / W1,1.50,out,17.00")
+  after = slashed("code,pack,stock,price / W1,0.75,out,9.00 / W1,1.50,in,17.00")
+  expect lines_between(before, after)
+    == ["cell_changed,2,3,2,3,W1,stock,in,out", "cell_changed,3,3,3,3,W1,stock,out,in"]
+}
+
 // ## Products that come and go
 
 test "when a supplier replaces its range, the old products aren't compared with the new" {
@@ -695,6 +702,12 @@ test "a date that changes in every row doesn't hide the products" {
     "cell_changed,5,1,4,1,8 May,date,1 May,8 May",
     "cell_changed,5,3,4,3,8 May,price,1.50,1.60",
   ]
+}
+
+test "a heading whose capitals change is another heading" {
+  before = slashed("code,price / A1,1.50 / B2,3.00")
+  expect lines_between(before, slashed("code,Price / A1,1.60 / B2,3.10"))
+    == ["column_removed,,,,2,,price,,", "column_inserted,,2,,,,Price,,"]
 }
 
 // What becomes of a column from one week to the next. One that's rewritten keeps just its heading.
@@ -1120,6 +1133,13 @@ test "a title that has the supplier's Code doesn't make its column the code" {
   expect lines_between(before, after) == ["row_removed,,,4,,dry,,,", "row_inserted,4,,,,dry,,,"]
 }
 
+test "headings in the tenth row are found" {
+  titles = "Acme, / ".repeat(9)
+  before = slashed(titles + "code,price / A1,1.50 / B2,3.00 / C3,4.25")
+  after = slashed(titles + "code,price / A1,1.50 / Z9,3.00 / C3,4.25")
+  expect lines_between(before, after) == ["row_removed,,,12,,B2,,,", "row_inserted,12,,,,Z9,,,"]
+}
+
 // Titles and units may read like headings, and titles like products.
 const title_cells: List<Text> = [
   "", "Acme", "Week 1", "1", "12345", "08.01.27", "20.00", "Price", "Code", "pack", "price 8 Jan",
@@ -1197,6 +1217,15 @@ test "when a depot whose name spans two columns goes, its prices aren't compared
     "cell_changed,3,3,3,5,A1,case,12.00,13.00",
     "cell_changed,4,2,4,4,B2,each,2.50,2.60",
     "cell_changed,4,3,4,5,B2,case,25.00,26.00",
+  ]
+}
+
+test "a lone depot that takes another's place is compared with it" {
+  before = slashed(",London, / code,each,case / A1,1.50,15.00")
+  expect lines_between(before, slashed(",York, / code,each,case / A1,1.20,12.00")) == [
+    "cell_changed,1,2,1,2,,each,London,York",
+    "cell_changed,3,2,3,2,A1,each,1.50,1.20",
+    "cell_changed,3,3,3,3,A1,case,15.00,12.00",
   ]
 }
 

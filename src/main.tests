@@ -171,6 +171,42 @@ test "a sheet that's too wide is told its line and the limit" {
   })
 }
 
+const capitalized = "code,Price\nA1,1.60\nB2,3.10\n"
+
+fn with_capitalized(scene: fn()) {
+  with_server(() => {
+    _ = send_cells("code,price\nA1,1.50\nB2,3.00\n")
+    _ = send_cells(capitalized)
+    scene()
+  })
+}
+
+test "a file that ends in a blank line is told that line's width" {
+  with_capitalized(() => {
+    write_csv("blank.csv", "code,price\nA1,1.70\n\n")
+    expect run("send acme blank.csv") == CommandResult {
+      exit_code: 1,
+      stderr: "error: line 3: the row's width is 1, and should be 2\n",
+    }
+
+    expect fetch() == capitalized
+  })
+}
+
+test "a second server can't open the same data, and the first goes on" {
+  with_capitalized(() => {
+    second = scenarios.run_command("serve --listen 0.0.0.0:8091")
+    expect second.exit_code == 3 and fetch() == capitalized
+  })
+}
+
+test "a command that has no token is told to set one" {
+  with_capitalized(() => {
+    outcome = host("client").run_command("status acme --server server:8090")
+    expect outcome.exit_code == 2 and outcome.stderr.contains("set TOKEN to your token")
+  })
+}
+
 test "an inserted column costs just its own cells" {
   with_server(() => {
     expect send_cells("code,price\n007,1.50\n008,0\n") == 6
