@@ -1,6 +1,6 @@
 import random
 import ./reconcile
-import ./samples { Confusing, numbers, price_sheet, sheet_by, sources }
+import ./samples { Confusing, Title, numbers, price_sheet, sheet_by, slashed, sources }
 import ./sender
 import ./sheet_csv { change_line, parse }
 
@@ -184,32 +184,6 @@ data Product { packs: [Listing; 4], is_renamed: Bool }
 // Only their prices can tell the first and the last apart.
 const pack_names: List<Text> = ["1kg", "5kg", "25kg", "1kg"]
 
-// A title stays where it is, whichever columns are below it.
-type Title = untitled | fixed | dated | spaced | centered | cornered | labeled
-
-// A title that filled its row would look just like headings, so these all leave a gap.
-fn Title.rows(self, week: Size, width: Size) -> List<List<Text>> {
-  (name, date) = ("Acme's prices", "Week {week}")
-  match self {
-    :untitled => []
-    :dated => [title_row(width, [(0, date)])]
-    :spaced => ["", name, date, ""].map(line => title_row(width, [(0, line)]))
-    :centered => [title_row(width, [(width / 2, name)])]
-    :cornered if width > 2 => [title_row(width, [(0, name), (width - 1, date)])]
-    :labeled if width > 2 => [
-      title_row(width, [(0, "From:"), (1, name)]),
-      title_row(width, [(0, "For:"), (1, date)]),
-    ]
-    :fixed | :cornered | :labeled => [title_row(width, [(0, name)])]
-  }
-}
-
-fn title_row(width: Size, filled: [(Int, Text)]) -> List<Text> {
-  var row = List<Text>.filled(width, "")
-  for (column, text) in filled { row[column] = text }
-  row
-}
-
 // Two weeks of a supplier's sheet. Beside the products that have packs, it has some plain ones.
 data Catalog {
   products: [Product; 3],
@@ -262,21 +236,15 @@ const layouts: List<Text> = [
 ]
 
 fn sheet_of(title: Title, week: Size, headings: Str, entries: [Entry]) -> Sheet {
-  names = headings.words().list()
-  titles = title.rows(week, names.size)
-  sheet_by(titles.size + 1 + entries.size, names.size, (row, column) => {
-    if row < titles.size { return titles[row][column] }
-
-    line = row - titles.size
-    if line == 0 { return names[column] }
-
-    entry = entries[line - 1]
+  names = headings.words().map(name => copy name)
+  title.above(week, names, entries.size, (at, column) => {
+    entry = entries[at]
     if entry.price.is_empty() {
       return if column == 0 { entry.name } else { "" }
     }
 
     match names[column] {
-      "line" => "{line}"
+      "line" => "{at + 1}"
       "code" | "ref" => entry.code
       "description" => "{entry.name} {entry.pack}"
       "name" => entry.name
@@ -769,12 +737,9 @@ fn Redesign.sheet(self, week: Size, product_count: Size) -> Sheet {
   rng.shuffle(edit products)
 
   present = @fields_in(week)
-  titles = @title.rows(week, present.size)
-  sheet_by(titles.size + 1 + products.size, present.size, (row, column) => {
-    if row < titles.size { return titles[row][column] }
-
-    if row == titles.size { return @heading(present[column], week) }
-    @value(present[column], products[row - titles.size - 1], week)
+  names = present.map(field => @heading(field, week))
+  @title.above(week, names, products.size, (at, column) => {
+    @value(present[column], products[at], week)
   })
 }
 
@@ -938,11 +903,9 @@ fn Reissue.order(self, week: Size) -> List<Int> {
 }
 
 fn Reissue.sheet(self, week: Size, product_count: Size) -> Sheet {
-  (titles, order) = (@title.rows(0, 4), @order(week))
-  sheet_by(titles.size + 1 + product_count, 4, (row, column) => {
-    if row < titles.size { return titles[row][column] }
-    if row == titles.size { return @heading(order[column], week) }
-    if column == 0 { "p{row}" } else { "{row}.{order[column] + week}0" }
+  order = @order(week)
+  @title.above(0, order.map(field => @heading(field, week)), product_count, (at, column) => {
+    if column == 0 { "p{at + 1}" } else { "{at + 1}.{order[column] + week}0" }
   })
 }
 
@@ -1078,9 +1041,6 @@ test "without headings, a shuffle of rows and columns is still listed as just mo
 }
 
 // ## Which row has the headings
-
-// A spaced slash separates rows.
-fn slashed(text: Str) -> Sheet { parse(text.replace(" / ", "\n")) }
 
 test "a product that's sold by the pack doesn't hide the new prices" {
   before = slashed("ref,unit,price 1 Jan / A1,kg,1.50 / B2,pack,3.00")

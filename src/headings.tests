@@ -1,3 +1,4 @@
+import ./samples { slashed }
 import ./sheet_csv { parse }
 
 fn headings_of(text: Str) -> List<Text> { shown(parse(text)) }
@@ -33,10 +34,9 @@ test "headings may be split over two rows" {
   expect headings_of("ref,London,\n,price,stock\n007,1,2") == ["ref", "price", "stock"]
 }
 
-// A spaced slash separates rows, and a star marks the one that has the headings.
+// A star marks the row that has the headings.
 fn finds_starred_row(text: Str) -> Bool {
-  starred = text.split_text(" / ").list().find_where(row => row.starts_with("*"))
-  count_title_rows(parse(text.replace("*", "").replace(" / ", "\n"))) == starred
+  slashed(text).cell(count_title_rows(slashed(text.replace("*", ""))), 0).starts_with("*")
 }
 
 test "a row is a title if a row of words below it fills one of its gaps" {

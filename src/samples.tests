@@ -2,6 +2,7 @@
 import splitmix
 import ./cells { Cells }
 import ./pairing { Pairing }
+import ./sheet_csv { parse }
 import ./sheets { Shape, Sheet }
 
 pub fn sheet_by(rows: Size, columns: Size, cell: fn(Size, Size) -> Text) -> Sheet {
@@ -14,6 +15,9 @@ pub fn sheet_by(rows: Size, columns: Size, cell: fn(Size, Size) -> Text) -> Shee
 
   Sheet { shape: Shape { rows, columns }, cells: all_cells }
 }
+
+// A spaced slash separates rows.
+pub fn slashed(text: Str) -> Sheet { parse(text.replace(" / ", "\n")) }
 
 pub fn numbers(start: Int, end: Int) -> List<Int> { List.filled_by(end - start, i => start + i) }
 
@@ -37,6 +41,46 @@ pub fn price_sheet(headings: Str, products: [Int], repriced: [Int] = []) -> Shee
       else => "{names[column]} of {product}"
     }
   })
+}
+
+// A title stays where it is, whichever columns are below it.
+pub type Title = untitled | fixed | dated | spaced | centered | cornered | labeled
+
+// Returns a sheet that has this title, the headings, and `count` products, which count from 0.
+pub fn Title.above(
+  self,
+  week: Size,
+  headings: [Text],
+  count: Size,
+  cell: fn(Size, Size) -> Text,
+) -> Sheet {
+  top = @rows(week, headings.size) + [copy headings]
+  sheet_by(top.size + count, headings.size, (row, column) => {
+    if row < top.size { top[row][column] } else { cell(row - top.size, column) }
+  })
+}
+
+// A title that filled its row would look just like headings, so these all leave a gap.
+fn Title.rows(self, week: Size, width: Size) -> List<List<Text>> {
+  (name, date) = ("Acme's prices", "Week {week}")
+  match self {
+    :untitled => []
+    :dated => [title_row(width, [(0, date)])]
+    :spaced => ["", name, date, ""].map(line => title_row(width, [(0, line)]))
+    :centered => [title_row(width, [(width / 2, name)])]
+    :cornered if width > 2 => [title_row(width, [(0, name), (width - 1, date)])]
+    :labeled if width > 2 => [
+      title_row(width, [(0, "From:"), (1, name)]),
+      title_row(width, [(0, "For:"), (1, date)]),
+    ]
+    :fixed | :cornered | :labeled => [title_row(width, [(0, name)])]
+  }
+}
+
+fn title_row(width: Size, filled: [(Int, Text)]) -> List<Text> {
+  var row = List<Text>.filled(width, "")
+  for (column, text) in filled { row[column] = text }
+  row
 }
 
 pub fn sources(pairing: Pairing) -> List<u32?> {
