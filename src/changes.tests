@@ -1,15 +1,10 @@
 import random
-import ./reconcile
+import ./reconcile { guess_unaided, layout_between }
 import ./samples { Confusing, Title, numbers, price_sheet, sheet_by, slashed, sources }
-import ./sender
 import ./sheet_csv { change_line, parse }
 
-fn guess(before: Sheet, after: Sheet) -> Layout {
-  reconcile.guess_layout(before, after.shape, question => sender.answer(after, question))
-}
-
 fn changes_between(before: Sheet, after: Sheet) -> List<Change> {
-  layout = correct_layout(before, after, guess(before, after))
+  layout = layout_between(before, after)
   var found = List<Change>()
   ChangeList(before, after, layout).each(change => found.push(change))
   found
@@ -38,14 +33,14 @@ test "each kind of change is listed, and what was only pushed along isn't" {
 test "columns that were mistaken for each other are listed as a move, and not as edits" {
   before = parse("a,1,1\nb,0,1\nc,1,0\nd,0,1")
   after = parse("a,1,1\nb,1,0\nc,0,1\nd,1,0")
-  expect sources(guess(before, after).columns) == [0, 1, 2]
+  expect sources(guess_unaided(before, after).columns) == [0, 1, 2]
   expect lines_between(before, after) == ["column_moved,,2,,3,,1,,"]
 }
 
 test "a new column that was mistaken for a removed one is listed as new" {
   before = price_sheet("code organic", numbers(0, 200))
   after = price_sheet("code vegan", numbers(0, 200))
-  expect sources(guess(before, after).columns) == [0, 1]
+  expect sources(guess_unaided(before, after).columns) == [0, 1]
   expect lines_between(before, after)
     == ["column_removed,,,,2,,organic,,", "column_inserted,,2,,,,vegan,,"]
 }
@@ -262,7 +257,7 @@ fn Catalog.expect_own_old_rows(self, headings: Str, plain_count: Size) {
   before = sheet_of(@title, 0, headings, old_entries)
   after = sheet_of(@title, 1, headings, new_entries)
   top = before.shape.rows - old_entries.size
-  rows = correct_layout(before, after, guess(before, after)).rows
+  rows = layout_between(before, after).rows
   for new_at, entry in new_entries {
     if entry.price.is_empty() { continue }
 
@@ -294,14 +289,14 @@ test "line numbers are recognized on a sheet that's half titles" {
   top = "Acme,,\nWeek 1,,\n,,\n,,\nline,ref,price\n"
   before = parse(top + "1,007,1.50\n2,008,3.00\n3,009,4.00")
   after = parse(top + "1,009,4.10\n2,007,1.60\n3,008,3.10")
-  expect sources(correct_layout(before, after, guess(before, after)).rows)[5..] == [7, 5, 6]
+  expect sources(layout_between(before, after).rows)[5..] == [7, 5, 6]
 }
 
 test "a note at the foot of the sheet doesn't make its line numbers pass for codes" {
   (top, foot) = ("line,ref,price\n", "\nPrices exclude VAT,,")
   before = parse(top + "1,p7,1.50\n2,p8,3.00\n3,p9,4.00" + foot)
   after = parse(top + "1,p8,3.00\n2,p9,4.00" + foot)
-  expect sources(correct_layout(before, after, guess(before, after)).rows) == [0, 2, 3, 4]
+  expect sources(layout_between(before, after).rows) == [0, 2, 3, 4]
 }
 
 test "prices in the first column, or in whole pence, don't pass for codes" {
@@ -568,7 +563,7 @@ test "however many products are replaced, just those that stay are compared" (se
     before = sheet_of(season.title, 0, headings, old_entries)
     after = sheet_of(season.title, 1, headings, new_entries)
     top = before.shape.rows - old_entries.size
-    rows = correct_layout(before, after, guess(before, after)).rows
+    rows = layout_between(before, after).rows
     for at, entry in new_entries {
       own = old_entries.find_where(other => other.name == entry.name and other.pack == entry.pack)
       expect rows.source(top + at).map(row => row - top) == own
@@ -610,7 +605,7 @@ test "under a heading that names it, a code is compared with itself, and never w
       (before, old_codes) = from.sheet(title, 0, others, prefix)
       (after, new_codes) = to.sheet(title, 1, others, prefix)
       (old_top, new_top) = (before.shape.rows - old_codes.size, after.shape.rows - new_codes.size)
-      rows = correct_layout(before, after, guess(before, after)).rows
+      rows = layout_between(before, after).rows
       for at, code in new_codes {
         if code.is_empty() { continue }
 
@@ -846,7 +841,7 @@ test "a date is no bar under any title, beside any heading, or as the whole head
 test "beside a heading that's a number, a dated price still outranks its old values" {
   before = parse("ref,10,price 1 Jan\np1,a,1.50\np2,b,2.50\np3,c,3.50")
   after = parse("ref,10,price 8 Jan,was\np1,a,1.60,1.50\np2,b,2.60,2.50\np3,c,3.60,3.50")
-  expect sources(correct_layout(before, after, guess(before, after)).columns) == [0, 1, 2, none]
+  expect sources(layout_between(before, after).columns) == [0, 1, 2, none]
 }
 
 test "a depot's dated prices are still compared when it's the only depot left" {
@@ -983,7 +978,7 @@ test "of several columns that are nearly alike, each is compared with its own ol
   depots: Depots,
 ) {
   (before, after) = (depots.sheet(0), depots.sheet(1))
-  columns = correct_layout(before, after, guess(before, after)).columns
+  columns = layout_between(before, after).columns
   for at, depot in depots.order(1) {
     expect columns.source(1 + at) is some(old_at) and depots.order(0)[old_at - 1] == depot
   }
@@ -1155,7 +1150,7 @@ test "whatever the titles and the units say, each price is compared with its own
 ) {
   for count in [2, 4, 60] {
     (before, after) = (circular.sheet(0, count), circular.sheet(1, count))
-    layout = correct_layout(before, after, guess(before, after))
+    layout = layout_between(before, after)
     expect sources(layout.columns) == [0, 1, 2, 3, 4]
 
     (old_top, new_top) = (before.shape.rows - count, after.shape.rows - count)
@@ -1240,7 +1235,7 @@ test "a column that keeps its heading and its depot, merged or not, is compared 
     for count in [1, 60] {
       (before, after) =
         (from.sheet(0, key, field_count, count), to.sheet(1, key, field_count, count))
-      columns = correct_layout(before, after, guess(before, after)).columns
+      columns = layout_between(before, after).columns
       for at, column in new_columns {
         own = old_columns.find(column) else continue
         expect columns.source(1 + at) == u32(1 + own)
@@ -1308,13 +1303,13 @@ test "whatever the first product costs, columns that have no heading aren't cros
   // Those that keep their other prices are found, even if they move.
   for order in [[0, 1, 2], [2, 1, 0]] {
     after = unlabeled_sheet(corner, now, order, 50)
-    columns = correct_layout(before, after, guess(before, after)).columns
+    columns = layout_between(before, after).columns
     expect sources(columns)[1..] == order.map(at => some(u32(1 + at)))
   }
 
   // In a general rise, a column is still found if its first price stays.
   after = unlabeled_sheet(corner, now, [0, 1, 2], 75)
-  columns = correct_layout(before, after, guess(before, after)).columns
+  columns = layout_between(before, after).columns
   for at in 0..3 {
     source = columns.source(1 + at)
     expect source == u32(1 + at) or (source is none and was[at] != now[at])

@@ -1,7 +1,5 @@
-import ./changes
 import ./reconcile
 import ./samples { numbers, price_sheet, sources }
-import ./sender
 import ./sheets { Sheet }
 
 fn matched(before: Sheet, after: Sheet) -> List<u32?> {
@@ -32,7 +30,5 @@ test "when old prices move to a new column, the transfer follows them and the ch
   before = price_sheet("code price", products)
   after = price_sheet("code price was", products, repriced: products)
   expect matched(before, after) == [0, none, 1]
-
-  guess = reconcile.guess_layout(before, after.shape, question => sender.answer(after, question))
-  expect sources(changes.correct_layout(before, after, guess).columns) == [0, 1, none]
+  expect sources(reconcile.layout_between(before, after).columns) == [0, 1, none]
 }

@@ -40,7 +40,7 @@ pub fn layout_between(old_sheet: Sheet, new_sheet: Sheet) -> Layout uses nothing
   changes.correct_layout(old_sheet, new_sheet, guess_unaided(old_sheet, new_sheet))
 }
 
-fn guess_unaided(old_sheet: Sheet, new_sheet: Sheet) -> Layout {
+pub fn guess_unaided(old_sheet: Sheet, new_sheet: Sheet) -> Layout {
   if old_sheet.shape.rows == 0 { return all_new(new_sheet.shape) }
 
   (columns, recipe) = guess_columns(old_sheet, fingerprints.of_columns(new_sheet))

@@ -1,5 +1,5 @@
 import random
-import ./samples { Confusing, any_pairing, numbers, price_sheet, sheet_by }
+import ./samples { Confusing, Title, any_pairing, numbers, price_sheet, sheet_by }
 import ./sender
 import ./sheet_csv { parse }
 
@@ -81,6 +81,25 @@ test "the server guesses by itself just as it does with an honest sender" (
   to: Confusing,
 ) {
   (before, after) = (from.sheet(), to.sheet())
+  expect guess_unaided(before, after) == guess(before, after)
+}
+
+const fields: List<Text> = ["line", "code", "name", "family", "depot", "organic", "price", "was"]
+
+// One week of a sheet that has some of those columns and some of 120 products, in any order.
+fn drawn_sheet(title: Title, week: Size, seed: u64) -> Sheet {
+  var rng = random.new(seed +% u64(week)), headings = copy fields, products = numbers(0, 120)
+  rng.shuffle(edit headings)
+  rng.shuffle(edit products)
+  headings.truncate(1 + rng.below(headings.size))
+  products.truncate(rng.below(products.size))
+
+  plain = price_sheet(headings.join(" "), products, repriced: products.first_items(20))
+  title.above(week, headings, products.size, (at, column) => plain.cell(1 + at, column))
+}
+
+test "a sender leads to the same guess under titles and headings" (title: Title, seed: u64) {
+  (before, after) = (drawn_sheet(title, 0, seed), drawn_sheet(title, 1, seed))
   expect guess_unaided(before, after) == guess(before, after)
 }
 
