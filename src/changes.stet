@@ -1,12 +1,12 @@
 // Works out the change list between two whole sheets.
 import xxh
 import ./codes
-import ./column_matching { Scoring }
+import ./column_scores { Scoring }
 import ./fingerprints { ColumnFingerprint }
 import ./headings
 import ./packs
 import ./pairing { Layout, Pairing }
-import ./row_matching
+import ./row_keys
 import ./sheets { Column, Row, Sheet }
 
 pub type Kind =
@@ -51,7 +51,7 @@ pub fn correct_layout(old_sheet: Sheet, new_sheet: Sheet, guess: Layout) -> Layo
     fingerprints.of_labeled_columns(old_sheet, row => guess.rows.target(row).map(_ => u32(row)))
   new_columns = fingerprints.of_labeled_columns(new_sheet, row => guess.rows.source(row))
   columns = match_columns(old_sheet, new_sheet, old_columns, new_columns, guess.rows)
-  steady = row_matching.steady_columns(columns, old_columns, new_columns)
+  steady = row_keys.steady_columns(columns, old_columns, new_columns)
   matcher = packs.Matcher(old_sheet, new_sheet, columns, steady, guess.rows)
   headed_codes = codes.find(old_sheet, new_sheet, columns)
   var rows = matcher.match_rows(headed_codes)
@@ -106,13 +106,13 @@ fn match_columns(
 
   (old_untitled, new_untitled) = (hash_untitled(old_sheet), hash_untitled(new_sheet))
   for scoring in order {
-    likely = column_matching.candidates(columns, old_columns, new_columns, scoring, (was, now) => {
+    likely = column_scores.candidates(columns, old_columns, new_columns, scoring, (was, now) => {
       old_untitled[was] is some(old_hash)
         and new_untitled[now] is some(new_hash)
         and (old_hash == new_hash or old_columns[was].heading == new_columns[now].heading)
     })
 
-    column_matching.join_closest(edit columns, likely, old_sheet, new_sheet, rows)
+    column_scores.join_closest(edit columns, likely, old_sheet, new_sheet, rows)
   }
 
   if not are_headed {

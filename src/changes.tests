@@ -1,5 +1,6 @@
 import random
-import ./reconcile { guess_unaided, layout_between }
+import ./guessing { guess_unaided }
+import ./reconcile { layout_between }
 import ./samples { Confusing, Title, numbers, price_sheet, sheet_by, slashed, sources }
 import ./sheet_csv { change_line, parse }
 

@@ -1,7 +1,7 @@
 // Where both sheets have a heading that names the code, the codes settle which product is which.
 import ./headings { code_headings, columns_headed, count_title_rows }
 import ./pairing { Pairing }
-import ./row_matching { partner }
+import ./row_keys { partner }
 import ./sheets { Column, Row, Sheet }
 
 pub data Position { row: Row, column: Column }

@@ -5,7 +5,7 @@ import ./fingerprints { hash_in_row, hash_row }
 import ./headings { code_headings, find_headed, pack_headings }
 import ./pairing { Pairing }
 import ./roles { Role }
-import ./row_matching { RowKeys, choose_keys, count_distinct_rows, find_key, partner, partners }
+import ./row_keys { RowKeys, choose_keys, count_distinct_rows, find_key, partner, partners }
 import ./sheets { Column, Sheet }
 
 // A Column here is always a position in the old sheet.

@@ -1,13 +1,13 @@
 // The server's half of an update: which questions it asks the sender, and in what order.
 import ./cells { TooMuchText }
 import ./changes
-import ./column_matching
 import ./drafts { Batch, Draft }
-import ./fingerprints { ColumnFingerprint, Recipe, RowFingerprints }
+import ./fingerprints { Recipe, RowFingerprints }
+import ./guessing { all_new, guess_columns, guess_rows, guess_unaided }
 import ./narrowing { Search }
-import ./pairing { Layout, Pairing }
+import ./pairing { Layout }
 import ./protocol { Answer, Question }
-import ./row_matching
+import ./row_keys
 import ./sheets { Identity, Rectangle, Row, Shape, Sheet, Checksummed }
 import ./wire { BadMessage }
 import ./work
@@ -17,7 +17,7 @@ const rows_per_question = 65_536
 // After this many searches that still leave the whole checksum wrong, every copied cell is fetched.
 const max_searches = 2
 
-// ## Matching
+// ## Guessing
 
 pub fn guess_layout<E>(
   old_sheet: Sheet,
@@ -30,7 +30,7 @@ pub fn guess_layout<E>(
   if new_columns.size != shape.columns { fail BadMessage {} }
 
   (columns, recipe) = work.aside(() => guess_columns(old_sheet, new_columns))
-  new_rows = ask_for_rows(row_matching.for_new_sheet(recipe, columns), shape.rows, ask)
+  new_rows = ask_for_rows(row_keys.for_new_sheet(recipe, columns), shape.rows, ask)
   Layout { rows: work.aside(() => guess_rows(old_sheet, recipe, new_rows)), columns }
 }
 
@@ -38,32 +38,6 @@ pub fn guess_layout<E>(
 // would lead to, but takes nothing from a sender, so it depends on these two sheets alone.
 pub fn layout_between(old_sheet: Sheet, new_sheet: Sheet) -> Layout uses nothing {
   changes.correct_layout(old_sheet, new_sheet, guess_unaided(old_sheet, new_sheet))
-}
-
-pub fn guess_unaided(old_sheet: Sheet, new_sheet: Sheet) -> Layout {
-  if old_sheet.shape.rows == 0 { return all_new(new_sheet.shape) }
-
-  (columns, recipe) = guess_columns(old_sheet, fingerprints.of_columns(new_sheet))
-  new_recipe = row_matching.for_new_sheet(recipe, columns)
-  new_rows = fingerprints.of_rows(new_sheet, new_recipe, 0, new_sheet.shape.rows).shortened()
-  Layout { rows: guess_rows(old_sheet, recipe, new_rows), columns }
-}
-
-fn all_new(shape: Shape) -> Layout {
-  Layout { rows: Pairing(0, shape.rows), columns: Pairing(0, shape.columns) }
-}
-
-// Also returns the old columns that rows are to be recognized by.
-fn guess_columns(old_sheet: Sheet, new_columns: [ColumnFingerprint]) -> (Pairing, Recipe) {
-  old_columns = fingerprints.of_columns(old_sheet)
-  matched = column_matching.match_columns(old_columns, new_columns)
-  steady = row_matching.steady_columns(matched, old_columns, new_columns)
-  (matched, row_matching.choose_keys(old_sheet, steady).recipe)
-}
-
-fn guess_rows(old_sheet: Sheet, recipe: Recipe, new_rows: RowFingerprints) -> Pairing {
-  old_rows = fingerprints.of_rows(old_sheet, recipe, 0, old_sheet.shape.rows)
-  row_matching.match_rows(old_rows.shortened(), new_rows)
 }
 
 fn ask_for_rows<E>(

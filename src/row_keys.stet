@@ -1,5 +1,5 @@
-// Guesses which new rows are which old ones, once the columns have been matched.
-import ./fingerprints { ColumnFingerprint, Recipe, RowFingerprints, hash_in_row, hash_row }
+// Chooses the columns that identify the old sheet's rows, for both the guess and the matching.
+import ./fingerprints { ColumnFingerprint, Recipe, hash_in_row, hash_row }
 import ./headings { code_headings, count_title_rows, find_headed }
 import ./pairing { Pairing }
 import ./roles
@@ -135,18 +135,4 @@ pub fn partners(old_columns: [Column], columns: Pairing) -> List<Column> {
 
 pub fn partner(old_at: Column, columns: Pairing) -> Column {
   Column(columns.target(old_at) else panic("rows are compared only in paired columns"))
-}
-
-// Pairs the rows that are unchanged, then those that kept their key, and then those that kept
-// everything else.
-pub fn match_rows(old_rows: RowFingerprints, new_rows: RowFingerprints) -> Pairing {
-  var rows = Pairing(old_rows.keys.size, new_rows.keys.size)
-  rows.join_equal(both_halves(old_rows), both_halves(new_rows))
-  rows.join_equal(old_rows.keys, new_rows.keys)
-  rows.join_unique(old_rows.rests, new_rows.rests)
-  rows
-}
-
-fn both_halves(rows: RowFingerprints) -> List<(u64, u64)> {
-  List.filled_by(rows.keys.size, row => (rows.keys[row], rows.rests[row]))
 }

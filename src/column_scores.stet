@@ -1,4 +1,4 @@
-// Works out which new columns are which old ones.
+// Scores how alike an old column and a new one are, for both the guess and the matching.
 import ./fingerprints { ColumnFingerprint }
 import ./headings { count_title_rows }
 import ./pairing { Pairing }
@@ -16,22 +16,6 @@ pub table Scoring | heading_bonus: Int | min_score: Int {
 const max_compared_cells = 40_000_000
 
 pub data Candidate { score: Int, old_at: Size, new_at: Size }
-
-// The guess that the transfer starts from, when there are only fingerprints to go by.
-pub fn match_columns(
-  old_columns: [ColumnFingerprint],
-  new_columns: [ColumnFingerprint],
-) -> Pairing {
-  var columns = Pairing(old_columns.size, new_columns.size)
-  columns.join_equal(old_columns, new_columns)
-  likely = candidates(columns, old_columns, new_columns, :transfer, (old_at, new_at) => {
-    old_columns[old_at].heading == new_columns[new_at].heading
-  })
-
-  for candidate in likely { columns.join_if_free(candidate.old_at, candidate.new_at) }
-
-  columns
-}
 
 // Returns the likely pairs of columns that are still free, the most alike first.
 pub fn candidates(
