@@ -1,12 +1,7 @@
-// Works out the change list between two whole sheets.
-import xxh
-import ./codes
-import ./column_scores { Scoring }
-import ./fingerprints { ColumnFingerprint }
+// Lists the changes between two sheets, once matching.stet has said which rows and columns are
+// which.
 import ./headings
-import ./packs
 import ./pairing { Layout, Pairing }
-import ./row_keys
 import ./sheets { Column, Row, Sheet }
 
 pub type Kind =
@@ -29,163 +24,6 @@ pub data Change {
   heading: Text = "",
   old_value: Text = "",
   new_value: Text = "",
-}
-
-// Matches the sheets again, now that the server has both, so that a mistake in the guess doesn't
-// reach the change list. Columns are compared row by row, and rows column by column.
-pub fn correct_layout(old_sheet: Sheet, new_sheet: Sheet, guess: Layout) -> Layout {
-  claim if both_have_headings(old_sheet, new_sheet) {
-    goes_by_headings(result.columns, old_sheet, new_sheet)
-  }
-
-  // Under a heading that names the code, a product is never compared with one that has another.
-  claim if codes.find(old_sheet, new_sheet, result.columns) is some(headed) {
-    every new_row in 0..result.rows.new_count() {
-      if result.rows.source(new_row) is some(old_row) {
-        not headed.differ(old_sheet, old_row, new_sheet, new_row)
-      }
-    }
-  }
-
-  old_columns =
-    fingerprints.of_labeled_columns(old_sheet, row => guess.rows.target(row).map(_ => u32(row)))
-  new_columns = fingerprints.of_labeled_columns(new_sheet, row => guess.rows.source(row))
-  columns = match_columns(old_sheet, new_sheet, old_columns, new_columns, guess.rows)
-  steady = row_keys.steady_columns(columns, old_columns, new_columns)
-  matcher = packs.Matcher(old_sheet, new_sheet, columns, steady, guess.rows)
-  headed_codes = codes.find(old_sheet, new_sheet, columns)
-  var rows = matcher.match_rows(headed_codes)
-
-  // A new date in the key's heading would otherwise make the row of headings a new row.
-  if both_have_headings(old_sheet, new_sheet) and has_new_date(old_sheet, new_sheet, columns) {
-    rows.join_if_free(headings.count_title_rows(old_sheet), headings.count_title_rows(new_sheet))
-  }
-
-  if headed_codes is some(headed) { rows = headed.vet(rows, old_sheet, new_sheet) }
-  Layout { rows, columns }
-}
-
-// A column that alone has its heading and its depot's name is compared with its old one. Failing
-// that, so is one that keeps a heading of its own, whatever its date.
-spec fn goes_by_headings(columns: Pairing, old_sheet: Sheet, new_sheet: Sheet) -> Bool {
-  first = match_in_full(old_sheet, new_sheet)
-  columns.has_sole_pairs(headings.in_full(old_sheet), headings.in_full(new_sheet))
-    and columns.has_sole_pairs_after(first, headings.of(old_sheet), headings.of(new_sheet))
-    and columns.has_sole_pairs_after(
-      first,
-      headings.undated(old_sheet),
-      headings.undated(new_sheet),
-    )
-}
-
-fn match_columns(
-  old_sheet: Sheet,
-  new_sheet: Sheet,
-  old_columns: [ColumnFingerprint],
-  new_columns: [ColumnFingerprint],
-  rows: Pairing,
-) -> Pairing {
-  claim if both_have_headings(old_sheet, new_sheet) {
-    goes_by_headings(result, old_sheet, new_sheet)
-  }
-
-  var columns = match_headings(old_sheet, new_sheet)
-  spec headed = columns
-  columns.join_equal(
-    fingerprints.hash_labeled_columns(old_sheet, row => rows.target(row).map(_ => u32(row))),
-    fingerprints.hash_labeled_columns(new_sheet, row => rows.source(row)),
-  )
-
-  // Cells that may not be headings count only where the values show nothing.
-  are_headed = both_have_headings(old_sheet, new_sheet)
-  order: [Scoring; 2] = if are_headed {
-    [:same_heading, :same_values]
-  } else {
-    [:same_values, :same_heading]
-  }
-
-  (old_untitled, new_untitled) = (hash_untitled(old_sheet), hash_untitled(new_sheet))
-  for scoring in order {
-    likely = column_scores.candidates(columns, old_columns, new_columns, scoring, (was, now) => {
-      old_untitled[was] is some(old_hash)
-        and new_untitled[now] is some(new_hash)
-        and (old_hash == new_hash or old_columns[was].heading == new_columns[now].heading)
-    })
-
-    column_scores.join_closest(edit columns, likely, old_sheet, new_sheet, rows)
-  }
-
-  if not are_headed {
-    columns.join_known(
-      headings.undated_unless_values(old_sheet),
-      headings.undated_unless_values(new_sheet),
-    )
-  }
-
-  columns.join_known(
-    headings.placed_first_values(old_sheet),
-    headings.placed_first_values(new_sheet),
-  )
-
-  prove columns.extends(headed)
-  columns
-}
-
-fn match_headings(old_sheet: Sheet, new_sheet: Sheet) -> Pairing {
-  claim if both_have_headings(old_sheet, new_sheet) {
-    goes_by_headings(result, old_sheet, new_sheet)
-  }
-
-  if not both_have_headings(old_sheet, new_sheet) {
-    return Pairing(old_sheet.shape.columns, new_sheet.shape.columns)
-  }
-
-  var columns = match_in_full(old_sheet, new_sheet)
-  spec first = columns
-  (old_undated, new_undated) = (headings.undated(old_sheet), headings.undated(new_sheet))
-  columns.join_known(headings.of(old_sheet), headings.of(new_sheet))
-
-  // Equal headings are equal without their dates, so they take none of the next step's pairs.
-  prove every new_at in 0..new_undated.size {
-    if columns.source(new_at) is some(old_at) and not first.are_paired(old_at, new_at) {
-      old_undated[old_at] == new_undated[new_at]
-    }
-  }
-
-  columns.join_known(old_undated, new_undated)
-  prove columns.has_sole_pairs_after(first, old_undated, new_undated)
-  columns.join_known(headings.undated_in_full(old_sheet), headings.undated_in_full(new_sheet))
-  columns
-}
-
-fn match_in_full(old_sheet: Sheet, new_sheet: Sheet) -> Pairing {
-  claim result.has_sole_pairs(headings.in_full(old_sheet), headings.in_full(new_sheet))
-  claim every new_at in 0..result.new_count() {
-    if result.source(new_at) is some(old_at) {
-      headings.in_full(old_sheet)[old_at] == headings.in_full(new_sheet)[new_at]
-    }
-  }
-
-  var columns = Pairing(old_sheet.shape.columns, new_sheet.shape.columns)
-  columns.join_known(headings.in_full(old_sheet), headings.in_full(new_sheet))
-  columns
-}
-
-fn hash_untitled(sheet: Sheet) -> List<u64?> {
-  headings.untitled(sheet).map(heading => heading.map(text => xxh.xxh64(text)))
-}
-
-fn both_have_headings(old_sheet: Sheet, new_sheet: Sheet) -> Bool {
-  headings.are_certain(old_sheet) and headings.are_certain(new_sheet)
-}
-
-fn has_new_date(old_sheet: Sheet, new_sheet: Sheet, columns: Pairing) -> Bool {
-  (was, now) = (headings.of(old_sheet), headings.of(new_sheet))
-  any new_at in 0..now.size {
-    columns.source(new_at) is some(old_at)
-      and was[old_at] != now[new_at]
-      and headings.without_date(was[old_at]) == headings.without_date(now[new_at])
-  }
 }
 
 // ## Rows and columns

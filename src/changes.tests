@@ -1,6 +1,6 @@
 import random
 import ./guessing { guess_unaided }
-import ./reconcile { layout_between }
+import ./matching { layout_between }
 import ./samples { Confusing, Title, numbers, price_sheet, sheet_by, slashed, sources }
 import ./sheet_csv { change_line, parse }
 

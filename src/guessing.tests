@@ -1,4 +1,4 @@
-import ./reconcile
+import ./matching
 import ./samples { numbers, price_sheet, sources }
 import ./sheet_csv { parse }
 
@@ -34,7 +34,7 @@ test "when old prices move to a new column, the transfer follows them and the ch
   before = price_sheet("code price", products)
   after = price_sheet("code price was", products, repriced: products)
   expect guessed_columns(before, after) == [0, none, 1]
-  expect sources(reconcile.layout_between(before, after).columns) == [0, 1, none]
+  expect sources(matching.layout_between(before, after).columns) == [0, 1, none]
 }
 
 // ## Rows

@@ -1,4 +1,4 @@
-import ./reconcile { layout_between }
+import ./matching { layout_between }
 import ./samples { Confusing, any_pairing, numbers, price_sheet, sheet_by }
 
 // Padding keeps the cells alike or unlike, and makes a patch worthwhile if any of them stays.

@@ -3,8 +3,8 @@
 import server/listener { Connection }
 import ./cells { batch_bytes }
 import ./changes { Change, ChangeList }
+import ./matching
 import ./protocol { Refusal, Reply, Span }
-import ./reconcile
 import ./state { State, database }
 import ./wire
 import ./work
@@ -50,7 +50,7 @@ pub fn send_changes(edit connection: Connection, saved: State, name: Str, span: 
       layout = if span == Span {} {
         saved.layout(name, at.version) else panic("an edition is published with its layout")
       } else {
-        reconcile.layout_between(old_sheet, new_sheet)
+        matching.layout_between(old_sheet, new_sheet)
       }
 
       Frozen.of(ChangeList(old_sheet, new_sheet, layout))

@@ -1,9 +1,8 @@
 // The server's half of an update: which questions it asks the sender, and in what order.
 import ./cells { TooMuchText }
-import ./changes
 import ./drafts { Batch, Draft }
 import ./fingerprints { Recipe, RowFingerprints }
-import ./guessing { all_new, guess_columns, guess_rows, guess_unaided }
+import ./guessing { all_new, guess_columns, guess_rows }
 import ./narrowing { Search }
 import ./pairing { Layout }
 import ./protocol { Answer, Question }
@@ -32,12 +31,6 @@ pub fn guess_layout<E>(
   (columns, recipe) = work.aside(() => guess_columns(old_sheet, new_columns))
   new_rows = ask_for_rows(row_keys.for_new_sheet(recipe, columns), shape.rows, ask)
   Layout { rows: work.aside(() => guess_rows(old_sheet, recipe, new_rows)), columns }
-}
-
-// The matching that a change list is made from. It starts from the guess that an honest sender
-// would lead to, but takes nothing from a sender, so it depends on these two sheets alone.
-pub fn layout_between(old_sheet: Sheet, new_sheet: Sheet) -> Layout uses nothing {
-  changes.correct_layout(old_sheet, new_sheet, guess_unaided(old_sheet, new_sheet))
 }
 
 fn ask_for_rows<E>(

@@ -1,4 +1,5 @@
 import random
+import ./guessing { guess_unaided }
 import ./pairing { Pairing }
 import ./samples { Confusing, Title, any_pairing, numbers, price_sheet, sheet_by }
 import ./sender

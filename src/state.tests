@@ -1,7 +1,7 @@
 import sim
 import tasks
+import ./matching
 import ./pairing { Pairing }
-import ./reconcile
 import ./samples { numbers, price_sheet }
 import ./sheet_csv { parse }
 
@@ -182,7 +182,7 @@ test "a sheet isn't published if a page is missing, repeated, out of order or di
 fn update_with_patch(edit state: State, sheet: Sheet, limits: retention.Limits) -> State {
   :opened(ticket) = state.offer("acme", sheet.identity(), "id") else return copy state
   old_sheet = state.whole_sheet("acme", ticket.version - 1)
-  layout = reconcile.layout_between(old_sheet, sheet)
+  layout = matching.layout_between(old_sheet, sheet)
   patch = Patch.between(old_sheet, sheet, layout)
   if sheet.cells.count() > 0 { state.stage_page(ticket, sheet.cells) }
   for piece in patch?.pieces else [] { state.stage_piece(ticket, piece) }

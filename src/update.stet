@@ -3,6 +3,7 @@ import tasks
 import server/listener { Connection }
 import server/rules
 import ./drafts { Draft }
+import ./matching
 import ./pairing { Layout }
 import ./patches { Patch }
 import ./protocol { Answer, Edition, Question, Refusal, Reply }
@@ -33,7 +34,7 @@ pub fn run(edit connection: Connection, name: Str, offer: Identity, limits: Limi
   // Matching the sheets takes about as long as saving them, so the two go on side by side.
   (patch, layout) = tasks.all(
     () => stage(ticket, old_sheet.value, verified.sheet.value, guess),
-    () => work.aside(() => reconcile.layout_between(old_sheet.value, verified.sheet.value)),
+    () => work.aside(() => matching.layout_between(old_sheet.value, verified.sheet.value)),
   )
 
   publish(ticket, verified, layout, patch, limits)

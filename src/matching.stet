@@ -1,0 +1,56 @@
+// The matching that a change list is made from: which new rows and columns a reader would say are
+// which old ones. Unlike the transfer's guess, it has both whole sheets to go by.
+import ./codes
+import ./column_matching { both_have_headings, goes_by_headings, match_columns }
+import ./fingerprints
+import ./guessing
+import ./headings
+import ./packs
+import ./pairing { Layout, Pairing }
+import ./row_keys
+import ./sheets { Sheet }
+
+// Columns are compared row by row, and rows column by column, so it starts from a guess at the
+// rows. It makes that guess itself, so the result depends on these two sheets alone, and not on
+// what a sender said.
+pub fn layout_between(old_sheet: Sheet, new_sheet: Sheet) -> Layout uses nothing {
+  claim if both_have_headings(old_sheet, new_sheet) {
+    goes_by_headings(result.columns, old_sheet, new_sheet)
+  }
+
+  // Under a heading that names the code, a product is never compared with one that has another.
+  claim if codes.find(old_sheet, new_sheet, result.columns) is some(headed) {
+    every new_row in 0..result.rows.new_count() {
+      if result.rows.source(new_row) is some(old_row) {
+        not headed.differ(old_sheet, old_row, new_sheet, new_row)
+      }
+    }
+  }
+
+  guess = guessing.guess_unaided(old_sheet, new_sheet)
+  old_columns =
+    fingerprints.of_labeled_columns(old_sheet, row => guess.rows.target(row).map(_ => u32(row)))
+  new_columns = fingerprints.of_labeled_columns(new_sheet, row => guess.rows.source(row))
+  columns = match_columns(old_sheet, new_sheet, old_columns, new_columns, guess.rows)
+  steady = row_keys.steady_columns(columns, old_columns, new_columns)
+  matcher = packs.Matcher(old_sheet, new_sheet, columns, steady, guess.rows)
+  headed_codes = codes.find(old_sheet, new_sheet, columns)
+  var rows = matcher.match_rows(headed_codes)
+
+  // A new date in the key's heading would otherwise make the row of headings a new row.
+  if both_have_headings(old_sheet, new_sheet) and has_new_date(old_sheet, new_sheet, columns) {
+    rows.join_if_free(headings.count_title_rows(old_sheet), headings.count_title_rows(new_sheet))
+  }
+
+  if headed_codes is some(headed) { rows = headed.vet(rows, old_sheet, new_sheet) }
+  Layout { rows, columns }
+}
+
+fn has_new_date(old_sheet: Sheet, new_sheet: Sheet, columns: Pairing) -> Bool {
+  (was, now) = (headings.of(old_sheet), headings.of(new_sheet))
+  any new_at in 0..now.size {
+    columns.source(new_at) is some(old_at)
+      and was[old_at] != now[new_at]
+      and headings.without_date(was[old_at]) == headings.without_date(now[new_at])
+  }
+}
