@@ -1,8 +1,10 @@
 // Where both sheets have a heading that names the code, the codes settle which product is which.
-import ./headings { code_headings, columns_headed, count_title_rows }
+import ./heading_row
+import ./headings { columns_headed }
 import ./pairing { Pairing }
 import ./row_keys { partner }
 import ./sheets { Column, Row, Sheet }
+import ./wording { code_headings }
 
 pub data Position { row: Row, column: Column }
 
@@ -21,8 +23,8 @@ pub fn find(old_sheet: Sheet, new_sheet: Sheet, columns: Pairing) -> Codes? {
   old_column = try (in_both else old_columns.first())
   new_column = try (in_both.map(column => partner(column, columns)) else new_columns.first())
   Codes {
-    old_heading: Position { row: count_title_rows(old_sheet), column: old_column },
-    new_heading: Position { row: count_title_rows(new_sheet), column: new_column },
+    old_heading: Position { row: heading_row.find(old_sheet), column: old_column },
+    new_heading: Position { row: heading_row.find(new_sheet), column: new_column },
   }
 }
 

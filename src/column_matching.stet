@@ -2,7 +2,8 @@
 import xxh
 import ./column_scores { Candidate, Scoring }
 import ./fingerprints { ColumnFingerprint }
-import ./headings { count_title_rows }
+import ./heading_row
+import ./headings
 import ./pairing { Pairing }
 import ./sheets { Sheet }
 
@@ -148,7 +149,7 @@ fn count_differences(
 ) -> List<Int> {
   var differences = List.filled(likely.size, 0), row_count = 0
   step = 1 + likely.size * new_sheet.shape.rows / max_compared_cells
-  for row in count_title_rows(new_sheet)..new_sheet.shape.rows by step {
+  for row in heading_row.find(new_sheet)..new_sheet.shape.rows by step {
     old_row = rows.source(row) else continue
     row_count += 1
     for at, pair in likely {

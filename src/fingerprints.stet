@@ -2,7 +2,8 @@
 // transfer, but can't get past the whole checksum.
 import splitmix
 import xxh
-import ./headings { count_title_rows }
+import ./heading_row
+import ./headings
 import ./sheets { Column, Row, Sheet }
 
 // ## Columns
@@ -20,7 +21,7 @@ pub fn of_columns(sheet: Sheet) -> List<ColumnFingerprint> { of_labeled_columns(
 pub fn of_labeled_columns(sheet: Sheet, label_of: fn(Row) -> u32?) -> List<ColumnFingerprint> {
   var columns =
     headings.shown(sheet).map(heading => ColumnFingerprint { heading: xxh.xxh32(heading) })
-  for row in count_title_rows(sheet)..sheet.shape.rows {
+  for row in heading_row.find(sheet)..sheet.shape.rows {
     label = label_of(row) else continue
     for column in 0..sheet.shape.columns {
       cell = sheet.cell(row, column)
@@ -35,7 +36,7 @@ pub fn of_labeled_columns(sheet: Sheet, label_of: fn(Row) -> u32?) -> List<Colum
 // of.
 pub fn hash_labeled_columns(sheet: Sheet, label_of: fn(Row) -> u32?) -> List<u64> {
   var sums = headings.shown(sheet).map(heading => xxh.xxh64(heading))
-  for row in count_title_rows(sheet)..sheet.shape.rows {
+  for row in heading_row.find(sheet)..sheet.shape.rows {
     label = label_of(row) else continue
     for column, edit sum in sums { sum +%= hash_in_row(sheet.cell(row, column), label) }
   }

@@ -4,6 +4,7 @@ import ./codes
 import ./column_matching { both_have_headings, goes_by_headings, match_columns }
 import ./fingerprints
 import ./guessing
+import ./heading_row
 import ./headings
 import ./packs
 import ./pairing { Layout, Pairing }
@@ -39,7 +40,7 @@ pub fn layout_between(old_sheet: Sheet, new_sheet: Sheet) -> Layout uses nothing
 
   // A new date in the key's heading would otherwise make the row of headings a new row.
   if both_have_headings(old_sheet, new_sheet) and has_new_date(old_sheet, new_sheet, columns) {
-    rows.join_if_free(headings.count_title_rows(old_sheet), headings.count_title_rows(new_sheet))
+    rows.join_if_free(heading_row.find(old_sheet), heading_row.find(new_sheet))
   }
 
   if headed_codes is some(headed) { rows = headed.vet(rows, old_sheet, new_sheet) }

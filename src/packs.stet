@@ -2,11 +2,12 @@
 // cells and not just their fingerprints, so it's done once the server has both sheets.
 import ./codes { Codes, Position, code_of }
 import ./fingerprints { hash_in_row, hash_row }
-import ./headings { code_headings, find_headed, pack_headings }
+import ./headings { find_headed }
 import ./pairing { Pairing }
 import ./roles { Role }
 import ./row_keys { RowKeys, choose_keys, count_distinct_rows, find_key, partner, partners }
 import ./sheets { Column, Sheet }
+import ./wording { code_headings, pack_headings }
 
 // A Column here is always a position in the old sheet.
 pub type Matcher {

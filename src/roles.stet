@@ -1,7 +1,9 @@
 // What a column is for. Prices and line numbers pass from one product to another, so only the other
 // columns can say which product a row is.
-import ./headings { count_title_rows, has_two_decimals, is_number, mentions_price }
+import ./heading_row
+import ./headings
 import ./sheets { Row, Sheet }
+import ./wording { has_two_decimals, is_number, mentions_price }
 
 // A column is judged by many rows, since some are blank, or notes, or products that have no price.
 const sample_rows = 1_000
@@ -10,7 +12,7 @@ const sample_rows = 1_000
 pub type Role = label | price | line_number
 
 pub fn of_columns(sheet: Sheet) -> List<Role> {
-  top = count_title_rows(sheet)
+  top = heading_row.find(sheet)
   labels = headings.labels(sheet, top)
   List<Role>.filled_by(sheet.shape.columns, column => {
     cells = sample(sheet, column, top)

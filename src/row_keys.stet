@@ -1,9 +1,11 @@
 // Chooses the columns that identify the old sheet's rows, for both the guess and the matching.
 import ./fingerprints { ColumnFingerprint, Recipe, hash_in_row, hash_row }
-import ./headings { code_headings, count_title_rows, find_headed }
+import ./heading_row
+import ./headings { find_headed }
 import ./pairing { Pairing }
 import ./roles
 import ./sheets { Column, Sheet }
+import ./wording { code_headings }
 
 // A column that has kept fewer of its values than this is no help in recognizing rows.
 const min_percent_kept = 25
@@ -69,7 +71,7 @@ fn recipe_with(take key: List<Column>, steady: [Column]) -> Recipe {
 // no more than packs would explain.
 fn infer_code(sheet: Sheet, labels: [Column], key: [Column]) -> Column? {
   // If the key confuses most rows, the real code may have passed for line numbers or prices.
-  top = count_title_rows(sheet)
+  top = heading_row.find(sheet)
   rows = sheet.shape.rows - top
   if not key.has(0) and 2 * count_distinct_rows(sheet, key) <= rows { return none }
 
@@ -94,7 +96,7 @@ fn infer_code(sheet: Sheet, labels: [Column], key: [Column]) -> Column? {
 // can do without. Titles are left out, since only the first column could tell them apart.
 pub fn find_key(old_sheet: Sheet, columns: [Column]) -> List<Column> {
   needed = (count_distinct_rows(old_sheet, columns) * min_percent_told_apart).ceil_div(100)
-  top = count_title_rows(old_sheet)
+  top = heading_row.find(old_sheet)
   var key = List<Column>(), hashes = List.filled(old_sheet.shape.rows - top, u64(0))
   for place, column in columns {
     key.push(column)
@@ -120,7 +122,7 @@ pub fn find_key(old_sheet: Sheet, columns: [Column]) -> List<Column> {
 }
 
 pub fn count_distinct_rows(sheet: Sheet, columns: [Column]) -> Size {
-  top = count_title_rows(sheet)
+  top = heading_row.find(sheet)
   Set.of(List.filled_by(sheet.shape.rows - top, at => hash_row(sheet, top + at, columns))).size
 }
 
