@@ -1,6 +1,6 @@
 // Lists the changes between two sheets, once matching.stet has said which rows and columns are
 // which.
-import ./headings
+import ./headings { HeadedSheet }
 import ./pairing { Layout, Pairing }
 import ./sheets { Column, Row, Sheet }
 
@@ -145,8 +145,8 @@ pub fn ChangeList.new(
   take layout: Layout,
 ) -> ChangeList {
   ChangeList {
-    old_headings: headings.shown(old_sheet),
-    new_headings: headings.shown(new_sheet),
+    old_headings: HeadedSheet(old_sheet).column_names(),
+    new_headings: HeadedSheet(new_sheet).column_names(),
     columns: shifts(layout.columns),
     rows: shifts(layout.rows),
     edits: edits(old_sheet, new_sheet, layout),

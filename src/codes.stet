@@ -1,10 +1,8 @@
 // Where both sheets have a heading that names the code, the codes settle which product is which.
-import ./heading_row
-import ./headings { columns_headed }
+import ./headings { HeadedSheet }
 import ./pairing { Pairing }
 import ./row_keys { partner }
-import ./sheets { Column, Row, Sheet }
-import ./wording { code_headings }
+import ./sheets { Column, Row }
 
 pub data Position { row: Row, column: Column }
 
@@ -13,9 +11,9 @@ pub data Position { row: Row, column: Column }
 pub data Codes { old_heading: Position, new_heading: Position }
 
 // Of several such headings, say `code` and `sku`, it takes one whose column is in both sheets.
-pub fn find(old_sheet: Sheet, new_sheet: Sheet, columns: Pairing) -> Codes? {
-  old_columns = columns_headed(old_sheet, code_headings)
-  new_columns = columns_headed(new_sheet, code_headings)
+pub fn find(old_sheet: HeadedSheet, new_sheet: HeadedSheet, columns: Pairing) -> Codes? {
+  old_columns = code_columns(old_sheet)
+  new_columns = code_columns(new_sheet)
   in_both = old_columns.first_where(column => {
     columns.target(column) is not none and new_columns.has(partner(column, columns))
   })
@@ -23,24 +21,36 @@ pub fn find(old_sheet: Sheet, new_sheet: Sheet, columns: Pairing) -> Codes? {
   old_column = try (in_both else old_columns.first())
   new_column = try (in_both.map(column => partner(column, columns)) else new_columns.first())
   Codes {
-    old_heading: Position { row: heading_row.find(old_sheet), column: old_column },
-    new_heading: Position { row: heading_row.find(new_sheet), column: new_column },
+    old_heading: Position { row: old_sheet.heading_row, column: old_column },
+    new_heading: Position { row: new_sheet.heading_row, column: new_column },
   }
 }
 
+fn code_columns(sheet: HeadedSheet) -> List<Column> {
+  List
+    .filled_by(sheet.shape.columns, column => Column(column))
+    .filter(column => sheet.headings[column].names_code())
+}
+
 // Titles and headings have no code.
-pub fn code_of(sheet: Sheet, heading: Position, row: Int) -> Str {
+pub fn code_of(sheet: HeadedSheet, heading: Position, row: Int) -> Str {
   if row <= heading.row { "" } else { sheet.cell(row, heading.column) }
 }
 
-pub fn Codes.differ(self, old_sheet: Sheet, old_row: Int, new_sheet: Sheet, new_row: Int) -> Bool {
+pub fn Codes.differ(
+  self,
+  old_sheet: HeadedSheet,
+  old_row: Int,
+  new_sheet: HeadedSheet,
+  new_row: Int,
+) -> Bool {
   was = code_of(old_sheet, @old_heading, old_row)
   now = code_of(new_sheet, @new_heading, new_row)
   not was.is_empty() and not now.is_empty() and was != now
 }
 
 // Returns the pairs of rows whose codes don't differ.
-pub fn Codes.vet(self, rows: Pairing, old_sheet: Sheet, new_sheet: Sheet) -> Pairing {
+pub fn Codes.vet(self, rows: Pairing, old_sheet: HeadedSheet, new_sheet: HeadedSheet) -> Pairing {
   claim result.new_count() == rows.new_count()
   claim every new_row in 0..rows.new_count() {
     if result.source(new_row) is some(old_row) {

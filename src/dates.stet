@@ -14,6 +14,11 @@ pub fn strip(text: Str) -> Str? {
   strip_day_and_month(if is_digits(last) and last.size == 4 { rest } else { text })
 }
 
+pub fn without_date(heading: Text?) -> Text? {
+  text = try heading
+  copy (strip(text) else text)
+}
+
 fn strip_day_and_month(text: Str) -> Str? {
   (start, second) = cut_last_word(text)
   (rest, first) = cut_last_word(start)

@@ -2,8 +2,7 @@
 // transfer, but can't get past the whole checksum.
 import splitmix
 import xxh
-import ./heading_row
-import ./headings
+import ./headings { HeadedSheet }
 import ./sheets { Column, Row, Sheet }
 
 // ## Columns
@@ -15,30 +14,31 @@ const sample_size = 32
 // Titles are left out, and so are empty cells, which would make all sparse columns look alike.
 pub data ColumnFingerprint { heading: u32, sample: List<u32> = [] } where sample.size <= sample_size
 
-pub fn of_columns(sheet: Sheet) -> List<ColumnFingerprint> { of_labeled_columns(sheet, _ => 0) }
+pub fn of_columns(sheet: HeadedSheet) -> List<ColumnFingerprint> {
+  of_aligned_columns(sheet, _ => 0)
+}
 
-// Equal cells count as equal only if their rows have the same label. A row with none is left out.
-pub fn of_labeled_columns(sheet: Sheet, label_of: fn(Row) -> u32?) -> List<ColumnFingerprint> {
+// Equal cells count as equal only if their rows have the same id. A row with none is left out.
+pub fn of_aligned_columns(sheet: HeadedSheet, id_of: fn(Row) -> u32?) -> List<ColumnFingerprint> {
   var columns =
-    headings.shown(sheet).map(heading => ColumnFingerprint { heading: xxh.xxh32(heading) })
-  for row in heading_row.find(sheet)..sheet.shape.rows {
-    label = label_of(row) else continue
+    sheet.column_names().map(heading => ColumnFingerprint { heading: xxh.xxh32(heading) })
+  for row in sheet.heading_row..sheet.shape.rows {
+    id = id_of(row) else continue
     for column in 0..sheet.shape.columns {
       cell = sheet.cell(row, column)
-      if not cell.is_empty() { columns[column].add(xxh.xxh32(cell, label)) }
+      if not cell.is_empty() { columns[column].add(xxh.xxh32(cell, id)) }
     }
   }
 
   columns
 }
 
-// A hash of each column's heading, and of all the cells that `of_labeled_columns` takes a sample
-// of.
-pub fn hash_labeled_columns(sheet: Sheet, label_of: fn(Row) -> u32?) -> List<u64> {
-  var sums = headings.shown(sheet).map(heading => xxh.xxh64(heading))
-  for row in heading_row.find(sheet)..sheet.shape.rows {
-    label = label_of(row) else continue
-    for column, edit sum in sums { sum +%= hash_in_row(sheet.cell(row, column), label) }
+// A hash of each column's heading, and of all the cells that `of_aligned_columns` samples.
+pub fn hash_aligned_columns(sheet: HeadedSheet, id_of: fn(Row) -> u32?) -> List<u64> {
+  var sums = sheet.column_names().map(heading => xxh.xxh64(heading))
+  for row in sheet.heading_row..sheet.shape.rows {
+    id = id_of(row) else continue
+    for column, edit sum in sums { sum +%= hash_in_row(sheet.cell(row, column), id) }
   }
 
   sums

@@ -2,6 +2,7 @@
 // It has only the new sheet's fingerprints to go by, and a mistake in it costs only transfer.
 import ./column_scores
 import ./fingerprints { ColumnFingerprint, Recipe, RowFingerprints }
+import ./headings { HeadedSheet }
 import ./pairing { Layout, Pairing }
 import ./row_keys
 import ./sheets { Shape, Sheet }
@@ -10,7 +11,7 @@ import ./sheets { Shape, Sheet }
 pub fn guess_unaided(old_sheet: Sheet, new_sheet: Sheet) -> Layout {
   if old_sheet.shape.rows == 0 { return all_new(new_sheet.shape) }
 
-  (columns, recipe) = guess_columns(old_sheet, fingerprints.of_columns(new_sheet))
+  (columns, recipe) = guess_columns(old_sheet, fingerprints.of_columns(HeadedSheet(new_sheet)))
   new_recipe = row_keys.for_new_sheet(recipe, columns)
   new_rows = fingerprints.of_rows(new_sheet, new_recipe, 0, new_sheet.shape.rows).shortened()
   Layout { rows: guess_rows(old_sheet, recipe, new_rows), columns }
@@ -23,7 +24,8 @@ pub fn all_new(shape: Shape) -> Layout {
 // Pairs the columns whose fingerprints are equal, and then those that score highest. Also returns
 // the old columns that rows are to be recognized by.
 pub fn guess_columns(old_sheet: Sheet, new_columns: [ColumnFingerprint]) -> (Pairing, Recipe) {
-  old_columns = fingerprints.of_columns(old_sheet)
+  headed = HeadedSheet(old_sheet)
+  old_columns = fingerprints.of_columns(headed)
   var columns = Pairing(old_columns.size, new_columns.size)
   columns.join_equal(old_columns, new_columns)
   likely = column_scores.candidates(columns, old_columns, new_columns, :transfer, (was, now) => {
@@ -33,7 +35,7 @@ pub fn guess_columns(old_sheet: Sheet, new_columns: [ColumnFingerprint]) -> (Pai
   for candidate in likely { columns.join_if_free(candidate.old_at, candidate.new_at) }
 
   steady = row_keys.steady_columns(columns, old_columns, new_columns)
-  (columns, row_keys.choose_keys(old_sheet, steady).recipe)
+  (columns, row_keys.choose_keys(headed, steady).recipe)
 }
 
 // Pairs the rows that are unchanged, then those that kept their key, and then those that kept

@@ -6,10 +6,30 @@ import ./wording { code_headings, has_digit, is_number, is_one_of, is_price, loo
 // How many rows of titles and headings may come before a sheet's first product.
 const max_heading_rows = 10
 
+// On a sheet that has no headings, the row that's found is its first product or a title.
+pub data HeadingRow {
+  at: Row,
+  is_product: Bool,
+  may_be_product: Bool,
+  most_filled: Int,  // the most cells that any of the top rows fills
+}
+
+pub fn find(sheet: Sheet) -> HeadingRow {
+  rows = List.filled_by(min(max_heading_rows, sheet.shape.rows), row => survey(sheet, row))
+  at = choose(sheet, rows)
+  row = rows.get(at) else TopRow { at }  // An empty sheet has no rows.
+  HeadingRow {
+    at,
+    is_product: row.is_product(),
+    may_be_product: row.has_number and not row.names_price,
+    most_filled: rows.map(other => other.filled).max() else 0,
+  }
+}
+
 // The headings are in the top row, unless a row of words below it fills one of its gaps, and so on
 // down. Whatever is above a row that names the code, or else the price, is a title.
-pub fn find(sheet: Sheet) -> Row {
-  rows = top_rows(sheet).filter(row => row.goes_past_first_column or row.names_code)
+fn choose(sheet: Sheet, top_rows: [TopRow]) -> Row {
+  rows = top_rows.filter(row => row.goes_past_first_column or row.names_code)
   start = rows.find_where(row => row.names_code) else rows.find_where(row => row.names_price) else 0
 
   // A product that has no price can be all words too, but is seldom fuller than those above it.
@@ -39,7 +59,7 @@ fn is_gap(cell: Str, below: Str) -> Bool {
   cell.is_blank() or is_number(cell) or (has_digit(cell) and not has_digit(below))
 }
 
-pub data TopRow {
+data TopRow {
   at: Row,
   filled: Int = 0,
   goes_past_first_column: Bool = false,
@@ -51,13 +71,9 @@ pub data TopRow {
 
 fn TopRow.is_words(self) -> Bool { not @begins_with_code and not @has_number }
 
-pub fn TopRow.is_product(self) -> Bool { @begins_with_code and @has_number }
+fn TopRow.is_product(self) -> Bool { @begins_with_code and @has_number }
 
-pub fn top_rows(sheet: Sheet) -> List<TopRow> {
-  List.filled_by(min(max_heading_rows, sheet.shape.rows), row => survey(sheet, row))
-}
-
-pub fn survey(sheet: Sheet, at: Row) -> TopRow {
+fn survey(sheet: Sheet, at: Row) -> TopRow {
   var row = TopRow { at }
   for column in 0..sheet.shape.columns {
     cell = sheet.cell(at, column)

@@ -2,7 +2,7 @@ import ./samples { slashed }
 
 // A star marks the row that has the headings.
 fn finds_starred_row(text: Str) -> Bool {
-  slashed(text).cell(find(slashed(text.replace("*", ""))), 0).starts_with("*")
+  slashed(text).cell(find(slashed(text.replace("*", ""))).at, 0).starts_with("*")
 }
 
 test "a row is a title if a row of words below it fills one of its gaps" {

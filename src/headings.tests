@@ -1,7 +1,6 @@
 import ./sheet_csv { parse }
-import ./wording { code_headings, pack_headings }
 
-fn headings_of(text: Str) -> List<Text> { shown(parse(text)) }
+fn headings_of(text: Str) -> List<Text> { HeadedSheet(parse(text)).column_names() }
 
 test "a title isn't a heading" {
   expect headings_of("Acme,\n,\ncode,price\n007,1") == ["code", "price"]
@@ -36,7 +35,10 @@ test "headings may be split over two rows" {
 
 test "only a heading names the code or the pack, even if it's merged down" {
   sheet = parse("Pack,,,\ngroup,code,Price,\n,,London,York\npack,A1,1.50,1.55")
-  expect columns_headed(sheet, code_headings) == [1]
-  expect columns_headed(sheet, pack_headings).is_empty()
-  expect columns_headed(parse("A1,pack,1.50\nB2,kg,3.00"), pack_headings).is_empty()
+  found = HeadedSheet(sheet).headings
+  expect found.map(heading => heading.names_code()) == [false, true, false, false]
+  expect not found.any(heading => heading.names_pack())
+
+  unheaded = parse("A1,pack,1.50\nB2,kg,3.00")
+  expect not HeadedSheet(unheaded).headings.any(heading => heading.names_pack())
 }

@@ -2,10 +2,10 @@
 // which old ones. Unlike the transfer's guess, it has both whole sheets to go by.
 import ./codes
 import ./column_matching { both_have_headings, goes_by_headings, match_columns }
+import ./dates { without_date }
 import ./fingerprints
 import ./guessing
-import ./heading_row
-import ./headings
+import ./headings { HeadedSheet }
 import ./packs
 import ./pairing { Layout, Pairing }
 import ./row_keys
@@ -15,6 +15,11 @@ import ./sheets { Sheet }
 // rows. It makes that guess itself, so the result depends on these two sheets alone, and not on
 // what a sender said.
 pub fn layout_between(old_sheet: Sheet, new_sheet: Sheet) -> Layout uses nothing {
+  guess = guessing.guess_unaided(old_sheet, new_sheet)
+  match_sheets(HeadedSheet(old_sheet), HeadedSheet(new_sheet), guess.rows)
+}
+
+fn match_sheets(old_sheet: HeadedSheet, new_sheet: HeadedSheet, guessed_rows: Pairing) -> Layout {
   claim if both_have_headings(old_sheet, new_sheet) {
     goes_by_headings(result.columns, old_sheet, new_sheet)
   }
@@ -28,30 +33,29 @@ pub fn layout_between(old_sheet: Sheet, new_sheet: Sheet) -> Layout uses nothing
     }
   }
 
-  guess = guessing.guess_unaided(old_sheet, new_sheet)
   old_columns =
-    fingerprints.of_labeled_columns(old_sheet, row => guess.rows.target(row).map(_ => u32(row)))
-  new_columns = fingerprints.of_labeled_columns(new_sheet, row => guess.rows.source(row))
-  columns = match_columns(old_sheet, new_sheet, old_columns, new_columns, guess.rows)
+    fingerprints.of_aligned_columns(old_sheet, row => guessed_rows.target(row).map(_ => u32(row)))
+  new_columns = fingerprints.of_aligned_columns(new_sheet, row => guessed_rows.source(row))
+  columns = match_columns(old_sheet, new_sheet, old_columns, new_columns, guessed_rows)
   steady = row_keys.steady_columns(columns, old_columns, new_columns)
-  matcher = packs.Matcher(old_sheet, new_sheet, columns, steady, guess.rows)
+  matcher = packs.Matcher(old_sheet, new_sheet, columns, steady, guessed_rows)
   headed_codes = codes.find(old_sheet, new_sheet, columns)
   var rows = matcher.match_rows(headed_codes)
 
   // A new date in the key's heading would otherwise make the row of headings a new row.
   if both_have_headings(old_sheet, new_sheet) and has_new_date(old_sheet, new_sheet, columns) {
-    rows.join_if_free(heading_row.find(old_sheet), heading_row.find(new_sheet))
+    rows.join_if_free(old_sheet.heading_row, new_sheet.heading_row)
   }
 
   if headed_codes is some(headed) { rows = headed.vet(rows, old_sheet, new_sheet) }
   Layout { rows, columns }
 }
 
-fn has_new_date(old_sheet: Sheet, new_sheet: Sheet, columns: Pairing) -> Bool {
-  (was, now) = (headings.of(old_sheet), headings.of(new_sheet))
+fn has_new_date(old_sheet: HeadedSheet, new_sheet: HeadedSheet, columns: Pairing) -> Bool {
+  (was, now) = (old_sheet.short_headings(), new_sheet.short_headings())
   any new_at in 0..now.size {
     columns.source(new_at) is some(old_at)
       and was[old_at] != now[new_at]
-      and headings.without_date(was[old_at]) == headings.without_date(now[new_at])
+      and without_date(was[old_at]) == without_date(now[new_at])
   }
 }

@@ -2,17 +2,16 @@
 // cells and not just their fingerprints, so it's done once the server has both sheets.
 import ./codes { Codes, Position, code_of }
 import ./fingerprints { hash_in_row, hash_row }
-import ./headings { find_headed }
+import ./headings { HeadedSheet }
 import ./pairing { Pairing }
 import ./roles { Role }
 import ./row_keys { RowKeys, choose_keys, count_distinct_rows, find_key, partner, partners }
-import ./sheets { Column, Sheet }
-import ./wording { code_headings, pack_headings }
+import ./sheets { Column }
 
 // A Column here is always a position in the old sheet.
 pub type Matcher {
-  old_sheet: read Sheet,
-  new_sheet: read Sheet,
+  old_sheet: read HeadedSheet,
+  new_sheet: read HeadedSheet,
   columns: read Pairing,
   steady: [Column],
   compared: List<Column>,
@@ -28,8 +27,8 @@ data Group { old_rows: List<u32> = [], new_rows: List<u32> = [] }
 // A column can tell two rows apart even if it isn't steady in the rest of the sheet. Line numbers
 // are the last resort, and none at all if most have changed.
 pub fn Matcher.new(
-  old_sheet: Sheet,
-  new_sheet: Sheet,
+  old_sheet: HeadedSheet,
+  new_sheet: HeadedSheet,
   columns: Pairing,
   steady: [Column],
   guessed_rows: Pairing,
@@ -41,8 +40,8 @@ pub fn Matcher.new(
   }
 
   for column in steady { compared.push_unique(column) }
-  headed_code = find_headed(old_sheet, compared, code_headings)
-  pack = find_headed(old_sheet, compared, pack_headings)
+  headed_code = old_sheet.find_code(compared)
+  pack = compared.first_where(column => old_sheet.headings[column].names_pack())
   Matcher { old_sheet, new_sheet, columns, steady, compared, headed_code, pack, role, guessed_rows }
 }
 
@@ -85,7 +84,7 @@ fn Matcher.goes_by(self, headed: Codes) -> Bool {
 }
 
 // Rows that have no code get `uncoded`, which differs between the sheets so that they don't match.
-fn hash_codes(sheet: Sheet, heading: Position, uncoded: u64) -> List<u64> {
+fn hash_codes(sheet: HeadedSheet, heading: Position, uncoded: u64) -> List<u64> {
   List<u64>.filled_by(sheet.shape.rows, row => {
     code = code_of(sheet, heading, row)
     if code.is_empty() { uncoded } else { hash_in_row(code, 0) }
@@ -142,9 +141,9 @@ fn Matcher.hashes_or_names(
   hashes
 }
 
-fn add_names(edit hashes: [u64], sheet: Sheet, code: Column, names: [Column]) {
+fn add_names(edit hashes: [u64], sheet: HeadedSheet, code: Column, names: [Column]) {
   for row, edit hash in hashes {
-    if sheet.cell(row, code).is_empty() { hash +%= hash_row(sheet, row, names) }
+    if sheet.cell(row, code).is_empty() { hash +%= hash_row(sheet.sheet, row, names) }
   }
 }
 
@@ -152,8 +151,8 @@ fn add_names(edit hashes: [u64], sheet: Sheet, code: Column, names: [Column]) {
 fn Matcher.hashes(self, old_columns: [Column]) -> (List<u64>, List<u64>) {
   new_columns = partners(old_columns, @columns)
   (
-    List.filled_by(@old_sheet.shape.rows, row => hash_row(@old_sheet, row, old_columns)),
-    List.filled_by(@new_sheet.shape.rows, row => hash_row(@new_sheet, row, new_columns)),
+    List.filled_by(@old_sheet.shape.rows, row => hash_row(@old_sheet.sheet, row, old_columns)),
+    List.filled_by(@new_sheet.shape.rows, row => hash_row(@new_sheet.sheet, row, new_columns)),
   )
 }
 
@@ -243,12 +242,12 @@ fn Matcher.join_closest(self, edit rows: Pairing, group: Group, order: [Column],
 fn Matcher.split(self, group: Group, column: Column) -> Map<u64, Group> {
   var parts = Map<u64, Group>()
   for row in group.old_rows {
-    parts.get_or_insert(hash_row(@old_sheet, row, [column]), Group {}).old_rows.push(row)
+    parts.get_or_insert(hash_row(@old_sheet.sheet, row, [column]), Group {}).old_rows.push(row)
   }
 
   new_column = partner(column, @columns)
   for row in group.new_rows {
-    edit alike = parts.get(hash_row(@new_sheet, row, [new_column])) else continue
+    edit alike = parts.get(hash_row(@new_sheet.sheet, row, [new_column])) else continue
     alike.new_rows.push(row)
   }
 

@@ -1,30 +1,27 @@
 // What a column is for. Prices and line numbers pass from one product to another, so only the other
 // columns can say which product a row is.
-import ./heading_row
-import ./headings
-import ./sheets { Row, Sheet }
-import ./wording { has_two_decimals, is_number, mentions_price }
+import ./headings { HeadedSheet, Heading }
+import ./wording { has_two_decimals, is_number }
 
 // A column is judged by many rows, since some are blank, or notes, or products that have no price.
 const sample_rows = 1_000
 
-// Those that say most about a row come first.
+// A label describes its product, as a code, a name or a pack does. The roles that say most about a
+// row come first.
 pub type Role = label | price | line_number
 
-pub fn of_columns(sheet: Sheet) -> List<Role> {
-  top = heading_row.find(sheet)
-  labels = headings.labels(sheet, top)
+pub fn of_columns(sheet: HeadedSheet) -> List<Role> {
   List<Role>.filled_by(sheet.shape.columns, column => {
-    cells = sample(sheet, column, top)
-    if has_line_numbers(sheet, column, top, cells) { return :line_number }
-    if has_prices(column, labels[column], cells) { :price } else { :label }
+    cells = sample(sheet, column)
+    if has_line_numbers(sheet, column, cells) { return :line_number }
+    if has_prices(column, sheet.headings[column], cells) { :price } else { :label }
   })
 }
 
 // Returns cells from all the way down a column, below its heading.
-fn sample(sheet: Sheet, column: Int, top: Row) -> List<Str> {
+fn sample(sheet: HeadedSheet, column: Int) -> List<Str> {
   var cells = List<Str>()
-  for row in top + 1..sheet.shape.rows by 1 + sheet.shape.rows / sample_rows {
+  for row in sheet.heading_row + 1..sheet.shape.rows by 1 + sheet.shape.rows / sample_rows {
     cells.push(sheet.cell(row, column))
   }
 
@@ -32,11 +29,11 @@ fn sample(sheet: Sheet, column: Int, top: Row) -> List<Str> {
 }
 
 // Codes may count up from 1 as well, but a line's number is never repeated.
-fn has_line_numbers(sheet: Sheet, column: Int, top: Row, cells: [Str]) -> Bool {
+fn has_line_numbers(sheet: HeadedSheet, column: Int, cells: [Str]) -> Bool {
   if not are_many(cells.count(cell => cell.to_int() is not none), cells.size) { return false }
 
   var previous = -1
-  for row in top..sheet.shape.rows {
+  for row in sheet.heading_row..sheet.shape.rows {
     number = sheet.cell(row, column).to_int() else continue
     if not (previous < number <= row + 1) { return false }
     previous = number
@@ -46,9 +43,9 @@ fn has_line_numbers(sheet: Sheet, column: Int, top: Row, cells: [Str]) -> Bool {
 }
 
 // In the first column, two decimal places are likelier to be part of a code.
-fn has_prices(column: Int, heading: Str, cells: [Str]) -> Bool {
+fn has_prices(column: Int, heading: Heading, cells: [Str]) -> Bool {
   filled = cells.count(cell => not cell.is_empty())
-  if mentions_price(heading) {
+  if heading.mentions_price() {
     return are_many(cells.count(cell => is_number(cell)), filled)
   }
 

@@ -1,11 +1,9 @@
 // Chooses the columns that identify the old sheet's rows, for both the guess and the matching.
 import ./fingerprints { ColumnFingerprint, Recipe, hash_in_row, hash_row }
-import ./heading_row
-import ./headings { find_headed }
+import ./headings { HeadedSheet }
 import ./pairing { Pairing }
 import ./roles
-import ./sheets { Column, Sheet }
-import ./wording { code_headings }
+import ./sheets { Column }
 
 // A column that has kept fewer of its values than this is no help in recognizing rows.
 const min_percent_kept = 25
@@ -37,10 +35,10 @@ pub fn steady_columns(
 // the code. A sheet has no `code` if no one column stands for the product.
 pub data RowKeys { code: Column?, recipe: Recipe }
 
-pub fn choose_keys(old_sheet: Sheet, steady: [Column]) -> RowKeys {
+pub fn choose_keys(old_sheet: HeadedSheet, steady: [Column]) -> RowKeys {
   role = roles.of_columns(old_sheet)
   labels = steady.filter(column => role[column] == :label)
-  if find_headed(old_sheet, steady, code_headings) is some(code) {
+  if old_sheet.find_code(steady) is some(code) {
     var key = find_key(old_sheet, [code] + labels.filter(column => column != code))
     key.push_unique(code)
     return RowKeys { code, recipe: recipe_with(key, steady) }
@@ -69,9 +67,9 @@ fn recipe_with(take key: List<Column>, steady: [Column]) -> Recipe {
 
 // Takes the leftmost column whose values are seldom repeated, or that's in the key and is repeated
 // no more than packs would explain.
-fn infer_code(sheet: Sheet, labels: [Column], key: [Column]) -> Column? {
+fn infer_code(sheet: HeadedSheet, labels: [Column], key: [Column]) -> Column? {
   // If the key confuses most rows, the real code may have passed for line numbers or prices.
-  top = heading_row.find(sheet)
+  top = sheet.heading_row
   rows = sheet.shape.rows - top
   if not key.has(0) and 2 * count_distinct_rows(sheet, key) <= rows { return none }
 
@@ -94,9 +92,9 @@ fn infer_code(sheet: Sheet, labels: [Column], key: [Column]) -> Column? {
 // Finds the columns that identify an old row. It takes columns from the left until they tell the
 // rows apart, since sheets put prices after what they're for, and then drops any that the others
 // can do without. Titles are left out, since only the first column could tell them apart.
-pub fn find_key(old_sheet: Sheet, columns: [Column]) -> List<Column> {
+pub fn find_key(old_sheet: HeadedSheet, columns: [Column]) -> List<Column> {
   needed = (count_distinct_rows(old_sheet, columns) * min_percent_told_apart).ceil_div(100)
-  top = heading_row.find(old_sheet)
+  top = old_sheet.heading_row
   var key = List<Column>(), hashes = List.filled(old_sheet.shape.rows - top, u64(0))
   for place, column in columns {
     key.push(column)
@@ -121,9 +119,10 @@ pub fn find_key(old_sheet: Sheet, columns: [Column]) -> List<Column> {
   key
 }
 
-pub fn count_distinct_rows(sheet: Sheet, columns: [Column]) -> Size {
-  top = heading_row.find(sheet)
-  Set.of(List.filled_by(sheet.shape.rows - top, at => hash_row(sheet, top + at, columns))).size
+pub fn count_distinct_rows(sheet: HeadedSheet, columns: [Column]) -> Size {
+  top = sheet.heading_row
+  hashes = List.filled_by(sheet.shape.rows - top, at => hash_row(sheet.sheet, top + at, columns))
+  Set.of(hashes).size
 }
 
 // Turns a recipe for the old sheet into the same one for the new.

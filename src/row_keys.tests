@@ -3,7 +3,7 @@ import ./sheet_csv { parse }
 
 fn keys_of(headings: Str) -> RowKeys {
   sheet = price_sheet(headings, numbers(100, 300))
-  choose_keys(sheet, List.filled_by(sheet.shape.columns, at => Column(at)))
+  choose_keys(HeadedSheet(sheet), List.filled_by(sheet.shape.columns, at => Column(at)))
 }
 
 fn key_of(headings: Str) -> List<Column> { keys_of(headings).recipe.key.sorted() }
@@ -25,6 +25,6 @@ test "the code is neither a category, a line number nor a price" {
 test "one product's many packs hide neither the code nor the name" {
   products = numbers(0, 40).map(at => "p{at},item{at},each")
   packs = numbers(0, 2_000).map(grams => "007,salt,{grams}g")
-  keys = choose_keys(parse((products + packs).join("\n")), [0, 1, 2])
+  keys = choose_keys(HeadedSheet(parse((products + packs).join("\n"))), [0, 1, 2])
   expect keys.code == 0 and keys.recipe.key.sorted() == [1, 2]
 }

@@ -3,6 +3,7 @@
 import ./cells { Cells }
 import ./drafts { Batch }
 import ./fingerprints
+import ./headings { HeadedSheet }
 import ./protocol { Answer, Question }
 import ./sheets { Rectangle, Sheet }
 import ./wire { BadMessage }
@@ -13,7 +14,7 @@ pub fn answer(sheet: Sheet, question: Question) -> Answer {
   }
 
   match question {
-    :columns => :columns(fingerprints.of_columns(sheet))
+    :columns => :columns(fingerprints.of_columns(HeadedSheet(sheet)))
     :rows(recipe, start, count) => {
       has_columns = (recipe.key + recipe.rest).all(column => column < sheet.shape.columns)
       if not has_columns or start + count > sheet.shape.rows { fail BadMessage {} }
