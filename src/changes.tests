@@ -1255,6 +1255,11 @@ test "a title that changes above repeated headings doesn't hide their new prices
   expect column_lines(top.replace("N", "1"), top.replace("N", "2")).is_empty()
 }
 
+test "a depot that repeats a heading keeps its columns when another depot opens" {
+  expect column_lines(",London,\ncode,price,price", ",London,,York\ncode,price,price,price")
+    == ["column_inserted,,4,,,,York price,,"]
+}
+
 // ## Columns that have no heading
 
 const seven_unchanged = "B2,3.00,3.20 / C3,4.00,4.30 / D4,5.00,5.40 / E5,6.00,6.50 / F6,7.00,7.60 / G7,8.00,8.70 / H8,9.00,9.80"

@@ -12,8 +12,8 @@ pub data Codes { old_heading: Position, new_heading: Position }
 
 // Of several such headings, say `code` and `sku`, it takes one whose column is in both sheets.
 pub fn find(old_sheet: HeadedSheet, new_sheet: HeadedSheet, columns: Pairing) -> Codes? {
-  old_columns = code_columns(old_sheet)
-  new_columns = code_columns(new_sheet)
+  old_columns = old_sheet.columns_where(heading => heading.names_code())
+  new_columns = new_sheet.columns_where(heading => heading.names_code())
   in_both = old_columns.first_where(column => {
     columns.target(column) is not none and new_columns.has(partner(column, columns))
   })
@@ -24,12 +24,6 @@ pub fn find(old_sheet: HeadedSheet, new_sheet: HeadedSheet, columns: Pairing) ->
     old_heading: Position { row: old_sheet.heading_row, column: old_column },
     new_heading: Position { row: new_sheet.heading_row, column: new_column },
   }
-}
-
-fn code_columns(sheet: HeadedSheet) -> List<Column> {
-  List
-    .filled_by(sheet.shape.columns, column => Column(column))
-    .filter(column => sheet.headings[column].names_code())
 }
 
 // Titles and headings have no code.

@@ -5,9 +5,85 @@ import ./dates { without_date }
 import ./fingerprints { ColumnFingerprint }
 import ./headings { HeadedSheet }
 import ./pairing { Pairing }
+import ./row_keys
+import ./sheets { Column, Row }
 
 // Where there are so many likely pairs that comparing them would take more, rows are skipped.
 const max_compared_cells = 40_000_000
+
+// Columns are compared row by row, so this takes a guess at which rows are which.
+pub type ColumnMatcher {
+  old_sheet: read HeadedSheet,
+  new_sheet: read HeadedSheet,
+  rows: read Pairing,
+  old_columns: List<ColumnFingerprint>,
+  new_columns: List<ColumnFingerprint>,
+  old_untitled: List<u64?>,
+  new_untitled: List<u64?>,
+}
+
+pub fn ColumnMatcher.new(
+  old_sheet: HeadedSheet,
+  new_sheet: HeadedSheet,
+  rows: Pairing,
+) -> ColumnMatcher {
+  ColumnMatcher {
+    old_sheet,
+    new_sheet,
+    rows,
+    old_columns: fingerprints.of_aligned_columns(old_sheet, row => paired_old_row(rows, row)),
+    new_columns: fingerprints.of_aligned_columns(new_sheet, row => rows.source(row)),
+    old_untitled: hashes_without_titles(old_sheet),
+    new_untitled: hashes_without_titles(new_sheet),
+  }
+}
+
+// Two paired rows both have the old one's number as their id.
+fn paired_old_row(rows: Pairing, row: Row) -> u32? { rows.target(row).map(_ => u32(row)) }
+
+pub fn ColumnMatcher.steady_columns(self, columns: Pairing) -> List<Column> {
+  row_keys.steady_columns(columns, @old_columns, @new_columns)
+}
+
+// ## The order of the passes
+
+// Each pass pairs only the columns that those before it left free.
+pub fn ColumnMatcher.match_columns(self) -> Pairing {
+  claim if both_have_headings(@old_sheet, @new_sheet) {
+    goes_by_headings(result, @old_sheet, @new_sheet)
+  }
+
+  if both_have_headings(@old_sheet, @new_sheet) { @headings_first() } else { @values_first() }
+}
+
+pub fn both_have_headings(old_sheet: HeadedSheet, new_sheet: HeadedSheet) -> Bool {
+  old_sheet.has_certain_headings and new_sheet.has_certain_headings
+}
+
+fn ColumnMatcher.headings_first(self) -> Pairing {
+  claim goes_by_headings(result, @old_sheet, @new_sheet)
+
+  var columns = pair_full_headings(@old_sheet, @new_sheet)
+  @join_by(edit columns, sheet => sheet.short_headings())
+  @join_by(edit columns, sheet => without_dates(sheet.short_headings()))
+  @join_by(edit columns, full_without_dates_if_distinct)
+  @join_unchanged(edit columns)
+  @join_likely(edit columns, :same_heading)
+  @join_likely(edit columns, :same_values)
+  @join_by(edit columns, first_values_by_place)
+  columns
+}
+
+// Cells that may not be headings count only where the values show nothing.
+fn ColumnMatcher.values_first(self) -> Pairing {
+  var columns = Pairing(@old_sheet.shape.columns, @new_sheet.shape.columns)
+  @join_unchanged(edit columns)
+  @join_likely(edit columns, :same_values)
+  @join_likely(edit columns, :same_heading)
+  @join_by(edit columns, without_dates_unless_values)
+  @join_by(edit columns, first_values_by_place)
+  columns
+}
 
 // A column that alone has its heading and its depot's name is compared with its old one. Failing
 // that, so is one that keeps a heading of its own, whatever its date.
@@ -16,99 +92,16 @@ pub spec fn goes_by_headings(
   old_sheet: HeadedSheet,
   new_sheet: HeadedSheet,
 ) -> Bool {
-  first = match_in_full(old_sheet, new_sheet)
+  first = pair_full_headings(old_sheet, new_sheet)
+  (old_short, new_short) = (old_sheet.short_headings(), new_sheet.short_headings())
   columns.has_sole_pairs(old_sheet.full_headings(), new_sheet.full_headings())
-    and columns.has_sole_pairs_after(first, old_sheet.short_headings(), new_sheet.short_headings())
-    and columns.has_sole_pairs_after(
-      first,
-      without_dates(old_sheet.short_headings()),
-      without_dates(new_sheet.short_headings()),
-    )
+    and columns.has_sole_pairs_after(first, old_short, new_short)
+    and columns.has_sole_pairs_after(first, without_dates(old_short), without_dates(new_short))
 }
 
-pub fn match_columns(
-  old_sheet: HeadedSheet,
-  new_sheet: HeadedSheet,
-  old_columns: [ColumnFingerprint],
-  new_columns: [ColumnFingerprint],
-  rows: Pairing,
-) -> Pairing {
-  claim if both_have_headings(old_sheet, new_sheet) {
-    goes_by_headings(result, old_sheet, new_sheet)
-  }
+// ## The passes
 
-  var columns = match_headings(old_sheet, new_sheet)
-  spec headed = columns
-  columns.join_equal(
-    fingerprints.hash_aligned_columns(old_sheet, row => rows.target(row).map(_ => u32(row))),
-    fingerprints.hash_aligned_columns(new_sheet, row => rows.source(row)),
-  )
-
-  // Cells that may not be headings count only where the values show nothing.
-  are_headed = both_have_headings(old_sheet, new_sheet)
-  order: [Scoring; 2] = if are_headed {
-    [:same_heading, :same_values]
-  } else {
-    [:same_values, :same_heading]
-  }
-
-  (old_untitled, new_untitled) =
-    (hashes_without_titles(old_sheet), hashes_without_titles(new_sheet))
-  for scoring in order {
-    likely = column_scores.candidates(columns, old_columns, new_columns, scoring, (was, now) => {
-      old_untitled[was] is some(old_hash)
-        and new_untitled[now] is some(new_hash)
-        and (old_hash == new_hash or old_columns[was].heading == new_columns[now].heading)
-    })
-
-    join_fewest_differences(edit columns, likely, old_sheet, new_sheet, rows)
-  }
-
-  if not are_headed {
-    columns.join_known(
-      without_dates_unless_values(old_sheet),
-      without_dates_unless_values(new_sheet),
-    )
-  }
-
-  columns.join_known(first_values_by_place(old_sheet), first_values_by_place(new_sheet))
-
-  prove columns.extends(headed)
-  columns
-}
-
-fn match_headings(old_sheet: HeadedSheet, new_sheet: HeadedSheet) -> Pairing {
-  claim if both_have_headings(old_sheet, new_sheet) {
-    goes_by_headings(result, old_sheet, new_sheet)
-  }
-
-  if not both_have_headings(old_sheet, new_sheet) {
-    return Pairing(old_sheet.shape.columns, new_sheet.shape.columns)
-  }
-
-  var columns = match_in_full(old_sheet, new_sheet)
-  spec first = columns
-  (old_undated, new_undated) =
-    (without_dates(old_sheet.short_headings()), without_dates(new_sheet.short_headings()))
-  columns.join_known(old_sheet.short_headings(), new_sheet.short_headings())
-
-  // Equal headings are equal without their dates, so they take none of the next step's pairs.
-  prove every new_at in 0..new_undated.size {
-    if columns.source(new_at) is some(old_at) and not first.are_paired(old_at, new_at) {
-      old_undated[old_at] == new_undated[new_at]
-    }
-  }
-
-  columns.join_known(old_undated, new_undated)
-  prove columns.has_sole_pairs_after(first, old_undated, new_undated)
-  columns.join_known(
-    full_without_dates_if_distinct(old_sheet),
-    full_without_dates_if_distinct(new_sheet),
-  )
-  columns
-}
-
-fn match_in_full(old_sheet: HeadedSheet, new_sheet: HeadedSheet) -> Pairing {
+fn pair_full_headings(old_sheet: HeadedSheet, new_sheet: HeadedSheet) -> Pairing {
   claim result.has_sole_pairs(old_sheet.full_headings(), new_sheet.full_headings())
   claim every new_at in 0..result.new_count() {
     if result.source(new_at) is some(old_at) {
@@ -121,40 +114,53 @@ fn match_in_full(old_sheet: HeadedSheet, new_sheet: HeadedSheet) -> Pairing {
   columns
 }
 
-pub fn both_have_headings(old_sheet: HeadedSheet, new_sheet: HeadedSheet) -> Bool {
-  old_sheet.has_certain_headings and new_sheet.has_certain_headings
+// Pairs the columns that have the same text, where no other in either sheet has it.
+fn ColumnMatcher.join_by(self, edit columns: Pairing, texts_of: fn(HeadedSheet) -> List<Text?>) {
+  columns.join_known(texts_of(@old_sheet), texts_of(@new_sheet))
 }
 
-// Pairs first the candidates that differ in the fewest cells. Samples can't do that for columns
-// that are nearly alike, such as two depots' prices.
-fn join_fewest_differences(
-  edit columns: Pairing,
-  likely: [Candidate],
-  old_sheet: HeadedSheet,
-  new_sheet: HeadedSheet,
-  rows: Pairing,
-) {
+// Pairs the columns that kept their name and every cell.
+fn ColumnMatcher.join_unchanged(self, edit columns: Pairing) {
   claim columns.extends(old columns)
 
-  differences = count_differences(likely, old_sheet, new_sheet, rows)
+  columns.join_equal(
+    fingerprints.hash_aligned_columns(@old_sheet, row => paired_old_row(@rows, row)),
+    fingerprints.hash_aligned_columns(@new_sheet, row => @rows.source(row)),
+  )
+}
+
+// Pairs the columns that score enough, beginning with those that differ in the fewest cells. Scores
+// come from samples, which can't order columns that are nearly alike, such as two depots' prices.
+fn ColumnMatcher.join_likely(self, edit columns: Pairing, scoring: Scoring) {
+  claim columns.extends(old columns)
+
+  likely = column_scores.candidates(columns, @old_columns, @new_columns, scoring, (was, now) => {
+    @have_same_heading(was, now)
+  })
+
+  differences = @count_differences(likely)
   for at in List.filled_by(likely.size, at => at).sorted_by(at => differences[at]) {
     columns.join_if_free(likely[at].old_at, likely[at].new_at)
   }
 }
 
-fn count_differences(
-  likely: [Candidate],
-  old_sheet: HeadedSheet,
-  new_sheet: HeadedSheet,
-  rows: Pairing,
-) -> List<Int> {
+// The name above a repeated heading may be a title or a depot, so it's tried as each. Without it,
+// `Week 1 price` is the same as `Week 2 price`. But London, while it's the only depot, is left out
+// as a title too, so it takes the name to find `London price` again once York has opened.
+fn ColumnMatcher.have_same_heading(self, old_at: Size, new_at: Size) -> Bool {
+  was = @old_untitled[old_at] else return false
+  now = @new_untitled[new_at] else return false
+  was == now or @old_columns[old_at].heading == @new_columns[new_at].heading
+}
+
+fn ColumnMatcher.count_differences(self, likely: [Candidate]) -> List<Int> {
   var differences = List.filled(likely.size, 0), row_count = 0
-  step = 1 + likely.size * new_sheet.shape.rows / max_compared_cells
-  for row in new_sheet.heading_row..new_sheet.shape.rows by step {
-    old_row = rows.source(row) else continue
+  step = 1 + likely.size * @new_sheet.shape.rows / max_compared_cells
+  for row in @new_sheet.heading_row..@new_sheet.shape.rows by step {
+    old_row = @rows.source(row) else continue
     row_count += 1
     for at, pair in likely {
-      if old_sheet.cell(old_row, pair.old_at) != new_sheet.cell(row, pair.new_at) {
+      if @old_sheet.cell(old_row, pair.old_at) != @new_sheet.cell(row, pair.new_at) {
         differences[at] += 1
       }
     }
@@ -211,9 +217,7 @@ fn hashes_without_titles(sheet: HeadedSheet) -> List<u64?> {
 // The first value of each column that has no heading, with its place among such columns. By itself
 // the value says too little, since a price may rise to what the next column had.
 fn first_values_by_place(sheet: HeadedSheet) -> List<Text?> {
-  unheaded = List
-    .filled_by(sheet.shape.columns, column => column)
-    .filter(column => sheet.headings[column].short() is none)
+  unheaded = sheet.columns_where(heading => heading.short() is none)
   var values = List<Text?>.filled(sheet.shape.columns, none)
   for place, column in unheaded {
     values[column] = "{place} of {unheaded.size}: {sheet.first_value(column, sheet.heading_row)}"

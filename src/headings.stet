@@ -90,6 +90,15 @@ pub fn HeadedSheet.first_value(self, column: Int, start: Int) -> Str {
   ""
 }
 
+pub fn HeadedSheet.columns_where(self, matches: fn(Heading) -> Bool) -> List<Column> {
+  var columns = List<Column>()
+  for column, heading in @headings {
+    if matches(heading) { columns.push(Column(column)) }
+  }
+
+  columns
+}
+
 // Returns the first of these columns whose heading names the code.
 pub fn HeadedSheet.find_code(self, columns: [Column]) -> Column? {
   columns.first_where(column => @headings[column].names_code())

@@ -1,14 +1,12 @@
 // The matching that a change list is made from: which new rows and columns a reader would say are
 // which old ones. Unlike the transfer's guess, it has both whole sheets to go by.
 import ./codes
-import ./column_matching { both_have_headings, goes_by_headings, match_columns }
+import ./column_matching { ColumnMatcher, both_have_headings, goes_by_headings }
 import ./dates { without_date }
-import ./fingerprints
 import ./guessing
 import ./headings { HeadedSheet }
 import ./packs
 import ./pairing { Layout, Pairing }
-import ./row_keys
 import ./sheets { Sheet }
 
 // Columns are compared row by row, and rows column by column, so it starts from a guess at the
@@ -33,11 +31,9 @@ fn match_sheets(old_sheet: HeadedSheet, new_sheet: HeadedSheet, guessed_rows: Pa
     }
   }
 
-  old_columns =
-    fingerprints.of_aligned_columns(old_sheet, row => guessed_rows.target(row).map(_ => u32(row)))
-  new_columns = fingerprints.of_aligned_columns(new_sheet, row => guessed_rows.source(row))
-  columns = match_columns(old_sheet, new_sheet, old_columns, new_columns, guessed_rows)
-  steady = row_keys.steady_columns(columns, old_columns, new_columns)
+  column_matcher = ColumnMatcher(old_sheet, new_sheet, guessed_rows)
+  columns = column_matcher.match_columns()
+  steady = column_matcher.steady_columns(columns)
   matcher = packs.Matcher(old_sheet, new_sheet, columns, steady, guessed_rows)
   headed_codes = codes.find(old_sheet, new_sheet, columns)
   var rows = matcher.match_rows(headed_codes)
