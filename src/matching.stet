@@ -5,8 +5,8 @@ import ./column_matching { ColumnMatcher, both_have_headings, goes_by_headings }
 import ./dates { without_date }
 import ./guessing
 import ./headings { HeadedSheet }
-import ./packs
 import ./pairing { Layout, Pairing }
+import ./row_matching { RowMatcher }
 import ./sheets { Sheet }
 
 // Columns are compared row by row, and rows column by column, so it starts from a guess at the
@@ -34,7 +34,7 @@ fn match_sheets(old_sheet: HeadedSheet, new_sheet: HeadedSheet, guessed_rows: Pa
   column_matcher = ColumnMatcher(old_sheet, new_sheet, guessed_rows)
   columns = column_matcher.match_columns()
   steady = column_matcher.steady_columns(columns)
-  matcher = packs.Matcher(old_sheet, new_sheet, columns, steady, guessed_rows)
+  matcher = RowMatcher(old_sheet, new_sheet, columns, steady, guessed_rows)
   headed_codes = codes.find(old_sheet, new_sheet, columns)
   var rows = matcher.match_rows(headed_codes)
 
