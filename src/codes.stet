@@ -1,34 +1,49 @@
 // Where both sheets have a heading that names the code, the codes settle which product is which.
+import ./fingerprints { hash_in_row }
 import ./headings { HeadedSheet }
 import ./pairing { Pairing }
 import ./row_keys { partner }
-import ./sheets { Column, Row }
+import ./sheets { Column }
 
-pub data Position { row: Row, column: Column }
-
-// Where each sheet's codes are headed. The two columns needn't be paired, since the heading may
-// have gone from `code` to `sku` while many products were replaced.
-pub data Codes { old_heading: Position, new_heading: Position }
+// Which column has the products' codes in each sheet. The two needn't be paired, since the heading
+// may have gone from `code` to `sku` while many products were replaced.
+pub data Codes { old_column: Column, new_column: Column }
 
 // Of several such headings, say `code` and `sku`, it takes one whose column is in both sheets.
-pub fn find(old_sheet: HeadedSheet, new_sheet: HeadedSheet, columns: Pairing) -> Codes? {
+pub fn find_headed(old_sheet: HeadedSheet, new_sheet: HeadedSheet, columns: Pairing) -> Codes? {
   old_columns = old_sheet.columns_where(heading => heading.names_code())
   new_columns = new_sheet.columns_where(heading => heading.names_code())
   in_both = old_columns.first_where(column => {
     columns.target(column) is not none and new_columns.has(partner(column, columns))
   })
 
-  old_column = try (in_both else old_columns.first())
-  new_column = try (in_both.map(column => partner(column, columns)) else new_columns.first())
-  Codes {
-    old_heading: Position { row: old_sheet.heading_row, column: old_column },
-    new_heading: Position { row: new_sheet.heading_row, column: new_column },
-  }
+  if in_both is some(column) { return Codes.paired(column, columns) }
+  Codes { old_column: try old_columns.first(), new_column: try new_columns.first() }
+}
+
+pub fn Codes.paired(old_column: Column, columns: Pairing) -> Codes {
+  Codes { old_column, new_column: partner(old_column, columns) }
 }
 
 // Titles and headings have no code.
-pub fn code_of(sheet: HeadedSheet, heading: Position, row: Int) -> Str {
-  if row <= heading.row { "" } else { sheet.cell(row, heading.column) }
+fn code_of(sheet: HeadedSheet, row: Int, column: Column) -> Str {
+  if row <= sheet.heading_row { "" } else { sheet.cell(row, column) }
+}
+
+// Hashes each old row's code and each new row's. A row that has none matches no other.
+pub fn Codes.hashes(
+  self,
+  old_sheet: HeadedSheet,
+  new_sheet: HeadedSheet,
+) -> (List<u64>, List<u64>) {
+  (hash_codes(old_sheet, @old_column, uncoded: 0), hash_codes(new_sheet, @new_column, uncoded: 1))
+}
+
+fn hash_codes(sheet: HeadedSheet, column: Column, uncoded: u64) -> List<u64> {
+  List<u64>.filled_by(sheet.shape.rows, row => {
+    code = code_of(sheet, row, column)
+    if code.is_empty() { uncoded } else { hash_in_row(code, 0) }
+  })
 }
 
 pub fn Codes.differ(
@@ -38,8 +53,8 @@ pub fn Codes.differ(
   new_sheet: HeadedSheet,
   new_row: Int,
 ) -> Bool {
-  was = code_of(old_sheet, @old_heading, old_row)
-  now = code_of(new_sheet, @new_heading, new_row)
+  was = code_of(old_sheet, old_row, @old_column)
+  now = code_of(new_sheet, new_row, @new_column)
   not was.is_empty() and not now.is_empty() and was != now
 }
 

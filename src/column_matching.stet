@@ -3,7 +3,7 @@ import xxh
 import ./column_scores { Candidate, Scoring }
 import ./dates { without_date }
 import ./fingerprints { ColumnFingerprint }
-import ./headings { HeadedSheet }
+import ./headings { HeadedSheet, both_have_headings }
 import ./pairing { Pairing }
 import ./row_keys
 import ./sheets { Column, Row }
@@ -54,10 +54,6 @@ pub fn ColumnMatcher.match_columns(self) -> Pairing {
   }
 
   if both_have_headings(@old_sheet, @new_sheet) { @headings_first() } else { @values_first() }
-}
-
-pub fn both_have_headings(old_sheet: HeadedSheet, new_sheet: HeadedSheet) -> Bool {
-  old_sheet.has_certain_headings and new_sheet.has_certain_headings
 }
 
 fn ColumnMatcher.headings_first(self) -> Pairing {

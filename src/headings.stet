@@ -60,6 +60,10 @@ pub fn HeadedSheet.new(sheet: Sheet) -> HeadedSheet {
   }
 }
 
+pub fn both_have_headings(old_sheet: HeadedSheet, new_sheet: HeadedSheet) -> Bool {
+  old_sheet.has_certain_headings and new_sheet.has_certain_headings
+}
+
 pub fn HeadedSheet.cell(self, row: Int, column: Int) -> Str { @sheet.cell(row, column) }
 
 pub fn HeadedSheet.full_headings(self) -> List<Text?> {

@@ -1,10 +1,9 @@
 // The matching that a change list is made from: which new rows and columns a reader would say are
 // which old ones. Unlike the transfer's guess, it has both whole sheets to go by.
 import ./codes
-import ./column_matching { ColumnMatcher, both_have_headings, goes_by_headings }
-import ./dates { without_date }
+import ./column_matching { ColumnMatcher, goes_by_headings }
 import ./guessing
-import ./headings { HeadedSheet }
+import ./headings { HeadedSheet, both_have_headings }
 import ./pairing { Layout, Pairing }
 import ./row_matching { RowMatcher }
 import ./sheets { Sheet }
@@ -23,7 +22,7 @@ fn match_sheets(old_sheet: HeadedSheet, new_sheet: HeadedSheet, guessed_rows: Pa
   }
 
   // Under a heading that names the code, a product is never compared with one that has another.
-  claim if codes.find(old_sheet, new_sheet, result.columns) is some(headed) {
+  claim if codes.find_headed(old_sheet, new_sheet, result.columns) is some(headed) {
     every new_row in 0..result.rows.new_count() {
       if result.rows.source(new_row) is some(old_row) {
         not headed.differ(old_sheet, old_row, new_sheet, new_row)
@@ -34,24 +33,6 @@ fn match_sheets(old_sheet: HeadedSheet, new_sheet: HeadedSheet, guessed_rows: Pa
   column_matcher = ColumnMatcher(old_sheet, new_sheet, guessed_rows)
   columns = column_matcher.match_columns()
   steady = column_matcher.steady_columns(columns)
-  matcher = RowMatcher(old_sheet, new_sheet, columns, steady, guessed_rows)
-  headed_codes = codes.find(old_sheet, new_sheet, columns)
-  var rows = matcher.match_rows(headed_codes)
-
-  // A new date in the key's heading would otherwise make the row of headings a new row.
-  if both_have_headings(old_sheet, new_sheet) and has_new_date(old_sheet, new_sheet, columns) {
-    rows.join_if_free(old_sheet.heading_row, new_sheet.heading_row)
-  }
-
-  if headed_codes is some(headed) { rows = headed.vet(rows, old_sheet, new_sheet) }
+  rows = RowMatcher(old_sheet, new_sheet, columns, steady, guessed_rows).match_rows()
   Layout { rows, columns }
-}
-
-fn has_new_date(old_sheet: HeadedSheet, new_sheet: HeadedSheet, columns: Pairing) -> Bool {
-  (was, now) = (old_sheet.short_headings(), new_sheet.short_headings())
-  any new_at in 0..now.size {
-    columns.source(new_at) is some(old_at)
-      and was[old_at] != now[new_at]
-      and without_date(was[old_at]) == without_date(now[new_at])
-  }
 }

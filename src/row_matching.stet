@@ -1,11 +1,12 @@
 // Works out which new rows are which old ones, for the change list, once the columns are matched.
-import ./codes { Codes, Position, code_of }
-import ./fingerprints { hash_in_row, hash_row }
-import ./headings { HeadedSheet }
+import ./codes { Codes }
+import ./dates { without_date }
+import ./fingerprints { hash_row }
+import ./headings { HeadedSheet, both_have_headings }
 import ./packs { PackMatcher }
 import ./pairing { Pairing }
 import ./roles { Role }
-import ./row_keys { RowKeys, choose_keys, count_distinct_rows, find_key, partner, partners }
+import ./row_keys { RowKeys, choose_keys, count_distinct_rows, find_key, partners }
 import ./sheets { Column }
 
 // A Column here is always a position in the old sheet.
@@ -13,9 +14,8 @@ pub type RowMatcher {
   old_sheet: read HeadedSheet,
   new_sheet: read HeadedSheet,
   columns: read Pairing,
-  steady: [Column],
-  compared: List<Column>,
-  headed_code: Column?,
+  steady: [Column],        // those that kept many of their values
+  compared: List<Column>,  // those that rows are compared in
   role: List<Role>,
   guessed_rows: read Pairing,
 }
@@ -36,55 +36,80 @@ pub fn RowMatcher.new(
   }
 
   for column in steady { compared.push_unique(column) }
-  headed_code = old_sheet.find_code(compared)
-  RowMatcher { old_sheet, new_sheet, columns, steady, compared, headed_code, role, guessed_rows }
+  RowMatcher { old_sheet, new_sheet, columns, steady, compared, role, guessed_rows }
 }
 
-// Pairs the rows that kept their code, then those that kept their key, and then those that kept
-// everything else.
-pub fn RowMatcher.match_rows(self, headed: Codes?) -> Pairing {
+// ## The order of the passes
+
+// Each pass pairs only the rows that those before it left free.
+pub fn RowMatcher.match_rows(self) -> Pairing {
+  clues = @clues()
   packs = PackMatcher(@old_sheet, @new_sheet, @columns, @compared, @role, @guessed_rows)
-  keys = @keys()
-  key = keys.recipe.key
   var rows = Pairing(@old_sheet.shape.rows, @new_sheet.shape.rows)
 
-  // The passes below see only the columns that are compared, and headed codes may not be.
-  if headed is some(both) and not @goes_by(both) {
-    old_codes = hash_codes(@old_sheet, both.old_heading, uncoded: 0)
-    packs.join_by(edit rows, (old_codes, hash_codes(@new_sheet, both.new_heading, uncoded: 1)), key)
+  // The later passes see only the columns that are compared, and headed codes may not be in those.
+  headed = codes.find_headed(@old_sheet, @new_sheet, @columns)
+  if headed is some(both) and headed != clues.codes {
+    packs.join_by(edit rows, both.hashes(@old_sheet, @new_sheet), clues.key)
   }
 
-  // The codes aren't steady if most were rewritten, but those that remain still count.
-  code_column = @headed_code else keys.code
-  if code_column is some(code) {
-    names = @names_of_uncoded(code)
-    if key != [code] {
-      packs.join_by(edit rows, @hashes_or_names([code], code, names), key)
+  if clues.codes?.old_column is some(code) and clues.key != [code] {
+    packs.join_by(edit rows, @hashes_or_names([code], clues), clues.key)
+  }
+
+  packs.join_by(edit rows, @hashes_or_names(clues.key, clues), clues.key)
+  @join_by_rest(edit rows, clues.rest)
+  @join_dated_headings(edit rows)
+  if headed is some(both) { both.vet(rows, @old_sheet, @new_sheet) } else { rows }
+}
+
+// A row whose key was edited is known if it alone has all its other cells.
+fn RowMatcher.join_by_rest(self, edit rows: Pairing, rest: [Column]) {
+  (old_hashes, new_hashes) = @hashes(rest)
+  rows.join_unique(old_hashes, new_hashes)
+}
+
+// The row of headings is known by its cells like any other, so new dates there could make it a new
+// row. A column that was paired across its two dates shows that it's the same one.
+fn RowMatcher.join_dated_headings(self, edit rows: Pairing) {
+  if not both_have_headings(@old_sheet, @new_sheet) { return }
+
+  for new_at, heading in @new_sheet.headings {
+    old_at = @columns.source(new_at) else continue
+    (was, now) = (@old_sheet.headings[old_at].short(), heading.short())
+    if was != now and without_date(was) == without_date(now) {
+      return rows.join_if_free(@old_sheet.heading_row, @new_sheet.heading_row)
     }
-
-    packs.join_by(edit rows, @hashes_or_names(key, code, names), key)
-  } else {
-    packs.join_by(edit rows, @hashes(key), key)
   }
+}
+
+// ## What the passes compare
+
+data Clues {
+  codes: Codes?,
+  names: List<Column>,  // They stand in for a code that's empty.
+  key: List<Column>,
+  rest: List<Column>,
+}
+
+fn RowMatcher.clues(self) -> Clues {
+  keys = @keys()
+  (key, code) = (keys.recipe.key, @code_with(keys))
 
   // A row whose code was edited has to keep its pack, even where that's in the key.
-  edited: List<Column> = if keys.code is some(code) and key.has(code) { [code] } else { key }
-  (old_rests, new_rests) = @hashes(@compared.filter(column => not edited.has(column)))
-  rows.join_unique(old_rests, new_rests)
-  rows
+  editable: List<Column> = if keys.code is some(own) and key.has(own) { [own] } else { key }
+  Clues {
+    codes: code.map(column => Codes.paired(column, @columns)),
+    names: code.map(column => @names_of_uncoded(column)) else [],
+    rest: @compared.filter(column => not editable.has(column)),
+    key,
+  }
 }
 
-fn RowMatcher.goes_by(self, headed: Codes) -> Bool {
-  column = headed.old_heading.column
-  @headed_code == column and partner(column, @columns) == headed.new_heading.column
-}
-
-// Rows that have no code get `uncoded`, which differs between the sheets so that they don't match.
-fn hash_codes(sheet: HeadedSheet, heading: Position, uncoded: u64) -> List<u64> {
-  List<u64>.filled_by(sheet.shape.rows, row => {
-    code = code_of(sheet, heading, row)
-    if code.is_empty() { uncoded } else { hash_in_row(code, 0) }
-  })
+// A key may leave out the headed codes, since they aren't steady if most were rewritten. Those that
+// remain still count for more than the column that it took for the code.
+fn RowMatcher.code_with(self, keys: RowKeys) -> Column? {
+  @old_sheet.find_code(@compared) else keys.code
 }
 
 // A label that isn't steady may have been rewritten, as a date is. But if the other columns can't
@@ -99,7 +124,7 @@ fn RowMatcher.keys(self) -> RowKeys {
 fn RowMatcher.finds_rows(self, keys: RowKeys) -> Bool {
   (old_count, new_count) = (@old_sheet.shape.rows, @new_sheet.shape.rows)
   if keys.code is some(code)
-      and (@headed_code else code) == code
+      and @code_with(keys) == code
       and 2 * count_distinct_rows(@old_sheet, [code]) > old_count {
     return true
   }
@@ -122,16 +147,11 @@ fn RowMatcher.names_of_uncoded(self, code: Column) -> List<Column> {
 }
 
 // Two rows aren't alike just because neither has a code, so such a row's hash takes in its name.
-fn RowMatcher.hashes_or_names(
-  self,
-  columns: [Column],
-  code: Column,
-  names: [Column],
-) -> (List<u64>, List<u64>) {
+fn RowMatcher.hashes_or_names(self, columns: [Column], clues: Clues) -> (List<u64>, List<u64>) {
   var hashes = @hashes(columns)
-  if columns.has(code) {
-    add_names(edit hashes.0, @old_sheet, code, names)
-    add_names(edit hashes.1, @new_sheet, partner(code, @columns), partners(names, @columns))
+  if clues.codes is some(Codes { old_column, new_column }) and columns.has(old_column) {
+    add_names(edit hashes.0, @old_sheet, old_column, clues.names)
+    add_names(edit hashes.1, @new_sheet, new_column, partners(clues.names, @columns))
   }
 
   hashes
