@@ -41,9 +41,8 @@ fn is_allowed(holder: Str, request: Request) -> Bool {
 
   if not is_reader(holder) { return holder == request.sheet }
 
-  match request.action {
-    :status | :fetch | :changes | :history | :fetch_at(_) | :changes_in(_) => true
-    :fetch_at_time(_) | :changes_during(_) => true
+  match request.action.intent() {
+    :status | :history | :fetch(_) | :changes(_) => true
     :send(_) => false
   }
 }

@@ -8,7 +8,7 @@ import ./cells { Cells }
 import ./changes { Change }
 import ./points { At, time_text }
 import ./protocol {
-  Action, Edition, KeptVersion, NoVersion, NotKept, Period, Refusal, Reply, Request, Span,
+  Edition, Intent, KeptVersion, NoVersion, NotKept, Period, Refusal, Reply, Request,
 }
 import ./sender
 import ./sheets { Sheet }
@@ -34,15 +34,9 @@ pub fn Remote.history(self) -> List<KeptVersion> {
 }
 
 pub fn Remote.fetch(self, at: At?) -> Sheet {
-  action: Action = match at {
-    none => :fetch
-    some(:number(version)) => :fetch_at(version)
-    some(:time(time)) => :fetch_at_time(time)
-  }
-
-  @request(action, (edit connection) => {
+  @request(:fetch(at), (edit connection) => {
     Edition { version, identity } = receive_edition(edit connection)
-    if action is :fetch_at(asked) and asked != version { fail BadMessage {} }
+    if at is some(:number(asked)) and asked != version { fail BadMessage {} }
 
     var all_cells = Cells()
     while all_cells.count() < identity.shape.area() {
@@ -58,23 +52,13 @@ pub fn Remote.fetch(self, at: At?) -> Sheet {
 }
 
 pub fn Remote.each_change(self, period: Period, visit: fn(Change)) {
-  @request(changes_action(period), (edit connection) => {
+  @request(:changes(period), (edit connection) => {
     loop {
       :changes(batch) = receive(edit connection) else fail BadMessage {}
       if batch.is_empty() { return }
       for change in batch { visit(change) }
     }
   })
-}
-
-// Each request takes its oldest form, so that an older server answers all that it can.
-fn changes_action(period: Period) -> Action {
-  if period == Period {} { return :changes }
-  if period.since is some(:time(_)) or period.at is some(:time(_)) {
-    return :changes_during(period)
-  }
-
-  :changes_in(Span { since: period.since?.version(), at: period.at?.version() })
 }
 
 // What an update published, and what it cost. `bytes` counts the questions and their answers.
@@ -101,12 +85,13 @@ pub fn Remote.send(self, sheet: Sheet) -> Receipt {
 // Makes a request, and leaves the rest of the conversation to `converse`.
 fn Remote.request<T: Owned>(
   self,
-  action: Action,
+  intent: Intent,
   converse: fn(edit Connection) -> T fails Refusal | NotKept | NoVersion | BadMessage | EndReason,
 ) -> T {
   socket = net.connect(@server.host, @server.port)
   var connection = listener.wrap_outgoing(socket.id(), patience)
   {
+    action = intent.action()
     wire.send(edit connection, Request { token: copy Str(@token.expose()), sheet: @sheet, action })
     converse(edit connection)
   } catch e {

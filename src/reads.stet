@@ -4,7 +4,8 @@ import server/listener { Connection }
 import ./cells { batch_bytes }
 import ./changes { Change, ChangeList }
 import ./matching
-import ./protocol { Refusal, Reply, Span }
+import ./points { At }
+import ./protocol { Period, Refusal, Reply, Span }
 import ./state { State, database }
 import ./wire
 import ./work
@@ -32,14 +33,27 @@ pub fn send_sheet(edit connection: Connection, name: Str) {
   }
 }
 
-pub fn send_version(edit connection: Connection, saved: State, name: Str, version: Int) {
+pub fn send_version(edit connection: Connection, saved: State, name: Str, at: At, now: Moment) {
+  version = match at {
+    :number(number) => number
+    :time(time) => work.aside(() => saved.published_at(name, time, now))
+  }
+
   edition = saved.edition(name, version)
   sheet = work.aside(() => Frozen.of(saved.sheet(name, version)))
   wire.send(edit connection, Reply.edition(edition))
   sheet.cells.each_batch(batch => wire.send(edit connection, Reply.cells(batch)))
 }
 
-pub fn send_changes(edit connection: Connection, saved: State, name: Str, span: Span) {
+pub fn send_changes(
+  edit connection: Connection,
+  saved: State,
+  name: Str,
+  period: Period,
+  now: Moment,
+) {
+  // Only a time takes a search.
+  span = period.as_span() else work.aside(() => saved.span_of(name, period, now))
   (since, at) = saved.ends_of(name, span)
   if since.identity != at.identity {
     list = work.aside(() => {

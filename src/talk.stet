@@ -8,7 +8,7 @@ import server/saved_state
 import server/slots
 import ./access
 import ./cells { TooMuchText }
-import ./protocol { NoVersion, NotKept, Refusal, Reply, Request, Span }
+import ./protocol { NoVersion, NotKept, Refusal, Reply, Request }
 import ./reads
 import ./retention { Limits }
 import ./state { State, database }
@@ -84,25 +84,11 @@ fn handle_request(edit connection: Connection, tokens: config.Tokens, limits: Li
     }
   }
 
-  claim before reads.send_status(_, name) {
-    any access.check(_, allowed, _) returned _ { allowed.sheet == name }
-  }
-
-  claim before reads.send_history(_, name) {
-    any access.check(_, allowed, _) returned _ { allowed.sheet == name }
-  }
-
-  claim before reads.send_sheet(_, name) {
-    any access.check(_, allowed, _) returned _ { allowed.sheet == name }
-  }
-
-  claim before reads.send_version(_, _, name, _) {
-    any access.check(_, allowed, _) returned _ { allowed.sheet == name }
-  }
-
-  claim before reads.send_changes(_, _, name, _) {
-    any access.check(_, allowed, _) returned _ { allowed.sheet == name }
-  }
+  claim before reads.send_status(_, name) { was_allowed(name) }
+  claim before reads.send_history(_, name) { was_allowed(name) }
+  claim before reads.send_sheet(_, name) { was_allowed(name) }
+  claim before reads.send_version(_, _, name, _, _) { was_allowed(name) }
+  claim before reads.send_changes(_, _, name, _, _) { was_allowed(name) }
 
   connection.mark_idle()  // A shutdown doesn't wait for a client that has asked for nothing.
   request = tasks.limit_waits(
@@ -112,26 +98,15 @@ fn handle_request(edit connection: Connection, tokens: config.Tokens, limits: Li
   holder = access.check(connection.socket, request, tokens)
   now = Clock.now()
   leaving_room_for_readers(holder, () => {
-    match request.action {
+    match request.action.intent() {
       :status => reads.send_status(edit connection, request.sheet)
       :history => reads.send_history(edit connection, request.sheet)
-      :fetch => reads.send_sheet(edit connection, request.sheet)
-      :fetch_at(version) => as_large_read(holder, saved => {
-        reads.send_version(edit connection, saved, request.sheet, version)
+      :fetch(none) => reads.send_sheet(edit connection, request.sheet)
+      :fetch(some(at)) => as_large_read(holder, saved => {
+        reads.send_version(edit connection, saved, request.sheet, at, now)
       })
-      :fetch_at_time(time) => as_large_read(holder, saved => {
-        version = work.aside(() => saved.published_at(request.sheet, time, now))
-        reads.send_version(edit connection, saved, request.sheet, version)
-      })
-      :changes => as_large_read(holder, saved => {
-        reads.send_changes(edit connection, saved, request.sheet, Span {})
-      })
-      :changes_in(span) => as_large_read(holder, saved => {
-        reads.send_changes(edit connection, saved, request.sheet, span)
-      })
-      :changes_during(period) => as_large_read(holder, saved => {
-        span = work.aside(() => saved.span_of(request.sheet, period, now))
-        reads.send_changes(edit connection, saved, request.sheet, span)
+      :changes(period) => as_large_read(holder, saved => {
+        reads.send_changes(edit connection, saved, request.sheet, period, now)
       })
       :send(offer) => {
         edition =
