@@ -1,19 +1,10 @@
 import random
+import ./catalogs { Pounds }
 import ./guessing { guess_unaided }
+import ./lists { changes_between, lines_between }
 import ./matching { layout_between }
 import ./samples { Confusing, Title, numbers, price_sheet, sheet_by, slashed, sources }
-import ./sheet_csv { change_line, parse }
-
-fn changes_between(before: Sheet, after: Sheet) -> List<Change> {
-  layout = layout_between(before, after)
-  var found = List<Change>()
-  ChangeList(before, after, layout).each(change => found.push(change))
-  found
-}
-
-fn lines_between(before: Sheet, after: Sheet) -> List<Text> {
-  changes_between(before, after).map(change => copy change_line(change).trim_end())
-}
+import ./sheet_csv { parse }
 
 test "each kind of change is listed, and what was only pushed along isn't" {
   before =
@@ -116,509 +107,6 @@ test "no fewer moves would do" (ranks: [u8; 7]) {
   expect shifts(pairs).size == 7 - most_kept
 }
 
-// ## Products that are listed more than once
-
-const bag = "007,salt,1kg,1.50"
-const sack = "007,salt,25kg,20.00"
-const dearer_sack = "007,salt,25kg,21.00"
-
-fn other_products(count: Size = 40) -> List<Text> {
-  numbers(100, 100 + count).map(code => "{code},item{code},each,{code}.00")
-}
-
-fn pack_sheet(
-  top: List<Text>,
-  below: List<Text> = other_products(),
-  pack_heading: Str = "pack",
-) -> Sheet {
-  parse("code,name,{pack_heading},price\n" + (top + below).join("\n"))
-}
-
-test "a pack that's withdrawn isn't confused with the one that stays" {
-  others = other_products(each(0, 3, 40, 20_000))
-  expect lines_between(pack_sheet([bag, sack], others), pack_sheet([dearer_sack], others))
-    == ["row_removed,,,2,,007,,,", "cell_changed,2,4,3,4,007,price,20.00,21.00"]
-}
-
-test "a new pack is listed as inserted" {
-  after = pack_sheet([bag, "007,salt,5kg,6.00", dearer_sack])
-  expect lines_between(pack_sheet([bag, sack]), after)
-    == ["row_inserted,3,,,,007,,,", "cell_changed,4,4,3,4,007,price,20.00,21.00"]
-}
-
-test "a pack that moves is compared with its own old price" {
-  after = pack_sheet([dearer_sack], other_products() + ["007,salt,1kg,1.60"])
-  expect lines_between(pack_sheet([bag, sack]), after) == [
-    "row_moved,43,,2,,007,,,",
-    "cell_changed,2,4,3,4,007,price,20.00,21.00",
-    "cell_changed,43,4,2,4,007,price,1.50,1.60",
-  ]
-}
-
-test "a row that only its price tells from another can change that price" {
-  var others = other_products(each(1, 3, 40))
-  before = pack_sheet([bag, "007,salt,1kg,1.40"], others)
-  others[0] = "100,item100,each,99.00"
-  expect lines_between(before, pack_sheet([bag, "007,salt,1kg,1.45"], others))
-    == ["cell_changed,3,4,3,4,007,price,1.40,1.45", "cell_changed,4,4,4,4,100,price,100.00,99.00"]
-}
-
-test "a product whose code is its own can change both its pack and its price" {
-  var others = other_products(each(1, 3, 40))
-  before = pack_sheet([bag, sack], others)
-  others[0] = "100,item100,box,99.00"
-  expect lines_between(before, pack_sheet([bag, sack], others))
-    == ["cell_changed,4,3,4,3,100,pack,each,box", "cell_changed,4,4,4,4,100,price,100.00,99.00"]
-}
-
-// What a pack costs in one week, if it's listed. There are few prices, so that a pack often takes
-// on another's old one.
-type Pounds = Int where 1 <= it <= 4
-data Listing { prices: [Pounds?; 2] }
-data Product { packs: [Listing; 4], is_renamed: Bool }
-
-// Only their prices can tell the first and the last apart.
-const pack_names: List<Text> = ["1kg", "5kg", "25kg", "1kg"]
-
-// Two weeks of a supplier's sheet. Beside the products that have packs, it has some plain ones.
-data Catalog {
-  products: [Product; 3],
-  plain_have_packs: Bool,
-  plain_are_repriced: Bool,
-  has_blank_row: Bool,
-  has_footnote: Bool,
-  title: Title,
-  seed: u64,
-}
-
-// One that has no price isn't a product, and has just its name, in the first column.
-data Entry { code: Text = "", name: Text = "", pack: Text = "", price: Text = "" }
-
-fn Catalog.entries(self, week: Size, plain_count: Size) -> List<Entry> {
-  var entries = numbers(100, 100 + plain_count).map(code => Entry {
-    code: "p{code}",
-    name: "item{code}",
-    pack: if @plain_have_packs { "each" } else { "" },
-    price: "{if @plain_are_repriced { code + week } else { code }}.00",
-  })
-
-  for code, product in @products {
-    name = if product.is_renamed { "salt {code} of week {week}" } else { "salt {code}" }
-    for at, listing in product.packs {
-      price = listing.prices[week] else continue
-      entries.push(Entry { code: "p{code}", name, pack: pack_names[at], price: "{price}.50" })
-    }
-  }
-
-  var rng = random.new(@seed +% u64(week))
-  if @has_blank_row { entries.push(Entry {}) }
-  rng.shuffle(edit entries)
-  if @has_footnote { entries.push(Entry { name: "Prices exclude VAT" }) }
-  entries
-}
-
-// Under the headings `ref` and `format`, codes and packs have to be recognized by their values.
-const layouts: List<Text> = [
-  "ref name format price",
-  "ref format price",
-  "ref name price format",
-  "price ref name format",
-  "price code name pack",
-  "line depot ref name format price",
-  "code name pack price",
-  "code description pack price",
-  "line pack name code price",
-  "code name price pack",
-]
-
-fn sheet_of(title: Title, week: Size, headings: Str, entries: [Entry]) -> Sheet {
-  names = headings.words().map(name => copy name)
-  title.above(week, names, entries.size, (at, column) => {
-    entry = entries[at]
-    if entry.price.is_empty() {
-      return if column == 0 { entry.name } else { "" }
-    }
-
-    match names[column] {
-      "line" => "{at + 1}"
-      "code" | "ref" => entry.code
-      "description" => "{entry.name} {entry.pack}"
-      "name" => entry.name
-      "pack" | "format" => entry.pack
-      "price" => entry.price
-      else => "the same for all"
-    }
-  })
-}
-
-fn Entry.is_same_pack(self, other: Entry) -> Bool { @code == other.code and @pack == other.pack }
-
-fn Catalog.expect_own_old_rows(self, headings: Str, plain_count: Size) {
-  (old_entries, new_entries) = (@entries(0, plain_count), @entries(1, plain_count))
-  before = sheet_of(@title, 0, headings, old_entries)
-  after = sheet_of(@title, 1, headings, new_entries)
-  top = before.shape.rows - old_entries.size
-  rows = layout_between(before, after).rows
-  for new_at, entry in new_entries {
-    if entry.price.is_empty() { continue }
-
-    source = rows.source(top + new_at).map(row => copy old_entries[row - top])
-    had_pack = old_entries.count(other => other.is_same_pack(entry))
-    if had_pack >= new_entries.count(other => other.is_same_pack(entry)) {
-      expect source is some(was) and was.is_same_pack(entry)
-    }
-
-    had_code = old_entries.count(other => other.code == entry.code)
-    if had_code == 1 and new_entries.count(other => other.code == entry.code) == 1 {
-      expect source is some(was) and was.code == entry.code
-    }
-  }
-}
-
-test "a row that keeps its code and its pack, or a code of its own, is compared with its old row" (
-  catalog: Catalog,
-) {
-  for headings in layouts {
-    for plain_count in [0, 3, 150] { catalog.expect_own_old_rows(headings, plain_count) }
-  }
-
-  // Where the pack comes first, it takes many products to show which column is the code.
-  catalog.expect_own_old_rows("line depot format ref name price", 150)
-}
-
-test "line numbers are recognized on a sheet that's half titles" {
-  top = "Acme,,\nWeek 1,,\n,,\n,,\nline,ref,price\n"
-  before = parse(top + "1,007,1.50\n2,008,3.00\n3,009,4.00")
-  after = parse(top + "1,009,4.10\n2,007,1.60\n3,008,3.10")
-  expect sources(layout_between(before, after).rows)[5..] == [7, 5, 6]
-}
-
-test "a note at the foot of the sheet doesn't make its line numbers pass for codes" {
-  (top, foot) = ("line,ref,price\n", "\nPrices exclude VAT,,")
-  before = parse(top + "1,p7,1.50\n2,p8,3.00\n3,p9,4.00" + foot)
-  after = parse(top + "1,p8,3.00\n2,p9,4.00" + foot)
-  expect sources(layout_between(before, after).rows) == [0, 2, 3, 4]
-}
-
-test "prices in the first column, or in whole pence, don't pass for codes" {
-  (low, high) = each(("1.50", "3.00"), ("150", "300"))
-  before = parse("price,ref\n{low},p7\n{high},p8")
-  expect lines_between(before, parse("price,ref\n{high},p7\n{low},p8")) == [
-    "cell_changed,2,1,2,1,{high},price,{low},{high}",
-    "cell_changed,3,1,3,1,{low},price,{high},{low}",
-  ]
-}
-
-test "a renamed pack isn't confused with a new one that has its old name" {
-  heading = each("pack", "format")
-  after = pack_sheet([bag, "007,salt,5kg,6.00", "007,rock salt,25kg,21.00"], pack_heading: heading)
-  expect lines_between(pack_sheet([bag, sack], pack_heading: heading), after) == [
-    "row_inserted,3,,,,007,,,",
-    "cell_changed,4,2,3,2,007,name,salt,rock salt",
-    "cell_changed,4,4,3,4,007,price,20.00,21.00",
-  ]
-}
-
-test "a repriced pack isn't confused with a new one that has its old price" {
-  heading = each("pack", "format")
-  after = pack_sheet([bag, "007,salt,900g,1.40", "007,salt,1kg,1.45"], pack_heading: heading)
-  expect lines_between(pack_sheet([bag, "007,salt,1kg,1.40"], pack_heading: heading), after)
-    == ["row_inserted,3,,,,007,,,", "cell_changed,4,4,3,4,007,price,1.40,1.45"]
-}
-
-test "a pack that takes another's price isn't confused with it, even if prices come first" {
-  before = parse("code,price,size\n007,1.50,1kg\n007,1.40,900g")
-  expect lines_between(before, parse("code,price,size\n007,1.60,1kg\n007,1.50,900g"))
-    == ["cell_changed,2,2,2,2,007,price,1.50,1.60", "cell_changed,3,2,3,2,007,price,1.40,1.50"]
-}
-
-test "rows that nothing tells apart stay with their neighbors" {
-  others = other_products()
-  before = pack_sheet([",,,", sack], others + [",,,", sack])
-  expect lines_between(before, pack_sheet([], others + [",,,", dearer_sack])) == [
-    "row_removed,,,2,,,,,",
-    "row_removed,,,3,,007,,,",
-    "cell_changed,43,4,45,4,007,price,20.00,21.00",
-  ]
-}
-
-test "a product that's listed twice doesn't make the others known by their prices" {
-  twice: List<Text> = [bag, "007,salt,1kg,1.40"]
-  before = pack_sheet(twice, ["100,oil,each,5.00", "101,tea,each,6.00"])
-  expect lines_between(before, pack_sheet(twice, ["100,oil,each,6.00", "101,tea,each,5.00"]))
-    == ["cell_changed,4,4,4,4,100,price,5.00,6.00", "cell_changed,5,4,5,4,101,price,6.00,5.00"]
-}
-
-test "codes that count up from 1 aren't taken for line numbers when one is listed twice" {
-  before = parse("ref,pack,price\n1,1kg,1.50\n1,25kg,20.00\n2,1kg,3.00\n3,1kg,4.00")
-  after = parse("ref,pack,price\n1,25kg,1.50\n2,1kg,3.00\n3,1kg,4.00")
-  expect lines_between(before, after)
-    == ["row_removed,,,2,,1,,,", "cell_changed,2,3,3,3,1,price,20.00,1.50"]
-}
-
-fn products_in_three_packs() -> List<Text> {
-  numbers(0, 60).map(at => "{200 + at / 3},item{200 + at / 3},{at % 3 + 1}kg,{200 + at}.00")
-}
-
-test "a product is known by its own code, however many packs the others have" {
-  others = each(
-    products_in_three_packs(),
-    other_products() + numbers(1, 2_000).map(grams => "007,salt,{grams}g,{grams}.00"),
-  )
-  expect lines_between(
-    pack_sheet(["008,oil,1l,3.00"], others),
-    pack_sheet(["008,oil,2l,5.00"], others),
-  ) == ["cell_changed,2,3,2,3,008,pack,1l,2l", "cell_changed,2,4,2,4,008,price,3.00,5.00"]
-}
-
-test "where packs are usual, a new one isn't compared with one that was withdrawn" {
-  others = products_in_three_packs()
-  expect lines_between(
-    pack_sheet([bag, sack], others),
-    pack_sheet(["007,salt,5kg,6.00", sack], others),
-  ) == ["row_removed,,,2,,007,,,", "row_inserted,2,,,,007,,,"]
-}
-
-test "a new product isn't compared with a withdrawn one that had its pack" {
-  expect lines_between(
-    pack_sheet([bag, sack], ["100,oil,5l,9.00"]),
-    pack_sheet([bag, sack], ["101,vinegar,5l,4.00"]),
-  ) == ["row_removed,,,4,,100,,,", "row_inserted,4,,,,101,,,"]
-}
-
-test "a new product isn't compared with a withdrawn one that had its name and its price" {
-  others = products_in_three_packs()
-  before = pack_sheet(["100,oil,1l,9.00"], others)
-  expect lines_between(before, pack_sheet(["101,oil,5l,9.00"], others))
-    == ["row_removed,,,2,,100,,,", "row_inserted,2,,,,101,,,"]
-}
-
-test "products that have no code aren't taken for packs of one product" {
-  uncoded: List<Text> = [",figs,box,4.00", ",kale,bunch,1.00", ",leeks,1kg,2.00", ",mint,pot,1.20"]
-  before = pack_sheet(uncoded + [",pears,tray,3.00"])
-  expect lines_between(before, pack_sheet(uncoded + [",plums,tray,5.00"]))
-    == ["row_removed,,,6,,,,,", "row_inserted,6,,,,,,,"]
-}
-
-fn packs_with_their_own_names() -> List<Text> {
-  numbers(0, 9).map(at => "{200 + at / 3},item{at},{at % 3 + 1}kg,{200 + at}.00")
-}
-
-test "a pack whose name says its size can be renamed and repriced" {
-  others = packs_with_their_own_names()
-  before = pack_sheet(["007,salt bag,1kg,1.50", "007,salt sack,25kg,20.00"], others)
-  expect lines_between(before, pack_sheet(["007,rock salt sack,25kg,21.00"], others)) == [
-    "row_removed,,,2,,007,,,",
-    "cell_changed,2,2,3,2,007,name,salt sack,rock salt sack",
-    "cell_changed,2,4,3,4,007,price,20.00,21.00",
-  ]
-}
-
-test "a pack is found even when most of the products are replaced" {
-  replacements = numbers(100, 140).map(code => "{code + 500},other{code},each,{code}.00")
-  lines = lines_between(pack_sheet([bag, sack]), pack_sheet([dearer_sack], replacements))
-  expect lines.filter(line => line.contains(",007,"))
-    == ["row_removed,,,2,,007,,,", "cell_changed,2,4,3,4,007,price,20.00,21.00"]
-}
-
-test "a pack that was listed twice can be renamed" {
-  others = packs_with_their_own_names()
-  expect lines_between(
-    pack_sheet([bag, bag], others),
-    pack_sheet(["007,sea salt,1kg,1.50"], others),
-  ) == ["row_removed,,,3,,007,,,", "cell_changed,2,2,2,2,007,name,salt,sea salt"]
-}
-
-test "a pack that takes another's name is still compared with its own old row" {
-  before = pack_sheet([bag, "007,salt sack,25kg,20.00"])
-  expect lines_between(before, pack_sheet([dearer_sack])) == [
-    "row_removed,,,2,,007,,,",
-    "cell_changed,2,2,3,2,007,name,salt sack,salt",
-    "cell_changed,2,4,3,4,007,price,20.00,21.00",
-  ]
-}
-
-test "rows of one code and pack are told apart by the leftmost cell that was kept" {
-  before = parse("code,pack,origin,grade,price\n007,1kg,fr,a,1.50\n007,1kg,es,b,1.40")
-  expect lines_between(before, parse("code,pack,origin,grade,price\n007,1kg,es,a,1.50")) == [
-    "row_removed,,,2,,007,,,",
-    "cell_changed,2,4,3,4,007,grade,b,a",
-    "cell_changed,2,5,3,5,007,price,1.40,1.50",
-  ]
-}
-
-test "sizes that look like prices are told apart under the heading pack" {
-  before = slashed("code,pack,stock,price / W1,0.75,in,9.00 / W1,1.50,out,17.00")
-  after = slashed("code,pack,stock,price / W1,0.75,out,9.00 / W1,1.50,in,17.00")
-  expect lines_between(before, after)
-    == ["cell_changed,2,3,2,3,W1,stock,in,out", "cell_changed,3,3,3,3,W1,stock,out,in"]
-}
-
-// ## Products that come and go
-
-test "when a supplier replaces its range, the old products aren't compared with the new" {
-  replacements = numbers(600, 640).map(code => "{code},other{code},each,{code}.00")
-  listed = changes_between(pack_sheet([]), pack_sheet([], replacements))
-  expect listed.map(change => change.kind)
-    == List.filled(40, Kind.row_removed) + List.filled(40, Kind.row_inserted)
-}
-
-test "two products aren't the same just because neither has a code" {
-  expect lines_between(pack_sheet([",pears,tray,3.00"]), pack_sheet([",lobster,each,45.00"]))
-    == ["row_removed,,,2,,,,,", "row_inserted,2,,,,,,,"]
-}
-
-test "stock levels that happen to match don't make new products the old ones" {
-  before = numbers(0, 30).map(at => "p{at},{at}.50,{60 - at}\n").join("")
-  after = numbers(30, 60).map(at => "p{at},{at}.50,{110 - at}\n").join("")
-  top = "code,price,stock\n"
-  listed = changes_between(parse(top + before), parse(top + after))
-  expect listed.count(change => change.kind == :row_removed) == 30
-}
-
-test "a new product doesn't pass for a withdrawn one that had its price" {
-  before = parse("code,price\nA1,1.50\nB2,3.00\nC3,4.25")
-  expect lines_between(before, parse("code,price\nA1,1.50\nC3,4.25\nZ9,3.00"))
-    == ["row_removed,,,3,,B2,,,", "row_inserted,4,,,,Z9,,,"]
-}
-
-test "under a heading that names it, a corrected code is a removal and an insertion" {
-  before = parse("code,name,price\n007,salt,1.50\n008,oil,2.00")
-  expect lines_between(before, parse("code,name,price\n7,salt,1.50\n008,oil,2.00"))
-    == ["row_removed,,,2,,007,,,", "row_inserted,2,,,,7,,,"]
-}
-
-test "a code that's guessed, filled in or left out is still an edit" {
-  (heading, was, now) = each(("ref", "007", "7"), ("code", "", "7"), ("code", "007", ""))
-  before = parse("{heading},name,price\n{was},salt,1.50\n008,oil,2.00")
-  expect lines_between(before, parse("{heading},name,price\n{now},salt,1.50\n008,oil,2.00"))
-    == ["cell_changed,2,1,2,1,{now},{heading},{was},{now}"]
-}
-
-test "a code is still an edit if just one of the sheets names it" {
-  (was, now) = each(("code", "ref"), ("ref", "code"))
-  before = parse("{was},name,pack,price\n{bag}\n" + other_products().join("\n"))
-  after = parse("{now},name,pack,price\n7,salt,1kg,1.50\n" + other_products().join("\n"))
-  expect lines_between(before, after)
-    == ["cell_changed,1,1,1,1,{now},{now},{was},{now}", "cell_changed,2,1,2,1,7,{now},007,7"]
-}
-
-test "a title and a heading aren't codes" {
-  products = other_products().join("\n")
-  before = parse("Week 1,,,\ncode,name,pack,price\n" + products)
-  expect lines_between(before, parse("Week 2,,,\nsku,name,pack,price\n" + products))
-    == ["cell_changed,1,1,1,1,Week 2,sku,Week 1,Week 2", "cell_changed,2,1,2,1,sku,sku,code,sku"]
-}
-
-test "a second column of codes isn't compared with the first" {
-  before = parse("code,price\nA1,1.50\nB2,3.00")
-  expect lines_between(before, parse("sku,code,price\nB2,A1,1.60\nA1,B2,3.00"))
-    == ["column_inserted,,1,,,,sku,,", "cell_changed,2,3,2,2,B2,price,1.50,1.60"]
-}
-
-table Turnover   | percent: Int {
-  slight         | 5
-  half           | 50
-  three_quarters | 75
-  most           | 90
-  total          | 100
-}
-
-// Two weeks of a shuffled sheet, between which some of the products are replaced.
-data Season {
-  turnover: Turnover,
-  has_two_packs: Bool,
-  has_uncoded: Bool,
-  is_repriced: Bool,
-  title: Title,
-  seed: u64,
-}
-
-fn Season.entries(self, week: Size) -> List<Entry> {
-  first = 1_000 + week * @turnover.percent
-  var entries = List<Entry>()
-  for product in first..first + 100 {
-    for size in 1..=1 + Int(@has_two_packs) {
-      entries.push(Entry {
-        code: if @has_uncoded and product % 50 == 0 { "" } else { "p{product}" },
-        name: "item{product}",
-        pack: if product % 100 == 1 { "{size} drums" } else { "{size}kg" },
-        price: "{product * 2 + size}.{if @is_repriced { week } else { 0 }}0",
-      })
-    }
-  }
-
-  var rng = random.new(@seed +% u64(week))
-  rng.shuffle(edit entries)
-  entries
-}
-
-test "however many products are replaced, just those that stay are compared" (season: Season) {
-  (old_entries, new_entries) = (season.entries(0), season.entries(1))
-  for headings in [
-    "code name pack price",
-    "ref name format price",
-    "name pack code price",
-    "line depot code name pack price",
-  ] {
-    before = sheet_of(season.title, 0, headings, old_entries)
-    after = sheet_of(season.title, 1, headings, new_entries)
-    top = before.shape.rows - old_entries.size
-    rows = layout_between(before, after).rows
-    for at, entry in new_entries {
-      own = old_entries.find_where(other => other.name == entry.name and other.pack == entry.pack)
-      expect rows.source(top + at).map(row => row - top) == own
-    }
-  }
-}
-
-// One week of a sheet whose products are easily confused. A code of 0 is left empty.
-type Few = Int where 0 <= it < 8
-data Offering { code: Few, name: Pounds, price: Pounds }
-type CodeHeading = Int where 0 <= it < 4
-data Range { products: [Offering?; 6], code_heading: CodeHeading, is_code_first: Bool }
-
-fn Range.sheet(self, title: Title, week: Size, others: Str, prefix: Str) -> (Sheet, List<Text>) {
-  entries = @products.filter_map(listed => listed.map(product => Entry {
-    code: if product.code == 0 { "" } else { "{prefix}{product.code}" },
-    name: "item{product.name}",
-    price: "{product.price}.50",
-  }))
-
-  plain =
-    sheet_of(title, week, if @is_code_first { "code {others}" } else { "{others} code" }, entries)
-  heading = ["code", "SKU", "Item code", "product code"][@code_heading]
-  sheet = sheet_by(plain.shape.rows, plain.shape.columns, (row, column) => {
-    if plain.cell(row, column) == "code" { heading } else { plain.cell(row, column) }
-  })
-
-  (sheet, entries.map(entry => copy entry.code))
-}
-
-test "under a heading that names it, a code is compared with itself, and never with another" (
-  from: Range,
-  to: Range,
-  title: Title,
-) {
-  for others in ["price", "name price", "line name"] {
-    // With no prefix, codes may look like line numbers.
-    for prefix in ["p", ""] {
-      (before, old_codes) = from.sheet(title, 0, others, prefix)
-      (after, new_codes) = to.sheet(title, 1, others, prefix)
-      (old_top, new_top) = (before.shape.rows - old_codes.size, after.shape.rows - new_codes.size)
-      rows = layout_between(before, after).rows
-      for at, code in new_codes {
-        if code.is_empty() { continue }
-
-        source = rows.source(new_top + at).map(row => row - old_top)
-        was = old_codes.get(source else -1) else ""
-        is_own = [old_codes, new_codes].all(codes => codes.count(other => other == code) == 1)
-        expect was == code or (was.is_empty() and not is_own)
-      }
-    }
-  }
-}
-
 // ## Columns
 
 test "a column that's inserted under the title isn't taken for the one that was there" {
@@ -654,17 +142,6 @@ test "a depot's prices are still compared when it's the only depot left" {
     "column_removed,,,,2,,London price,,",
     "cell_changed,3,2,3,3,007,price,1.40,1.50",
     "cell_changed,4,2,4,3,008,price,2.90,3.00",
-  ]
-}
-
-test "a date that changes in every row doesn't hide the products" {
-  before = parse("Acme,,\n,,\ndate,ref,price\n1 May,007,1.50\n1 May,008,3.00")
-  after = parse("Acme,,\n,,\ndate,ref,price\n8 May,008,3.00\n8 May,007,1.60")
-  expect lines_between(before, after) == [
-    "row_moved,4,,5,,8 May,,,",
-    "cell_changed,4,1,5,1,8 May,date,1 May,8 May",
-    "cell_changed,5,1,4,1,8 May,date,1 May,8 May",
-    "cell_changed,5,3,4,3,8 May,price,1.50,1.60",
   ]
 }
 
