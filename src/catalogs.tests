@@ -48,3 +48,17 @@ pub fn sheet_of(title: Title, week: Size, headings: Str, entries: [Entry]) -> Sh
     }
   })
 }
+
+pub type DateStyle = undated | day_first | month_first | in_full | dashed | slashed
+
+pub fn DateStyle.after(self, heading: Str, week: Size) -> Text {
+  day = 1 + 7 * week
+  match self {
+    :undated => heading
+    :day_first => "{heading} {day} Jan"
+    :month_first => "{heading} MAY {day} 2027"
+    :in_full => "{heading} 0{day} september 2027"
+    :dashed => "{heading} 2027-01-0{day}"
+    :slashed => "{heading} {day}/1/27"
+  }
+}
