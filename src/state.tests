@@ -22,10 +22,15 @@ fn stage(edit state: State, text: Str, ticket_id: Str) -> Ticket {
 
 const keep_two = retention.Limits { versions: 2 }
 
-fn update(edit state: State, text: Str, limits: retention.Limits = keep_two) -> Edition {
+fn update(
+  edit state: State,
+  text: Str,
+  limits: retention.Limits = keep_two,
+  time: Moment = any_time,
+) -> Edition {
   ticket = stage(edit state, text, "ticket for {text}")
   state.drop_oldest(ticket, limits)
-  state.publish(ticket, verified(text), any_layout, any_time)
+  state.publish(ticket, verified(text), any_layout, time)
 }
 
 fn kept_versions(state: State) -> List<Int> { state.editions.all().map(row => row.key().1) }
@@ -87,16 +92,21 @@ test "the oldest versions go sooner where they take too much room, but the last 
   expect kept_versions(state) == [6, 7]
 }
 
+fn rules_allow(before: State, after: State) -> Bool {
+  var tx = saved_state.fake_tx("", Moment.epoch())
+  saved_state.run_rules(before, after, edit tx)
+  tx.broken_rule is none
+}
+
 // Returns whether the rules allow an edit, while version 1 is published and "a,2" is on offer.
 fn is_allowed(make_edit: fn(edit State, Ticket) fails Refusal) -> Bool {
   var before = State {}
   _ = update(edit before, "a,1")
   ticket = stage(edit before, "a,2", "second")
 
-  var after = copy before, tx = saved_state.fake_tx("", Moment.epoch())
+  var after = copy before
   make_edit(edit after, ticket)
-  saved_state.run_rules(before, after, edit tx)
-  tx.broken_rule is none
+  rules_allow(before, after)
 }
 
 test "the store refuses a sheet that wasn't offered, and an edit to a published one" {
@@ -125,14 +135,13 @@ fn may_drop(versions: [Int], is_publishing: Bool) -> Bool {
 
   ticket = stage(edit before, "a,5", "fifth")
 
-  var after = copy before, tx = saved_state.fake_tx("", Moment.epoch())
+  var after = copy before
   if is_publishing {
     _ = after.publish(ticket, verified("a,5"), any_layout, any_time)
   }
 
   for version in versions { after.editions.remove(("acme", version)) }
-  saved_state.run_rules(before, after, edit tx)
-  tx.broken_rule is none
+  rules_allow(before, after)
 }
 
 test "the store drops only the oldest versions, and only as another is published" {
@@ -282,15 +291,14 @@ test "the store refuses an edit to a patch" {
   var before = State {}
   for number in 1..=2 { _ = update_with_patch(edit before, in_week(number), sixty) }
 
-  var after = copy before, tx = saved_state.fake_tx("", Moment.epoch())
+  var after = copy before
   match each(0..3) {
     0 => after.outlines.remove(("acme", 1))
     1 => after.pieces.remove(("acme", 1, 0))
     else => after.pieces.put(("acme", 1, 1), Piece {})
   }
 
-  saved_state.run_rules(before, after, edit tx)
-  expect tx.broken_rule is not none
+  expect not rules_allow(before, after)
 }
 
 test "two whole versions with no times, as an older server saved them, stay as more follow" {
@@ -316,9 +324,7 @@ fn at_ms(ms: Int) -> Moment { Moment.from_ms(ms) }
 fn publish_at(edit state: State, times: [Int], keep: retention.VersionCount) {
   for ms in times {
     text = "after,{state.current_edition("acme")?.version else 0}"
-    ticket = stage(edit state, text, text)
-    state.drop_oldest(ticket, retention.Limits { versions: keep })
-    _ = state.publish(ticket, verified(text), any_layout, at_ms(ms))
+    _ = update(edit state, text, retention.Limits { versions: keep }, at_ms(ms))
   }
 }
 
