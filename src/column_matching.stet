@@ -60,13 +60,14 @@ fn ColumnMatcher.headings_first(self) -> Pairing {
   claim goes_by_headings(result, @old_sheet, @new_sheet)
 
   var columns = pair_full_headings(@old_sheet, @new_sheet)
-  @join_by(edit columns, sheet => sheet.short_headings())
-  @join_by(edit columns, sheet => without_dates(sheet.short_headings()))
+  @join_short_headings(edit columns)
+  spec headed = columns
   @join_by(edit columns, full_without_dates_if_distinct)
   @join_unchanged(edit columns)
   @join_likely(edit columns, :same_heading)
   @join_likely(edit columns, :same_values)
   @join_by(edit columns, first_values_by_place)
+  prove columns.extends(headed)
   columns
 }
 
@@ -110,8 +111,36 @@ fn pair_full_headings(old_sheet: HeadedSheet, new_sheet: HeadedSheet) -> Pairing
   columns
 }
 
+// Pairs the columns by their short headings as they're written, and then without their dates.
+fn ColumnMatcher.join_short_headings(self, edit columns: Pairing) {
+  spec old_short = @old_sheet.short_headings()
+  spec new_short = @new_sheet.short_headings()
+  claim columns.extends(old columns)
+  claim columns.has_sole_pairs_after(old columns, old_short, new_short)
+  claim columns.has_sole_pairs_after(
+    old columns,
+    without_dates(old_short),
+    without_dates(new_short),
+  )
+
+  columns.join_known(@old_sheet.short_headings(), @new_sheet.short_headings())
+  old_undated = without_dates(@old_sheet.short_headings())
+  new_undated = without_dates(@new_sheet.short_headings())
+
+  // Equal headings are equal without their dates, so they take none of the next step's pairs.
+  prove every new_at in 0..columns.new_count() {
+    if columns.source(new_at) is some(old_at) and not (old columns).are_paired(old_at, new_at) {
+      old_undated[old_at] == new_undated[new_at]
+    }
+  }
+
+  columns.join_known(old_undated, new_undated)
+}
+
 // Pairs the columns that have the same text, where no other in either sheet has it.
 fn ColumnMatcher.join_by(self, edit columns: Pairing, texts_of: fn(HeadedSheet) -> List<Text?>) {
+  claim columns.extends(old columns)
+
   columns.join_known(texts_of(@old_sheet), texts_of(@new_sheet))
 }
 

@@ -44,6 +44,8 @@ pub type HeadedSheet {
   claim @shape == @sheet.shape and @headings.size == @shape.columns
 
 pub fn HeadedSheet.new(sheet: Sheet) -> HeadedSheet {
+  claim result.sheet == sheet
+
   row = heading_row.find(sheet)
   headings = if row.is_product {
     List.filled(sheet.shape.columns, Heading {})

@@ -4,7 +4,7 @@ import ./codes
 import ./column_matching { ColumnMatcher, goes_by_headings }
 import ./guessing
 import ./headings { HeadedSheet, both_have_headings }
-import ./pairing { Layout, Pairing }
+import ./pairing { Layout }
 import ./row_matching { RowMatcher }
 import ./sheets { Sheet }
 
@@ -12,27 +12,24 @@ import ./sheets { Sheet }
 // rows. It makes that guess itself, so the result depends on these two sheets alone, and not on
 // what a sender said.
 pub fn layout_between(old_sheet: Sheet, new_sheet: Sheet) -> Layout uses nothing {
-  guess = guessing.guess_unaided(old_sheet, new_sheet)
-  match_sheets(HeadedSheet(old_sheet), HeadedSheet(new_sheet), guess.rows)
-}
+  spec before = HeadedSheet(old_sheet)
+  spec after = HeadedSheet(new_sheet)
 
-fn match_sheets(old_sheet: HeadedSheet, new_sheet: HeadedSheet, guessed_rows: Pairing) -> Layout {
-  claim if both_have_headings(old_sheet, new_sheet) {
-    goes_by_headings(result.columns, old_sheet, new_sheet)
-  }
+  claim if both_have_headings(before, after) { goes_by_headings(result.columns, before, after) }
 
   // Under a heading that names the code, a product is never compared with one that has another.
-  claim if codes.find_headed(old_sheet, new_sheet, result.columns) is some(headed) {
+  claim if codes.find_headed(before, after, result.columns) is some(headed) {
     every new_row in 0..result.rows.new_count() {
       if result.rows.source(new_row) is some(old_row) {
-        not headed.differ(old_sheet, old_row, new_sheet, new_row)
+        not headed.differ(before, old_row, after, new_row)
       }
     }
   }
 
-  column_matcher = ColumnMatcher(old_sheet, new_sheet, guessed_rows)
+  guessed_rows = guessing.guess_unaided(old_sheet, new_sheet).rows
+  (was, now) = (HeadedSheet(old_sheet), HeadedSheet(new_sheet))
+  column_matcher = ColumnMatcher(was, now, guessed_rows)
   columns = column_matcher.match_columns()
   steady = column_matcher.steady_columns(columns)
-  rows = RowMatcher(old_sheet, new_sheet, columns, steady, guessed_rows).match_rows()
-  Layout { rows, columns }
+  Layout { rows: RowMatcher(was, now, columns, steady, guessed_rows).match_rows(), columns }
 }
