@@ -24,7 +24,7 @@ A name in quotes is the part of "Known limits" in README.md that has a rule's li
 ### Files and updates
 - A cell is its CSV value. Needless quotes, line endings and a byte-order mark aren't kept, and `fetch` ends lines with LF.
 - A row of another width than the first is refused with its line number, and one of over 2,000 cells is told that limit. A blank line is a row of one empty cell.
-- A sheet's latest offer wins, and an earlier sender is refused at its next save. An unfinished update is kept until an offer of another sheet, or until it fails its checksum.
+- A sheet's latest offer wins, and an earlier sender is refused at its next save. An unfinished update is kept until that sheet's next offer, which goes on from it only if it has the same cells. One that fails its checksum is discarded.
 - Sending the current sheet again makes no new version, and leaves the change list as it was.
 - Where a column's edits are crowded, strips of up to 16 cells are fetched whole, unchanged cells included.
 
@@ -41,7 +41,7 @@ A name in quotes is the part of "Known limits" in README.md that has a rule's li
 ### Headings
 - The search for the headings starts at the first row that names the code, or else the price, or else has more than a first cell. It passes over later rows that have only a first cell. A row that begins with a code (one word that has a digit) and has a number is a product. It names nothing, and if the search ends there, no column has a heading.
 - A row of words has no number, doesn't begin with a code, and is fuller than any row between it and the title. A cell that has a digit outside any date is a gap only if the cell that fills it has none.
-- An empty heading takes in the cell above it, and names the code, the pack or a price if the nearest cell above does. Titles play no other part in recognizing rows.
+- An empty heading takes in the cell above it, and names the code, the pack or a price if the nearest cell above does. Titles play no part in choosing a row's key.
 - The program isn't sure that a sheet has headings if their row doesn't name the code, the pack, `price` or `cost`, and is half empty or has a number but no dated price. A date there that has another below it is taken for a value.
 - In a heading's date, the day is 1 to 31 in one or two digits, and the month is in full or in three letters. A heading may be just a date. A dated `code` or `pack` names nothing.
 
